@@ -1,0 +1,19 @@
+// The tables, and the rules that the database keeps whichever route or program writes to it.
+import server/db
+import server/idempotency_sql
+
+pub type Migrations {}
+
+// At startup the server runs any of these that it hasn't run before. To change a table, add a step
+// at the end, and never edit one that has run.
+pub Migrations is db.Schema {
+  steps = [
+    // Another app has another id, so neither starts on the other's database.
+    db.app_id("058cf8edff480ca1"),
+    idempotency_sql.create_table,
+    db.step(
+      "create_workshop",
+      "create table workshop (id bigserial primary key, name text not null)",
+    ),
+  ]
+}
