@@ -1,29 +1,79 @@
 // Who is calling, and which rows they may reach. A statement takes each table from one of these
 // functions, and the library adds the workshop's condition, so a handler can't forget it.
 
+import error
+import json { Json }
 import keys
-import sql
+import sql { Row }
 import server/auth
-import server/http { Staff }
+import server/db { Tx }
+import server/http { SignedIn, Staff }
+import server/owned
 import server/row_ids
-import server/tables
+import server/tables { Admits }
+import server/verbs
 
-// ## Callers
+// ## Signing in
 
-// In order of rank, since the library knows a role by its number.
+// An attendant works at one workshop. Grinders and managers work for the tool maker. These are in
+// order of rank, since the library knows a role by its number. A `Staff` caller is a manager.
 pub type Role = attendant | grinder | manager
+pub Role is Json
+pub Role is Row
 
+// A migration adds this account, which is a manager's.
 const admin_id: Str = "1"
 
+data TokenOwner is Row { id: Int, role: Role }
+
+// The admin's token is a setting. Every other is stored, as its hash.
 pub fn sign_in(request: http.SignInRequest, admin_token: keys.Key) -> auth.SignIn<Text> {
   proof = auth.verify_key("ADMIN_TOKEN", request.bearer(), admin_token) catch e {
     return auth.key_unavailable(e)
   }
 
-  auth.by_proof_lookup(proof, _ => :found(copy admin_id, Int(Role.manager)))
+  if proof is not none {
+    return auth.by_proof_lookup(proof, _ => :found(copy admin_id, Int(Role.manager)))
+  }
+
+  auth.by_hash(request.bearer(), hash => {
+    owner = Accounts.whole().find_by_token<TokenOwner>("token_hash", hash) else return :unknown
+    :found("{owner.id}", Int(owner.role))
+  })
 }
 
-// ## Workshops
+// ## Callers within a workshop
+
+// Shows that a caller was let into the workshop that the path names.
+pub check Pass { workshop: owned.TenantOf<Workshops> }
+
+data InWorkshop { workshop: Int }
+
+// The tool maker's people are let into any workshop, and an attendant only into their own. To an
+// attendant, the others don't exist.
+fn let_in(caller: SignedIn<Text>, workshop_id: Int, edit tx: Tx) -> Pass {
+  if caller.role == Int(Role.attendant) {
+    (workshop, _) = Accounts.admit_in(edit tx, caller.owner(), "{workshop_id}")
+    return Pass { workshop }
+  }
+
+  workshop = owned.any_tenant<Workshops>("{workshop_id}")
+  _ = error.found(tx.one<Int>("select id from {Workshops.readable(workshop)}"))
+  Pass { workshop }
+}
+
+// One of the workshop's attendants, or a manager.
+pub check Attendant { pub pass: Pass }
+
+pub Attendant is verbs.Caller<Text> {
+  checks = ["in_workshop", "not_grinder"]
+  fn admit(take by: SignedIn<Text>, given: InWorkshop, edit tx: Tx) -> Attendant {
+    if by.role == Int(Role.grinder) { fail error.forbidden() }
+    Attendant { pass: let_in(by, given.workshop, edit tx) }
+  }
+}
+
+// ## Workshops and accounts
 
 pub type Workshops {}
 pub Workshops is auth.TenantKind { name = "workshop" }
@@ -41,4 +91,20 @@ pub Workshops is row_ids.Table {
 
 pub fn all_workshops(manager: Staff<Text>) -> sql.Writable<Workshops, sql.Everyone> {
   Workshops.whole().for_staff(manager)
+}
+
+pub fn workshop(pass: Pass) -> sql.Rows<Workshops> { Workshops.readable(pass.workshop) }
+
+pub type Accounts {}
+
+Accounts is tables.OfTenant {
+  Tenant = Workshops
+  name = "account"
+  tenant_column = "workshop_id"
+}
+
+Accounts is tables.Admits { member_column = "id" }
+
+pub fn all_accounts(manager: Staff<Text>) -> sql.Writable<Accounts, sql.Everyone> {
+  Accounts.whole().for_staff(manager)
 }

@@ -15,5 +15,18 @@ pub Migrations is db.Schema {
       "create_workshop",
       "create table workshop (id bigserial primary key, name text not null)",
     ),
+    db.step(
+      "create_account",
+      """
+        create table account (
+          id bigserial primary key,
+          name text not null,
+          role text not null,
+          workshop_id bigint references workshop,
+          token_hash bytea unique,
+          constraint attendant_has_workshop check ((role = 'attendant') = (workshop_id is not null)));
+        insert into account (name, role) values ('admin', 'manager')
+        """,
+    ),
   ]
 }

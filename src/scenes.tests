@@ -1,5 +1,6 @@
 // Helpers for the tests that run the real server beside an empty database, on a simulated network
 // and clock. The clock starts on 2027-03-01.
+import json
 import keys { FakeKeys }
 import server/db { Schema }
 import server/scenarios { Reply, TestClient, as_user }
@@ -16,8 +17,28 @@ pub fn fake_keys() -> FakeKeys {
 
 pub fn with_server(scene: fn()) { test_db.run(main.main, database.Migrations.steps, scene) }
 
-fn with_token(name: Str, token: Str) -> TestClient {
+pub fn with_token(name: Str, token: Str) -> TestClient {
   as_user(name).with_header("authorization", "Bearer {token}")
 }
 
 pub fn admin() -> TestClient { with_token("admin", admin_token) }
+
+// Returns the id of what a request created.
+pub fn created(reply: Reply) -> Int {
+  expect reply.status() == 201
+  reply.int_at("id")
+}
+
+pub fn add_person(name: Str, role: Str, workshop_id: Int? = none) -> TestClient {
+  body = json.object().put("name", name).put("role", role).put("workshop_id", workshop_id).finish()
+  id = created(admin().post("/accounts", body))
+  with_token(name, admin().post("/accounts/{id}/token", "").text_at("token"))
+}
+
+// A workshop, with the path that its routes begin with.
+pub data Shop { id: Int, path: Text, attendant: TestClient }
+
+pub fn add_shop(name: Str) -> Shop {
+  id = created(admin().post("/workshops", json.object().put("name", name).finish()))
+  Shop { id, path: "/workshops/{id}", attendant: add_person(name, "attendant", id) }
+}

@@ -1,4 +1,8 @@
 // The kinds of value that come in from callers, each with its range.
+import server/owned
+
+// A list's `after` and `limit`, from the query string.
+pub type Paging = owned.Wanted<200>
 
 pub type Name = Text
   where 1 <= it.char_count() <= 100 and not it.is_blank(),

@@ -1,6 +1,6 @@
 import keys
 import server/scenarios { anonymous }
-import ./scenes { admin, with_server }
+import ./scenes { add_person, add_shop, admin, with_server }
 
 with scenarios, Keys, keys.KeyChecks = scenes.fake_keys()
 
@@ -9,5 +9,18 @@ test "a manager adds a workshop, which needs a name" {
     expect admin().post("/workshops", `{"name":"Acme"}`).body == `{"id":1,"name":"Acme"}`
     expect admin().post("/workshops", `{"name":"  "}`).status() == 400
     expect anonymous().post("/workshops", `{"name":"Acme"}`).status() == 401
+  })
+}
+
+test "a workshop is seen by its own attendants and by managers" {
+  with_server(() => {
+    (acme, bolt) = (add_shop("Acme"), add_shop("Bolt"))
+    expect acme.attendant.get(acme.path).text_at("name") == "Acme"
+    expect bolt.attendant.get(acme.path).status() == 404
+    expect add_person("gus", "grinder").get(acme.path).status() == 403
+    expect add_person("meg", "manager").get(bolt.path).text_at("name") == "Bolt"
+    expect admin().get("/workshops/99").status() == 404
+    expect admin().get("/workshops").int_at("items.size") == 2
+    expect acme.attendant.get("/workshops").status() == 403
   })
 }

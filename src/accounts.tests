@@ -1,0 +1,35 @@
+import keys
+import server/scenarios
+import ./scenes { add_shop, admin, with_server }
+
+with scenarios, Keys, keys.KeyChecks = scenes.fake_keys()
+
+test "only a manager hands out tokens, and a replaced or revoked one stops working" {
+  with_server(() => {
+    acme = add_shop("Acme")
+    expect acme.attendant.post("/accounts/2/token", "").status() == 403
+    token = admin().post("/accounts/2/token", "").text_at("token")
+    expect acme.attendant.get(acme.path).status() == 401
+
+    renewed = scenes.with_token("Acme", token)
+    expect renewed.get(acme.path).status() == 200
+    expect admin().delete("/accounts/2/token").status() == 204
+    expect renewed.get(acme.path).status() == 401
+  })
+}
+
+test "an attendant has a workshop, and nobody else does" {
+  with_server(() => {
+    _ = add_shop("Acme")
+    for (fields, status) in [
+      (`"role":"attendant"`, 400),
+      (`"role":"grinder","workshop_id":1`, 400),
+      (`"role":"attendant","workshop_id":9`, 404),
+    ] {
+      expect admin().post("/accounts", `{"name":"ann",` + fields + "}").status() == status
+    }
+
+    expect admin().get("/accounts").json_at("items.1")
+      == `{"id":2,"name":"Acme","role":"attendant","workshop_id":1}`
+  })
+}
