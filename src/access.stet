@@ -12,6 +12,7 @@ import server/owned
 import server/row_ids
 import server/tables { Admits }
 import server/verbs
+import ./products { Product }
 
 // ## Signing in
 
@@ -107,4 +108,25 @@ Accounts is tables.Admits { member_column = "id" }
 
 pub fn all_accounts(manager: Staff<Text>) -> sql.Writable<Accounts, sql.Everyone> {
   Accounts.whole().for_staff(manager)
+}
+
+// ## The catalog
+
+pub type Products {}
+
+Products is tables.Unowned {
+  name = "product"
+  Public = Product
+  fixed = ["family", "diameter_mm", "min_diameter_mm"]
+}
+
+pub Products is row_ids.Table {
+  Key = Int
+  fn column() -> row_ids.Column { Products.whole().ids_in("id") }
+}
+
+pub fn products() -> sql.Rows<Product> { Products.readable() }
+
+pub fn editable_products(manager: Staff<Text>) -> sql.Writable<Products, sql.Everyone> {
+  Products.whole().for_staff(manager)
 }

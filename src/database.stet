@@ -28,5 +28,23 @@ pub Migrations is db.Schema {
         insert into account (name, role) values ('admin', 'manager')
         """,
     ),
+    db.step(
+      "create_product",
+      """
+        create table product (
+          id bigserial primary key,
+          sku text not null unique,
+          family text not null,
+          diameter_mm numeric(7, 3) not null,
+          min_diameter_mm numeric(7, 3) not null,
+          loss_mm numeric(7, 3) not null check (loss_mm > 0),
+          price numeric(8, 2) not null check (price >= 0),
+          regrind_price numeric(8, 2) not null check (regrind_price >= 0),
+          regrind_days integer not null check (regrind_days > 0),
+          is_offered boolean not null default true,
+          check (0 < min_diameter_mm and min_diameter_mm <= diameter_mm));
+        create index product_by_family on product (family)
+        """,
+    ),
   ]
 }

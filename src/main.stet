@@ -11,11 +11,13 @@ import server/http
 import ./access { Role }
 import ./accounts
 import ./database
+import ./products
 import ./workshops
 
 fn add_routes(edit router: http.Router<Text>) {
   workshops.add_routes(edit router)
   accounts.add_routes(edit router)
+  products.add_routes(edit router)
   router.health("/healthz", () => true)
 }
 

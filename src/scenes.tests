@@ -7,6 +7,7 @@ import server/scenarios { Reply, TestClient, as_user }
 import server/test_db
 import ./database
 import ./main
+import ./units { Millimeters, Money }
 
 const admin_token: Str = "the admin's token for tests"
 
@@ -41,4 +42,26 @@ pub data Shop { id: Int, path: Text, attendant: TestClient }
 pub fn add_shop(name: Str) -> Shop {
   id = created(admin().post("/workshops", json.object().put("name", name).finish()))
   Shop { id, path: "/workshops/{id}", attendant: add_person(name, "attendant", id) }
+}
+
+// An end mill that loses 0.2 mm and takes 7 days at each regrind, which costs 15.
+pub fn offer_product(
+  sku: Str,
+  diameter: Millimeters = 12,
+  smallest: Millimeters = 11,
+  price: Money = 60,
+) -> Reply {
+  admin().post(
+    "/products",
+    json.object()
+      .put("sku", sku)
+      .put("family", "end mill")
+      .put("diameter_mm", diameter)
+      .put("min_diameter_mm", smallest)
+      .put("loss_mm", Millimeters.units(200))
+      .put("price", price)
+      .put("regrind_price", 15)
+      .put("regrind_days", 7)
+      .finish(),
+  )
 }

@@ -7,3 +7,10 @@ pub type Paging = owned.Wanted<200>
 pub type Name = Text
   where 1 <= it.char_count() <= 100 and not it.is_blank(),
     "must have 1 to 100 characters, and can't be blank"
+
+pub type Millimeters = Decimal(3)
+pub type Diameter = Millimeters where 0 < it <= 1000
+
+// All amounts are in the tool maker's one currency.
+pub type Money = Decimal(2)
+pub type Price = Money where 0 <= it <= 100_000
