@@ -74,6 +74,16 @@ pub Attendant is verbs.Caller<Text> {
   }
 }
 
+pub check Manager { pub pass: Pass }
+
+pub Manager is verbs.Caller<Text> {
+  checks = ["in_workshop"]
+  role = Int(Role.manager)
+  fn admit(take by: SignedIn<Text>, given: InWorkshop, edit tx: Tx) -> Manager {
+    Manager { pass: let_in(by, given.workshop, edit tx) }
+  }
+}
+
 // ## Workshops and accounts
 
 pub type Workshops {}
@@ -129,4 +139,26 @@ pub fn products() -> sql.Rows<Product> { Products.readable() }
 
 pub fn editable_products(manager: Staff<Text>) -> sql.Writable<Products, sql.Everyone> {
   Products.whole().for_staff(manager)
+}
+
+// ## Jobs
+
+pub type Jobs {}
+
+Jobs is tables.OfTenant {
+  Tenant = Workshops
+  name = "job"
+  tenant_column = "workshop_id"
+  fixed = ["family", "min_diameter_mm", "max_diameter_mm"]
+}
+
+pub Jobs is row_ids.Table {
+  Key = Int
+  fn column() -> row_ids.Column { Jobs.whole().ids_in("id") }
+}
+
+pub fn jobs(pass: Pass) -> sql.Rows<Jobs> { Jobs.readable(pass.workshop) }
+
+pub fn editable_jobs(manager: Manager) -> sql.Writable<Jobs> {
+  Jobs.writable(manager.pass.workshop)
 }

@@ -46,5 +46,22 @@ pub Migrations is db.Schema {
         create index product_by_family on product (family)
         """,
     ),
+    db.step(
+      "create_job",
+      """
+        create table job (
+          id bigserial primary key,
+          workshop_id bigint not null references workshop,
+          name text not null,
+          family text not null,
+          min_diameter_mm numeric(7, 3) not null,
+          max_diameter_mm numeric(7, 3) not null,
+          parts_per_day integer not null check (parts_per_day > 0),
+          parts_per_cutter integer not null check (parts_per_cutter > 0),
+          is_active boolean not null default true,
+          check (0 < min_diameter_mm and min_diameter_mm <= max_diameter_mm),
+          unique (workshop_id, id))
+        """,
+    ),
   ]
 }

@@ -11,6 +11,7 @@ import server/http
 import ./access { Role }
 import ./accounts
 import ./database
+import ./jobs
 import ./products
 import ./workshops
 
@@ -18,6 +19,7 @@ fn add_routes(edit router: http.Router<Text>) {
   workshops.add_routes(edit router)
   accounts.add_routes(edit router)
   products.add_routes(edit router)
+  jobs.add_routes(edit router)
   router.health("/healthz", () => true)
 }
 

@@ -65,3 +65,24 @@ pub fn offer_product(
       .finish(),
   )
 }
+
+// A job on which a cutter makes 100 parts.
+pub fn Shop.add_job(
+  self,
+  smallest: Millimeters,
+  largest: Millimeters,
+  parts_per_day: Int = 10,
+  family: Str = "end mill",
+) -> Reply {
+  admin().post(
+    "{@path}/jobs",
+    json.object()
+      .put("name", "{@attendant.name}'s slot")
+      .put("family", family)
+      .put("min_diameter_mm", smallest)
+      .put("max_diameter_mm", largest)
+      .put("parts_per_day", parts_per_day)
+      .put("parts_per_cutter", 100)
+      .finish(),
+  )
+}

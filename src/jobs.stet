@@ -1,0 +1,98 @@
+// The work that a workshop uses its cutters for.
+import error
+import json { Json }
+import sql { Row }
+import server/db { Page, Tx }
+import server/http { Created }
+import server/row
+import server/row_ids { Id }
+import server/verbs { Verbs }
+import ./access { Attendant, Jobs, Manager, Pass }
+import ./units { Diameter, Name, Paging }
+
+pub fn add_routes(edit router: http.Router<Text>) {
+  router.query("GET /workshops/:workshop/jobs", list_jobs)
+  router.change("POST /workshops/:workshop/jobs", add_job)
+  router.change("PATCH /workshops/:workshop/jobs/:id", change_job)
+}
+
+const max_active_jobs = 200
+
+pub type Parts = Int where 1 <= it <= 1_000_000
+
+pub data Job is Json, Row {
+  id: Id<Jobs>,
+  name: Text,
+  family: Text,
+  min_diameter_mm: Diameter,
+  max_diameter_mm: Diameter,
+  parts_per_day: Parts,
+  parts_per_cutter: Parts,  // how many a sharp cutter makes before it's worn
+  is_active: Bool,
+}
+
+pub fn find(edit tx: Tx, pass: Pass, id: Id<Jobs>) -> Job {
+  error.found(tx.find<Job>(access.jobs(pass), id))
+}
+
+fn list_jobs(caller: Attendant, edit tx: Tx, paging: Paging) -> Page<Job> {
+  tx.page<Job>(access.jobs(caller.pass), "id", paging.page())
+}
+
+data NewJob is Json {
+  name: Name,
+  family: Name,
+  min_diameter_mm: Diameter,
+  max_diameter_mm: Diameter,
+  parts_per_day: Parts,
+  parts_per_cutter: Parts,
+}
+
+fn add_job(manager: Manager, edit tx: Tx, new: NewJob) -> Created<Job> {
+  error.check(
+    new.min_diameter_mm <= new.max_diameter_mm,
+    "min_diameter_mm is above max_diameter_mm",
+  )
+
+  // A misspelled family would make a job that no cutter ever fits.
+  if tx.one<Int>("select id from {access.products()} where family = {new.family} limit 1") is none {
+    fail error.conflict("no product is of that family", code: "unknown_family")
+  }
+
+  job = row.required(tx.execute_one<Job>("""
+    insert into {access.editable_jobs(manager)}
+      (name, family, min_diameter_mm, max_diameter_mm, parts_per_day, parts_per_cutter)
+    values ({new.name}, {new.family}, {new.min_diameter_mm}, {new.max_diameter_mm},
+      {new.parts_per_day}, {new.parts_per_cutter})
+    returning *
+    """))
+  check_quota(edit tx, manager.pass)
+  Created(job)
+}
+
+// A job's family and size range are left out, since cutters have been issued on the strength of
+// them.
+data Workload is Json, Row {
+  name: Name,
+  parts_per_day: Parts,
+  parts_per_cutter: Parts,
+  is_active: Bool,
+}
+
+data Editable is Row { id: Id<Jobs>, workload: Workload }
+
+fn change_job(manager: Manager, edit tx: Tx, id: Id<Jobs>, patch: http.Patch<Workload>) -> Job {
+  jobs = access.editable_jobs(manager)
+  current = error.found(tx.find<Editable>(jobs, id))
+  tx.save(jobs, current, Editable { id, workload: patch.applied_to(current.workload) })
+  check_quota(edit tx, manager.pass)
+  find(edit tx, manager.pass, id)
+}
+
+// Call this after a write, which its failure rolls back.
+fn check_quota(edit tx: Tx, pass: Pass) {
+  active = row.required(tx.one<Int>("select count(*) from {access.jobs(pass)} where is_active"))
+  if active > max_active_jobs {
+    fail error.conflict("a workshop can have {max_active_jobs} active jobs", code: "quota")
+  }
+}
