@@ -1,0 +1,55 @@
+// Plain values for the tests that need no server.
+import time { Date }
+import server/row_ids { Id }
+import ./jobs { Job, Parts }
+import ./lifecycle { Cutter }
+import ./products { Product }
+import ./units { Diameter, Price }
+
+pub fn march(day: Int) -> Date { Date.of(2027, 3, day) else panic("March has that day") }
+
+// An end mill that can lose 1 mm in all. A regrind takes 0.2 mm and 7 days, and costs 15.
+pub fn end_mill(id: Int = 1, diameter: Diameter = 12, price: Price = 60) -> Product {
+  Product {
+    id: Id(id),
+    sku: "EM{id}",
+    family: "end mill",
+    diameter_mm: diameter,
+    min_diameter_mm: Diameter.of(diameter - 1) else panic("it's over 1 mm"),
+    loss_mm: 0.2,
+    price,
+    regrind_price: 15,
+    regrind_days: 7,
+    is_offered: true,
+  }
+}
+
+// A job on which an end mill makes 100 parts.
+pub fn slotting(id: Int, smallest: Diameter, largest: Diameter, parts_per_day: Parts = 10) -> Job {
+  Job {
+    id: Id(id),
+    name: "slot {id}",
+    family: "end mill",
+    min_diameter_mm: smallest,
+    max_diameter_mm: largest,
+    parts_per_day,
+    parts_per_cutter: 100,
+    is_active: true,
+  }
+}
+
+pub fn sharp(id: Int, diameter: Diameter) -> Cutter {
+  Cutter { id, product_id: Id(1), diameter_mm: diameter }
+}
+
+pub fn worn(id: Int, diameter: Diameter) -> Cutter {
+  Cutter { ..sharp(id, diameter), is_worn: true }
+}
+
+pub fn away(id: Int, diameter: Diameter, due_on: Date) -> Cutter {
+  worn(id, diameter).after(:send(1, due_on), end_mill())
+}
+
+pub fn in_use(id: Int, diameter: Diameter, job: Job, since: Date) -> Cutter {
+  sharp(id, diameter).after(:issue(job, since), end_mill())
+}
