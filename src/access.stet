@@ -162,3 +162,31 @@ pub fn jobs(pass: Pass) -> sql.Rows<Jobs> { Jobs.readable(pass.workshop) }
 pub fn editable_jobs(manager: Manager) -> sql.Writable<Jobs> {
   Jobs.writable(manager.pass.workshop)
 }
+
+// ## Cutters
+
+pub type Deliveries {}
+
+Deliveries is tables.OfTenant {
+  Tenant = Workshops
+  name = "delivery"
+  tenant_column = "workshop_id"
+}
+
+pub fn deliveries(pass: Pass) -> sql.Rows<Deliveries> { Deliveries.readable(pass.workshop) }
+
+pub fn editable_deliveries(manager: Manager) -> sql.Writable<Deliveries> {
+  Deliveries.writable(manager.pass.workshop)
+}
+
+pub type Cutters {}
+
+Cutters is tables.OfTenant {
+  Tenant = Workshops
+  name = "cutter"
+  tenant_column = "workshop_id"
+  fixed = ["delivery_id"]
+}
+
+pub fn cutters(pass: Pass) -> sql.Rows<Cutters> { Cutters.readable(pass.workshop) }
+pub fn editable_cutters(pass: Pass) -> sql.Writable<Cutters> { Cutters.writable(pass.workshop) }

@@ -1,5 +1,6 @@
 // The tables, and the rules that the database keeps whichever route or program writes to it.
 import server/db
+import server/db_rules
 import server/idempotency_sql
 
 pub type Migrations {}
@@ -61,6 +62,65 @@ pub Migrations is db.Schema {
           is_active boolean not null default true,
           check (0 < min_diameter_mm and min_diameter_mm <= max_diameter_mm),
           unique (workshop_id, id))
+        """,
+    ),
+    db.step(
+      "create_delivery",
+      """
+        create table delivery (
+          id bigserial primary key,
+          workshop_id bigint not null references workshop,
+          product_id bigint not null references product,
+          quantity integer not null check (quantity > 0),
+          cost numeric(11, 2) not null,
+          delivered_at timestamptz not null default now(),
+          unique (workshop_id, id))
+        """,
+    ),
+    db.step(
+      "create_cutter",
+      """
+        create table cutter (
+          id bigserial primary key,
+          workshop_id bigint not null,
+          delivery_id bigint not null,
+          product_id bigint not null references product,
+          diameter_mm numeric(7, 3) not null check (diameter_mm > 0),
+          state text not null default 'in_stock',
+          is_worn boolean not null default false,
+          regrinds integer not null default 0,
+          job_id bigint,
+          issued_on date,
+          batch_id bigint,
+          due_on date,
+          expected_mm numeric(7, 3),
+          unique (workshop_id, id),
+          foreign key (workshop_id, delivery_id) references delivery (workshop_id, id),
+          foreign key (workshop_id, job_id) references job (workshop_id, id),
+          constraint known_state check (state in ('in_stock', 'in_use', 'away', 'scrapped')),
+          constraint issued_while_in_use check ((state = 'in_use') = (issued_on is not null)),
+          constraint in_batch_while_away check (
+            num_nonnulls(batch_id, due_on, expected_mm) = case state when 'away' then 3 else 0 end));
+        create index cutter_by_delivery on cutter (delivery_id);
+        create index cutter_by_state on cutter (workshop_id, state, id);
+        create index cutter_by_job on cutter (job_id)
+        """,
+    ),
+    db_rules.always(
+      "every_cutter_is_accounted_for",
+      "delivery",
+      "quantity = (select count(*) from cutter where delivery_id = delivery.id)",
+    ),
+    db_rules.on_update("diameter_never_increases", "cutter", "new.diameter_mm <= old.diameter_mm"),
+    db_rules.on_update("scrapped_is_final", "cutter", "old.state <> 'scrapped'"),
+    db_rules.always(
+      "cutter_in_use_fits_its_job",
+      "cutter",
+      """
+        state <> 'in_use' or exists (
+          select 1 from job
+          where job.id = cutter.job_id
+            and cutter.diameter_mm between job.min_diameter_mm and job.max_diameter_mm)
         """,
     ),
   ]

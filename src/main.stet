@@ -13,6 +13,7 @@ import ./accounts
 import ./database
 import ./jobs
 import ./products
+import ./stock
 import ./workshops
 
 fn add_routes(edit router: http.Router<Text>) {
@@ -20,6 +21,7 @@ fn add_routes(edit router: http.Router<Text>) {
   accounts.add_routes(edit router)
   products.add_routes(edit router)
   jobs.add_routes(edit router)
+  stock.add_routes(edit router)
   router.health("/healthz", () => true)
 }
 

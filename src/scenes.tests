@@ -86,3 +86,19 @@ pub fn Shop.add_job(
       .finish(),
   )
 }
+
+pub fn Shop.deliver(self, product_id: Int, quantity: Int) -> Reply {
+  body = json.object().put("product_id", product_id).put("quantity", quantity).finish()
+  admin().post("{@path}/deliveries", body)
+}
+
+pub fn Shop.get(self, path: Str) -> Reply { @attendant.get("{@path}{path}") }
+
+// Starts an empty server off with product 1, and a workshop that has job 1 and cutters 1, 2 and 3.
+// They're 12 mm, and the job takes 11.8 to 12.
+pub fn stocked_shop() -> Shop {
+  shop = add_shop("Acme")
+  _ = created(shop.deliver(created(offer_product("EM12")), 3))
+  _ = created(shop.add_job(11.8, 12))
+  shop
+}

@@ -1,0 +1,51 @@
+// The database keeps the rules by itself, so these send it what no route would.
+import keys
+import sql
+import server/scenarios
+import server/test_db
+import ./scenes { stocked_shop, with_server }
+
+with scenarios, Keys, keys.KeyChecks = scenes.fake_keys()
+
+fn is_saved(statement: Sql) -> Bool {
+  with db.Pool = db.new_pool(), db.Db = test_db.of_scene() {
+    db.transaction(tx => tx.execute(db.unchecked(statement))) catch _ { return false }
+  }
+
+  true
+}
+
+test "the database refuses a cutter that grows" {
+  with_server(() => {
+    _ = stocked_shop()
+    expect is_saved("update cutter set diameter_mm = 11.9")
+    expect not is_saved("update cutter set diameter_mm = 11.901")
+  })
+}
+
+test "the database refuses a cutter in use outside its job's range" {
+  with_server(() => {
+    _ = stocked_shop()
+    expect is_saved("update cutter set diameter_mm = 11.799 where id = 2")
+    expect is_saved(
+      "update cutter set state = 'in_use', job_id = 1, issued_on = now() where id = 1"
+    )
+    expect not is_saved(
+      "update cutter set state = 'in_use', job_id = 1, issued_on = now() where id = 2"
+    )
+    expect not is_saved("update job set max_diameter_mm = 11.999")
+  })
+}
+
+test "the database refuses to lose a cutter, invent one or bring one back" {
+  with_server(() => {
+    _ = stocked_shop()
+    expect not is_saved("delete from cutter where id = 1")
+    expect not is_saved("update cutter set state = 'lost'")
+    expect not is_saved("""
+      insert into cutter (workshop_id, delivery_id, product_id, diameter_mm) values (1, 1, 1, 12)
+      """)
+    expect is_saved("update cutter set state = 'scrapped'")
+    expect not is_saved("update cutter set state = 'in_stock'")
+  })
+}

@@ -1,0 +1,84 @@
+// Supplying a workshop with cutters, and saying where they all are.
+import error
+import json { Json }
+import sql { Row }
+import server/db { Page, Tx }
+import server/http { Created }
+import server/row
+import server/row_ids { Id }
+import server/verbs { Verbs }
+import ./access { Attendant, Jobs, Manager, Pass, Products }
+import ./lifecycle { Cutter, State }
+import ./products
+import ./units { Diameter, Money, Paging }
+
+pub fn add_routes(edit router: http.Router<Text>) {
+  router.change("POST /workshops/:workshop/deliveries", deliver)
+  router.query("GET /workshops/:workshop/cutters", list_cutters)
+  router.query("GET /workshops/:workshop/cutters/:id", show_cutter)
+  router.query("GET /workshops/:workshop/inventory", show_inventory)
+}
+
+// Scrapped cutters don't count toward this.
+const max_cutters = 10_000
+
+type Quantity = Int where 1 <= it <= 1000
+
+data NewDelivery is Json { product_id: Id<Products>, quantity: Quantity }
+data Delivery is Json { id: Int, cost: Money, cutter_ids: List<Int> }
+
+fn deliver(manager: Manager, edit tx: Tx, new: NewDelivery) -> Created<Delivery> {
+  product = products.find(edit tx, new.product_id)
+  if not product.is_offered {
+    fail error.conflict("that product is discontinued", code: "not_offered")
+  }
+
+  cutters = access.editable_cutters(manager.pass)
+  held = row.required(tx.one<Int>("select count(*) from {cutters} where state <> 'scrapped'"))
+  if held + new.quantity > max_cutters {
+    fail error.conflict("a workshop can have {max_cutters} cutters", code: "quota")
+  }
+
+  cost: Money = product.price * new.quantity
+  id = row.required(tx.execute_one<Int>("""
+    insert into {access.editable_deliveries(manager)} (product_id, quantity, cost)
+    values ({product.id}, {new.quantity}, {cost}) returning id
+    """))
+  cutter = NewCutter { delivery_id: id, product_id: product.id, diameter_mm: product.diameter_mm }
+  _ = tx.insert_all(cutters, List.filled(new.quantity, cutter))
+  cutter_ids = tx.all<Int>("select id from {cutters} where delivery_id = {id} order by id")
+  Created(Delivery { id, cost, cutter_ids })
+}
+
+data NewCutter is Row { delivery_id: Int, product_id: Id<Products>, diameter_mm: Diameter }
+
+pub fn find(edit tx: Tx, pass: Pass, id: Int) -> Cutter {
+  error.found(tx.find<Cutter>(access.cutters(pass), id))
+}
+
+fn show_cutter(caller: Attendant, edit tx: Tx, id: Int) -> Cutter { find(edit tx, caller.pass, id) }
+
+data Filter is http.Query { state: State? = none, is_worn: Bool? = none, job_id: Id<Jobs>? = none }
+
+fn list_cutters(caller: Attendant, edit tx: Tx, filter: Filter, paging: Paging) -> Page<Cutter> {
+  var rows = access.cutters(caller.pass)
+  if filter.state is some(state) { rows = rows.where("state = {state}") }
+  if filter.is_worn is some(is_worn) { rows = rows.where("is_worn = {is_worn}") }
+  if filter.job_id is some(job_id) { rows = rows.where("job_id = {job_id}") }
+  tx.page<Cutter>(rows, "id", paging.page())
+}
+
+data Inventory is Json, Row { supplied: Int, in_stock: Int, in_use: Int, away: Int, scrapped: Int }
+
+// `supplied` comes from the deliveries and not from the cutters, so a reader can check the sum.
+fn show_inventory(caller: Attendant, edit tx: Tx) -> Inventory {
+  row.required(tx.one<Inventory>("""
+    select
+      (select coalesce(sum(quantity), 0) from {access.deliveries(caller.pass)}) as supplied,
+      count(*) filter (where state = 'in_stock') as in_stock,
+      count(*) filter (where state = 'in_use') as in_use,
+      count(*) filter (where state = 'away') as away,
+      count(*) filter (where state = 'scrapped') as scrapped
+    from {access.cutters(caller.pass)}
+    """))
+}
