@@ -7,4 +7,6 @@ limits src/main.stet
 
   // One file says which rows a statement can reach. Plain SQL can reach any (stet doc POSTGRES).
   only src/access may use server/tables
+  only src/history, src/stock may use src/access.editable_cutters
+  only src/history may use src/access.editable_events
   nobody may use db.unchecked

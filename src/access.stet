@@ -46,21 +46,22 @@ pub fn sign_in(request: http.SignInRequest, admin_token: keys.Key) -> auth.SignI
 // ## Callers within a workshop
 
 // Shows that a caller was let into the workshop that the path names.
-pub check Pass { workshop: owned.TenantOf<Workshops> }
+pub check Pass { workshop: owned.TenantOf<Workshops>, pub account_id: Int }
 
 data InWorkshop { workshop: Int }
 
 // The tool maker's people are let into any workshop, and an attendant only into their own. To an
 // attendant, the others don't exist.
 fn let_in(caller: SignedIn<Text>, workshop_id: Int, edit tx: Tx) -> Pass {
+  account_id = caller.id.to_int() else panic("sign_in gives each caller their account's number")
   if caller.role == Int(Role.attendant) {
     (workshop, _) = Accounts.admit_in(edit tx, caller.owner(), "{workshop_id}")
-    return Pass { workshop }
+    return Pass { workshop, account_id }
   }
 
   workshop = owned.any_tenant<Workshops>("{workshop_id}")
   _ = error.found(tx.one<Int>("select id from {Workshops.readable(workshop)}"))
-  Pass { workshop }
+  Pass { workshop, account_id }
 }
 
 // One of the workshop's attendants, or a manager.
@@ -190,3 +191,14 @@ Cutters is tables.OfTenant {
 
 pub fn cutters(pass: Pass) -> sql.Rows<Cutters> { Cutters.readable(pass.workshop) }
 pub fn editable_cutters(pass: Pass) -> sql.Writable<Cutters> { Cutters.writable(pass.workshop) }
+
+pub type Events {}
+
+Events is tables.OfTenant {
+  Tenant = Workshops
+  name = "event"
+  tenant_column = "workshop_id"
+}
+
+pub fn events(pass: Pass) -> sql.Rows<Events> { Events.readable(pass.workshop) }
+pub fn editable_events(pass: Pass) -> sql.Writable<Events> { Events.writable(pass.workshop) }

@@ -123,5 +123,26 @@ pub Migrations is db.Schema {
             and cutter.diameter_mm between job.min_diameter_mm and job.max_diameter_mm)
         """,
     ),
+    db.step(
+      "create_event",
+      """
+        create table event (
+          id bigserial primary key,
+          workshop_id bigint not null,
+          cutter_id bigint not null,
+          kind text not null,
+          at timestamptz not null,
+          account_id bigint not null,
+          diameter_mm numeric(7, 3) not null,
+          job_id bigint,
+          batch_id bigint,
+          parts integer check (parts >= 0),
+          cost numeric(8, 2),
+          reason text,
+          foreign key (workshop_id, cutter_id) references cutter (workshop_id, id),
+          foreign key (workshop_id, job_id) references job (workshop_id, id));
+        create index event_by_cutter on event (workshop_id, cutter_id, id)
+        """,
+    ),
   ]
 }

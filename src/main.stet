@@ -10,7 +10,9 @@ import server/db { Db, Tx }
 import server/http
 import ./access { Role }
 import ./accounts
+import ./crib
 import ./database
+import ./history
 import ./jobs
 import ./products
 import ./stock
@@ -22,6 +24,8 @@ fn add_routes(edit router: http.Router<Text>) {
   products.add_routes(edit router)
   jobs.add_routes(edit router)
   stock.add_routes(edit router)
+  crib.add_routes(edit router)
+  history.add_routes(edit router)
   router.health("/healthz", () => true)
 }
 

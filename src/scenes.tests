@@ -102,3 +102,17 @@ pub fn stocked_shop() -> Shop {
   _ = created(shop.add_job(11.8, 12))
   shop
 }
+
+pub fn Shop.issue(self, cutter_id: Int, job_id: Int) -> Reply {
+  body = json.object().put("job_id", job_id).finish()
+  @attendant.post("{@path}/cutters/{cutter_id}/issue", body)
+}
+
+pub fn Shop.take_back(self, cutter_id: Int, is_worn: Bool = true) -> Reply {
+  body = json.object().put("parts", 100).put("is_worn", is_worn).finish()
+  @attendant.post("{@path}/cutters/{cutter_id}/return", body)
+}
+
+pub fn Shop.scrap(self, cutter_id: Int) -> Reply {
+  @attendant.post("{@path}/cutters/{cutter_id}/scrap", `{"reason":"chipped"}`)
+}
