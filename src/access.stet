@@ -12,6 +12,7 @@ import server/owned
 import server/row_ids
 import server/tables { Admits }
 import server/verbs
+import ./grinding { Waiting }
 import ./products { Product }
 
 // ## Signing in
@@ -72,6 +73,17 @@ pub Attendant is verbs.Caller<Text> {
   fn admit(take by: SignedIn<Text>, given: InWorkshop, edit tx: Tx) -> Attendant {
     if by.role == Int(Role.grinder) { fail error.forbidden() }
     Attendant { pass: let_in(by, given.workshop, edit tx) }
+  }
+}
+
+// A grinder or a manager.
+pub check Grinder { pub pass: Pass }
+
+pub Grinder is verbs.Caller<Text> {
+  checks = ["in_workshop"]
+  role = Int(Role.grinder)
+  fn admit(take by: SignedIn<Text>, given: InWorkshop, edit tx: Tx) -> Grinder {
+    Grinder { pass: let_in(by, given.workshop, edit tx) }
   }
 }
 
@@ -202,3 +214,28 @@ Events is tables.OfTenant {
 
 pub fn events(pass: Pass) -> sql.Rows<Events> { Events.readable(pass.workshop) }
 pub fn editable_events(pass: Pass) -> sql.Writable<Events> { Events.writable(pass.workshop) }
+
+// ## Grinding
+
+pub type Batches {}
+
+Batches is tables.OfTenant {
+  Tenant = Workshops
+  name = "batch"
+  tenant_column = "workshop_id"
+}
+
+pub fn editable_batches(caller: Attendant) -> sql.Writable<Batches> {
+  Batches.writable(caller.pass.workshop)
+}
+
+const grinder_rank = 1
+expect grinder_rank == Int(Role.grinder)
+
+// A grinder or a manager, on a route that names no workshop.
+pub type AnyGrinder = verbs.HasRole<Text, grinder_rank>
+
+// Every workshop's cutters that are away for regrinding.
+pub fn waiting_cutters(_: AnyGrinder) -> sql.Rows<Waiting> {
+  Cutters.whole().any_owner_read<Waiting>("state = 'away'")
+}

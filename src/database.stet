@@ -144,5 +144,18 @@ pub Migrations is db.Schema {
         create index event_by_cutter on event (workshop_id, cutter_id, id)
         """,
     ),
+    db.step(
+      "create_batch",
+      """
+        create table batch (
+          id bigserial primary key,
+          workshop_id bigint not null references workshop,
+          sent_on date not null,
+          unique (workshop_id, id));
+        alter table cutter add foreign key (workshop_id, batch_id) references batch (workshop_id, id);
+        alter table event add foreign key (workshop_id, batch_id) references batch (workshop_id, id);
+        create index cutter_away on cutter (id) where state = 'away'
+        """,
+    ),
   ]
 }

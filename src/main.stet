@@ -12,6 +12,7 @@ import ./access { Role }
 import ./accounts
 import ./crib
 import ./database
+import ./grinding
 import ./history
 import ./jobs
 import ./products
@@ -26,6 +27,7 @@ fn add_routes(edit router: http.Router<Text>) {
   stock.add_routes(edit router)
   crib.add_routes(edit router)
   history.add_routes(edit router)
+  grinding.add_routes(edit router)
   router.health("/healthz", () => true)
 }
 

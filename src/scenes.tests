@@ -116,3 +116,23 @@ pub fn Shop.take_back(self, cutter_id: Int, is_worn: Bool = true) -> Reply {
 pub fn Shop.scrap(self, cutter_id: Int) -> Reply {
   @attendant.post("{@path}/cutters/{cutter_id}/scrap", `{"reason":"chipped"}`)
 }
+
+// Has each of the cutters make 100 parts on a job, and come back worn.
+pub fn Shop.wear_out(self, cutter_ids: [Int], job_id: Int = 1) {
+  for id in cutter_ids {
+    expect @issue(id, job_id).status() == 200 and @take_back(id).status() == 200
+  }
+}
+
+pub fn Shop.send(self, cutter_ids: [Int]) -> Reply {
+  @attendant.post("{@path}/batches", json.object().put("cutter_ids", cutter_ids).finish())
+}
+
+pub fn Shop.regrind(self, grinder: TestClient, cutter_id: Int, diameter: Millimeters) -> Reply {
+  body = json.object().put("diameter_mm", diameter).finish()
+  grinder.post("{@path}/cutters/{cutter_id}/regrind", body)
+}
+
+pub fn Shop.reject(self, grinder: TestClient, cutter_id: Int) -> Reply {
+  grinder.post("{@path}/cutters/{cutter_id}/reject", `{"reason":"cracked"}`)
+}

@@ -1,4 +1,5 @@
-// The kinds of value that come in from callers, each with its range.
+// The kinds of value that the whole service uses, each with its range.
+import time { Date }
 import server/owned
 
 // A list's `after` and `limit`, from the query string.
@@ -16,3 +17,7 @@ pub type Diameter = Millimeters where 0 < it <= 1000
 // All amounts are in the tool maker's one currency.
 pub type Money = Decimal(2)
 pub type Price = Money where 0 <= it <= 100_000
+
+pub fn day_after(date: Date, days: Int) -> Date {
+  date.plus_days(days) else panic("the service only looks months ahead, and it isn't yet 9999")
+}
