@@ -1,0 +1,78 @@
+test "a cutter moves over to make room for one that suits fewer jobs" {
+  shares = share_out([Offer { jobs: [0, 1] }, Offer { jobs: [0] }], [[1], [1]])
+  expect shares == [
+    Share { offer: 1, choice: 0, day: 0, count: 1 },
+    Share { offer: 0, choice: 1, day: 0, count: 1 },
+  ]
+}
+
+test "a cutter goes to its usual job, or else to the one that needs it first" {
+  needs: List<List<Size>> = [[0, 1], [1, 0]]
+  expect share_out([Offer { jobs: [0, 1], usual_job: 0 }], needs).map(share => share.choice) == [0]
+  expect share_out([Offer { jobs: [0, 1] }], needs).map(share => share.choice) == [1]
+}
+
+test "a cutter that would be late is only used if nothing else can be" {
+  slow = Offer { jobs: [0], ready_day: 5 }
+  expect share_out([slow, Offer { jobs: [0] }], [[1]]).map(share => share.offer) == [1]
+  expect share_out([slow], [[1]]).map(share => share.offer) == [0]
+}
+
+type Few = Int where 0 <= it <= 2
+
+data SmallOffer { suits: [Bool; 3], usual_job: Few, ready_day: Few, count: Few }
+
+// Tries every way to give each of `wanted` a cutter on time or leave it unmet. Returns the fewest
+// unmet, and the lowest cost for that, if each offer's price is its position.
+fn best_by_trial(wanted: [Slot], edit offers: List<Offer>) -> (Int, Int) {
+  slot = wanted.first() else return (0, 0)
+  (unmet, cost) = best_by_trial(wanted[1..], edit offers)
+  var best = (unmet + 1, cost)
+  for price in 0..offers.size {
+    if offers[price].count == 0 or offers[price].ready_day > slot.day { continue }
+    if not offers[price].jobs.has(slot.job) { continue }
+    offers[price].count -= 1
+    (rest_unmet, rest_cost) = best_by_trial(wanted[1..], edit offers)
+    offers[price].count += 1
+    if (rest_unmet, rest_cost + price) < best { best = (rest_unmet, rest_cost + price) }
+  }
+
+  best
+}
+
+test "it meets as many needs on time as any way can, as cheaply, and uses nothing twice" (
+  small: [SmallOffer; 6],
+  slots: [(Few, Few); 6],
+) {
+  var offers = small.map(offer => {
+    var jobs = List<Size>()
+    for job, suits in offer.suits {
+      if suits { jobs.push(job) }
+    }
+
+    Offer { jobs, usual_job: offer.usual_job, ready_day: offer.ready_day, count: offer.count }
+  })
+
+  wanted = slots.map(((job, day)) => Slot { job, day })
+  var needs = List.filled(3, List.filled(3, Size(0)))
+  for slot in wanted { needs[slot.job][slot.day] += 1 }
+
+  shares = share_out(offers, needs)
+  on_time = shares.filter(share => offers[share.offer].ready_day <= share.day)
+  expect (
+    wanted.size - on_time.sum(share => share.count),
+    on_time.sum(share => share.count * share.offer),
+  ) == best_by_trial(wanted, edit offers)
+
+  for share in shares {
+    job = offers[share.offer].jobs[share.choice]
+    expect 0 < share.count <= min(offers[share.offer].count, needs[job][share.day])
+    offers[share.offer].count -= share.count
+    needs[job][share.day] -= share.count
+  }
+
+  // No cutter is left over while a job that it suits goes without.
+  for offer in offers {
+    expect offer.count == 0 or offer.jobs.all(job => needs[job].sum() == 0)
+  }
+}
