@@ -7,12 +7,7 @@
 // never dropped, so offers that come cheapest first give the cheapest of the fullest matchings.
 
 // Cutters that are alike. A job is a position in the list of needs, and today is day 0.
-pub data Offer {
-  jobs: List<Size>,
-  usual_job: Size? = none,  // one of `jobs`, which is tried first
-  ready_day: Size = 0,
-  count: Size = 1,
-}
+pub data Offer { jobs: List<Size>, ready_day: Size = 0, count: Size = 1 }
 
 // `count` of an offer's cutters meet a need on `day`, of the job at `choice` in that offer's
 // `jobs`.
@@ -75,7 +70,7 @@ fn Matcher.search(edit self, first: Size) -> (List<Link>, Slot)? {
   var at: Size = 0
   while at < links.size {
     offer = @offers[links[at].offer]
-    if @best_open_slot(offer, reached_from) is some(free) {
+    if @earliest_open_slot(offer, reached_from) is some(free) {
       links.truncate(at + 1)
       return (links, free)
     }
@@ -98,16 +93,13 @@ fn Matcher.search(edit self, first: Size) -> (List<Link>, Slot)? {
   none
 }
 
-// Returns the earliest unmet need of the offer's usual job, or else of any job that it suits.
-fn Matcher.best_open_slot(self, offer: Offer, reached_from: [Size]) -> Slot? {
+// Returns the earliest unmet need that the offer can meet.
+fn Matcher.earliest_open_slot(self, offer: Offer, reached_from: [Size]) -> Slot? {
   var best: Slot? = none
   for job in offer.jobs {
-    is_usual = job == offer.usual_job
     for day in offer.ready_day..reached_from[job] {
-      if not is_usual and best is some(slot) and slot.day <= day { break }
-      if @open[job][day] == 0 { continue }
-      if is_usual { return Slot { job, day } }
-      best = Slot { job, day }
+      if best is some(slot) and slot.day <= day { break }
+      if @open[job][day] > 0 { best = Slot { job, day } }
     }
   }
 

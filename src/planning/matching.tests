@@ -6,9 +6,8 @@ test "a cutter moves over to make room for one that suits fewer jobs" {
   ]
 }
 
-test "a cutter goes to its usual job, or else to the one that needs it first" {
+test "a cutter goes to the job that needs it first" {
   needs: List<List<Size>> = [[0, 1], [1, 0]]
-  expect share_out([Offer { jobs: [0, 1], usual_job: 0 }], needs).map(share => share.choice) == [0]
   expect share_out([Offer { jobs: [0, 1] }], needs).map(share => share.choice) == [1]
 }
 
@@ -20,7 +19,7 @@ test "a cutter that would be late is only used if nothing else can be" {
 
 type Few = Int where 0 <= it <= 2
 
-data SmallOffer { suits: [Bool; 3], usual_job: Few, ready_day: Few, count: Few }
+data SmallOffer { suits: [Bool; 3], ready_day: Few, count: Few }
 
 // Tries every way to give each of `wanted` a cutter on time or leave it unmet. Returns the fewest
 // unmet, and the lowest cost for that, if each offer's price is its position.
@@ -50,7 +49,7 @@ test "it meets as many needs on time as any way can, as cheaply, and uses nothin
       if suits { jobs.push(job) }
     }
 
-    Offer { jobs, usual_job: offer.usual_job, ready_day: offer.ready_day, count: offer.count }
+    Offer { jobs, ready_day: offer.ready_day, count: offer.count }
   })
 
   wanted = slots.map(((job, day)) => Slot { job, day })
