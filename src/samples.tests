@@ -3,6 +3,7 @@ import time { Date }
 import server/row_ids { Id }
 import ./jobs { Job, Parts }
 import ./lifecycle { Cutter }
+import ./planning/outlook { Days, Outlook }
 import ./products { Product }
 import ./units { Diameter, Price }
 
@@ -52,4 +53,20 @@ pub fn away(id: Int, diameter: Diameter, due_on: Date) -> Cutter {
 
 pub fn in_use(id: Int, diameter: Diameter, job: Job, since: Date) -> Cutter {
   sharp(id, diameter).after(:issue(job, since), end_mill())
+}
+
+// A workshop on March 1.
+pub fn workshop(
+  jobs: [Job],
+  cutters: [Cutter],
+  products: [Product] = [end_mill()],
+  days: Days = 14,
+) -> Outlook {
+  Outlook {
+    today: march(1),
+    days,
+    jobs,
+    cutters,
+    products: Map.of(products, product => (product.id, copy product)),
+  }
 }

@@ -1,0 +1,150 @@
+// What a workshop's jobs will need in the coming days, and where sharp cutters could come from. The
+// forecast and the plan are both worked out from this.
+import time { Date }
+import server/row_ids { Id }
+import ../access { Products }
+import ../jobs { Job }
+import ../lifecycle { Cutter, misfit }
+import ../products { Product }
+import ../units { Diameter, Price }
+import ./matching { Offer }
+
+pub type Days = Int where 1 <= it <= 90
+
+// A workshop at one moment, and how far to look ahead. Today is day 0.
+pub data Outlook {
+  today: Date,
+  days: Days,
+  jobs: List<Job>,
+  cutters: List<Cutter>,
+  products: Map<Id<Products>, Product>,  // those of its cutters, and those that its jobs could buy
+}
+
+pub fn Outlook.date(self, day: Int) -> Date { units.day_after(@today, day) }
+
+pub fn Outlook.product_of(self, cutter: Cutter) -> read Product {
+  @products.get(cutter.product_id) else panic("a cutter's product is loaded with it")
+}
+
+// ## Demand
+
+// Returns how many sharp cutters `job` takes on each day.
+pub fn Outlook.needs_of(self, job: Job) -> List<Size> {
+  if not job.is_active { return List.filled(@days, Size(0)) }
+  var parts_left = 0
+  for cutter in @cutters {
+    if cutter.job_id == job.id and cutter.issued_on is some(issued_on) {
+      // Nobody says how several cutters share a job's work, so each is charged with all of it.
+      days_used = max(time.days_between(issued_on, @today), 0)
+      parts_left += max(job.parts_per_cutter - days_used * job.parts_per_day, 0)
+    }
+  }
+
+  List.filled_by(@days, day => {
+    Size(cutters_for(job, day + 1, parts_left) - cutters_for(job, day, parts_left))
+  })
+}
+
+// Returns the fewest sharp cutters that keep `job` going for `days`, once those that it has in use
+// have made their `parts_left`.
+fn cutters_for(job: Job, days: Int, parts_left: Int) -> Int {
+  claim result >= 0 and parts_left + result * job.parts_per_cutter >= days * job.parts_per_day
+  claim result == 0 or parts_left + (result - 1) * job.parts_per_cutter < days * job.parts_per_day
+
+  max(days * job.parts_per_day - parts_left, 0).ceil_div(job.parts_per_cutter)
+}
+
+// ## Supply
+
+pub type Source = shelf(Cutter) | grinder(Cutter) | regrind(Cutter) | purchase
+
+// A cutter as it will be once it's sharp, or any number of new ones.
+pub data Supply { source: Source, product: Product, diameter: Diameter, ready_day: Size }
+
+pub fn Supply.cutter(self) -> Cutter? {
+  match @source {
+    :shelf(cutter) | :grinder(cutter) | :regrind(cutter) => cutter
+    :purchase => none
+  }
+}
+
+// What's still to be decided and paid for each. A regrind that's under way is already decided.
+pub fn Supply.price(self) -> Price {
+  match @source {
+    :shelf(_) | :grinder(_) => 0
+    :regrind(_) => @product.regrind_price
+    :purchase => @product.price
+  }
+}
+
+// Returns none for a cutter that's in use, scrapped, or worn with too little left to grind.
+pub fn Outlook.supply_from(self, cutter: Cutter) -> Supply? {
+  product = @product_of(cutter)
+  match cutter.state {
+    :in_stock if cutter.is_worn => Supply {
+      source: :regrind(cutter),
+      product,
+      diameter: try cutter.next_size(product),
+      ready_day: product.regrind_days,
+    }
+    :in_stock => Supply {
+      source: :shelf(cutter),
+      product,
+      diameter: cutter.diameter_mm,
+      ready_day: 0,
+    }
+    :away => {
+      (some(due_on), some(diameter)) = (cutter.due_on, cutter.expected_mm)
+        else panic("the database keeps both while a cutter is away")
+
+      // One that's due and isn't here can't be counted on for today.
+      ready_day = max(time.days_between(@today, due_on), 1)
+      Supply { source: :grinder(cutter), product, diameter, ready_day }
+    }
+    :in_use | :scrapped => none
+  }
+}
+
+// ## Bringing them together
+
+// `count` cutters from `supply` meet a need that `job` has on `day`.
+pub data Allotment { supply: Supply, job: Job, day: Size, count: Size }
+
+pub fn Allotment.is_late(self) -> Bool { @supply.ready_day > @day }
+
+// Meets as many of the jobs' needs as `supplies` can, as cheaply as they can.
+pub fn Outlook.allot(self, supplies: [Supply]) -> List<Allotment> {
+  ranked = supplies.sorted_by(supply => @rank(supply))
+  needs = @jobs.map(job => @needs_of(job))
+  total = needs.sum(days => days.sum())
+  offers = ranked.map(supply => Offer {
+    jobs: @takers(supply.product.family, supply.diameter),
+    ready_day: supply.ready_day,
+    count: if supply.source is :purchase { total } else { 1 },
+  })
+
+  matching.share_out(offers, needs).map(share => {
+    job = @jobs[offers[share.offer].jobs[share.choice]]
+    Allotment { supply: ranked[share.offer], job, day: share.day, count: share.count }
+  })
+}
+
+// Returns the positions in `jobs` of those that could use a sharp cutter of this family and size.
+pub fn Outlook.takers(self, family: Str, diameter: Diameter) -> List<Size> {
+  var takers = List<Size>()
+  for index, job in @jobs {
+    if misfit(job, family, diameter) is none { takers.push(index) }
+  }
+
+  takers
+}
+
+// Supplies are taken in this order, so the cheapest go first.
+fn Outlook.rank(self, supply: Supply) -> (Price, Bool, Int, Int, Int) {
+  // Of two new cutters at one price, the larger has more regrinds ahead of it.
+  if supply.source is :purchase { return (supply.price(), true, 0, 0, -supply.diameter.units) }
+
+  // Cutters that suit few jobs choose first, and small ones are used up before large.
+  choices = @takers(supply.product.family, supply.diameter).size
+  (supply.price(), false, supply.ready_day, choices, supply.diameter.units)
+}

@@ -1,0 +1,43 @@
+import ../samples { away, in_use, march, sharp, slotting, workshop, worn }
+
+test "a job takes a cutter on each day that the last one runs out" {
+  (slow, fast) = (slotting(1, 11, 12, parts_per_day: 40), slotting(2, 11, 12, parts_per_day: 250))
+  outlook = workshop([slow, fast], [], days: 6)
+  expect outlook.needs_of(slow) == [1, 0, 1, 0, 0, 1]
+  expect outlook.needs_of(fast) == [3, 2, 3, 2, 3, 2]
+  expect outlook.needs_of(Job { ..fast, is_active: false }).sum() == 0
+}
+
+test "a cutter in use counts for what it should have left" {
+  (job, other) = (slotting(1, 11, 12, parts_per_day: 50), slotting(2, 11, 12))
+  cutters = [in_use(1, 12, job, march(1)), in_use(2, 12, other, march(1))]
+  var outlook = workshop([job, other], cutters, days: 3)
+  expect outlook.needs_of(job) == [0, 0, 1]
+  outlook.today = march(2)
+  expect outlook.needs_of(job) == [0, 1, 0]
+  outlook.today = march(30)
+  expect outlook.needs_of(job) == [1, 0, 1]
+}
+
+test "a cutter is counted at the size it will have, from the day it will be here" {
+  outlook = workshop([], [])
+  for (cutter, expected) in [
+    (sharp(1, 11.9), "11.900 on day 0"),
+    (worn(1, 11.9), "11.700 on day 7"),
+    (away(1, 11.9, march(4)), "11.700 on day 3"),
+    (away(1, 11.9, march(1)), "11.700 on day 1"),
+    (worn(1, 11.1), "never"),
+    (in_use(1, 12, slotting(1, 11, 12), march(1)), "never"),
+  ] {
+    supply = outlook.supply_from(cutter)
+    expect (supply.map(it => "{it.diameter} on day {it.ready_day}") else "never") == expected
+  }
+}
+
+test "the one cutter that suits a fussy job is kept for it" {
+  jobs = [slotting(1, 11, 12), slotting(2, 11.5, 11.5)]
+  outlook = workshop(jobs, [sharp(1, 11.5), sharp(2, 12)], days: 1)
+  allotments = outlook.allot(outlook.cutters.filter_map(cutter => outlook.supply_from(cutter)))
+  expect allotments.map(allotment => (allotment.job.id.value, allotment.supply.diameter.units))
+    == [(1, 12_000), (2, 11_500)]
+}
