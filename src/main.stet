@@ -15,6 +15,7 @@ import ./database
 import ./grinding
 import ./history
 import ./jobs
+import ./planning/routes as planning
 import ./products
 import ./stock
 import ./workshops
@@ -28,6 +29,7 @@ fn add_routes(edit router: http.Router<Text>) {
   crib.add_routes(edit router)
   history.add_routes(edit router)
   grinding.add_routes(edit router)
+  planning.add_routes(edit router)
   router.health("/healthz", () => true)
 }
 

@@ -1,8 +1,9 @@
 // What a workshop's jobs will need in the coming days, and where sharp cutters could come from. The
 // forecast and the plan are both worked out from this.
+import json { Json }
 import time { Date }
 import server/row_ids { Id }
-import ../access { Products }
+import ../access { Jobs, Products }
 import ../jobs { Job }
 import ../lifecycle { Cutter, misfit }
 import ../products { Product }
@@ -112,6 +113,8 @@ pub data Allotment { supply: Supply, job: Job, day: Size, count: Size }
 
 pub fn Allotment.is_late(self) -> Bool { @supply.ready_day > @day }
 
+pub fn Allotment.issue_day(self) -> Size { max(@day, @supply.ready_day) }
+
 // Meets as many of the jobs' needs as `supplies` can, as cheaply as they can.
 pub fn Outlook.allot(self, supplies: [Supply]) -> List<Allotment> {
   ranked = supplies.sorted_by(supply => @rank(supply))
@@ -147,4 +150,31 @@ fn Outlook.rank(self, supply: Supply) -> (Price, Bool, Int, Int, Int) {
   // Cutters that suit few jobs choose first, and small ones are used up before large.
   choices = @takers(supply.product.family, supply.diameter).size
   (supply.price(), false, supply.ready_day, choices, supply.diameter.units)
+}
+
+pub data Coverage is Json {
+  job_id: Id<Jobs>,
+  cutters_needed: Int,
+  cutters_on_time: Int,
+  runs_out_on: Date?,  // the first day on which it lacks a cutter
+}
+
+// Says how well `allotments` serve each job.
+pub fn Outlook.coverage(self, allotments: [Allotment]) -> List<Coverage> {
+  @jobs.map(job => {
+    needs = @needs_of(job)
+    var unmet = copy needs
+    for allotment in allotments {
+      if allotment.job.id == job.id and not allotment.is_late() {
+        unmet[allotment.day] -= allotment.count
+      }
+    }
+
+    Coverage {
+      job_id: job.id,
+      cutters_needed: needs.sum(),
+      cutters_on_time: needs.sum() - unmet.sum(),
+      runs_out_on: unmet.find_where(count => count > 0).map(day => @date(day)),
+    }
+  })
 }
