@@ -7,7 +7,8 @@ import ../access { Jobs, Products }
 import ../jobs { Job }
 import ../lifecycle { Cutter, misfit }
 import ../products { Product }
-import ../units { Diameter, Price }
+import ../units { Diameter, Price, UnitCost }
+import ./buying
 import ./matching { Offer }
 
 pub type Days = Int where 1 <= it <= 90
@@ -57,15 +58,15 @@ fn cutters_for(job: Job, days: Int, parts_left: Int) -> Int {
 
 // ## Supply
 
-pub type Source = shelf(Cutter) | grinder(Cutter) | regrind(Cutter) | purchase
+pub type Source = shelf(Cutter) | grinder(Cutter) | regrind(Cutter) | purchase(Job)
 
-// A cutter as it will be once it's sharp, or any number of new ones.
+// A cutter as it will be once it's sharp, or any number of new ones for one job.
 pub data Supply { source: Source, product: Product, diameter: Diameter, ready_day: Size }
 
 pub fn Supply.cutter(self) -> Cutter? {
   match @source {
     :shelf(cutter) | :grinder(cutter) | :regrind(cutter) => cutter
-    :purchase => none
+    :purchase(_) => none
   }
 }
 
@@ -74,7 +75,7 @@ pub fn Supply.price(self) -> Price {
   match @source {
     :shelf(_) | :grinder(_) => 0
     :regrind(_) => @product.regrind_price
-    :purchase => @product.price
+    :purchase(_) => @product.price
   }
 }
 
@@ -106,6 +107,15 @@ pub fn Outlook.supply_from(self, cutter: Cutter) -> Supply? {
   }
 }
 
+// Returns the best new cutter for each job that can buy one.
+pub fn Outlook.purchases(self) -> List<Supply> {
+  catalog = @products.values()
+  @jobs.filter_map(job => {
+    product = try buying.best_buy(job, catalog)
+    Supply { source: :purchase(job), product, diameter: product.diameter_mm, ready_day: 0 }
+  })
+}
+
 // ## Bringing them together
 
 // `count` cutters from `supply` meet a need that `job` has on `day`.
@@ -121,9 +131,9 @@ pub fn Outlook.allot(self, supplies: [Supply]) -> List<Allotment> {
   needs = @jobs.map(job => @needs_of(job))
   total = needs.sum(days => days.sum())
   offers = ranked.map(supply => Offer {
-    jobs: @takers(supply.product.family, supply.diameter),
+    jobs: @takers_of(supply),
     ready_day: supply.ready_day,
-    count: if supply.source is :purchase { total } else { 1 },
+    count: if supply.source is :purchase(_) { total } else { 1 },
   })
 
   matching.share_out(offers, needs).map(share => {
@@ -142,14 +152,22 @@ pub fn Outlook.takers(self, family: Str, diameter: Diameter) -> List<Size> {
   takers
 }
 
+fn Outlook.takers_of(self, supply: Supply) -> List<Size> {
+  var takers = @takers(supply.product.family, supply.diameter)
+  if supply.source is :purchase(buyer) { takers.retain(index => @jobs[index].id == buyer.id) }
+  takers
+}
+
 // Supplies are taken in this order, so the cheapest go first.
-fn Outlook.rank(self, supply: Supply) -> (Price, Bool, Int, Int, Int) {
-  // Of two new cutters at one price, the larger has more regrinds ahead of it.
-  if supply.source is :purchase { return (supply.price(), true, 0, 0, -supply.diameter.units) }
+fn Outlook.rank(self, supply: Supply) -> (UnitCost, Bool, Int, Int, Diameter) {
+  // A new cutter's price is spread over its life. At the same cost, one that's already owned wins.
+  cost = match supply.source {
+    :shelf(_) | :grinder(_) | :regrind(_) => units.cost_each(supply.price(), 1)
+    :purchase(job) => buying.life_on(job, supply.product).cost_per_use()
+  }
 
   // Cutters that suit few jobs choose first, and small ones are used up before large.
-  choices = @takers(supply.product.family, supply.diameter).size
-  (supply.price(), false, supply.ready_day, choices, supply.diameter.units)
+  (cost, supply.source is :purchase(_), supply.ready_day, @takers_of(supply).size, supply.diameter)
 }
 
 pub data Coverage is Json {

@@ -1,4 +1,4 @@
-import ../samples { away, in_use, march, sharp, slotting, workshop, worn }
+import ../samples { away, end_mill, in_use, march, sharp, slotting, workshop, worn }
 
 test "a job takes a cutter on each day that the last one runs out" {
   (slow, fast) = (slotting(1, 11, 12, parts_per_day: 40), slotting(2, 11, 12, parts_per_day: 250))
@@ -40,4 +40,13 @@ test "the one cutter that suits a fussy job is kept for it" {
   allotments = outlook.allot(outlook.cutters.filter_map(cutter => outlook.supply_from(cutter)))
   expect allotments.map(allotment => (allotment.job.id.value, allotment.supply.diameter.units))
     == [(1, 12_000), (2, 11_500)]
+}
+
+test "the cutter in stock goes to the job whose new ones would cost more" {
+  jobs = [slotting(1, 11, 12), slotting(2, 12, 12)]
+  outlook = workshop(jobs, [sharp(1, 12)], days: 1)
+  supplies = outlook.purchases() + outlook.cutters.filter_map(cutter => outlook.supply_from(cutter))
+  expect outlook.allot(supplies)
+      .map(allotment => (allotment.job.id.value, allotment.supply.price()))
+    == [(1, 60), (2, 0)]
 }

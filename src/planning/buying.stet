@@ -1,0 +1,40 @@
+// Which product a job should buy. The one with the lowest price often isn't the cheapest, since a
+// cutter near the top of the job's range can be reground many times before it drops out.
+import ../jobs { Job }
+import ../lifecycle { misfit }
+import ../products { Product }
+import ../units { Money, UnitCost }
+
+// A new cutter's whole life on one job.
+pub data Life { regrinds: Int, cost: Money, parts: Int }
+
+pub fn life_on(job: Job, product: Product) -> Life {
+  require job.min_diameter_mm <= product.diameter_mm
+  require product.min_diameter_mm <= product.diameter_mm
+
+  room = product.diameter_mm - max(job.min_diameter_mm, product.min_diameter_mm)
+  regrinds = if product.regrind_price > product.price {
+    0
+  } else {
+    room.units / product.loss_mm.units
+  }
+
+  Life {
+    regrinds,
+    cost: product.price + product.regrind_price * regrinds,
+    parts: job.parts_per_cutter * (regrinds + 1),
+  }
+}
+
+// The average cost of each time that it's sharp, which compares with the price of one regrind.
+pub fn Life.cost_per_use(self) -> UnitCost { units.cost_each(@cost, @regrinds + 1) }
+
+// Returns the product on offer that makes the job's parts most cheaply, over a cutter's life. Of
+// two that tie, it's the one with less to pay now.
+pub fn best_buy(job: Job, products: [Product]) -> Product? {
+  products
+    .filter(
+      product => product.is_offered and misfit(job, product.family, product.diameter_mm) is none
+    )
+    .min_by(product => (life_on(job, product).cost_per_use(), product.price))
+}
