@@ -25,7 +25,7 @@ pub data Pool is Json {
 pub data Level is Json { on: Date, cutters: Int }
 
 pub fn forecast(outlook: Outlook) -> Forecast {
-  supplies = outlook.cutters.filter_map(cutter => outlook.supply_from(cutter))
+  supplies = outlook.own_supplies()
   allotments = outlook.allot(supplies.filter(supply => supply.source is not :regrind(_)))
   Forecast {
     from: outlook.today,

@@ -79,8 +79,12 @@ pub fn Supply.price(self) -> Price {
   }
 }
 
+pub fn Outlook.own_supplies(self) -> List<Supply> {
+  @cutters.filter_map(cutter => @supply_from(cutter))
+}
+
 // Returns none for a cutter that's in use, scrapped, or worn with too little left to grind.
-pub fn Outlook.supply_from(self, cutter: Cutter) -> Supply? {
+fn Outlook.supply_from(self, cutter: Cutter) -> Supply? {
   product = @product_of(cutter)
   match cutter.state {
     :in_stock if cutter.is_worn => Supply {

@@ -37,7 +37,7 @@ test "a cutter is counted at the size it will have, from the day it will be here
 test "the one cutter that suits a fussy job is kept for it" {
   jobs = [slotting(1, 11, 12), slotting(2, 11.5, 11.5)]
   outlook = workshop(jobs, [sharp(1, 11.5), sharp(2, 12)], days: 1)
-  allotments = outlook.allot(outlook.cutters.filter_map(cutter => outlook.supply_from(cutter)))
+  allotments = outlook.allot(outlook.own_supplies())
   expect allotments.map(allotment => (allotment.job.id.value, allotment.supply.diameter.units))
     == [(1, 12_000), (2, 11_500)]
 }
@@ -45,7 +45,7 @@ test "the one cutter that suits a fussy job is kept for it" {
 test "the cutter in stock goes to the job whose new ones would cost more" {
   jobs = [slotting(1, 11, 12), slotting(2, 12, 12)]
   outlook = workshop(jobs, [sharp(1, 12)], days: 1)
-  supplies = outlook.purchases() + outlook.cutters.filter_map(cutter => outlook.supply_from(cutter))
+  supplies = outlook.purchases() + outlook.own_supplies()
   expect outlook.allot(supplies)
       .map(allotment => (allotment.job.id.value, allotment.supply.price()))
     == [(1, 60), (2, 0)]

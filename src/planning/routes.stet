@@ -9,9 +9,11 @@ import ../lifecycle { Cutter }
 import ../products { Product }
 import ./forecast { Forecast }
 import ./outlook { Days, Outlook }
+import ./plan { Plan }
 
 pub fn add_routes(edit router: http.Router<Text>) {
   router.read("GET /workshops/:workshop/forecast", show_forecast)
+  router.read("GET /workshops/:workshop/plan", show_plan)
 }
 
 data Horizon is http.Query { days: Days? = none }
@@ -21,6 +23,11 @@ data Horizon is http.Query { days: Days? = none }
 fn show_forecast(caller: Attendant, request: http.Request, horizon: Horizon) -> Forecast {
   outlook = db.snapshot(tx => load(edit tx, caller.pass, horizon))
   request.compute(() => forecast.forecast(outlook))
+}
+
+fn show_plan(caller: Attendant, request: http.Request, horizon: Horizon) -> Plan {
+  outlook = db.snapshot(tx => load(edit tx, caller.pass, horizon))
+  request.compute(() => plan.plan(outlook))
 }
 
 // By default, a plan is taken to be made once a week. It has to last until what the next one sends

@@ -19,3 +19,17 @@ test "a forecast looks a week past the longest regrind, unless it's told otherwi
       == `{"from":"2027-03-01","days":7,"sizes":[],"jobs":[]}`
   })
 }
+
+test "a plan that has been followed asks for nothing more" {
+  with_server(() => {
+    acme = stocked_shop()
+    acme.wear_out([1, 2, 3])
+    reply = acme.get("/plan")
+    expect reply.json_at("cost") == "75.00" and reply.int_at("regrind_batches.0.cutters.size") == 1
+    _ = created(acme.send([reply.int_at("regrind_batches.0.cutters.0.cutter_id")]))
+    _ = created(
+      acme.deliver(reply.int_at("purchases.0.product_id"), reply.int_at("purchases.0.quantity"))
+    )
+    expect acme.get("/plan").json_at("cost") == "0.00"
+  })
+}

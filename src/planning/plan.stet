@@ -1,0 +1,124 @@
+// What a workshop should regrind and buy, and what to do with the cutters that are left.
+import json { Json }
+import time { Date }
+import server/row_ids { Id }
+import ../access { Jobs, Products }
+import ../units { Diameter, Money, UnitCost, cost_each }
+import ./buying
+import ./outlook { Allotment, Coverage, Outlook }
+
+pub data Plan is Json {
+  from: Date,
+  days: Int,
+  cost: Money,  // of the batches and the purchases together
+  regrind_batches: List<Batch>,
+  purchases: List<Purchase>,
+  issues: List<Issue>,
+  jobs: List<Coverage>,  // if the plan is followed
+}
+
+// Worn cutters of one product, to send away today.
+pub data Batch is Json {
+  product_id: Id<Products>,
+  back_on: Date,
+  cutters: List<Regrind>,
+  cost: Money,
+  parts: Int,  // how many they'll make before they're worn again
+  cost_per_part: UnitCost,
+}
+
+pub data Regrind is Json { cutter_id: Int, expected_mm: Diameter, job_id: Id<Jobs> }
+
+pub data Purchase is Json {
+  product_id: Id<Products>,
+  job_id: Id<Jobs>,
+  quantity: Int,
+  needed_on: Date,  // when the job takes the first of them
+  cost: Money,
+  parts: Int,  // how many they'll make before they're first worn
+  cost_per_part: UnitCost,
+  lifetime_cost_per_part: UnitCost,  // with all the regrinds that this job could use
+}
+
+// When one of the workshop's own cutters is expected to go to a job.
+pub data Issue is Json { cutter_id: Int, job_id: Id<Jobs>, on: Date }
+
+pub fn plan(outlook: Outlook) -> Plan {
+  allotments = outlook.allot(outlook.own_supplies() + outlook.purchases())
+  regrind_batches = batches(outlook, allotments)
+  purchases = purchases_for(outlook, allotments)
+  Plan {
+    from: outlook.today,
+    days: outlook.days,
+    cost: regrind_batches.sum(batch => batch.cost) + purchases.sum(purchase => purchase.cost),
+    regrind_batches,
+    purchases,
+    issues: issues(outlook, allotments),
+    jobs: outlook.coverage(allotments),
+  }
+}
+
+fn batches(outlook: Outlook, allotments: [Allotment]) -> List<Batch> {
+  allotments
+    .filter(allotment => allotment.supply.source is :regrind(_))
+    .group_by(allotment => allotment.supply.product.id)
+    .map((product_id, group) => {
+      (cost, parts) = (cost_of(group), parts_from(group))
+      Batch {
+        product_id,
+        back_on: outlook.date(group[0].supply.ready_day),
+        cutters: group.filter_map(allotment => regrind_in(allotment)),
+        cost,
+        parts,
+        cost_per_part: cost_each(cost, parts),
+      }
+    })
+}
+
+fn regrind_in(allotment: Allotment) -> Regrind? {
+  :regrind(cutter) = allotment.supply.source else return none
+  Regrind { cutter_id: cutter.id, expected_mm: allotment.supply.diameter, job_id: allotment.job.id }
+}
+
+fn purchases_for(outlook: Outlook, allotments: [Allotment]) -> List<Purchase> {
+  allotments
+    .filter(allotment => allotment.supply.source is :purchase(_))
+    .sorted_by(allotment => allotment.day)
+    .group_by(allotment => allotment.job.id)
+    .map((job_id, group) => {
+      first = group[0]
+      (cost, parts) = (cost_of(group), parts_from(group))
+      life = buying.life_on(first.job, first.supply.product)
+      Purchase {
+        product_id: first.supply.product.id,
+        job_id,
+        quantity: group.sum(allotment => allotment.count),
+        needed_on: outlook.date(first.day),
+        cost,
+        parts,
+        cost_per_part: cost_each(cost, parts),
+        lifetime_cost_per_part: cost_each(life.cost, life.parts),
+      }
+    })
+}
+
+fn cost_of(allotments: [Allotment]) -> Money {
+  allotments.sum(allotment => Money(allotment.supply.price()) * allotment.count)
+}
+
+fn parts_from(allotments: [Allotment]) -> Int {
+  allotments.sum(allotment => allotment.job.parts_per_cutter * allotment.count)
+}
+
+fn issues(outlook: Outlook, allotments: [Allotment]) -> List<Issue> {
+  allotments
+    .filter_map(allotment => {
+      cutter = try allotment.supply.cutter()
+      Issue {
+        cutter_id: cutter.id,
+        job_id: allotment.job.id,
+        on: outlook.date(allotment.issue_day()),
+      }
+    })
+    .sorted_by(issue => (issue.on, issue.cutter_id))
+}
