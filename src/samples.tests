@@ -68,5 +68,6 @@ pub fn workshop(
     jobs,
     cutters,
     products: Map.of(products, product => (product.id, copy product)),
+    last_jobs: Map.of(jobs, job => (job.id, copy job)),
   }
 }

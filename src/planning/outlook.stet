@@ -20,6 +20,7 @@ pub data Outlook {
   jobs: List<Job>,
   cutters: List<Cutter>,
   products: Map<Id<Products>, Product>,  // those of its cutters, and those that its jobs could buy
+  last_jobs: Map<Id<Jobs>, Job>,         // those that its cutters name, even if they've stopped
 }
 
 pub fn Outlook.date(self, day: Int) -> Date { units.day_after(@today, day) }
@@ -84,7 +85,7 @@ pub fn Outlook.own_supplies(self) -> List<Supply> {
 }
 
 // Returns none for a cutter that's in use, scrapped, or worn with too little left to grind.
-fn Outlook.supply_from(self, cutter: Cutter) -> Supply? {
+pub fn Outlook.supply_from(self, cutter: Cutter) -> Supply? {
   product = @product_of(cutter)
   match cutter.state {
     :in_stock if cutter.is_worn => Supply {

@@ -6,6 +6,7 @@ import ../access { Jobs, Products }
 import ../units { Diameter, Money, UnitCost, cost_each }
 import ./buying
 import ./outlook { Allotment, Coverage, Outlook }
+import ./triage { Hold, Reassignment, Replacement }
 
 pub data Plan is Json {
   from: Date,
@@ -13,6 +14,9 @@ pub data Plan is Json {
   cost: Money,  // of the batches and the purchases together
   regrind_batches: List<Batch>,
   purchases: List<Purchase>,
+  reassign: List<Reassignment>,
+  replace: List<Replacement>,
+  hold: List<Hold>,
   issues: List<Issue>,
   jobs: List<Coverage>,  // if the plan is followed
 }
@@ -47,12 +51,16 @@ pub fn plan(outlook: Outlook) -> Plan {
   allotments = outlook.allot(outlook.own_supplies() + outlook.purchases())
   regrind_batches = batches(outlook, allotments)
   purchases = purchases_for(outlook, allotments)
+  advice = triage.triage(outlook, allotments)
   Plan {
     from: outlook.today,
     days: outlook.days,
     cost: regrind_batches.sum(batch => batch.cost) + purchases.sum(purchase => purchase.cost),
     regrind_batches,
     purchases,
+    reassign: advice.reassign,
+    replace: advice.replace,
+    hold: advice.hold,
     issues: issues(outlook, allotments),
     jobs: outlook.coverage(allotments),
   }

@@ -30,10 +30,6 @@ fn show_plan(caller: Attendant, request: http.Request, horizon: Horizon) -> Plan
   request.compute(() => plan.plan(outlook))
 }
 
-// By default, a plan is taken to be made once a week. It has to last until what the next one sends
-// away can be back.
-const days_between_plans = 7
-
 fn load(edit tx: Tx, pass: Pass, horizon: Horizon) -> Outlook {
   active = access.jobs(pass).where("is_active")
   unscrapped = access.cutters(pass).where("state <> 'scrapped'")
@@ -45,14 +41,24 @@ fn load(edit tx: Tx, pass: Pass, horizon: Horizon) -> Outlook {
       or family in (select job.family from {active})
     order by id
     """)
-  products = Map.of(catalog, product => (product.id, copy product))
+  last_jobs = tx.all<Job>(
+    "select * from {access.jobs(pass)} where id in (select cutter.job_id from {unscrapped})"
+  )
 
-  owned = Set.of(cutters.map(cutter => cutter.product_id))
-  longest_regrind = catalog
-      .filter(product => owned.has(product.id))
-      .map(product => product.regrind_days)
-      .max()
-    else 0
-  days = horizon.days else (days_between_plans + longest_regrind)
-  Outlook { today: time.date(Clock.now()), days, jobs, cutters, products }
+  Outlook {
+    today: time.date(Clock.now()),
+    days: horizon.days else default_days(cutters, catalog),
+    jobs,
+    cutters,
+    products: Map.of(catalog, product => (product.id, copy product)),
+    last_jobs: Map.of(last_jobs, job => (job.id, copy job)),
+  }
+}
+
+// A plan is taken to be made once a week, so it has to last until what the next one sends away can
+// be back.
+fn default_days(cutters: [Cutter], catalog: [Product]) -> Days {
+  ids = Set.of(cutters.map(cutter => cutter.product_id))
+  owned = catalog.filter(product => ids.has(product.id))
+  7 + (owned.map(product => product.regrind_days).max() else 0)
 }

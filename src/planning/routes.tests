@@ -1,6 +1,6 @@
 import keys
 import server/scenarios
-import ../scenes { add_shop, created, stocked_shop, with_server }
+import ../scenes { add_person, add_shop, admin, created, stocked_shop, with_server }
 
 with scenarios, Keys, keys.KeyChecks = scenes.fake_keys()
 
@@ -31,5 +31,23 @@ test "a plan that has been followed asks for nothing more" {
       acme.deliver(reply.int_at("purchases.0.product_id"), reply.int_at("purchases.0.quantity"))
     )
     expect acme.get("/plan").json_at("cost") == "0.00"
+  })
+}
+
+test "a cutter that shrinks out of its job is replaced, unless a smaller job starts" {
+  with_server(() => {
+    acme = stocked_shop()
+    acme.wear_out([1])
+    _ = created(acme.send([1]))
+    expect acme.regrind(add_person("gus", "grinder"), 1, 11.7).status() == 200
+    expect acme.get("/plan").json_at("replace") == `[{"cutter_id":1,"reason":"too_small"}]`
+    expect admin().patch("{acme.path}/jobs/1", `{"is_active":false}`).status() == 200
+    expect acme.get("/plan").int_at("replace.size") == 1
+
+    _ = created(acme.add_job(11.5, 11.7))
+    reply = acme.get("/plan")
+    expect reply.json_at("replace") == "[]"
+    expect reply.json_at("reassign")
+      == `[{"cutter_id":1,"diameter_mm":11.700,"from_job_id":1,"to_job_id":2}]`
   })
 }
