@@ -10,6 +10,7 @@ import server/db { Db, Tx }
 import server/http
 import ./access { Role }
 import ./accounts
+import ./costs
 import ./crib
 import ./database
 import ./grinding
@@ -30,6 +31,7 @@ fn add_routes(edit router: http.Router<Text>) {
   history.add_routes(edit router)
   grinding.add_routes(edit router)
   planning.add_routes(edit router)
+  costs.add_routes(edit router)
   router.health("/healthz", () => true)
 }
 
