@@ -12,8 +12,11 @@ import ./outlook { Days, Outlook }
 import ./plan { Plan }
 
 pub fn add_routes(edit router: http.Router<Text>) {
-  router.read("GET /workshops/:workshop/forecast", show_forecast)
-  router.read("GET /workshops/:workshop/plan", show_plan)
+  // A workshop at its quotas takes longer than a request's usual share of the CPU.
+  router.with(http.Options { slow: :cut }, group => {
+    group.read("GET /workshops/:workshop/forecast", show_forecast)
+    group.read("GET /workshops/:workshop/plan", show_plan)
+  })
 }
 
 data Horizon is http.Query { days: Days? = none }

@@ -1,0 +1,110 @@
+#!/usr/bin/env python3
+"""Fills a workshop to its quotas through the built server, and checks its forecast and its plan."""
+import http.client
+import json
+import os
+import random
+import subprocess
+import time
+from decimal import Decimal
+
+TOKEN = "the-admin-token-of-this-script"
+PORT = int(os.environ["PORT"])
+
+
+def call(method, path, body=None, status=200):
+    connection = http.client.HTTPConnection("127.0.0.1", PORT, timeout=60)
+    headers = {"authorization": f"Bearer {TOKEN}", "content-type": "application/json"}
+    started = time.monotonic()
+    connection.request(method, path, None if body is None else json.dumps(body), headers)
+    response = connection.getresponse()
+    text = response.read()
+    connection.close()
+    if time.monotonic() - started > 0.1:
+        print(f"{method} {path}: {time.monotonic() - started:.2f} s, {len(text)} bytes")
+    assert response.status == status, (method, path, response.status, text[:200])
+    return json.loads(text, parse_float=Decimal)
+
+
+def wait_for_server():
+    for _ in range(300):
+        try:
+            return call("GET", "/workshops")
+        except ConnectionError:
+            time.sleep(0.1)
+    raise TimeoutError("the server didn't start")
+
+
+def add_product(number):
+    return call("POST", "/products", {
+        "sku": f"EM{number}", "family": "end mill", "diameter_mm": (10_000 + 20 * number) / 1000,
+        "min_diameter_mm": 5, "loss_mm": 0.1, "price": 50 + number % 7, "regrind_price": 15,
+        "regrind_days": 1 + number % 60,
+    }, 201)["id"]
+
+
+def add_job(shop, smallest, largest, parts_per_day):
+    return call("POST", f"{shop}/jobs", {
+        "name": "slot", "family": "end mill", "min_diameter_mm": smallest / 1000,
+        "max_diameter_mm": largest / 1000, "parts_per_day": parts_per_day, "parts_per_cutter": 100,
+    }, 201)
+
+
+def check():
+    rng = random.Random(1)
+    shop = "/workshops/%d" % call("POST", "/workshops", {"name": "Acme"}, 201)["id"]
+    products = [add_product(number) for number in range(451)]
+
+    # Ranges that overlap, and about as much work as there are cutters, make the longest searches.
+    jobs = [add_job(shop, 5000, 20_000, 1)]
+    for _ in range(199):
+        smallest = rng.randrange(9000, 19_000)
+        jobs.append(add_job(shop, smallest, smallest + rng.randrange(100, 3000), rng.randrange(20, 95)))
+
+    def deliver(product, quantity, status=201):
+        return call("POST", f"{shop}/deliveries", {"product_id": product, "quantity": quantity}, status)
+
+    ids = deliver(products[0], 1000)["cutter_ids"]
+    for product in products[1:]:
+        ids += deliver(product, 20)["cutter_ids"]
+    assert deliver(products[0], 1, 409)["code"] == "quota"
+
+    worn = rng.sample(ids, 1300)
+    for cutter in worn:
+        call("POST", f"{shop}/cutters/{cutter}/issue", {"job_id": jobs[0]["id"]})
+        call("POST", f"{shop}/cutters/{cutter}/return", {"parts": 100, "is_worn": True})
+    call("POST", f"{shop}/batches", {"cutter_ids": worn[:1000]}, 201)
+
+    assert call("GET", f"{shop}/inventory") == {
+        "supplied": 10_000, "in_stock": 9000, "in_use": 0, "away": 1000, "scrapped": 0}
+    assert call("GET", f"{shop}/costs")["parts"] == 130_000
+    sizes = call("GET", f"{shop}/forecast?days=90")["sizes"]
+    assert [sum(size[key] for size in sizes) for key in ("sharp", "away", "worn")] == [8700, 1000, 300]
+
+    plan = call("GET", f"{shop}/plan?days=90")
+    issued = [issue["cutter_id"] for issue in plan["issues"]]
+    assert len(issued) == len(set(issued))
+    by_id = {job["id"]: job for job in jobs}
+    for coverage in plan["jobs"]:
+        job_id = coverage["job_id"]
+        if by_id[job_id]["max_diameter_mm"] < 10:  # No new cutter is that small.
+            assert coverage["runs_out_on"] == plan["from"]
+            continue
+        own = sum(issue["job_id"] == job_id for issue in plan["issues"])
+        bought = sum(line["quantity"] for line in plan["purchases"] if line["job_id"] == job_id)
+        assert own + bought == coverage["cutters_on_time"] == coverage["cutters_needed"]
+
+    regrinds = [line for batch in plan["regrind_batches"] for line in batch["cutters"]]
+    assert regrinds
+    for line in regrinds:
+        job = by_id[line["job_id"]]
+        assert job["min_diameter_mm"] <= line["expected_mm"] <= job["max_diameter_mm"]
+
+
+server = subprocess.Popen([os.environ["PROGRAM"]], env={**os.environ, "ADMIN_TOKEN": TOKEN})
+try:
+    wait_for_server()
+    check()
+finally:
+    server.terminate()
+    server.wait()
