@@ -80,7 +80,23 @@ pub fn Supply.price(self) -> Price {
   }
 }
 
+// A supply that's a regrind is of a worn cutter in stock, at the size that the regrind would leave.
+pub spec fn Outlook.vouches_for(self, supply: Supply) -> Bool {
+  if supply.source is :regrind(cutter) {
+    @cutters.has(cutter)
+      and cutter.state == :in_stock
+      and cutter.is_worn
+      and @products.get(cutter.product_id) == some(supply.product)
+      and supply.diameter == cutter.diameter_mm - supply.product.loss_mm
+      and supply.diameter >= supply.product.min_diameter_mm
+  } else {
+    true
+  }
+}
+
 pub fn Outlook.own_supplies(self) -> List<Supply> {
+  claim every supply in result { @vouches_for(supply) }
+
   @cutters.filter_map(cutter => @supply_from(cutter))
 }
 
@@ -114,6 +130,8 @@ pub fn Outlook.supply_from(self, cutter: Cutter) -> Supply? {
 
 // Returns the best new cutter for each job that can buy one.
 pub fn Outlook.purchases(self) -> List<Supply> {
+  claim every supply in result { supply.source is :purchase(_) }
+
   catalog = @products.values()
   @jobs.filter_map(job => {
     product = try buying.best_buy(job, catalog)
@@ -122,6 +140,11 @@ pub fn Outlook.purchases(self) -> List<Supply> {
 }
 
 // ## Bringing them together
+
+// For claims. It's kept apart from `misfit`, so that one slip can't change both.
+pub spec fn can_use(job: Job, family: Str, diameter: Diameter) -> Bool {
+  job.is_active and job.family == family and job.min_diameter_mm <= diameter <= job.max_diameter_mm
+}
 
 // `count` cutters from `supply` meet a need that `job` has on `day`.
 pub data Allotment { supply: Supply, job: Job, day: Size, count: Size }
@@ -132,6 +155,12 @@ pub fn Allotment.issue_day(self) -> Size { max(@day, @supply.ready_day) }
 
 // Meets as many of the jobs' needs as `supplies` can, as cheaply as they can.
 pub fn Outlook.allot(self, supplies: [Supply]) -> List<Allotment> {
+  claim every allotment in result {
+    supplies.has(allotment.supply)
+      and @jobs.has(allotment.job)
+      and can_use(allotment.job, allotment.supply.product.family, allotment.supply.diameter)
+  }
+
   ranked = supplies.sorted_by(supply => @rank(supply))
   needs = @jobs.map(job => @needs_of(job))
   total = needs.sum(days => days.sum())
@@ -149,6 +178,10 @@ pub fn Outlook.allot(self, supplies: [Supply]) -> List<Allotment> {
 
 // Returns the positions in `jobs` of those that could use a sharp cutter of this family and size.
 pub fn Outlook.takers(self, family: Str, diameter: Diameter) -> List<Size> {
+  claim every index in result {
+    index < @jobs.size and can_use(@jobs[index], family, diameter)
+  }
+
   var takers = List<Size>()
   for index, job in @jobs {
     if misfit(job, family, diameter) is none { takers.push(index) }
@@ -158,6 +191,10 @@ pub fn Outlook.takers(self, family: Str, diameter: Diameter) -> List<Size> {
 }
 
 fn Outlook.takers_of(self, supply: Supply) -> List<Size> {
+  claim every index in result {
+    index < @jobs.size and can_use(@jobs[index], supply.product.family, supply.diameter)
+  }
+
   var takers = @takers(supply.product.family, supply.diameter)
   if supply.source is :purchase(buyer) { takers.retain(index => @jobs[index].id == buyer.id) }
   takers

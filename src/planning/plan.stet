@@ -5,7 +5,7 @@ import server/row_ids { Id }
 import ../access { Jobs, Products }
 import ../units { Diameter, Money, UnitCost, cost_each }
 import ./buying
-import ./outlook { Allotment, Coverage, Outlook }
+import ./outlook { Allotment, Coverage, Outlook, can_use }
 import ./triage { Hold, Reassignment, Replacement }
 
 pub data Plan is Json {
@@ -47,7 +47,27 @@ pub data Purchase is Json {
 // When one of the workshop's own cutters is expected to go to a job.
 pub data Issue is Json { cutter_id: Int, job_id: Id<Jobs>, on: Date }
 
+// The line names a worn cutter in stock, the size that a regrind would leave it, and an active job
+// that could use that.
+spec fn is_worth_regrinding(outlook: Outlook, line: Regrind) -> Bool {
+  any cutter in outlook.cutters {
+    cutter.id == line.cutter_id
+      and cutter.state == :in_stock
+      and cutter.is_worn
+      and outlook.products.get(cutter.product_id) is some(product)
+      and line.expected_mm == cutter.diameter_mm - product.loss_mm
+      and line.expected_mm >= product.min_diameter_mm
+      and any job in outlook.jobs {
+        job.id == line.job_id and can_use(job, product.family, line.expected_mm)
+      }
+  }
+}
+
 pub fn plan(outlook: Outlook) -> Plan {
+  claim every batch in result.regrind_batches {
+    every line in batch.cutters { is_worth_regrinding(outlook, line) }
+  }
+
   allotments = outlook.allot(outlook.own_supplies() + outlook.purchases())
   regrind_batches = batches(outlook, allotments)
   purchases = purchases_for(outlook, allotments)
@@ -67,20 +87,34 @@ pub fn plan(outlook: Outlook) -> Plan {
 }
 
 fn batches(outlook: Outlook, allotments: [Allotment]) -> List<Batch> {
-  allotments
-    .filter(allotment => allotment.supply.source is :regrind(_))
-    .group_by(allotment => allotment.supply.product.id)
-    .map((product_id, group) => {
-      (cost, parts) = (cost_of(group), parts_from(group))
-      Batch {
-        product_id,
-        back_on: outlook.date(group[0].supply.ready_day),
-        cutters: group.filter_map(allotment => regrind_in(allotment)),
-        cost,
-        parts,
-        cost_per_part: cost_each(cost, parts),
-      }
-    })
+  claim every batch in result {
+    every line in batch.cutters {
+      any allotment in allotments { regrind_in(allotment) == some(line) }
+    }
+  }
+
+  regrinds = allotments.filter(allotment => allotment.supply.source is :regrind(_))
+  product_ids = Set.of(regrinds.map(allotment => allotment.supply.product.id)).keys()
+  product_ids.map(
+    id => batch_of(outlook, regrinds.filter(allotment => allotment.supply.product.id == id))
+  )
+}
+
+fn batch_of(outlook: Outlook, group: [Allotment]) -> Batch {
+  claim every line in result.cutters {
+    any allotment in group { regrind_in(allotment) == some(line) }
+  }
+
+  supply = group[0].supply
+  (cost, parts) = (cost_of(group), parts_from(group))
+  Batch {
+    product_id: supply.product.id,
+    back_on: outlook.date(supply.ready_day),
+    cutters: group.filter_map(allotment => regrind_in(allotment)),
+    cost,
+    parts,
+    cost_per_part: cost_each(cost, parts),
+  }
 }
 
 fn regrind_in(allotment: Allotment) -> Regrind? {
