@@ -1,4 +1,5 @@
 import ../jobs { Job }
+import ../lifecycle { Cutter }
 import ../samples { away, end_mill, march, sharp, slotting, workshop, worn }
 
 fn Plan.reground(self) -> List<Int> {
@@ -52,4 +53,129 @@ test "the largest rates and prices fit" {
   jobs = List.filled_by(200, id => Job { ..slotting(id, 11, 12, 1_000_000), parts_per_cutter: 1 })
   result = plan(workshop(jobs, [], [end_mill(price: 100_000)], days: 90))
   expect result.bought() == 18_000_000_000 and result.purchases[0].cost_per_part == 100_000
+}
+
+// ## Generated workshops
+// Sizes are in steps of one regrind below 12 mm, so that cutters often sit on the edge of a range.
+
+type Steps = Int where 0 <= it <= 5
+type Rate = Int where 1 <= it <= 120
+type Place = shelf | worn | away | in_use | scrapped
+
+data SmallJob { ends: (Steps, Steps), parts_per_day: Rate, is_active: Bool }
+data SmallCutter { size: Steps, place: Place, days_away: Steps }
+
+fn size_at(steps: Steps) -> Diameter {
+  Diameter.of(units.Millimeters.units(12_000 - 200 * steps)) else panic("it's 11 to 12")
+}
+
+fn small_workshop(small_jobs: [SmallJob], small_cutters: [SmallCutter]) -> Outlook {
+  var jobs = List<Job>(), cutters = List<Cutter>()
+  for id, job in small_jobs {
+    (smallest, largest) =
+      (size_at(max(job.ends.0, job.ends.1)), size_at(min(job.ends.0, job.ends.1)))
+    jobs.push(Job {
+      ..slotting(id, smallest, largest, job.parts_per_day),
+      is_active: job.is_active,
+    })
+  }
+
+  for id, cutter in small_cutters {
+    size = size_at(cutter.size)
+    cutters.push(match cutter.place {
+      :away if cutter.size < 5 => away(id, size, march(1 + 3 * cutter.days_away))
+      :worn | :away => Cutter { ..worn(id, size), job_id: jobs[0].id }
+      :in_use => Cutter {
+        ..sharp(id, size),
+        state: :in_use,
+        job_id: jobs[0].id,
+        issued_on: march(1),
+      }
+      :shelf => sharp(id, size)
+      :scrapped => Cutter { ..sharp(id, size), state: :scrapped }
+    })
+  }
+
+  workshop(jobs, cutters)
+}
+
+test "a plan can be carried out, and counts on no cutter twice" (
+  jobs: [SmallJob; 3],
+  cutters: [SmallCutter; 10],
+) {
+  var outlook = small_workshop(jobs, cutters)
+  result = plan(outlook)
+  for id in result.reground() {
+    outlook.cutters[id] = outlook.cutters[id].after(:send(1, march(8)), end_mill())
+  }
+
+  for replacement in result.replace {
+    edit cutter = outlook.cutters[replacement.cutter_id]
+    cutter = cutter.after(:scrap, end_mill())
+  }
+
+  // A second issue of one cutter would be refused, as would one that doesn't fit.
+  for issue in result.issues {
+    edit cutter = outlook.cutters[issue.cutter_id]
+    if (cutter.due_on, cutter.expected_mm) is (some(due_on), some(size)) {
+      expect issue.on >= due_on
+      cutter = cutter.after(:regrind(size), end_mill())
+    }
+
+    cutter = cutter.after(:issue(outlook.jobs[issue.job_id.value], issue.on), end_mill())
+  }
+
+  // Every regrind is used, and a job that can buy has just what it needs.
+  expect result.reground().all(id => outlook.cutters[id].state == :in_use)
+  for index, job in outlook.jobs {
+    own = result.issues.count(issue => issue.job_id == job.id)
+    bought = result.purchases.filter(line => line.job_id == job.id).sum(line => line.quantity)
+    coverage = result.jobs[index]
+    if job.max_diameter_mm == 12 {
+      expect own + bought == coverage.cutters_needed and coverage.runs_out_on is none
+    } else {
+      expect bought == 0 and coverage.cutters_on_time <= own <= coverage.cutters_needed
+    }
+  }
+}
+
+// Does what each morning's plan says, with grinders who keep to their time and their usual loss.
+test "a job that follows its plans never stops, and gets the most out of its cutters" {
+  job = slotting(1, 11.4, 12, each(10, 35, 150))
+  var outlook = workshop([job], []), parts_left = 0
+  for _ in 0..200 {
+    today = outlook.today
+    for edit cutter in outlook.cutters {
+      if cutter.due_on == today and cutter.expected_mm is some(size) {
+        cutter = cutter.after(:regrind(size), end_mill())
+      }
+    }
+
+    result = plan(outlook)
+    for id in result.reground() {
+      outlook.cutters[id] = outlook.cutters[id].after(:send(1, outlook.date(7)), end_mill())
+    }
+
+    if result.purchases.any(purchase => purchase.needed_on == today) {
+      for _ in 0..result.bought() { outlook.cutters.push(sharp(outlook.cutters.size, 12)) }
+    }
+
+    while parts_left < job.parts_per_day {
+      for edit cutter in outlook.cutters {
+        if cutter.state == :in_use { cutter = cutter.after(:take_back(true), end_mill()) }
+      }
+
+      id = outlook.cutters.find_where(cutter => cutter.state == :in_stock and not cutter.is_worn)
+        else panic("the job has stopped on {today}")
+      outlook.cutters[id] = outlook.cutters[id].after(:issue(job, today), end_mill())
+      parts_left += 100
+    }
+
+    parts_left -= job.parts_per_day
+    outlook.today = outlook.date(1)
+  }
+
+  // Each cutter has four uses in it. Beyond those, it buys no more than one horizon's worth.
+  uses_in = job.parts_per_day * 200 / 100
+  expect outlook.cutters.size <= uses_in.ceil_div(4) + (job.parts_per_day * 14).ceil_div(100)
 }
