@@ -1,0 +1,76 @@
+// These find each route by themselves, including any that's added later.
+import keys
+import server/access_test { Customer }
+import server/request_search
+import server/scenarios
+import server/test_db
+import ./scenes { add_person, add_shop, created, offer_product, with_server }
+
+with scenarios, Keys, keys.KeyChecks = scenes.fake_keys()
+
+fn with_catalog(scene: fn()) {
+  with_server(() => {
+    _ = created(offer_product("EM12"))
+    scene()
+  })
+}
+
+// A workshop with a cutter in each state.
+fn set_up_workshop(name: Str) -> Customer {
+  (shop, grinder) = (add_shop(name), add_person("grinder", "grinder"))
+  manager = add_person("manager", "manager")
+  job_id = created(shop.add_job(11, 12))
+  delivery = shop.deliver(1, 9)
+  ids = List.filled_by(9, index => delivery.int_at("cutter_ids.{index}"))
+  shop.wear_out(ids[..6] + [ids[7]], job_id)
+  _ = created(shop.send(ids[..4]))
+  expect shop.regrind(grinder, ids[0], 11.8).status() == 200
+  expect shop.reject(grinder, ids[1]).status() == 200
+  expect shop.scrap(ids[4]).status() == 200 and shop.issue(ids[6], job_id).status() == 200
+  _ = created(shop.add_job(10, 11))
+  for list in ["/jobs", "/cutters", "/cutters/{ids[0]}/history"] {
+    expect shop.get("{list}?after={shop.get("{list}?limit=1").text_at("next")}").status() == 200
+  }
+
+  // The other callers try this one first, so it comes last.
+  _ = created(shop.send([ids[7]]))
+
+  Customer {
+    people: [shop.attendant],
+    staff: [manager, grinder],
+    staff_only: [
+      "/accounts/*",
+      "GET POST /workshops",
+      "POST PATCH /products/*",
+      "/grinding",
+      "POST PATCH /workshops/:workshop/jobs/*",
+      "/workshops/:workshop/deliveries",
+      "/workshops/:workshop/cutters/:id/regrind",
+      "/workshops/:workshop/cutters/:id/reject",
+    ],
+    refused: [
+      (
+        grinder,
+        "/* except /healthz /products /grinding /workshops/:workshop/cutters/:id/regrind /workshops/:workshop/cutters/:id/reject",
+      ),
+      (grinder, "POST /products"),
+    ],
+  }
+}
+
+test "each route keeps workshops apart, and each role to its own work" {
+  set_time_limit(5m)
+  access_test.run(
+    with_catalog,
+    set_up_workshop,
+    [:shared("GET /products")],
+    read_rows: test_db.rows,
+  )
+}
+
+test "no run of requests breaks one of the database's rules, or gets a 500" (
+  seed: request_search.Seed,
+) {
+  set_time_limit(5m)
+  request_search.run(with_catalog, seed, set_up_workshop)
+}
