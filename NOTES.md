@@ -1,8 +1,10 @@
 # Notes
 
 ## Open questions
-- **May a cutter be ground further than it needs, to reach a smaller job?** The spec doesn't say. For now a regrind is expected to take off the product's usual loss and no more, so a cutter whose next size falls between two jobs' ranges is listed for replacement.
+- **May a cutter be ground further than it needs, to reach a smaller job?** The spec doesn't say. For now a regrind is expected to take off the product's usual loss and no more, so a cutter whose next size falls between two jobs' ranges is held, and not reground.
 - **Do new cutters take time to arrive?** The spec has no state for a cutter that's on order. For now the maker is taken to supply them from its own shelves, on the day.
+- **Should a plan keep spares?** For now it has no margin. It counts on every cutter that's away coming back on time, and makes up for a rejection once that's recorded.
+- **Can a wrong entry be undone?** For now it can't, since a diameter never increases and scrapping is final. A grinder who enters too small a size has shrunk the cutter for good.
 
 ## Rules that must always hold
 1. A cutter's diameter never increases.
@@ -11,3 +13,25 @@
 4. Every cutter supplied is in stock, in use, away or scrapped, and only one of those.
 5. A plan never counts on one cutter twice.
 6. No workshop sees or changes another's tools, jobs or costs.
+
+## Other rules
+Cutters
+- A size range includes both of its ends. Families are compared exactly as they're spelled, and a job's has to be in the catalog.
+- Only a sharp cutter is issued, and only to an active job of its family. Stopping a job leaves its cutters in use until they're returned.
+- Only a worn cutter is sent away, and only if its usual loss would leave it at or above its product's smallest diameter. It may be sent whatever the plan says. A batch goes whole or not at all.
+- A grinder may record the same diameter as before. One below the product's smallest is refused, and the cutter has to be rejected.
+- Recording a size puts the cutter straight back in its workshop's stock. A rejection scraps it, and costs nothing.
+- A cutter that breaks in use is returned, and then scrapped.
+- A delivery is charged at that day's price, and a regrind at the price when its size is recorded.
+- A discontinued product is neither delivered nor recommended, but its cutters are still reground.
+
+Forecasts and plans
+- Days are UTC's, and jobs run on every one of them.
+- A job needs a sharp cutter on each day that its last one runs out. One in use is taken to have made the job's whole daily output since the day it was issued, and one that was returned sharp counts as fresh.
+- A cutter that's due back today, or overdue, is expected tomorrow.
+- Within its horizon a plan sharpens each cutter at most once, and doesn't count on those that are yet to wear. So a horizon much longer than the default overstates the purchases, and one no longer than a regrind buys new cutters in its place.
+- A plan first meets as many needs on time as it can, and then spends the least, with a new cutter's price spread over its life on the job. It buys rather than wait for a regrind. A late cutter is only used where nothing else could be.
+- If jobs that share a size can't all be served, which one is shown as running out is one of several possible answers.
+- `reassign` lists the cutters that their last job can no longer use. `issues` may also send a cutter to another job that fits it.
+- A worn cutter with too little left to grind is listed for replacement. Any other is only listed if it's too small for its last job, even a stopped one, and for every active job. A cutter that was never issued is held.
+- Costs per part are rounded to four places, with halves going up.

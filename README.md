@@ -1,3 +1,79 @@
 # Cutters Through the Regrinder
 
-An HTTP service on Postgres that follows carbide cutters as sharpening makes them smaller.
+An HTTP service on Postgres for a carbide tool maker who manages the cutters in its customers' workshops. It follows each cutter as sharpening makes it smaller, forecasts each size's usable pool, and says which cutters to regrind, reassign or replace and what to buy, with the cost per part.
+
+## Running it
+`stet build` writes the program to tmp/main. It needs `ADMIN_TOKEN`, a manager's token of at least 16 bytes, and `DATABASE_URL`, where it creates its tables. It listens on `HOST` and `PORT`, or else 127.0.0.1:8080. Set `HOSTS` to the names that it's called by.
+
+To try it on a development database, with Postgres 14 or later installed:
+
+    export ADMIN_TOKEN=$(openssl rand -hex 16)
+    kit/bin/with-database tmp/main &
+
+Once it's listening, supply a workshop, wear out a cutter and ask for a plan:
+
+    api() { curl -s "127.0.0.1:8080$1" -H "Authorization: Bearer $ADMIN_TOKEN" ${2:+--json} ${2:+"$2"}; echo; }
+    api /workshops '{"name": "Acme"}'
+    api /products '{"sku": "EM12", "family": "end mill", "diameter_mm": 12, "min_diameter_mm": 11,
+      "loss_mm": 0.2, "price": 60, "regrind_price": 15, "regrind_days": 7}'
+    api /workshops/1/jobs '{"name": "Slot", "family": "end mill", "min_diameter_mm": 11.6,
+      "max_diameter_mm": 12, "parts_per_day": 25, "parts_per_cutter": 100}'
+    api /workshops/1/deliveries '{"product_id": 1, "quantity": 3}'
+    api /workshops/1/cutters/1/issue '{"job_id": 1}'
+    api /workshops/1/cutters/1/return '{"parts": 100, "is_worn": true}'
+    api /workshops/1/plan
+
+The plan says to regrind cutter 1, at 0.15 a part, and to buy one more, at 0.60 a part or 0.30 over its life. Send the cutter away, and record the size that it comes back with:
+
+    api /workshops/1/batches '{"cutter_ids": [1]}'
+    api /workshops/1/forecast
+    api /workshops/1/cutters/1/regrind '{"diameter_mm": 11.79}'
+
+## Routes
+An *attendant* works at one workshop. *Grinders* and *managers* work for the maker, and a manager may use every route. W stands for `/workshops/:workshop`.
+
+| Route | Who | Takes |
+|-|-|-|
+| `GET`, `POST /accounts` | manager | `name`, `role`, and an attendant's `workshop_id` |
+| `POST`, `DELETE /accounts/:id/token` | manager | Nothing. It replaces or revokes the account's bearer token |
+| `GET`, `POST /workshops` | manager | `name` |
+| `GET /products` | any account | |
+| `POST /products` | manager | As above. `loss_mm` is what a regrind usually takes off |
+| `PATCH /products/:id` | manager | Any of `loss_mm`, `price`, `regrind_price`, `regrind_days` and `is_offered` |
+| `POST W/jobs` | manager | As above. A sharp cutter makes `parts_per_cutter` before it's worn |
+| `PATCH W/jobs/:id` | manager | Any of `name`, `parts_per_day`, `parts_per_cutter` and `is_active`. For another size range, add another job |
+| `POST W/deliveries` | manager | `product_id`, `quantity` |
+| `GET W`, `W/jobs`, `W/inventory`, `W/costs` | attendant | |
+| `GET W/cutters` | attendant | `?state=`, `?is_worn=`, `?job_id=` |
+| `GET W/cutters/:id`, `W/cutters/:id/history` | attendant | |
+| `POST W/cutters/:id/issue` | attendant | `job_id` |
+| `POST W/cutters/:id/return` | attendant | `parts`, `is_worn` |
+| `POST W/cutters/:id/scrap` | attendant | `reason` |
+| `POST W/batches` | attendant | `cutter_ids` |
+| `GET W/forecast`, `W/plan` | attendant | `?days=`, up to 90. The default is a week more than the longest regrind of the workshop's cutters |
+| `GET /grinding` | grinder | `?batch_id=`. It lists every workshop's cutters that are away |
+| `POST W/cutters/:id/regrind` | grinder | `diameter_mm` |
+| `POST W/cutters/:id/reject` | grinder | `reason` |
+
+A list has `items`, and a `next` to pass as `?after=` if there are more. A write that's repeated with the same `Idempotency-Key` header is done once, apart from making a token. A step that the rules refuse gets 409, with a `code` such as `out_of_range` or `diameter_grew`. `GET /healthz` needs no token.
+
+**A forecast** supposes that nothing more is reground or bought. Each of its `sizes` counts the cutters that are `sharp`, `in_use`, `away` and `worn`, the last two at the size they should come back with. `usable` is the first three together, if an active job takes that size, and `shelf` is the sharp stock on each day that it changes. Its `jobs` say when each runs out.
+
+**A plan** has `regrind_batches` to send today and `purchases`, each with its `cost_per_part`. It lists the cutters to `reassign`, `replace` and `hold`, the `issues` that it expects, and any of its `jobs` that would still run out. It changes nothing. NOTES.md says what it assumes.
+
+Diameters are in millimeters, to three places and up to 1,000. Prices have two places, up to 100,000. A regrind takes 1 to 60 days, and a job's two rates are 1 to 1,000,000. The catalog holds 10,000 products, a workshop 200 active jobs and 10,000 unscrapped cutters, and a delivery or a batch 1,000 cutters.
+
+## How sure it is
+**Proved,** of the functions that decide:
+- No step makes a cutter larger, and only a grinder's measurement changes its size. A scrapped cutter takes no more steps.
+- An issue succeeds exactly when the cutter is sharp and in stock, and the job is active, of its family and takes its size. No other step puts a cutter in use.
+- Each regrind in a plan is of a worn cutter in stock, and names an active job that could use the size it's expected to have.
+
+**Checked by the database** at every commit, whoever writes: no diameter increases, a cutter in use is within its job's range, a scrapped one stays scrapped, and each delivery has exactly its number of cutters, each in one of the four states.
+
+**Only tested:**
+- Loading the rows that those functions are given, and saving and sending their answers, including when requests race or are repeated.
+- That a plan recommends enough, counts on no cutter twice and can be carried out. Its sharing of cutters among jobs is compared with trying every way, on small cases.
+- The forecast, the costs, the choice of what to buy, and the advice to reassign, replace or hold.
+- That workshops are kept apart, and each role to its own routes.
+- A workshop at its quotas, whose plan takes about a second.
