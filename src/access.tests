@@ -74,3 +74,21 @@ test "no run of requests breaks one of the database's rules, or gets a 500" (
   set_time_limit(5m)
   request_search.run(with_catalog, seed, set_up_workshop)
 }
+
+// These steps only work once, so the search above can't always try them as someone else.
+test "neither a grinder nor another workshop's attendant can return or send a cutter" {
+  with_server(() => {
+    (acme, bolt) = (scenes.stocked_shop(), add_shop("Bolt"))
+    acme.wear_out([1])
+    expect acme.issue(2, 1).status() == 200
+    for (intruder, status) in [
+      (scenes.Shop { ..acme, attendant: add_person("gus", "grinder") }, 403),
+      (scenes.Shop { ..acme, attendant: bolt.attendant }, 404),
+      (bolt, 404),
+    ] {
+      expect intruder.send([1]).status() == status and intruder.take_back(2).status() == status
+    }
+
+    expect acme.send([1]).status() == 201 and acme.take_back(2).status() == 200
+  })
+}
