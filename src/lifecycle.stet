@@ -27,6 +27,21 @@ pub data Cutter is Json, Row {
   expected_mm: Diameter? = none,
 }
 
+// It has the fields of its state and no others, and it's sharp in use and worn while it's away.
+spec fn Cutter.is_consistent(self) -> Bool {
+  is_away = @state == :away
+  (@issued_on is not none) == (@state == :in_use)
+    and (@batch_id is not none) == is_away
+    and (@due_on is not none) == is_away
+    and (@expected_mm is not none) == is_away
+    and @state != if @is_worn { State.in_use } else { State.away }
+}
+
+// A new cutter starts out that way, and `after` keeps it so.
+pub proof fn starts_consistent(id: Int, product_id: Id<Products>, diameter_mm: Diameter) {
+  claim Cutter { id, product_id, diameter_mm }.is_consistent()
+}
+
 pub type Step =
   | issue(job: Job, on: Date)
   | take_back(is_worn: Bool)
@@ -89,6 +104,46 @@ pub fn Cutter.after(self, step: Step, product: Product) -> Cutter {
   claim if succeeds and result.state == :in_use {
     step is :issue(job, _) and result.job_id == job.id
   }
+
+  // Each of the other steps succeeds exactly when this says.
+  claim if step is :take_back(_) { succeeds == (@state == :in_use) }
+  claim if step is :send(_, _) {
+    succeeds
+      == (@state == :in_stock
+        and @is_worn
+        and @diameter_mm - product.loss_mm >= product.min_diameter_mm)
+  }
+
+  claim if step is :regrind(diameter) {
+    succeeds == (@state == :away and product.min_diameter_mm <= diameter <= @diameter_mm)
+  }
+
+  claim if step is :reject { succeeds == (@state == :away) }
+  claim if step is :scrap { succeeds == (@state == :in_stock) }
+
+  // Each step leaves it where this says.
+  claim if succeeds {
+    match step {
+      :issue(_, on) => result.state == :in_use and result.issued_on == on
+      :take_back(is_worn) => result.state == :in_stock and result.is_worn == is_worn
+      :send(batch_id, due_on) => result.state == :away
+        and result.batch_id == batch_id
+        and result.due_on == due_on
+        and result.expected_mm is some(size)
+        and size == @diameter_mm - product.loss_mm
+      :regrind(_) => result.state == :in_stock and not result.is_worn
+      :reject | :scrap => result.state == :scrapped
+    }
+  }
+
+  // Only an issue changes its job, and only a regrind counts as one.
+  claim if succeeds and step is not :issue(_, _) { result.job_id == @job_id }
+  claim if succeeds { result.regrinds == @regrinds + Int(step is :regrind(_)) }
+
+  // Only a regrind makes a worn cutter sharp, and only a return makes a sharp one worn.
+  claim if succeeds and @is_consistent() { result.is_consistent() }
+  claim if succeeds and @is_consistent() and @is_worn and not result.is_worn { step is :regrind(_) }
+  claim if succeeds and not @is_worn and result.is_worn { step is :take_back(_) }
 
   // It stays the same cutter, and once it's scrapped it stays scrapped.
   claim if succeeds { result.id == @id and result.product_id == @product_id }
