@@ -1,4 +1,5 @@
 import ../samples { away, end_mill, in_use, march, sharp, slotting, workshop, worn }
+import ./generated { Mixed }
 
 test "a job takes a cutter on each day that the last one runs out" {
   (slow, fast) = (slotting(1, 11, 12, parts_per_day: 40), slotting(2, 11, 12, parts_per_day: 250))
@@ -49,4 +50,32 @@ test "the cutter in stock goes to the job whose new ones would cost more" {
   expect outlook.allot(supplies)
       .map(allotment => (allotment.job.id.value, allotment.supply.price()))
     == [(1, 60), (2, 0)]
+}
+
+test "any job needs what it would take if it were run a day at a time" (mixed: Mixed) {
+  outlook = mixed.outlook()
+  for job in outlook.jobs {
+    days = generated.days_of_need(outlook, job)
+    expect outlook.needs_of(job)
+      == List.filled_by(outlook.days, day => Size(days.count(it => it == day)))
+  }
+}
+
+test "any workshop meets as many needs on time as it could, and then spends the least" (
+  mixed: Mixed,
+) {
+  outlook = mixed.outlook()
+  allotments = outlook.allot(outlook.own_supplies() + outlook.purchases())
+  unmet = outlook.coverage(allotments).sum(job => job.cutters_needed - job.cutters_on_time)
+  cost = allotments.filter(allotment => not allotment.is_late()).sum(allotment => {
+    product = allotment.supply.product
+    allotment.count * match allotment.supply.source {
+      :shelf(_) | :grinder(_) => 0
+      :regrind(_) => generated.share_of(product.regrind_price, 1)
+      :purchase(_) => generated.cost_per_use(allotment.job, product)
+    }
+  })
+
+  expect (unmet, cost)
+    == generated.best_by_trial(outlook, generated.prospects(outlook), may_buy: true)
 }

@@ -1,0 +1,254 @@
+// Generated workshops, and a plain model to judge their forecasts and plans by. The model is
+// written from NOTES.md, and calls none of the code that it checks.
+import time { Date }
+import server/row_ids { Id }
+import ../access { Jobs }
+import ../jobs { Job }
+import ../lifecycle { Cutter }
+import ../products { Product, RegrindDays }
+import ../samples { march, workshop }
+import ../units { Diameter, Millimeters, Money, Price }
+import ./outlook { Days, Outlook }
+
+// ## Workshops
+// Sizes are in tenths of a millimeter below 12, so that cutters often sit on the edge of a range.
+
+type Few = Int where 0 <= it <= 2
+type Tenths = Int where 0 <= it <= 6
+type Loss = Int where 1 <= it <= 3
+type Cents = Int where 0 <= it <= 9000
+type Rate = Int where 1 <= it <= 120
+type DueIn = Int where -3 <= it <= 60
+type DaysUsed = Int where -1 <= it <= 10  // Another server's clock may be ahead.
+
+// Two in three are end mills, so that jobs often compete for a cutter.
+const families: List<Text> = ["end mill", "drill", "end mill"]
+
+data SmallProduct {
+  family: Few,
+  size: Few,
+  loss: Loss,
+  price: Cents,
+  regrind_price: Cents,
+  regrind_days: RegrindDays,
+  offer: Few,  // One in three is discontinued.
+}
+
+data SmallJob {
+  family: Few,
+  largest: Few,
+  range: Tenths,
+  parts_per_day: Rate,
+  life: Few,
+  work: Few,  // One in three has stopped.
+}
+
+// A cutter that's away has the loss that its product had when it was sent.
+type Place = sharp | worn | away(DueIn, Loss) | in_use(DaysUsed) | scrapped
+
+data SmallCutter { product: Few, size: Tenths, place: Place, last_job: Few? }
+
+pub data Mixed {
+  products: [SmallProduct; 3],
+  jobs: [SmallJob; 3],
+  cutters: [SmallCutter; 10],
+  days: Days,
+}
+
+fn mm(tenths: Int) -> Diameter {
+  Diameter.of(Millimeters.units(100 * tenths)) else panic("it's 0.1 to 12")
+}
+
+fn price_of(cents: Cents) -> Price { Price.of(Money.units(cents)) else panic("it's 0 to 90") }
+
+fn SmallProduct.build(self, id: Int) -> Product {
+  Product {
+    id: Id(id),
+    sku: "P{id}",
+    family: families[@family],
+    diameter_mm: mm(120 - @size),
+    min_diameter_mm: mm(114 - @size),
+    loss_mm: mm(@loss),
+    price: price_of(@price),
+    regrind_price: price_of(@regrind_price),
+    regrind_days: @regrind_days,
+    is_offered: @offer != 1,
+  }
+}
+
+fn SmallJob.build(self, id: Int) -> Job {
+  Job {
+    id: Id(id),
+    name: "job {id}",
+    family: families[@family],
+    min_diameter_mm: mm(120 - @largest - @range),
+    max_diameter_mm: mm(120 - @largest),
+    parts_per_day: @parts_per_day,
+    parts_per_cutter: 40 + 60 * @life,
+    is_active: @work != 1,
+  }
+}
+
+fn SmallCutter.build(self, id: Int, products: [Product], jobs: [Job]) -> Cutter {
+  product = products[@product]
+  tenths = product.diameter_mm.units / 100 - @size
+  job_id = @last_job.map(index => jobs[index].id)
+  cutter = Cutter { id, product_id: product.id, diameter_mm: mm(tenths), job_id }
+  match @place {
+    :sharp => cutter
+    :away(due_in, loss) if @size + loss <= 6 => Cutter {
+      ..cutter,
+      state: :away,
+      is_worn: true,
+      batch_id: 1,
+      due_on: date_of(due_in),
+      expected_mm: mm(tenths - loss),
+    }
+    :worn | :away(_, _) => Cutter { ..cutter, is_worn: true }
+    :in_use(days) => Cutter {
+      ..cutter,
+      state: :in_use,
+      job_id: job_id else jobs[0].id,
+      issued_on: date_of(-days),
+    }
+    :scrapped => Cutter { ..cutter, state: :scrapped }
+  }
+}
+
+// No id is also a position or another kind's id, so a mix-up shows.
+pub fn Mixed.outlook(self) -> Outlook {
+  products = List.filled_by(@products.size, index => @products[index].build(100 + index))
+  jobs = List.filled_by(@jobs.size, index => @jobs[index].build(200 + index))
+  cutters =
+    List.filled_by(@cutters.size, index => @cutters[index].build(300 + index, products, jobs))
+  workshop(jobs, cutters, products, @days)
+}
+
+// ## The model
+
+pub fn date_of(day: Int) -> Date { march(1).plus_days(day) else panic("it's in 2027") }
+
+pub fn cutter_with(outlook: Outlook, id: Int) -> Cutter {
+  outlook.cutters.first_where(cutter => cutter.id == id) else panic("there's no cutter {id}")
+}
+
+pub fn job_with(outlook: Outlook, id: Id<Jobs>) -> Job {
+  outlook.jobs.first_where(job => job.id == id) else panic("there's no job {id.value}")
+}
+
+pub fn takes(job: Job, family: Str, size: Millimeters) -> Bool {
+  job.is_active and job.family == family and job.min_diameter_mm <= size <= job.max_diameter_mm
+}
+
+// A cutter as it will be when it's next sharp and in stock, and the first day that it could be.
+pub data Prospect { cutter: Cutter, product: Product, size: Millimeters, day: Int }
+
+pub fn prospect_of(outlook: Outlook, cutter: Cutter) -> Prospect? {
+  product = outlook.products[cutter.product_id]
+  var size: Millimeters = cutter.diameter_mm, day = 0
+  match cutter.state {
+    :in_use | :scrapped => return none
+    :away => (size, day) =
+      (try cutter.expected_mm, max(time.days_between(outlook.today, try cutter.due_on), 1))
+    :in_stock => if cutter.is_worn { (size, day) = (size - product.loss_mm, product.regrind_days) }
+  }
+
+  if size < product.min_diameter_mm { none } else { Prospect { cutter, product, size, day } }
+}
+
+pub fn prospects(outlook: Outlook) -> List<Prospect> {
+  outlook.cutters.filter_map(cutter => prospect_of(outlook, cutter))
+}
+
+pub fn Prospect.suits(self, job: Job) -> Bool { takes(job, @product.family, @size) }
+
+pub fn Prospect.needs_sending(self) -> Bool { @cutter.state == :in_stock and @cutter.is_worn }
+
+// Runs the job a day at a time, and returns the day on which it takes each sharp cutter.
+pub fn days_of_need(outlook: Outlook, job: Job) -> List<Int> {
+  if not job.is_active { return [] }
+  var days = List<Int>(), parts_left = 0
+  for cutter in outlook.cutters {
+    if cutter.state != :in_use or cutter.job_id != job.id { continue }
+    var left: Int = job.parts_per_cutter
+    for _ in 0..time.days_between(cutter.issued_on else panic("it's in use"), outlook.today) {
+      left -= min(left, job.parts_per_day)
+    }
+
+    parts_left += left
+  }
+
+  for day in 0..outlook.days {
+    while parts_left < job.parts_per_day {
+      days.push(day)
+      parts_left += job.parts_per_cutter
+    }
+
+    parts_left -= job.parts_per_day
+  }
+
+  days
+}
+
+pub fn products_for(outlook: Outlook, job: Job) -> List<Product> {
+  outlook.products.values()
+    .filter(product => product.is_offered and takes(job, product.family, product.diameter_mm))
+}
+
+// Grinds a new cutter until the job can't use it. Returns all that it cost, and how often it was
+// sharp.
+pub fn whole_life(job: Job, product: Product) -> (Money, Int) {
+  var cost: Money = product.price, lives = 1, next = product.diameter_mm - product.loss_mm
+  if product.regrind_price > product.price { return (cost, lives) }
+  while next >= job.min_diameter_mm and next >= product.min_diameter_mm {
+    (cost, lives, next) = (cost + product.regrind_price, lives + 1, next - product.loss_mm)
+  }
+
+  (cost, lives)
+}
+
+// In ten-thousandths, with halves going up.
+pub fn share_of(cost: Money, count: Int) -> Int { (200 * cost.units + count) / (2 * count) }
+
+pub fn cost_per_use(job: Job, product: Product) -> Int {
+  (cost, lives) = whole_life(job, product)
+  share_of(cost, lives)
+}
+
+// Tries every way to give `prospects` to the jobs, which buy what they still lack if they may.
+// Returns the fewest needs that aren't met on time, and the least that it costs to meet the rest.
+pub fn best_by_trial(outlook: Outlook, prospects: [Prospect], may_buy: Bool) -> (Int, Int) {
+  var wants = outlook.jobs.map(job => {
+    costs = products_for(outlook, job).map(product => cost_per_use(job, product))
+    Want {
+      job,
+      days: days_of_need(outlook, job),
+      new_cost: if may_buy { costs.min() } else { none },
+    }
+  })
+
+  best_way(prospects.sorted_by(prospect => -prospect.day), edit wants)
+}
+
+data Want { job: Job, days: List<Int>, new_cost: Int? }
+
+// The cutters come latest first, so each that goes to a job can take its latest need.
+fn best_way(prospects: [Prospect], edit wants: List<Want>) -> (Int, Int) {
+  prospect = prospects.first() else {
+    unmet = wants.sum(want => if want.new_cost is none { want.days.size } else { 0 })
+    return (unmet, wants.sum(want => want.days.size * (want.new_cost else 0)))
+  }
+
+  price = if prospect.needs_sending() { share_of(prospect.product.regrind_price, 1) } else { 0 }
+  var best = best_way(prospects[1..], edit wants)
+  for index in 0..wants.size {
+    day = wants[index].days.last() else continue
+    if day < prospect.day or not prospect.suits(wants[index].job) { continue }
+    _ = wants[index].days.pop()
+    (unmet, cost) = best_way(prospects[1..], edit wants)
+    wants[index].days.push(day)
+    if (unmet, cost + price) < best { best = (unmet, cost + price) }
+  }
+
+  best
+}
