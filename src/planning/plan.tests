@@ -1,6 +1,7 @@
 import ../jobs { Job }
-import ../lifecycle { Cutter }
+import ../lifecycle { Cutter, Step }
 import ../samples { away, end_mill, march, sharp, slotting, workshop, worn }
+import ./generated { Mixed, cutter_with, date_of, job_with, prospect_of, share_of }
 
 fn Plan.reground(self) -> List<Int> {
   @regrind_batches.flat_map(batch => batch.cutters.map(line => line.cutter_id)).sorted()
@@ -178,4 +179,104 @@ test "a job that follows its plans never stops, and gets the most out of its cut
   // Each cutter has four uses in it. Beyond those, it buys no more than one horizon's worth.
   uses_in = job.parts_per_day * 200 / 100
   expect outlook.cutters.size <= uses_in.ceil_div(4) + (job.parts_per_day * 14).ceil_div(100)
+}
+
+// ## Workshops that mix families, terms and horizons
+
+fn take_step(edit outlook: Outlook, cutter_id: Int, step: Step) {
+  edit cutter = outlook.cutters.first_where(it => it.id == cutter_id) else panic("it's not ours")
+  cutter = cutter.after(step, outlook.products[cutter.product_id])
+}
+
+test "any plan can be carried out, on the days that it says" (mixed: Mixed) {
+  var outlook = mixed.outlook()
+  result = plan(outlook)
+  for batch in result.regrind_batches {
+    expect batch.back_on == date_of(outlook.products[batch.product_id].regrind_days)
+    for line in batch.cutters {
+      take_step(edit outlook, line.cutter_id, :send(1, batch.back_on))
+      sent = cutter_with(outlook, line.cutter_id)
+      expect sent.product_id == batch.product_id and sent.expected_mm == line.expected_mm
+      expect result.issues.any(
+        issue => issue.cutter_id == line.cutter_id and issue.job_id == line.job_id
+      )
+    }
+  }
+
+  for line in result.replace { take_step(edit outlook, line.cutter_id, :scrap) }
+  for issue in result.issues {
+    cutter = cutter_with(outlook, issue.cutter_id)
+    if (cutter.due_on, cutter.expected_mm) is (some(due_on), some(size)) {
+      expect issue.on >= due_on and issue.on > outlook.today
+      take_step(edit outlook, cutter.id, :regrind(size))
+    }
+
+    take_step(edit outlook, cutter.id, :issue(job_with(outlook, issue.job_id), issue.on))
+  }
+
+  expect result.hold.all(line => cutter_with(outlook, line.cutter_id).state == :in_stock)
+  expect result.issues.map(issue => (issue.on, issue.cutter_id)).is_sorted()
+}
+
+test "a job that can buy gets a cutter on just the days it needs one, and no job gets extra" (
+  mixed: Mixed,
+) {
+  outlook = mixed.outlook()
+  result = plan(outlook)
+  expect result.jobs.map(coverage => coverage.job_id) == outlook.jobs.map(job => job.id)
+  for index, job in outlook.jobs {
+    coverage = result.jobs[index]
+    var unmet = generated.days_of_need(outlook, job).map(day => date_of(day))
+    own = result.issues.filter(issue => issue.job_id == job.id)
+    expect own.size <= unmet.size and coverage.cutters_needed == unmet.size
+    for issue in own {
+      if unmet.find(issue.on) is some(at) { unmet.remove(at) }
+    }
+
+    bought = result.purchases.filter(line => line.job_id == job.id)
+    if generated.products_for(outlook, job).is_empty() {
+      expect bought.is_empty() and coverage.runs_out_on == unmet.first()
+    } else {
+      expect coverage.runs_out_on is none and coverage.cutters_on_time == coverage.cutters_needed
+      expect own.size + unmet.size == coverage.cutters_needed
+      expect bought.map(line => (line.quantity, line.needed_on))
+        == unmet.first_items(1).map(date => (unmet.size, date))
+    }
+  }
+}
+
+test "any plan's costs follow from the catalog, and it buys what's cheapest over its life" (
+  mixed: Mixed,
+) {
+  outlook = mixed.outlook()
+  result = plan(outlook)
+  var total: Money = 0
+  for batch in result.regrind_batches {
+    cost: Money = outlook.products[batch.product_id].regrind_price * batch.cutters.size
+    parts = batch.cutters.sum(line => Int(job_with(outlook, line.job_id).parts_per_cutter))
+    expect (batch.cost, batch.parts, batch.cost_per_part.units)
+      == (cost, parts, share_of(cost, parts))
+    expect result.regrind_batches.count(other => other.product_id == batch.product_id) == 1
+    total += cost
+  }
+
+  for line in result.purchases {
+    (job, product) = (job_with(outlook, line.job_id), outlook.products[line.product_id])
+    cost: Money = product.price * line.quantity
+    parts = job.parts_per_cutter * line.quantity
+    expect (line.cost, line.parts, line.cost_per_part.units) == (cost, parts, share_of(cost, parts))
+
+    (life_cost, lives) = generated.whole_life(job, product)
+    expect line.lifetime_cost_per_part.units == share_of(life_cost, lives * job.parts_per_cutter)
+    choices = generated.products_for(outlook, job)
+    expect choices.has(product)
+    for other in choices {
+      expect (generated.cost_per_use(job, product), product.price)
+        <= (generated.cost_per_use(job, other), other.price)
+    }
+
+    total += cost
+  }
+
+  expect result.cost == total and result.from == outlook.today and result.days == outlook.days
 }
