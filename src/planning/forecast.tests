@@ -1,4 +1,5 @@
 import ../samples { away, in_use, march, sharp, slotting, workshop, worn }
+import ./generated { Mixed, Prospect, date_of }
 
 fn Pool.counts(self) -> Text {
   "{@diameter_mm}: {@sharp} sharp, {@in_use} in use, {@away} away, {@worn} worn, {@usable} usable"
@@ -42,4 +43,80 @@ test "two jobs that share a size share its shortage" {
   jobs = [slotting(1, 11, 12, parts_per_day: 25), slotting(2, 11, 12, parts_per_day: 20)]
   result = forecast(workshop(jobs, [sharp(1, 12), sharp(2, 12), sharp(3, 12)]))
   expect result.jobs.map(job => job.runs_out_on) == [march(9), march(6)]
+}
+
+// ## Generated workshops
+
+fn Pool.holds(self, prospect: Prospect) -> Bool {
+  @family == prospect.product.family and @diameter_mm == prospect.size
+}
+
+test "any forecast counts each cutter once, in the pool of the size that it will have" (
+  mixed: Mixed,
+) {
+  outlook = mixed.outlook()
+  (sizes, prospects) = (forecast(outlook).sizes, generated.prospects(outlook))
+  working = outlook.cutters.filter(cutter => cutter.state == :in_use)
+  expect sizes.sum(pool => pool.sharp + pool.in_use + pool.away + pool.worn)
+    == prospects.size + working.size
+  expect sizes.map(pool => (copy pool.family, -pool.diameter_mm.units)).is_sorted()
+  for pool in sizes {
+    members = prospects.filter(prospect => pool.holds(prospect)).map(prospect => prospect.cutter)
+      + working.filter(cutter => {
+        outlook.products[cutter.product_id].family == pool.family
+          and cutter.diameter_mm == pool.diameter_mm
+      })
+
+    expect not members.is_empty()
+    expect pool.sharp == members.count(cutter => cutter.state == :in_stock and not cutter.is_worn)
+    expect pool.worn == members.count(cutter => cutter.state == :in_stock and cutter.is_worn)
+    expect pool.in_use == members.count(cutter => cutter.state == :in_use)
+    expect pool.away == members.count(cutter => cutter.state == :away)
+
+    takers = outlook.jobs.filter(job => generated.takes(job, pool.family, pool.diameter_mm))
+    expect pool.job_ids == takers.map(job => job.id)
+    expect pool.usable == if takers.is_empty() { 0 } else { members.size - pool.worn }
+  }
+}
+
+test "any shelf holds the cutters that have come and not yet gone, so it's never below zero" (
+  mixed: Mixed,
+) {
+  outlook = mixed.outlook()
+  coming = generated.prospects(outlook).filter(prospect => not prospect.needs_sending())
+
+  // Several ways to share them out may be equally good, so this takes the code's choice.
+  allotments =
+    outlook.allot(outlook.own_supplies().filter(supply => supply.source is not :regrind(_)))
+  needed_on = Map.of(allotments, allotment => (allotment.supply.cutter()?.id, allotment.day))
+  for pool in forecast(outlook).sizes {
+    var levels = List<Level>()
+    for day in 0..outlook.days {
+      cutters = coming.count(prospect => {
+        has_gone = needed_on.get(prospect.cutter.id) is some(needed) and needed <= day
+        pool.holds(prospect) and prospect.day <= day and not has_gone
+      })
+
+      if levels.last()?.cutters != cutters { levels.push(Level { on: date_of(day), cutters }) }
+    }
+
+    expect pool.shelf == levels
+  }
+}
+
+test "any forecast shows just the shortages that no way of sharing would avoid" (mixed: Mixed) {
+  outlook = mixed.outlook()
+  result = forecast(outlook)
+  coming = generated.prospects(outlook).filter(prospect => not prospect.needs_sending())
+  (unmet, _) = generated.best_by_trial(outlook, coming, may_buy: false)
+  expect result.jobs.sum(job => job.cutters_needed - job.cutters_on_time) == unmet
+  for index, job in outlook.jobs {
+    (coverage, days) = (result.jobs[index], generated.days_of_need(outlook, job))
+    expect coverage.job_id == job.id and coverage.cutters_needed == days.size
+    if coverage.runs_out_on is some(date) {
+      expect days[..=coverage.cutters_on_time].any(day => date_of(day) == date)
+    } else {
+      expect coverage.cutters_on_time == days.size
+    }
+  }
 }

@@ -1,5 +1,6 @@
 import ../jobs { Job }
 import ../samples { away, march, sharp, slotting, workshop, worn }
+import ./generated { Mixed }
 import ./plan
 
 // Returns what the plan says to do with a cutter that the first job had last.
@@ -35,4 +36,62 @@ test "a cutter that may be wanted later is kept" {
   expect advice_for(worn(1, 11.8), [slotting(1, 11.8, 12), slotting(2, 11, 11.2)]) == "hold: no_job"
   expect advice_for(worn(1, 12), [slotting(1, 11, 12, parts_per_day: 1)]) == "hold: not_needed"
   expect plan.plan(workshop([slotting(1, 16, 17)], [sharp(1, 12)])).replace.is_empty()
+}
+
+// ## Generated workshops
+
+test "no plan scraps a cutter that an active job, or its last one, could still use" (mixed: Mixed) {
+  outlook = mixed.outlook()
+  for line in plan.plan(outlook).replace {
+    cutter = generated.cutter_with(outlook, line.cutter_id)
+    product = outlook.products[cutter.product_id]
+    jobs =
+      outlook.jobs.map(job => Job { ..job, is_active: job.is_active or job.id == cutter.job_id })
+
+    // This tries every size that it could ever be sharp at.
+    var size = cutter.diameter_mm
+      - if cutter.is_worn { product.loss_mm } else { units.Millimeters(0) }
+    while size >= product.min_diameter_mm {
+      expect not jobs.any(job => generated.takes(job, product.family, size))
+      size -= product.loss_mm
+    }
+  }
+}
+
+// Returns the advice that NOTES.md gives for a cutter, as a list of one or none.
+fn advice_by_the_rules(outlook: Outlook, cutter: Cutter, is_in_plan: Bool) -> List<Text> {
+  prospect = generated.prospect_of(outlook, cutter) else {
+    return if cutter.state == :in_stock { ["used_up"] } else { [] }
+  }
+
+  last_job = cutter.job_id.map(id => generated.job_with(outlook, id))
+  if outlook.jobs.any(job => prospect.suits(job)) {
+    if prospect.needs_sending() and not is_in_plan { return ["not_needed"] }
+    return if last_job is some(job) and not prospect.suits(job) { ["reassign"] } else { [] }
+  }
+
+  if cutter.state == :away { return [] }
+  var jobs = outlook.jobs.filter(job => job.is_active and job.family == prospect.product.family)
+  jobs.push(last_job else return ["no_job"])
+  if jobs.all(job => prospect.size < job.min_diameter_mm) { ["too_small"] } else { ["no_job"] }
+}
+
+test "any plan gives each cutter the advice that the rules call for, and no other" (mixed: Mixed) {
+  outlook = mixed.outlook()
+  result = plan.plan(outlook)
+  for cutter in outlook.cutters {
+    issue = result.issues.first_where(line => line.cutter_id == cutter.id)
+    moves = result.reassign.filter(line => line.cutter_id == cutter.id)
+    advice = moves.map(_ => Text("reassign"))
+      + result.replace.filter(line => line.cutter_id == cutter.id).map(line => "{line.reason}")
+      + result.hold.filter(line => line.cutter_id == cutter.id).map(line => "{line.reason}")
+    expect advice == advice_by_the_rules(outlook, cutter, issue is not none)
+
+    for move in moves {
+      prospect = generated.prospect_of(outlook, cutter) else panic("it has no use left")
+      expect move.from_job_id == cutter.job_id and move.diameter_mm == prospect.size
+      expect prospect.suits(generated.job_with(outlook, move.to_job_id))
+      expect issue is none or issue?.job_id == move.to_job_id
+    }
+  }
 }
