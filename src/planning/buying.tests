@@ -18,3 +18,10 @@ test "a dearer product is the better buy if it can be reground for the job" {
   expect best_buy(job, [small, Product { ..large, is_offered: false }]) == small
   expect best_buy(slotting(1, 11.1, 11.9), [small, large]) is none
 }
+
+test "of two that cost the same over their lives, the one with less to pay now is bought" {
+  (dear, cheap) = (end_mill(1, price: 60), Product { ..end_mill(2, price: 50), regrind_price: 20 })
+  job = slotting(1, 11.6, 12)
+  expect life_on(job, dear) == life_on(job, cheap)
+  expect best_buy(job, each([dear, cheap], [cheap, dear])) == cheap
+}

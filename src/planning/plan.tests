@@ -1,5 +1,6 @@
 import ../jobs { Job }
 import ../lifecycle { Cutter, Step }
+import ../products { Product }
 import ../samples { away, end_mill, march, sharp, slotting, workshop, worn }
 import ./generated { Mixed, cutter_with, date_of, job_with, prospect_of, share_of }
 
@@ -42,6 +43,15 @@ test "nothing is reground or bought for a need that a cutter on its way back wil
 test "a new cutter is bought if that's cheaper than a regrind" {
   result = plan(workshop([slotting(1, 11, 12)], [worn(1, 12)], [end_mill(price: 10)]))
   expect result.reground() == [] and result.bought() == 2
+}
+
+test "a regrind is weighed against a new cutter's whole life, and wins a tie" {
+  job = slotting(1, 11.6, 12)  // A new cutter costs it 90 for three uses.
+  for (regrind_price, reground) in [(units.Price(30), 1), (30.01, 0)] {
+    catalog = [Product { ..end_mill(1), regrind_price, is_offered: false }, end_mill(2)]
+    result = plan(workshop([job], [worn(1, 12)], catalog))
+    expect result.reground().size == reground and result.bought() == 2 - reground
+  }
 }
 
 test "a job that can buy nothing gets a regrind even though it's late, and the shortage is shown" {
