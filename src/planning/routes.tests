@@ -1,5 +1,5 @@
 import keys
-import server/scenarios
+import server/scenarios { move_clock }
 import ../scenes { add_person, add_shop, admin, created, stocked_shop, with_server }
 
 with scenarios, Keys, keys.KeyChecks = scenes.fake_keys()
@@ -49,5 +49,59 @@ test "a cutter that shrinks out of its job is replaced, unless a smaller job sta
     expect reply.json_at("replace") == "[]"
     expect reply.json_at("reassign")
       == `[{"cutter_id":1,"diameter_mm":11.700,"from_job_id":1,"to_job_id":2}]`
+  })
+}
+
+test "as days pass, a cutter in use wears down, and one that's away comes due and then overdue" {
+  with_server(() => {
+    acme = stocked_shop()  // A cutter lasts its job ten days.
+    acme.wear_out([1])
+    _ = created(acme.send([1]))
+    expect acme.issue(2, 1).status() == 200 and acme.scrap(3).status() == 200
+
+    move_clock(24h * 4)
+    expect acme.get("/forecast").json_at("sizes.1.shelf")
+      == `[{"on":"2027-03-05","cutters":0},{"on":"2027-03-08","cutters":1},{"on":"2027-03-11","cutters":0}]`
+    early = acme.get("/plan")
+    expect early.json_at("issues") == `[{"cutter_id":1,"job_id":1,"on":"2027-03-11"}]`
+    expect early.json_at("cost") == "0.00"
+
+    // Until midnight, the overdue cutter could still be in time.
+    move_clock(24h * 5 + 14h + 50m)
+    expect acme.get("/forecast").text_at("jobs.0.runs_out_on") == "2027-03-21"
+    expect acme.get("/plan").text_at("purchases.0.needed_on") == "2027-03-21"
+
+    move_clock(20m)
+    expect acme.get("/forecast").text_at("jobs.0.runs_out_on") == "2027-03-11"
+    late = acme.get("/plan")
+    expect late.text_at("purchases.0.needed_on") == "2027-03-11"
+    expect late.json_at("issues") == `[{"cutter_id":1,"job_id":1,"on":"2027-03-21"}]`
+  })
+}
+
+test "a cutter that's away keeps the size and the day it was sent with, when the terms change" {
+  with_server(() => {
+    acme = stocked_shop()
+    acme.wear_out([1, 2])
+    _ = created(acme.send([1]))
+    move_clock(24h)
+    terms = `{"loss_mm":0.5,"regrind_days":20,"regrind_price":18}`
+    expect admin().patch("/products/1", terms).status() == 200
+
+    reply = acme.get("/forecast")
+    expect reply.int_at("days") == 27
+    expect reply.json_at("sizes.1.diameter_mm") == "11.800" and reply.int_at("sizes.1.away") == 1
+    expect reply.json_at("sizes.1.shelf.1") == `{"on":"2027-03-08","cutters":1}`
+    expect reply.json_at("sizes.2.diameter_mm") == "11.500" and reply.int_at("sizes.2.worn") == 1
+
+    advice = acme.get("/plan")
+    expect advice.json_at("issues.1") == `{"cutter_id":1,"job_id":1,"on":"2027-03-12"}`
+    expect advice.json_at("replace") == `[{"cutter_id":2,"reason":"too_small"}]`
+
+    sent = acme.send([2])
+    expect sent.text_at("cutters.0.due_on") == "2027-03-22"
+    expect sent.json_at("cutters.0.expected_mm") == "11.500"
+    expect acme.regrind(admin(), 1, 11.8).status() == 200
+    expect acme.get("/costs").json_at("regrinds") == "18.00"
   })
 }

@@ -1,0 +1,187 @@
+// Runs two workshops through generated days of work, on the server and in plain values. Each
+// workshop's books know nothing of the other's, so a row that crossed over would show in a reply.
+import json
+import keys
+import time { Date }
+import server/row_ids { Id }
+import server/scenarios { Reply, move_clock }
+import ./jobs { Job }
+import ./lifecycle { Cutter, State, Step }
+import ./planning/forecast
+import ./planning/outlook { Outlook }
+import ./planning/plan
+import ./products { Product }
+import ./samples { end_mill, march, slotting }
+import ./scenes { Shop, add_shop, admin, created, offer_product, with_server }
+import ./units { Diameter, Millimeters, Money, Price }
+
+with scenarios, Keys, keys.KeyChecks = scenes.fake_keys()
+
+type Either = Int where 0 <= it <= 1
+type Few = Int where 0 <= it <= 2
+type Several = Int where 1 <= it <= 9
+
+type Action =
+  | work(cutter: Few, job: Either, steps: Several)  // Takes a cutter on around its usual cycle.
+  | interrupt(cutter: Few)                          // Scraps it, rejects it or returns it sharp.
+  | deliver(product: Either)
+  | stop_or_start(job: Either)
+  | change_terms(product: Either, loss: Several, regrind_days: Several, is_offered: Bool)
+
+data Turn { days_later: Few, shop: Either, action: Action }
+
+// What both workshops share.
+data Maker { today: Date, catalog: List<Product> }
+
+data Books {
+  shop: Shop,
+  jobs: List<Job> = [],
+  cutters: List<Cutter> = [],
+  purchases: Money = 0,
+  regrinds: Money = 0,
+  parts: Int = 0,
+}
+
+// A workshop with one cutter in use, one worn and one away.
+fn Books.new(name: Str, maker: Maker) -> Books {
+  var books = Books { shop: add_shop(name) }
+  for job in [slotting(0, 11.7, 12, 30), slotting(0, 11.3, 11.8, 20)] {
+    id = created(books.shop.add_job(job.min_diameter_mm, job.max_diameter_mm, job.parts_per_day))
+    books.jobs.push(Job { ..job, id: Id(id) })
+  }
+
+  for index in 0..3 {
+    books.deliver(maker.catalog[index % 2])
+    for _ in 0..=index { books.work(maker, index, 0) }
+  }
+
+  books
+}
+
+fn Books.deliver(edit self, product: Product) {
+  reply = @shop.deliver(product.id.value, 1)
+  if not product.is_offered {
+    expect reply.text_at("code") == "not_offered"
+    return
+  }
+
+  id = reply.int_at("cutter_ids.0")
+  @cutters.push(Cutter { id, product_id: product.id, diameter_mm: product.diameter_mm })
+  @purchases += product.price
+}
+
+fn Books.stop_or_start(edit self, index: Either) {
+  edit job = @jobs[index]
+  job.is_active = not job.is_active
+  body = json.object().put("is_active", job.is_active).finish()
+  expect admin().patch("{@shop.path}/jobs/{job.id.value}", body).status() == 200
+}
+
+fn Maker.product_of(self, cutter: Cutter) -> Product { @catalog[cutter.product_id.value - 1] }
+
+fn Books.work(edit self, maker: Maker, index: Int, job: Either) {
+  cutter = @cutters[index]
+  due_on = units.day_after(maker.today, maker.product_of(cutter).regrind_days)
+  @record(maker, index, match cutter.state {
+    :in_stock if cutter.is_worn => :send(0, due_on)
+    :in_stock | :scrapped => :issue(@jobs[job], maker.today)
+    :in_use => :take_back(true)
+    :away => :regrind(cutter.expected_mm else panic("it's away"))
+  })
+}
+
+fn Books.interrupt(edit self, maker: Maker, index: Int) {
+  @record(maker, index, match @cutters[index].state {
+    :in_stock | :scrapped => :scrap
+    :in_use => :take_back(false)
+    :away => :reject
+  })
+}
+
+fn Books.record(edit self, maker: Maker, index: Int, step: Step) {
+  cutter = @cutters[index]
+  reply = match step {
+    :issue(job, _) => @shop.issue(cutter.id, job.id.value)
+    :take_back(is_worn) => @shop.take_back(cutter.id, is_worn)
+    :send(_, _) => @shop.send([cutter.id])
+    :regrind(size) => @shop.regrind(admin(), cutter.id, size)
+    :reject => @shop.reject(admin(), cutter.id)
+    :scrap => @shop.scrap(cutter.id)
+  }
+
+  @cutters[index] = cutter.after(step, maker.product_of(cutter)) catch refusal {
+    expect reply.status() == 409 and reply.text_at("code") == "{refusal}"
+    return
+  }
+
+  expect reply.status() == if step is :send(_, _) { 201 } else { 200 }
+  if step is :take_back(_) { @parts += 100 }
+  if step is :regrind(_) { @regrinds += maker.product_of(cutter).regrind_price }
+}
+
+// Each change also raises both prices.
+fn Maker.change_terms(edit self, index: Either, loss: Several, days: Several, is_offered: Bool) {
+  edit product = @catalog[index]
+  product.loss_mm = Diameter(Millimeters.units(50 * loss))
+  (product.regrind_days, product.is_offered) = (days, is_offered)
+  (product.price, product.regrind_price) =
+    (Price(product.price + 3), Price(product.regrind_price + 1))
+  terms = json.object()
+    .put("loss_mm", product.loss_mm)
+    .put("regrind_days", days)
+    .put("is_offered", is_offered)
+    .put("price", product.price)
+    .put("regrind_price", product.regrind_price)
+  expect admin().patch("/products/{product.id.value}", terms.finish()).body == json.encode(product)
+}
+
+fn Books.compare(self, maker: Maker) {
+  (inventory, spent) = (@shop.get("/inventory"), @shop.get("/costs"))
+  expect inventory.int_at("supplied") == @cutters.size
+  for state in State.all {
+    expect inventory.int_at(state.name) == @cutters.count(cutter => cutter.state == state)
+  }
+
+  expect spent.json_at("purchases") == "{@purchases}" and spent.json_at("regrinds") == "{@regrinds}"
+  expect spent.int_at("parts") == @parts
+
+  held = @cutters.filter(cutter => cutter.state != :scrapped)
+  days = 7 + (held.map(cutter => maker.product_of(cutter).regrind_days).max() else 0)
+  expected = Outlook {
+    ..samples.workshop(@jobs, @cutters, maker.catalog, days),
+    today: maker.today,
+    jobs: @jobs.filter(job => job.is_active),
+  }
+
+  expect @shop.get("/forecast").body == json.encode(forecast.forecast(expected))
+  expect @shop.get("/plan").body == json.encode(plan.plan(expected))
+}
+
+test "a workshop's counts, costs, forecast and plan follow from its own history alone" (
+  turns: [Turn; 12],
+) {
+  with_server(() => {
+    _ = (created(offer_product("EM1")), created(offer_product("EM2", 11.8, 10.8, 45)))
+    var maker = Maker { today: march(1), catalog: [end_mill(1), end_mill(2, 11.8, 45)] }
+    var shops = [Books("Acme", maker), Books("Bolt", maker)]
+    for turn in turns {
+      move_clock(24h * turn.days_later)
+      maker.today = units.day_after(maker.today, turn.days_later)
+
+      edit books = shops[turn.shop]
+      newest = books.cutters.size - 1
+      match turn.action {
+        :work(cutter, job, steps) => for _ in 0..steps { books.work(maker, newest - cutter, job) }
+        :interrupt(cutter) => books.interrupt(maker, newest - cutter)
+        :deliver(product) => books.deliver(maker.catalog[product])
+        :stop_or_start(job) => books.stop_or_start(job)
+        :change_terms(product, loss, days, is_offered) =>
+          maker.change_terms(product, loss, days, is_offered)
+      }
+
+      books.compare(maker)
+    }
+
+    for books in shops { books.compare(maker) }
+  })
+}
