@@ -1,6 +1,7 @@
 # Notes
 
 ## Open questions
+- **May ids show how busy the other workshops are?** Jobs, deliveries, cutters, batches and lines of history are each numbered across all workshops. So from the gaps in their own ids, an attendant can tell how many the others have added between them, though not whose or what they are. For now that's allowed, since numbering by workshop or at random would change the ids that clients and grinders use.
 - **May a cutter be ground further than it needs, to reach a smaller job?** The spec doesn't say. For now a regrind is expected to take off the product's usual loss and no more, so a cutter whose next size falls between two jobs' ranges is held, and not reground.
 - **Do new cutters take time to arrive?** The spec has no state for a cutter that's on order. For now the maker is taken to supply them from its own shelves, on the day.
 - **Should a plan keep spares?** For now it has no margin. It counts on every cutter that's away coming back on time, and makes up for a rejection once that's recorded.

@@ -1,9 +1,11 @@
 // These find each route by themselves, including any that's added later.
 import keys
 import server/access_test { Customer }
+import server/db
 import server/request_search
 import server/scenarios
 import server/test_db
+import server/two_worlds
 import ./scenes { add_person, add_shop, created, offer_product, with_server }
 
 with scenarios, Keys, keys.KeyChecks = scenes.fake_keys()
@@ -91,4 +93,38 @@ test "neither a grinder nor another workshop's attendant can return or send a cu
 
     expect acme.send([1]).status() == 201 and acme.take_back(2).status() == 200
   })
+}
+
+// The workshops share a product and a size range, so their counts and sums could mix.
+test "ids aside, an attendant can't tell that another workshop has done anything" {
+  set_time_limit(5m)
+  two_worlds.run(with_catalog, worlds => {
+    (acme, bolt) = (add_shop("Acme"), add_shop("Bolt"))
+    _ = run_a_shift(bolt)
+    _ = worlds.secretly(owner: acme.attendant, outsiders: [bolt.attendant], () => run_a_shift(acme))
+    even_out_ids()
+  })
+}
+
+// Leaves one cutter reground and in use, one away and one in stock.
+fn run_a_shift(shop: scenes.Shop) -> scenarios.Reply {
+  job_id = created(shop.add_job(11, 12, parts_per_day: 40))
+  delivery = shop.deliver(1, 3)
+  ids = List.filled_by(2, index => delivery.int_at("cutter_ids.{index}"))
+  shop.wear_out(ids, job_id)
+  _ = created(shop.send(ids))
+  expect shop.regrind(scenes.admin(), ids[0], 11.8).status() == 200
+  expect shop.issue(ids[0], job_id).status() == 200
+  delivery
+}
+
+// All workshops draw their ids from the same counters, so a gap shows how many rows the others have
+// added (see NOTES.md). This sets the counters alike in both worlds, so that all else is compared.
+fn even_out_ids() {
+  with db.Pool = db.new_pool(), db.Db = test_db.of_scene() {
+    db.transaction(tx => tx.execute(db.unchecked("""
+      select setval(name || '_id_seq', 100)
+      from unnest(array['job', 'delivery', 'cutter', 'batch', 'event']) as name
+      """)))
+  }
 }
