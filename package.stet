@@ -9,4 +9,6 @@ limits src/main.stet
   only src/access may use server/tables
   only src/history, src/stock may use src/access.editable_cutters
   only src/history may use src/access.editable_events
+  only src/access may use owned.any_tenant, owned.Whole.any_owner_read
   nobody may use db.unchecked
+  nobody may use other opt-outs

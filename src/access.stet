@@ -54,6 +54,17 @@ data InWorkshop { workshop: Int }
 // The tool maker's people are let into any workshop, and an attendant only into their own. To an
 // attendant, the others don't exist.
 fn let_in(caller: SignedIn<Text>, workshop_id: Int, edit tx: Tx) -> Pass {
+  // An attendant only gets a pass once their own account has been found in that very workshop.
+  claim if succeeds and caller.role == Int(Role.attendant) { Admits.admit_in<Accounts> returned _ }
+  claim before Admits.admit_in(_, member, id, _) {
+    id == "{workshop_id}"
+      and any SignedIn<Text>.owner(asked) returned owner {
+        identical(asked, caller) and identical(owner, member)
+      }
+  }
+
+  claim before owned.any_tenant(id) { caller.role != Int(Role.attendant) and id == "{workshop_id}" }
+
   account_id = caller.id.to_int() else panic("sign_in gives each caller their account's number")
   if caller.role == Int(Role.attendant) {
     (workshop, _) = Accounts.admit_in(edit tx, caller.owner(), "{workshop_id}")
@@ -71,6 +82,9 @@ pub check Attendant { pub pass: Pass }
 pub Attendant is verbs.Caller<Text> {
   checks = ["in_workshop", "not_grinder"]
   fn admit(take by: SignedIn<Text>, given: InWorkshop, edit tx: Tx) -> Attendant {
+    claim if by.role == Int(Role.grinder) { fails }
+    claim before let_in(caller, id, _) { identical(caller, by) and id == given.workshop }
+
     if by.role == Int(Role.grinder) { fail error.forbidden() }
     Attendant { pass: let_in(by, given.workshop, edit tx) }
   }

@@ -8,6 +8,7 @@ import system
 import server/config
 import server/db { Db, Tx }
 import server/http
+import server/owned
 import ./access { Role }
 import ./accounts
 import ./costs
@@ -20,6 +21,11 @@ import ./planning/routes as planning
 import ./products
 import ./stock
 import ./workshops
+
+// These two opt-outs reach a workshop's rows without belonging to it, and package.stet allows no
+// others. No route gets to them except by a function that turns attendants away from them.
+claim never uses owned.any_tenant except [access.let_in]
+claim never uses owned.Whole.any_owner_read except [access.waiting_cutters]
 
 fn add_routes(edit router: http.Router<Text>) {
   workshops.add_routes(edit router)
