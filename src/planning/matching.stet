@@ -6,25 +6,102 @@
 // can each move over to make room (an augmenting path). An offer that's been taken may move but is
 // never dropped, so offers that come cheapest first give the cheapest of the fullest matchings.
 
+part proofs/matching
+
 // Cutters that are alike. A job is a position in the list of needs, and today is day 0.
 pub data Offer { jobs: List<Size>, ready_day: Size = 0, count: Size = 1 }
 
-// `count` of an offer's cutters meet a need on `day`, of the job at `choice` in that offer's
-// `jobs`.
-pub data Share { offer: Size, choice: Size, day: Size, count: Size }
+// `count` of an offer's cutters meet a need that `job` has on `day`.
+pub data Share { offer: Size, job: Size, day: Size, count: Size }
+
+pub spec fn taken_from(shares: [Share], offer: Int) -> Int {
+  shares.sum(share => if share.offer == offer { share.count } else { 0 })
+}
+
+pub spec fn given_to(shares: [Share], job: Int) -> Int {
+  shares.sum(share => if share.job == job { share.count } else { 0 })
+}
+
+pub spec fn total(needs: [List<Size>]) -> Int { needs.sum(days => days.sum()) }
 
 // `needs[job][day]` is how many sharp cutters the job takes on that day. As many needs as possible
 // are met on time. Any that remain get the offers that are left over, which will be late.
 pub fn share_out(offers: [Offer], needs: [List<Size>]) -> List<Share> {
+  claim every share in result {
+    share.count > 0 and share.offer < offers.size and offers[share.offer].jobs.has(share.job)
+  }
+
+  // No offer gives more than it has, and no job gets more than it needs.
+  claim every index, offer in offers { taken_from(result, index) <= offer.count }
+  claim every job, days in needs { given_to(result, job) <= days.sum() }
+
+  // If an offer is ready today and has enough for everyone, its jobs get all they need, on time.
+  claim every offer in offers {
+    every job, days in needs {
+      if offer.ready_day == 0 and offer.count >= total(needs) and offer.jobs.has(job) {
+        given_to(result, job) == days.sum() and every share in result {
+          share.job != job or offers[share.offer].ready_day <= share.day
+        }
+      }
+    }
+  }
+
   var on_time = Matcher(offers, needs)
   var leftovers = List<Offer>()
   for index, offer in offers {
+    invariant on_time.is_sound()
+      and on_time.accounts_for(needs)
+      and identical(on_time.offers, offers)
+    invariant total(on_time.open) <= total(needs)
+    invariant leftovers.size == index
+    invariant every later: Size {
+      if later >= index { on_time.placed(later) == 0 }
+    }
+
+    invariant every done in 0..index {
+      identical(leftovers[done].jobs, offers[done].jobs)
+        and on_time.placed(done) + leftovers[done].count == offers[done].count
+    }
+
+    invariant every done in offers[..index] {
+      every job, days in on_time.open {
+        if done.ready_day == 0 and done.count >= total(needs) and done.jobs.has(job) {
+          days.sum() == 0
+        }
+      }
+    }
+
     leftovers.push(Offer { ..offer, ready_day: 0, count: on_time.place(index) })
+    prove every job, days in on_time.open {
+      if offer.ready_day == 0 and offer.count >= total(needs) and offer.jobs.has(job) {
+        days.sum() == 0
+      }
+    } by {
+      prove 0 <= days.sum() <= total(on_time.open)
+      cases leftovers[index].count == 0
+    }
   }
 
   var late = Matcher(leftovers, on_time.open)
-  for index in 0..leftovers.size { _ = late.place(index) }
-  on_time.shares() + late.shares()
+  for index in 0..leftovers.size {
+    invariant late.is_sound()
+      and late.accounts_for(on_time.open)
+      and identical(late.offers, leftovers)
+    invariant every later: Size {
+      if later >= index { late.placed(later) == 0 }
+    }
+
+    invariant every done in 0..index { late.placed(done) <= leftovers[done].count }
+
+    _ = late.place(index)
+  }
+
+  late_shares = late.shares()
+  prove every share in late_shares {
+    share.job < needs.size and 0 < given_to(late_shares, share.job) <= on_time.open[share.job].sum()
+  }
+
+  on_time.shares() + late_shares
 }
 
 data Slot { job: Size, day: Size }
@@ -43,6 +120,10 @@ type Matcher {
 }
 
 fn Matcher.new(offers: [Offer], needs: [List<Size>]) -> Matcher {
+  claim result.is_sound() and result.accounts_for(needs)
+  claim identical(result.offers, offers) and identical(result.open, needs)
+  claim every offer: Size { result.placed(offer) == 0 }
+
   Matcher {
     offers,
     open: copy needs,
@@ -53,6 +134,10 @@ fn Matcher.new(offers: [Offer], needs: [List<Size>]) -> Matcher {
 
 // Places as many of an offer's cutters as it can, and returns how many are left.
 fn Matcher.place(edit self, offer: Size) -> Size {
+  proved require @is_sound() and offer < @offers.size
+  claim @has_placed(old self, offer, (old @offers)[offer].count - result)
+  claim result == 0 or has_no_room(@open, (old @offers)[offer])
+
   var left = @offers[offer].count
   while left > 0 {
     (links, free) = @search(offer) else break
@@ -65,10 +150,24 @@ fn Matcher.place(edit self, offer: Size) -> Size {
 // Searches breadth first for an unmet need that `first` can meet, if others move over. Returns the
 // links that it followed, the last of which can take that need's slot.
 fn Matcher.search(edit self, first: Size) -> (List<Link>, Slot)? {
+  proved require @is_sound() and first < @offers.size
+  claim @is_sound()
+    and identical(@offers, old @offers)
+    and identical(@open, old @open)
+    and identical(@held, old @held)
+  claim match result {
+    some((links, free)) => leads_back(@offers, links, first)
+      and can_fill(@offers, links[links.size - 1].offer, free.job, free.day)
+    none => has_no_room(@open, @offers[first])
+  }
+
   var links: List<Link> = [Link { offer: first, leaves: none }]
   var reached_from = copy @full_from
   var at: Size = 0
   while at < links.size {
+    invariant leads_back(@offers, links, first) and is_full_from(@open, reached_from)
+    invariant at == 0 or has_no_room(@open, @offers[first])
+
     offer = @offers[links[at].offer]
     if @earliest_open_slot(offer, reached_from) is some(free) {
       links.truncate(at + 1)
@@ -95,9 +194,21 @@ fn Matcher.search(edit self, first: Size) -> (List<Link>, Slot)? {
 
 // Returns the earliest unmet need that the offer can meet.
 fn Matcher.earliest_open_slot(self, offer: Offer, reached_from: [Size]) -> Slot? {
+  proved require is_full_from(@open, reached_from)
+  claim match result {
+    some(slot) => offer.jobs.has(slot.job) and offer.ready_day <= slot.day
+    none => has_no_room(@open, offer)
+  }
+
   var best: Slot? = none
   for job in offer.jobs {
+    spec earlier = best
     for day in offer.ready_day..reached_from[job] {
+      invariant if best is none {
+        earlier is none
+          and every done, count in @open[job] { count == 0 or not offer.ready_day <= done < day }
+      }
+
       if best is some(slot) and slot.day <= day { break }
       if @open[job][day] > 0 { best = Slot { job, day } }
     }
@@ -109,6 +220,10 @@ fn Matcher.earliest_open_slot(self, offer: Offer, reached_from: [Size]) -> Slot?
 // Moves as many cutters as it can, up to `most`, along the chain that ends at the last link.
 // Returns how many that is.
 fn Matcher.shift(edit self, links: [Link], free: Slot, most: Size) -> Size {
+  proved require @is_sound() and links.size > 0 and leads_back(@offers, links, links[0].offer)
+  proved require can_fill(@offers, links[links.size - 1].offer, free.job, free.day)
+  claim result <= most and @has_placed(old self, links[0].offer, result)
+
   var count = min(most, @open[free.job][free.day])
   var link = links[links.size - 1]
   while link.leaves is some((slot, previous)) {
@@ -120,6 +235,8 @@ fn Matcher.shift(edit self, links: [Link], free: Slot, most: Size) -> Size {
   link = links[links.size - 1]
   @add_held(free, link.offer, count)
   while link.leaves is some((slot, previous)) {
+    invariant links.has(link) and @has_placed(old self, link.offer, count)
+
     @add_held(slot, link.offer, -count)
     link = links[previous]
     @add_held(slot, link.offer, count)
@@ -133,21 +250,62 @@ fn Matcher.held_count(self, slot: Slot, offer: Size) -> Size {
 }
 
 fn Matcher.add_held(edit self, slot: Slot, offer: Size, change: Int) {
+  proved require @is_sound() and (change <= 0 or can_fill(@offers, offer, slot.job, slot.day))
+  claim @is_sound() and identical(@offers, old @offers) and identical(@open, old @open)
+  claim every other: Size {
+    @placed(other) == (old self).placed(other) + if other == offer { change } else { 0 }
+  }
+
+  claim every job in 0..@open.size {
+    @wanted(job) == (old self).wanted(job) + if job == slot.job { change } else { 0 }
+  }
+
   count = @held_count(slot, offer) + change
   edit holders = @held[slot.job][slot.day]
   if count == 0 { _ = holders.swap_remove(offer) } else { holders[offer] = count }
 }
 
 fn Matcher.shares(self) -> List<Share> {
+  proved require @is_sound()
+  claim every share in result {
+    share.count > 0
+      and share.job < @held.size
+      and can_fill(@offers, share.offer, share.job, share.day)
+  }
+
+  claim every offer: Size { taken_from(result, offer) == @placed(offer) }
+  claim every job, days in @held { given_to(result, job) == filled(days) }
+
   var shares = List<Share>()
   for job, days in @held {
+    invariant every other, its_days in @held {
+      given_to(shares, other) == if other < job { filled(its_days) } else { 0 }
+    }
+
+    spec before_job = shares
     for day, holders in days {
-      for offer, count in holders {
-        choice = @offers[offer].jobs.find(job) else panic("an offer only goes to its own jobs")
-        shares.push(Share { offer, choice, day, count })
+      invariant every other: Size {
+        given_to(shares, other)
+          == given_to(before_job, other) + if other == job { filled(days[..day]) } else { 0 }
       }
+
+      shares.append(shares_in(Slot { job, day }, holders))
     }
   }
 
   shares
+}
+
+fn shares_in(slot: Slot, holders: Map<Size, Size>) -> List<Share> {
+  claim every share in result {
+    share.job == slot.job and share.day == slot.day and holders.get(share.offer) == share.count
+  }
+
+  claim every offer: Size { taken_from(result, offer) == (holders.get(offer) else 0) }
+  claim every job: Size {
+    given_to(result, job)
+      == if job == slot.job { holders.entry_list().sum(entry => entry.value) } else { 0 }
+  }
+
+  holders.map((offer, count) => Share { offer, job: slot.job, day: slot.day, count })
 }

@@ -1,14 +1,12 @@
 test "a cutter moves over to make room for one that suits fewer jobs" {
   shares = share_out([Offer { jobs: [0, 1] }, Offer { jobs: [0] }], [[1], [1]])
-  expect shares == [
-    Share { offer: 1, choice: 0, day: 0, count: 1 },
-    Share { offer: 0, choice: 1, day: 0, count: 1 },
-  ]
+  expect shares
+    == [Share { offer: 1, job: 0, day: 0, count: 1 }, Share { offer: 0, job: 1, day: 0, count: 1 }]
 }
 
 test "a cutter goes to the job that needs it first" {
   needs: List<List<Size>> = [[0, 1], [1, 0]]
-  expect share_out([Offer { jobs: [0, 1] }], needs).map(share => share.choice) == [1]
+  expect share_out([Offer { jobs: [0, 1] }], needs).map(share => share.job) == [1]
 }
 
 test "a cutter that would be late is only used if nothing else can be" {
@@ -64,7 +62,8 @@ test "it meets as many needs on time as any way can, as cheaply, and uses nothin
   ) == best_by_trial(wanted, edit offers)
 
   for share in shares {
-    job = offers[share.offer].jobs[share.choice]
+    job = share.job
+    expect offers[share.offer].jobs.has(job)
     expect 0 < share.count <= min(offers[share.offer].count, needs[job][share.day])
     offers[share.offer].count -= share.count
     needs[job][share.day] -= share.count

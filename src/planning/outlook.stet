@@ -171,7 +171,7 @@ pub fn Outlook.allot(self, supplies: [Supply]) -> List<Allotment> {
   })
 
   matching.share_out(offers, needs).map(share => {
-    job = @jobs[offers[share.offer].jobs[share.choice]]
+    job = @jobs[share.job]
     Allotment { supply: ranked[share.offer], job, day: share.day, count: share.count }
   })
 }

@@ -1,0 +1,73 @@
+// What stays true of a Matcher as offers are placed and moved.
+part of matching
+
+spec fn can_fill(offers: [Offer], offer: Int, job: Int, day: Int) -> Bool {
+  0 <= offer < offers.size and offers[offer].jobs.has(job) and offers[offer].ready_day <= day
+}
+
+spec fn is_met_from(open: [Size], from: Int) -> Bool {
+  every day, count in open { day < from or count == 0 }
+}
+
+spec fn is_full_from(open: [List<Size>], from: [Size]) -> Bool {
+  from.size == open.size and every job, days in open { is_met_from(days, from[job]) }
+}
+
+spec fn has_no_room(open: [List<Size>], offer: Offer) -> Bool {
+  every job, days in open {
+    if offer.jobs.has(job) { is_met_from(days, offer.ready_day) }
+  }
+}
+
+// `full_from` hides no unmet need, and each need is only held by offers that can meet it.
+spec fn Matcher.is_sound(self) -> Bool {
+  @held.size == @open.size and is_full_from(@open, @full_from) and every job, days in @held {
+    every day, holders in days {
+      every offer, count in holders { count > 0 and can_fill(@offers, offer, job, day) }
+    }
+  }
+}
+
+spec fn Matcher.placed(self, offer: Size) -> Int {
+  @held.sum(days => days.sum(holders => holders.get(offer) else 0))
+}
+
+spec fn filled(days: [Map<Size, Size>]) -> Int {
+  days.sum(holders => holders.entry_list().sum(entry => entry.value))
+}
+
+// A job's needs, met or not.
+spec fn Matcher.wanted(self, job: Int) -> Int {
+  if 0 <= job < min(@open.size, @held.size) { @open[job].sum() + filled(@held[job]) } else { 0 }
+}
+
+spec fn Matcher.accounts_for(self, needs: [List<Size>]) -> Bool {
+  @open.size == needs.size and every job, days in needs { @wanted(job) == days.sum() }
+}
+
+// Since `before`, `count` more needs are met, and `offer` alone has given more. Others may have
+// moved.
+spec fn Matcher.has_placed(self, before: Matcher, offer: Size, count: Int) -> Bool {
+  @is_sound()
+    and identical(@offers, before.offers)
+    and @open.size == before.open.size
+    and total(@open) == total(before.open) - count
+    and (every other: Size {
+      @placed(other) == before.placed(other) + if other == offer { count } else { 0 }
+    })
+    and every job, days in @open {
+      @wanted(job) == before.wanted(job) and days.sum() <= before.open[job].sum()
+    }
+}
+
+// Every chain of links starts at `first`, and each offer in it can take the slot that the next
+// leaves.
+spec fn leads_back(offers: [Offer], links: [Link], first: Int) -> Bool {
+  links.size > 0 and links[0].offer == first and every at, link in links {
+    match link.leaves {
+      some((slot, previous)) =>
+        previous < at and can_fill(offers, links[previous].offer, slot.job, slot.day)
+      none => link.offer == first
+    }
+  }
+}
