@@ -63,6 +63,11 @@ pub table Refusal | reason: Literal {
   below_minimum   | "that would leave the cutter below its product's smallest diameter"
 }
 
+// For claims. It's kept apart from `misfit`, so that one slip can't change both.
+pub spec fn can_use(job: Job, family: Str, diameter: Diameter) -> Bool {
+  job.is_active and job.family == family and job.min_diameter_mm <= diameter <= job.max_diameter_mm
+}
+
 // Returns why `job` can't use a sharp cutter of this family and size, or none if it can.
 pub fn misfit(job: Job, family: Str, diameter: Diameter) -> Refusal? {
   if not job.is_active { return :job_inactive }

@@ -1,7 +1,7 @@
 // Which product a job should buy. The one with the lowest price often isn't the cheapest, since a
 // cutter near the top of the job's range can be reground many times before it drops out.
 import ../jobs { Job }
-import ../lifecycle { misfit }
+import ../lifecycle { can_use, misfit }
 import ../products { Product }
 import ../units { Money, UnitCost }
 
@@ -29,9 +29,16 @@ pub fn life_on(job: Job, product: Product) -> Life {
 // The average cost of each time that it's sharp, which compares with the price of one regrind.
 pub fn Life.cost_per_use(self) -> UnitCost { units.cost_each(@cost, @regrinds + 1) }
 
+pub spec fn can_buy(job: Job, product: Product) -> Bool {
+  product.is_offered and can_use(job, product.family, product.diameter_mm)
+}
+
 // Returns the product on offer that makes the job's parts most cheaply, over a cutter's life. Of
 // two that tie, it's the one with less to pay now.
 pub fn best_buy(job: Job, products: [Product]) -> Product? {
+  claim (result is not none) == any product in products { can_buy(job, product) }
+  claim if result is some(product) { products.has(product) and can_buy(job, product) }
+
   products
     .filter(
       product => product.is_offered and misfit(job, product.family, product.diameter_mm) is none

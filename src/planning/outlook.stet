@@ -5,7 +5,7 @@ import time { Date }
 import server/row_ids { Id }
 import ../access { Jobs, Products }
 import ../jobs { Job }
-import ../lifecycle { Cutter, misfit }
+import ../lifecycle { Cutter, can_use, misfit }
 import ../products { Product }
 import ../units { Diameter, Price, UnitCost }
 import ./buying
@@ -23,7 +23,11 @@ pub data Outlook {
   last_jobs: Map<Id<Jobs>, Job>,         // those that its cutters name, even if they've stopped
 }
 
-pub fn Outlook.date(self, day: Int) -> Date { units.day_after(@today, day) }
+pub fn Outlook.date(self, day: Int) -> Date {
+  claim time.days_between(@today, result) == day
+
+  units.day_after(@today, day)
+}
 
 pub fn Outlook.product_of(self, cutter: Cutter) -> read Product {
   @products.get(cutter.product_id) else panic("a cutter's product is loaded with it")
@@ -80,17 +84,47 @@ pub fn Supply.price(self) -> Price {
   }
 }
 
-// A supply that's a regrind is of a worn cutter in stock, at the size that the regrind would leave.
-pub spec fn Outlook.vouches_for(self, supply: Supply) -> Bool {
-  if supply.source is :regrind(cutter) {
-    @cutters.has(cutter)
-      and cutter.state == :in_stock
-      and cutter.is_worn
-      and @products.get(cutter.product_id) == some(supply.product)
-      and supply.diameter == cutter.diameter_mm - supply.product.loss_mm
-      and supply.diameter >= supply.product.min_diameter_mm
+// `cutter` is one of the workshop's. It's sharp in stock at this size, or is expected to be once
+// it's reground.
+pub spec fn Outlook.can_have(self, cutter: Cutter, family: Str, size: Diameter) -> Bool {
+  @cutters.has(cutter)
+    and @products.get(cutter.product_id) is some(product)
+    and product.family == family
+    and match cutter.state {
+      :in_stock if cutter.is_worn =>
+        size == cutter.diameter_mm - product.loss_mm and size >= product.min_diameter_mm
+      :in_stock => size == cutter.diameter_mm
+      :away => cutter.expected_mm == size
+      :in_use | :scrapped => false
+    }
+}
+
+// The first day on which the cutter can be counted on.
+pub spec fn Outlook.ready_day(self, cutter: Cutter) -> Int {
+  if cutter.state == :away and cutter.due_on is some(due_on) {
+    return max(time.days_between(@today, due_on), 1)
+  }
+
+  if cutter.is_worn and @products.get(cutter.product_id) is some(product) {
+    product.regrind_days
   } else {
-    true
+    0
+  }
+}
+
+// All that the supply says is true of this workshop and its catalog.
+pub spec fn Outlook.vouches_for(self, supply: Supply) -> Bool {
+  match supply.source {
+    :shelf(cutter) | :grinder(cutter) | :regrind(cutter) => @can_have(
+      cutter, supply.product.family, supply.diameter,
+    )
+      and @products.get(cutter.product_id) == some(supply.product)
+      and supply.ready_day == @ready_day(cutter)
+      and (supply.source is :grinder(_)) == (cutter.state == :away)
+      and (supply.source is :regrind(_)) == (cutter.state == :in_stock and cutter.is_worn)
+    :purchase(_) => (any _, product in @products { product == supply.product })
+      and supply.product.is_offered
+      and supply.diameter == supply.product.diameter_mm
   }
 }
 
@@ -102,6 +136,9 @@ pub fn Outlook.own_supplies(self) -> List<Supply> {
 
 // Returns none for a cutter that's in use, scrapped, or worn with too little left to grind.
 pub fn Outlook.supply_from(self, cutter: Cutter) -> Supply? {
+  claim if result is some(supply) { supply.cutter() == cutter }
+  claim if result is some(supply) and @cutters.has(cutter) { @vouches_for(supply) }
+
   product = @product_of(cutter)
   match cutter.state {
     :in_stock if cutter.is_worn => Supply {
@@ -130,7 +167,7 @@ pub fn Outlook.supply_from(self, cutter: Cutter) -> Supply? {
 
 // Returns the best new cutter for each job that can buy one.
 pub fn Outlook.purchases(self) -> List<Supply> {
-  claim every supply in result { supply.source is :purchase(_) }
+  claim every supply in result { supply.source is :purchase(_) and @vouches_for(supply) }
 
   catalog = @products.values()
   @jobs.filter_map(job => {
@@ -141,11 +178,6 @@ pub fn Outlook.purchases(self) -> List<Supply> {
 
 // ## Bringing them together
 
-// For claims. It's kept apart from `misfit`, so that one slip can't change both.
-pub spec fn can_use(job: Job, family: Str, diameter: Diameter) -> Bool {
-  job.is_active and job.family == family and job.min_diameter_mm <= diameter <= job.max_diameter_mm
-}
-
 // `count` cutters from `supply` meet a need that `job` has on `day`.
 pub data Allotment { supply: Supply, job: Job, day: Size, count: Size }
 
@@ -153,10 +185,18 @@ pub fn Allotment.is_late(self) -> Bool { @supply.ready_day > @day }
 
 pub fn Allotment.issue_day(self) -> Size { max(@day, @supply.ready_day) }
 
+pub spec fn Outlook.allows(self, allotment: Allotment) -> Bool {
+  @vouches_for(allotment.supply)
+    and allotment.count > 0
+    and @jobs.has(allotment.job)
+    and can_use(allotment.job, allotment.supply.product.family, allotment.supply.diameter)
+}
+
 // Meets as many of the jobs' needs as `supplies` can, as cheaply as they can.
 pub fn Outlook.allot(self, supplies: [Supply]) -> List<Allotment> {
   claim every allotment in result {
     supplies.has(allotment.supply)
+      and allotment.count > 0
       and @jobs.has(allotment.job)
       and can_use(allotment.job, allotment.supply.product.family, allotment.supply.diameter)
   }

@@ -3,9 +3,10 @@ import json { Json }
 import time { Date }
 import server/row_ids { Id }
 import ../access { Jobs, Products }
+import ../lifecycle { can_use }
 import ../units { Diameter, Money, UnitCost, cost_each }
 import ./buying
-import ./outlook { Allotment, Coverage, Outlook, can_use }
+import ./outlook { Allotment, Coverage, Outlook }
 import ./triage { Hold, Reassignment, Replacement }
 
 pub data Plan is Json {
@@ -63,10 +64,35 @@ spec fn is_worth_regrinding(outlook: Outlook, line: Regrind) -> Bool {
   }
 }
 
+// The line names a cutter that's in stock or away, an active job that takes it at the size it will
+// have, and a day by which it can be there.
+spec fn can_be_issued(outlook: Outlook, line: Issue) -> Bool {
+  any cutter in outlook.cutters {
+    cutter.id == line.cutter_id
+      and time.days_between(outlook.today, line.on) >= outlook.ready_day(cutter)
+      and any job in outlook.jobs {
+        job.id == line.job_id and any size: Diameter {
+          outlook.can_have(cutter, job.family, size) and can_use(job, job.family, size)
+        }
+      }
+  }
+}
+
+// The line names a product that's on offer, and an active job that takes it new.
+spec fn can_be_bought(outlook: Outlook, line: Purchase) -> Bool {
+  line.quantity > 0 and any _, product in outlook.products {
+    product.id == line.product_id
+      and any job in outlook.jobs { job.id == line.job_id and buying.can_buy(job, product) }
+  }
+}
+
 pub fn plan(outlook: Outlook) -> Plan {
   claim every batch in result.regrind_batches {
     every line in batch.cutters { is_worth_regrinding(outlook, line) }
   }
+
+  claim every line in result.issues { can_be_issued(outlook, line) }
+  claim every line in result.purchases { can_be_bought(outlook, line) }
 
   allotments = outlook.allot(outlook.own_supplies() + outlook.purchases())
   regrind_batches = batches(outlook, allotments)
@@ -123,25 +149,40 @@ fn regrind_in(allotment: Allotment) -> Regrind? {
 }
 
 fn purchases_for(outlook: Outlook, allotments: [Allotment]) -> List<Purchase> {
-  allotments
+  proved require every allotment in allotments { outlook.allows(allotment) }
+  claim every line in result { can_be_bought(outlook, line) }
+
+  bought = allotments
     .filter(allotment => allotment.supply.source is :purchase(_))
     .sorted_by(allotment => allotment.day)
-    .group_by(allotment => allotment.job.id)
-    .map((job_id, group) => {
-      first = group[0]
-      (cost, parts) = (cost_of(group), parts_from(group))
-      life = buying.life_on(first.job, first.supply.product)
-      Purchase {
-        product_id: first.supply.product.id,
-        job_id,
-        quantity: group.sum(allotment => allotment.count),
-        needed_on: outlook.date(first.day),
-        cost,
-        parts,
-        cost_per_part: cost_each(cost, parts),
-        lifetime_cost_per_part: cost_each(life.cost, life.parts),
-      }
-    })
+  prove are_purchases(outlook, bought)
+  by_job = bought.group_by(allotment => allotment.job.id)
+  prove every _, group in by_job { are_purchases(outlook, group) }
+  by_job.map((_, group) => purchase_of(outlook, group))
+}
+
+spec fn are_purchases(outlook: Outlook, allotments: [Allotment]) -> Bool {
+  every allotment in allotments {
+    outlook.allows(allotment) and allotment.supply.source is :purchase(_)
+  }
+}
+
+fn purchase_of(outlook: Outlook, group: [Allotment]) -> Purchase {
+  claim if are_purchases(outlook, group) { can_be_bought(outlook, result) }
+
+  first = group[0]
+  (cost, parts) = (cost_of(group), parts_from(group))
+  life = buying.life_on(first.job, first.supply.product)
+  Purchase {
+    product_id: first.supply.product.id,
+    job_id: first.job.id,
+    quantity: group.sum(allotment => allotment.count),
+    needed_on: outlook.date(first.day),
+    cost,
+    parts,
+    cost_per_part: cost_each(cost, parts),
+    lifetime_cost_per_part: cost_each(life.cost, life.parts),
+  }
 }
 
 fn cost_of(allotments: [Allotment]) -> Money {
@@ -153,6 +194,9 @@ fn parts_from(allotments: [Allotment]) -> Int {
 }
 
 fn issues(outlook: Outlook, allotments: [Allotment]) -> List<Issue> {
+  proved require every allotment in allotments { outlook.allows(allotment) }
+  claim every line in result { can_be_issued(outlook, line) }
+
   allotments
     .filter_map(allotment => {
       cutter = try allotment.supply.cutter()
