@@ -23,6 +23,11 @@ pub data Outlook {
   last_jobs: Map<Id<Jobs>, Job>,         // those that its cutters name, even if they've stopped
 }
 
+// They're primary keys, so this is true of whatever is loaded.
+pub spec fn Outlook.has_unique_ids(self) -> Bool {
+  @cutters.all_distinct(cutter => cutter.id) and @jobs.all_distinct(job => job.id)
+}
+
 pub fn Outlook.date(self, day: Int) -> Date {
   claim time.days_between(@today, result) == day
 
@@ -73,6 +78,10 @@ pub fn Supply.cutter(self) -> Cutter? {
     :shelf(cutter) | :grinder(cutter) | :regrind(cutter) => cutter
     :purchase(_) => none
   }
+}
+
+pub spec fn Supply.is_of(self, cutter_id: Int) -> Bool {
+  @source is :shelf(cutter) | :grinder(cutter) | :regrind(cutter) and cutter.id == cutter_id
 }
 
 // What's still to be decided and paid for each. A regrind that's under way is already decided.
@@ -220,6 +229,10 @@ pub fn Outlook.allot(self, supplies: [Supply]) -> List<Allotment> {
 pub fn Outlook.takers(self, family: Str, diameter: Diameter) -> List<Size> {
   claim every index in result {
     index < @jobs.size and can_use(@jobs[index], family, diameter)
+  }
+
+  claim every index, job in @jobs {
+    if can_use(job, family, diameter) { result.has(index) }
   }
 
   var takers = List<Size>()

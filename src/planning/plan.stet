@@ -93,6 +93,17 @@ pub fn plan(outlook: Outlook) -> Plan {
 
   claim every line in result.issues { can_be_issued(outlook, line) }
   claim every line in result.purchases { can_be_bought(outlook, line) }
+  claim if outlook.has_unique_ids() {
+    every line in result.reassign { triage.can_be_moved(outlook, line) }
+  }
+
+  // Scrapping is final, so it lists the cutters that are beyond use, and no others.
+  claim every line in result.replace { triage.can_be_scrapped(outlook, line) }
+  claim every cutter in outlook.cutters {
+    if triage.is_beyond_use(outlook, cutter) {
+      any line in result.replace { line.cutter_id == cutter.id }
+    }
+  }
 
   allotments = outlook.allot(outlook.own_supplies() + outlook.purchases())
   regrind_batches = batches(outlook, allotments)

@@ -2,7 +2,7 @@
 import json { Json }
 import server/row_ids { Id }
 import ../access { Jobs }
-import ../lifecycle { Cutter }
+import ../lifecycle { Cutter, can_use }
 import ../units { Diameter }
 import ./outlook { Allotment, Outlook, Supply }
 
@@ -31,15 +31,87 @@ pub type WhyHold =
 pub data Replacement is Json { cutter_id: Int, reason: WhyReplace }
 pub data Hold is Json { cutter_id: Int, reason: WhyHold }
 
+// The cutter is in stock, and either can't be sharpened again, or will never again be large enough
+// for its last job or any active one.
+pub spec fn is_beyond_use(outlook: Outlook, cutter: Cutter) -> Bool {
+  product = outlook.products.get(cutter.product_id) else return false
+  size = cutter.diameter_mm.units - if cutter.is_worn { product.loss_mm.units } else { 0 }
+  if cutter.state != :in_stock { return false }
+  if cutter.is_worn and size < product.min_diameter_mm.units { return true }
+  cutter.job_id is some(id)
+    and outlook.last_jobs.get(id) is some(last_job)
+    and size < last_job.min_diameter_mm.units
+    and every job in outlook.jobs {
+      if job.is_active and job.family == product.family { size < job.min_diameter_mm.units }
+    }
+}
+
+pub spec fn can_be_scrapped(outlook: Outlook, line: Replacement) -> Bool {
+  any cutter in outlook.cutters {
+    cutter.id == line.cutter_id and is_beyond_use(outlook, cutter)
+  }
+}
+
+// The line moves a cutter from its last job, which can't use it, to an active one that can.
+pub spec fn can_be_moved(outlook: Outlook, line: Reassignment) -> Bool {
+  any cutter in outlook.cutters {
+    cutter.id == line.cutter_id
+      and cutter.job_id == line.from_job_id
+      and outlook.products.get(cutter.product_id) is some(product)
+      and outlook.can_have(cutter, product.family, line.diameter_mm)
+      and (any job in outlook.jobs {
+        job.id == line.to_job_id and can_use(job, product.family, line.diameter_mm)
+      })
+      and not any job in outlook.jobs {
+        job.id == line.from_job_id and can_use(job, product.family, line.diameter_mm)
+      }
+  }
+}
+
+// `job_id` is a job that the cutter is allotted to, or none if there's none.
+spec fn is_planned(allotments: [Allotment], cutter_id: Int, job_id: Id<Jobs>?) -> Bool {
+  match job_id {
+    some(id) => any allotment in allotments {
+      allotment.supply.is_of(cutter_id) and allotment.job.id == id
+    }
+    none => every allotment in allotments { not allotment.supply.is_of(cutter_id) }
+  }
+}
+
 pub fn triage(outlook: Outlook, allotments: [Allotment]) -> Triage {
-  var planned_jobs = Map<Int, Id<Jobs>>()
-  for allotment in allotments {
-    if allotment.supply.cutter() is some(cutter) { planned_jobs[cutter.id] = allotment.job.id }
+  proved require every allotment in allotments { outlook.allows(allotment) }
+  claim every line in result.replace { can_be_scrapped(outlook, line) }
+  claim every cutter in outlook.cutters {
+    if is_beyond_use(outlook, cutter) {
+      any line in result.replace { line.cutter_id == cutter.id }
+    }
   }
 
+  claim if outlook.has_unique_ids() {
+    every line in result.reassign { can_be_moved(outlook, line) }
+  }
+
+  planned_jobs = jobs_by_cutter(allotments)
   var advice = Triage {}
-  for cutter in outlook.cutters {
+  for at, cutter in outlook.cutters {
+    invariant every line in advice.replace { can_be_scrapped(outlook, line) }
+    invariant every done in outlook.cutters[..at] {
+      if is_beyond_use(outlook, done) {
+        any line in advice.replace { line.cutter_id == done.id }
+      }
+    }
+
+    invariant if outlook.has_unique_ids() {
+      every line in advice.reassign { can_be_moved(outlook, line) }
+    }
+
     if outlook.supply_from(cutter) is some(supply) {
+      prove every allotment in allotments {
+        if outlook.has_unique_ids() and allotment.supply.is_of(cutter.id) {
+          can_use(allotment.job, supply.product.family, supply.diameter)
+        }
+      }
+
       advice.add(outlook, cutter, supply, planned_jobs.get(cutter.id))
     } else if cutter.state == :in_stock {
       advice.replace.push(Replacement { cutter_id: cutter.id, reason: :used_up })
@@ -49,7 +121,32 @@ pub fn triage(outlook: Outlook, allotments: [Allotment]) -> Triage {
   advice
 }
 
+fn jobs_by_cutter(allotments: [Allotment]) -> Map<Int, Id<Jobs>> {
+  claim every id: Int { is_planned(allotments, id, result.get(id)) }
+
+  var job_ids = Map<Int, Id<Jobs>>()
+  for allotment in allotments {
+    if allotment.supply.cutter() is some(cutter) { job_ids[cutter.id] = allotment.job.id }
+  }
+
+  job_ids
+}
+
 fn Triage.add(edit self, outlook: Outlook, cutter: Cutter, supply: Supply, planned_job: Id<Jobs>?) {
+  proved require outlook.vouches_for(supply) and supply.cutter() == cutter
+  claim @replace
+    == if is_beyond_use(outlook, cutter) {
+      old @replace + [Replacement { cutter_id: cutter.id, reason: :too_small }]
+    } else {
+      old @replace
+    }
+
+  claim if planned_job is none or any job in outlook.jobs {
+    job.id == planned_job and can_use(job, supply.product.family, supply.diameter)
+  } {
+    every line in @reassign { (old @reassign).has(line) or can_be_moved(outlook, line) }
+  }
+
   cutter_id = cutter.id
   takers =
     outlook.takers(supply.product.family, supply.diameter).map(index => outlook.jobs[index].id)
