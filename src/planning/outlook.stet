@@ -9,7 +9,9 @@ import ../lifecycle { Cutter, can_use, misfit }
 import ../products { Product }
 import ../units { Diameter, Price, UnitCost }
 import ./buying
-import ./matching { Offer }
+import ./matching { Offer, Share }
+
+part proofs/outlook
 
 pub type Days = Int where 1 <= it <= 90
 
@@ -139,6 +141,9 @@ pub spec fn Outlook.vouches_for(self, supply: Supply) -> Bool {
 
 pub fn Outlook.own_supplies(self) -> List<Supply> {
   claim every supply in result { @vouches_for(supply) }
+  claim every id: Int {
+    result.count(supply => supply.is_of(id)) <= @cutters.count(cutter => cutter.id == id)
+  }
 
   @cutters.filter_map(cutter => @supply_from(cutter))
 }
@@ -210,6 +215,11 @@ pub fn Outlook.allot(self, supplies: [Supply]) -> List<Allotment> {
       and can_use(allotment.job, allotment.supply.product.family, allotment.supply.diameter)
   }
 
+  claim every id: Int {
+    result.count(allotment => allotment.supply.is_of(id))
+      <= supplies.count(supply => supply.is_of(id))
+  }
+
   ranked = supplies.sorted_by(supply => @rank(supply))
   needs = @jobs.map(job => @needs_of(job))
   total = needs.sum(days => days.sum())
@@ -219,7 +229,15 @@ pub fn Outlook.allot(self, supplies: [Supply]) -> List<Allotment> {
     count: if supply.source is :purchase(_) { total } else { 1 },
   })
 
-  matching.share_out(offers, needs).map(share => {
+  shares = matching.share_out(offers, needs)
+  prove every id: Int {
+    shares.count(share => share.offer < ranked.size and ranked[share.offer].is_of(id))
+      <= supplies.count(supply => supply.is_of(id))
+  } by {
+    one_share_each(shares, ranked, supply => supply.is_of(id))
+  }
+
+  shares.map(share => {
     job = @jobs[share.job]
     Allotment { supply: ranked[share.offer], job, day: share.day, count: share.count }
   })

@@ -9,6 +9,8 @@ import ./buying
 import ./outlook { Allotment, Coverage, Outlook }
 import ./triage { Hold, Reassignment, Replacement }
 
+part proofs/plan
+
 pub data Plan is Json {
   from: Date,
   days: Int,
@@ -86,6 +88,34 @@ spec fn can_be_bought(outlook: Outlook, line: Purchase) -> Bool {
   }
 }
 
+// The cutter is issued, replaced or held once at most. It's reground or reassigned once at most,
+// and not if it's replaced or held.
+spec fn Plan.has_one_use_for(self, id: Int) -> Bool {
+  set_aside =
+    @replace.count(line => line.cutter_id == id) + @hold.count(line => line.cutter_id == id)
+  times_issued(@issues, id) + set_aside <= 1
+    and @reassign.count(line => line.cutter_id == id) + set_aside <= 1
+    and times_reground(@regrind_batches, id) <= times_issued(@issues, id)
+}
+
+// No other line sends the cutter to another job.
+spec fn Plan.agrees_with(self, issue: Issue) -> Bool {
+  (every line in @reassign {
+    line.cutter_id != issue.cutter_id or line.to_job_id == issue.job_id
+  })
+    and every batch in @regrind_batches {
+      every line in batch.cutters {
+        line.cutter_id != issue.cutter_id or line.job_id == issue.job_id
+      }
+    }
+}
+
+spec fn times_issued(lines: [Issue], id: Int) -> Int { lines.count(line => line.cutter_id == id) }
+
+spec fn times_reground(batches: [Batch], id: Int) -> Int {
+  batches.sum(batch => batch.cutters.count(line => line.cutter_id == id))
+}
+
 pub fn plan(outlook: Outlook) -> Plan {
   claim every batch in result.regrind_batches {
     every line in batch.cutters { is_worth_regrinding(outlook, line) }
@@ -105,7 +135,44 @@ pub fn plan(outlook: Outlook) -> Plan {
     }
   }
 
+  claim if outlook.has_unique_ids() {
+    every id: Int { result.has_one_use_for(id) }
+  }
+
+  claim if outlook.has_unique_ids() {
+    every issue in result.issues { result.agrees_with(issue) }
+  }
+
+  // A worn cutter is only issued if it's also sent for regrinding.
+  claim every cutter in outlook.cutters {
+    if outlook.has_unique_ids() and cutter.state == :in_stock and cutter.is_worn {
+      times_issued(result.issues, cutter.id) == times_reground(result.regrind_batches, cutter.id)
+    }
+  }
+
   allotments = outlook.allot(outlook.own_supplies() + outlook.purchases())
+  prove every id: Int {
+    if outlook.has_unique_ids() {
+      allotments.count(allotment => allotment.supply.is_of(id)) <= 1
+    }
+  } by {
+    outlook.has_each_once(id)
+  }
+
+  prove every id: Int {
+    every i, one in allotments {
+      every j, other in allotments {
+        if outlook.has_unique_ids() and one.supply.is_of(id) and other.supply.is_of(id) { i == j }
+      }
+    }
+  } by {
+    if outlook.has_unique_ids() { has_one_job(allotments, id) }
+  }
+
+  proof {
+    if outlook.has_unique_ids() { worn_is_reground(outlook, allotments) }
+  }
+
   regrind_batches = batches(outlook, allotments)
   purchases = purchases_for(outlook, allotments)
   advice = triage.triage(outlook, allotments)
@@ -123,6 +190,10 @@ pub fn plan(outlook: Outlook) -> Plan {
   }
 }
 
+spec fn is_regrind_of(allotment: Allotment, cutter_id: Int) -> Bool {
+  allotment.supply.source is :regrind(cutter) and cutter.id == cutter_id
+}
+
 fn batches(outlook: Outlook, allotments: [Allotment]) -> List<Batch> {
   claim every batch in result {
     every line in batch.cutters {
@@ -130,16 +201,40 @@ fn batches(outlook: Outlook, allotments: [Allotment]) -> List<Batch> {
     }
   }
 
+  claim every id: Int {
+    times_reground(result, id) == allotments.count(allotment => is_regrind_of(allotment, id))
+  }
+
   regrinds = allotments.filter(allotment => allotment.supply.source is :regrind(_))
-  product_ids = Set.of(regrinds.map(allotment => allotment.supply.product.id)).keys()
-  product_ids.map(
-    id => batch_of(outlook, regrinds.filter(allotment => allotment.supply.product.id == id))
-  )
+  by_product = regrinds.group_by(allotment => allotment.supply.product.id)
+  prove every _, group in by_product {
+    every allotment in group { allotments.has(allotment) }
+  }
+
+  prove every id: Int {
+    by_product.entry_list()
+        .sum(entry => entry.value.sum(allotment => Int(is_regrind_of(allotment, id))))
+      == allotments.count(allotment => is_regrind_of(allotment, id))
+  } by {
+    sum_by_groups(
+      regrinds,
+      allotment => allotment.supply.product.id,
+      by_product,
+      allotment => Int(is_regrind_of(allotment, id)),
+    )
+  }
+
+  by_product.map((_, group) => batch_of(outlook, group))
 }
 
 fn batch_of(outlook: Outlook, group: [Allotment]) -> Batch {
   claim every line in result.cutters {
     any allotment in group { regrind_in(allotment) == some(line) }
+  }
+
+  claim every id: Int {
+    result.cutters.count(line => line.cutter_id == id)
+      == group.sum(allotment => Int(is_regrind_of(allotment, id)))
   }
 
   supply = group[0].supply
@@ -207,6 +302,15 @@ fn parts_from(allotments: [Allotment]) -> Int {
 fn issues(outlook: Outlook, allotments: [Allotment]) -> List<Issue> {
   proved require every allotment in allotments { outlook.allows(allotment) }
   claim every line in result { can_be_issued(outlook, line) }
+  claim every line in result {
+    any allotment in allotments {
+      allotment.supply.is_of(line.cutter_id) and allotment.job.id == line.job_id
+    }
+  }
+
+  claim every id: Int {
+    times_issued(result, id) == allotments.count(allotment => allotment.supply.is_of(id))
+  }
 
   allotments
     .filter_map(allotment => {

@@ -78,6 +78,21 @@ spec fn is_planned(allotments: [Allotment], cutter_id: Int, job_id: Id<Jobs>?) -
   }
 }
 
+pub spec fn Triage.mentions(self, cutter_id: Int) -> Int {
+  @reassign.count(line => line.cutter_id == cutter_id)
+    + @replace.count(line => line.cutter_id == cutter_id)
+    + @hold.count(line => line.cutter_id == cutter_id)
+}
+
+pub spec fn Triage.agrees_with(self, allotments: [Allotment]) -> Bool {
+  (every line in @replace { is_planned(allotments, line.cutter_id, none) })
+    and (every line in @hold { is_planned(allotments, line.cutter_id, none) })
+    and every line in @reassign {
+      is_planned(allotments, line.cutter_id, none)
+        or is_planned(allotments, line.cutter_id, line.to_job_id)
+    }
+}
+
 pub fn triage(outlook: Outlook, allotments: [Allotment]) -> Triage {
   proved require every allotment in allotments { outlook.allows(allotment) }
   claim every line in result.replace { can_be_scrapped(outlook, line) }
@@ -91,9 +106,21 @@ pub fn triage(outlook: Outlook, allotments: [Allotment]) -> Triage {
     every line in result.reassign { can_be_moved(outlook, line) }
   }
 
+  // A cutter gets one piece of advice at most, and none that goes against its allotment.
+  claim every id: Int {
+    result.mentions(id) <= outlook.cutters.count(cutter => cutter.id == id)
+  }
+
+  claim if outlook.has_unique_ids() { result.agrees_with(allotments) }
+
   planned_jobs = jobs_by_cutter(allotments)
   var advice = Triage {}
   for at, cutter in outlook.cutters {
+    invariant every id: Int {
+      advice.mentions(id) <= outlook.cutters[..at].count(done => done.id == id)
+    }
+
+    invariant if outlook.has_unique_ids() { advice.agrees_with(allotments) }
     invariant every line in advice.replace { can_be_scrapped(outlook, line) }
     invariant every done in outlook.cutters[..at] {
       if is_beyond_use(outlook, done) {
@@ -145,6 +172,19 @@ fn Triage.add(edit self, outlook: Outlook, cutter: Cutter, supply: Supply, plann
     job.id == planned_job and can_use(job, supply.product.family, supply.diameter)
   } {
     every line in @reassign { (old @reassign).has(line) or can_be_moved(outlook, line) }
+  }
+
+  claim every id: Int {
+    @mentions(id) <= (old self).mentions(id) + Int(id == cutter.id)
+  }
+
+  claim every allotments: List<Allotment> {
+    if (old self).agrees_with(allotments)
+        and is_planned(allotments, cutter.id, planned_job)
+        and (planned_job is none
+          or any job in outlook.jobs { can_use(job, supply.product.family, supply.diameter) }) {
+      @agrees_with(allotments)
+    }
   }
 
   cutter_id = cutter.id
