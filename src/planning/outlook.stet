@@ -42,8 +42,28 @@ pub fn Outlook.product_of(self, cutter: Cutter) -> read Product {
 
 // ## Demand
 
+// What a cutter that's in use on `job` should still make.
+spec fn Outlook.parts_left_in(self, cutter: Cutter, job: Job) -> Int {
+  if cutter.job_id != job.id { return 0 }
+  issued_on = cutter.issued_on else return 0
+  days_used = max(time.days_between(issued_on, @today), 0)
+  max(job.parts_per_cutter - days_used * job.parts_per_day, 0)
+}
+
+spec fn cutters_to_make(job: Job, parts: Int) -> Int {
+  max(parts, 0).ceil_div(job.parts_per_cutter)
+}
+
+// The fewest sharp cutters that keep `job` going to the horizon.
+pub spec fn Outlook.cutters_needed(self, job: Job) -> Int {
+  parts_left = @cutters.sum(cutter => @parts_left_in(cutter, job))
+  if job.is_active { cutters_to_make(job, @days * job.parts_per_day - parts_left) } else { 0 }
+}
+
 // Returns how many sharp cutters `job` takes on each day.
 pub fn Outlook.needs_of(self, job: Job) -> List<Size> {
+  claim result.sum() == @cutters_needed(job)
+
   if not job.is_active { return List.filled(@days, Size(0)) }
   var parts_left = 0
   for cutter in @cutters {
@@ -54,9 +74,12 @@ pub fn Outlook.needs_of(self, job: Job) -> List<Size> {
     }
   }
 
-  List.filled_by(@days, day => {
+  needs = List.filled_by(@days, day => {
     Size(cutters_for(job, day + 1, parts_left) - cutters_for(job, day, parts_left))
   })
+
+  proof steps_add_up(needs, day => cutters_to_make(job, day * job.parts_per_day - parts_left))
+  needs
 }
 
 // Returns the fewest sharp cutters that keep `job` going for `days`, once those that it has in use
@@ -64,6 +87,7 @@ pub fn Outlook.needs_of(self, job: Job) -> List<Size> {
 fn cutters_for(job: Job, days: Int, parts_left: Int) -> Int {
   claim result >= 0 and parts_left + result * job.parts_per_cutter >= days * job.parts_per_day
   claim result == 0 or parts_left + (result - 1) * job.parts_per_cutter < days * job.parts_per_day
+  claim result == cutters_to_make(job, days * job.parts_per_day - parts_left)
 
   max(days * job.parts_per_day - parts_left, 0).ceil_div(job.parts_per_cutter)
 }
@@ -179,9 +203,25 @@ pub fn Outlook.supply_from(self, cutter: Cutter) -> Supply? {
   }
 }
 
+pub spec fn Supply.is_new_for(self, job: Job) -> Bool {
+  @source is :purchase(buyer)
+    and buyer.id == job.id
+    and @ready_day == 0
+    and can_use(job, @product.family, @diameter)
+}
+
+pub spec fn Outlook.can_buy_for(self, job: Job) -> Bool {
+  any _, product in @products { buying.can_buy(job, product) }
+}
+
 // Returns the best new cutter for each job that can buy one.
 pub fn Outlook.purchases(self) -> List<Supply> {
   claim every supply in result { supply.source is :purchase(_) and @vouches_for(supply) }
+  claim every job in @jobs {
+    if @can_buy_for(job) {
+      any supply in result { supply.is_new_for(job) }
+    }
+  }
 
   catalog = @products.values()
   @jobs.filter_map(job => {
@@ -206,11 +246,25 @@ pub spec fn Outlook.allows(self, allotment: Allotment) -> Bool {
     and can_use(allotment.job, allotment.supply.product.family, allotment.supply.diameter)
 }
 
+pub spec fn allotted_to(allotments: [Allotment], job_id: Id<Jobs>) -> Int {
+  allotments.sum(allotment => if allotment.job.id == job_id { allotment.count } else { 0 })
+}
+
+pub spec fn on_time_for(allotments: [Allotment], job_id: Id<Jobs>) -> Int {
+  allotments.sum(
+    allotment => if allotment.job.id == job_id and allotment.supply.ready_day <= allotment.day {
+      allotment.count
+    } else {
+      0
+    }
+  )
+}
+
 // Meets as many of the jobs' needs as `supplies` can, as cheaply as they can.
 pub fn Outlook.allot(self, supplies: [Supply]) -> List<Allotment> {
   claim every allotment in result {
     supplies.has(allotment.supply)
-      and allotment.count > 0
+      and (allotment.count == 1 or allotment.count > 1 and allotment.supply.source is :purchase(_))
       and @jobs.has(allotment.job)
       and can_use(allotment.job, allotment.supply.product.family, allotment.supply.diameter)
   }
@@ -218,6 +272,17 @@ pub fn Outlook.allot(self, supplies: [Supply]) -> List<Allotment> {
   claim every id: Int {
     result.count(allotment => allotment.supply.is_of(id))
       <= supplies.count(supply => supply.is_of(id))
+  }
+
+  claim every job in @jobs {
+    if @has_unique_ids() {
+      allotted_to(result, job.id) <= @cutters_needed(job)
+        and if any supply in supplies { supply.is_new_for(job) } {
+          on_time_for(result, job.id) == @cutters_needed(job)
+        } else {
+          true
+        }
+    }
   }
 
   ranked = supplies.sorted_by(supply => @rank(supply))
@@ -237,10 +302,33 @@ pub fn Outlook.allot(self, supplies: [Supply]) -> List<Allotment> {
     one_share_each(shares, ranked, supply => supply.is_of(id))
   }
 
-  shares.map(share => {
+  allotments = shares.map(share => {
     job = @jobs[share.job]
     Allotment { supply: ranked[share.offer], job, day: share.day, count: share.count }
   })
+
+  prove every index, job in @jobs {
+    if @has_unique_ids() {
+      allotted_to(allotments, job.id) == matching.given_to(shares, index)
+    }
+  }
+
+  prove every index, job in @jobs {
+    every at, supply in ranked {
+      if @has_unique_ids() and supply.is_new_for(job) {
+        on_time_for(allotments, job.id) == @cutters_needed(job)
+      }
+    }
+  } by {
+    prove offers[at].jobs.has(index) and offers[at].count == matching.total(needs)
+    prove every share in shares {
+      share.job != index or ranked[share.offer].ready_day <= share.day
+    }
+
+    prove on_time_for(allotments, job.id) == matching.given_to(shares, index)
+  }
+
+  allotments
 }
 
 // Returns the positions in `jobs` of those that could use a sharp cutter of this family and size.
@@ -264,6 +352,10 @@ pub fn Outlook.takers(self, family: Str, diameter: Diameter) -> List<Size> {
 fn Outlook.takers_of(self, supply: Supply) -> List<Size> {
   claim every index in result {
     index < @jobs.size and can_use(@jobs[index], supply.product.family, supply.diameter)
+  }
+
+  claim every index, job in @jobs {
+    if supply.is_new_for(job) { result.has(index) }
   }
 
   var takers = @takers(supply.product.family, supply.diameter)
@@ -292,20 +384,26 @@ pub data Coverage is Json {
 
 // Says how well `allotments` serve each job.
 pub fn Outlook.coverage(self, allotments: [Allotment]) -> List<Coverage> {
-  @jobs.map(job => {
-    needs = @needs_of(job)
-    var unmet = copy needs
-    for allotment in allotments {
-      if allotment.job.id == job.id and not allotment.is_late() {
-        unmet[allotment.day] -= allotment.count
-      }
-    }
+  @jobs.map(job => @coverage_of(job, allotments))
+}
 
-    Coverage {
-      job_id: job.id,
-      cutters_needed: needs.sum(),
-      cutters_on_time: needs.sum() - unmet.sum(),
-      runs_out_on: unmet.find_where(count => count > 0).map(day => @date(day)),
+fn Outlook.coverage_of(self, job: Job, allotments: [Allotment]) -> Coverage {
+  claim result.job_id == job.id and result.cutters_needed == @cutters_needed(job)
+  claim result.cutters_on_time == on_time_for(allotments, job.id)
+  claim (result.runs_out_on is none) == (result.cutters_on_time == result.cutters_needed)
+
+  needs = @needs_of(job)
+  var unmet = copy needs
+  for allotment in allotments {
+    if allotment.job.id == job.id and not allotment.is_late() {
+      unmet[allotment.day] -= allotment.count
     }
-  })
+  }
+
+  Coverage {
+    job_id: job.id,
+    cutters_needed: needs.sum(),
+    cutters_on_time: needs.sum() - unmet.sum(),
+    runs_out_on: unmet.find_where(count => count > 0).map(day => @date(day)),
+  }
 }

@@ -6,7 +6,7 @@ import ../access { Jobs, Products }
 import ../lifecycle { can_use }
 import ../units { Diameter, Money, UnitCost, cost_each }
 import ./buying
-import ./outlook { Allotment, Coverage, Outlook }
+import ./outlook { Allotment, Coverage, Outlook, allotted_to, on_time_for }
 import ./triage { Hold, Reassignment, Replacement }
 
 part proofs/plan
@@ -116,6 +116,14 @@ spec fn times_reground(batches: [Batch], id: Int) -> Int {
   batches.sum(batch => batch.cutters.count(line => line.cutter_id == id))
 }
 
+spec fn bought_for(lines: [Purchase], job_id: Id<Jobs>) -> Int {
+  lines.sum(line => if line.job_id == job_id { line.quantity } else { 0 })
+}
+
+spec fn Plan.cutters_for(self, job_id: Id<Jobs>) -> Int {
+  @issues.count(line => line.job_id == job_id) + bought_for(@purchases, job_id)
+}
+
 pub fn plan(outlook: Outlook) -> Plan {
   claim every batch in result.regrind_batches {
     every line in batch.cutters { is_worth_regrinding(outlook, line) }
@@ -150,6 +158,20 @@ pub fn plan(outlook: Outlook) -> Plan {
     }
   }
 
+  // No job gets more cutters than it needs. One that can buy gets them all, and doesn't run out.
+  claim every job in outlook.jobs {
+    if outlook.has_unique_ids() { result.cutters_for(job.id) <= outlook.cutters_needed(job) }
+  }
+
+  claim every index, job in outlook.jobs {
+    if outlook.has_unique_ids() and outlook.can_buy_for(job) {
+      result.cutters_for(job.id) == outlook.cutters_needed(job)
+        and result.jobs.get(index) is some(coverage)
+        and coverage.job_id == job.id
+        and coverage.runs_out_on is none
+    }
+  }
+
   allotments = outlook.allot(outlook.own_supplies() + outlook.purchases())
   prove every id: Int {
     if outlook.has_unique_ids() {
@@ -176,6 +198,15 @@ pub fn plan(outlook: Outlook) -> Plan {
   regrind_batches = batches(outlook, allotments)
   purchases = purchases_for(outlook, allotments)
   advice = triage.triage(outlook, allotments)
+  planned_issues = issues(outlook, allotments)
+  prove every job in outlook.jobs {
+    planned_issues.count(line => line.job_id == job.id) + bought_for(purchases, job.id)
+        == allotted_to(allotments, job.id)
+      and on_time_for(allotments, job.id) <= allotted_to(allotments, job.id)
+  } by {
+    owned_or_bought(allotments, job.id)
+  }
+
   Plan {
     from: outlook.today,
     days: outlook.days,
@@ -185,7 +216,7 @@ pub fn plan(outlook: Outlook) -> Plan {
     reassign: advice.reassign,
     replace: advice.replace,
     hold: advice.hold,
-    issues: issues(outlook, allotments),
+    issues: planned_issues,
     jobs: outlook.coverage(allotments),
   }
 }
@@ -257,6 +288,9 @@ fn regrind_in(allotment: Allotment) -> Regrind? {
 fn purchases_for(outlook: Outlook, allotments: [Allotment]) -> List<Purchase> {
   proved require every allotment in allotments { outlook.allows(allotment) }
   claim every line in result { can_be_bought(outlook, line) }
+  claim every id: Id<Jobs> {
+    bought_for(result, id) == allotments.sum(allotment => new_for(allotment, id))
+  }
 
   bought = allotments
     .filter(allotment => allotment.supply.source is :purchase(_))
@@ -264,6 +298,26 @@ fn purchases_for(outlook: Outlook, allotments: [Allotment]) -> List<Purchase> {
   prove are_purchases(outlook, bought)
   by_job = bought.group_by(allotment => allotment.job.id)
   prove every _, group in by_job { are_purchases(outlook, group) }
+  prove every id: Id<Jobs> {
+    by_job.entry_list().sum(entry => entry.value.sum(allotment => new_for(allotment, id)))
+      == allotments.sum(allotment => new_for(allotment, id))
+  } by {
+    sum_by_groups(
+      bought,
+      allotment => allotment.job.id,
+      by_job,
+      allotment => new_for(allotment, id),
+    )
+  }
+
+  prove every id: Id<Jobs> {
+    every job_id, group in by_job {
+      group[0].job.id == job_id
+        and group.sum(allotment => new_for(allotment, id))
+          == if job_id == id { group.sum(allotment => allotment.count) } else { 0 }
+    }
+  }
+
   by_job.map((_, group) => purchase_of(outlook, group))
 }
 
@@ -275,6 +329,8 @@ spec fn are_purchases(outlook: Outlook, allotments: [Allotment]) -> Bool {
 
 fn purchase_of(outlook: Outlook, group: [Allotment]) -> Purchase {
   claim if are_purchases(outlook, group) { can_be_bought(outlook, result) }
+  claim result.job_id == group[0].job.id
+    and result.quantity == group.sum(allotment => allotment.count)
 
   first = group[0]
   (cost, parts) = (cost_of(group), parts_from(group))
@@ -302,6 +358,11 @@ fn parts_from(allotments: [Allotment]) -> Int {
 fn issues(outlook: Outlook, allotments: [Allotment]) -> List<Issue> {
   proved require every allotment in allotments { outlook.allows(allotment) }
   claim every line in result { can_be_issued(outlook, line) }
+  claim every id: Id<Jobs> {
+    result.count(line => line.job_id == id)
+      == allotments.count(allotment => is_own_for(allotment, id))
+  }
+
   claim every line in result {
     any allotment in allotments {
       allotment.supply.is_of(line.cutter_id) and allotment.job.id == line.job_id

@@ -1,4 +1,4 @@
-// Why allotting never uses one of the workshop's own cutters twice.
+// Lemmas for counting cutters and needs.
 part of outlook
 
 // If no more than one is taken from each of some supplies, they have no more shares than that.
@@ -23,4 +23,12 @@ proof fn one_share_each(shares: [Share], supplies: [Supply], test: fn(Supply) ->
 
 pub proof fn Outlook.has_each_once(self, id: Int) {
   claim if @has_unique_ids() { @cutters.count(cutter => cutter.id == id) <= 1 }
+}
+
+// The steps from each level to the next add up to the whole rise.
+proof fn steps_add_up(steps: [Size], level: fn(Int) -> Int) {
+  require every at, step in steps { step == level(at + 1) - level(at) }
+  claim steps.sum() == level(steps.size) - level(0)
+
+  if steps.size > 0 { steps_add_up(steps[..steps.size - 1], level) }
 }

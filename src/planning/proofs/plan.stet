@@ -19,3 +19,25 @@ proof fn worn_is_reground(outlook: Outlook, allotments: [Allotment]) {
     }
   }
 }
+
+spec fn is_own_for(allotment: Allotment, job_id: Id<Jobs>) -> Bool {
+  allotment.job.id == job_id and allotment.supply.source is not :purchase(_)
+}
+
+spec fn new_for(allotment: Allotment, job_id: Id<Jobs>) -> Int {
+  if allotment.job.id == job_id and allotment.supply.source is :purchase(_) {
+    allotment.count
+  } else {
+    0
+  }
+}
+
+proof fn owned_or_bought(allotments: [Allotment], id: Id<Jobs>) {
+  require every allotment in allotments {
+    allotment.count == 1 or allotment.supply.source is :purchase(_)
+  }
+
+  claim allotted_to(allotments, id)
+    == allotments.count(allotment => is_own_for(allotment, id))
+      + allotments.sum(allotment => new_for(allotment, id))
+}
