@@ -3,8 +3,11 @@ import json { Json }
 import time { Date }
 import server/row_ids { Id }
 import ../access { Jobs }
+import ../lifecycle { Cutter }
 import ../units { Diameter }
-import ./outlook { Allotment, Coverage, Outlook, Supply }
+import ./outlook { Allotment, Coverage, Outlook, PoolSize, Supply }
+
+part proofs/forecast
 
 pub data Forecast is Json { from: Date, days: Int, sizes: List<Pool>, jobs: List<Coverage> }
 
@@ -24,13 +27,97 @@ pub data Pool is Json {
 // How many sharp cutters are left in stock at the end of a day.
 pub data Level is Json { on: Date, cutters: Int }
 
+spec type Place = sharp | in_use | away | worn
+
+spec fn Pool.size(self) -> PoolSize { (@family, @diameter_mm) }
+
+spec fn Pool.count(self, place: Place) -> Int {
+  match place {
+    :sharp => @sharp
+    :in_use => @in_use
+    :away => @away
+    :worn => @worn
+  }
+}
+
+// Whether the pool of this size should count the cutter, and under this heading.
+spec fn belongs(outlook: Outlook, cutter: Cutter, size: PoolSize, place: Place) -> Bool {
+  can_have = outlook.can_have(cutter, size.0, size.1)
+  match place {
+    :sharp => can_have and cutter.state == :in_stock and not cutter.is_worn
+    :worn => can_have and cutter.state == :in_stock and cutter.is_worn
+    :away => can_have and cutter.state == :away
+    :in_use => cutter.state == :in_use
+      and cutter.diameter_mm == size.1
+      and outlook.products.get(cutter.product_id) is some(product)
+      and product.family == size.0
+  }
+}
+
+// So no cutter is counted twice.
+pub proof fn belongs_in_one_place(
+  outlook: Outlook,
+  cutter: Cutter,
+  size: PoolSize,
+  other_size: PoolSize,
+) {
+  claim every place: Place {
+    every other: Place {
+      if belongs(outlook, cutter, size, place) and belongs(outlook, cutter, other_size, other) {
+        size == other_size and place == other
+      }
+    }
+  }
+}
+
 pub fn forecast(outlook: Outlook) -> Forecast {
+  // No size has two pools, each pool counts just its own cutters, and none is left out.
+  claim result.sizes.all_distinct(pool => pool.size())
+  claim every pool in result.sizes {
+    every place: Place {
+      pool.count(place)
+        == outlook.cutters.count(cutter => belongs(outlook, cutter, pool.size(), place))
+    }
+  }
+
+  claim every size: PoolSize {
+    every place: Place {
+      if outlook.cutters.count(cutter => belongs(outlook, cutter, size, place)) > 0 {
+        any pool in result.sizes { pool.size() == size }
+      }
+    }
+  }
+
+  // A shelf never falls below zero, or holds more than is sharp now or on its way back.
+  claim every pool in result.sizes {
+    every level in pool.shelf { 0 <= level.cutters <= pool.sharp + pool.away }
+  }
+
   supplies = outlook.own_supplies()
   allotments = outlook.allot(supplies.filter(supply => supply.source is not :regrind(_)))
+  tallies = tally_up(outlook, supplies, allotments)
+  prove every size: PoolSize {
+    every place: Place {
+      tallies.count(size, place)
+        == outlook.cutters.count(cutter => belongs(outlook, cutter, size, place))
+    }
+  } by {
+    if place != :in_use { supplies_match_cutters(outlook, supplies, size, place) }
+  }
+
+  prove every size: PoolSize {
+    every day in 0..=outlook.days {
+      0 <= tallies.level(size, day) <= tallies.count(size, :sharp) + tallies.count(size, :away)
+    }
+  } by {
+    issued_had_arrived(allotments, size, day)
+    arrivals_are_counted(supplies, size, day)
+  }
+
   Forecast {
     from: outlook.today,
     days: outlook.days,
-    sizes: pools(outlook, supplies, allotments),
+    sizes: tallies.pools(),
     jobs: outlook.coverage(allotments),
   }
 }
@@ -38,7 +125,7 @@ pub fn forecast(outlook: Outlook) -> Forecast {
 // A pool that's being counted, with how much its shelf rises or falls on each day.
 type Tally { pool: Pool, changes: List<Int> }
 
-type Tallies { outlook: read Outlook, by_size: Map<(Text, Diameter), Tally> = Map() }
+type Tallies { outlook: read Outlook, by_size: Map<PoolSize, Tally> = Map() }
 
 fn Tallies.of_size(edit self, family: Str, diameter: Diameter) -> edit Tally {
   @by_size.get_or_insert_by((family, diameter), () => {
@@ -50,40 +137,141 @@ fn Tallies.of_size(edit self, family: Str, diameter: Diameter) -> edit Tally {
   })
 }
 
-fn pools(outlook: Outlook, supplies: [Supply], allotments: [Allotment]) -> List<Pool> {
+fn Tallies.add_in_use(edit self, cutter: Cutter) {
+  proved require @is_labeled()
+  claim @is_labeled()
+  claim every size: PoolSize {
+    every place: Place {
+      @count(size, place)
+        == (old self).count(size, place)
+          + Int(place == :in_use and belongs(@outlook, cutter, size, place))
+    }
+  }
+
+  claim every size: PoolSize {
+    every day: Int { @level(size, day) == (old self).level(size, day) }
+  }
+
+  if cutter.state != :in_use { return }
+  @of_size(@outlook.product_of(cutter).family, cutter.diameter_mm).pool.in_use += 1
+}
+
+fn Tallies.add_supply(edit self, supply: Supply) {
+  proved require @is_labeled() and supply.source is not :purchase(_)
+  claim @is_labeled()
+  claim every size: PoolSize {
+    every place: Place {
+      @count(size, place) == (old self).count(size, place) + Int(is_counted(supply, size, place))
+    }
+  }
+
+  claim every size: PoolSize {
+    every day in 0..=@outlook.days {
+      @level(size, day) == (old self).level(size, day) + Int(supply.arrives_before(size, day))
+    }
+  }
+
+  edit tally = @of_size(supply.product.family, supply.diameter)
+  if supply.source is :regrind(_) {
+    tally.pool.worn += 1
+    return
+  }
+
+  if supply.source is :shelf(_) { tally.pool.sharp += 1 } else { tally.pool.away += 1 }
+  tally.change_shelf(supply.ready_day, 1)
+}
+
+fn Tallies.issue(edit self, allotment: Allotment) {
+  proved require @is_labeled()
+  claim @is_labeled()
+  claim every size: PoolSize {
+    every place: Place { @count(size, place) == (old self).count(size, place) }
+  }
+
+  claim every size: PoolSize {
+    every day in 0..=@outlook.days {
+      @level(size, day) == (old self).level(size, day) - issued_before(allotment, size, day)
+    }
+  }
+
+  edit tally = @of_size(allotment.supply.product.family, allotment.supply.diameter)
+  tally.change_shelf(allotment.issue_day(), -allotment.count)
+}
+
+// A change past the horizon is left out.
+fn Tally.change_shelf(edit self, day: Size, change: Int) {
+  claim identical(@pool, old @pool) and @changes.size == old @changes.size
+  claim every later in 0..=@changes.size {
+    @level(later) == (old self).level(later) + if day < later { change } else { 0 }
+  }
+
+  if day < @changes.size { @changes[day] += change }
+}
+
+fn tally_up(outlook: Outlook, supplies: [Supply], allotments: [Allotment]) -> Tallies {
+  proved require every supply in supplies { supply.source is not :purchase(_) }
+  claim result.is_labeled() and identical(result.outlook, outlook)
+  claim every size: PoolSize {
+    every place: Place {
+      result.count(size, place)
+        == if place == :in_use {
+          outlook.cutters.count(cutter => belongs(outlook, cutter, size, place))
+        } else {
+          supplies.count(supply => is_counted(supply, size, place))
+        }
+    }
+  }
+
+  claim every size: PoolSize {
+    every day in 0..=outlook.days {
+      result.level(size, day)
+        == supplies.count(supply => supply.arrives_before(size, day))
+          - allotments.sum(allotment => issued_before(allotment, size, day))
+    }
+  }
+
   var tallies = Tallies { outlook }
-  for cutter in outlook.cutters {
-    if cutter.state != :in_use { continue }
-    tallies.of_size(outlook.product_of(cutter).family, cutter.diameter_mm).pool.in_use += 1
+  for cutter in outlook.cutters { tallies.add_in_use(cutter) }
+  for supply in supplies { tallies.add_supply(supply) }
+  for allotment in allotments { tallies.issue(allotment) }
+  tallies
+}
+
+fn Tallies.pools(self) -> List<Pool> {
+  proved require @is_labeled()
+  claim result.all_distinct(pool => pool.size())
+  claim every pool in result {
+    every place: Place { pool.count(place) == @count(pool.size(), place) }
   }
 
-  for supply in supplies {
-    edit tally = tallies.of_size(supply.product.family, supply.diameter)
-    if supply.source is :regrind(_) {
-      tally.pool.worn += 1
-      continue
-    }
-
-    if supply.source is :shelf(_) { tally.pool.sharp += 1 } else { tally.pool.away += 1 }
-    if supply.ready_day < outlook.days { tally.changes[supply.ready_day] += 1 }
-  }
-
-  for allotment in allotments {
-    edit tally = tallies.of_size(allotment.supply.product.family, allotment.supply.diameter)
-    if allotment.issue_day() < outlook.days {
-      tally.changes[allotment.issue_day()] -= allotment.count
+  claim every size: PoolSize {
+    if @by_size.has(size) {
+      any pool in result { pool.size() == size }
     }
   }
 
-  tallies.by_size
-    .map((_, tally) => tally.finish(outlook))
+  claim every pool in result {
+    every level in pool.shelf {
+      any day in 0..=@outlook.days { level.cutters == @level(pool.size(), day) }
+    }
+  }
+
+  @by_size
+    .map((_, tally) => tally.finish(@outlook))
     .sorted_by(pool => (pool.family[..], -pool.diameter_mm.units))
 }
 
 fn Tally.finish(self, outlook: Outlook) -> Pool {
+  claim result.size() == @pool.size()
+    and every place: Place { result.count(place) == @pool.count(place) }
+  claim every level in result.shelf {
+    any day in 0..=@changes.size { level.cutters == @level(day) }
+  }
+
   var shelf = List<Level>(), cutters = 0
   for day, change in @changes {
     cutters += change
+    prove cutters == @level(day + 1)
     if day == 0 or change != 0 { shelf.push(Level { on: outlook.date(day), cutters }) }
   }
 

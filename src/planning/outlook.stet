@@ -94,6 +94,9 @@ fn cutters_for(job: Job, days: Int, parts_left: Int) -> Int {
 
 // ## Supply
 
+// A family and a diameter.
+pub type PoolSize = (Text, Diameter)
+
 pub type Source = shelf(Cutter) | grinder(Cutter) | regrind(Cutter) | purchase(Job)
 
 // A cutter as it will be once it's sharp, or any number of new ones for one job.
@@ -108,6 +111,14 @@ pub fn Supply.cutter(self) -> Cutter? {
 
 pub spec fn Supply.is_of(self, cutter_id: Int) -> Bool {
   @source is :shelf(cutter) | :grinder(cutter) | :regrind(cutter) and cutter.id == cutter_id
+}
+
+// It's of this family and size, and is sharp in stock before `day` with nothing more being done.
+pub spec fn Supply.arrives_before(self, size: PoolSize, day: Int) -> Bool {
+  @source is :shelf(_) | :grinder(_)
+    and @product.family == size.0
+    and @diameter == size.1
+    and @ready_day < day
 }
 
 // What's still to be decided and paid for each. A regrind that's under way is already decided.
@@ -274,6 +285,13 @@ pub fn Outlook.allot(self, supplies: [Supply]) -> List<Allotment> {
       <= supplies.count(supply => supply.is_of(id))
   }
 
+  claim every size: PoolSize {
+    every day: Int {
+      result.count(allotment => allotment.supply.arrives_before(size, day))
+        <= supplies.count(supply => supply.arrives_before(size, day))
+    }
+  }
+
   claim every job in @jobs {
     if @has_unique_ids() {
       allotted_to(result, job.id) <= @cutters_needed(job)
@@ -300,6 +318,16 @@ pub fn Outlook.allot(self, supplies: [Supply]) -> List<Allotment> {
       <= supplies.count(supply => supply.is_of(id))
   } by {
     one_share_each(shares, ranked, supply => supply.is_of(id))
+  }
+
+  prove every size: PoolSize {
+    every day: Int {
+      shares.count(
+        share => share.offer < ranked.size and ranked[share.offer].arrives_before(size, day)
+      ) <= supplies.count(supply => supply.arrives_before(size, day))
+    }
+  } by {
+    one_share_each(shares, ranked, supply => supply.arrives_before(size, day))
   }
 
   allotments = shares.map(share => {
