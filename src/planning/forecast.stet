@@ -3,7 +3,7 @@ import json { Json }
 import time { Date }
 import server/row_ids { Id }
 import ../access { Jobs }
-import ../lifecycle { Cutter }
+import ../lifecycle { Cutter, can_use }
 import ../units { Diameter }
 import ./outlook { Allotment, Coverage, Outlook, PoolSize, Supply }
 
@@ -70,6 +70,15 @@ pub proof fn belongs_in_one_place(
   }
 }
 
+// The usable pool includes those that are away, and is empty if no active job takes the size.
+spec fn Pool.has_right_usable(self, outlook: Outlook) -> Bool {
+  @usable == if is_wanted(outlook, @size()) { @sharp + @in_use + @away } else { 0 }
+}
+
+spec fn is_wanted(outlook: Outlook, size: PoolSize) -> Bool {
+  any job in outlook.jobs { can_use(job, size.0, size.1) }
+}
+
 pub fn forecast(outlook: Outlook) -> Forecast {
   // No size has two pools, each pool counts just its own cutters, and none is left out.
   claim result.sizes.all_distinct(pool => pool.size())
@@ -87,6 +96,8 @@ pub fn forecast(outlook: Outlook) -> Forecast {
       }
     }
   }
+
+  claim every pool in result.sizes { pool.has_right_usable(outlook) }
 
   // A shelf never falls below zero, or holds more than is sharp now or on its way back.
   claim every pool in result.sizes {
@@ -240,6 +251,7 @@ fn tally_up(outlook: Outlook, supplies: [Supply], allotments: [Allotment]) -> Ta
 fn Tallies.pools(self) -> List<Pool> {
   proved require @is_labeled()
   claim result.all_distinct(pool => pool.size())
+  claim every pool in result { pool.has_right_usable(@outlook) }
   claim every pool in result {
     every place: Place { pool.count(place) == @count(pool.size(), place) }
   }
@@ -264,6 +276,10 @@ fn Tallies.pools(self) -> List<Pool> {
 fn Tally.finish(self, outlook: Outlook) -> Pool {
   claim result.size() == @pool.size()
     and every place: Place { result.count(place) == @pool.count(place) }
+  claim if @pool.job_ids.is_empty() != is_wanted(outlook, @pool.size()) {
+    result.has_right_usable(outlook)
+  }
+
   claim every level in result.shelf {
     any day in 0..=@changes.size { level.cutters == @level(day) }
   }

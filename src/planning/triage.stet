@@ -46,6 +46,18 @@ pub spec fn is_beyond_use(outlook: Outlook, cutter: Cutter) -> Bool {
     }
 }
 
+// Scrapping such a cutter takes nothing from any active job, however much more it were ground.
+pub proof fn scrapping_loses_nothing(
+  outlook: Outlook,
+  cutter: Cutter,
+  family: Str,
+  next: Diameter,
+  later: Diameter,
+) {
+  require is_beyond_use(outlook, cutter), outlook.can_have(cutter, family, next), later <= next
+  claim every job in outlook.jobs { not can_use(job, family, later) }
+}
+
 pub spec fn can_be_scrapped(outlook: Outlook, line: Replacement) -> Bool {
   any cutter in outlook.cutters {
     cutter.id == line.cutter_id and is_beyond_use(outlook, cutter)

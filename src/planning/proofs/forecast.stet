@@ -6,6 +6,7 @@ spec fn Tallies.is_labeled(self) -> Bool {
     tally.pool.family == size.0
       and tally.pool.diameter_mm == size.1
       and tally.changes.size == @outlook.days
+      and tally.pool.job_ids.is_empty() != is_wanted(@outlook, size)
   }
 }
 
