@@ -161,11 +161,9 @@ pub spec fn Outlook.ready_day(self, cutter: Cutter) -> Int {
 // All that the supply says is true of this workshop and its catalog.
 pub spec fn Outlook.vouches_for(self, supply: Supply) -> Bool {
   match supply.source {
-    :shelf(cutter) | :grinder(cutter) | :regrind(cutter) => @can_have(
-      cutter, supply.product.family, supply.diameter,
-    )
+    :shelf(cutter) | :grinder(cutter) | :regrind(cutter) => supply.ready_day == @ready_day(cutter)
+      and @can_have(cutter, supply.product.family, supply.diameter)
       and @products.get(cutter.product_id) == some(supply.product)
-      and supply.ready_day == @ready_day(cutter)
       and (supply.source is :grinder(_)) == (cutter.state == :away)
       and (supply.source is :regrind(_)) == (cutter.state == :in_stock and cutter.is_worn)
     :purchase(_) => (any _, product in @products { product == supply.product })
@@ -280,6 +278,7 @@ pub fn Outlook.allot(self, supplies: [Supply]) -> List<Allotment> {
       and can_use(allotment.job, allotment.supply.product.family, allotment.supply.diameter)
   }
 
+  // It uses each of the workshop's own cutters once at most, whether you count by id or by shelf.
   claim every id: Int {
     result.count(allotment => allotment.supply.is_of(id))
       <= supplies.count(supply => supply.is_of(id))
@@ -292,14 +291,14 @@ pub fn Outlook.allot(self, supplies: [Supply]) -> List<Allotment> {
     }
   }
 
+  // No job gets more than it needs, and one that can buy gets all of that on time.
   claim every job in @jobs {
-    if @has_unique_ids() {
-      allotted_to(result, job.id) <= @cutters_needed(job)
-        and if any supply in supplies { supply.is_new_for(job) } {
-          on_time_for(result, job.id) == @cutters_needed(job)
-        } else {
-          true
-        }
+    if @has_unique_ids() { allotted_to(result, job.id) <= @cutters_needed(job) }
+  }
+
+  claim every job in @jobs {
+    if @has_unique_ids() and any supply in supplies { supply.is_new_for(job) } {
+      on_time_for(result, job.id) == @cutters_needed(job)
     }
   }
 

@@ -9,7 +9,7 @@ import ./buying
 import ./outlook { Allotment, Coverage, Outlook, allotted_to, on_time_for }
 import ./triage { Hold, Reassignment, Replacement }
 
-part proofs/plan
+part promises, proofs/plan
 
 pub data Plan is Json {
   from: Date,
@@ -50,81 +50,8 @@ pub data Purchase is Json {
 // When one of the workshop's own cutters is expected to go to a job.
 pub data Issue is Json { cutter_id: Int, job_id: Id<Jobs>, on: Date }
 
-// The line names a worn cutter in stock, the size that a regrind would leave it, and an active job
-// that could use that.
-spec fn is_worth_regrinding(outlook: Outlook, line: Regrind) -> Bool {
-  any cutter in outlook.cutters {
-    cutter.id == line.cutter_id
-      and cutter.state == :in_stock
-      and cutter.is_worn
-      and outlook.products.get(cutter.product_id) is some(product)
-      and line.expected_mm == cutter.diameter_mm - product.loss_mm
-      and line.expected_mm >= product.min_diameter_mm
-      and any job in outlook.jobs {
-        job.id == line.job_id and can_use(job, product.family, line.expected_mm)
-      }
-  }
-}
-
-// The line names a cutter that's in stock or away, an active job that takes it at the size it will
-// have, and a day by which it can be there.
-spec fn can_be_issued(outlook: Outlook, line: Issue) -> Bool {
-  any cutter in outlook.cutters {
-    cutter.id == line.cutter_id
-      and time.days_between(outlook.today, line.on) >= outlook.ready_day(cutter)
-      and any job in outlook.jobs {
-        job.id == line.job_id and any size: Diameter {
-          outlook.can_have(cutter, job.family, size) and can_use(job, job.family, size)
-        }
-      }
-  }
-}
-
-// The line names a product that's on offer, and an active job that takes it new.
-spec fn can_be_bought(outlook: Outlook, line: Purchase) -> Bool {
-  line.quantity > 0 and any _, product in outlook.products {
-    product.id == line.product_id
-      and any job in outlook.jobs { job.id == line.job_id and buying.can_buy(job, product) }
-  }
-}
-
-// The cutter is issued, replaced or held once at most. It's reground or reassigned once at most,
-// and not if it's replaced or held.
-spec fn Plan.has_one_use_for(self, id: Int) -> Bool {
-  set_aside =
-    @replace.count(line => line.cutter_id == id) + @hold.count(line => line.cutter_id == id)
-  times_issued(@issues, id) + set_aside <= 1
-    and @reassign.count(line => line.cutter_id == id) + set_aside <= 1
-    and times_reground(@regrind_batches, id) <= times_issued(@issues, id)
-}
-
-// No other line sends the cutter to another job.
-spec fn Plan.agrees_with(self, issue: Issue) -> Bool {
-  (every line in @reassign {
-    line.cutter_id != issue.cutter_id or line.to_job_id == issue.job_id
-  })
-    and every batch in @regrind_batches {
-      every line in batch.cutters {
-        line.cutter_id != issue.cutter_id or line.job_id == issue.job_id
-      }
-    }
-}
-
-spec fn times_issued(lines: [Issue], id: Int) -> Int { lines.count(line => line.cutter_id == id) }
-
-spec fn times_reground(batches: [Batch], id: Int) -> Int {
-  batches.sum(batch => batch.cutters.count(line => line.cutter_id == id))
-}
-
-spec fn bought_for(lines: [Purchase], job_id: Id<Jobs>) -> Int {
-  lines.sum(line => if line.job_id == job_id { line.quantity } else { 0 })
-}
-
-spec fn Plan.cutters_for(self, job_id: Id<Jobs>) -> Int {
-  @issues.count(line => line.job_id == job_id) + bought_for(@purchases, job_id)
-}
-
 pub fn plan(outlook: Outlook) -> Plan {
+  // Each line fits the job that it names.
   claim every batch in result.regrind_batches {
     every line in batch.cutters { is_worth_regrinding(outlook, line) }
   }
@@ -143,6 +70,7 @@ pub fn plan(outlook: Outlook) -> Plan {
     }
   }
 
+  // It never counts on one cutter twice.
   claim if outlook.has_unique_ids() {
     every id: Int { result.has_one_use_for(id) }
   }
@@ -173,32 +101,21 @@ pub fn plan(outlook: Outlook) -> Plan {
   }
 
   allotments = outlook.allot(outlook.own_supplies() + outlook.purchases())
-  prove every id: Int {
-    if outlook.has_unique_ids() {
-      allotments.count(allotment => allotment.supply.is_of(id)) <= 1
-    }
-  } by {
-    outlook.has_each_once(id)
-  }
-
-  prove every id: Int {
-    every i, one in allotments {
-      every j, other in allotments {
-        if outlook.has_unique_ids() and one.supply.is_of(id) and other.supply.is_of(id) { i == j }
-      }
-    }
-  } by {
-    if outlook.has_unique_ids() { has_one_job(allotments, id) }
-  }
-
-  proof {
-    if outlook.has_unique_ids() { worn_is_reground(outlook, allotments) }
-  }
-
+  proof each_is_allotted_once(outlook, allotments)
+  proof worn_is_reground(outlook, allotments)
   regrind_batches = batches(outlook, allotments)
   purchases = purchases_for(outlook, allotments)
   advice = triage.triage(outlook, allotments)
   planned_issues = issues(outlook, allotments)
+
+  // What's issued isn't replaced or held, so each cutter is in one of the three lists at most.
+  proof allotted_is_not_set_aside(advice, allotments)
+  prove every id: Int {
+    if outlook.has_unique_ids() { advice.mentions(id) <= 1 }
+  } by {
+    outlook.has_each_once(id)
+  }
+
   prove every job in outlook.jobs {
     planned_issues.count(line => line.job_id == job.id) + bought_for(purchases, job.id)
         == allotted_to(allotments, job.id)
@@ -219,10 +136,6 @@ pub fn plan(outlook: Outlook) -> Plan {
     issues: planned_issues,
     jobs: outlook.coverage(allotments),
   }
-}
-
-spec fn is_regrind_of(allotment: Allotment, cutter_id: Int) -> Bool {
-  allotment.supply.source is :regrind(cutter) and cutter.id == cutter_id
 }
 
 fn batches(outlook: Outlook, allotments: [Allotment]) -> List<Batch> {
@@ -319,12 +232,6 @@ fn purchases_for(outlook: Outlook, allotments: [Allotment]) -> List<Purchase> {
   }
 
   by_job.map((_, group) => purchase_of(outlook, group))
-}
-
-spec fn are_purchases(outlook: Outlook, allotments: [Allotment]) -> Bool {
-  every allotment in allotments {
-    outlook.allows(allotment) and allotment.supply.source is :purchase(_)
-  }
 }
 
 fn purchase_of(outlook: Outlook, group: [Allotment]) -> Purchase {
