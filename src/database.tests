@@ -49,3 +49,17 @@ test "the database refuses to lose a cutter, invent one or bring one back" {
     expect not is_saved("update cutter set state = 'in_stock'")
   })
 }
+
+test "the database refuses to tie one workshop's cutter to another's job or history" {
+  with_server(() => {
+    (acme, bolt) = (stocked_shop(), scenes.add_shop("Bolt"))
+    acme.wear_out([1])
+    expect scenes.created(bolt.add_job(11, 12)) == 2
+      and bolt.deliver(1, 1).int_at("cutter_ids.0") == 4
+    expect is_saved("update cutter set job_id = 2 where id = 4")
+    expect not is_saved("update cutter set job_id = 2 where id = 1")
+    expect not is_saved("update cutter set workshop_id = 2 where id = 3")
+    expect is_saved("update event set cutter_id = 2")
+    expect not is_saved("update event set cutter_id = 4")
+  })
+}
