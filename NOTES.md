@@ -23,6 +23,7 @@ Cutters
 - A grinder may record the same diameter as before. One below the product's smallest is refused, and the cutter has to be rejected.
 - Recording a size puts the cutter straight back in its workshop's stock. A rejection scraps it, and costs nothing.
 - A cutter that breaks in use is returned, and then scrapped.
+- A cutter that's away keeps the size and the day that were expected when it was sent, even if its product's terms then change.
 - A delivery is charged at that day's price, and a regrind at the price when its size is recorded.
 - A discontinued product is neither delivered nor recommended, but its cutters are still reground.
 
@@ -32,6 +33,7 @@ Forecasts and plans
 - A cutter that's due back today, or overdue, is expected tomorrow.
 - Within its horizon a plan sharpens each cutter at most once, and doesn't count on those that are yet to wear. So a horizon much longer than the default overstates the purchases, and one no longer than a regrind buys new cutters in its place.
 - A plan first meets as many needs on time as it can, and then spends the least, with a new cutter's price spread over its life on the job. It buys rather than wait for a regrind. A late cutter is only used where nothing else could be.
+- A regrind wins a tie with a new cutter. Of two products that tie, a plan buys the one with the lower price.
 - If jobs that share a size can't all be served, which one is shown as running out is one of several possible answers.
 - `reassign` lists the cutters that their last job can no longer use. `issues` may also send a cutter to another job that fits it.
 - A worn cutter with too little left to grind is listed for replacement. Any other is only listed if it's too small for its last job, even a stopped one, and for every active job. A cutter that was never issued is held.

@@ -64,16 +64,44 @@ A list has `items`, and a `next` to pass as `?after=` if there are more. A write
 Diameters are in millimeters, to three places and up to 1,000. Prices have two places, up to 100,000. A regrind takes 1 to 60 days, and a job's two rates are 1 to 1,000,000. The catalog holds 10,000 products, a workshop 200 active jobs and 10,000 unscrapped cutters, and a delivery or a batch 1,000 cutters.
 
 ## How sure it is
-**Proved,** of the functions that decide:
+### Proved
+**A cutter's steps**
 - No step makes a cutter larger, and only a grinder's measurement changes its size. A scrapped cutter takes no more steps.
-- An issue succeeds exactly when the cutter is sharp and in stock, and the job is active, of its family and takes its size. No other step puts a cutter in use.
-- Each regrind in a plan is of a worn cutter in stock, and names an active job that could use the size it's expected to have.
+- Each step succeeds exactly when this table says, and leaves the cutter where it says. For a cutter that has only taken these steps since it was new, nothing but a regrind makes it sharp again.
 
-**Checked by the database** at every commit, whoever writes: no diameter increases, a cutter in use is within its job's range, a scrapped one stays scrapped, and each delivery has exactly its number of cutters, each in one of the four states.
+| Step | The cutter has to be | It's then |
+|-|-|-|
+| Issue | sharp and in stock, for an active job of its family that takes its size | in use on that job |
+| Return | in use | in stock, worn or sharp as recorded |
+| Send | worn and in stock, with enough left for its usual loss | away, and expected back smaller by that loss |
+| Regrind | away, and measured between its product's smallest size and its last one | sharp and in stock |
+| Reject | away | scrapped |
+| Scrap | in stock | scrapped |
 
-**Only tested:**
-- Loading the rows that those functions are given, and saving and sending their answers, including when requests race or are repeated.
-- That a plan recommends enough, counts on no cutter twice and can be carried out. Its sharing of cutters among jobs is compared with trying every way, on small cases.
-- The forecast, the costs, the choice of what to buy, and the advice to reassign, replace or hold.
-- That workshops are kept apart, and each role to its own routes.
+**A plan**
+- Each regrind is of a worn cutter in stock, and names an active job that could use the size it's expected to have.
+- Each issue and reassignment names an active job that takes the cutter at the size it will have. No issue is dated before its cutter can be back, and a worn cutter in stock is only issued if the plan also regrinds it. Each purchase is of a product that's on offer, and fits the active job that it's for.
+- It never counts on one cutter twice. A cutter is issued, replaced or held once at most. It's reground or reassigned once at most, and not for another job than it's issued to.
+- No job gets more cutters than it needs. One that a product on offer fits gets exactly that many, and isn't shown as running out.
+- It replaces exactly those cutters in stock that are worn with too little left to grind, or that will be too small for their last job and for every active one of their family. So no active job could have used one, if regrinds take off their usual loss or more.
+
+**A forecast**
+- Each cutter is counted once, in the one pool of its family and expected size, unless it's scrapped or worn with too little left to grind. `usable` is as described above.
+- No shelf falls below zero, or holds more than its pool's sharp and away cutters.
+
+**Workshops**
+- An attendant is only let into a workshop once their own account has been found in it.
+
+These proofs are about the functions that decide, for calls that return, so they don't rule out a panic, which would be a 500. That no count goes negative as cutters are shared out is checked on every call. They stop at the database, and take it on trust that the right rows were loaded, with no id twice, and that the answer is what's saved and sent.
+
+### Checked
+**By the compiler:** a statement takes a workshop's rows from src/access.stet, for a caller who was let in, and the library adds the workshop's condition. Of the library's ways around that for a caller who isn't a manager, the only ones allowed are those that let the maker's people into a workshop and that make the grinders' list.
+
+**By the database** at every commit, whoever writes: no diameter increases, a cutter in use is within its job's range, a scrapped one stays scrapped, and each delivery has exactly its number of cutters, each in one of the four states. No cutter or line of history names another workshop's job, delivery, batch or cutter.
+
+### Only tested
+- Loading, saving and sending, including when requests race or are repeated. Two workshops are run through generated days of work, with terms that change while cutters are away, and each one's inventory, costs, forecast and plan are compared with its own books.
+- That a plan meets as many needs on time as it could and then spends the least, and that a forecast shows only unavoidable shortages. Both are compared with trying every way, on generated workshops that mix families, prices, losses, regrind times, horizons and discontinued products.
+- On those same workshops, against a plain model: the days of a job's needs and purchases, each shelf's exact levels, a plan's costs, the choice of what to buy, which cutters are reassigned or held, and the reasons given.
+- That each role is kept to its own routes, and that no reply depends on another workshop's work. An attendant is sent the same bytes whether or not another workshop has done anything, apart from the ids of new rows (see NOTES.md). How long a reply takes isn't compared.
 - A workshop at its quotas, whose plan takes about a second.
