@@ -29,6 +29,13 @@ test "a cutter is replaced when it's ground out, or too small for every job" {
   expect advice_for(away(1, 11.8, march(5)), [slotting(1, 11.8, 12)]) == ""
 }
 
+test "a job for much smaller cutters doesn't keep a spent one from being replaced" {
+  spent = each(worn(1, 11.8), sharp(1, 11.7))  // It can't be ground below 11 mm.
+  own_job = slotting(1, 11.8, 12)
+  expect advice_for(spent, [own_job, slotting(2, 5.5, each(6, 10.999))]) == "replace: too_small"
+  expect advice_for(spent, [own_job, slotting(2, 5.5, 11)]) == "hold: no_job"
+}
+
 test "a cutter that may be wanted later is kept" {
   paused = Job { ..slotting(1, 11, 12), is_active: false }
   expect advice_for(each(sharp(1, 12), worn(1, 12)), [paused, slotting(2, 16, 17)])
