@@ -55,8 +55,8 @@ pub data Mixed {
   days: Days,
 }
 
-fn mm(tenths: Int) -> Diameter {
-  Diameter.of(Millimeters.units(100 * tenths)) else panic("it's 0.1 to 12")
+pub fn mm(tenths: Int) -> Diameter {
+  Diameter.of(Millimeters.units(100 * tenths)) else panic("it's 0.1 to 1000")
 }
 
 fn price_of(cents: Cents) -> Price { Price.of(Money.units(cents)) else panic("it's 0 to 90") }

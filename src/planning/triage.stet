@@ -31,8 +31,8 @@ pub type WhyHold =
 pub data Replacement is Json { cutter_id: Int, reason: WhyReplace }
 pub data Hold is Json { cutter_id: Int, reason: WhyHold }
 
-// The cutter is in stock, and either can't be sharpened again, or will never again be large enough
-// for its last job or any active one.
+// The cutter is in stock, and either can't be sharpened again, or is too small for its last job and
+// can't be ground to any size that an active one takes.
 pub spec fn is_beyond_use(outlook: Outlook, cutter: Cutter) -> Bool {
   product = outlook.products.get(cutter.product_id) else return false
   size = cutter.diameter_mm.units - if cutter.is_worn { product.loss_mm.units } else { 0 }
@@ -41,12 +41,14 @@ pub spec fn is_beyond_use(outlook: Outlook, cutter: Cutter) -> Bool {
   cutter.job_id is some(id)
     and outlook.last_jobs.get(id) is some(last_job)
     and size < last_job.min_diameter_mm.units
-    and every job in outlook.jobs {
-      if job.is_active and job.family == product.family { size < job.min_diameter_mm.units }
+    and every later: Diameter {
+      if product.min_diameter_mm <= later and later.units <= size {
+        every job in outlook.jobs { not can_use(job, product.family, later) }
+      }
     }
 }
 
-// Scrapping such a cutter takes nothing from any active job, however much more it were ground.
+// Scrapping such a cutter takes nothing from any active job, at any size that a grinder may record.
 pub proof fn scrapping_loses_nothing(
   outlook: Outlook,
   cutter: Cutter,
@@ -55,6 +57,8 @@ pub proof fn scrapping_loses_nothing(
   later: Diameter,
 ) {
   require is_beyond_use(outlook, cutter), outlook.can_have(cutter, family, next), later <= next
+  require outlook.products.get(cutter.product_id) is some(product)
+    and product.min_diameter_mm <= later
   claim every job in outlook.jobs { not can_use(job, family, later) }
 }
 

@@ -1,6 +1,6 @@
 import ../jobs { Job }
 import ../samples { away, march, sharp, slotting, workshop, worn }
-import ./generated { Mixed }
+import ./generated { Mixed, Prospect, mm }
 import ./plan
 
 // Returns what the plan says to do with a cutter that the first job had last.
@@ -78,13 +78,37 @@ fn advice_by_the_rules(outlook: Outlook, cutter: Cutter, is_in_plan: Bool) -> Li
   }
 
   if cutter.state == :away { return [] }
-  var jobs = outlook.jobs.filter(job => job.is_active and job.family == prospect.product.family)
-  jobs.push(last_job else return ["no_job"])
-  if jobs.all(job => prospect.size < job.min_diameter_mm) { ["too_small"] } else { ["no_job"] }
+  has_shrunk = last_job is some(job) and prospect.size < job.min_diameter_mm
+  if has_shrunk and not could_ever_be_used(outlook, prospect) { ["too_small"] } else { ["no_job"] }
+}
+
+// Tries every size that it could still be ground to. Generated sizes are whole tenths.
+fn could_ever_be_used(outlook: Outlook, prospect: Prospect) -> Bool {
+  var size = prospect.size
+  while size >= prospect.product.min_diameter_mm {
+    if outlook.jobs.any(job => generated.takes(job, prospect.product.family, size)) { return true }
+    size -= units.Millimeters.units(100)
+  }
+
+  false
 }
 
 test "any plan gives each cutter the advice that the rules call for, and no other" (mixed: Mixed) {
-  outlook = mixed.outlook()
+  check_advice(mixed.outlook())
+}
+
+type Tenths = Int where 100 <= it <= 125
+
+test "so does one with a job that may lie anywhere, even below all that its cutters can be" (
+  mixed: Mixed,
+  ends: (Tenths, Tenths),
+) {
+  var outlook = mixed.outlook()
+  outlook.jobs.push(slotting(9, mm(min(ends.0, ends.1)), mm(max(ends.0, ends.1))))
+  check_advice(outlook)
+}
+
+fn check_advice(outlook: Outlook) {
   result = plan.plan(outlook)
   for cutter in outlook.cutters {
     issue = result.issues.first_where(line => line.cutter_id == cutter.id)
