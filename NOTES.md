@@ -36,5 +36,5 @@ Forecasts and plans
 - A regrind wins a tie with a new cutter. Of two products that tie, a plan buys the one with the lower price.
 - If jobs that share a size can't all be served, which one is shown as running out is one of several possible answers.
 - `reassign` lists the cutters that their last job can no longer use. `issues` may also send a cutter to another job that fits it.
-- A worn cutter with too little left to grind is listed for replacement. Any other is only listed if it's too small for its last job, even a stopped one, and for every active job. A cutter that was never issued is held.
+- A worn cutter with too little left to grind is listed for replacement. Any other is listed if it's too small for its last job, even a stopped one, and no active job takes any size that it could still be ground to. A cutter that was never issued is held.
 - Costs per part are rounded to four places, with halves going up.

@@ -83,7 +83,7 @@ Diameters are in millimeters, to three places and up to 1,000. Prices have two p
 - Each issue and reassignment names an active job that takes the cutter at the size it will have. No issue is dated before its cutter can be back, and a worn cutter in stock is only issued if the plan also regrinds it. Each purchase is of a product that's on offer, and fits the active job that it's for.
 - It never counts on one cutter twice. A cutter is issued, replaced or held once at most. It's reground or reassigned once at most, and not for another job than it's issued to.
 - No job gets more cutters than it needs. One that a product on offer fits gets exactly that many, and isn't shown as running out.
-- It replaces exactly those cutters in stock that are worn with too little left to grind, or that will be too small for their last job and for every active one of their family. So no active job could have used one, if regrinds take off their usual loss or more.
+- It replaces exactly those cutters in stock that are worn with too little left to grind, or that will be too small for their last job and can't be ground to fit any active one. So no active job could have used one, if regrinds take off their usual loss or more.
 
 **A forecast**
 - Each cutter is counted once, in the one pool of its family and expected size, unless it's scrapped or worn with too little left to grind. `usable` is as described above.

@@ -2,7 +2,8 @@
 import json { Json }
 import server/row_ids { Id }
 import ../access { Jobs }
-import ../lifecycle { Cutter, can_use }
+import ../jobs { Job }
+import ../lifecycle { Cutter, can_use, misfit }
 import ../units { Diameter }
 import ./outlook { Allotment, Outlook, Supply }
 
@@ -22,17 +23,17 @@ pub data Reassignment is Json {
 
 pub type WhyReplace =
   | used_up    // It's worn, and another regrind would take it below its product's smallest size.
-  | too_small  // for its last job and every active one, now or once it's reground
+  | too_small  // for its last job, now or once it's reground, and can't be ground to fit another
 
 pub type WhyHold =
   | not_needed  // A job could use it once it's reground, but the plan does without it.
-  | no_job      // No active job fits it, but it hasn't shrunk past them all.
+  | no_job      // No active job fits it, but one may yet.
 
 pub data Replacement is Json { cutter_id: Int, reason: WhyReplace }
 pub data Hold is Json { cutter_id: Int, reason: WhyHold }
 
 // The cutter is in stock, and either can't be sharpened again, or is too small for its last job and
-// can't be ground to any size that an active one takes.
+// no active one takes the size that it will have, or any that it could then be ground to.
 pub spec fn is_beyond_use(outlook: Outlook, cutter: Cutter) -> Bool {
   product = outlook.products.get(cutter.product_id) else return false
   size = cutter.diameter_mm.units - if cutter.is_worn { product.loss_mm.units } else { 0 }
@@ -42,7 +43,7 @@ pub spec fn is_beyond_use(outlook: Outlook, cutter: Cutter) -> Bool {
     and outlook.last_jobs.get(id) is some(last_job)
     and size < last_job.min_diameter_mm.units
     and every later: Diameter {
-      if product.min_diameter_mm <= later and later.units <= size {
+      if later.units == size or product.min_diameter_mm.units <= later.units < size {
         every job in outlook.jobs { not can_use(job, product.family, later) }
       }
     }
@@ -223,12 +224,21 @@ fn Triage.add(edit self, outlook: Outlook, cutter: Cutter, supply: Supply, plann
 }
 
 // Scrapping can't be undone, so a pause in a job mustn't condemn its cutters. One is only given up
-// once it has been used, and is too small for the job that had it last as well as for the active
-// ones.
+// once it has been used, is too small for the job that had it last, and can't be ground to fit an
+// active one.
 fn has_shrunk_past_its_jobs(outlook: Outlook, cutter: Cutter, supply: Supply) -> Bool {
   last_job = outlook.last_jobs.get(cutter.job_id else return false)
     else panic("a cutter's last job is loaded with it")
-  supply.diameter < last_job.min_diameter_mm and not outlook.jobs.any(job => {
-    job.is_active and job.family == supply.product.family and job.min_diameter_mm <= supply.diameter
-  })
+  supply.diameter < last_job.min_diameter_mm
+    and not outlook.jobs.any(job => could_be_ground_for(job, supply))
+}
+
+fn could_be_ground_for(job: Job, supply: Supply) -> Bool {
+  claim result == any later: Diameter {
+    supply.product.min_diameter_mm <= later <= supply.diameter
+      and can_use(job, supply.product.family, later)
+  }
+
+  size = min(supply.diameter, job.max_diameter_mm)
+  size >= supply.product.min_diameter_mm and misfit(job, supply.product.family, size) is none
 }

@@ -1,4 +1,3 @@
-import ../jobs { Job }
 import ../samples { away, march, sharp, slotting, workshop, worn }
 import ./generated { Mixed, Prospect, mm }
 import ./plan
