@@ -18,6 +18,16 @@ test "only a manager hands out tokens, and a replaced or revoked one stops worki
   })
 }
 
+test "the admin's token is a setting, so a request to replace or revoke it is refused" {
+  with_server(() => {
+    for reply in [admin().post("/accounts/1/token", ""), admin().delete("/accounts/1/token")] {
+      expect reply.status() == 409 and reply.text_at("code") == "token_is_a_setting"
+    }
+
+    expect admin().get("/accounts").status() == 200
+  })
+}
+
 test "an attendant has a workshop, and nobody else does" {
   with_server(() => {
     _ = add_shop("Acme")
