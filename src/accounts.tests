@@ -1,6 +1,6 @@
 import keys
-import server/scenarios
-import ./scenes { add_shop, admin, with_server }
+import server/scenarios { TestClient }
+import ./scenes { add_person, add_shop, admin, with_server }
 
 with scenarios, Keys, keys.KeyChecks = scenes.fake_keys()
 
@@ -25,6 +25,42 @@ test "the admin's token is a setting, so a request to replace or revoke it is re
     }
 
     expect admin().get("/accounts").status() == 200
+  })
+}
+
+type AccountId = Int where 1 <= it <= 4
+type Request = replace | revoke
+
+test "whoever's token is said to be replaced or revoked, it stops working, and no other does" (
+  requests: [(AccountId, Request); 5],
+) {
+  with_server(() => {
+    // These have the ids 1 to 4.
+    var holders: List<TestClient?> = [
+      admin(),
+      add_shop("Acme").attendant,
+      add_person("gus", "grinder"),
+      add_person("meg", "manager"),
+    ]
+    var former = List<TestClient>()
+    manager = add_person("max", "manager")
+    for (id, request) in requests {
+      path = "/accounts/{id}/token"
+      reply = if request == :replace { manager.post(path, "") } else { manager.delete(path) }
+      if reply.status() < 300 {
+        if holders[id - 1].take() is some(holder) { former.push(holder) }
+        if request == :replace {
+          holders[id - 1] = scenes.with_token("new", reply.text_at("token"))
+        }
+      }
+
+      for holder in former { expect holder.get("/products").status() == 401 }
+      for holder in holders {
+        if holder is some(client) { expect client.get("/products").status() == 200 }
+      }
+
+      expect reply.status() == if id == 1 { 409 } else if request == :replace { 201 } else { 204 }
+    }
   })
 }
 
