@@ -35,7 +35,7 @@ An *attendant* works at one workshop. *Grinders* and *managers* work for the mak
 | Route | Who | Takes |
 |-|-|-|
 | `GET`, `POST /accounts` | manager | `name`, `role`, and an attendant's `workshop_id` |
-| `POST`, `DELETE /accounts/:id/token` | manager | Nothing. It replaces or revokes the account's bearer token |
+| `POST`, `DELETE /accounts/:id/token` | manager | Nothing. It replaces or revokes the account's bearer token. Account 1 gets 409, since its only token is `ADMIN_TOKEN` |
 | `GET`, `POST /workshops` | manager | `name` |
 | `GET /products` | any account | |
 | `POST /products` | manager | As above. `loss_mm` is what a regrind usually takes off |

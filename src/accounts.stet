@@ -45,6 +45,7 @@ fn add_account(manager: Staff<Text>, edit tx: Tx, new: NewAccount) -> Created<Ad
 
 // The account's last token stops working.
 fn replace_token(manager: Staff<Text>, edit tx: Tx, id: Int) -> http.Response {
+  check_token_is_stored(id)
   token = auth.new_token()
   tx.must_change(
     "update {access.all_accounts(manager)} set token_hash = {token.hash} where id = {id}"
@@ -53,5 +54,16 @@ fn replace_token(manager: Staff<Text>, edit tx: Tx, id: Int) -> http.Response {
 }
 
 fn revoke_token(manager: Staff<Text>, edit tx: Tx, id: Int) {
+  check_token_is_stored(id)
   tx.must_change("update {access.all_accounts(manager)} set token_hash = null where id = {id}")
+}
+
+// No request can end the admin's token, so none may seem to.
+fn check_token_is_stored(account_id: Int) {
+  if account_id == access.admin_id {
+    fail error.conflict(
+      "the admin's token is ADMIN_TOKEN, so change that and restart the server",
+      code: "token_is_a_setting",
+    )
+  }
 }

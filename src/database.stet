@@ -157,5 +157,13 @@ pub Migrations is db.Schema {
         create index cutter_away on cutter (id) where state = 'away'
         """,
     ),
+    db.step(
+      "admin_has_no_stored_token",
+      """
+        update account set token_hash = null where id = 1;
+        alter table account add constraint admin_has_no_stored_token
+          check (id <> 1 or token_hash is null)
+        """,
+    ).ignorable(),
   ]
 }

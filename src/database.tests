@@ -3,6 +3,7 @@ import keys
 import sql
 import server/scenarios
 import server/test_db
+import ./main
 import ./scenes { stocked_shop, with_server }
 
 with scenarios, Keys, keys.KeyChecks = scenes.fake_keys()
@@ -61,5 +62,19 @@ test "the database refuses to tie one workshop's cutter to another's job or hist
     expect not is_saved("update cutter set workshop_id = 2 where id = 3")
     expect is_saved("update event set cutter_id = 2")
     expect not is_saved("update event set cutter_id = 4")
+  })
+}
+
+test "a token that an earlier build stored for the admin is ended, and nobody else's is" {
+  steps = Migrations.steps[..14]
+  inserts: [Sql] = [
+    "insert into account (name, role) values ('meg', 'manager')",
+    "update account set token_hash = sha256(convert_to(repeat(id::text, 32), 'utf8'))",
+  ]
+
+  test_db.run(main.main, steps, inserts: inserts, () => {
+    expect scenes.with_token("admin", "1".repeat(32)).get("/accounts").status() == 401
+    expect scenes.with_token("meg", "2".repeat(32)).get("/accounts").status() == 200
+    expect not is_saved("update account set token_hash = sha256('again') where id = 1")
   })
 }
