@@ -60,6 +60,16 @@ test "a job that can buy nothing gets a regrind even though it's late, and the s
   expect result.jobs[0].runs_out_on == march(1) and result.issues[0].on == march(8)
 }
 
+test "a job that has to wait gets the cutter that can be there first, and not the cheapest" {
+  job = slotting(1, 11.5, 11.9, parts_per_day: 1)  // It can't buy, and needs one cutter today.
+  result = plan(workshop([job], [away(1, 12, march(31)), worn(2, 12)]))
+  expect result.reground() == [2] and result.hold.is_empty()
+  expect result.issues.map(issue => (issue.cutter_id, issue.on)) == [(2, march(8))]
+
+  // One that's back as soon as a regrind would be costs nothing more.
+  expect plan(workshop([job], [away(1, 12, march(8)), worn(2, 12)])).reground() == []
+}
+
 test "the largest rates and prices fit" {
   jobs = List.filled_by(200, id => Job { ..slotting(id, 11, 12, 1_000_000), parts_per_cutter: 1 })
   result = plan(workshop(jobs, [], [end_mill(price: 100_000)], days: 90))
