@@ -265,6 +265,26 @@ test "a job that can buy gets a cutter on just the days it needs one, and no job
   }
 }
 
+test "no job waits for a cutter while one that the plan leaves unused could be there sooner" (
+  mixed: Mixed,
+) {
+  var outlook = mixed.outlook()
+
+  // Jobs that buy don't wait.
+  for _, edit product in outlook.products { product.is_offered = false }
+
+  result = plan(outlook)
+  unused = generated.prospects(outlook)
+    .filter(prospect => result.issues.all(issue => issue.cutter_id != prospect.cutter.id))
+  for issue in result.issues {
+    job = job_with(outlook, issue.job_id)
+    is_late = generated.days_of_need(outlook, job).all(day => date_of(day) != issue.on)
+    for prospect in unused {
+      expect not (is_late and prospect.suits(job) and date_of(prospect.day) < issue.on)
+    }
+  }
+}
+
 test "any plan's costs follow from the catalog, and it buys what's cheapest over its life" (
   mixed: Mixed,
 ) {
