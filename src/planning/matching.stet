@@ -25,7 +25,8 @@ pub spec fn given_to(shares: [Share], job: Int) -> Int {
 pub spec fn total(needs: [List<Size>]) -> Int { needs.sum(days => days.sum()) }
 
 // `needs[job][day]` is how many sharp cutters the job takes on that day. As many needs as possible
-// are met on time. Any that remain get the offers that are left over, which will be late.
+// are met on time. Any that remain get the offers that are left over, which will be late. A job
+// stands idle until those come, so they're taken soonest first.
 pub fn share_out(offers: [Offer], needs: [List<Size>]) -> List<Share> {
   claim every share in result {
     share.count > 0 and share.offer < offers.size and offers[share.offer].jobs.has(share.job)
@@ -83,15 +84,14 @@ pub fn share_out(offers: [Offer], needs: [List<Size>]) -> List<Share> {
   }
 
   var late = Matcher(leftovers, on_time.open)
-  for index in 0..leftovers.size {
+  soonest_first =
+    List.filled_by(offers.size, index => Size(index)).sorted_by(index => offers[index].ready_day)
+  for at, index in soonest_first {
     invariant late.is_sound()
       and late.accounts_for(on_time.open)
       and identical(late.offers, leftovers)
-    invariant every later: Size {
-      if later >= index { late.placed(later) == 0 }
-    }
-
-    invariant every done in 0..index { late.placed(done) <= leftovers[done].count }
+    invariant every later in soonest_first[at..] { late.placed(later) == 0 }
+    invariant every other, offer in leftovers { late.placed(other) <= offer.count }
 
     _ = late.place(index)
   }
