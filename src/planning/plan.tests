@@ -70,6 +70,16 @@ test "a job that has to wait gets the cutter that can be there first, and not th
   expect plan(workshop([job], [away(1, 12, march(8)), worn(2, 12)])).reground() == []
 }
 
+test "more regrinds of one product than a batch can hold are split into batches that can be sent" {
+  (count, sizes) = each((1000, "[1000]"), (1001, "[1000, 1]"), (2100, "[1000, 1000, 100]"))
+  cutters = List.filled_by(count, id => worn(id, 12))
+  result = plan(workshop([slotting(1, 11, 11.8, parts_per_day: 50_000)], cutters))
+  expect "{result.regrind_batches.map(batch => batch.cutters.size)}" == sizes
+  expect result.reground() == cutters.map(cutter => cutter.id)
+  expect result.cost == Money(15) * count
+  expect result.regrind_batches.all(batch => batch.cost_per_part == 0.15)
+}
+
 test "the largest rates and prices fit" {
   jobs = List.filled_by(200, id => Job { ..slotting(id, 11, 12, 1_000_000), parts_per_cutter: 1 })
   result = plan(workshop(jobs, [], [end_mill(price: 100_000)], days: 90))
