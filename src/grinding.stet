@@ -22,7 +22,9 @@ pub fn add_routes(edit router: http.Router<Text>) {
   router.change("POST /workshops/:workshop/cutters/:id/reject", reject)
 }
 
-type CutterIds = List<Int> where 1 <= it.size <= 1000
+pub const max_batch = 1000
+
+type CutterIds = List<Int> where 1 <= it.size <= max_batch
 
 data NewBatch is Json { cutter_ids: CutterIds }
 data Batch is Json { id: Int, cutters: List<Cutter> }

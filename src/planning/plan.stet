@@ -3,6 +3,7 @@ import json { Json }
 import time { Date }
 import server/row_ids { Id }
 import ../access { Jobs, Products }
+import ../grinding { max_batch }
 import ../lifecycle { can_use }
 import ../units { Diameter, Money, UnitCost, cost_each }
 import ./buying
@@ -61,6 +62,9 @@ pub fn plan(outlook: Outlook) -> Plan {
   claim if outlook.has_unique_ids() {
     every line in result.reassign { triage.can_be_moved(outlook, line) }
   }
+
+  // Each batch is of a size that can be sent.
+  claim every batch in result.regrind_batches { 1 <= batch.cutters.size <= max_batch }
 
   // Scrapping is final, so it lists the cutters that are beyond use, and no others.
   claim every line in result.replace { triage.can_be_scrapped(outlook, line) }
