@@ -33,6 +33,7 @@ Forecasts and plans
 - A cutter that's due back today, or overdue, is expected tomorrow.
 - Within its horizon a plan sharpens each cutter at most once, and doesn't count on those that are yet to wear. So a horizon much longer than the default overstates the purchases, and one no longer than a regrind buys new cutters in its place.
 - A plan first meets as many needs on time as it can, and then spends the least, with a new cutter's price spread over its life on the job. It buys rather than wait for a regrind. A late cutter is only used where nothing else could be, and of those that are left the soonest is taken, whatever its regrind costs.
+- A plan has one batch for each product, or several if there are over 1,000 to regrind. A purchase covers the whole horizon, so it may take several deliveries, and isn't held to the workshop's quota.
 - A regrind wins a tie with a new cutter. Of two products that tie, a plan buys the one with the lower price.
 - If jobs that share a size can't all be served, which one is shown as running out is one of several possible answers.
 - `reassign` lists the cutters that their last job can no longer use. `issues` may also send a cutter to another job that fits it.

@@ -79,7 +79,7 @@ Diameters are in millimeters, to three places and up to 1,000. Prices have two p
 | Scrap | in stock | scrapped |
 
 **A plan**
-- Each regrind is of a worn cutter in stock, and names an active job that could use the size it's expected to have.
+- Each regrind is of a worn cutter in stock, and names an active job that could use the size it's expected to have. No batch has more cutters than can be sent at once.
 - Each issue and reassignment names an active job that takes the cutter at the size it will have. No issue is dated before its cutter can be back, and a worn cutter in stock is only issued if the plan also regrinds it. Each purchase is of a product that's on offer, and fits the active job that it's for.
 - It never counts on one cutter twice. A cutter is issued, replaced or held once at most. It's reground or reassigned once at most, and not for another job than it's issued to.
 - No job gets more cutters than it needs. One that a product on offer fits gets exactly that many, and isn't shown as running out.

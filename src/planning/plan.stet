@@ -143,6 +143,7 @@ pub fn plan(outlook: Outlook) -> Plan {
 }
 
 fn batches(outlook: Outlook, allotments: [Allotment]) -> List<Batch> {
+  claim every batch in result { 1 <= batch.cutters.size <= max_batch }
   claim every batch in result {
     every line in batch.cutters {
       any allotment in allotments { regrind_in(allotment) == some(line) }
@@ -172,10 +173,56 @@ fn batches(outlook: Outlook, allotments: [Allotment]) -> List<Batch> {
     )
   }
 
-  by_product.map((_, group) => batch_of(outlook, group))
+  groups = by_product.entry_list()
+  var to_send = List<Batch>()
+  for at, group in groups {
+    invariant every id: Int {
+      times_reground(to_send, id) == groups[..at].sum(
+        entry => entry.value.sum(allotment => Int(is_regrind_of(allotment, id)))
+      )
+    }
+
+    to_send.append(batches_of(outlook, group.value))
+  }
+
+  to_send
+}
+
+// Splits one product's regrinds into as few batches as will hold them.
+fn batches_of(outlook: Outlook, group: [Allotment]) -> List<Batch> {
+  proved require every allotment in group { allotment.supply.source is :regrind(_) }
+  claim every batch in result { 1 <= batch.cutters.size <= max_batch }
+  claim every batch in result {
+    every line in batch.cutters {
+      any allotment in group { regrind_in(allotment) == some(line) }
+    }
+  }
+
+  claim every id: Int {
+    times_reground(result, id) == group.sum(allotment => Int(is_regrind_of(allotment, id)))
+  }
+
+  var to_send = List<Batch>(), start: Size = 0
+  while start < group.size {
+    invariant start <= group.size
+    invariant every id: Int {
+      times_reground(to_send, id)
+        == group[..start].sum(allotment => Int(is_regrind_of(allotment, id)))
+    }
+
+    end = min(start + max_batch, group.size)
+    to_send.push(batch_of(outlook, group[start..end]))
+    start = end
+  }
+
+  to_send
 }
 
 fn batch_of(outlook: Outlook, group: [Allotment]) -> Batch {
+  claim if every allotment in group { allotment.supply.source is :regrind(_) } {
+    result.cutters.size == group.size
+  }
+
   claim every line in result.cutters {
     any allotment in group { regrind_in(allotment) == some(line) }
   }
