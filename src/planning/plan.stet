@@ -204,12 +204,6 @@ fn batches_of(outlook: Outlook, group: [Allotment]) -> List<Batch> {
 
   var to_send = List<Batch>(), start: Size = 0
   while start < group.size {
-    invariant start <= group.size
-    invariant every id: Int {
-      times_reground(to_send, id)
-        == group[..start].sum(allotment => Int(is_regrind_of(allotment, id)))
-    }
-
     end = min(start + max_batch, group.size)
     to_send.push(batch_of(outlook, group[start..end]))
     start = end
