@@ -1,6 +1,11 @@
 # Notes
 
 ## Open questions
+- **How do several cutters in use share one job?** For now each is charged with all of the job's past output, but what they have left is added up. So three that last ten days each, issued together, are forecast to last thirty, and ten days later are shown as run out. If they take turns, the later forecast is too short. If every part needs all three, the first is too long. One cutter at a time is forecast correctly.
+- **Which job should go short, and when?** For now a forecast or a plan leaves as few needs unmet as it can, but not always the latest ones. So among jobs that can't buy, it may stop one today while it keeps a cutter on the shelf for another's need in ten days. And a job that has already run out may be given its cutter on the day of its next need, some days after the cutter is back. The alternative is to serve the earliest need first, or to rank the jobs.
+- **Should a stopped job keep cutters from being replaced?** A pause can't be told from the end of a job. For now only a cutter's last job does, so one that's on its way down to a smaller job is listed for replacement while that job is paused. If every stopped job counted, one that had ended would keep cutters on hold for good.
+- **Should a forecast count wear that's known, or doubt a cutter that's long overdue?** For now one that's returned sharp after 99 of its 100 parts counts as fresh, and one that's a year overdue is still expected tomorrow. Both make a job look better supplied than it is.
+- **Should a plan point out idle cutters?** For now it says nothing of one that's still in use on a stopped job, and buys another for a job that it would fit. A worn one that costs more to regrind than to replace is held as `not_needed`, and never listed for replacement.
 - **May ids show how busy the other workshops are?** Jobs, deliveries, cutters, batches and lines of history are each numbered across all workshops. So from the gaps in their own ids, an attendant can tell how many the others have added between them, though not whose or what they are. For now that's allowed, since numbering by workshop or at random would change the ids that clients and grinders use.
 - **May a cutter be ground further than it needs, to reach a smaller job?** The spec doesn't say. For now a regrind is expected to take off the product's usual loss and no more, so a cutter whose next size falls between two jobs' ranges is held, and not reground.
 - **Do new cutters take time to arrive?** The spec has no state for a cutter that's on order. For now the maker is taken to supply them from its own shelves, on the day.

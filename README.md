@@ -82,7 +82,7 @@ Diameters are in millimeters, to three places and up to 1,000. Prices have two p
 - Each regrind is of a worn cutter in stock, and names an active job that could use the size it's expected to have. No batch has more cutters than can be sent at once.
 - Each issue and reassignment names an active job that takes the cutter at the size it will have. No issue is dated before its cutter can be back, and a worn cutter in stock is only issued if the plan also regrinds it. Each purchase is of a product that's on offer, and fits the active job that it's for.
 - It never counts on one cutter twice. A cutter is issued, replaced or held once at most. It's reground or reassigned once at most, and not for another job than it's issued to.
-- No job gets more cutters than it needs. One that a product on offer fits gets exactly that many, and isn't shown as running out.
+- No job gets more cutters than it needs. One that a product on offer fits gets exactly that many, and isn't shown as running out. What it needs rests on NOTES.md's estimate of the cutters in use.
 - It replaces exactly those cutters in stock that are worn with too little left to grind, or that will be too small for their last job and can't be ground to fit any active one. So no active job could have used one, if regrinds take off their usual loss or more.
 
 **A forecast**
@@ -101,7 +101,7 @@ These proofs are about the functions that decide, for calls that return, so they
 
 ### Only tested
 - Loading, saving and sending, including when requests race or are repeated. Two workshops are run through generated days of work, with terms that change while cutters are away, and each one's inventory, costs, forecast and plan are compared with its own books.
-- That a plan meets as many needs on time as it could and then spends the least, and that a forecast shows only unavoidable shortages. Both are compared with trying every way, on generated workshops that mix families, prices, losses, regrind times, horizons and discontinued products.
-- On those same workshops, against a plain model: the days of a job's needs and purchases, each shelf's exact levels, a plan's costs, the choice of what to buy, which cutters are reassigned or held, and the reasons given.
-- That each role is kept to its own routes, and that no reply depends on another workshop's work. An attendant is sent the same bytes whether or not another workshop has done anything, apart from the ids of new rows (see NOTES.md). How long a reply takes isn't compared.
+- That a plan meets as many needs on time as it could and spends the least on those, and that a forecast shows no more shortages than it must. The proofs alone would allow a plan that never regrinds, or that gives nothing to a job that can't buy. Plans and forecasts are compared with trying every way, on generated workshops that mix families, prices, losses, regrind times, horizons and discontinued products. That counts the shortages, and doesn't ask if they could have come later (see NOTES.md).
+- On those same workshops, against a plain model: the days of a job's needs, issues and purchases, when a job runs out, that one that has to wait gets the soonest cutter that's left, each shelf's exact levels, a plan's costs, the choice of what to buy, which cutters are reassigned or held, and the reasons given.
+- That a token stops working once it's replaced or revoked, that each role is kept to its own routes, and that no reply depends on another workshop's work. An attendant is sent the same bytes whether or not another workshop has done anything, apart from the ids of new rows (see NOTES.md). How long a reply takes isn't compared.
 - A workshop at its quotas, whose plan takes about a second.
