@@ -1,7 +1,7 @@
 # Notes
 
 ## Open questions
-- **How do several cutters in use share one job?** For now each is charged with all of the job's past output, but what they have left is added up. So three that last ten days each, issued together, are forecast to last thirty, and ten days later are shown as run out. If they take turns, the later forecast is too short. If every part needs all three, the first is too long. One cutter at a time is forecast correctly.
+- **How do several cutters in use share one job?** For now each is charged with all of the job's past output, but what they have left is added up. So three that last ten days each, issued together, are forecast to last thirty, and ten days later are shown as run out. If they take turns, the later forecast is too short. If every part needs all three, the first is too long. A job with one cutter in use isn't affected.
 - **Which job should go short, and when?** For now a forecast or a plan leaves as few needs unmet as it can, but not always the latest ones. So among jobs that can't buy, it may stop one today while it keeps a cutter on the shelf for another's need in ten days. And a job that has already run out may be given its cutter on the day of its next need, some days after the cutter is back. The alternative is to serve the earliest need first, or to rank the jobs.
 - **Should a stopped job keep cutters from being replaced?** A pause can't be told from the end of a job. For now only a cutter's last job does, so one that's on its way down to a smaller job is listed for replacement while that job is paused. If every stopped job counted, one that had ended would keep cutters on hold for good.
 - **Should a forecast count wear that's known, or doubt a cutter that's long overdue?** For now one that's returned sharp after 99 of its 100 parts counts as fresh, and one that's a year overdue is still expected tomorrow. Both make a job look better supplied than it is.
