@@ -79,6 +79,18 @@ test "as days pass, a cutter in use wears down, and one that's away comes due an
   })
 }
 
+test "three cutters that are issued together still have two thirds left after ten days" {
+  with_server(() => {
+    acme = stocked_shop()  // A cutter lasts its job ten days.
+    for id in 1..=3 { expect acme.issue(id, 1).status() == 200 }
+    expect acme.get("/forecast?days=31").text_at("jobs.0.runs_out_on") == "2027-03-31"
+
+    move_clock(24h * 10)
+    expect acme.get("/forecast?days=21").text_at("jobs.0.runs_out_on") == "2027-03-31"
+    expect acme.get("/plan?days=20").json_at("purchases") == "[]"
+  })
+}
+
 test "a cutter that's away keeps the size and the day it was sent with, when the terms change" {
   with_server(() => {
     acme = stocked_shop()
