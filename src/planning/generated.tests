@@ -167,17 +167,18 @@ pub fn Prospect.needs_sending(self) -> Bool { @cutter.state == :in_stock and @cu
 // Runs the job a day at a time, and returns the day on which it takes each sharp cutter.
 pub fn days_of_need(outlook: Outlook, job: Job) -> List<Int> {
   if not job.is_active { return [] }
-  var days = List<Int>(), parts_left = 0
-  for cutter in outlook.cutters {
-    if cutter.state != :in_use or cutter.job_id != job.id { continue }
-    var left: Int = job.parts_per_cutter
-    for _ in 0..time.days_between(cutter.issued_on else panic("it's in use"), outlook.today) {
-      left -= min(left, job.parts_per_day)
-    }
+  issue_days = outlook.cutters
+    .filter(cutter => cutter.state == :in_use and cutter.job_id == job.id)
+    .map(cutter => time.days_between(outlook.today, cutter.issued_on else panic("it's in use")))
 
-    parts_left += left
+  // The cutters in use are one stock of parts, which each of the days before today has drawn on.
+  var days = List<Int>(), parts_left = 0
+  for day in (issue_days.min() else 0)..0 {
+    parts_left += job.parts_per_cutter * issue_days.count(it => it == day)
+    parts_left -= min(parts_left, job.parts_per_day)
   }
 
+  parts_left += job.parts_per_cutter * issue_days.count(it => it >= 0)
   for day in 0..outlook.days {
     while parts_left < job.parts_per_day {
       days.push(day)

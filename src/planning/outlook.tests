@@ -1,5 +1,5 @@
 import ../samples { away, end_mill, in_use, march, sharp, slotting, workshop, worn }
-import ./generated { Mixed }
+import ./generated { Mixed, date_of }
 
 test "a job takes a cutter on each day that the last one runs out" {
   (slow, fast) = (slotting(1, 11, 12, parts_per_day: 40), slotting(2, 11, 12, parts_per_day: 250))
@@ -18,6 +18,29 @@ test "a cutter in use counts for what it should have left" {
   expect outlook.needs_of(job) == [0, 1, 0]
   outlook.today = march(30)
   expect outlook.needs_of(job) == [1, 0, 1]
+}
+
+type Rate = Int where 1 <= it <= 120
+type DaysAgo = Int where 0 <= it <= 30
+
+test "as days pass, the date on which any cutters in use run out doesn't move before it comes" (
+  parts_per_day: Rate,
+  issues: [DaysAgo?; 5],
+) {
+  job = slotting(1, 11, 12, parts_per_day)
+  var outlook = workshop([job], [], days: 90)
+  for id, issue in issues {
+    if issue is some(days_ago) {
+      outlook.cutters.push(in_use(id, 12, job, date_of(-days_ago)))
+    }
+  }
+
+  // The horizon stays on the same date.
+  last_day = outlook.needs_of(job).find_where(count => count > 0)
+  for day in 1..=(last_day else 89) {
+    (outlook.today, outlook.days) = (date_of(day), 90 - day)
+    expect outlook.needs_of(job).find_where(count => count > 0) == last_day.map(it => it - day)
+  }
 }
 
 test "a cutter is counted at the size it will have, from the day it will be here" {
