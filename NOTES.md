@@ -1,7 +1,6 @@
 # Notes
 
 ## Open questions
-- **How do several cutters in use share one job?** For now each is charged with all of the job's past output, but what they have left is added up. So three that last ten days each, issued together, are forecast to last thirty, and ten days later are shown as run out. If they take turns, the later forecast is too short. If every part needs all three, the first is too long. A job with one cutter in use isn't affected.
 - **Which job should go short, and when?** For now a forecast or a plan leaves as few needs unmet as it can, but not always the latest ones. So among jobs that can't buy, it may stop one today while it keeps a cutter on the shelf for another's need in ten days. And a job that has already run out may be given its cutter on the day of its next need, some days after the cutter is back. The alternative is to serve the earliest need first, or to rank the jobs.
 - **Should a stopped job keep cutters from being replaced?** A pause can't be told from the end of a job. For now only a cutter's last job does, so one that's on its way down to a smaller job is listed for replacement while that job is paused. If every stopped job counted, one that had ended would keep cutters on hold for good.
 - **Should a forecast count wear that's known, or doubt a cutter that's long overdue?** For now one that's returned sharp after 99 of its 100 parts counts as fresh, and one that's a year overdue is still expected tomorrow. Both make a job look better supplied than it is.
@@ -19,6 +18,7 @@
 4. Every cutter supplied is in stock, in use, away or scrapped, and only one of those.
 5. A plan never counts on one cutter twice.
 6. No workshop sees or changes another's tools, jobs or costs.
+7. As days pass with nothing recorded, the date on which a job's cutters in use run out doesn't move before it comes.
 
 ## Other rules
 Cutters
@@ -34,7 +34,8 @@ Cutters
 
 Forecasts and plans
 - Days are UTC's, and jobs run on every one of them.
-- A job needs a sharp cutter on each day that its last one runs out. One in use is taken to have made the job's whole daily output since the day it was issued, and one that was returned sharp counts as fresh.
+- A job needs a sharp cutter on each day that its last one runs out. One that was returned sharp counts as fresh.
+- The cutters now in use on a job are one stock of parts. Each adds `parts_per_cutter` on the day that it was issued, and each day before today takes off `parts_per_day`, down to zero and no further. An issue that another server's clock dated after today counts as today's.
 - A cutter that's due back today, or overdue, is expected tomorrow.
 - Within its horizon a plan sharpens each cutter at most once, and doesn't count on those that are yet to wear. So a horizon much longer than the default overstates the purchases, and one no longer than a regrind buys new cutters in its place.
 - A plan first meets as many needs on time as it can, and then spends the least, with a new cutter's price spread over its life on the job. It buys rather than wait for a regrind. A late cutter is only used where nothing else could be, and of those that are left the soonest is taken, whatever its regrind costs.

@@ -61,6 +61,8 @@ A list has `items`, and a `next` to pass as `?after=` if there are more. A write
 
 **A plan** has `regrind_batches` to send today and `purchases`, each with its `cost_per_part`. It lists the cutters to `reassign`, `replace` and `hold`, the `issues` that it expects, and any of its `jobs` that would still run out. It changes nothing. NOTES.md says what it assumes.
 
+**The cutters in use** on a job are taken to work in turn, as one stock of parts. One that has been returned counts for nothing, so what it made is charged to those that were in use beside it, and the estimate errs short. Where every part needs several cutters, enter each as a job of its own.
+
 Diameters are in millimeters, to three places and up to 1,000. Prices have two places, up to 100,000. A regrind takes 1 to 60 days, and a job's two rates are 1 to 1,000,000. The catalog holds 10,000 products, a workshop 200 active jobs and 10,000 unscrapped cutters, and a delivery or a batch 1,000 cutters.
 
 ## How sure it is

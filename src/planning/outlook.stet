@@ -42,12 +42,27 @@ pub fn Outlook.product_of(self, cutter: Cutter) -> read Product {
 
 // ## Demand
 
-// What a cutter that's in use on `job` should still make.
-spec fn Outlook.parts_left_in(self, cutter: Cutter, job: Job) -> Int {
-  if cutter.job_id != job.id { return 0 }
-  issued_on = cutter.issued_on else return 0
-  days_used = max(time.days_between(issued_on, @today), 0)
-  max(job.parts_per_cutter - days_used * job.parts_per_day, 0)
+// The day on which each of the cutters that `job` has in use was issued.
+spec fn Outlook.issue_days(self, job: Job) -> [Int] {
+  @cutters.filter_map(cutter => {
+    if cutter.job_id != job.id { return none }
+    min(time.days_between(@today, try cutter.issued_on), 0)
+  })
+}
+
+// The parts that cutters issued on `issue_days` have left before `day`'s work, counting from
+// `first`. Each adds its parts on its day, and each day takes off the job's output, down to zero.
+spec fn stock_on(job: Job, issue_days: [Int], first: Int, day: Int) -> Int {
+  decreases day - first + 1
+  claim result >= 0
+
+  if day < first { return 0 }
+  max(stock_on(job, issue_days, first, day - 1) - job.parts_per_day, 0)
+    + job.parts_per_cutter * issue_days.count(issued => issued == day)
+}
+
+spec fn Outlook.stock_today(self, job: Job) -> Int {
+  stock_on(job, @issue_days(job), @issue_days(job).min() else 0, 0)
 }
 
 spec fn cutters_to_make(job: Job, parts: Int) -> Int {
@@ -56,7 +71,7 @@ spec fn cutters_to_make(job: Job, parts: Int) -> Int {
 
 // The fewest sharp cutters that keep `job` going to the horizon.
 pub spec fn Outlook.cutters_needed(self, job: Job) -> Int {
-  parts_left = @cutters.sum(cutter => @parts_left_in(cutter, job))
+  parts_left = @stock_today(job)
   if job.is_active { cutters_to_make(job, @days * job.parts_per_day - parts_left) } else { 0 }
 }
 
@@ -65,15 +80,7 @@ pub fn Outlook.needs_of(self, job: Job) -> List<Size> {
   claim result.sum() == @cutters_needed(job)
 
   if not job.is_active { return List.filled(@days, Size(0)) }
-  var parts_left = 0
-  for cutter in @cutters {
-    if cutter.job_id == job.id and cutter.issued_on is some(issued_on) {
-      // Nobody says how several cutters share a job's work, so each is charged with all of it.
-      days_used = max(time.days_between(issued_on, @today), 0)
-      parts_left += max(job.parts_per_cutter - days_used * job.parts_per_day, 0)
-    }
-  }
-
+  parts_left = @parts_left(job)
   needs = List.filled_by(@days, day => {
     Size(cutters_for(job, day + 1, parts_left) - cutters_for(job, day, parts_left))
   })
@@ -81,6 +88,49 @@ pub fn Outlook.needs_of(self, job: Job) -> List<Size> {
   proof steps_add_up(needs, day => cutters_to_make(job, day * job.parts_per_day - parts_left))
   needs
 }
+
+// Returns what the cutters that `job` has in use should still make. They're one stock of parts.
+fn Outlook.parts_left(self, job: Job) -> Int {
+  claim result == @stock_today(job)
+
+  // Another server's clock may be ahead, so one that's dated after today counts as today's.
+  issue_days = @cutters.filter_map(cutter => {
+    if cutter.job_id != job.id { return none }
+    min(time.days_between(@today, try cutter.issued_on), 0)
+  })
+
+  in_order = issue_days.sorted()
+  first = issue_days.min() else 0
+  var parts = 0, day = first
+  for at, issued in in_order {
+    invariant first <= day <= 0
+    invariant every done in in_order[..at] { done <= day }
+    invariant every later in in_order[at..] { day <= later }
+    invariant parts + job.parts_per_cutter * in_order[at..].count(later => later == day)
+      == stock_on(job, issue_days, first, day)
+
+    proof only_falls_between_issues(job, issue_days, first, day, issued)
+    prove if day < issued {
+      in_order[at..].count(later => later == day) == 0
+        and in_order[at..].count(later => later == issued) == issue_days.count(it => it == issued)
+    } by {
+      prove in_order[..at].count(done => done == issued) == 0
+      count_join(in_order[..at], in_order[at..], it => it == issued)
+    }
+
+    prove in_order[at..].count(later => later == issued)
+      == 1 + in_order[at + 1..].count(later => later == issued)
+    parts = left_after(job, issued - day, parts) + job.parts_per_cutter
+    day = issued
+  }
+
+  proof only_falls_between_issues(job, issue_days, first, day, 0)
+  prove day == 0 or issue_days.count(it => it == 0) == 0
+  prove identical(issue_days, @issue_days(job))
+  left_after(job, -day, parts)
+}
+
+fn left_after(job: Job, days: Int, parts: Int) -> Int { max(parts - days * job.parts_per_day, 0) }
 
 // Returns the fewest sharp cutters that keep `job` going for `days`, once those that it has in use
 // have made their `parts_left`.
