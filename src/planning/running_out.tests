@@ -1,28 +1,40 @@
 // When jobs run out, and what a forecast and a plan each say of the same workshop.
-import time
+import time { Date }
 import ../jobs { Job }
 import ../lifecycle { Cutter }
 import ../products { Product }
-import ../samples { end_mill, in_use, slotting, workshop }
-import ./forecast { forecast }
+import ../samples { away, end_mill, in_use, sharp, slotting, workshop }
+import ./forecast { Pool, forecast }
 import ./generated { date_of }
 import ./outlook { Coverage, Days, Outlook }
-import ./plan { plan }
+import ./plan { Plan, plan }
 
 // A cutter lasts each of these ten days.
 fn tolerant() -> Job { slotting(1, 11, 12) }
 
-fn mill() -> Product { Product { ..end_mill(), regrind_days: 2 } }
+fn fussy() -> Job { slotting(2, 11.9, 12) }
+
+fn mill(is_offered: Bool = true) -> Product {
+  Product { ..end_mill(), regrind_days: 2, is_offered }
+}
+
+fn day_of(date: Date) -> Int { time.days_between(date_of(0), date) }
 
 fn issued(id: Int, job: Job, days_ago: Int) -> Cutter { in_use(id, 12, job, date_of(-days_ago)) }
 
 fn Coverage.summary(self) -> Text {
-  ending = @runs_out_on.map(date => ", out on day {time.days_between(date_of(0), date)}") else ""
+  ending = @runs_out_on.map(date => ", out on day {day_of(date)}") else ""
   "{@cutters_on_time} of {@cutters_needed}{ending}"
 }
 
 fn forecast_for(outlook: Outlook, days: Days) -> List<Text> {
   forecast(Outlook { ..outlook, days }).jobs.map(job => job.summary())
+}
+
+fn Pool.levels(self) -> List<(Int, Int)> { @shelf.map(level => (day_of(level.on), level.cutters)) }
+
+fn Plan.schedule(self) -> List<Text> {
+  @issues.map(line => "cutter {line.cutter_id} to job {line.job_id.value} on day {day_of(line.on)}")
 }
 
 test "cutters that were issued together last as long as they would in turn" {
@@ -45,4 +57,26 @@ test "a second cutter adds to what the first has left, which is never less than 
     cutters = [issued(1, tolerant(), first), issued(2, tolerant(), second)]
     expect forecast_for(workshop([tolerant()], cutters, [mill()]), 14) == [expected]
   }
+}
+
+// The tolerant job needs cutters on days 3 and 13, and the fussy one on day 5. Only cutter 3 fits
+// both.
+fn two_jobs_and_two_spares(product: Product) -> Outlook {
+  cutters = [issued(1, tolerant(), 7), issued(2, fussy(), 5), sharp(3, 12), away(4, 12, date_of(2))]
+  workshop([tolerant(), fussy()], cutters, [product])
+}
+
+test "a forecast doesn't stop one job so that another can run later" {
+  outlook = two_jobs_and_two_spares(mill())
+  expect forecast_for(outlook, 14) == ["1 of 2, out on day 13", "1 of 1"]
+  [new, reground] = forecast(outlook).sizes else panic("there are two sizes")
+  expect new.diameter_mm == 12 and new.levels() == [(0, 1), (5, 0)]
+  expect reground.diameter_mm == 11.8 and reground.levels() == [(0, 0), (2, 1), (3, 0)]
+}
+
+test "a plan doesn't stop one job so that another can run later" {
+  result = plan(two_jobs_and_two_spares(mill(is_offered: false)))
+  expect result.schedule() == ["cutter 4 to job 1 on day 3", "cutter 3 to job 2 on day 5"]
+  expect result.cost == 0
+  expect result.jobs.map(job => job.summary()) == ["1 of 2, out on day 13", "1 of 1"]
 }
