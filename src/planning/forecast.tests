@@ -108,8 +108,10 @@ test "any forecast shows just the shortages that no way of sharing would avoid" 
   outlook = mixed.outlook()
   result = forecast(outlook)
   coming = generated.prospects(outlook).filter(prospect => not prospect.needs_sending())
-  (unmet, _) = generated.best_by_trial(outlook, coming, may_buy: false)
-  expect result.jobs.sum(job => job.cutters_needed - job.cutters_on_time) == unmet
+  unmet = generated.best_by_trial(outlook, coming, may_buy: false).unmet
+  expect result.jobs.sum(job => job.cutters_needed - job.cutters_on_time) == unmet.size
+  expect result.jobs.filter_map(job => job.runs_out_on).min()
+    == unmet.first().map(day => date_of(day))
   for index, job in outlook.jobs {
     (coverage, days) = (result.jobs[index], generated.days_of_need(outlook, job))
     expect coverage.job_id == job.id and coverage.cutters_needed == days.size

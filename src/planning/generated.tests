@@ -216,9 +216,18 @@ pub fn cost_per_use(job: Job, product: Product) -> Int {
   share_of(cost, lives)
 }
 
+// The days of the needs that aren't met on time, in order, and what it costs to meet the rest.
+pub data Outcome { unmet: List<Int>, cost: Int }
+
+// Fewer unmet needs are better, then a lower cost, and then a later first one, second one and so
+// on.
+pub fn Outcome.beats(self, other: Outcome) -> Bool {
+  if @unmet.size != other.unmet.size { return @unmet.size < other.unmet.size }
+  if @cost != other.cost { @cost < other.cost } else { @unmet > other.unmet }
+}
+
 // Tries every way to give `prospects` to the jobs, which buy what they still lack if they may.
-// Returns the fewest needs that aren't met on time, and the least that it costs to meet the rest.
-pub fn best_by_trial(outlook: Outlook, prospects: [Prospect], may_buy: Bool) -> (Int, Int) {
+pub fn best_by_trial(outlook: Outlook, prospects: [Prospect], may_buy: Bool) -> Outcome {
   var wants = outlook.jobs.map(job => {
     costs = products_for(outlook, job).map(product => cost_per_use(job, product))
     Want {
@@ -228,27 +237,29 @@ pub fn best_by_trial(outlook: Outlook, prospects: [Prospect], may_buy: Bool) -> 
     }
   })
 
-  best_way(prospects.sorted_by(prospect => -prospect.day), edit wants)
+  best_way(prospects.sorted_by(prospect => prospect.day), edit wants)
 }
 
 data Want { job: Job, days: List<Int>, new_cost: Int? }
 
-// The cutters come latest first, so each that goes to a job can take its latest need.
-fn best_way(prospects: [Prospect], edit wants: List<Want>) -> (Int, Int) {
-  prospect = prospects.first() else {
-    unmet = wants.sum(want => if want.new_cost is none { want.days.size } else { 0 })
-    return (unmet, wants.sum(want => want.days.size * (want.new_cost else 0)))
+// The cutters come soonest first, so each that goes to a job can take the earliest need that it's
+// in time for.
+fn best_way(prospects: [Prospect], edit wants: List<Want>) -> Outcome {
+  prospect = prospects.first() else return Outcome {
+    unmet: wants.filter(want => want.new_cost is none).flat_map(want => want.days).sorted(),
+    cost: wants.sum(want => want.days.size * (want.new_cost else 0)),
   }
 
   price = if prospect.needs_sending() { share_of(prospect.product.regrind_price, 1) } else { 0 }
   var best = best_way(prospects[1..], edit wants)
   for index in 0..wants.size {
-    day = wants[index].days.last() else continue
-    if day < prospect.day or not prospect.suits(wants[index].job) { continue }
-    _ = wants[index].days.pop()
-    (unmet, cost) = best_way(prospects[1..], edit wants)
-    wants[index].days.push(day)
-    if (unmet, cost + price) < best { best = (unmet, cost + price) }
+    if not prospect.suits(wants[index].job) { continue }
+    at = wants[index].days.find_where(day => day >= prospect.day) else continue
+    day = wants[index].days.remove(at)
+    var outcome = best_way(prospects[1..], edit wants)
+    wants[index].days.insert(at, day)
+    outcome.cost += price
+    if outcome.beats(best) { best = outcome }
   }
 
   best

@@ -1,3 +1,5 @@
+import ./generated { Outcome }
+
 test "a cutter moves over to make room for one that suits fewer jobs" {
   shares = share_out([Offer { jobs: [0, 1] }, Offer { jobs: [0] }], [[1], [1]])
   expect shares
@@ -19,25 +21,27 @@ type Few = Int where 0 <= it <= 2
 
 data SmallOffer { suits: [Bool; 3], ready_day: Few, count: Few }
 
-// Tries every way to give each of `wanted` a cutter on time or leave it unmet. Returns the fewest
-// unmet, and the lowest cost for that, if each offer's price is its position.
-fn best_by_trial(wanted: [Slot], edit offers: List<Offer>) -> (Int, Int) {
-  slot = wanted.first() else return (0, 0)
-  (unmet, cost) = best_by_trial(wanted[1..], edit offers)
-  var best = (unmet + 1, cost)
+// Tries every way to give each of `wanted` a cutter on time or leave it unmet, and returns the
+// best. Each offer's price is its position.
+fn best_by_trial(wanted: [Slot], edit offers: List<Offer>) -> Outcome {
+  slot = wanted.first() else return Outcome { unmet: [], cost: 0 }
+  var best = best_by_trial(wanted[1..], edit offers)
+  best.unmet.push(slot.day)
+  best.unmet.sort()
   for price in 0..offers.size {
     if offers[price].count == 0 or offers[price].ready_day > slot.day { continue }
     if not offers[price].jobs.has(slot.job) { continue }
     offers[price].count -= 1
-    (rest_unmet, rest_cost) = best_by_trial(wanted[1..], edit offers)
+    var outcome = best_by_trial(wanted[1..], edit offers)
     offers[price].count += 1
-    if (rest_unmet, rest_cost + price) < best { best = (rest_unmet, rest_cost + price) }
+    outcome.cost += price
+    if outcome.beats(best) { best = outcome }
   }
 
   best
 }
 
-test "it meets as many needs on time as any way can, as cheaply, and uses nothing twice" (
+test "no way meets more needs on time, costs less or goes short later, and nothing is used twice" (
   small: [SmallOffer; 6],
   slots: [(Few, Few); 6],
 ) {
@@ -56,10 +60,13 @@ test "it meets as many needs on time as any way can, as cheaply, and uses nothin
 
   shares = share_out(offers, needs)
   on_time = shares.filter(share => offers[share.offer].ready_day <= share.day)
-  expect (
-    wanted.size - on_time.sum(share => share.count),
-    on_time.sum(share => share.count * share.offer),
-  ) == best_by_trial(wanted, edit offers)
+  var unmet = wanted.map(slot => Int(slot.day)).sorted()
+  for share in on_time {
+    for _ in 0..share.count { unmet.remove(unmet.find(share.day) else panic("no need")) }
+  }
+
+  expect Outcome { unmet, cost: on_time.sum(share => share.count * share.offer) }
+    == best_by_trial(wanted, edit offers)
 
   for share in shares {
     job = share.job

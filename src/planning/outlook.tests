@@ -1,5 +1,5 @@
 import ../samples { away, end_mill, in_use, march, sharp, slotting, workshop, worn }
-import ./generated { Mixed, date_of }
+import ./generated { Mixed, Outcome, date_of }
 
 test "a job takes a cutter on each day that the last one runs out" {
   (slow, fast) = (slotting(1, 11, 12, parts_per_day: 40), slotting(2, 11, 12, parts_per_day: 250))
@@ -84,13 +84,23 @@ test "any job needs what it would take if it were run a day at a time" (mixed: M
   }
 }
 
-test "any workshop meets as many needs on time as it could, and then spends the least" (
+test "any workshop meets all the needs that it could, spends the least, and goes short latest" (
   mixed: Mixed,
 ) {
-  outlook = mixed.outlook()
-  allotments = outlook.allot(outlook.own_supplies() + outlook.purchases())
-  unmet = outlook.coverage(allotments).sum(job => job.cutters_needed - job.cutters_on_time)
-  cost = allotments.filter(allotment => not allotment.is_late()).sum(allotment => {
+  (outlook, may_buy) = (mixed.outlook(), each(true, false))
+  allotments =
+    outlook.allot(outlook.own_supplies() + if may_buy { outlook.purchases() } else { [] })
+  on_time = allotments.filter(allotment => not allotment.is_late())
+  var unmet = outlook.jobs.flat_map(job => generated.days_of_need(outlook, job)).sorted()
+  for allotment in on_time {
+    for _ in 0..allotment.count {
+      unmet.remove(unmet.find(allotment.day) else panic("no need"))
+    }
+  }
+
+  expect outlook.coverage(allotments).sum(job => job.cutters_needed - job.cutters_on_time)
+    == unmet.size
+  cost = on_time.sum(allotment => {
     product = allotment.supply.product
     allotment.count * match allotment.supply.source {
       :shelf(_) | :grinder(_) => 0
@@ -99,6 +109,6 @@ test "any workshop meets as many needs on time as it could, and then spends the 
     }
   })
 
-  expect (unmet, cost)
-    == generated.best_by_trial(outlook, generated.prospects(outlook), may_buy: true)
+  expect Outcome { unmet, cost }
+    == generated.best_by_trial(outlook, generated.prospects(outlook), may_buy)
 }
