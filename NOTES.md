@@ -1,7 +1,7 @@
 # Notes
 
 ## Open questions
-- **Which job should go short, and when?** For now a forecast or a plan leaves as few needs unmet as it can, but not always the latest ones. So among jobs that can't buy, it may stop one today while it keeps a cutter on the shelf for another's need in ten days. And a job that has already run out may be given its cutter on the day of its next need, some days after the cutter is back. The alternative is to serve the earliest need first, or to rank the jobs.
+- **When should a job that has run out get its cutter?** For now it may be given it on the day of its next need, some days after the cutter is back.
 - **Should a stopped job keep cutters from being replaced?** A pause can't be told from the end of a job. For now only a cutter's last job does, so one that's on its way down to a smaller job is listed for replacement while that job is paused. If every stopped job counted, one that had ended would keep cutters on hold for good.
 - **Should a forecast count wear that's known, or doubt a cutter that's long overdue?** For now one that's returned sharp after 99 of its 100 parts counts as fresh, and one that's a year overdue is still expected tomorrow. Both make a job look better supplied than it is.
 - **Should a plan point out idle cutters?** For now it says nothing of one that's still in use on a stopped job, and buys another for a job that it would fit. A worn one that costs more to regrind than to replace is held as `not_needed`, and never listed for replacement.
@@ -19,6 +19,7 @@
 5. A plan never counts on one cutter twice.
 6. No workshop sees or changes another's tools, jobs or costs.
 7. As days pass with nothing recorded, the date on which a job's cutters in use run out doesn't move before it comes.
+8. No need is missed so that a later one can be met on time.
 
 ## Other rules
 Cutters
@@ -41,7 +42,7 @@ Forecasts and plans
 - A plan first meets as many needs on time as it can, and then spends the least, with a new cutter's price spread over its life on the job. It buys rather than wait for a regrind. A late cutter is only used where nothing else could be, and of those that are left the soonest is taken, whatever its regrind costs.
 - A plan has one batch for each product, or several if there are over 1,000 to regrind. A purchase covers the whole horizon, so it may take several deliveries, and isn't held to the workshop's quota.
 - A regrind wins a tie with a new cutter. Of two products that tie, a plan buys the one with the lower price.
-- If jobs that share a size can't all be served, which one is shown as running out is one of several possible answers.
+- Of the ways to meet the most needs on time, and in a plan to spend the least on those, a forecast or a plan takes one whose first unmet need comes as late as it can, then its second, and so on, over all of the workshop's jobs. Needs on the same day may go either way.
 - `reassign` lists the cutters that their last job can no longer use. `issues` may also send a cutter to another job that fits it.
 - A worn cutter with too little left to grind is listed for replacement. Any other is listed if it's too small for its last job, even a stopped one, and no active job takes any size that it could still be ground to. A cutter that was never issued is held.
 - Costs per part are rounded to four places, with halves going up.

@@ -5,6 +5,9 @@
 // So when all that an offer suits is already covered, this looks for a chain of earlier offers that
 // can each move over to make room (an augmenting path). An offer that's been taken may move but is
 // never dropped, so offers that come cheapest first give the cheapest of the fullest matchings.
+//
+// The same chains then pass cutters from later needs to earlier ones that are still unmet. That
+// uses the same offers, so it costs the same, and it leaves the shortages as late as they can be.
 
 part proofs/matching
 
@@ -25,8 +28,8 @@ pub spec fn given_to(shares: [Share], job: Int) -> Int {
 pub spec fn total(needs: [List<Size>]) -> Int { needs.sum(days => days.sum()) }
 
 // `needs[job][day]` is how many sharp cutters the job takes on that day. As many needs as possible
-// are met on time. Any that remain get the offers that are left over, which will be late. A job
-// stands idle until those come, so they're taken soonest first.
+// are met on time, and none is missed for a later one. Any that remain get the offers that are left
+// over, which will be late. A job stands idle until those come, so they're taken soonest first.
 pub fn share_out(offers: [Offer], needs: [List<Size>]) -> List<Share> {
   claim every share in result {
     share.count > 0 and share.offer < offers.size and offers[share.offer].jobs.has(share.job)
@@ -83,13 +86,12 @@ pub fn share_out(offers: [Offer], needs: [List<Size>]) -> List<Share> {
     }
   }
 
-  var late = Matcher(leftovers, on_time.open)
+  unmet = on_time.put_off_shortages()
+  var late = Matcher(leftovers, unmet)
   soonest_first =
     List.filled_by(offers.size, index => Size(index)).sorted_by(index => offers[index].ready_day)
   for at, index in soonest_first {
-    invariant late.is_sound()
-      and late.accounts_for(on_time.open)
-      and identical(late.offers, leftovers)
+    invariant late.is_sound() and late.accounts_for(unmet) and identical(late.offers, leftovers)
     invariant every later in soonest_first[at..] { late.placed(later) == 0 }
     invariant every other, offer in leftovers { late.placed(other) <= offer.count }
 
@@ -98,7 +100,7 @@ pub fn share_out(offers: [Offer], needs: [List<Size>]) -> List<Share> {
 
   late_shares = late.shares()
   prove every share in late_shares {
-    share.job < needs.size and 0 < given_to(late_shares, share.job) <= on_time.open[share.job].sum()
+    share.job < needs.size and 0 < given_to(late_shares, share.job) <= unmet[share.job].sum()
   }
 
   on_time.shares() + late_shares
@@ -145,6 +147,44 @@ fn Matcher.place(edit self, offer: Size) -> Size {
   }
 
   left
+}
+
+// Has later needs give up their cutters to earlier ones, and returns the needs that are then unmet.
+fn Matcher.put_off_shortages(edit self) -> List<List<Size>> {
+  proved require @is_sound()
+
+  if @open.all(days => days.sum() == 0) { return @open }
+  var unmet = @open.map(days => List.filled(days.size, Size(0)))
+  horizon = @open.map(days => days.size).max() else 0
+  for day in reverse 0..horizon {
+    // Only earlier needs stay open, so no search can end on this day or after it.
+    for job in 0..@open.size {
+      if day < @open[job].size { unmet[job][day] += replace(edit @open[job][day], 0) }
+    }
+
+    for job in 0..@open.size {
+      if day < @full_from[job] { unmet[job][day] += @give_up(Slot { job, day }) }
+    }
+  }
+
+  unmet
+}
+
+// Moves as many of a slot's cutters as it can to unmet needs, and returns how many that is.
+fn Matcher.give_up(edit self, slot: Slot) -> Size {
+  proved require @is_sound()
+
+  var given: Size = 0
+  while not @held[slot.job][slot.day].is_empty() {
+    // Any holder could take another's place here, so one search speaks for them all.
+    offer = @held[slot.job][slot.day].key_at(0)
+    (links, free) = @search(offer) else break
+    count = @shift(links, free, @held_count(slot, offer))
+    @add_held(slot, offer, -count)
+    given += count
+  }
+
+  given
 }
 
 // Searches breadth first for an unmet need that `first` can meet, if others move over. Returns the
