@@ -3,7 +3,7 @@ import time { Date }
 import ../jobs { Job }
 import ../lifecycle { Cutter }
 import ../products { Product }
-import ../samples { away, end_mill, in_use, sharp, slotting, workshop }
+import ../samples { away, end_mill, in_use, sharp, slotting, workshop, worn }
 import ./forecast { Pool, forecast }
 import ./generated { date_of }
 import ./outlook { Coverage, Days, Outlook }
@@ -79,4 +79,24 @@ test "a plan doesn't stop one job so that another can run later" {
   expect result.schedule() == ["cutter 4 to job 1 on day 3", "cutter 3 to job 2 on day 5"]
   expect result.cost == 0
   expect result.jobs.map(job => job.summary()) == ["1 of 2, out on day 13", "1 of 1"]
+}
+
+test "a job that has run out gets its cutter on the day that it's back, whatever the horizon" {
+  outlook = workshop([tolerant()], [away(1, 12, date_of(2))], [mill(is_offered: false)], days: 15)
+  result = plan(outlook)
+  expect result.schedule() == ["cutter 1 to job 1 on day 2"]
+  expect plan(Outlook { ..outlook, days: 9 }).issues == result.issues
+  expect result.jobs.map(job => job.summary()) == ["1 of 2, out on day 0"]
+  expect forecast_for(outlook, 15) == ["1 of 2, out on day 0"]
+  [reground] = forecast(outlook).sizes else panic("there's one size")
+  expect reground.diameter_mm == 11.8 and reground.levels() == [(0, 0)]
+}
+
+test "a job that has run out takes its cutters in the order that they come, as it needs them" {
+  product = Product { ..mill(is_offered: false), regrind_days: 5 }
+  result = plan(workshop([tolerant()], [away(1, 12, date_of(2)), worn(2, 12)], [product], days: 25))
+  expect result.regrind_batches.flat_map(batch => batch.cutters.map(line => line.cutter_id)) == [2]
+  expect result.cost == 15
+  expect result.schedule() == ["cutter 1 to job 1 on day 2", "cutter 2 to job 1 on day 10"]
+  expect result.jobs.map(job => job.summary()) == ["2 of 3, out on day 0"]
 }
