@@ -88,8 +88,23 @@ test "any shelf holds the cutters that have come and not yet gone, so it's never
   // Several ways to share them out may be equally good, so this takes the code's choice.
   allotments =
     outlook.allot(outlook.own_supplies().filter(supply => supply.source is not :regrind(_)))
-  needed_on = Map.of(allotments, allotment => (allotment.supply.cutter()?.id, allotment.day))
-  for pool in forecast(outlook).sizes {
+  result = forecast(outlook)
+  var needed_on = Map<Int, Int>()
+  for index, job in outlook.jobs {
+    own = allotments
+      .filter(allotment => allotment.job.id == job.id)
+      .sorted_by(allotment => (allotment.supply.ready_day, allotment.day))
+    given = own.filter_map(it => generated.prospect_of(outlook, try it.supply.cutter()))
+    days = if result.jobs[index].runs_out_on is none {
+      own.map(allotment => Int(allotment.day))
+    } else {
+      generated.days_in_turn(outlook, job, given)
+    }
+
+    for turn, prospect in given { needed_on[prospect.cutter.id] = days[turn] }
+  }
+
+  for pool in result.sizes {
     var levels = List<Level>()
     for day in 0..outlook.days {
       cutters = coming.count(prospect => {

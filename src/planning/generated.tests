@@ -191,6 +191,12 @@ pub fn days_of_need(outlook: Outlook, job: Job) -> List<Int> {
   days
 }
 
+// Returns the day on which a job that runs out takes each of `given`, which come soonest first.
+pub fn days_in_turn(outlook: Outlook, job: Job, given: [Prospect]) -> List<Int> {
+  needs = days_of_need(outlook, job)
+  List.filled_by(given.size, turn => max(needs[turn], given[turn].day))
+}
+
 pub fn products_for(outlook: Outlook, job: Job) -> List<Product> {
   outlook.products.values()
     .filter(product => product.is_offered and takes(job, product.family, product.diameter_mm))

@@ -2,7 +2,7 @@ import ../jobs { Job }
 import ../lifecycle { Cutter, Step }
 import ../products { Product }
 import ../samples { away, end_mill, march, sharp, slotting, workshop, worn }
-import ./generated { Mixed, cutter_with, date_of, job_with, prospect_of, share_of }
+import ./generated { Mixed, Prospect, cutter_with, date_of, job_with, prospect_of, share_of }
 
 fn Plan.reground(self) -> List<Int> {
   @regrind_batches.flat_map(batch => batch.cutters.map(line => line.cutter_id)).sorted()
@@ -218,6 +218,10 @@ fn take_step(edit outlook: Outlook, cutter_id: Int, step: Step) {
   cutter = cutter.after(step, outlook.products[cutter.product_id])
 }
 
+fn arrival(outlook: Outlook, issue: Issue) -> Prospect {
+  prospect_of(outlook, cutter_with(outlook, issue.cutter_id)) else panic("it can't be issued")
+}
+
 test "any plan can be carried out, on the days that it says" (mixed: Mixed) {
   var outlook = mixed.outlook()
   result = plan(outlook)
@@ -292,6 +296,37 @@ test "no job waits for a cutter while one that the plan leaves unused could be t
     for prospect in unused {
       expect not (is_late and prospect.suits(job) and date_of(prospect.day) < issue.on)
     }
+  }
+}
+
+test "no job stands idle while a cutter that it's been given is on the shelf" (mixed: Mixed) {
+  var outlook = mixed.outlook()
+  for _, edit product in outlook.products { product.is_offered = false }
+
+  result = plan(outlook)
+  for job in outlook.jobs {
+    needs = generated.days_of_need(outlook, job)
+    own = result.issues.filter(issue => issue.job_id == job.id)
+    for day in 0..outlook.days {
+      is_idle = own.count(issue => issue.on <= date_of(day)) < needs.count(need => need <= day)
+      for issue in own {
+        expect not (is_idle and arrival(outlook, issue).day <= day and date_of(day) < issue.on)
+      }
+    }
+  }
+}
+
+test "any job that runs out takes its cutters as they come, for its needs in order" (mixed: Mixed) {
+  outlook = mixed.outlook()
+  result = plan(outlook)
+  for coverage in result.jobs {
+    if coverage.runs_out_on is none { continue }
+    own = result.issues
+      .filter(issue => issue.job_id == coverage.job_id)
+      .sorted_by(issue => (arrival(outlook, issue).day, issue.on))
+    given = own.map(issue => arrival(outlook, issue))
+    days = generated.days_in_turn(outlook, job_with(outlook, coverage.job_id), given)
+    expect own.map(issue => issue.on) == days.map(day => date_of(day))
   }
 }
 
