@@ -1,7 +1,6 @@
 # Notes
 
 ## Open questions
-- **When should a job that has run out get its cutter?** For now it may be given it on the day of its next need, some days after the cutter is back.
 - **Should a stopped job keep cutters from being replaced?** A pause can't be told from the end of a job. For now only a cutter's last job does, so one that's on its way down to a smaller job is listed for replacement while that job is paused. If every stopped job counted, one that had ended would keep cutters on hold for good.
 - **Should a forecast count wear that's known, or doubt a cutter that's long overdue?** For now one that's returned sharp after 99 of its 100 parts counts as fresh, and one that's a year overdue is still expected tomorrow. Both make a job look better supplied than it is.
 - **Should a plan point out idle cutters?** For now it says nothing of one that's still in use on a stopped job, and buys another for a job that it would fit. A worn one that costs more to regrind than to replace is held as `not_needed`, and never listed for replacement.
@@ -20,6 +19,7 @@
 6. No workshop sees or changes another's tools, jobs or costs.
 7. As days pass with nothing recorded, the date on which a job's cutters in use run out doesn't move before it comes.
 8. No need is missed so that a later one can be met on time.
+9. In a forecast or a plan, a job never stands idle while a cutter that it's been given is on the shelf.
 
 ## Other rules
 Cutters
@@ -43,6 +43,7 @@ Forecasts and plans
 - A plan has one batch for each product, or several if there are over 1,000 to regrind. A purchase covers the whole horizon, so it may take several deliveries, and isn't held to the workshop's quota.
 - A regrind wins a tie with a new cutter. Of two products that tie, a plan buys the one with the lower price.
 - Of the ways to meet the most needs on time, and in a plan to spend the least on those, a forecast or a plan takes one whose first unmet need comes as late as it can, then its second, and so on, over all of the workshop's jobs. Needs on the same day may go either way.
+- A job that's shown as running out takes its cutters in the order that they can be there, for its needs in order of day. Each is issued on the day of its need, or on the day that it's there if that's later, and a forecast's shelves follow the same days. `cutters_on_time` still counts the needs that they could meet on time, so it may include a cutter that's issued late for an earlier one.
 - `reassign` lists the cutters that their last job can no longer use. `issues` may also send a cutter to another job that fits it.
 - A worn cutter with too little left to grind is listed for replacement. Any other is listed if it's too small for its last job, even a stopped one, and no active job takes any size that it could still be ground to. A cutter that was never issued is held.
 - Costs per part are rounded to four places, with halves going up.

@@ -104,6 +104,6 @@ These proofs are about the functions that decide, for calls that return, so they
 ### Only tested
 - Loading, saving and sending, including when requests race or are repeated. Two workshops are run through generated days of work, with terms that change while cutters are away, and each one's inventory, costs, forecast and plan are compared with its own books.
 - That a plan meets as many needs on time as it could and spends the least on those, that a forecast shows no more shortages than it must, and that in both the shortages come as late as they can. The proofs alone would allow a plan that never regrinds, or that gives nothing to a job that can't buy. Plans and forecasts are compared with trying every way, on generated workshops that mix families, prices, losses, regrind times, horizons and discontinued products.
-- On those same workshops, against a plain model: the days of a job's needs, issues and purchases, when a job runs out, that one that has to wait gets the soonest cutter that's left, each shelf's exact levels, a plan's costs, the choice of what to buy, which cutters are reassigned or held, and the reasons given.
+- On those same workshops, against a plain model: the days of a job's needs, issues and purchases, when a job runs out, that one that has to wait gets the soonest cutter that's left and never stands idle with one of its own on the shelf, each shelf's exact levels, a plan's costs, the choice of what to buy, which cutters are reassigned or held, and the reasons given.
 - That a token stops working once it's replaced or revoked, that each role is kept to its own routes, and that no reply depends on another workshop's work. An attendant is sent the same bytes whether or not another workshop has done anything, apart from the ids of new rows (see NOTES.md). How long a reply takes isn't compared.
 - A workshop at its quotas, whose plan takes about a second.

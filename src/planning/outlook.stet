@@ -291,12 +291,18 @@ pub fn Outlook.purchases(self) -> List<Supply> {
 
 // ## Bringing them together
 
-// `count` cutters from `supply` meet a need that `job` has on `day`.
-pub data Allotment { supply: Supply, job: Job, day: Size, count: Size }
+// `count` cutters from `supply` are counted against a need that `job` has on `day`.
+pub data Allotment {
+  supply: Supply,
+  job: Job,
+  day: Size,
+  count: Size,
+  wanted_on: Size,  // when the job takes them if they're there, which is `day` unless it runs out
+}
 
 pub fn Allotment.is_late(self) -> Bool { @supply.ready_day > @day }
 
-pub fn Allotment.issue_day(self) -> Size { max(@day, @supply.ready_day) }
+pub fn Allotment.issue_day(self) -> Size { max(@wanted_on, @supply.ready_day) }
 
 pub spec fn Outlook.allows(self, allotment: Allotment) -> Bool {
   @vouches_for(allotment.supply)
@@ -379,9 +385,13 @@ pub fn Outlook.allot(self, supplies: [Supply]) -> List<Allotment> {
     one_share_each(shares, ranked, supply => supply.arrives_before(size, day))
   }
 
-  allotments = shares.map(share => {
-    job = @jobs[share.job]
-    Allotment { supply: ranked[share.offer], job, day: share.day, count: share.count }
+  turns = turns_of_short_jobs(shares, offers, needs)
+  allotments = shares.map(share => Allotment {
+    supply: ranked[share.offer],
+    job: @jobs[share.job],
+    day: share.day,
+    count: share.count,
+    wanted_on: turns.get(share.offer) else share.day,
   })
 
   prove every index, job in @jobs {
@@ -406,6 +416,26 @@ pub fn Outlook.allot(self, supplies: [Supply]) -> List<Allotment> {
   }
 
   allotments
+}
+
+// A job that runs out keeps nothing back for a later need. It takes its cutters in the order that
+// they come, for its needs in order of day. Returns the day of that need, by offer. Such a job
+// can't buy, so each of its offers is one cutter.
+fn turns_of_short_jobs(shares: [Share], offers: [Offer], needs: [List<Size>]) -> Map<Size, Size> {
+  var turns = Map<Size, Size>()
+  for job, given in shares.group_by(share => share.job) {
+    on_time = given.filter(share => offers[share.offer].ready_day <= share.day)
+    if on_time.sum(share => share.count) == needs[job].sum() { continue }
+
+    var waiting = copy needs[job], day: Size = 0
+    for share in given.sorted_by(share => (offers[share.offer].ready_day, share.day)) {
+      while waiting[day] == 0 { day += 1 }
+      waiting[day] -= 1
+      turns[share.offer] = day
+    }
+  }
+
+  turns
 }
 
 // Returns the positions in `jobs` of those that could use a sharp cutter of this family and size.
