@@ -68,25 +68,23 @@ pub fn share_out(offers: [Offer], needs: [List<Size>]) -> List<Share> {
     }
 
     invariant every done in offers[..index] {
-      every job, days in on_time.open {
-        if done.ready_day == 0 and done.count >= total(needs) and done.jobs.has(job) {
-          days.sum() == 0
-        }
-      }
+      done.count < total(needs) or total(on_time.open) == 0 or is_closed_to(on_time.full_from, done)
     }
 
     leftovers.push(Offer { ..offer, ready_day: 0, count: on_time.place(index) })
-    prove every job, days in on_time.open {
-      if offer.ready_day == 0 and offer.count >= total(needs) and offer.jobs.has(job) {
-        days.sum() == 0
-      }
-    } by {
-      prove 0 <= days.sum() <= total(on_time.open)
-      cases leftovers[index].count == 0
-    }
+    prove total(on_time.open) >= 0
   }
 
   unmet = on_time.put_off_shortages()
+  prove every job, days in needs { filled(on_time.held[job]) + unmet[job].sum() <= days.sum() }
+  prove every offer in offers {
+    every job, days in needs {
+      if offer.ready_day == 0 and offer.count >= total(needs) and offer.jobs.has(job) {
+        filled(on_time.held[job]) == days.sum() and unmet[job].sum() == 0
+      }
+    }
+  }
+
   var late = Matcher(leftovers, unmet)
   soonest_first =
     List.filled_by(offers.size, index => Size(index)).sorted_by(index => offers[index].ready_day)
@@ -99,6 +97,7 @@ pub fn share_out(offers: [Offer], needs: [List<Size>]) -> List<Share> {
   }
 
   late_shares = late.shares()
+  prove every job, days in unmet { 0 <= given_to(late_shares, job) <= days.sum() }
   prove every share in late_shares {
     share.job < needs.size and 0 < given_to(late_shares, share.job) <= unmet[share.job].sum()
   }
@@ -138,7 +137,7 @@ fn Matcher.new(offers: [Offer], needs: [List<Size>]) -> Matcher {
 fn Matcher.place(edit self, offer: Size) -> Size {
   proved require @is_sound() and offer < @offers.size
   claim @has_placed(old self, offer, (old @offers)[offer].count - result)
-  claim result == 0 or has_no_room(@open, (old @offers)[offer])
+  claim result == 0 or is_closed_to(@full_from, (old @offers)[offer])
 
   var left = @offers[offer].count
   while left > 0 {
@@ -152,17 +151,34 @@ fn Matcher.place(edit self, offer: Size) -> Size {
 // Has later needs give up their cutters to earlier ones, and returns the needs that are then unmet.
 fn Matcher.put_off_shortages(edit self) -> List<List<Size>> {
   proved require @is_sound()
+  claim @is_sound() and identical(@offers, old @offers)
+  claim result.size == @held.size == (old @open).size
+  claim every offer: Size { @placed(offer) == (old self).placed(offer) }
+  claim every job, days in result { filled(@held[job]) + days.sum() <= (old self).wanted(job) }
+
+  // A job that's out of every search's reach loses nothing.
+  claim every job, days in @held {
+    if (old @full_from)[job] == 0 or total(old @open) == 0 {
+      filled(days) == (old self).wanted(job)
+    }
+  }
 
   if @open.all(days => days.sum() == 0) { return @open }
   var unmet = @open.map(days => List.filled(days.size, Size(0)))
   horizon = @open.map(days => days.size).max() else 0
   for day in reverse 0..horizon {
+    invariant @has_set_aside(old self, unmet)
+
     // Only earlier needs stay open, so no search can end on this day or after it.
     for job in 0..@open.size {
+      invariant @has_set_aside(old self, unmet)
+
       if day < @open[job].size { unmet[job][day] += replace(edit @open[job][day], 0) }
     }
 
     for job in 0..@open.size {
+      invariant @has_set_aside(old self, unmet)
+
       if day < @full_from[job] { unmet[job][day] += @give_up(Slot { job, day }) }
     }
   }
@@ -173,9 +189,12 @@ fn Matcher.put_off_shortages(edit self) -> List<List<Size>> {
 // Moves as many of a slot's cutters as it can to unmet needs, and returns how many that is.
 fn Matcher.give_up(edit self, slot: Slot) -> Size {
   proved require @is_sound()
+  claim @has_passed_on(old self, slot.job, result)
 
   var given: Size = 0
   while not @held[slot.job][slot.day].is_empty() {
+    invariant @has_passed_on(old self, slot.job, given)
+
     // Any holder could take another's place here, so one search speaks for them all.
     offer = @held[slot.job][slot.day].key_at(0)
     (links, free) = @search(offer) else break
@@ -195,10 +214,11 @@ fn Matcher.search(edit self, first: Size) -> (List<Link>, Slot)? {
     and identical(@offers, old @offers)
     and identical(@open, old @open)
     and identical(@held, old @held)
+    and is_no_later(@full_from, old @full_from)
   claim match result {
     some((links, free)) => leads_back(@offers, links, first)
       and can_fill(@offers, links[links.size - 1].offer, free.job, free.day)
-    none => has_no_room(@open, @offers[first])
+    none => is_closed_to(@full_from, @offers[first])
   }
 
   var links: List<Link> = [Link { offer: first, leaves: none }]
@@ -206,7 +226,8 @@ fn Matcher.search(edit self, first: Size) -> (List<Link>, Slot)? {
   var at: Size = 0
   while at < links.size {
     invariant leads_back(@offers, links, first) and is_full_from(@open, reached_from)
-    invariant at == 0 or has_no_room(@open, @offers[first])
+    invariant is_no_later(reached_from, @full_from)
+    invariant at == 0 or is_closed_to(reached_from, @offers[first])
 
     offer = @offers[links[at].offer]
     if @earliest_open_slot(offer, reached_from) is some(free) {
@@ -214,9 +235,18 @@ fn Matcher.search(edit self, first: Size) -> (List<Link>, Slot)? {
       return (links, free)
     }
 
-    for job in offer.jobs {
+    spec before_offer = reached_from
+    for done, job in offer.jobs {
+      invariant is_no_later(reached_from, before_offer)
+      invariant every other in offer.jobs[..done] {
+        other < reached_from.size and reached_from[other] <= offer.ready_day
+      }
+
       // Latest first, so that the cheaper cutters keep the earlier days.
+      spec before_job = reached_from
       while reached_from[job] > offer.ready_day {
+        invariant is_no_later(reached_from, before_job)
+
         reached_from[job] -= 1
         slot = Slot { job, day: reached_from[job] }
         for holder, _ in @held[job][slot.day] {
@@ -292,6 +322,7 @@ fn Matcher.held_count(self, slot: Slot, offer: Size) -> Size {
 fn Matcher.add_held(edit self, slot: Slot, offer: Size, change: Int) {
   proved require @is_sound() and (change <= 0 or can_fill(@offers, offer, slot.job, slot.day))
   claim @is_sound() and identical(@offers, old @offers) and identical(@open, old @open)
+  claim identical(@full_from, old @full_from)
   claim every other: Size {
     @placed(other) == (old self).placed(other) + if other == offer { change } else { 0 }
   }

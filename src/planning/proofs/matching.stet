@@ -19,6 +19,17 @@ spec fn has_no_room(open: [List<Size>], offer: Offer) -> Bool {
   }
 }
 
+// No search will look at a need that the offer could meet.
+spec fn is_closed_to(full_from: [Size], offer: Offer) -> Bool {
+  every job, from in full_from {
+    if offer.jobs.has(job) { from <= offer.ready_day }
+  }
+}
+
+spec fn is_no_later(days: [Size], before: [Size]) -> Bool {
+  days.size == before.size and every job, day in days { day <= before[job] }
+}
+
 // `full_from` hides no unmet need, and each need is only held by offers that can meet it.
 spec fn Matcher.is_sound(self) -> Bool {
   @held.size == @open.size and is_full_from(@open, @full_from) and every job, days in @held {
@@ -51,12 +62,39 @@ spec fn Matcher.has_placed(self, before: Matcher, offer: Size, count: Int) -> Bo
   @is_sound()
     and identical(@offers, before.offers)
     and @open.size == before.open.size
+    and is_no_later(@full_from, before.full_from)
     and total(@open) == total(before.open) - count
     and (every other: Size {
       @placed(other) == before.placed(other) + if other == offer { count } else { 0 }
     })
     and every job, days in @open {
       @wanted(job) == before.wanted(job) and days.sum() <= before.open[job].sum()
+    }
+}
+
+// Since `before`, `count` cutters have gone from needs of `giver`, which are dropped, to open ones.
+spec fn Matcher.has_passed_on(self, before: Matcher, giver: Size, count: Int) -> Bool {
+  @is_sound()
+    and identical(@offers, before.offers)
+    and @open.size == before.open.size
+    and is_no_later(@full_from, before.full_from)
+    and (every offer: Size { @placed(offer) == before.placed(offer) })
+    and every job in 0..@open.size {
+      @wanted(job) == before.wanted(job) - if job == giver { count } else { 0 }
+    }
+}
+
+// Since `before`, the needs that are no longer open or held are just those in `unmet`. None
+// is of a job that was out of every search's reach.
+spec fn Matcher.has_set_aside(self, before: Matcher, unmet: [List<Size>]) -> Bool {
+  @is_sound()
+    and identical(@offers, before.offers)
+    and @open.size == before.open.size == unmet.size
+    and is_no_later(@full_from, before.full_from)
+    and (every offer: Size { @placed(offer) == before.placed(offer) })
+    and every job, days in unmet {
+      @wanted(job) + days.sum() == before.wanted(job)
+        and (before.full_from[job] > 0 or days.sum() == 0)
     }
 }
 
