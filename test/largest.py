@@ -100,6 +100,17 @@ def check():
         job = by_id[line["job_id"]]
         assert job["min_diameter_mm"] <= line["expected_mm"] <= job["max_diameter_mm"]
 
+    # With far more work than cutters, and none to buy, the most cutters move to earlier needs.
+    for product in products:
+        call("PATCH", f"/products/{product}", {"is_offered": False})
+    for job in jobs:
+        call("PATCH", f"{shop}/jobs/{job['id']}", {"parts_per_day": 3 * job["parts_per_day"]})
+    forecast = call("GET", f"{shop}/forecast?days=90")
+    plan = call("GET", f"{shop}/plan?days=90")
+    assert not plan["purchases"]
+    on_time = [sum(job["cutters_on_time"] for job in it["jobs"]) for it in (forecast, plan)]
+    assert 8700 <= on_time[0] <= on_time[1] <= len(plan["issues"]) <= 10_000
+
 
 server = subprocess.Popen([os.environ["PROGRAM"]], env={**os.environ, "ADMIN_TOKEN": TOKEN})
 try:
