@@ -1,14 +1,7 @@
 # Notes
 
 ## Open questions
-- **Should a stopped job keep cutters from being replaced?** A pause can't be told from the end of a job. For now only a cutter's last job does, so one that's on its way down to a smaller job is listed for replacement while that job is paused. If every stopped job counted, one that had ended would keep cutters on hold for good.
-- **Should a forecast count wear that's known, or doubt a cutter that's long overdue?** For now one that's returned sharp after 99 of its 100 parts counts as fresh, and one that's a year overdue is still expected tomorrow. Both make a job look better supplied than it is.
-- **Should a plan point out idle cutters?** For now it says nothing of one that's still in use on a stopped job, and buys another for a job that it would fit. A worn one that costs more to regrind than to replace is held as `not_needed`, and never listed for replacement.
-- **May ids show how busy the other workshops are?** Jobs, deliveries, cutters, batches and lines of history are each numbered across all workshops. So from the gaps in their own ids, an attendant can tell how many the others have added between them, though not whose or what they are. For now that's allowed, since numbering by workshop or at random would change the ids that clients and grinders use.
-- **May a cutter be ground further than it needs, to reach a smaller job?** The spec doesn't say. For now a regrind is expected to take off the product's usual loss and no more, so a cutter whose next size falls between two jobs' ranges is held, and not reground.
-- **Do new cutters take time to arrive?** The spec has no state for a cutter that's on order. For now the maker is taken to supply them from its own shelves, on the day.
-- **Should a plan keep spares?** For now it has no margin. It counts on every cutter that's away coming back on time, and makes up for a rejection once that's recorded.
-- **Can a wrong entry be undone?** For now it can't, since a diameter never increases and scrapping is final. A grinder who enters too small a size has shrunk the cutter for good.
+None.
 
 ## Rules that must always hold
 1. A cutter's diameter never increases.
@@ -22,12 +15,16 @@
 9. In a forecast or a plan, a job never stands idle while a cutter that it's been given is on the shelf.
 
 ## Other rules
+Ids
+- Jobs, deliveries, cutters, batches and lines of history are each numbered across all workshops.
+
 Cutters
 - A size range includes both of its ends. Families are compared exactly as they're spelled, and a job's has to be in the catalog.
 - Only a sharp cutter is issued, and only to an active job of its family. Stopping a job leaves its cutters in use until they're returned.
 - Only a worn cutter is sent away, and only if its usual loss would leave it at or above its product's smallest diameter. It may be sent whatever the plan says. A batch goes whole or not at all.
 - A grinder may record the same diameter as before. One below the product's smallest is refused, and the cutter has to be rejected.
 - Recording a size puts the cutter straight back in its workshop's stock. A rejection scraps it, and costs nothing.
+- A wrong entry can't be undone. Scrapping is final, and a grinder who enters too small a size has shrunk the cutter for good.
 - A cutter that breaks in use is returned, and then scrapped.
 - A cutter that's away keeps the size and the day that were expected when it was sent, even if its product's terms then change.
 - A delivery is charged at that day's price, and a regrind at the price when its size is recorded.
@@ -35,9 +32,13 @@ Cutters
 
 Forecasts and plans
 - Days are UTC's, and jobs run on every one of them.
-- A job needs a sharp cutter on each day that its last one runs out. One that was returned sharp counts as fresh.
+- A job needs a sharp cutter on each day that its last one runs out. One that was returned sharp counts as fresh, however many parts it made.
 - The cutters now in use on a job are one stock of parts. Each adds `parts_per_cutter` on the day that it was issued, and each day before today takes off `parts_per_day`, down to zero and no further. An issue that another server's clock dated after today counts as today's.
-- A cutter that's due back today, or overdue, is expected tomorrow.
+- A cutter that's due back today, or overdue by however long, is expected tomorrow.
+- A regrind is expected to take off the product's usual loss and no more. So a cutter whose next size falls between two jobs' ranges is held, and not ground further to reach the smaller job.
+- New cutters arrive on the day that they're needed, from the maker's own shelves.
+- A plan keeps no spares. It counts on every cutter that's away coming back on time, and makes up for a rejection once that's recorded.
+- A plan says nothing of a cutter that's still in use on a stopped job, and may buy another for a job that it would fit.
 - Within its horizon a plan sharpens each cutter at most once, and doesn't count on those that are yet to wear. So a horizon much longer than the default overstates the purchases, and one no longer than a regrind buys new cutters in its place.
 - A plan first meets as many needs on time as it can, and then spends the least, with a new cutter's price spread over its life on the job. It buys rather than wait for a regrind. A late cutter is only used where nothing else could be, and of those that are left the soonest is taken, whatever its regrind costs.
 - A plan has one batch for each product, or several if there are over 1,000 to regrind. A purchase covers the whole horizon, so it may take several deliveries, and isn't held to the workshop's quota.
@@ -46,4 +47,6 @@ Forecasts and plans
 - A job that's shown as running out takes its cutters in the order that they can be there, for its needs in order of day. Each is issued on the day of its need, or on the day that it's there if that's later, and a forecast's shelves follow the same days. `cutters_on_time` still counts the needs that they could meet on time, so it may include a cutter that's issued late for an earlier one.
 - `reassign` lists the cutters that their last job can no longer use. `issues` may also send a cutter to another job that fits it.
 - A worn cutter with too little left to grind is listed for replacement. Any other is listed if it's too small for its last job, even a stopped one, and no active job takes any size that it could still be ground to. A cutter that was never issued is held.
+- A stopped job keeps no cutter from being replaced, unless it's that cutter's last job and the cutter isn't too small for it. So one that's on its way down to a smaller job is listed for replacement while that job is paused.
+- A worn cutter that's passed over because it costs more to regrind than to replace is held as `not_needed`, and isn't listed for replacement.
 - Costs per part are rounded to four places, with halves going up.

@@ -57,6 +57,8 @@ An *attendant* works at one workshop. *Grinders* and *managers* work for the mak
 
 A list has `items`, and a `next` to pass as `?after=` if there are more. A write that's repeated with the same `Idempotency-Key` header is done once, apart from making a token. A step that the rules refuse gets 409, with a `code` such as `out_of_range` or `diameter_grew`. `GET /healthz` needs no token.
 
+Jobs, deliveries, cutters, batches and lines of history are each numbered across all workshops. So the gaps in a workshop's own ids show how many the others have added between them, though not whose or what they are.
+
 **A forecast** supposes that nothing more is reground or bought. Each of its `sizes` counts the cutters that are `sharp`, `in_use`, `away` and `worn`, the last two at the size they should come back with. `usable` is the first three together, if an active job takes that size, and `shelf` is the sharp stock on each day that it changes. Its `jobs` say when each runs out.
 
 **A plan** has `regrind_batches` to send today and `purchases`, each with its `cost_per_part`. It lists the cutters to `reassign`, `replace` and `hold`, the `issues` that it expects, and any of its `jobs` that would still run out. It changes nothing. NOTES.md says what it assumes.
@@ -84,7 +86,7 @@ Diameters are in millimeters, to three places and up to 1,000. Prices have two p
 - Each regrind is of a worn cutter in stock, and names an active job that could use the size it's expected to have. No batch has more cutters than can be sent at once.
 - Each issue and reassignment names an active job that takes the cutter at the size it will have. No issue is dated before its cutter can be back, and a worn cutter in stock is only issued if the plan also regrinds it. Each purchase is of a product that's on offer, and fits the active job that it's for.
 - It never counts on one cutter twice. A cutter is issued, replaced or held once at most. It's reground or reassigned once at most, and not for another job than it's issued to.
-- No job gets more cutters than it needs. One that a product on offer fits gets exactly that many, and isn't shown as running out. What it needs rests on NOTES.md's estimate of the cutters in use.
+- No job gets more cutters than it needs. One that a product on offer fits gets exactly that many, and isn't shown as running out. What it needs rests on NOTES.md's estimate of the cutters in use, which the code is proved to follow.
 - It replaces exactly those cutters in stock that are worn with too little left to grind, or that will be too small for their last job and can't be ground to fit any active one. So no active job could have used one, if regrinds take off their usual loss or more.
 
 **A forecast**
@@ -105,5 +107,6 @@ These proofs are about the functions that decide, for calls that return, so they
 - Loading, saving and sending, including when requests race or are repeated. Two workshops are run through generated days of work, with terms that change while cutters are away, and each one's inventory, costs, forecast and plan are compared with its own books.
 - That a plan meets as many needs on time as it could and spends the least on those, that a forecast shows no more shortages than it must, and that in both the shortages come as late as they can. The proofs alone would allow a plan that never regrinds, or that gives nothing to a job that can't buy. Plans and forecasts are compared with trying every way, on generated workshops that mix families, prices, losses, regrind times, horizons and discontinued products.
 - On those same workshops, against a plain model: the days of a job's needs, issues and purchases, when a job runs out, that one that has to wait gets the soonest cutter that's left and never stands idle with one of its own on the shelf, each shelf's exact levels, a plan's costs, the choice of what to buy, which cutters are reassigned or held, and the reasons given.
-- That a token stops working once it's replaced or revoked, that each role is kept to its own routes, and that no reply depends on another workshop's work. An attendant is sent the same bytes whether or not another workshop has done anything, apart from the ids of new rows (see NOTES.md). How long a reply takes isn't compared.
+- That the date on which a job's cutters in use run out doesn't move as days pass.
+- That a token stops working once it's replaced or revoked, that each role is kept to its own routes, and that no reply depends on another workshop's work. An attendant is sent the same bytes whether or not another workshop has done anything, apart from the ids of new rows. How long a reply takes isn't compared.
 - A workshop at its quotas, whose plan takes about a second.
