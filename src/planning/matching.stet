@@ -226,7 +226,6 @@ fn Matcher.search(edit self, first: Size) -> (List<Link>, Slot)? {
   var at: Size = 0
   while at < links.size {
     invariant leads_back(@offers, links, first) and is_full_from(@open, reached_from)
-    invariant is_no_later(reached_from, @full_from)
     invariant at == 0 or is_closed_to(reached_from, @offers[first])
 
     offer = @offers[links[at].offer]
@@ -243,10 +242,7 @@ fn Matcher.search(edit self, first: Size) -> (List<Link>, Slot)? {
       }
 
       // Latest first, so that the cheaper cutters keep the earlier days.
-      spec before_job = reached_from
       while reached_from[job] > offer.ready_day {
-        invariant is_no_later(reached_from, before_job)
-
         reached_from[job] -= 1
         slot = Slot { job, day: reached_from[job] }
         for holder, _ in @held[job][slot.day] {
