@@ -13,10 +13,13 @@ None.
 7. As days pass with nothing recorded, the date on which a job's cutters in use run out doesn't move before it comes.
 8. No need is missed so that a later one can be met on time.
 9. In a forecast or a plan, a job never stands idle while a cutter that it's been given is on the shelf.
+10. Every cutter ordered is outstanding, delivered or cancelled, and only one of those, even when requests race or are repeated.
+11. No forecast or plan counts on a new or ordered cutter before it can arrive, or on an ordered one twice.
+12. If no job runs out in a plan, then once its batches are sent and its purchases ordered, the same plan that day buys nothing.
 
 ## Other rules
 Ids
-- Jobs, deliveries, cutters, batches and lines of history are each numbered across all workshops.
+- Jobs, orders, deliveries, cutters, batches and lines of history are each numbered across all workshops.
 
 Cutters
 - A size range includes both of its ends. Families are compared exactly as they're spelled, and a job's has to be in the catalog.
@@ -27,24 +30,33 @@ Cutters
 - A wrong entry can't be undone. Scrapping is final, and a grinder who enters too small a size has shrunk the cutter for good.
 - A cutter that breaks in use is returned, and then scrapped.
 - A cutter that's away keeps the size and the day that were expected when it was sent, even if its product's terms then change.
-- A delivery is charged at that day's price, and a regrind at the price when its size is recorded.
-- A discontinued product is neither delivered nor recommended, but its cutters are still reground.
+- A delivery without an order is charged at that day's price, and a regrind at the price when its size is recorded.
+- A discontinued product isn't ordered, recommended or delivered without an order. Its orders stand, and its cutters are still reground.
+
+Orders
+- An order keeps the price and the due day that it was placed with, even if its product's terms then change. It may be delivered on any day, in any number of parts.
+- Outstanding cutters aren't supplied or charged until they're delivered, but they count toward the workshop's quota. A delivery without an order is made at once, and leaves orders alone.
+- An order with none outstanding is closed for good. It gets `order_closed` ahead of `over_order`, and ahead of a refusal of its new `due_on`. A quantity that no delivery could have gets 400 before either.
 
 Forecasts and plans
 - Days are UTC's, and jobs run on every one of them.
 - A job needs a sharp cutter on each day that its last one runs out. One that was returned sharp counts as fresh, however many parts it made.
 - The cutters now in use on a job are one stock of parts. Each adds `parts_per_cutter` on the day that it was issued, and each day before today takes off `parts_per_day`, down to zero and no further. An issue that another server's clock dated after today counts as today's.
-- A cutter that's due back today, or overdue by however long, is expected tomorrow.
+- A cutter that's due back today, or overdue by however long, is expected tomorrow. An order that's due today counts for today, and an overdue one is expected tomorrow.
 - A regrind is expected to take off the product's usual loss and no more. So a cutter whose next size falls between two jobs' ranges is held, and not ground further to reach the smaller job.
-- New cutters arrive on the day that they're needed, from the maker's own shelves.
-- A plan keeps no spares. It counts on every cutter that's away coming back on time, and makes up for a rejection once that's recorded.
+- A purchase is taken to be ordered today, and to arrive after its product's lead time. A job may buy a dearer, quicker product for its early needs and a cheaper one for the rest.
+- A job's cheapest product, for the default horizon, is the one that it would buy if it could wait for any. The products of orders don't lengthen that horizon.
+- A plan keeps no spares. It counts on every cutter that's away or on order coming on time, and makes up for a rejection once that's recorded.
 - A plan says nothing of a cutter that's still in use on a stopped job, and may buy another for a job that it would fit.
 - Within its horizon a plan sharpens each cutter at most once, and doesn't count on those that are yet to wear. So a horizon much longer than the default overstates the purchases, and one no longer than a regrind buys new cutters in its place.
-- A plan first meets as many needs on time as it can, and then spends the least, with a new cutter's price spread over its life on the job. It buys rather than wait for a regrind. A late cutter is only used where nothing else could be, and of those that are left the soonest is taken, whatever its regrind costs.
-- A plan has one batch for each product, or several if there are over 1,000 to regrind. A purchase covers the whole horizon, so it may take several deliveries, and isn't held to the workshop's quota.
-- A regrind wins a tie with a new cutter. Of two products that tie, a plan buys the one with the lower price.
+- A plan first meets as many needs on time as it can, and then spends the least, with a new cutter's price spread over its life on the job. Cutters on order cost it nothing. It buys rather than wait for a regrind or an order, if the new cutter would be on time.
+- A job that can buy may run out, but still gets as many cutters as it needs. An unmet need takes the soonest that's left, whether owned, ordered or new and whatever it costs, and the cheaper of two that come together. Where two jobs could take the same late cutter, it goes to the one whose other choice would come later, or else cost more.
+- A plan has one batch for each product, or several if there are over 1,000 to regrind. A purchase covers the whole horizon, so it may take several orders, and isn't held to the workshop's quota.
+- At the same cost, cutters that are sharp or away come first, then those on order, then regrinds, and then new ones. In a workshop with nothing on order, a free regrind and a cutter that's away go by which is back sooner.
+- Of two products that would both be on time for a job and tie on cost, a plan buys the one with the lower price, and then the quicker.
 - Of the ways to meet the most needs on time, and in a plan to spend the least on those, a forecast or a plan takes one whose first unmet need comes as late as it can, then its second, and so on, over all of the workshop's jobs. Needs on the same day may go either way.
-- A job that's shown as running out takes its cutters in the order that they can be there, for its needs in order of day. Each is issued on the day of its need, or on the day that it's there if that's later, and a forecast's shelves follow the same days. `cutters_on_time` still counts the needs that they could meet on time, so it may include a cutter that's issued late for an earlier one.
+- A job that's shown as running out takes its cutters in the order that they can be there, for its needs in order of day. Of two that come together, the one that's counted against the earlier need goes first. Each is issued on the day of its need, or on the day that it's there if that's later, and a forecast's shelves follow the same days. `cutters_on_time` still counts the needs that they could meet on time, so it may include a cutter that's issued late for an earlier one.
+- A purchase's `needed_on` is the day of the first need that it's taken for, even if it arrives later.
 - `reassign` lists the cutters that their last job can no longer use. `issues` may also send a cutter to another job that fits it.
 - A worn cutter with too little left to grind is listed for replacement. Any other is listed if it's too small for its last job, even a stopped one, and no active job takes any size that it could still be ground to. A cutter that was never issued is held.
 - A stopped job keeps no cutter from being replaced, unless it's that cutter's last job and the cutter isn't too small for it. So one that's on its way down to a smaller job is listed for replacement while that job is paused.
