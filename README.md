@@ -38,8 +38,8 @@ An *attendant* works at one workshop. *Grinders* and *managers* work for the mak
 | `POST`, `DELETE /accounts/:id/token` | manager | Nothing. It replaces or revokes the account's bearer token. Account 1 gets 409, since its only token is `ADMIN_TOKEN` |
 | `GET`, `POST /workshops` | manager | `name` |
 | `GET /products` | any account | |
-| `POST /products` | manager | As above. `loss_mm` is what a regrind usually takes off |
-| `PATCH /products/:id` | manager | Any of `loss_mm`, `price`, `regrind_price`, `regrind_days` and `is_offered` |
+| `POST /products` | manager | As above. `loss_mm` is what a regrind usually takes off. `lead_days` is how long an order takes, and is 0 if it's left out |
+| `PATCH /products/:id` | manager | Any of `loss_mm`, `price`, `regrind_price`, `regrind_days`, `lead_days` and `is_offered` |
 | `POST W/jobs` | manager | As above. A sharp cutter makes `parts_per_cutter` before it's worn |
 | `PATCH W/jobs/:id` | manager | Any of `name`, `parts_per_day`, `parts_per_cutter` and `is_active`. For another size range, add another job |
 | `POST W/deliveries` | manager | `product_id`, `quantity` |
@@ -65,7 +65,7 @@ Jobs, deliveries, cutters, batches and lines of history are each numbered across
 
 **The cutters in use** on a job are taken to work in turn, as one stock of parts. One that has been returned counts for nothing, so what it made is charged to those that were in use beside it, and the estimate errs short. Where every part needs several cutters, enter each as a job of its own.
 
-Diameters are in millimeters, to three places and up to 1,000. Prices have two places, up to 100,000. A regrind takes 1 to 60 days, and a job's two rates are 1 to 1,000,000. The catalog holds 10,000 products, a workshop 200 active jobs and 10,000 unscrapped cutters, and a delivery or a batch 1,000 cutters.
+Diameters are in millimeters, to three places and up to 1,000. Prices have two places, up to 100,000. A regrind takes 1 to 60 days, a lead time is 0 to 60, and a job's two rates are 1 to 1,000,000. The catalog holds 10,000 products, a workshop 200 active jobs and 10,000 unscrapped cutters, and a delivery or a batch 1,000 cutters.
 
 ## How sure it is
 ### Proved

@@ -165,5 +165,9 @@ pub Migrations is db.Schema {
           check (id <> 1 or token_hash is null)
         """,
     ).ignorable(),
+    db.step(
+      "add_lead_days",
+      "alter table product add lead_days integer not null default 0 check (lead_days >= 0)",
+    ),
   ]
 }

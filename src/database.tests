@@ -78,3 +78,17 @@ test "a token that an earlier build stored for the admin is ended, and nobody el
     expect not is_saved("update account set token_hash = sha256('again') where id = 1")
   })
 }
+
+test "a product that an earlier build stored has no lead time" {
+  inserts: [Sql] = [
+    """
+      insert into product
+        (sku, family, diameter_mm, min_diameter_mm, loss_mm, price, regrind_price, regrind_days)
+      values ('EM12', 'end mill', 12, 11, 0.2, 60, 15, 7)
+      """,
+  ]
+
+  test_db.run(main.main, Migrations.steps[..15], inserts: inserts, () => {
+    expect scenes.admin().get("/products").int_at("items.0.lead_days") == 0
+  })
+}

@@ -19,6 +19,7 @@ pub fn add_routes(edit router: http.Router<Text>) {
 pub const max_products = 10_000
 
 pub type RegrindDays = Int where 1 <= it <= 60
+pub type LeadDays = Int where 0 <= it <= 60
 
 // A cutter as it's sold.
 pub data Product is Json, Row {
@@ -31,6 +32,7 @@ pub data Product is Json, Row {
   price: Price,
   regrind_price: Price,
   regrind_days: RegrindDays,  // from leaving the workshop to being back in stock
+  lead_days: LeadDays,        // from being ordered to being delivered
   is_offered: Bool,           // False once it's discontinued. Its cutters can still be reground.
 }
 
@@ -51,6 +53,7 @@ data NewProduct is Json {
   price: Price,
   regrind_price: Price,
   regrind_days: RegrindDays,
+  lead_days: LeadDays = 0,
 }
 
 fn add_product(manager: Staff<Text>, edit tx: Tx, new: NewProduct) -> Created<Product> {
@@ -63,9 +66,10 @@ fn add_product(manager: Staff<Text>, edit tx: Tx, new: NewProduct) -> Created<Pr
   Created(
     tx.execute_one<Product>("""
       insert into {products}
-        (sku, family, diameter_mm, min_diameter_mm, loss_mm, price, regrind_price, regrind_days)
+        (sku, family, diameter_mm, min_diameter_mm, loss_mm, price, regrind_price, regrind_days,
+          lead_days)
       values ({new.sku}, {new.family}, {new.diameter_mm}, {new.min_diameter_mm}, {new.loss_mm},
-        {new.price}, {new.regrind_price}, {new.regrind_days})
+        {new.price}, {new.regrind_price}, {new.regrind_days}, {new.lead_days})
       on conflict (sku) do nothing returning *
       """)
       else fail error.conflict("another product has that sku", code: "sku_taken")
@@ -78,6 +82,7 @@ data Terms is Json, Row {
   price: Price,
   regrind_price: Price,
   regrind_days: RegrindDays,
+  lead_days: LeadDays,
   is_offered: Bool,
 }
 

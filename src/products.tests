@@ -25,3 +25,19 @@ test "a manager can change a product's terms, but not its size" {
     expect add_shop("Acme").attendant.patch(path, `{"price":1}`).status() == 403
   })
 }
+
+test "a product's lead time is 0 to 60 days, and 0 if it's never given" {
+  with_server(() => {
+    expect offer_product("EM12").int_at("lead_days") == 0
+    for (days, status) in [(-1, 400), (61, 400), (0, 200), (60, 200)] {
+      expect admin().patch("/products/1", "\{\"lead_days\":{days}}").status() == status
+    }
+
+    expect admin().patch("/products/1", `{"price":70}`).int_at("lead_days") == 60
+
+    drill = `{"sku":"D8","family":"drill","diameter_mm":8,"min_diameter_mm":7,"loss_mm":0.1,`
+      + `"price":20,"regrind_price":5,"regrind_days":3,"lead_days":14}`
+    expect admin().post("/products", drill.replace("14", "61")).status() == 400
+    expect admin().post("/products", drill).int_at("lead_days") == 14
+  })
+}

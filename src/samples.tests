@@ -21,6 +21,7 @@ pub fn end_mill(id: Int = 1, diameter: Diameter = 12, price: Price = 60) -> Prod
     price,
     regrind_price: 15,
     regrind_days: 7,
+    lead_days: 0,
     is_offered: true,
   }
 }

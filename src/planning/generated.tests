@@ -72,6 +72,7 @@ fn SmallProduct.build(self, id: Int) -> Product {
     price: price_of(@price),
     regrind_price: price_of(@regrind_price),
     regrind_days: @regrind_days,
+    lead_days: 0,
     is_offered: @offer != 1,
   }
 }
