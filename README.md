@@ -43,6 +43,8 @@ An *attendant* works at one workshop. *Grinders* and *managers* work for the mak
 | `POST W/jobs` | manager | As above. A sharp cutter makes `parts_per_cutter` before it's worn |
 | `PATCH W/jobs/:id` | manager | Any of `name`, `parts_per_day`, `parts_per_cutter` and `is_active`. For another size range, add another job |
 | `POST W/deliveries` | manager | `product_id`, `quantity` |
+| `POST W/orders` | manager | `product_id`, `quantity` |
+| `GET W/orders`, `W/orders/:id` | attendant | `?is_open=` picks those with or without any outstanding |
 | `GET W`, `W/jobs`, `W/inventory`, `W/costs` | attendant | |
 | `GET W/cutters` | attendant | `?state=`, `?is_worn=`, `?job_id=` |
 | `GET W/cutters/:id`, `W/cutters/:id/history` | attendant | |
@@ -57,7 +59,7 @@ An *attendant* works at one workshop. *Grinders* and *managers* work for the mak
 
 A list has `items`, and a `next` to pass as `?after=` if there are more. A write that's repeated with the same `Idempotency-Key` header is done once, apart from making a token. A step that the rules refuse gets 409, with a `code` such as `out_of_range` or `diameter_grew`. `GET /healthz` needs no token.
 
-Jobs, deliveries, cutters, batches and lines of history are each numbered across all workshops. So the gaps in a workshop's own ids show how many the others have added between them, though not whose or what they are.
+Jobs, orders, deliveries, cutters, batches and lines of history are each numbered across all workshops. So the gaps in a workshop's own ids show how many the others have added between them, though not whose or what they are.
 
 **A forecast** supposes that nothing more is reground or bought. Each of its `sizes` counts the cutters that are `sharp`, `in_use`, `away` and `worn`, the last two at the size they should come back with. `usable` is the first three together, if an active job takes that size, and `shelf` is the sharp stock on each day that it changes. Its `jobs` say when each runs out.
 
@@ -65,7 +67,7 @@ Jobs, deliveries, cutters, batches and lines of history are each numbered across
 
 **The cutters in use** on a job are taken to work in turn, as one stock of parts. One that has been returned counts for nothing, so what it made is charged to those that were in use beside it, and the estimate errs short. Where every part needs several cutters, enter each as a job of its own.
 
-Diameters are in millimeters, to three places and up to 1,000. Prices have two places, up to 100,000. A regrind takes 1 to 60 days, a lead time is 0 to 60, and a job's two rates are 1 to 1,000,000. The catalog holds 10,000 products, a workshop 200 active jobs and 10,000 unscrapped cutters, and a delivery or a batch 1,000 cutters.
+Diameters are in millimeters, to three places and up to 1,000. Prices have two places, up to 100,000. A regrind takes 1 to 60 days, a lead time is 0 to 60, and a job's two rates are 1 to 1,000,000. The catalog holds 10,000 products, a workshop 200 active jobs and 10,000 cutters that are unscrapped or on order, and an order, a delivery or a batch 1,000 cutters.
 
 ## How sure it is
 ### Proved

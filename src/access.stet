@@ -190,6 +190,24 @@ pub fn editable_jobs(manager: Manager) -> sql.Writable<Jobs> {
   Jobs.writable(manager.pass.workshop)
 }
 
+// ## Orders
+
+pub type Orders {}
+
+Orders is tables.OfTenant {
+  Tenant = Workshops
+  name = "purchase_order"
+  tenant_column = "workshop_id"
+  fixed = ["product_id", "quantity", "price"]
+}
+
+pub fn orders(pass: Pass) -> sql.Rows<Orders> { Orders.readable(pass.workshop) }
+pub fn open_orders(pass: Pass) -> sql.Rows<Orders> { orders(pass).where("outstanding > 0") }
+
+pub fn editable_orders(manager: Manager) -> sql.Writable<Orders> {
+  Orders.writable(manager.pass.workshop)
+}
+
 // ## Cutters
 
 pub type Deliveries {}

@@ -17,7 +17,7 @@ fn with_catalog(scene: fn()) {
   })
 }
 
-// A workshop with a cutter in each state.
+// A workshop with a cutter in each state, and some on order.
 fn set_up_workshop(name: Str) -> Customer {
   (shop, grinder) = (add_shop(name), add_person("grinder", "grinder"))
   manager = add_person("manager", "manager")
@@ -30,7 +30,8 @@ fn set_up_workshop(name: Str) -> Customer {
   expect shop.reject(grinder, ids[1]).status() == 200
   expect shop.scrap(ids[4]).status() == 200 and shop.issue(ids[6], job_id).status() == 200
   _ = created(shop.add_job(10, 11))
-  for list in ["/jobs", "/cutters", "/cutters/{ids[0]}/history"] {
+  for quantity in [3, 2] { _ = created(shop.order(1, quantity)) }
+  for list in ["/jobs", "/orders", "/cutters", "/cutters/{ids[0]}/history"] {
     expect shop.get("{list}?after={shop.get("{list}?limit=1").text_at("next")}").status() == 200
   }
 
@@ -47,6 +48,7 @@ fn set_up_workshop(name: Str) -> Customer {
       "/grinding",
       "POST PATCH /workshops/:workshop/jobs/*",
       "/workshops/:workshop/deliveries",
+      "POST PATCH /workshops/:workshop/orders/*",
       "/workshops/:workshop/cutters/:id/regrind",
       "/workshops/:workshop/cutters/:id/reject",
     ],
@@ -106,7 +108,7 @@ test "ids aside, an attendant can't tell that another workshop has done anything
   })
 }
 
-// Leaves one cutter reground and in use, one away and one in stock.
+// Leaves one cutter reground and in use, one away, one in stock and two on order.
 fn run_a_shift(shop: scenes.Shop) -> scenarios.Reply {
   job_id = created(shop.add_job(11, 12, parts_per_day: 40))
   delivery = shop.deliver(1, 3)
@@ -115,6 +117,7 @@ fn run_a_shift(shop: scenes.Shop) -> scenarios.Reply {
   _ = created(shop.send(ids))
   expect shop.regrind(scenes.admin(), ids[0], 11.8).status() == 200
   expect shop.issue(ids[0], job_id).status() == 200
+  _ = created(shop.order(1, 2))
   delivery
 }
 
@@ -124,7 +127,7 @@ fn even_out_ids() {
   with db.Pool = db.new_pool(), db.Db = test_db.of_scene() {
     db.transaction(tx => tx.execute(db.unchecked("""
       select setval(name || '_id_seq', 100)
-      from unnest(array['job', 'delivery', 'cutter', 'batch', 'event']) as name
+      from unnest(array['job', 'purchase_order', 'delivery', 'cutter', 'batch', 'event']) as name
       """)))
   }
 }

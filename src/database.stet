@@ -169,5 +169,23 @@ pub Migrations is db.Schema {
       "add_lead_days",
       "alter table product add lead_days integer not null default 0 check (lead_days >= 0)",
     ),
+    db.step(
+      "create_purchase_order",
+      """
+        create table purchase_order (
+          id bigserial primary key,
+          workshop_id bigint not null references workshop,
+          product_id bigint not null references product,
+          quantity integer not null check (quantity > 0),
+          price numeric(8, 2) not null check (price >= 0),
+          due_on date not null,
+          outstanding integer not null check (outstanding >= 0),
+          delivered integer not null default 0 check (delivered >= 0),
+          cancelled integer not null default 0 check (cancelled >= 0),
+          unique (workshop_id, id),
+          constraint order_adds_up check (outstanding + delivered + cancelled = quantity));
+        create index purchase_order_open on purchase_order (workshop_id, id) where outstanding > 0
+        """,
+    ),
   ]
 }

@@ -18,7 +18,7 @@ test "a batch goes away, and each cutter comes back smaller or is rejected" {
     expect acme.reject(gus, 2).text_at("state") == "scrapped"
     expect gus.get("/grinding").int_at("items.size") == 0
     expect acme.get("/inventory").body
-      == `{"supplied":3,"in_stock":2,"in_use":0,"away":0,"scrapped":1}`
+      == `{"supplied":3,"in_stock":2,"in_use":0,"away":0,"scrapped":1,"on_order":0}`
     expect acme.get("/cutters/1/history").json_at("items.3.cost") == "15.00"
 
     // It came back smaller than expected, and it's the measured size that counts.

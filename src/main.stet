@@ -17,6 +17,7 @@ import ./database
 import ./grinding
 import ./history
 import ./jobs
+import ./orders
 import ./planning/routes as planning
 import ./products
 import ./stock
@@ -33,6 +34,7 @@ fn add_routes(edit router: http.Router<Text>) {
   products.add_routes(edit router)
   jobs.add_routes(edit router)
   stock.add_routes(edit router)
+  orders.add_routes(edit router)
   crib.add_routes(edit router)
   history.add_routes(edit router)
   grinding.add_routes(edit router)

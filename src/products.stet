@@ -40,6 +40,16 @@ pub fn find(edit tx: Tx, id: Id<Products>) -> Product {
   error.found(tx.find<Product>(access.products(), id))
 }
 
+// Fails with 409 if it's discontinued.
+pub fn find_on_offer(edit tx: Tx, id: Id<Products>) -> Product {
+  product = find(edit tx, id)
+  if not product.is_offered {
+    fail error.conflict("that product is discontinued", code: "not_offered")
+  }
+
+  product
+}
+
 fn list_products(_: SignedIn<Text>, paging: Paging) -> Page<Product> {
   db.page<Product>(access.products(), "id", paging.page())
 }

@@ -92,6 +92,11 @@ pub fn Shop.deliver(self, product_id: Int, quantity: Int) -> Reply {
   admin().post("{@path}/deliveries", body)
 }
 
+pub fn Shop.order(self, product_id: Int, quantity: Int) -> Reply {
+  body = json.object().put("product_id", product_id).put("quantity", quantity).finish()
+  admin().post("{@path}/orders", body)
+}
+
 pub fn Shop.get(self, path: Str) -> Reply { @attendant.get("{@path}{path}") }
 
 // Starts an empty server off with product 1, and a workshop that has job 1 and cutters 1, 2 and 3.

@@ -19,26 +19,30 @@ pub fn add_routes(edit router: http.Router<Text>) {
   router.query("GET /workshops/:workshop/inventory", show_inventory)
 }
 
-// Scrapped cutters don't count toward this.
+// Cutters on order count toward this, and scrapped ones don't.
 const max_cutters = 10_000
 
-type Quantity = Int where 1 <= it <= 1000
+// Fails with 409 unless the workshop can take on `quantity` more cutters.
+pub fn check_room(edit tx: Tx, pass: Pass, quantity: Quantity) {
+  held = row.required(tx.one<Int>("""
+    select count(*) + (select coalesce(sum(outstanding), 0) from {access.open_orders(pass)})
+    from {access.cutters(pass)} where state <> 'scrapped'
+    """))
+  if held + quantity > max_cutters {
+    fail error.conflict("a workshop can have {max_cutters} cutters", code: "quota")
+  }
+}
+
+pub type Quantity = Int where 1 <= it <= 1000
 
 data NewDelivery is Json { product_id: Id<Products>, quantity: Quantity }
 data Delivery is Json { id: Int, cost: Money, cutter_ids: List<Int> }
 
 fn deliver(manager: Manager, edit tx: Tx, new: NewDelivery) -> Created<Delivery> {
-  product = products.find(edit tx, new.product_id)
-  if not product.is_offered {
-    fail error.conflict("that product is discontinued", code: "not_offered")
-  }
+  product = products.find_on_offer(edit tx, new.product_id)
+  check_room(edit tx, manager.pass, new.quantity)
 
   cutters = access.editable_cutters(manager.pass)
-  held = row.required(tx.one<Int>("select count(*) from {cutters} where state <> 'scrapped'"))
-  if held + new.quantity > max_cutters {
-    fail error.conflict("a workshop can have {max_cutters} cutters", code: "quota")
-  }
-
   cost: Money = product.price * new.quantity
   id = row.required(tx.execute_one<Int>("""
     insert into {access.editable_deliveries(manager)} (product_id, quantity, cost)
@@ -68,7 +72,14 @@ fn list_cutters(caller: Attendant, edit tx: Tx, filter: Filter, paging: Paging) 
   tx.page<Cutter>(rows, "id", paging.page())
 }
 
-data Inventory is Json, Row { supplied: Int, in_stock: Int, in_use: Int, away: Int, scrapped: Int }
+data Inventory is Json, Row {
+  supplied: Int,
+  in_stock: Int,
+  in_use: Int,
+  away: Int,
+  scrapped: Int,
+  on_order: Int,
+}
 
 // `supplied` comes from the deliveries and not from the cutters, so a reader can check the sum.
 fn show_inventory(caller: Attendant, edit tx: Tx) -> Inventory {
@@ -78,7 +89,8 @@ fn show_inventory(caller: Attendant, edit tx: Tx) -> Inventory {
       count(*) filter (where state = 'in_stock') as in_stock,
       count(*) filter (where state = 'in_use') as in_use,
       count(*) filter (where state = 'away') as away,
-      count(*) filter (where state = 'scrapped') as scrapped
+      count(*) filter (where state = 'scrapped') as scrapped,
+      (select coalesce(sum(outstanding), 0) from {access.open_orders(caller.pass)}) as on_order
     from {access.cutters(caller.pass)}
     """))
 }

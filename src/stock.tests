@@ -12,7 +12,7 @@ test "a delivery puts new cutters in stock" {
     expect acme.get("/cutters/5").body
       == `{"id":5,"product_id":1,"diameter_mm":12.000,"state":"in_stock","is_worn":false,"regrinds":0}`
     expect acme.get("/inventory").body
-      == `{"supplied":5,"in_stock":5,"in_use":0,"away":0,"scrapped":0}`
+      == `{"supplied":5,"in_stock":5,"in_use":0,"away":0,"scrapped":0,"on_order":0}`
     expect acme.get("/cutters").int_at("items.size") == 5
     expect acme.get("/cutters?state=away").int_at("items.size") == 0
   })
