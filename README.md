@@ -44,6 +44,9 @@ An *attendant* works at one workshop. *Grinders* and *managers* work for the mak
 | `PATCH W/jobs/:id` | manager | Any of `name`, `parts_per_day`, `parts_per_cutter` and `is_active`. For another size range, add another job |
 | `POST W/deliveries` | manager | `product_id`, `quantity` |
 | `POST W/orders` | manager | `product_id`, `quantity` |
+| `POST W/orders/:id/deliveries` | manager | `quantity`, on any day. It's charged at the order's price |
+| `PATCH W/orders/:id` | manager | `due_on`, from today to 365 days on |
+| `POST W/orders/:id/cancel` | manager | Nothing. It cancels all that's outstanding |
 | `GET W/orders`, `W/orders/:id` | attendant | `?is_open=` picks those with or without any outstanding |
 | `GET W`, `W/jobs`, `W/inventory`, `W/costs` | attendant | |
 | `GET W/cutters` | attendant | `?state=`, `?is_worn=`, `?job_id=` |
@@ -60,6 +63,8 @@ An *attendant* works at one workshop. *Grinders* and *managers* work for the mak
 A list has `items`, and a `next` to pass as `?after=` if there are more. A write that's repeated with the same `Idempotency-Key` header is done once, apart from making a token. A step that the rules refuse gets 409, with a `code` such as `out_of_range` or `diameter_grew`. `GET /healthz` needs no token.
 
 Jobs, orders, deliveries, cutters, batches and lines of history are each numbered across all workshops. So the gaps in a workshop's own ids show how many the others have added between them, though not whose or what they are.
+
+**An order** has that day's `price` for one cutter, a `due_on` that's the product's lead time away, and how many are `outstanding`, `delivered` and `cancelled`. The inventory shows those that are outstanding as `on_order`. Delivering more than that gets `over_order`, and an order with none left gets `order_closed`.
 
 **A forecast** supposes that nothing more is reground or bought. Each of its `sizes` counts the cutters that are `sharp`, `in_use`, `away` and `worn`, the last two at the size they should come back with. `usable` is the first three together, if an active job takes that size, and `shelf` is the sharp stock on each day that it changes. Its `jobs` say when each runs out.
 
@@ -103,7 +108,7 @@ These proofs are about the functions that decide, for calls that return, so they
 ### Checked
 **By the compiler:** a statement takes a workshop's rows from src/access.stet, for a caller who was let in, and the library adds the workshop's condition. Of the library's ways around that for a caller who isn't a manager, the only ones allowed are those that let the maker's people into a workshop and that make the grinders' list.
 
-**By the database** at every commit, whoever writes: no diameter increases, a cutter in use is within its job's range, a scrapped one stays scrapped, and each delivery has exactly its number of cutters, each in one of the four states. No cutter or line of history names another workshop's job, delivery, batch or cutter.
+**By the database** at every commit, whoever writes: no diameter increases, a cutter in use is within its job's range, a scrapped one stays scrapped, and each delivery has exactly its number of cutters, each in one of the four states. An order's outstanding, delivered and cancelled cutters add up to its quantity, those that it calls delivered are as many as its deliveries brought, and a closed order stays closed. No delivery, cutter or line of history names another workshop's order, job, delivery, batch or cutter.
 
 ### Only tested
 - Loading, saving and sending, including when requests race or are repeated. Two workshops are run through generated days of work, with terms that change while cutters are away, and each one's inventory, costs, forecast and plan are compared with its own books.

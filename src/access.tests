@@ -30,7 +30,9 @@ fn set_up_workshop(name: Str) -> Customer {
   expect shop.reject(grinder, ids[1]).status() == 200
   expect shop.scrap(ids[4]).status() == 200 and shop.issue(ids[6], job_id).status() == 200
   _ = created(shop.add_job(10, 11))
-  for quantity in [3, 2] { _ = created(shop.order(1, quantity)) }
+  (open, closed) = (created(shop.order(1, 3)), created(shop.order(1, 2)))
+  _ = created(shop.deliver_order(open, 1))
+  expect shop.reschedule(open, "2027-06-01").status() == 200 and shop.cancel(closed).status() == 200
   for list in ["/jobs", "/orders", "/cutters", "/cutters/{ids[0]}/history"] {
     expect shop.get("{list}?after={shop.get("{list}?limit=1").text_at("next")}").status() == 200
   }

@@ -187,5 +187,23 @@ pub Migrations is db.Schema {
         create index purchase_order_open on purchase_order (workshop_id, id) where outstanding > 0
         """,
     ),
+    db.step(
+      "add_delivery_order",
+      """
+        alter table delivery add order_id bigint,
+          add foreign key (workshop_id, order_id) references purchase_order (workshop_id, id);
+        create index delivery_by_order on delivery (order_id)
+        """,
+    ),
+    db_rules.always(
+      "order_matches_its_deliveries",
+      "purchase_order",
+      """
+        delivered = (
+          select coalesce(sum(delivery.quantity), 0) from delivery
+          where delivery.order_id = purchase_order.id)
+        """,
+    ),
+    db_rules.on_update("closed_order_is_final", "purchase_order", "old.outstanding > 0"),
   ]
 }

@@ -65,6 +65,23 @@ test "the database refuses to tie one workshop's cutter to another's job or hist
   })
 }
 
+test "the database refuses an order that doesn't add up, match its deliveries or stay closed" {
+  with_server(() => {
+    (acme, bolt) = (stocked_shop(), scenes.add_shop("Bolt"))
+    _ = (scenes.created(acme.order(1, 5)), scenes.created(acme.deliver_order(1, 2)))
+    expect not is_saved("update purchase_order set outstanding = 2")
+    expect not is_saved("update purchase_order set outstanding = -1, cancelled = 4")
+    expect not is_saved("update purchase_order set outstanding = 2, delivered = 3")
+    expect not is_saved("update delivery set order_id = 1")
+    expect not is_saved("update delivery set order_id = null")
+
+    _ = scenes.created(bolt.deliver(1, 2))
+    expect not is_saved("update delivery set order_id = case id when 3 then 1 end")
+    expect is_saved("update purchase_order set outstanding = 0, cancelled = 3")
+    expect not is_saved("update purchase_order set outstanding = 3, cancelled = 0")
+  })
+}
+
 test "a token that an earlier build stored for the admin is ended, and nobody else's is" {
   steps = Migrations.steps[..14]
   inserts: [Sql] = [

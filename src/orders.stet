@@ -10,13 +10,16 @@ import server/row_ids { Id }
 import server/verbs { Verbs }
 import ./access { Attendant, Manager, Pass, Products }
 import ./products
-import ./stock { Quantity }
+import ./stock { Delivery, Quantity }
 import ./units { Paging, Price }
 
 pub fn add_routes(edit router: http.Router<Text>) {
   router.change("POST /workshops/:workshop/orders", place)
   router.query("GET /workshops/:workshop/orders", list_orders)
   router.query("GET /workshops/:workshop/orders/:id", show_order)
+  router.change("POST /workshops/:workshop/orders/:id/deliveries", deliver)
+  router.change("PATCH /workshops/:workshop/orders/:id", reschedule)
+  router.change("POST /workshops/:workshop/orders/:id/cancel", cancel)
 }
 
 // The database sees to it that the last three add up to `quantity`.
@@ -56,4 +59,53 @@ fn list_orders(caller: Attendant, edit tx: Tx, filter: Filter, paging: Paging) -
   var rows = access.orders(caller.pass)
   if filter.is_open is some(is_open) { rows = rows.where("(outstanding > 0) = {is_open}") }
   tx.page<Order>(rows, "id", paging.page())
+}
+
+// Fails with 409 if the order has none outstanding.
+fn find_open(edit tx: Tx, pass: Pass, id: Int) -> Order {
+  order = find(edit tx, pass, id)
+  if order.outstanding == 0 {
+    fail error.conflict("that order has none outstanding", code: "order_closed")
+  }
+
+  order
+}
+
+data Arrival is Json { quantity: Quantity }
+
+// These cutters already count toward the quota, and their product needn't still be on offer.
+fn deliver(manager: Manager, edit tx: Tx, id: Int, body: Arrival) -> Created<Delivery> {
+  order = find_open(edit tx, manager.pass, id)
+  if body.quantity > order.outstanding {
+    fail error.conflict("that order has {order.outstanding} outstanding", code: "over_order")
+  }
+
+  tx.save(access.editable_orders(manager), order, Order {
+    ..order,
+    outstanding: order.outstanding - body.quantity,
+    delivered: order.delivered + body.quantity,
+  })
+
+  product = products.find(edit tx, order.product_id)
+  Created(stock.supply(edit tx, manager, product, body.quantity, order.price, order_id: order.id))
+}
+
+const max_days_ahead = 365
+
+data Schedule is Json { due_on: Date }
+
+fn reschedule(manager: Manager, edit tx: Tx, id: Int, body: Schedule) -> Order {
+  order = find_open(edit tx, manager.pass, id)
+  days_ahead = time.days_between(time.date(Clock.now()), body.due_on)
+  error.check(0 <= days_ahead <= max_days_ahead, "due_on must be from today to 365 days on")
+  next = Order { ..order, due_on: body.due_on }
+  tx.save(access.editable_orders(manager), order, next)
+  next
+}
+
+fn cancel(manager: Manager, edit tx: Tx, id: Int) -> Order {
+  order = find_open(edit tx, manager.pass, id)
+  next = Order { ..order, outstanding: 0, cancelled: order.outstanding }
+  tx.save(access.editable_orders(manager), order, next)
+  next
 }

@@ -1,6 +1,6 @@
 import keys
 import tasks
-import server/scenarios { move_clock }
+import server/scenarios { Reply, move_clock }
 import ./scenes { Shop, add_shop, admin, created, offer_product, with_server }
 
 with scenarios, Keys, keys.KeyChecks = scenes.fake_keys()
@@ -38,6 +38,119 @@ test "an order keeps its price and its day when the product changes, and isn't y
   })
 }
 
+fn refusal(reply: Reply) -> Text {
+  expect reply.status() == 409
+  reply.text_at("code")
+}
+
+fn Shop.counts(self, order_id: Int) -> [Int; 3] {
+  order = @get("/orders/{order_id}")
+  [order.int_at("outstanding"), order.int_at("delivered"), order.int_at("cancelled")]
+}
+
+test "an order is delivered in parts at its own price, until the rest is cancelled" {
+  with_server(() => {
+    acme = empty_shop()
+    _ = created(acme.order(1, 5))
+    terms = `{"price":70,"lead_days":3,"is_offered":false}`
+    expect admin().patch("/products/1", terms).status() == 200
+
+    delivery = acme.deliver_order(1, 2)
+    expect delivery.status() == 201 and delivery.body == `{"id":1,"cost":120.00,"cutter_ids":[1,2]}`
+    expect acme.get("/cutters/2").body
+      == `{"id":2,"product_id":1,"diameter_mm":12.000,"state":"in_stock","is_worn":false,"regrinds":0}`
+    expect refusal(acme.deliver_order(1, 4)) == "over_order"
+    expect acme.deliver_order(1, 0).status() == 400
+    expect acme.get("/inventory").body
+      == `{"supplied":2,"in_stock":2,"in_use":0,"away":0,"scrapped":0,"on_order":3}`
+    expect acme.get("/costs").json_at("purchases") == "120.00"
+
+    cancelled = acme.cancel(1)
+    expect cancelled.body == acme.get("/orders/1").body and acme.counts(1) == [0, 2, 3]
+    expect acme.listed("?is_open=false") == [1] and acme.listed("?is_open=true") == []
+    expect acme.get("/inventory").int_at("on_order") == 0
+    for reply in [acme.deliver_order(1, 1), acme.reschedule(1, "2027-03-20"), acme.cancel(1)] {
+      expect refusal(reply) == "order_closed"
+    }
+  })
+}
+
+test "an order can be moved to any day from today to 365 days on, even once it's overdue" {
+  with_server(() => {
+    acme = empty_shop()
+    _ = created(acme.order(1, 2))
+    move_clock(24h * 31)
+    for due_on in ["2027-03-31", "2028-04-01", "9999-12-31", "soon"] {
+      expect acme.reschedule(1, due_on).status() == 400
+    }
+
+    _ = created(acme.deliver_order(1, 1))
+    for due_on in ["2027-04-01", "2028-03-31"] {
+      moved = acme.reschedule(1, due_on)
+      expect moved.text_at("due_on") == due_on and moved.body == acme.get("/orders/1").body
+    }
+
+    expect admin().patch("{acme.path}/orders/1", `{"due_on":"2027-05-01","price":1}`).status()
+      == 400
+  })
+}
+
+test "an order holds its place in the quota until it's delivered" {
+  with_server(() => {
+    acme = empty_shop()
+    for _ in 0..9 { _ = created(acme.deliver(1, 1000)) }
+    _ = created(acme.order(1, 1000))
+    expect refusal(acme.order(1, 1)) == "quota" and refusal(acme.deliver(1, 1)) == "quota"
+    _ = created(acme.deliver_order(1, 1000))
+    expect acme.counts(1) == [0, 1000, 0] and refusal(acme.cancel(1)) == "order_closed"
+    expect acme.get("/inventory").int_at("supplied") == 10_000
+  })
+}
+
+test "when deliveries and cancellations race, each cutter is delivered or cancelled once" {
+  with_server(() => {
+    acme = empty_shop()
+    _ = created(acme.order(1, 5))
+    replies = simulate(only: [], () => tasks.map([3, 0, 3, 2, 0], quantity => {
+      if quantity == 0 { acme.cancel(1) } else { acme.deliver_order(1, quantity) }
+    }))
+
+    var delivered = 0, cancelled = 0
+    for reply in replies {
+      match reply.status() {
+        201 => delivered += reply.int_at("cutter_ids.size")
+        200 => cancelled += reply.int_at("cancelled")
+        else => {
+          code = refusal(reply)
+          expect code == "over_order" or code == "order_closed"
+        }
+      }
+    }
+
+    expect delivered + cancelled == 5 and acme.counts(1) == [0, delivered, cancelled]
+    expect acme.get("/inventory").int_at("in_stock") == delivered
+  })
+}
+
+// Sends a request whose reply may be lost, and then sends it again.
+fn post_twice(path: Str, body: Str) -> Reply {
+  manager = admin().with_header("idempotency-key", path)
+  _ = simulate(only: [:lost_reply], () => manager.post(path, body))
+  manager.post(path, body)
+}
+
+test "a retry doesn't order, deliver or cancel twice, even if a reply is lost" {
+  with_server(() => {
+    acme = empty_shop()
+    id = created(post_twice("{acme.path}/orders", `{"product_id":1,"quantity":5}`))
+    expect acme.listed("") == [id]
+    _ = created(post_twice("{acme.path}/orders/{id}/deliveries", `{"quantity":2}`))
+    expect acme.counts(id) == [3, 2, 0]
+    expect post_twice("{acme.path}/orders/{id}/cancel", "").int_at("cancelled") == 3
+    expect acme.counts(id) == [0, 2, 3] and acme.get("/inventory").int_at("supplied") == 2
+  })
+}
+
 test "an order is for 1 to 1,000 of a product in the catalog" {
   with_server(() => {
     acme = empty_shop()
@@ -63,6 +176,8 @@ test "an attendant may read their workshop's orders, and only under its own path
     expect acme.attendant.post("{acme.path}/orders", `{"product_id":1,"quantity":1}`).status()
       == 403
     expect admin().get("{bolt.path}/orders/1").status() == 404
+    expect bolt.deliver_order(1, 1).status() == 404 and bolt.cancel(1).status() == 404
+    expect bolt.reschedule(1, "2027-03-20").status() == 404
     expect bolt.attendant.get("{acme.path}/orders/1").status() == 404 and bolt.listed("") == []
   })
 }

@@ -97,6 +97,19 @@ pub fn Shop.order(self, product_id: Int, quantity: Int) -> Reply {
   admin().post("{@path}/orders", body)
 }
 
+pub fn Shop.deliver_order(self, order_id: Int, quantity: Int) -> Reply {
+  body = json.object().put("quantity", quantity).finish()
+  admin().post("{@path}/orders/{order_id}/deliveries", body)
+}
+
+pub fn Shop.reschedule(self, order_id: Int, due_on: Str) -> Reply {
+  admin().patch("{@path}/orders/{order_id}", json.object().put("due_on", due_on).finish())
+}
+
+pub fn Shop.cancel(self, order_id: Int) -> Reply {
+  admin().post("{@path}/orders/{order_id}/cancel", "")
+}
+
 pub fn Shop.get(self, path: Str) -> Reply { @attendant.get("{@path}{path}") }
 
 // Starts an empty server off with product 1, and a workshop that has job 1 and cutters 1, 2 and 3.

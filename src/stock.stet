@@ -9,8 +9,8 @@ import server/row_ids { Id }
 import server/verbs { Verbs }
 import ./access { Attendant, Jobs, Manager, Pass, Products }
 import ./lifecycle { Cutter, State }
-import ./products
-import ./units { Diameter, Money, Paging }
+import ./products { Product }
+import ./units { Diameter, Money, Paging, Price }
 
 pub fn add_routes(edit router: http.Router<Text>) {
   router.change("POST /workshops/:workshop/deliveries", deliver)
@@ -36,22 +36,33 @@ pub fn check_room(edit tx: Tx, pass: Pass, quantity: Quantity) {
 pub type Quantity = Int where 1 <= it <= 1000
 
 data NewDelivery is Json { product_id: Id<Products>, quantity: Quantity }
-data Delivery is Json { id: Int, cost: Money, cutter_ids: List<Int> }
+pub data Delivery is Json { id: Int, cost: Money, cutter_ids: List<Int> }
 
 fn deliver(manager: Manager, edit tx: Tx, new: NewDelivery) -> Created<Delivery> {
   product = products.find_on_offer(edit tx, new.product_id)
   check_room(edit tx, manager.pass, new.quantity)
+  Created(supply(edit tx, manager, product, new.quantity, product.price, order_id: none))
+}
 
+// Puts new cutters in stock, and charges `price` for each.
+pub fn supply(
+  edit tx: Tx,
+  manager: Manager,
+  product: Product,
+  quantity: Quantity,
+  price: Price,
+  order_id: Int?,
+) -> Delivery {
   cutters = access.editable_cutters(manager.pass)
-  cost: Money = product.price * new.quantity
+  cost: Money = price * quantity
   id = row.required(tx.execute_one<Int>("""
-    insert into {access.editable_deliveries(manager)} (product_id, quantity, cost)
-    values ({product.id}, {new.quantity}, {cost}) returning id
+    insert into {access.editable_deliveries(manager)} (product_id, quantity, cost, order_id)
+    values ({product.id}, {quantity}, {cost}, {order_id}) returning id
     """))
   cutter = NewCutter { delivery_id: id, product_id: product.id, diameter_mm: product.diameter_mm }
-  _ = tx.insert_all(cutters, List.filled(new.quantity, cutter))
+  _ = tx.insert_all(cutters, List.filled(quantity, cutter))
   cutter_ids = tx.all<Int>("select id from {cutters} where delivery_id = {id} order by id")
-  Created(Delivery { id, cost, cutter_ids })
+  Delivery { id, cost, cutter_ids }
 }
 
 data NewCutter is Row { delivery_id: Int, product_id: Id<Products>, diameter_mm: Diameter }
