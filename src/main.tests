@@ -7,6 +7,7 @@ import server/row_ids { Id }
 import server/scenarios { Reply, move_clock }
 import ./jobs { Job }
 import ./lifecycle { Cutter, State, Step }
+import ./orders { Order }
 import ./planning/forecast
 import ./planning/outlook { Outlook }
 import ./planning/plan
@@ -25,8 +26,12 @@ type Action =
   | work(cutter: Few, job: Either, steps: Several)  // Takes a cutter on around its usual cycle.
   | interrupt(cutter: Few)                          // Scraps it, rejects it or returns it sharp.
   | deliver(product: Either)
+  | order(product: Either, quantity: Several)
+  | follow_up(FollowUp)  // on the latest order
   | stop_or_start(job: Either)
   | change_terms(product: Either, loss: Several, regrind_days: Several, is_offered: Bool)
+
+type FollowUp = deliver_one | reschedule(days_ahead: Several) | cancel
 
 data Turn { days_later: Few, shop: Either, action: Action }
 
@@ -37,12 +42,13 @@ data Books {
   shop: Shop,
   jobs: List<Job> = [],
   cutters: List<Cutter> = [],
+  orders: List<Order> = [],
   purchases: Money = 0,
   regrinds: Money = 0,
   parts: Int = 0,
 }
 
-// A workshop with one cutter in use, one worn and one away.
+// A workshop with one cutter in use, one worn, one away and two on order.
 fn Books.new(name: Str, maker: Maker) -> Books {
   var books = Books { shop: add_shop(name) }
   for job in [slotting(0, 11.7, 12, 30), slotting(0, 11.3, 11.8, 20)] {
@@ -55,6 +61,7 @@ fn Books.new(name: Str, maker: Maker) -> Books {
     for _ in 0..=index { books.work(maker, index, 0) }
   }
 
+  books.order(maker, 0, 2)
   books
 }
 
@@ -68,6 +75,43 @@ fn Books.deliver(edit self, product: Product) {
   id = reply.int_at("cutter_ids.0")
   @cutters.push(Cutter { id, product_id: product.id, diameter_mm: product.diameter_mm })
   @purchases += product.price
+}
+
+fn Books.order(edit self, maker: Maker, index: Either, quantity: Several) {
+  product = maker.catalog[index]
+  reply = @shop.order(product.id.value, quantity)
+  if not product.is_offered {
+    expect reply.text_at("code") == "not_offered"
+    return
+  }
+
+  due_on = units.day_after(maker.today, product.lead_days)
+  @orders.push(samples.order(created(reply), quantity, due_on, product))
+}
+
+fn Books.follow_up(edit self, maker: Maker, step: FollowUp) {
+  edit order = @orders[@orders.size - 1]
+  reply = match step {
+    :deliver_one => @shop.deliver_order(order.id, 1)
+    :reschedule(days) => @shop.reschedule(order.id, "{units.day_after(maker.today, days)}")
+    :cancel => @shop.cancel(order.id)
+  }
+
+  if order.outstanding == 0 {
+    expect reply.text_at("code") == "order_closed"
+    return
+  }
+
+  match step {
+    :deliver_one => {
+      (order.outstanding, order.delivered) = (order.outstanding - 1, order.delivered + 1)
+      (id, product) = (reply.int_at("cutter_ids.0"), maker.catalog[order.product_id.value - 1])
+      @cutters.push(Cutter { id, product_id: product.id, diameter_mm: product.diameter_mm })
+      @purchases += order.price
+    }
+    :reschedule(days) => order.due_on = units.day_after(maker.today, days)
+    :cancel => (order.outstanding, order.cancelled) = (0, order.outstanding)
+  }
 }
 
 fn Books.stop_or_start(edit self, index: Either) {
@@ -138,6 +182,8 @@ fn Maker.change_terms(edit self, index: Either, loss: Several, days: Several, is
 fn Books.compare(self, maker: Maker) {
   (inventory, spent) = (@shop.get("/inventory"), @shop.get("/costs"))
   expect inventory.int_at("supplied") == @cutters.size
+  expect inventory.int_at("on_order") == @orders.sum(order => order.outstanding)
+  expect @shop.get("/orders").json_at("items") == json.encode(@orders)
   for state in State.all {
     expect inventory.int_at(state.name) == @cutters.count(cutter => cutter.state == state)
   }
@@ -151,6 +197,7 @@ fn Books.compare(self, maker: Maker) {
     ..samples.workshop(@jobs, @cutters, maker.catalog, days),
     today: maker.today,
     jobs: @jobs.filter(job => job.is_active),
+    orders: @orders.filter(order => order.outstanding > 0),
   }
 
   expect @shop.get("/forecast").body == json.encode(forecast.forecast(expected))
@@ -174,6 +221,8 @@ test "a workshop's counts, costs, forecast and plan follow from its own history 
         :work(cutter, job, steps) => for _ in 0..steps { books.work(maker, newest - cutter, job) }
         :interrupt(cutter) => books.interrupt(maker, newest - cutter)
         :deliver(product) => books.deliver(maker.catalog[product])
+        :order(product, quantity) => books.order(maker, product, quantity)
+        :follow_up(step) => books.follow_up(maker, step)
         :stop_or_start(job) => books.stop_or_start(job)
         :change_terms(product, loss, days, is_offered) =>
           maker.change_terms(product, loss, days, is_offered)

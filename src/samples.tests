@@ -3,8 +3,10 @@ import time { Date }
 import server/row_ids { Id }
 import ./jobs { Job, Parts }
 import ./lifecycle { Cutter }
+import ./orders { Order }
 import ./planning/outlook { Days, Outlook }
 import ./products { Product }
+import ./stock { Quantity }
 import ./units { Diameter, Price }
 
 pub fn march(day: Int) -> Date { Date.of(2027, 3, day) else panic("March has that day") }
@@ -56,18 +58,34 @@ pub fn in_use(id: Int, diameter: Diameter, job: Job, since: Date) -> Cutter {
   sharp(id, diameter).after(:issue(job, since), end_mill())
 }
 
+// An order with none yet delivered.
+pub fn order(id: Int, quantity: Quantity, due_on: Date, product: Product = end_mill()) -> Order {
+  Order {
+    id,
+    product_id: product.id,
+    quantity,
+    price: product.price,
+    due_on,
+    outstanding: quantity,
+    delivered: 0,
+    cancelled: 0,
+  }
+}
+
 // A workshop on March 1.
 pub fn workshop(
   jobs: [Job],
   cutters: [Cutter],
   products: [Product] = [end_mill()],
   days: Days = 14,
+  orders: [Order] = [],
 ) -> Outlook {
   Outlook {
     today: march(1),
     days,
     jobs,
     cutters,
+    orders,
     products: Map.of(products, product => (product.id, copy product)),
     last_jobs: Map.of(jobs, job => (job.id, copy job)),
   }

@@ -20,6 +20,7 @@ pub data Pool is Json {
   in_use: Int = 0,
   away: Int = 0,
   worn: Int = 0,
+  on_order: Int = 0,
   usable: Int = 0,          // the sharp, in use and away together, or 0 if no job can use them
   shelf: List<Level> = [],  // today, and each later day on which it changes
 }
@@ -27,7 +28,7 @@ pub data Pool is Json {
 // How many sharp cutters are left in stock at the end of a day.
 pub data Level is Json { on: Date, cutters: Int }
 
-spec type Place = sharp | in_use | away | worn
+spec type Place = sharp | in_use | away | worn | on_order
 
 spec fn Pool.size(self) -> PoolSize { (@family, @diameter_mm) }
 
@@ -37,6 +38,7 @@ spec fn Pool.count(self, place: Place) -> Int {
     :in_use => @in_use
     :away => @away
     :worn => @worn
+    :on_order => @on_order
   }
 }
 
@@ -51,7 +53,14 @@ spec fn belongs(outlook: Outlook, cutter: Cutter, size: PoolSize, place: Place) 
       and cutter.diameter_mm == size.1
       and outlook.products.get(cutter.product_id) is some(product)
       and product.family == size.0
+    :on_order => false
   }
+}
+
+// How many the pool of this size should count under this heading.
+spec fn headcount(outlook: Outlook, size: PoolSize, place: Place) -> Int {
+  if place == :on_order { return outlook.on_order(size) }
+  outlook.cutters.count(cutter => belongs(outlook, cutter, size, place))
 }
 
 // So no cutter is counted twice.
@@ -83,15 +92,12 @@ pub fn forecast(outlook: Outlook) -> Forecast {
   // No size has two pools, each pool counts just its own cutters, and none is left out.
   claim result.sizes.all_distinct(pool => pool.size())
   claim every pool in result.sizes {
-    every place: Place {
-      pool.count(place)
-        == outlook.cutters.count(cutter => belongs(outlook, cutter, pool.size(), place))
-    }
+    every place: Place { pool.count(place) == headcount(outlook, pool.size(), place) }
   }
 
   claim every size: PoolSize {
     every place: Place {
-      if outlook.cutters.count(cutter => belongs(outlook, cutter, size, place)) > 0 {
+      if headcount(outlook, size, place) > 0 {
         any pool in result.sizes { pool.size() == size }
       }
     }
@@ -99,26 +105,29 @@ pub fn forecast(outlook: Outlook) -> Forecast {
 
   claim every pool in result.sizes { pool.has_right_usable(outlook) }
 
-  // A shelf never falls below zero, or holds more than is sharp now or on its way back.
+  // A shelf never falls below zero, or holds more than is sharp now or on its way.
   claim every pool in result.sizes {
-    every level in pool.shelf { 0 <= level.cutters <= pool.sharp + pool.away }
+    every level in pool.shelf { 0 <= level.cutters <= pool.sharp + pool.away + pool.on_order }
   }
 
-  supplies = outlook.own_supplies()
+  supplies = outlook.own_supplies() + outlook.ordered_supplies()
   allotments = outlook.allot(supplies.filter(supply => supply.source is not :regrind(_)))
   tallies = tally_up(outlook, supplies, allotments)
   prove every size: PoolSize {
     every place: Place {
-      tallies.count(size, place)
-        == outlook.cutters.count(cutter => belongs(outlook, cutter, size, place))
+      tallies.count(size, place) == headcount(outlook, size, place)
     }
   } by {
-    if place != :in_use { supplies_match_cutters(outlook, supplies, size, place) }
+    if place != :in_use {
+      supplies_match_cutters(outlook, outlook.own_supplies(), size, place)
+    }
   }
 
   prove every size: PoolSize {
     every day in 0..=outlook.days {
-      0 <= tallies.level(size, day) <= tallies.count(size, :sharp) + tallies.count(size, :away)
+      0
+        <= tallies.level(size, day)
+        <= tallies.count(size, :sharp) + tallies.count(size, :away) + tallies.count(size, :on_order)
     }
   } by {
     issued_had_arrived(allotments, size, day)
@@ -183,13 +192,14 @@ fn Tallies.add_supply(edit self, supply: Supply) {
   }
 
   edit tally = @of_size(supply.product.family, supply.diameter)
-  if supply.source is :regrind(_) {
-    tally.pool.worn += 1
-    return
+  match supply.source {
+    :shelf(_) => tally.pool.sharp += 1
+    :grinder(_) => tally.pool.away += 1
+    :regrind(_) => tally.pool.worn += 1
+    :order(_) | :purchase(_) => tally.pool.on_order += 1
   }
 
-  if supply.source is :shelf(_) { tally.pool.sharp += 1 } else { tally.pool.away += 1 }
-  tally.change_shelf(supply.ready_day, 1)
+  if supply.source is not :regrind(_) { tally.change_shelf(supply.ready_day, 1) }
 }
 
 fn Tallies.issue(edit self, allotment: Allotment) {

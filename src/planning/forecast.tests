@@ -57,17 +57,18 @@ test "any forecast counts each cutter once, in the pool of the size that it will
   outlook = mixed.outlook()
   (sizes, prospects) = (forecast(outlook).sizes, generated.prospects(outlook))
   working = outlook.cutters.filter(cutter => cutter.state == :in_use)
-  expect sizes.sum(pool => pool.sharp + pool.in_use + pool.away + pool.worn)
+  expect sizes.sum(pool => pool.sharp + pool.in_use + pool.away + pool.worn + pool.on_order)
     == prospects.size + working.size
   expect sizes.map(pool => (copy pool.family, -pool.diameter_mm.units)).is_sorted()
   for pool in sizes {
-    members = prospects.filter(prospect => pool.holds(prospect)).map(prospect => prospect.cutter)
-      + working.filter(cutter => {
-        outlook.products[cutter.product_id].family == pool.family
-          and cutter.diameter_mm == pool.diameter_mm
-      })
+    expected = prospects.filter(prospect => pool.holds(prospect))
+    members = expected.filter_map(prospect => prospect.cutter) + working.filter(cutter => {
+      outlook.products[cutter.product_id].family == pool.family
+        and cutter.diameter_mm == pool.diameter_mm
+    })
 
-    expect not members.is_empty()
+    expect members.size + pool.on_order > 0
+    expect pool.on_order == expected.count(prospect => prospect.cutter is none)
     expect pool.sharp == members.count(cutter => cutter.state == :in_stock and not cutter.is_worn)
     expect pool.worn == members.count(cutter => cutter.state == :in_stock and cutter.is_worn)
     expect pool.in_use == members.count(cutter => cutter.state == :in_use)
@@ -86,32 +87,33 @@ test "any shelf holds the cutters that have come and not yet gone, so it's never
   coming = generated.prospects(outlook).filter(prospect => not prospect.needs_sending())
 
   // Several ways to share them out may be equally good, so this takes the code's choice.
-  allotments =
-    outlook.allot(outlook.own_supplies().filter(supply => supply.source is not :regrind(_)))
+  supplies = outlook.own_supplies() + outlook.ordered_supplies()
+  allotments = outlook.allot(supplies.filter(supply => supply.source is not :regrind(_)))
   result = forecast(outlook)
-  var needed_on = Map<Int, Int>()
+  var issued = List<(Prospect, Int)>()
   for index, job in outlook.jobs {
     own = allotments
       .filter(allotment => allotment.job.id == job.id)
       .sorted_by(allotment => (allotment.supply.ready_day, allotment.day))
-    given = own.filter_map(it => generated.prospect_of(outlook, try it.supply.cutter()))
+    given = own.filter_map(it => match it.supply.source {
+      :order(order) => generated.prospect_on(outlook, order)
+      else => generated.prospect_of(outlook, try it.supply.cutter())
+    })
+
     days = if result.jobs[index].runs_out_on is none {
       own.map(allotment => Int(allotment.day))
     } else {
       generated.days_in_turn(outlook, job, given)
     }
 
-    for turn, prospect in given { needed_on[prospect.cutter.id] = days[turn] }
+    for turn, prospect in given { issued.push((prospect, days[turn])) }
   }
 
   for pool in result.sizes {
     var levels = List<Level>()
     for day in 0..outlook.days {
-      cutters = coming.count(prospect => {
-        has_gone = needed_on.get(prospect.cutter.id) is some(needed) and needed <= day
-        pool.holds(prospect) and prospect.day <= day and not has_gone
-      })
-
+      cutters = coming.count(prospect => pool.holds(prospect) and prospect.day <= day)
+        - issued.count(((prospect, on)) => pool.holds(prospect) and max(prospect.day, on) <= day)
       if levels.last()?.cutters != cutters { levels.push(Level { on: date_of(day), cutters }) }
     }
 

@@ -5,6 +5,7 @@ import server/row_ids { Id }
 import ../access { Jobs }
 import ../jobs { Job }
 import ../lifecycle { Cutter }
+import ../orders { Order }
 import ../products { Product, RegrindDays }
 import ../samples { march, workshop }
 import ../units { Diameter, Millimeters, Money, Price }
@@ -48,10 +49,15 @@ type Place = sharp | worn | away(DueIn, Loss) | in_use(DaysUsed) | scrapped
 
 data SmallCutter { product: Few, size: Tenths, place: Place, last_job: Few? }
 
+type Pair = Int where 1 <= it <= 2
+
+data SmallOrder { product: Few, outstanding: Pair, delivered: Few, due_in: DueIn }
+
 pub data Mixed {
   products: [SmallProduct; 3],
   jobs: [SmallJob; 3],
   cutters: [SmallCutter; 10],
+  orders: [SmallOrder?; 2],
   days: Days,
 }
 
@@ -116,18 +122,33 @@ fn SmallCutter.build(self, id: Int, products: [Product], jobs: [Job]) -> Cutter 
   }
 }
 
+fn SmallOrder.build(self, id: Int, products: [Product]) -> Order {
+  Order {
+    ..samples.order(id, @outstanding + @delivered, date_of(@due_in), products[@product]),
+    outstanding: @outstanding,
+    delivered: @delivered,
+  }
+}
+
 // No id is also a position or another kind's id, so a mix-up shows.
 pub fn Mixed.outlook(self) -> Outlook {
   products = List.filled_by(@products.size, index => @products[index].build(100 + index))
   jobs = List.filled_by(@jobs.size, index => @jobs[index].build(200 + index))
   cutters =
     List.filled_by(@cutters.size, index => @cutters[index].build(300 + index, products, jobs))
-  workshop(jobs, cutters, products, @days)
+  var orders = List<Order>()
+  for index, order in @orders {
+    if order is some(small) { orders.push(small.build(400 + index, products)) }
+  }
+
+  workshop(jobs, cutters, products, @days, orders)
 }
 
 // ## The model
 
 pub fn date_of(day: Int) -> Date { march(1).plus_days(day) else panic("it's in 2027") }
+
+pub fn day_of(date: Date) -> Int { time.days_between(march(1), date) }
 
 pub fn cutter_with(outlook: Outlook, id: Int) -> Cutter {
   outlook.cutters.first_where(cutter => cutter.id == id) else panic("there's no cutter {id}")
@@ -137,12 +158,21 @@ pub fn job_with(outlook: Outlook, id: Id<Jobs>) -> Job {
   outlook.jobs.first_where(job => job.id == id) else panic("there's no job {id.value}")
 }
 
+pub fn order_with(outlook: Outlook, id: Int) -> Order {
+  outlook.orders.first_where(order => order.id == id) else panic("there's no order {id}")
+}
+
 pub fn takes(job: Job, family: Str, size: Millimeters) -> Bool {
   job.is_active and job.family == family and job.min_diameter_mm <= size <= job.max_diameter_mm
 }
 
 // A cutter as it will be when it's next sharp and in stock, and the first day that it could be.
-pub data Prospect { cutter: Cutter, product: Product, size: Millimeters, day: Int }
+pub data Prospect {
+  cutter: Cutter?,  // It's none for one that's yet to be supplied.
+  product: Product,
+  size: Millimeters,
+  day: Int,
+}
 
 pub fn prospect_of(outlook: Outlook, cutter: Cutter) -> Prospect? {
   product = outlook.products[cutter.product_id]
@@ -157,13 +187,28 @@ pub fn prospect_of(outlook: Outlook, cutter: Cutter) -> Prospect? {
   if size < product.min_diameter_mm { none } else { Prospect { cutter, product, size, day } }
 }
 
+// Returns one of the order's cutters.
+pub fn prospect_on(outlook: Outlook, order: Order) -> Prospect {
+  product = outlook.products[order.product_id]
+  day = if order.due_on < outlook.today {
+    1
+  } else {
+    time.days_between(outlook.today, order.due_on)
+  }
+
+  Prospect { cutter: none, product, size: product.diameter_mm, day }
+}
+
 pub fn prospects(outlook: Outlook) -> List<Prospect> {
   outlook.cutters.filter_map(cutter => prospect_of(outlook, cutter))
+    + outlook.orders.flat_map(order => List.filled(order.outstanding, prospect_on(outlook, order)))
 }
 
 pub fn Prospect.suits(self, job: Job) -> Bool { takes(job, @product.family, @size) }
 
-pub fn Prospect.needs_sending(self) -> Bool { @cutter.state == :in_stock and @cutter.is_worn }
+pub fn Prospect.needs_sending(self) -> Bool {
+  @cutter is some(cutter) and cutter.state == :in_stock and cutter.is_worn
+}
 
 // Runs the job a day at a time, and returns the day on which it takes each sharp cutter.
 pub fn days_of_need(outlook: Outlook, job: Job) -> List<Int> {
@@ -244,30 +289,38 @@ pub fn best_by_trial(outlook: Outlook, prospects: [Prospect], may_buy: Bool) -> 
     }
   })
 
-  best_way(prospects.sorted_by(prospect => prospect.day), edit wants)
+  var known = Known()
+  best_way(prospects.sorted_by(prospect => prospect.day), edit wants, edit known)
 }
 
 data Want { job: Job, days: List<Int>, new_cost: Int? }
 
+// The best way on from each point that's been tried, by the cutters and the needs that were left.
+type Known = Map<(Int, List<List<Int>>), Outcome>
+
 // The cutters come soonest first, so each that goes to a job can take the earliest need that it's
 // in time for.
-fn best_way(prospects: [Prospect], edit wants: List<Want>) -> Outcome {
+fn best_way(prospects: [Prospect], edit wants: List<Want>, edit known: Known) -> Outcome {
   prospect = prospects.first() else return Outcome {
     unmet: wants.filter(want => want.new_cost is none).flat_map(want => want.days).sorted(),
     cost: wants.sum(want => want.days.size * (want.new_cost else 0)),
   }
 
+  point = (Int(prospects.size), wants.map(want => want.days))
+  if known.get(point) is some(outcome) { return outcome }
+
   price = if prospect.needs_sending() { share_of(prospect.product.regrind_price, 1) } else { 0 }
-  var best = best_way(prospects[1..], edit wants)
+  var best = best_way(prospects[1..], edit wants, edit known)
   for index in 0..wants.size {
     if not prospect.suits(wants[index].job) { continue }
     at = wants[index].days.find_where(day => day >= prospect.day) else continue
     day = wants[index].days.remove(at)
-    var outcome = best_way(prospects[1..], edit wants)
+    var outcome = best_way(prospects[1..], edit wants, edit known)
     wants[index].days.insert(at, day)
     outcome.cost += price
     if outcome.beats(best) { best = outcome }
   }
 
+  known[point] = best
   best
 }

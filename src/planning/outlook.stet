@@ -6,6 +6,7 @@ import server/row_ids { Id }
 import ../access { Jobs, Products }
 import ../jobs { Job }
 import ../lifecycle { Cutter, can_use, misfit }
+import ../orders { Order }
 import ../products { Product }
 import ../units { Diameter, Price, UnitCost }
 import ./buying
@@ -21,13 +22,16 @@ pub data Outlook {
   days: Days,
   jobs: List<Job>,
   cutters: List<Cutter>,
-  products: Map<Id<Products>, Product>,  // those of its cutters, and those that its jobs could buy
+  orders: List<Order>,                   // those with any outstanding
+  products: Map<Id<Products>, Product>,  // of its cutters and orders, and what its jobs could buy
   last_jobs: Map<Id<Jobs>, Job>,         // those that its cutters name, even if they've stopped
 }
 
 // They're primary keys, so this is true of whatever is loaded.
 pub spec fn Outlook.has_unique_ids(self) -> Bool {
-  @cutters.all_distinct(cutter => cutter.id) and @jobs.all_distinct(job => job.id)
+  @cutters.all_distinct(cutter => cutter.id)
+    and @jobs.all_distinct(job => job.id)
+    and @orders.all_distinct(order => order.id)
 }
 
 pub fn Outlook.date(self, day: Int) -> Date {
@@ -147,15 +151,15 @@ fn cutters_for(job: Job, days: Int, parts_left: Int) -> Int {
 // A family and a diameter.
 pub type PoolSize = (Text, Diameter)
 
-pub type Source = shelf(Cutter) | grinder(Cutter) | regrind(Cutter) | purchase(Job)
+pub type Source = shelf(Cutter) | grinder(Cutter) | regrind(Cutter) | order(Order) | purchase(Job)
 
-// A cutter as it will be once it's sharp, or any number of new ones for one job.
+// A cutter as it will be once it's sharp, one of an order's, or any number of new ones for one job.
 pub data Supply { source: Source, product: Product, diameter: Diameter, ready_day: Size }
 
 pub fn Supply.cutter(self) -> Cutter? {
   match @source {
     :shelf(cutter) | :grinder(cutter) | :regrind(cutter) => cutter
-    :purchase(_) => none
+    :order(_) | :purchase(_) => none
   }
 }
 
@@ -163,18 +167,23 @@ pub spec fn Supply.is_of(self, cutter_id: Int) -> Bool {
   @source is :shelf(cutter) | :grinder(cutter) | :regrind(cutter) and cutter.id == cutter_id
 }
 
+pub spec fn Supply.is_from_order(self, order_id: Int) -> Bool {
+  @source is :order(order) and order.id == order_id
+}
+
 // It's of this family and size, and is sharp in stock before `day` with nothing more being done.
 pub spec fn Supply.arrives_before(self, size: PoolSize, day: Int) -> Bool {
-  @source is :shelf(_) | :grinder(_)
+  @source is :shelf(_) | :grinder(_) | :order(_)
     and @product.family == size.0
     and @diameter == size.1
     and @ready_day < day
 }
 
-// What's still to be decided and paid for each. A regrind that's under way is already decided.
+// What's still to be decided and paid for each. An order, or a regrind that's under way, is
+// already decided.
 pub fn Supply.price(self) -> Price {
   match @source {
-    :shelf(_) | :grinder(_) => 0
+    :shelf(_) | :grinder(_) | :order(_) => 0
     :regrind(_) => @product.regrind_price
     :purchase(_) => @product.price
   }
@@ -208,6 +217,12 @@ pub spec fn Outlook.ready_day(self, cutter: Cutter) -> Int {
   }
 }
 
+// The first day on which the order's cutters can be counted on.
+pub spec fn Outlook.arrival_day(self, order: Order) -> Int {
+  due_in = time.days_between(@today, order.due_on)
+  if due_in >= 0 { due_in } else { 1 }
+}
+
 // All that the supply says is true of this workshop and its catalog.
 pub spec fn Outlook.vouches_for(self, supply: Supply) -> Bool {
   match supply.source {
@@ -216,6 +231,10 @@ pub spec fn Outlook.vouches_for(self, supply: Supply) -> Bool {
       and @products.get(cutter.product_id) == some(supply.product)
       and (supply.source is :grinder(_)) == (cutter.state == :away)
       and (supply.source is :regrind(_)) == (cutter.state == :in_stock and cutter.is_worn)
+    :order(order) => @orders.has(order)
+      and supply.ready_day == @arrival_day(order)
+      and @products.get(order.product_id) == some(supply.product)
+      and supply.diameter == supply.product.diameter_mm
     :purchase(_) => (any _, product in @products { product == supply.product })
       and supply.product.is_offered
       and supply.diameter == supply.product.diameter_mm
@@ -223,7 +242,7 @@ pub spec fn Outlook.vouches_for(self, supply: Supply) -> Bool {
 }
 
 pub fn Outlook.own_supplies(self) -> List<Supply> {
-  claim every supply in result { @vouches_for(supply) }
+  claim every supply in result { supply.cutter() is not none and @vouches_for(supply) }
   claim every id: Int {
     result.count(supply => supply.is_of(id)) <= @cutters.count(cutter => cutter.id == id)
   }
@@ -260,6 +279,46 @@ pub fn Outlook.supply_from(self, cutter: Cutter) -> Supply? {
     }
     :in_use | :scrapped => none
   }
+}
+
+pub spec fn Outlook.outstanding(self, order_id: Int) -> Int {
+  @orders.sum(order => if order.id == order_id { order.outstanding } else { 0 })
+}
+
+// How many cutters of this family and size are outstanding.
+pub spec fn Outlook.on_order(self, size: PoolSize) -> Int {
+  @orders.sum(order => if @is_for_size(order, size) { order.outstanding } else { 0 })
+}
+
+spec fn Outlook.is_for_size(self, order: Order, size: PoolSize) -> Bool {
+  @products.get(order.product_id) is some(product)
+    and product.family == size.0
+    and product.diameter_mm == size.1
+}
+
+// Returns a supply for each cutter that's outstanding.
+pub fn Outlook.ordered_supplies(self) -> List<Supply> {
+  claim every supply in result { supply.source is :order(_) and @vouches_for(supply) }
+  claim every id: Int {
+    result.count(supply => supply.is_from_order(id)) == @outstanding(id)
+  }
+
+  claim every size: PoolSize {
+    result.count(supply => supply.product.family == size.0 and supply.diameter == size.1)
+      == @on_order(size)
+  }
+
+  var supplies = List<Supply>()
+  for order in @orders { supplies.grow_by(order.outstanding, @supply_on(order)) }
+  supplies
+}
+
+fn Outlook.supply_on(self, order: Order) -> Supply {
+  product = @products.get(order.product_id) else panic("an order's product is loaded with it")
+
+  // One that's due today may yet come today, but one that's overdue can't be counted on to.
+  ready_day = Size.of(time.days_between(@today, order.due_on)) else 1
+  Supply { source: :order(order), product, diameter: product.diameter_mm, ready_day }
 }
 
 pub spec fn Supply.is_new_for(self, job: Job) -> Bool {
@@ -334,10 +393,16 @@ pub fn Outlook.allot(self, supplies: [Supply]) -> List<Allotment> {
       and can_use(allotment.job, allotment.supply.product.family, allotment.supply.diameter)
   }
 
-  // It uses each of the workshop's own cutters once at most, whether you count by id or by shelf.
+  // It uses each cutter that's owned or on order once at most, whether you count by id, by order or
+  // by shelf.
   claim every id: Int {
     result.count(allotment => allotment.supply.is_of(id))
       <= supplies.count(supply => supply.is_of(id))
+  }
+
+  claim every id: Int {
+    result.count(allotment => allotment.supply.is_from_order(id))
+      <= supplies.count(supply => supply.is_from_order(id))
   }
 
   claim every size: PoolSize {
@@ -373,6 +438,13 @@ pub fn Outlook.allot(self, supplies: [Supply]) -> List<Allotment> {
       <= supplies.count(supply => supply.is_of(id))
   } by {
     one_share_each(shares, ranked, supply => supply.is_of(id))
+  }
+
+  prove every id: Int {
+    shares.count(share => share.offer < ranked.size and ranked[share.offer].is_from_order(id))
+      <= supplies.count(supply => supply.is_from_order(id))
+  } by {
+    one_share_each(shares, ranked, supply => supply.is_from_order(id))
   }
 
   prove every size: PoolSize {
@@ -471,15 +543,23 @@ fn Outlook.takers_of(self, supply: Supply) -> List<Size> {
 }
 
 // Supplies are taken in this order, so the cheapest go first.
-fn Outlook.rank(self, supply: Supply) -> (UnitCost, Bool, Int, Int, Diameter) {
-  // A new cutter's price is spread over its life. At the same cost, one that's already owned wins.
+fn Outlook.rank(self, supply: Supply) -> (UnitCost, Int, Int, Int, Diameter) {
+  // A new cutter's price is spread over its life.
   cost = match supply.source {
-    :shelf(_) | :grinder(_) | :regrind(_) => units.cost_each(supply.price(), 1)
+    :shelf(_) | :grinder(_) | :regrind(_) | :order(_) => units.cost_each(supply.price(), 1)
     :purchase(job) => buying.life_on(job, supply.product).cost_per_use()
   }
 
+  // This settles a tie. Only orders part a free regrind from the cutters that are sharp or away.
+  precedence = match supply.source {
+    :shelf(_) | :grinder(_) => 0
+    :order(_) => 1
+    :regrind(_) => if @orders.is_empty() { 0 } else { 2 }
+    :purchase(_) => 3
+  }
+
   // Cutters that suit few jobs choose first, and small ones are used up before large.
-  (cost, supply.source is :purchase(_), supply.ready_day, @takers_of(supply).size, supply.diameter)
+  (cost, precedence, supply.ready_day, @takers_of(supply).size, supply.diameter)
 }
 
 pub data Coverage is Json {

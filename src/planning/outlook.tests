@@ -88,8 +88,11 @@ test "any workshop meets all the needs that it could, spends the least, and goes
   mixed: Mixed,
 ) {
   (outlook, may_buy) = (mixed.outlook(), each(true, false))
-  allotments =
-    outlook.allot(outlook.own_supplies() + if may_buy { outlook.purchases() } else { [] })
+  allotments = outlook.allot(
+    outlook.own_supplies()
+      + outlook.ordered_supplies()
+      + if may_buy { outlook.purchases() } else { [] }
+  )
   on_time = allotments.filter(allotment => not allotment.is_late())
   var unmet = outlook.jobs.flat_map(job => generated.days_of_need(outlook, job)).sorted()
   for allotment in on_time {
@@ -103,7 +106,7 @@ test "any workshop meets all the needs that it could, spends the least, and goes
   cost = on_time.sum(allotment => {
     product = allotment.supply.product
     allotment.count * match allotment.supply.source {
-      :shelf(_) | :grinder(_) => 0
+      :shelf(_) | :grinder(_) | :order(_) => 0
       :regrind(_) => generated.share_of(product.regrind_price, 1)
       :purchase(_) => generated.cost_per_use(allotment.job, product)
     }

@@ -18,6 +18,7 @@ pub data Plan is Json {
   cost: Money,  // of the batches and the purchases together
   regrind_batches: List<Batch>,
   purchases: List<Purchase>,
+  from_orders: List<FromOrder>,
   reassign: List<Reassignment>,
   replace: List<Replacement>,
   hold: List<Hold>,
@@ -48,6 +49,9 @@ pub data Purchase is Json {
   lifetime_cost_per_part: UnitCost,  // with all the regrinds that this job could use
 }
 
+// How many of an order's outstanding cutters are expected to go to a job.
+pub data FromOrder is Json { order_id: Int, job_id: Id<Jobs>, quantity: Int }
+
 // When one of the workshop's own cutters is expected to go to a job.
 pub data Issue is Json { cutter_id: Int, job_id: Id<Jobs>, on: Date }
 
@@ -59,6 +63,7 @@ pub fn plan(outlook: Outlook) -> Plan {
 
   claim every line in result.issues { can_be_issued(outlook, line) }
   claim every line in result.purchases { can_be_bought(outlook, line) }
+  claim every line in result.from_orders { can_be_drawn(outlook, line) }
   claim if outlook.has_unique_ids() {
     every line in result.reassign { triage.can_be_moved(outlook, line) }
   }
@@ -83,6 +88,10 @@ pub fn plan(outlook: Outlook) -> Plan {
     every issue in result.issues { result.agrees_with(issue) }
   }
 
+  claim every id: Int {
+    drawn_from(result.from_orders, id) <= outlook.outstanding(id)
+  }
+
   // A worn cutter is only issued if it's also sent for regrinding.
   claim every cutter in outlook.cutters {
     if outlook.has_unique_ids() and cutter.state == :in_stock and cutter.is_worn {
@@ -104,11 +113,13 @@ pub fn plan(outlook: Outlook) -> Plan {
     }
   }
 
-  allotments = outlook.allot(outlook.own_supplies() + outlook.purchases())
+  allotments =
+    outlook.allot(outlook.own_supplies() + outlook.ordered_supplies() + outlook.purchases())
   proof each_is_allotted_once(outlook, allotments)
   proof worn_is_reground(outlook, allotments)
   regrind_batches = batches(outlook, allotments)
   purchases = purchases_for(outlook, allotments)
+  from_orders = from_orders_for(outlook, allotments)
   advice = triage.triage(outlook, allotments)
   planned_issues = issues(outlook, allotments)
 
@@ -121,7 +132,9 @@ pub fn plan(outlook: Outlook) -> Plan {
   }
 
   prove every job in outlook.jobs {
-    planned_issues.count(line => line.job_id == job.id) + bought_for(purchases, job.id)
+    planned_issues.count(line => line.job_id == job.id)
+          + bought_for(purchases, job.id)
+          + drawn_for(from_orders, job.id)
         == allotted_to(allotments, job.id)
       and on_time_for(allotments, job.id) <= allotted_to(allotments, job.id)
   } by {
@@ -134,6 +147,7 @@ pub fn plan(outlook: Outlook) -> Plan {
     cost: regrind_batches.sum(batch => batch.cost) + purchases.sum(purchase => purchase.cost),
     regrind_batches,
     purchases,
+    from_orders,
     reassign: advice.reassign,
     replace: advice.replace,
     hold: advice.hold,
@@ -297,6 +311,29 @@ fn purchase_of(outlook: Outlook, group: [Allotment]) -> Purchase {
     cost_per_part: cost_each(cost, parts),
     lifetime_cost_per_part: cost_each(life.cost, life.parts),
   }
+}
+
+fn from_orders_for(outlook: Outlook, allotments: [Allotment]) -> List<FromOrder> {
+  proved require every allotment in allotments { outlook.allows(allotment) }
+  claim every line in result { can_be_drawn(outlook, line) }
+  claim every id: Int {
+    drawn_from(result, id) == allotments.count(allotment => allotment.supply.is_from_order(id))
+  }
+
+  claim every id: Id<Jobs> {
+    drawn_for(result, id) == allotments.count(allotment => is_ordered_for(allotment, id))
+  }
+
+  var quantities = Map<(Int, Id<Jobs>), Int>()
+  for allotment in allotments {
+    if allotment.supply.source is :order(order) {
+      quantities.increment((order.id, allotment.job.id))
+    }
+  }
+
+  quantities
+    .map((ids, quantity) => FromOrder { order_id: ids.0, job_id: ids.1, quantity })
+    .sorted_by(line => (line.order_id, line.job_id.value))
 }
 
 fn cost_of(allotments: [Allotment]) -> Money {

@@ -2,7 +2,9 @@ import ../jobs { Job }
 import ../lifecycle { Cutter, Step }
 import ../products { Product }
 import ../samples { away, end_mill, march, sharp, slotting, workshop, worn }
-import ./generated { Mixed, Prospect, cutter_with, date_of, job_with, prospect_of, share_of }
+import ./generated {
+  Mixed, Prospect, cutter_with, date_of, day_of, job_with, prospect_of, share_of,
+}
 
 fn Plan.reground(self) -> List<Int> {
   @regrind_batches.flat_map(batch => batch.cutters.map(line => line.cutter_id)).sorted()
@@ -252,29 +254,79 @@ test "any plan can be carried out, on the days that it says" (mixed: Mixed) {
   expect result.issues.map(issue => (issue.on, issue.cutter_id)).is_sorted()
 }
 
-test "a job that can buy gets a cutter on just the days it needs one, and no job gets extra" (
+// Returns the day on which each cutter that's ordered or bought for the job can be there.
+fn Plan.new_arrivals(self, outlook: Outlook, job: Job) -> List<Int> {
+  ordered = @from_orders.filter(line => line.job_id == job.id).flat_map(line => {
+    prospect = generated.prospect_on(outlook, generated.order_with(outlook, line.order_id))
+    expect prospect.suits(job)
+    List.filled(line.quantity, prospect.day)
+  })
+
+  bought =
+    @purchases.filter(line => line.job_id == job.id).flat_map(line => List.filled(line.quantity, 0))
+  (ordered + bought).sorted()
+}
+
+// The same for all of the job's cutters, soonest first.
+fn Plan.arrivals(self, outlook: Outlook, job: Job) -> List<Int> {
+  own = @issues.filter(issue => issue.job_id == job.id).map(issue => arrival(outlook, issue).day)
+  (own + @new_arrivals(outlook, job)).sorted()
+}
+
+// Returns the cutters that are owned or on order, and that no job is given.
+fn Plan.unused(self, outlook: Outlook) -> List<Prospect> {
+  own = outlook.cutters.filter(cutter => @issues.all(issue => issue.cutter_id != cutter.id))
+  own.filter_map(cutter => prospect_of(outlook, cutter)) + outlook.orders.flat_map(order => {
+    drawn = @from_orders.filter(line => line.order_id == order.id).sum(line => line.quantity)
+    expect drawn <= order.outstanding
+    List.filled(order.outstanding - drawn, generated.prospect_on(outlook, order))
+  })
+}
+
+test "a job runs out on the first day that too few of its cutters can be there, and gets no extra" (
   mixed: Mixed,
 ) {
   outlook = mixed.outlook()
   result = plan(outlook)
   expect result.jobs.map(coverage => coverage.job_id) == outlook.jobs.map(job => job.id)
   for index, job in outlook.jobs {
+    (needs, arrivals) = (generated.days_of_need(outlook, job), result.arrivals(outlook, job))
+    expect arrivals.size <= needs.size and result.jobs[index].cutters_needed == needs.size
+    short_on =
+      needs.first_where(day => arrivals.count(it => it <= day) < needs.count(it => it <= day))
+    expect result.jobs[index].runs_out_on == short_on.map(day => date_of(day))
+    if generated.products_for(outlook, job).is_empty() {
+      expect result.purchases.all(line => line.job_id != job.id)
+    } else {
+      expect arrivals.size == needs.size and short_on is none
+    }
+  }
+}
+
+test "a job that doesn't run out gets a cutter on just the days it needs one" (mixed: Mixed) {
+  outlook = mixed.outlook()
+  result = plan(outlook)
+  for index, job in outlook.jobs {
     coverage = result.jobs[index]
-    var unmet = generated.days_of_need(outlook, job).map(day => date_of(day))
-    own = result.issues.filter(issue => issue.job_id == job.id)
-    expect own.size <= unmet.size and coverage.cutters_needed == unmet.size
-    for issue in own {
-      if unmet.find(issue.on) is some(at) { unmet.remove(at) }
+    if coverage.runs_out_on is not none { continue }
+    expect coverage.cutters_on_time == coverage.cutters_needed
+
+    var left = generated.days_of_need(outlook, job)
+    for issue in result.issues.filter(line => line.job_id == job.id) {
+      left.remove(left.find(day_of(issue.on)) else panic("it needs none on {issue.on}"))
     }
 
+    arrivals = result.new_arrivals(outlook, job)
+    expect arrivals.size == left.size
+    for turn, day in arrivals { expect day <= left[turn] }
+
+    // Only cutters from orders can come ahead of the first that's bought.
+    var ahead = result.from_orders.filter(line => line.job_id == job.id).sum(line => line.quantity)
     bought = result.purchases.filter(line => line.job_id == job.id)
-    if generated.products_for(outlook, job).is_empty() {
-      expect bought.is_empty() and coverage.runs_out_on == unmet.first()
-    } else {
-      expect coverage.runs_out_on is none and coverage.cutters_on_time == coverage.cutters_needed
-      expect own.size + unmet.size == coverage.cutters_needed
-      expect bought.map(line => (line.quantity, line.needed_on))
-        == unmet.first_items(1).map(date => (unmet.size, date))
+    expect bought.size <= 1
+    for line in bought {
+      expect left[..=ahead].has(day_of(line.needed_on))
+      ahead += line.quantity
     }
   }
 }
@@ -288,13 +340,13 @@ test "no job waits for a cutter while one that the plan leaves unused could be t
   for _, edit product in outlook.products { product.is_offered = false }
 
   result = plan(outlook)
-  unused = generated.prospects(outlook)
-    .filter(prospect => result.issues.all(issue => issue.cutter_id != prospect.cutter.id))
-  for issue in result.issues {
-    job = job_with(outlook, issue.job_id)
-    is_late = generated.days_of_need(outlook, job).all(day => date_of(day) != issue.on)
-    for prospect in unused {
-      expect not (is_late and prospect.suits(job) and date_of(prospect.day) < issue.on)
+  unused = result.unused(outlook)
+  for job in outlook.jobs {
+    arrivals = result.arrivals(outlook, job)
+    soonest = unused.filter(prospect => prospect.suits(job)).map(prospect => prospect.day).min()
+      else continue
+    for turn, need in generated.days_of_need(outlook, job) {
+      expect turn < arrivals.size and arrivals[turn] <= max(need, soonest)
     }
   }
 }
@@ -305,10 +357,11 @@ test "no job stands idle while a cutter that it's been given is on the shelf" (m
 
   result = plan(outlook)
   for job in outlook.jobs {
-    needs = generated.days_of_need(outlook, job)
+    (needs, new) = (generated.days_of_need(outlook, job), result.new_arrivals(outlook, job))
     own = result.issues.filter(issue => issue.job_id == job.id)
     for day in 0..outlook.days {
-      is_idle = own.count(issue => issue.on <= date_of(day)) < needs.count(need => need <= day)
+      had = own.count(issue => issue.on <= date_of(day)) + new.count(it => it <= day)
+      is_idle = had < needs.count(need => need <= day)
       for issue in own {
         expect not (is_idle and arrival(outlook, issue).day <= day and date_of(day) < issue.on)
       }
@@ -316,17 +369,26 @@ test "no job stands idle while a cutter that it's been given is on the shelf" (m
   }
 }
 
+// Returns the needs that the cutters which come on `day` are taken for, by a job that runs out.
+fn Plan.turns_on(self, outlook: Outlook, job: Job, day: Int) -> List<Int> {
+  (needs, arrivals) = (generated.days_of_need(outlook, job), @arrivals(outlook, job))
+  needs[arrivals.count(it => it < day)..arrivals.count(it => it <= day)]
+}
+
 test "any job that runs out takes its cutters as they come, for its needs in order" (mixed: Mixed) {
   outlook = mixed.outlook()
   result = plan(outlook)
   for coverage in result.jobs {
     if coverage.runs_out_on is none { continue }
-    own = result.issues
-      .filter(issue => issue.job_id == coverage.job_id)
-      .sorted_by(issue => (arrival(outlook, issue).day, issue.on))
-    given = own.map(issue => arrival(outlook, issue))
-    days = generated.days_in_turn(outlook, job_with(outlook, coverage.job_id), given)
-    expect own.map(issue => issue.on) == days.map(day => date_of(day))
+    job = job_with(outlook, coverage.job_id)
+    own = result.issues.filter(issue => issue.job_id == job.id)
+    for day, together in own.group_by(issue => arrival(outlook, issue).day) {
+      var turns = result.turns_on(outlook, job, day).map(need => date_of(max(need, day)))
+      for issue in together {
+        expect turns.has(issue.on)
+        turns.remove(turns.find(issue.on) else panic("it has that day"))
+      }
+    }
   }
 }
 

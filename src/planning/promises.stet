@@ -39,6 +39,17 @@ spec fn can_be_bought(outlook: Outlook, line: Purchase) -> Bool {
   }
 }
 
+// The line names one of the workshop's orders, and an active job that takes its product new.
+spec fn can_be_drawn(outlook: Outlook, line: FromOrder) -> Bool {
+  line.quantity > 0 and any order in outlook.orders {
+    order.id == line.order_id
+      and outlook.products.get(order.product_id) is some(product)
+      and any job in outlook.jobs {
+        job.id == line.job_id and can_use(job, product.family, product.diameter_mm)
+      }
+  }
+}
+
 // The cutter is issued, replaced or held once at most. It's reground or reassigned once at most,
 // and not if it's replaced or held.
 spec fn Plan.has_one_use_for(self, id: Int) -> Bool {
@@ -71,6 +82,16 @@ spec fn bought_for(lines: [Purchase], job_id: Id<Jobs>) -> Int {
   lines.sum(line => if line.job_id == job_id { line.quantity } else { 0 })
 }
 
+spec fn drawn_from(lines: [FromOrder], order_id: Int) -> Int {
+  lines.sum(line => if line.order_id == order_id { line.quantity } else { 0 })
+}
+
+spec fn drawn_for(lines: [FromOrder], job_id: Id<Jobs>) -> Int {
+  lines.sum(line => if line.job_id == job_id { line.quantity } else { 0 })
+}
+
 spec fn Plan.cutters_for(self, job_id: Id<Jobs>) -> Int {
-  @issues.count(line => line.job_id == job_id) + bought_for(@purchases, job_id)
+  @issues.count(line => line.job_id == job_id)
+    + bought_for(@purchases, job_id)
+    + drawn_for(@from_orders, job_id)
 }

@@ -6,6 +6,7 @@ import server/verbs { Verbs }
 import ../access { Attendant, Pass }
 import ../jobs { Job }
 import ../lifecycle { Cutter }
+import ../orders { Order }
 import ../products { Product }
 import ./forecast { Forecast }
 import ./outlook { Days, Outlook }
@@ -36,11 +37,14 @@ fn show_plan(caller: Attendant, request: http.Request, horizon: Horizon) -> Plan
 fn load(edit tx: Tx, pass: Pass, horizon: Horizon) -> Outlook {
   active = access.jobs(pass).where("is_active")
   unscrapped = access.cutters(pass).where("state <> 'scrapped'")
+  open = access.open_orders(pass)
   jobs = tx.all<Job>("select * from {active} order by id")
   cutters = tx.all<Cutter>("select * from {unscrapped} order by id")
+  orders = tx.all<Order>("select * from {open} order by id")
   catalog = tx.all<Product>("""
     select * from {access.products()}
     where id in (select cutter.product_id from {unscrapped})
+      or id in (select purchase_order.product_id from {open})
       or family in (select job.family from {active})
     order by id
     """)
@@ -53,6 +57,7 @@ fn load(edit tx: Tx, pass: Pass, horizon: Horizon) -> Outlook {
     days: horizon.days else default_days(cutters, catalog),
     jobs,
     cutters,
+    orders,
     products: Map.of(catalog, product => (product.id, copy product)),
     last_jobs: Map.of(last_jobs, job => (job.id, copy job)),
   }

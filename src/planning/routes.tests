@@ -117,3 +117,16 @@ test "a cutter that's away keeps the size and the day it was sent with, when the
     expect acme.get("/costs").json_at("regrinds") == "18.00"
   })
 }
+
+test "an order has a pool though no job or cutter is of its family, until it's cancelled" {
+  with_server(() => {
+    acme = add_shop("Acme")
+    _ = created(acme.order(created(scenes.offer_product("EM12")), 4))
+    expect acme.get("/forecast").body
+      == `{"from":"2027-03-01","days":7,"sizes":[{"family":"end mill","diameter_mm":12.000,`
+        + `"job_ids":[],"sharp":0,"in_use":0,"away":0,"worn":0,"on_order":4,"usable":0,`
+        + `"shelf":[{"on":"2027-03-01","cutters":4}]}],"jobs":[]}`
+    expect acme.get("/plan").json_at("from_orders") == "[]"
+    expect acme.cancel(1).status() == 200 and acme.get("/forecast").json_at("sizes") == "[]"
+  })
+}

@@ -1,11 +1,10 @@
 // When jobs run out, and what a forecast and a plan each say of the same workshop.
-import time { Date }
 import ../jobs { Job }
 import ../lifecycle { Cutter }
 import ../products { Product }
-import ../samples { away, end_mill, in_use, sharp, slotting, workshop, worn }
+import ../samples { away, end_mill, in_use, order, sharp, slotting, workshop, worn }
 import ./forecast { Pool, forecast }
-import ./generated { date_of }
+import ./generated { date_of, day_of }
 import ./outlook { Coverage, Days, Outlook }
 import ./plan { Plan, plan }
 
@@ -17,8 +16,6 @@ fn fussy() -> Job { slotting(2, 11.9, 12) }
 fn mill(is_offered: Bool = true) -> Product {
   Product { ..end_mill(), regrind_days: 2, is_offered }
 }
-
-fn day_of(date: Date) -> Int { time.days_between(date_of(0), date) }
 
 fn issued(id: Int, job: Job, days_ago: Int) -> Cutter { in_use(id, 12, job, date_of(-days_ago)) }
 
@@ -99,4 +96,75 @@ test "a job that has run out takes its cutters in the order that they come, as i
   expect result.cost == 15
   expect result.schedule() == ["cutter 1 to job 1 on day 2", "cutter 2 to job 1 on day 10"]
   expect result.jobs.map(job => job.summary()) == ["2 of 3, out on day 0"]
+}
+
+// ## Orders
+
+fn Plan.drawn(self) -> List<Text> {
+  @from_orders.map(line => "{line.quantity} of order {line.order_id} to job {line.job_id.value}")
+}
+
+test "cutters on order aren't usable yet, but reach the shelf on their day and meet needs" {
+  cutters = [issued(1, tolerant(), 0), sharp(2, 12)]
+  outlook = workshop([tolerant()], cutters, [mill()], days: 21, orders: [order(1, 1, date_of(14))])
+  [pool] = forecast(outlook).sizes else panic("there's one size")
+  expect (pool.sharp, pool.in_use, pool.on_order, pool.usable) == (1, 1, 1, 2)
+  expect pool.levels() == [(0, 1), (10, 0), (14, 1), (20, 0)]
+  result = plan(outlook)
+  expect result.cost == 0 and result.drawn() == ["1 of order 1 to job 1"]
+}
+
+test "a plan buys rather than wait for an order, unless there's nothing to buy" {
+  cutters = [issued(1, tolerant(), 0), sharp(2, 12)]
+  var outlook =
+    workshop([tolerant()], cutters, [mill()], days: 21, orders: [order(1, 1, date_of(25))])
+  expect forecast_for(outlook, 21) == ["1 of 2, out on day 20"]
+  buying = plan(outlook)
+  expect buying.purchases.map(line => line.quantity) == [1] and buying.drawn() == []
+  expect buying.jobs[0].summary() == "2 of 2"
+
+  for _, edit product in outlook.products { product.is_offered = false }
+  waiting = plan(outlook)
+  expect waiting.purchases.is_empty() and waiting.drawn() == ["1 of order 1 to job 1"]
+  expect waiting.jobs[0].summary() == "1 of 2, out on day 20"
+}
+
+test "an order that's due today counts for today, and an overdue one for tomorrow" {
+  (due_in, expected) = each((0, "1 of 1"), (-1, "0 of 1, out on day 0"))
+  outlook =
+    workshop([tolerant()], [], [mill(is_offered: false)], 10, [order(1, 1, date_of(due_in))])
+  expect forecast_for(outlook, 10) == [expected]
+  result = plan(outlook)
+  expect result.purchases.is_empty() and result.drawn() == ["1 of order 1 to job 1"]
+  expect result.jobs[0].summary() == expected
+}
+
+test "an order goes to the job that only it suits, and any more of it saves a regrind" {
+  cutters = [
+    issued(1, tolerant(), 5),
+    issued(2, fussy(), 5),
+    issued(3, fussy(), 5),
+    worn(4, 12),
+    worn(5, 12),
+  ]
+  var outlook = workshop([tolerant(), fussy()], cutters, [mill()], 16, [order(1, 1, date_of(14))])
+  one = plan(outlook)
+  expect one.schedule() == ["cutter 4 to job 1 on day 5", "cutter 5 to job 1 on day 15"]
+  expect one.cost == 30 and one.purchases.is_empty() and one.drawn() == ["1 of order 1 to job 2"]
+
+  outlook.orders = [order(1, 2, date_of(14))]
+  two = plan(outlook)
+  expect two.cost == 15 and two.hold.map(line => "{line.reason}") == ["not_needed"]
+  expect two.drawn() == ["1 of order 1 to job 1", "1 of order 1 to job 2"]
+}
+
+test "in a tie, an order comes after a cutter that's away, and before a free regrind or purchase" {
+  free = Product { ..mill(), price: 0, regrind_price: 0 }
+  cutters = [issued(1, tolerant(), 0), worn(2, 12), away(3, 12, date_of(8))]
+  var outlook = workshop([tolerant()], cutters, [free], 14, [order(1, 1, date_of(5))])
+  expect plan(outlook).schedule() == ["cutter 3 to job 1 on day 10"]
+  expect plan(Outlook { ..outlook, orders: [] }).schedule() == ["cutter 2 to job 1 on day 10"]
+
+  _ = outlook.cutters.pop()
+  expect plan(outlook).drawn() == ["1 of order 1 to job 1"]
 }

@@ -25,7 +25,8 @@ spec fn is_counted(supply: Supply, size: PoolSize, place: Place) -> Bool {
   supply.product.family == size.0 and supply.diameter == size.1 and match supply.source {
     :shelf(_) => place == :sharp
     :regrind(_) => place == :worn
-    :grinder(_) | :purchase(_) => place == :away
+    :grinder(_) => place == :away
+    :order(_) | :purchase(_) => place == :on_order
   }
 }
 
@@ -77,7 +78,7 @@ proof fn count_kept(
 // A cutter that has left the shelf had arrived on it.
 proof fn issued_had_arrived(allotments: [Allotment], size: PoolSize, day: Int) {
   require every allotment in allotments {
-    allotment.count == 1 and allotment.supply.source is :shelf(_) | :grinder(_)
+    allotment.count == 1 and allotment.supply.source is :shelf(_) | :grinder(_) | :order(_)
   }
 
   claim 0
@@ -89,4 +90,5 @@ proof fn arrivals_are_counted(supplies: [Supply], size: PoolSize, day: Int) {
   claim supplies.count(supply => supply.arrives_before(size, day))
     <= supplies.count(supply => is_counted(supply, size, :sharp))
       + supplies.count(supply => is_counted(supply, size, :away))
+      + supplies.count(supply => is_counted(supply, size, :on_order))
 }

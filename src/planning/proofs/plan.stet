@@ -58,7 +58,11 @@ proof fn allotted_is_not_set_aside(advice: triage.Triage, allotments: [Allotment
 }
 
 spec fn is_own_for(allotment: Allotment, job_id: Id<Jobs>) -> Bool {
-  allotment.job.id == job_id and allotment.supply.source is not :purchase(_)
+  allotment.job.id == job_id and allotment.supply.source is not :order(_) | :purchase(_)
+}
+
+spec fn is_ordered_for(allotment: Allotment, job_id: Id<Jobs>) -> Bool {
+  allotment.job.id == job_id and allotment.supply.source is :order(_)
 }
 
 spec fn new_for(allotment: Allotment, job_id: Id<Jobs>) -> Int {
@@ -76,5 +80,6 @@ proof fn owned_or_bought(allotments: [Allotment], id: Id<Jobs>) {
 
   claim allotted_to(allotments, id)
     == allotments.count(allotment => is_own_for(allotment, id))
+      + allotments.count(allotment => is_ordered_for(allotment, id))
       + allotments.sum(allotment => new_for(allotment, id))
 }
