@@ -68,7 +68,7 @@ Jobs, orders, deliveries, cutters, batches and lines of history are each numbere
 
 **A forecast** supposes that nothing more is reground or bought. Each of its `sizes` counts the cutters that are `sharp`, `in_use`, `away`, `worn` and `on_order`. Those that are away or worn are counted at the size they should come back with. `usable` is the first three together, if an active job takes that size, and `shelf` is the sharp stock on each day that it changes. Its `jobs` say when each runs out.
 
-**A plan** has `regrind_batches` to send today and `purchases`, each with its `cost_per_part`. `from_orders` says how many of each order it counts on for each job. It lists the cutters to `reassign`, `replace` and `hold`, the `issues` that it expects, and any of its `jobs` that would still run out. It changes nothing. NOTES.md says what it assumes.
+**A plan** has `regrind_batches` to send today and `purchases`, each with its `cost_per_part`. A purchase is taken to be ordered today, and shows when it's `needed_on` and when it `arrives_on`. `from_orders` says how many of each order it counts on for each job. It lists the cutters to `reassign`, `replace` and `hold`, the `issues` that it expects, and any of its `jobs` that would still run out. It changes nothing. NOTES.md says what it assumes.
 
 **The cutters in use** on a job are taken to work in turn, as one stock of parts. One that has been returned counts for nothing, so what it made is charged to those that were in use beside it, and the estimate errs short. Where every part needs several cutters, enter each as a job of its own.
 

@@ -30,6 +30,7 @@ type Action =
   | follow_up(FollowUp)  // on the latest order
   | stop_or_start(job: Either)
   | change_terms(product: Either, loss: Several, regrind_days: Several, is_offered: Bool)
+  | change_lead(product: Either, days: Several)
 
 type FollowUp = deliver_one | reschedule(days_ahead: Several) | cancel
 
@@ -179,6 +180,13 @@ fn Maker.change_terms(edit self, index: Either, loss: Several, days: Several, is
   expect admin().patch("/products/{product.id.value}", terms.finish()).body == json.encode(product)
 }
 
+fn Maker.change_lead(edit self, index: Either, days: Several) {
+  edit product = @catalog[index]
+  product.lead_days = 3 * days
+  terms = json.object().put("lead_days", product.lead_days).finish()
+  expect admin().patch("/products/{product.id.value}", terms).body == json.encode(product)
+}
+
 fn Books.compare(self, maker: Maker) {
   (inventory, spent) = (@shop.get("/inventory"), @shop.get("/costs"))
   expect inventory.int_at("supplied") == @cutters.size
@@ -226,6 +234,7 @@ test "a workshop's counts, costs, forecast and plan follow from its own history 
         :stop_or_start(job) => books.stop_or_start(job)
         :change_terms(product, loss, days, is_offered) =>
           maker.change_terms(product, loss, days, is_offered)
+        :change_lead(product, days) => maker.change_lead(product, days)
       }
 
       books.compare(maker)

@@ -3,7 +3,7 @@
 import ../jobs { Job }
 import ../lifecycle { can_use, misfit }
 import ../products { Product }
-import ../units { Money, UnitCost }
+import ../units { Money, Price, UnitCost }
 
 // A new cutter's whole life on one job.
 pub data Life { regrinds: Int, cost: Money, parts: Int }
@@ -34,14 +34,43 @@ pub spec fn can_buy(job: Job, product: Product) -> Bool {
 }
 
 // Returns the product on offer that makes the job's parts most cheaply, over a cutter's life. Of
-// two that tie, it's the one with less to pay now.
+// two that tie, it's the one with less to pay now, and then the quicker.
 pub fn best_buy(job: Job, products: [Product]) -> Product? {
   claim (result is not none) == any product in products { can_buy(job, product) }
   claim if result is some(product) { products.has(product) and can_buy(job, product) }
 
-  products
-    .filter(
-      product => product.is_offered and misfit(job, product.family, product.diameter_mm) is none
-    )
-    .min_by(product => (life_on(job, product).cost_per_use(), product.price))
+  on_offer_for(job, products).min_by(product => (expense(job, product), product.lead_days))
+}
+
+fn expense(job: Job, product: Product) -> (UnitCost, Price) {
+  (life_on(job, product).cost_per_use(), product.price)
+}
+
+// Returns the products that are worth buying for the job, quickest first. Each is the best buy of
+// those that come as soon as it does.
+pub fn choices(job: Job, products: [Product]) -> List<Product> {
+  claim every choice in result { products.has(choice) and can_buy(job, choice) }
+  claim every product in products {
+    if can_buy(job, product) {
+      any choice in result { choice.lead_days <= product.lead_days }
+    }
+  }
+
+  var chosen = List<Product>()
+  for product in on_offer_for(job, products).sorted_by(product => product.lead_days) {
+    if chosen.last() is some(rival) {
+      if expense(job, rival) <= expense(job, product) { continue }
+      if rival.lead_days == product.lead_days { _ = chosen.pop() }
+    }
+
+    chosen.push(product)
+  }
+
+  chosen
+}
+
+fn on_offer_for(job: Job, products: [Product]) -> List<Product> {
+  products.filter(
+    product => product.is_offered and misfit(job, product.family, product.diameter_mm) is none
+  )
 }

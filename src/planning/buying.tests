@@ -25,3 +25,17 @@ test "of two that cost the same over their lives, the one with less to pay now i
   expect life_on(job, dear) == life_on(job, cheap)
   expect best_buy(job, each([dear, cheap], [cheap, dear])) == cheap
 }
+
+test "a product is only a choice if every quicker one is dearer, and the quicker wins a tie" {
+  job = slotting(1, 11, 12)
+  catalog = [(1, 60, 14), (2, 90, 3), (3, 60, 20), (4, 95, 5), (5, 80, 3), (6, 99, 0)].map(
+    ((id, price, lead_days)) => Product {
+      ..end_mill(id, price: units.Price(units.Money(price))),
+      lead_days,
+    }
+  )
+  for products in [catalog, catalog.reversed()] {
+    expect choices(job, products).map(product => product.id.value) == [6, 5, 1]
+    expect best_buy(job, products) == catalog[0]
+  }
+}

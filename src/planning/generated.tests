@@ -6,7 +6,7 @@ import ../access { Jobs }
 import ../jobs { Job }
 import ../lifecycle { Cutter }
 import ../orders { Order }
-import ../products { Product, RegrindDays }
+import ../products { LeadDays, Product, RegrindDays }
 import ../samples { march, workshop }
 import ../units { Diameter, Millimeters, Money, Price }
 import ./outlook { Days, Outlook }
@@ -32,6 +32,7 @@ data SmallProduct {
   price: Cents,
   regrind_price: Cents,
   regrind_days: RegrindDays,
+  lead_days: LeadDays?,
   offer: Few,  // One in three is discontinued.
 }
 
@@ -78,7 +79,7 @@ fn SmallProduct.build(self, id: Int) -> Product {
     price: price_of(@price),
     regrind_price: price_of(@regrind_price),
     regrind_days: @regrind_days,
-    lead_days: 0,
+    lead_days: @lead_days else 0,
     is_offered: @offer != 1,
   }
 }
@@ -278,14 +279,17 @@ pub fn Outcome.beats(self, other: Outcome) -> Bool {
   if @cost != other.cost { @cost < other.cost } else { @unmet > other.unmet }
 }
 
-// Tries every way to give `prospects` to the jobs, which buy what they still lack if they may.
+// Tries every way to give `prospects` to the jobs, which buy what they still lack if they may,
+// and if it can come in time.
 pub fn best_by_trial(outlook: Outlook, prospects: [Prospect], may_buy: Bool) -> Outcome {
   var wants = outlook.jobs.map(job => {
-    costs = products_for(outlook, job).map(product => cost_per_use(job, product))
+    products = if may_buy { products_for(outlook, job) } else { [] }
     Want {
       job,
       days: days_of_need(outlook, job),
-      new_cost: if may_buy { costs.min() } else { none },
+      new_costs: List.filled_by(outlook.days, day => {
+        products.filter(it => it.lead_days <= day).map(it => cost_per_use(job, it)).min()
+      }),
     }
   })
 
@@ -293,17 +297,18 @@ pub fn best_by_trial(outlook: Outlook, prospects: [Prospect], may_buy: Bool) -> 
   best_way(prospects.sorted_by(prospect => prospect.day), edit wants, edit known)
 }
 
-data Want { job: Job, days: List<Int>, new_cost: Int? }
+// `new_costs` has the least that a new cutter could cost, if one is to be there on each day.
+data Want { job: Job, days: List<Int>, new_costs: List<Int?> }
 
 // The best way on from each point that's been tried, by the cutters and the needs that were left.
 type Known = Map<(Int, List<List<Int>>), Outcome>
 
 // The cutters come soonest first, so each that goes to a job can take the earliest need that it's
-// in time for.
+// in time for, which is also the dearest to buy for.
 fn best_way(prospects: [Prospect], edit wants: List<Want>, edit known: Known) -> Outcome {
   prospect = prospects.first() else return Outcome {
-    unmet: wants.filter(want => want.new_cost is none).flat_map(want => want.days).sorted(),
-    cost: wants.sum(want => want.days.size * (want.new_cost else 0)),
+    unmet: wants.flat_map(want => want.days.filter(day => want.new_costs[day] is none)).sorted(),
+    cost: wants.sum(want => want.days.sum(day => want.new_costs[day] else 0)),
   }
 
   point = (Int(prospects.size), wants.map(want => want.days))

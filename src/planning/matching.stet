@@ -39,7 +39,14 @@ pub fn share_out(offers: [Offer], needs: [List<Size>]) -> List<Share> {
   claim every index, offer in offers { taken_from(result, index) <= offer.count }
   claim every job, days in needs { given_to(result, job) <= days.sum() }
 
-  // If an offer is ready today and has enough for everyone, its jobs get all they need, on time.
+  // If an offer has enough for everyone, its jobs get all they need.
+  claim every offer in offers {
+    every job, days in needs {
+      if offer.count >= total(needs) and offer.jobs.has(job) { given_to(result, job) == days.sum() }
+    }
+  }
+
+  // If it's also ready today, they get that on time.
   claim every offer in offers {
     every job, days in needs {
       if offer.ready_day == 0 and offer.count >= total(needs) and offer.jobs.has(job) {

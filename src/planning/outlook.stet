@@ -154,7 +154,13 @@ pub type PoolSize = (Text, Diameter)
 pub type Source = shelf(Cutter) | grinder(Cutter) | regrind(Cutter) | order(Order) | purchase(Job)
 
 // A cutter as it will be once it's sharp, one of an order's, or any number of new ones for one job.
-pub data Supply { source: Source, product: Product, diameter: Diameter, ready_day: Size }
+pub data Supply {
+  source: Source,
+  product: Product,
+  diameter: Diameter,
+  ready_day: Size,
+  undercut_by: Size = 0,  // for a purchase, how many slower ones cost the same at a lower price
+}
 
 pub fn Supply.cutter(self) -> Cutter? {
   match @source {
@@ -237,6 +243,7 @@ pub spec fn Outlook.vouches_for(self, supply: Supply) -> Bool {
       and supply.diameter == supply.product.diameter_mm
     :purchase(_) => (any _, product in @products { product == supply.product })
       and supply.product.is_offered
+      and supply.ready_day == supply.product.lead_days
       and supply.diameter == supply.product.diameter_mm
   }
 }
@@ -322,17 +329,18 @@ fn Outlook.supply_on(self, order: Order) -> Supply {
 }
 
 pub spec fn Supply.is_new_for(self, job: Job) -> Bool {
-  @source is :purchase(buyer)
-    and buyer.id == job.id
-    and @ready_day == 0
-    and can_use(job, @product.family, @diameter)
+  @source is :purchase(buyer) and buyer.id == job.id and can_use(job, @product.family, @diameter)
 }
 
 pub spec fn Outlook.can_buy_for(self, job: Job) -> Bool {
   any _, product in @products { buying.can_buy(job, product) }
 }
 
-// Returns the best new cutter for each job that can buy one.
+pub spec fn Outlook.can_buy_at_once_for(self, job: Job) -> Bool {
+  any _, product in @products { buying.can_buy(job, product) and product.lead_days == 0 }
+}
+
+// Returns the new cutters that each job could choose from, if they were ordered today.
 pub fn Outlook.purchases(self) -> List<Supply> {
   claim every supply in result { supply.source is :purchase(_) and @vouches_for(supply) }
   claim every job in @jobs {
@@ -341,10 +349,24 @@ pub fn Outlook.purchases(self) -> List<Supply> {
     }
   }
 
+  claim every job in @jobs {
+    if @can_buy_at_once_for(job) {
+      any supply in result { supply.is_new_for(job) and supply.ready_day == 0 }
+    }
+  }
+
   catalog = @products.values()
-  @jobs.filter_map(job => {
-    product = try buying.best_buy(job, catalog)
-    Supply { source: :purchase(job), product, diameter: product.diameter_mm, ready_day: 0 }
+  @jobs.flat_map(job => purchases_of(job, buying.choices(job, catalog)))
+}
+
+fn purchases_of(job: Job, choices: [Product]) -> List<Supply> {
+  costs = choices.map(product => buying.life_on(job, product).cost_per_use())
+  List.filled_by(choices.size, at => Supply {
+    source: :purchase(job),
+    product: choices[at],
+    diameter: choices[at].diameter_mm,
+    ready_day: choices[at].lead_days,
+    undercut_by: costs[at + 1..].count(cost => cost == costs[at]),
   })
 }
 
@@ -356,7 +378,7 @@ pub data Allotment {
   job: Job,
   day: Size,
   count: Size,
-  wanted_on: Size,  // when the job takes them if they're there, which is `day` unless it runs out
+  wanted_on: Size,  // the need that the first is taken for, which is `day` unless the job runs out
 }
 
 pub fn Allotment.is_late(self) -> Bool { @supply.ready_day > @day }
@@ -412,13 +434,21 @@ pub fn Outlook.allot(self, supplies: [Supply]) -> List<Allotment> {
     }
   }
 
-  // No job gets more than it needs, and one that can buy gets all of that on time.
+  // No job gets more than it needs. One that can buy gets all of that, and on time if it needn't
+  // wait.
   claim every job in @jobs {
     if @has_unique_ids() { allotted_to(result, job.id) <= @cutters_needed(job) }
   }
 
   claim every job in @jobs {
     if @has_unique_ids() and any supply in supplies { supply.is_new_for(job) } {
+      allotted_to(result, job.id) == @cutters_needed(job)
+    }
+  }
+
+  claim every job in @jobs {
+    if @has_unique_ids()
+        and any supply in supplies { supply.is_new_for(job) and supply.ready_day == 0 } {
       on_time_for(result, job.id) == @cutters_needed(job)
     }
   }
@@ -463,7 +493,7 @@ pub fn Outlook.allot(self, supplies: [Supply]) -> List<Allotment> {
     job: @jobs[share.job],
     day: share.day,
     count: share.count,
-    wanted_on: turns.get(share.offer) else share.day,
+    wanted_on: turns.get((share.offer, share.day)) else share.day,
   })
 
   prove every index, job in @jobs {
@@ -474,7 +504,7 @@ pub fn Outlook.allot(self, supplies: [Supply]) -> List<Allotment> {
 
   prove every index, job in @jobs {
     every at, supply in ranked {
-      if @has_unique_ids() and supply.is_new_for(job) {
+      if @has_unique_ids() and supply.is_new_for(job) and supply.ready_day == 0 {
         on_time_for(allotments, job.id) == @cutters_needed(job)
       }
     }
@@ -491,19 +521,28 @@ pub fn Outlook.allot(self, supplies: [Supply]) -> List<Allotment> {
 }
 
 // A job that runs out keeps nothing back for a later need. It takes its cutters in the order that
-// they come, for its needs in order of day. Returns the day of that need, by offer. Such a job
-// can't buy, so each of its offers is one cutter.
-fn turns_of_short_jobs(shares: [Share], offers: [Offer], needs: [List<Size>]) -> Map<Size, Size> {
-  var turns = Map<Size, Size>()
+// they come, for its needs in order of day. Returns the day of the first need that each share is
+// taken for, by its offer and its own day.
+fn turns_of_short_jobs(
+  shares: [Share],
+  offers: [Offer],
+  needs: [List<Size>],
+) -> Map<(Size, Size), Size> {
+  var turns = Map<(Size, Size), Size>()
   for job, given in shares.group_by(share => share.job) {
     on_time = given.filter(share => offers[share.offer].ready_day <= share.day)
     if on_time.sum(share => share.count) == needs[job].sum() { continue }
 
-    var waiting = copy needs[job], day: Size = 0
+    // its needs up to `day` that have no cutter yet
+    var day: Size = 0, waiting: Int = needs[job][0]
     for share in given.sorted_by(share => (offers[share.offer].ready_day, share.day)) {
-      while waiting[day] == 0 { day += 1 }
-      waiting[day] -= 1
-      turns[share.offer] = day
+      while waiting <= 0 {
+        day += 1
+        waiting += needs[job][day]
+      }
+
+      waiting -= share.count
+      turns[(share.offer, share.day)] = day
     }
   }
 
@@ -555,7 +594,7 @@ fn Outlook.rank(self, supply: Supply) -> (UnitCost, Int, Int, Int, Diameter) {
     :shelf(_) | :grinder(_) => 0
     :order(_) => 1
     :regrind(_) => if @orders.is_empty() { 0 } else { 2 }
-    :purchase(_) => 3
+    :purchase(_) => 3 + supply.undercut_by
   }
 
   // Cutters that suit few jobs choose first, and small ones are used up before large.

@@ -42,7 +42,8 @@ pub data Purchase is Json {
   product_id: Id<Products>,
   job_id: Id<Jobs>,
   quantity: Int,
-  needed_on: Date,  // when the job takes the first of them
+  needed_on: Date,   // the day of the first need that they're taken for, even if they come later
+  arrives_on: Date,  // if they're ordered today
   cost: Money,
   parts: Int,  // how many they'll make before they're first worn
   cost_per_part: UnitCost,
@@ -99,15 +100,21 @@ pub fn plan(outlook: Outlook) -> Plan {
     }
   }
 
-  // No job gets more cutters than it needs. One that can buy gets them all, and doesn't run out.
+  // No job gets more cutters than it needs. One that can buy gets them all, and doesn't run out if
+  // it can have them at once.
   claim every job in outlook.jobs {
     if outlook.has_unique_ids() { result.cutters_for(job.id) <= outlook.cutters_needed(job) }
   }
 
-  claim every index, job in outlook.jobs {
+  claim every job in outlook.jobs {
     if outlook.has_unique_ids() and outlook.can_buy_for(job) {
       result.cutters_for(job.id) == outlook.cutters_needed(job)
-        and result.jobs.get(index) is some(coverage)
+    }
+  }
+
+  claim every index, job in outlook.jobs {
+    if outlook.has_unique_ids() and outlook.can_buy_at_once_for(job) {
+      result.jobs.get(index) is some(coverage)
         and coverage.job_id == job.id
         and coverage.runs_out_on is none
     }
@@ -266,31 +273,31 @@ fn purchases_for(outlook: Outlook, allotments: [Allotment]) -> List<Purchase> {
 
   bought = allotments
     .filter(allotment => allotment.supply.source is :purchase(_))
-    .sorted_by(allotment => allotment.day)
+    .sorted_by(allotment => allotment.wanted_on)
   prove are_purchases(outlook, bought)
-  by_job = bought.group_by(allotment => allotment.job.id)
-  prove every _, group in by_job { are_purchases(outlook, group) }
+  by_line = bought.group_by(allotment => (allotment.job.id, allotment.supply.product.id))
+  prove every _, group in by_line { are_purchases(outlook, group) }
   prove every id: Id<Jobs> {
-    by_job.entry_list().sum(entry => entry.value.sum(allotment => new_for(allotment, id)))
+    by_line.entry_list().sum(entry => entry.value.sum(allotment => new_for(allotment, id)))
       == allotments.sum(allotment => new_for(allotment, id))
   } by {
     sum_by_groups(
       bought,
-      allotment => allotment.job.id,
-      by_job,
+      allotment => (allotment.job.id, allotment.supply.product.id),
+      by_line,
       allotment => new_for(allotment, id),
     )
   }
 
   prove every id: Id<Jobs> {
-    every job_id, group in by_job {
-      group[0].job.id == job_id
+    every ids, group in by_line {
+      group[0].job.id == ids.0
         and group.sum(allotment => new_for(allotment, id))
-          == if job_id == id { group.sum(allotment => allotment.count) } else { 0 }
+          == if ids.0 == id { group.sum(allotment => allotment.count) } else { 0 }
     }
   }
 
-  by_job.map((_, group) => purchase_of(outlook, group))
+  by_line.map((_, group) => purchase_of(outlook, group))
 }
 
 fn purchase_of(outlook: Outlook, group: [Allotment]) -> Purchase {
@@ -305,7 +312,8 @@ fn purchase_of(outlook: Outlook, group: [Allotment]) -> Purchase {
     product_id: first.supply.product.id,
     job_id: first.job.id,
     quantity: group.sum(allotment => allotment.count),
-    needed_on: outlook.date(first.day),
+    needed_on: outlook.date(first.wanted_on),
+    arrives_on: outlook.date(first.supply.ready_day),
     cost,
     parts,
     cost_per_part: cost_each(cost, parts),

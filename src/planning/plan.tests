@@ -10,6 +10,10 @@ fn Plan.reground(self) -> List<Int> {
   @regrind_batches.flat_map(batch => batch.cutters.map(line => line.cutter_id)).sorted()
 }
 
+fn Plan.runs_out(self, job: Job) -> Bool {
+  @jobs.any(coverage => coverage.job_id == job.id and coverage.runs_out_on is not none)
+}
+
 fn Plan.bought(self) -> Int { @purchases.sum(purchase => purchase.quantity) }
 
 test "new cutters bridge the days until a batch is back, and each has its cost per part" {
@@ -20,8 +24,8 @@ test "new cutters bridge the days until a batch is back, and each has its cost p
       + `{"cutter_id":3,"expected_mm":11.600,"job_id":1},{"cutter_id":2,"expected_mm":11.800,"job_id":1}],`
       + `"cost":30.00,"parts":200,"cost_per_part":0.1500}]`
   expect json.encode(result.purchases)
-    == `[{"product_id":1,"job_id":1,"quantity":1,"needed_on":"2027-03-05","cost":60.00,"parts":100,`
-      + `"cost_per_part":0.6000,"lifetime_cost_per_part":0.3000}]`
+    == `[{"product_id":1,"job_id":1,"quantity":1,"needed_on":"2027-03-05","arrives_on":"2027-03-01",`
+      + `"cost":60.00,"parts":100,"cost_per_part":0.6000,"lifetime_cost_per_part":0.3000}]`
   expect result.cost == 90 and result.jobs[0].runs_out_on is none
   expect result.issues.map(issue => (issue.cutter_id, issue.on))
     == [(1, march(1)), (3, march(9)), (2, march(13))]
@@ -262,8 +266,12 @@ fn Plan.new_arrivals(self, outlook: Outlook, job: Job) -> List<Int> {
     List.filled(line.quantity, prospect.day)
   })
 
-  bought =
-    @purchases.filter(line => line.job_id == job.id).flat_map(line => List.filled(line.quantity, 0))
+  bought = @purchases.filter(line => line.job_id == job.id).flat_map(line => {
+    lead_days = outlook.products[line.product_id].lead_days
+    expect line.arrives_on == date_of(lead_days)
+    List.filled(line.quantity, Int(lead_days))
+  })
+
   (ordered + bought).sorted()
 }
 
@@ -295,10 +303,11 @@ test "a job runs out on the first day that too few of its cutters can be there, 
     short_on =
       needs.first_where(day => arrivals.count(it => it <= day) < needs.count(it => it <= day))
     expect result.jobs[index].runs_out_on == short_on.map(day => date_of(day))
-    if generated.products_for(outlook, job).is_empty() {
-      expect result.purchases.all(line => line.job_id != job.id)
+    if generated.products_for(outlook, job).map(product => product.lead_days).min() is some(wait) {
+      expect arrivals.size == needs.size
+      expect result.jobs[index].cutters_on_time >= needs.count(day => day >= wait)
     } else {
-      expect arrivals.size == needs.size and short_on is none
+      expect result.purchases.all(line => line.job_id != job.id)
     }
   }
 }
@@ -320,31 +329,37 @@ test "a job that doesn't run out gets a cutter on just the days it needs one" (m
     expect arrivals.size == left.size
     for turn, day in arrivals { expect day <= left[turn] }
 
-    // Only cutters from orders can come ahead of the first that's bought.
+    // Only cutters from orders and from earlier purchases can come ahead of a purchase's first.
     var ahead = result.from_orders.filter(line => line.job_id == job.id).sum(line => line.quantity)
     bought = result.purchases.filter(line => line.job_id == job.id)
-    expect bought.size <= 1
     for line in bought {
-      expect left[..=ahead].has(day_of(line.needed_on))
+      expect left[..=ahead].has(day_of(line.needed_on)) and line.arrives_on <= line.needed_on
       ahead += line.quantity
     }
   }
 }
 
-test "no job waits for a cutter while one that the plan leaves unused could be there sooner" (
+// Returns the workshop as it was drawn, or with nothing on offer, so that more of its jobs wait.
+fn with_or_without_offers(mixed: Mixed) -> Outlook {
+  var outlook = mixed.outlook()
+  if each(true, false) {
+    for _, edit product in outlook.products { product.is_offered = false }
+  }
+
+  outlook
+}
+
+test "no job waits for a cutter while a new one, or one that's left unused, could be there sooner" (
   mixed: Mixed,
 ) {
-  var outlook = mixed.outlook()
-
-  // Jobs that buy don't wait.
-  for _, edit product in outlook.products { product.is_offered = false }
-
+  outlook = with_or_without_offers(mixed)
   result = plan(outlook)
   unused = result.unused(outlook)
   for job in outlook.jobs {
     arrivals = result.arrivals(outlook, job)
-    soonest = unused.filter(prospect => prospect.suits(job)).map(prospect => prospect.day).min()
-      else continue
+    others = unused.filter(prospect => prospect.suits(job)).map(prospect => prospect.day)
+      + generated.products_for(outlook, job).map(product => Int(product.lead_days))
+    soonest = others.min() else continue
     for turn, need in generated.days_of_need(outlook, job) {
       expect turn < arrivals.size and arrivals[turn] <= max(need, soonest)
     }
@@ -352,9 +367,7 @@ test "no job waits for a cutter while one that the plan leaves unused could be t
 }
 
 test "no job stands idle while a cutter that it's been given is on the shelf" (mixed: Mixed) {
-  var outlook = mixed.outlook()
-  for _, edit product in outlook.products { product.is_offered = false }
-
+  outlook = with_or_without_offers(mixed)
   result = plan(outlook)
   for job in outlook.jobs {
     (needs, new) = (generated.days_of_need(outlook, job), result.new_arrivals(outlook, job))
@@ -389,10 +402,15 @@ test "any job that runs out takes its cutters as they come, for its needs in ord
         turns.remove(turns.find(issue.on) else panic("it has that day"))
       }
     }
+
+    for line in result.purchases.filter(it => it.job_id == job.id) {
+      turns = result.turns_on(outlook, job, day_of(line.arrives_on))
+      expect turns[..=turns.size - line.quantity].has(day_of(line.needed_on))
+    }
   }
 }
 
-test "any plan's costs follow from the catalog, and it buys what's cheapest over its life" (
+test "any plan's costs follow from the catalog, and it buys the cheapest that's as quick" (
   mixed: Mixed,
 ) {
   outlook = mixed.outlook()
@@ -417,13 +435,50 @@ test "any plan's costs follow from the catalog, and it buys what's cheapest over
     expect line.lifetime_cost_per_part.units == share_of(life_cost, lives * job.parts_per_cutter)
     choices = generated.products_for(outlook, job)
     expect choices.has(product)
-    for other in choices {
-      expect (generated.cost_per_use(job, product), product.price)
-        <= (generated.cost_per_use(job, other), other.price)
+    for other in choices.filter(
+      it => date_of(it.lead_days) <= max(line.arrives_on, line.needed_on)
+    ) {
+      // A job that runs out may take a purchase for a later need than it was bought for.
+      if result.runs_out(job) and other.lead_days > product.lead_days { continue }
+      expect (generated.cost_per_use(job, product), product.price, product.lead_days)
+        <= (generated.cost_per_use(job, other), other.price, other.lead_days)
     }
+
+    expect result.purchases.count(it => it.job_id == job.id and it.product_id == product.id) == 1
 
     total += cost
   }
 
   expect result.cost == total and result.from == outlook.today and result.days == outlook.days
+}
+
+test "once a plan's batches are sent and its purchases ordered, it buys nothing more" (
+  mixed: Mixed,
+) {
+  var outlook = mixed.outlook()
+
+  // Most drawn jobs need a cutter today, so this gives each a quick product, for some a dear one.
+  if each(true, false) {
+    for index, job in outlook.jobs {
+      quick = Product { ..end_mill(index, job.max_diameter_mm), family: job.family }
+      outlook.products[quick.id] = quick
+    }
+  }
+
+  result = plan(outlook)
+  if outlook.jobs.any(job => result.runs_out(job)) { return }
+  for batch in result.regrind_batches {
+    for line in batch.cutters {
+      take_step(edit outlook, line.cutter_id, :send(1, batch.back_on))
+    }
+  }
+
+  for id, line in result.purchases {
+    product = outlook.products[line.product_id]
+    outlook.orders.push(samples.order(id, line.quantity, date_of(product.lead_days), product))
+  }
+
+  again = plan(outlook)
+  expect again.purchases.is_empty() and again.regrind_batches.is_empty()
+  expect again.jobs == result.jobs
 }

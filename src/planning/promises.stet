@@ -31,10 +31,12 @@ spec fn can_be_issued(outlook: Outlook, line: Issue) -> Bool {
   }
 }
 
-// The line names a product that's on offer, and an active job that takes it new.
+// The line names a product that's on offer, the day that it would come if it were ordered today,
+// and an active job that takes it new.
 spec fn can_be_bought(outlook: Outlook, line: Purchase) -> Bool {
   line.quantity > 0 and any _, product in outlook.products {
     product.id == line.product_id
+      and time.days_between(outlook.today, line.arrives_on) == product.lead_days
       and any job in outlook.jobs { job.id == line.job_id and buying.can_buy(job, product) }
   }
 }

@@ -1,8 +1,9 @@
 // When jobs run out, and what a forecast and a plan each say of the same workshop.
 import ../jobs { Job }
 import ../lifecycle { Cutter }
-import ../products { Product }
+import ../products { LeadDays, Product }
 import ../samples { away, end_mill, in_use, order, sharp, slotting, workshop, worn }
+import ../units { Price }
 import ./forecast { Pool, forecast }
 import ./generated { date_of, day_of }
 import ./outlook { Coverage, Days, Outlook }
@@ -14,7 +15,7 @@ fn tolerant() -> Job { slotting(1, 11, 12) }
 fn fussy() -> Job { slotting(2, 11.9, 12) }
 
 fn mill(is_offered: Bool = true) -> Product {
-  Product { ..end_mill(), regrind_days: 2, is_offered }
+  Product { ..end_mill(), regrind_days: 2, lead_days: 14, is_offered }
 }
 
 fn issued(id: Int, job: Job, days_ago: Int) -> Cutter { in_use(id, 12, job, date_of(-days_ago)) }
@@ -131,8 +132,7 @@ test "a plan buys rather than wait for an order, unless there's nothing to buy" 
 
 test "an order that's due today counts for today, and an overdue one for tomorrow" {
   (due_in, expected) = each((0, "1 of 1"), (-1, "0 of 1, out on day 0"))
-  outlook =
-    workshop([tolerant()], [], [mill(is_offered: false)], 10, [order(1, 1, date_of(due_in))])
+  outlook = workshop([tolerant()], [], [mill()], 10, [order(1, 1, date_of(due_in))])
   expect forecast_for(outlook, 10) == [expected]
   result = plan(outlook)
   expect result.purchases.is_empty() and result.drawn() == ["1 of order 1 to job 1"]
@@ -159,7 +159,7 @@ test "an order goes to the job that only it suits, and any more of it saves a re
 }
 
 test "in a tie, an order comes after a cutter that's away, and before a free regrind or purchase" {
-  free = Product { ..mill(), price: 0, regrind_price: 0 }
+  free = Product { ..mill(), price: 0, regrind_price: 0, lead_days: 0 }
   cutters = [issued(1, tolerant(), 0), worn(2, 12), away(3, 12, date_of(8))]
   var outlook = workshop([tolerant()], cutters, [free], 14, [order(1, 1, date_of(5))])
   expect plan(outlook).schedule() == ["cutter 3 to job 1 on day 10"]
@@ -167,4 +167,76 @@ test "in a tie, an order comes after a cutter that's away, and before a free reg
 
   _ = outlook.cutters.pop()
   expect plan(outlook).drawn() == ["1 of order 1 to job 1"]
+}
+
+// ## Lead times
+
+fn Plan.shopping(self) -> List<Text> {
+  @purchases.map(line => {
+    days = "for day {day_of(line.needed_on)}, on day {day_of(line.arrives_on)}"
+    "{line.quantity} of product {line.product_id.value} {days}"
+  })
+}
+
+fn other_mill(price: Price, lead_days: LeadDays) -> Product {
+  Product { ..mill(), id: end_mill(2).id, price, lead_days }
+}
+
+test "a cutter in stock bridges the wait for a new one" {
+  result = plan(workshop([tolerant()], [issued(1, tolerant(), 0), sharp(2, 12)], [mill()], 21))
+  expect result.schedule() == ["cutter 2 to job 1 on day 10"]
+  expect result.shopping() == ["1 of product 1 for day 20, on day 14"] and result.cost == 60
+}
+
+test "a job buys a dearer, quicker product for an early need, and a cheaper one for the rest" {
+  result = plan(workshop([tolerant()], [issued(1, tolerant(), 5)], [mill(), other_mill(90, 3)], 21))
+  expect result.shopping()
+    == ["1 of product 2 for day 5, on day 3", "1 of product 1 for day 15, on day 14"]
+  expect result.cost == 150 and result.jobs[0].summary() == "2 of 2"
+}
+
+test "of two that cost the same, the lower price wins where it's on time, and then the quicker" {
+  job = slotting(1, 11.6, 12)  // Both products cost it 90 for three uses.
+  catalog = [mill(), Product { ..other_mill(70, 3), regrind_price: 10 }]
+  expect plan(workshop([job], [issued(1, job, 5)], catalog, 21)).shopping()
+    == ["1 of product 2 for day 5, on day 3", "1 of product 1 for day 15, on day 14"]
+  expect plan(workshop([job], [issued(1, job, 5)], [mill(), other_mill(60, 3)], 21)).shopping()
+    == ["2 of product 2 for day 5, on day 3"]
+}
+
+test "a job that runs out while it waits for new cutters still gets as many as it needs" {
+  bare = plan(workshop([tolerant()], [], [mill()], 21))
+  expect bare.shopping() == ["3 of product 1 for day 0, on day 14"] and bare.cost == 180
+  expect bare.jobs[0].summary() == "1 of 3, out on day 0"
+
+  helped = plan(workshop([tolerant()], [worn(1, 12)], [mill()], 21))
+  expect helped.schedule() == ["cutter 1 to job 1 on day 2"]
+  expect helped.shopping() == ["2 of product 1 for day 10, on day 14"] and helped.cost == 135
+  expect helped.jobs[0].summary() == "2 of 3, out on day 0"
+}
+
+test "an unmet need takes the soonest cutter, and the cheaper of two that come together" {
+  for (regrind_days, regrind_price, due_in, expected) in [
+    (13, Price(99), 14, "regrind"),
+    (14, 15, 14, "order"),
+    (14, 15, 15, "regrind"),
+    (14, 99, 15, "purchase"),
+    (15, 0, 15, "purchase"),
+  ] {
+    catalog = [Product { ..mill(), regrind_days, regrind_price }]
+    result =
+      plan(workshop([tolerant()], [worn(1, 12)], catalog, 10, [order(1, 1, date_of(due_in))]))
+    taken = result.regrind_batches.map(_ => Text("regrind"))
+      + result.from_orders.map(_ => Text("order"))
+      + result.purchases.map(_ => Text("purchase"))
+    expect taken == [expected]
+  }
+}
+
+test "a late cutter goes to the job that has no other, though the one that can buy needs it first" {
+  small = slotting(2, 11, 11.8)
+  cutters = [in_use(1, 11.8, small, date_of(-9)), worn(2, 12)]
+  result = plan(workshop([tolerant(), small], cutters, [mill()], 2))
+  expect result.schedule() == ["cutter 2 to job 2 on day 2"]
+  expect result.shopping() == ["1 of product 1 for day 0, on day 14"]
 }
