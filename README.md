@@ -55,7 +55,7 @@ An *attendant* works at one workshop. *Grinders* and *managers* work for the mak
 | `POST W/cutters/:id/return` | attendant | `parts`, `is_worn` |
 | `POST W/cutters/:id/scrap` | attendant | `reason` |
 | `POST W/batches` | attendant | `cutter_ids` |
-| `GET W/forecast`, `W/plan` | attendant | `?days=`, up to 90. The default is a week more than the longest regrind of the workshop's cutters |
+| `GET W/forecast`, `W/plan` | attendant | `?days=`, up to 90. The default is a week more than the longest regrind of the workshop's cutters, or than the lead time of any active job's cheapest product on offer, if that's longer |
 | `GET /grinding` | grinder | `?batch_id=`. It lists every workshop's cutters that are away |
 | `POST W/cutters/:id/regrind` | grinder | `diameter_mm` |
 | `POST W/cutters/:id/reject` | grinder | `reason` |

@@ -9,6 +9,7 @@ import ./jobs { Job }
 import ./lifecycle { Cutter, State, Step }
 import ./orders { Order }
 import ./planning/forecast
+import ./planning/generated
 import ./planning/outlook { Outlook }
 import ./planning/plan
 import ./products { Product }
@@ -200,7 +201,14 @@ fn Books.compare(self, maker: Maker) {
   expect spent.int_at("parts") == @parts
 
   held = @cutters.filter(cutter => cutter.state != :scrapped)
-  days = 7 + (held.map(cutter => maker.product_of(cutter).regrind_days).max() else 0)
+  leads = @jobs.filter_map(job => {
+    cheapest = maker.catalog
+      .filter(it => it.is_offered and generated.takes(job, it.family, it.diameter_mm))
+      .min_by(it => (generated.cost_per_use(job, it), it.price, it.lead_days))
+    Int(try cheapest?.lead_days)
+  })
+
+  days = 7 + ((held.map(cutter => Int(maker.product_of(cutter).regrind_days)) + leads).max() else 0)
   expected = Outlook {
     ..samples.workshop(@jobs, @cutters, maker.catalog, days),
     today: maker.today,

@@ -8,6 +8,7 @@ import ../jobs { Job }
 import ../lifecycle { Cutter }
 import ../orders { Order }
 import ../products { Product }
+import ./buying
 import ./forecast { Forecast }
 import ./outlook { Days, Outlook }
 import ./plan { Plan }
@@ -20,21 +21,24 @@ pub fn add_routes(edit router: http.Router<Text>) {
   })
 }
 
+const week = 7
+
 data Horizon is http.Query { days: Days? = none }
 
 // The work is done once the database's connection has been given back, and yields to other
 // requests.
 fn show_forecast(caller: Attendant, request: http.Request, horizon: Horizon) -> Forecast {
-  outlook = db.snapshot(tx => load(edit tx, caller.pass, horizon))
-  request.compute(() => forecast.forecast(outlook))
+  outlook = db.snapshot(tx => load(edit tx, caller.pass))
+  request.compute(() => forecast.forecast(horizon.applied_to(outlook)))
 }
 
 fn show_plan(caller: Attendant, request: http.Request, horizon: Horizon) -> Plan {
-  outlook = db.snapshot(tx => load(edit tx, caller.pass, horizon))
-  request.compute(() => plan.plan(outlook))
+  outlook = db.snapshot(tx => load(edit tx, caller.pass))
+  request.compute(() => plan.plan(horizon.applied_to(outlook)))
 }
 
-fn load(edit tx: Tx, pass: Pass, horizon: Horizon) -> Outlook {
+// It looks a week ahead until a horizon is applied, since the default one is slow to work out.
+fn load(edit tx: Tx, pass: Pass) -> Outlook {
   active = access.jobs(pass).where("is_active")
   unscrapped = access.cutters(pass).where("state <> 'scrapped'")
   open = access.open_orders(pass)
@@ -54,7 +58,7 @@ fn load(edit tx: Tx, pass: Pass, horizon: Horizon) -> Outlook {
 
   Outlook {
     today: time.date(Clock.now()),
-    days: horizon.days else default_days(cutters, catalog),
+    days: week,
     jobs,
     cutters,
     orders,
@@ -63,10 +67,16 @@ fn load(edit tx: Tx, pass: Pass, horizon: Horizon) -> Outlook {
   }
 }
 
-// A plan is taken to be made once a week, so it has to last until what the next one sends away can
-// be back.
-fn default_days(cutters: [Cutter], catalog: [Product]) -> Days {
-  ids = Set.of(cutters.map(cutter => cutter.product_id))
-  owned = catalog.filter(product => ids.has(product.id))
-  7 + (owned.map(product => product.regrind_days).max() else 0)
+fn Horizon.applied_to(self, take outlook: Outlook) -> Outlook {
+  outlook.days = @days else default_days(outlook)
+  outlook
+}
+
+// A plan is taken to be made once a week, so it has to last until what the next one sends away or
+// orders can be there.
+fn default_days(outlook: Outlook) -> Days {
+  regrind = outlook.cutters.map(cutter => outlook.product_of(cutter).regrind_days).max() else 0
+  catalog = outlook.products.values()
+  lead = outlook.jobs.filter_map(job => buying.best_buy(job, catalog)?.lead_days).max() else 0
+  week + max(regrind, lead)
 }

@@ -130,3 +130,47 @@ test "an order has a pool though no job or cutter is of its family, until it's c
     expect acme.cancel(1).status() == 200 and acme.get("/forecast").json_at("sizes") == "[]"
   })
 }
+
+fn set_terms(product_id: Int, terms: Str) {
+  expect admin().patch("/products/{product_id}", terms).status() == 200
+}
+
+test "the default horizon covers the wait for each active job's cheapest product on offer" {
+  with_server(() => {
+    acme = stocked_shop()  // Its regrinds take 7 days.
+    _ = created(scenes.offer_product("dear", price: 90))
+    set_terms(2, `{"lead_days":60}`)
+    for (terms, days) in [
+      (`{"lead_days":6}`, 14),
+      (`{"lead_days":8}`, 15),
+      (`{"is_offered":false}`, 67),
+    ] {
+      set_terms(1, terms)
+      expect acme.get("/plan").int_at("days") == days == acme.get("/forecast").int_at("days")
+    }
+
+    expect admin().patch("{acme.path}/jobs/1", `{"is_active":false}`).status() == 200
+    expect acme.get("/plan").int_at("days") == 14
+  })
+}
+
+test "a plan's purchase is counted on once it's ordered, until the order is put back too far" {
+  with_server(() => {
+    acme = stocked_shop()  // A cutter lasts its job ten days.
+    set_terms(1, `{"lead_days":14,"regrind_days":2}`)
+    expect acme.issue(1, 1).status() == 200 and acme.scrap(3).status() == 200
+    first = acme.get("/plan")
+    expect first.int_at("days") == 21 and first.json_at("cost") == "60.00"
+    expect first.text_at("purchases.0.needed_on") == "2027-03-21"
+    expect first.text_at("purchases.0.arrives_on") == "2027-03-15"
+
+    _ = created(acme.order(1, 1))
+    second = acme.get("/plan")
+    expect second.json_at("purchases") == "[]" and second.json_at("cost") == "0.00"
+    expect second.json_at("from_orders") == `[{"order_id":1,"job_id":1,"quantity":1}]`
+
+    expect acme.reschedule(1, "2027-03-26").status() == 200
+    expect acme.get("/forecast").text_at("jobs.0.runs_out_on") == "2027-03-21"
+    expect acme.get("/plan").body == first.body
+  })
+}
