@@ -77,6 +77,7 @@ fn Horizon.applied_to(self, take outlook: Outlook) -> Outlook {
 fn default_days(outlook: Outlook) -> Days {
   regrind = outlook.cutters.map(cutter => outlook.product_of(cutter).regrind_days).max() else 0
   catalog = outlook.products.values()
+  if catalog.all(product => product.lead_days <= regrind) { return week + regrind }
   lead = outlook.jobs.filter_map(job => buying.best_buy(job, catalog)?.lead_days).max() else 0
   week + max(regrind, lead)
 }
