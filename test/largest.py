@@ -6,6 +6,7 @@ import os
 import random
 import subprocess
 import time
+from collections import Counter
 from decimal import Decimal
 
 TOKEN = "the-admin-token-of-this-script"
@@ -76,7 +77,8 @@ def check():
     call("POST", f"{shop}/batches", {"cutter_ids": worn[:1000]}, 201)
 
     assert call("GET", f"{shop}/inventory") == {
-        "supplied": 10_000, "in_stock": 9000, "in_use": 0, "away": 1000, "scrapped": 0}
+        "supplied": 10_000, "in_stock": 9000, "in_use": 0, "away": 1000, "scrapped": 0,
+        "on_order": 0}
     assert call("GET", f"{shop}/costs")["parts"] == 130_000
     sizes = call("GET", f"{shop}/forecast?days=90")["sizes"]
     assert [sum(size[key] for size in sizes) for key in ("sharp", "away", "worn")] == [8700, 1000, 300]
@@ -110,6 +112,46 @@ def check():
     assert not plan["purchases"]
     on_time = [sum(job["cutters_on_time"] for job in it["jobs"]) for it in (forecast, plan)]
     assert 8700 <= on_time[0] <= on_time[1] <= len(plan["issues"]) <= 10_000
+
+    # The dearer a product, the sooner it comes, so each job has many to choose from.
+    for number, product in enumerate(products):
+        lead_days = 1 + number % 60
+        call("PATCH", f"/products/{product}", {
+            "is_offered": True, "lead_days": lead_days, "price": 2000 - 30 * lead_days})
+    check_waiting(shop, jobs)
+
+    # Another workshop has the same jobs, and the whole of its quota on order.
+    shop = "/workshops/%d" % call("POST", "/workshops", {"name": "Bolt"}, 201)["id"]
+    jobs = [add_job(shop, int(1000 * job["min_diameter_mm"]), int(1000 * job["max_diameter_mm"]),
+                    2 * job["parts_per_day"]) for job in jobs]
+
+    def order(product, quantity, status=201):
+        return call("POST", f"{shop}/orders", {"product_id": product, "quantity": quantity}, status)
+
+    orders = [order(products[0], 1000)] + [order(product, 20) for product in products[1:]]
+    assert order(products[0], 1, 409)["code"] == "quota"
+    assert sum(size["on_order"] for size in call("GET", f"{shop}/forecast?days=90")["sizes"]) == 10_000
+    plan = check_waiting(shop, jobs)
+    for it in orders:
+        drawn = sum(line["quantity"] for line in plan["from_orders"] if line["order_id"] == it["id"])
+        assert drawn <= it["outstanding"]
+
+    delivery = call("POST", f"{shop}/orders/{orders[0]['id']}/deliveries", {"quantity": 1000}, 201)
+    assert len(delivery["cutter_ids"]) == 1000
+    assert call("GET", f"{shop}/inventory")["on_order"] == 9000
+
+
+def check_waiting(shop, jobs):
+    """Checks that each job that can buy gets all that it needs, though some run out."""
+    assert call("GET", f"{shop}/forecast")["days"] == 67
+    plan = call("GET", f"{shop}/plan?days=90")
+    assert any("runs_out_on" in coverage for coverage in plan["jobs"])
+    given = Counter(issue["job_id"] for issue in plan["issues"])
+    for line in plan["purchases"] + plan["from_orders"]:
+        given[line["job_id"]] += line["quantity"]
+    for job, coverage in zip(jobs, plan["jobs"]):
+        assert job["max_diameter_mm"] < 10 or given[job["id"]] == coverage["cutters_needed"]
+    return plan
 
 
 server = subprocess.Popen([os.environ["PROGRAM"]], env={**os.environ, "ADMIN_TOKEN": TOKEN})
