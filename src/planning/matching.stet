@@ -78,12 +78,17 @@ pub fn share_out(offers: [Offer], needs: [List<Size>]) -> List<Share> {
       done.count < total(needs) or total(on_time.open) == 0 or is_closed_to(on_time.full_from, done)
     }
 
+    invariant every done in 0..index {
+      leftovers[done].ready_day == 0
+        and (offers[done].count < total(needs) or leftovers[done].count >= total(on_time.open))
+    }
+
     leftovers.push(Offer { ..offer, ready_day: 0, count: on_time.place(index) })
     prove total(on_time.open) >= 0
   }
 
   unmet = on_time.put_off_shortages()
-  prove every job, days in needs { filled(on_time.held[job]) + unmet[job].sum() <= days.sum() }
+  prove every job, days in needs { filled(on_time.held[job]) + unmet[job].sum() == days.sum() }
   prove every offer in offers {
     every job, days in needs {
       if offer.ready_day == 0 and offer.count >= total(needs) and offer.jobs.has(job) {
@@ -99,8 +104,38 @@ pub fn share_out(offers: [Offer], needs: [List<Size>]) -> List<Share> {
     invariant late.is_sound() and late.accounts_for(unmet) and identical(late.offers, leftovers)
     invariant every later in soonest_first[at..] { late.placed(later) == 0 }
     invariant every other, offer in leftovers { late.placed(other) <= offer.count }
+    invariant total(late.open) <= total(unmet)
+    invariant every done in soonest_first[..at] {
+      leftovers[done].count < total(unmet)
+        or total(late.open) == 0
+        or is_closed_to(late.full_from, leftovers[done])
+    }
 
     _ = late.place(index)
+    prove total(late.open) >= 0
+  }
+
+  prove every index in soonest_first {
+    every job, days in unmet {
+      if offers[index].count >= total(needs) and offers[index].jobs.has(job) {
+        filled(late.held[job]) == days.sum()
+      }
+    }
+  } by {
+    prove leftovers[index].count >= total(unmet)
+    prove total(late.open) == 0 or is_closed_to(late.full_from, leftovers[index])
+    prove leftovers[index].ready_day == 0 and leftovers[index].jobs.has(job)
+    leaves_none_open(late, leftovers[index], job)
+  }
+
+  prove every index, offer in offers {
+    every job, days in unmet {
+      if offer.count >= total(needs) and offer.jobs.has(job) {
+        filled(late.held[job]) == days.sum()
+      }
+    }
+  } by {
+    prove soonest_first.has(index)
   }
 
   late_shares = late.shares()
@@ -161,7 +196,8 @@ fn Matcher.put_off_shortages(edit self) -> List<List<Size>> {
   claim @is_sound() and identical(@offers, old @offers)
   claim result.size == @held.size == (old @open).size
   claim every offer: Size { @placed(offer) == (old self).placed(offer) }
-  claim every job, days in result { filled(@held[job]) + days.sum() <= (old self).wanted(job) }
+  claim every job, days in result { filled(@held[job]) + days.sum() == (old self).wanted(job) }
+  claim total(result) <= total(old @open)
 
   // A job that's out of every search's reach loses nothing.
   claim every job, days in @held {
@@ -175,21 +211,30 @@ fn Matcher.put_off_shortages(edit self) -> List<List<Size>> {
   horizon = @open.map(days => days.size).max() else 0
   for day in reverse 0..horizon {
     invariant @has_set_aside(old self, unmet)
+    invariant every days in @open { is_met_from(days, day) }
 
     // Only earlier needs stay open, so no search can end on this day or after it.
     for job in 0..@open.size {
       invariant @has_set_aside(old self, unmet)
+      invariant every other, days in @open {
+        is_met_from(days, if other < job { day } else { day + 1 })
+      }
 
       if day < @open[job].size { unmet[job][day] += replace(edit @open[job][day], 0) }
     }
 
     for job in 0..@open.size {
       invariant @has_set_aside(old self, unmet)
+      invariant every days in @open { is_met_from(days, day) }
 
       if day < @full_from[job] { unmet[job][day] += @give_up(Slot { job, day }) }
     }
   }
 
+  prove every days in @open { days.sum() == 0 }
+  prove total(@open) == 0
+  prove every days in unmet { days.sum() <= total(unmet) }
+  prove every job, days in unmet { filled(@held[job]) + days.sum() == (old self).wanted(job) }
   unmet
 }
 

@@ -504,6 +504,16 @@ pub fn Outlook.allot(self, supplies: [Supply]) -> List<Allotment> {
 
   prove every index, job in @jobs {
     every at, supply in ranked {
+      if @has_unique_ids() and supply.is_new_for(job) {
+        allotted_to(allotments, job.id) == @cutters_needed(job)
+      }
+    }
+  } by {
+    prove offers[at].jobs.has(index) and offers[at].count == matching.total(needs)
+  }
+
+  prove every index, job in @jobs {
+    every at, supply in ranked {
       if @has_unique_ids() and supply.is_new_for(job) and supply.ready_day == 0 {
         on_time_for(allotments, job.id) == @cutters_needed(job)
       }

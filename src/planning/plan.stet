@@ -120,8 +120,15 @@ pub fn plan(outlook: Outlook) -> Plan {
     }
   }
 
-  allotments =
-    outlook.allot(outlook.own_supplies() + outlook.ordered_supplies() + outlook.purchases())
+  supplies = outlook.own_supplies() + outlook.ordered_supplies() + outlook.purchases()
+  prove every id: Int {
+    supplies.count(supply => supply.is_from_order(id)) == outlook.outstanding(id)
+  } by {
+    prove outlook.own_supplies().count(supply => supply.is_from_order(id)) == 0
+    prove outlook.purchases().count(supply => supply.is_from_order(id)) == 0
+  }
+
+  allotments = outlook.allot(supplies)
   proof each_is_allotted_once(outlook, allotments)
   proof worn_is_reground(outlook, allotments)
   regrind_batches = batches(outlook, allotments)
@@ -333,7 +340,21 @@ fn from_orders_for(outlook: Outlook, allotments: [Allotment]) -> List<FromOrder>
   }
 
   var quantities = Map<(Int, Id<Jobs>), Int>()
-  for allotment in allotments {
+  for at, allotment in allotments {
+    invariant every ids, quantity in quantities {
+      can_be_drawn(outlook, FromOrder { order_id: ids.0, job_id: ids.1, quantity })
+    }
+
+    invariant every id: Int {
+      quantities.entry_list().sum(entry => if entry.key.0 == id { entry.value } else { 0 })
+        == allotments[..at].count(done => done.supply.is_from_order(id))
+    }
+
+    invariant every id: Id<Jobs> {
+      quantities.entry_list().sum(entry => if entry.key.1 == id { entry.value } else { 0 })
+        == allotments[..at].count(done => is_ordered_for(done, id))
+    }
+
     if allotment.supply.source is :order(order) {
       quantities.increment((order.id, allotment.job.id))
     }

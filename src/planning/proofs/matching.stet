@@ -30,6 +30,11 @@ spec fn is_no_later(days: [Size], before: [Size]) -> Bool {
   days.size == before.size and every job, day in days { day <= before[job] }
 }
 
+// No need that was met has been opened again.
+spec fn has_only_fallen(open: [List<Size>], before: [List<Size>]) -> Bool {
+  open.size == before.size and every job, days in open { is_no_later(days, before[job]) }
+}
+
 // `full_from` hides no unmet need, and each need is only held by offers that can meet it.
 spec fn Matcher.is_sound(self) -> Bool {
   @held.size == @open.size and is_full_from(@open, @full_from) and every job, days in @held {
@@ -61,7 +66,7 @@ spec fn Matcher.accounts_for(self, needs: [List<Size>]) -> Bool {
 spec fn Matcher.has_placed(self, before: Matcher, offer: Size, count: Int) -> Bool {
   @is_sound()
     and identical(@offers, before.offers)
-    and @open.size == before.open.size
+    and has_only_fallen(@open, before.open)
     and is_no_later(@full_from, before.full_from)
     and total(@open) == total(before.open) - count
     and (every other: Size {
@@ -76,8 +81,9 @@ spec fn Matcher.has_placed(self, before: Matcher, offer: Size, count: Int) -> Bo
 spec fn Matcher.has_passed_on(self, before: Matcher, giver: Size, count: Int) -> Bool {
   @is_sound()
     and identical(@offers, before.offers)
-    and @open.size == before.open.size
+    and has_only_fallen(@open, before.open)
     and is_no_later(@full_from, before.full_from)
+    and total(@open) == total(before.open) - count
     and (every offer: Size { @placed(offer) == before.placed(offer) })
     and every job in 0..@open.size {
       @wanted(job) == before.wanted(job) - if job == giver { count } else { 0 }
@@ -90,12 +96,23 @@ spec fn Matcher.has_set_aside(self, before: Matcher, unmet: [List<Size>]) -> Boo
   @is_sound()
     and identical(@offers, before.offers)
     and @open.size == before.open.size == unmet.size
+    and total(@open) + total(unmet) == total(before.open)
     and is_no_later(@full_from, before.full_from)
     and (every offer: Size { @placed(offer) == before.placed(offer) })
     and every job, days in unmet {
       @wanted(job) + days.sum() == before.wanted(job)
         and (before.full_from[job] > 0 or days.sum() == 0)
     }
+}
+
+// Once an offer that's ready today has found no more room, its jobs have all that they need.
+proof fn leaves_none_open(matcher: Matcher, offer: Offer, job: Size) {
+  require matcher.is_sound(), job < matcher.open.size, offer.ready_day == 0, offer.jobs.has(job)
+  require total(matcher.open) == 0 or is_closed_to(matcher.full_from, offer)
+  claim matcher.open[job].sum() == 0
+
+  prove matcher.open[job].sum() <= total(matcher.open)
+  prove total(matcher.open) == 0 or is_met_from(matcher.open[job], 0)
 }
 
 // Every chain of links starts at `first`, and each offer in it can take the slot that the next
