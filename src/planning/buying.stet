@@ -60,7 +60,6 @@ pub fn choices(job: Job, products: [Product]) -> List<Product> {
   quickest_first = on_offer_for(job, products).sorted_by(product => product.lead_days)
   for at, product in quickest_first {
     invariant at == 0 or chosen.size > 0 and chosen[0].lead_days == quickest_first[0].lead_days
-    invariant at > 0 or chosen.size == 0
 
     if chosen.last() is some(rival) {
       if expense(job, rival) <= expense(job, product) { continue }

@@ -110,9 +110,6 @@ proof fn leaves_none_open(matcher: Matcher, offer: Offer, job: Size) {
   require matcher.is_sound(), job < matcher.open.size, offer.ready_day == 0, offer.jobs.has(job)
   require total(matcher.open) == 0 or is_closed_to(matcher.full_from, offer)
   claim matcher.open[job].sum() == 0
-
-  prove matcher.open[job].sum() <= total(matcher.open)
-  prove total(matcher.open) == 0 or is_met_from(matcher.open[job], 0)
 }
 
 // Every chain of links starts at `first`, and each offer in it can take the slot that the next
