@@ -48,7 +48,7 @@ Forecasts and plans
 - A job's cheapest product, for the default horizon, is the one that it would buy if it could wait for any. The products of orders don't lengthen that horizon.
 - A plan keeps no spares. It counts on every cutter that's away or on order coming on time, and makes up for a rejection once that's recorded.
 - A plan says nothing of a cutter that's still in use on a stopped job, and may buy another for a job that it would fit.
-- Within its horizon a plan sharpens each cutter at most once, and doesn't count on those that are yet to wear. So a horizon much longer than the default overstates the purchases, and one no longer than a regrind buys new cutters in its place.
+- Within its horizon a plan sharpens each cutter at most once, and doesn't count on those that are yet to wear. So a horizon much longer than the default overstates the purchases, and one no longer than a regrind buys new cutters in its place, if they'd come sooner.
 - A plan first meets as many needs on time as it can, and then spends the least, with a new cutter's price spread over its life on the job. Cutters on order cost it nothing. It buys rather than wait for a regrind or an order, if the new cutter would be on time.
 - A job that can buy may run out, but still gets as many cutters as it needs. An unmet need takes the soonest that's left, whether owned, ordered or new and whatever it costs, and the cheaper of two that come together. Where two jobs could take the same late cutter, it goes to the one whose other choice would come later, or else cost more.
 - A plan has one batch for each product, or several if there are over 1,000 to regrind. A purchase covers the whole horizon, so it may take several orders, and isn't held to the workshop's quota.
