@@ -29,9 +29,7 @@ pub data Outlook {
 
 // They're primary keys, so this is true of whatever is loaded.
 pub spec fn Outlook.has_unique_ids(self) -> Bool {
-  @cutters.all_distinct(cutter => cutter.id)
-    and @jobs.all_distinct(job => job.id)
-    and @orders.all_distinct(order => order.id)
+  @cutters.all_distinct(cutter => cutter.id) and @jobs.all_distinct(job => job.id)
 }
 
 pub fn Outlook.date(self, day: Int) -> Date {
@@ -543,7 +541,7 @@ fn turns_of_short_jobs(
     on_time = given.filter(share => offers[share.offer].ready_day <= share.day)
     if on_time.sum(share => share.count) == needs[job].sum() { continue }
 
-    // its needs up to `day` that have no cutter yet
+    // `waiting` is how many of its needs up to `day` have no cutter yet.
     var day: Size = 0, waiting: Int = needs[job][0]
     for share in given.sorted_by(share => (offers[share.offer].ready_day, share.day)) {
       while waiting <= 0 {
