@@ -10,6 +10,7 @@ import ../products { LeadDays, Product, RegrindDays }
 import ../samples { march, workshop }
 import ../units { Diameter, Millimeters, Money, Price }
 import ./outlook { Days, Outlook }
+import ./plan { Plan }
 
 // ## Workshops
 // Sizes are in tenths of a millimeter below 12, so that cutters often sit on the edge of a range.
@@ -143,6 +144,24 @@ pub fn Mixed.outlook(self) -> Outlook {
   }
 
   workshop(jobs, cutters, products, @days, orders)
+}
+
+// Returns the workshop once the plan's batches are sent and its purchases ordered.
+pub fn after_following(take outlook: Outlook, plan: Plan) -> Outlook {
+  for batch in plan.regrind_batches {
+    for line in batch.cutters {
+      edit cutter = outlook.cutters.first_where(it => it.id == line.cutter_id)
+        else panic("it's not ours")
+      cutter = cutter.after(:send(1, batch.back_on), outlook.products[cutter.product_id])
+    }
+  }
+
+  for id, line in plan.purchases {
+    product = outlook.products[line.product_id]
+    outlook.orders.push(samples.order(id, line.quantity, date_of(product.lead_days), product))
+  }
+
+  outlook
 }
 
 // ## The model

@@ -467,18 +467,7 @@ test "once a plan's batches are sent and its purchases ordered, it buys nothing 
 
   result = plan(outlook)
   if outlook.jobs.any(job => result.runs_out(job)) { return }
-  for batch in result.regrind_batches {
-    for line in batch.cutters {
-      take_step(edit outlook, line.cutter_id, :send(1, batch.back_on))
-    }
-  }
-
-  for id, line in result.purchases {
-    product = outlook.products[line.product_id]
-    outlook.orders.push(samples.order(id, line.quantity, date_of(product.lead_days), product))
-  }
-
-  again = plan(outlook)
+  again = plan(generated.after_following(outlook, result))
   expect again.purchases.is_empty() and again.regrind_batches.is_empty()
   expect again.jobs == result.jobs
 }
