@@ -80,6 +80,11 @@ test "any forecast counts each cutter once, in the pool of the size that it will
   }
 }
 
+fn allotments_in(outlook: Outlook) -> List<Allotment> {
+  supplies = outlook.own_supplies() + outlook.ordered_supplies()
+  outlook.allot(supplies.filter(supply => supply.source is not :regrind(_)))
+}
+
 test "any shelf holds the cutters that have come and not yet gone, so it's never below zero" (
   mixed: Mixed,
 ) {
@@ -87,8 +92,7 @@ test "any shelf holds the cutters that have come and not yet gone, so it's never
   coming = generated.prospects(outlook).filter(prospect => not prospect.needs_sending())
 
   // Several ways to share them out may be equally good, so this takes the code's choice.
-  supplies = outlook.own_supplies() + outlook.ordered_supplies()
-  allotments = outlook.allot(supplies.filter(supply => supply.source is not :regrind(_)))
+  allotments = allotments_in(outlook)
   result = forecast(outlook)
   var issued = List<(Prospect, Int)>()
   for index, job in outlook.jobs {
@@ -103,7 +107,7 @@ test "any shelf holds the cutters that have come and not yet gone, so it's never
     days = if result.jobs[index].runs_out_on is none {
       own.map(allotment => Int(allotment.day))
     } else {
-      generated.days_in_turn(outlook, job, given)
+      generated.days_in_turn(outlook, job, given.map(prospect => prospect.day))
     }
 
     for turn, prospect in given { issued.push((prospect, days[turn])) }
@@ -138,4 +142,16 @@ test "any forecast shows just the shortages that no way of sharing would avoid" 
       expect coverage.cutters_on_time == days.size
     }
   }
+}
+
+test "no forecast keeps a job waiting for longer than the other needs make it" (mixed: Mixed) {
+  outlook = each(mixed.outlook(), mixed.crowded())
+  allotments = allotments_in(outlook)
+  days = outlook.jobs.map(job => {
+    own = allotments.filter(allotment => allotment.job.id == job.id)
+    generated.days_in_turn(outlook, job, own.map(it => Int(it.supply.ready_day)).sorted())
+  })
+
+  coming = generated.prospects(outlook).filter(prospect => not prospect.needs_sending())
+  expect not generated.could_be_sooner(outlook, coming, may_buy: false, days)
 }

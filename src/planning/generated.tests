@@ -146,6 +146,32 @@ pub fn Mixed.outlook(self) -> Outlook {
   workshop(jobs, cutters, products, @days, orders)
 }
 
+// The same draw, squeezed into one family and a fortnight. Each job needs a few cutters, and they
+// come on many different days, so jobs that have run out often want the same ones.
+pub fn Mixed.crowded(take self) -> Outlook {
+  for edit product in @products {
+    (product.family, product.regrind_days) = (0, 1 + product.regrind_days % 7)
+    product.lead_days = 1 + (product.lead_days else 12) % 13
+  }
+
+  for edit job in @jobs {
+    (job.family, job.work, job.parts_per_day) = (0, 0, 10 + job.parts_per_day % 20)
+    job.range = max(job.range, 3)
+  }
+
+  for id, edit cutter in @cutters {
+    if cutter.place is :away(due_in, loss) { cutter.place = :away(due_in % 12, loss) }
+    if cutter.place is :sharp and id > 1 { cutter.place = :away(id, 1) }
+  }
+
+  for edit order in @orders {
+    if edit order is some(small) { small.due_in %= 12 }
+  }
+
+  @days = 14 - @days % 10
+  @outlook()
+}
+
 // Returns the workshop once the plan's batches are sent and its purchases ordered.
 pub fn after_following(take outlook: Outlook, plan: Plan) -> Outlook {
   for batch in plan.regrind_batches {
@@ -257,10 +283,11 @@ pub fn days_of_need(outlook: Outlook, job: Job) -> List<Int> {
   days
 }
 
-// Returns the day on which a job that runs out takes each of `given`, which come soonest first.
-pub fn days_in_turn(outlook: Outlook, job: Job, given: [Prospect]) -> List<Int> {
+// Returns the day on which a job that runs out takes each of its cutters, which come on the
+// days in `arrivals`, soonest first.
+pub fn days_in_turn(outlook: Outlook, job: Job, arrivals: [Int]) -> List<Int> {
   needs = days_of_need(outlook, job)
-  List.filled_by(given.size, turn => max(needs[turn], given[turn].day))
+  List.filled_by(arrivals.size, turn => max(needs[turn], arrivals[turn]))
 }
 
 pub fn products_for(outlook: Outlook, job: Job) -> List<Product> {
@@ -301,20 +328,52 @@ pub fn Outcome.beats(self, other: Outcome) -> Bool {
 // Tries every way to give `prospects` to the jobs, which buy what they still lack if they may,
 // and if it can come in time.
 pub fn best_by_trial(outlook: Outlook, prospects: [Prospect], may_buy: Bool) -> Outcome {
-  var wants = outlook.jobs.map(job => {
+  best_for(outlook, prospects, may_buy, outlook.jobs.map(job => days_of_need(outlook, job)))
+}
+
+// The same, if each job has to have its cutters by its `days`, which are in order.
+pub fn best_for(outlook: Outlook, prospects: [Prospect], may_buy: Bool, days: [List<Int>]) -> Outcome {
+  var wants = List<Want>()
+  for index, job in outlook.jobs {
     products = if may_buy { products_for(outlook, job) } else { [] }
-    Want {
-      job,
-      days: days_of_need(outlook, job),
-      new_costs: List.filled_by(outlook.days, day => {
-        products.filter(it => it.lead_days <= day).map(it => cost_per_use(job, it)).min()
-      }),
-    }
-  })
+    new_costs = List.filled_by((days[index].last() else 0) + 1, day => {
+      products.filter(it => it.lead_days <= day).map(it => cost_per_use(job, it)).min()
+    })
+
+    wants.push(Want { job, days: days[index], new_costs })
+  }
 
   var known = Known()
   best_way(prospects.sorted_by(prospect => prospect.day), edit wants, edit known)
 }
+
+// `days` has the day on which each job gets each of its cutters, in order. Says whether one job
+// could get a cutter sooner, or one that it goes without, while no other comes any later.
+pub fn could_be_sooner(
+  outlook: Outlook,
+  prospects: [Prospect],
+  may_buy: Bool,
+  days: [List<Int>],
+) -> Bool {
+  for index, job in outlook.jobs {
+    for turn, need in days_of_need(outlook, job).first_items(days[index].size + 1) {
+      var sooner = copy days
+      if turn == days[index].size {
+        sooner[index].push(max_wait)
+      } else if days[index][turn] > need and days[index].find(days[index][turn]) == turn {
+        sooner[index][turn] -= 1
+      } else {
+        continue
+      }
+
+      if best_for(outlook, prospects, may_buy, sooner).unmet.is_empty() { return true }
+    }
+  }
+
+  false
+}
+
+const max_wait = 90  // Every drawn need and cutter has come by then.
 
 // `new_costs` has the least that a new cutter could cost, if one is to be there on each day.
 data Want { job: Job, days: List<Int>, new_costs: List<Int?> }

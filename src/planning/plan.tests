@@ -3,7 +3,7 @@ import ../lifecycle { Cutter, Step }
 import ../products { Product }
 import ../samples { away, end_mill, march, sharp, slotting, workshop, worn }
 import ./generated {
-  Mixed, Prospect, cutter_with, date_of, day_of, job_with, prospect_of, share_of,
+  Mixed, Outcome, Prospect, cutter_with, date_of, day_of, job_with, prospect_of, share_of,
 }
 
 fn Plan.reground(self) -> List<Int> {
@@ -455,7 +455,7 @@ test "any plan's costs follow from the catalog, and it buys the cheapest that's 
 test "once a plan's batches are sent and its purchases ordered, it buys nothing more" (
   mixed: Mixed,
 ) {
-  var outlook = mixed.outlook()
+  var outlook = each(mixed.outlook(), mixed.crowded())
 
   // Most drawn jobs need a cutter today, so this gives each a quick product, for some a dear one.
   if each(true, false) {
@@ -466,8 +466,51 @@ test "once a plan's batches are sent and its purchases ordered, it buys nothing 
   }
 
   result = plan(outlook)
-  if outlook.jobs.any(job => result.runs_out(job)) { return }
   again = plan(generated.after_following(outlook, result))
   expect again.purchases.is_empty() and again.regrind_batches.is_empty()
   expect again.jobs == result.jobs
+}
+
+// Returns the day on which each job gets each of its cutters, for its needs in order.
+fn Plan.days_served(self, outlook: Outlook) -> List<List<Int>> {
+  outlook.jobs.map(job => generated.days_in_turn(outlook, job, @arrivals(outlook, job)))
+}
+
+test "no other plan gets a job a cutter sooner, unless some need then waits longer" (mixed: Mixed) {
+  outlook = each(mixed.outlook(), mixed.crowded())
+  days = plan(outlook).days_served(outlook)
+  expect not generated.could_be_sooner(outlook, generated.prospects(outlook), may_buy: true, days)
+}
+
+test "no other plan gets every job its cutters as early, and spends less" (mixed: Mixed) {
+  outlook = each(mixed.outlook(), mixed.crowded())
+  result = plan(outlook)
+  cost = result.regrind_batches.sum(batch => share_of(batch.cost, 1))
+    + result.purchases.sum(line => {
+      job = job_with(outlook, line.job_id)
+      line.quantity * generated.cost_per_use(job, outlook.products[line.product_id])
+    })
+
+  days = result.days_served(outlook)
+  expect generated.best_for(outlook, generated.prospects(outlook), may_buy: true, days)
+    == Outcome { unmet: [], cost }
+}
+
+test "no need that could be met on time is missed, whatever another would gain" (mixed: Mixed) {
+  outlook = each(mixed.outlook(), mixed.crowded())
+  result = plan(outlook)
+  var unmet = List<Int>()
+  for index, job in outlook.jobs {
+    var left = generated.days_of_need(outlook, job)
+    for day in result.arrivals(outlook, job) {
+      if left.find_where(need => need >= day) is some(at) { left.remove(at) }
+    }
+
+    coverage = result.jobs[index]
+    expect coverage.cutters_needed - coverage.cutters_on_time == left.size
+    unmet.append(left)
+  }
+
+  expect unmet.sorted()
+    == generated.best_by_trial(outlook, generated.prospects(outlook), may_buy: true).unmet
 }
