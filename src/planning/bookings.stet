@@ -47,7 +47,13 @@ pub fn Bookings.new(offers: [Offer], job_count: Size) -> Bookings {
 // The day by which every cutter has come.
 pub fn Bookings.last_day(self) -> Size { @cutters.last()?.ready_day else 0 }
 
-pub fn Bookings.day_of(self, booking: Size) -> Size { @made[booking].day }
+// Returns the job's bookings, soonest first.
+pub fn Bookings.of(self, job: Size) -> List<Size> {
+  List
+    .filled_by(@made.size, booking => Size(booking))
+    .filter(booking => @made[booking].job == job)
+    .sorted_by(booking => @made[booking].day)
+}
 
 // Books a cutter for the job by `day`, if one can be spared, and returns the booking.
 pub fn Bookings.book(edit self, job: Size, day: Size) -> Size? {
@@ -58,18 +64,19 @@ pub fn Bookings.book(edit self, job: Size, day: Size) -> Size? {
   none
 }
 
-// Moves a booking to the soonest day that it can have, from `first_day` on.
-pub fn Bookings.bring_forward(edit self, booking: Size, first_day: Size) {
+// Moves a booking to the soonest day that it can have, from `first_day` on, and returns its day.
+pub fn Bookings.bring_forward(edit self, booking: Size, first_day: Size) -> Size {
   before = copy @made[booking]
   cutter = before.cutter else panic("a booking has a cutter once it's made")
   @free.add(cutter)
   for day in first_day..before.day {
     @made[booking] = Booking { job: before.job, day, cutter: none }
-    if @seat(booking, @cutters[cutter].group) { return }
+    if @seat(booking, @cutters[cutter].group) { return day }
   }
 
   @made[booking] = before
   @free.remove(cutter)
+  before.day
 }
 
 // Searches the group breadth first for a cutter for `booking`, which has none. Returns false, and

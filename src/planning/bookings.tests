@@ -10,8 +10,7 @@ test "a booking is brought forward by swapping with one that can wait" {
   var bookings = Bookings(offers, 2)
   expect bookings.book(0, other_day) == 0 and bookings.book(1, 10) == 1
   expect bookings.book(1, 10) is none
-  bookings.bring_forward(1, first_day: 0)
-  expect bookings.day_of(1) == soonest and bookings.day_of(0) == other_day
+  expect bookings.bring_forward(1, first_day: 0) == soonest and bookings.made[0].day == other_day
 }
 
 type Few = Int where 0 <= it <= 2
@@ -60,10 +59,10 @@ test "a booking is made or brought forward just when some way would keep them al
         booking = pick % model.size
         model[booking].1 = min(model[booking].1, first_day)
         while not can_keep(model, edit offers) { model[booking].1 += 1 }
-        bookings.bring_forward(booking, first_day)
+        expect bookings.bring_forward(booking, first_day) == model[booking].1
       }
     }
 
-    for booking, (_, day) in model { expect bookings.day_of(booking) == day }
+    expect bookings.made.map(booking => (booking.job, booking.day)) == model
   }
 }

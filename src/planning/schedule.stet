@@ -1,0 +1,139 @@
+// Works out the day on which each job gets each of its cutters, before any thought of cost.
+//
+// Each step asks only whether one more need could have a cutter by some day, and the needs ask in a
+// fixed order. So the days are the same whether a cutter is still to be reground or bought, or has
+// been sent or ordered. That's why a plan that has been followed buys nothing more.
+import ./bookings { Bookings }
+import ./matching { Offer }
+
+// `needs[job][day]` is how many sharp cutters the job takes on that day. Returns how many it gets
+// on each day, which may be past the horizon. `offers` come cheapest first.
+//
+// As many needs as possible are met on time, and none is missed for a later one. As many of the
+// rest as possible are met late. None could then be met sooner, unless another waited longer.
+pub fn days_served(offers: [Offer], needs: [List<Size>]) -> List<List<Size>> {
+  total = needs.sum(days => days.sum())
+  fallbacks = fallbacks_in(offers, needs.size, total)
+  var bookings = Bookings(offers.filter(offer => offer.count < total), needs.size)
+  unmet = book_on_time(edit bookings, needs, fallbacks)
+  book_for_those_who_cannot_buy(edit bookings, unmet, fallbacks)
+  book_ahead_of_fallbacks(edit bookings, unmet, fallbacks)
+
+  var served = List<List<Size>>()
+  for job, days in needs {
+    served.push(tally(take_in_turn(edit bookings, job, days), days, fallbacks[job]))
+  }
+
+  served
+}
+
+// A job's soonest offer that has enough for everyone, as a purchase does. From that day on, the job
+// needn't book anything.
+data Fallback { day: Size, offer: Size }
+
+fn fallbacks_in(offers: [Offer], job_count: Size, total: Int) -> List<Fallback?> {
+  var fallbacks: List<Fallback?> = List.filled(job_count, none)
+  for index, offer in offers {
+    if offer.count < total { continue }
+    for job in offer.jobs {
+      if fallbacks[job] is some(other) and other.day <= offer.ready_day { continue }
+      fallbacks[job] = Fallback { day: offer.ready_day, offer: index }
+    }
+  }
+
+  fallbacks
+}
+
+// `count` needs that `job` has on `day`.
+data Needs { job: Size, day: Size, count: Size }
+
+// Returns the needs that can't be met on time, earliest first.
+fn book_on_time(
+  edit bookings: Bookings,
+  needs: [List<Size>],
+  fallbacks: [Fallback?],
+) -> List<Needs> {
+  var unmet = List<Needs>()
+  for day in 0..(needs.map(days => days.size).max() else 0) {
+    for job, days in needs {
+      if fallbacks[job] is some(fallback) and fallback.day <= day { continue }
+      var count = days[day]
+      while count > 0 and bookings.book(job, day) is not none { count -= 1 }
+      if count > 0 { unmet.push(Needs { job, day, count }) }
+    }
+  }
+
+  unmet
+}
+
+// These would go without, so they all get a cutter that they can before any is given a sooner one.
+fn book_for_those_who_cannot_buy(edit bookings: Bookings, unmet: [Needs], fallbacks: [Fallback?]) {
+  var waiting = List<(Size, Needs)>()
+  for needs in unmet.filter(it => fallbacks[it.job] is none) {
+    for _ in 0..needs.count {
+      waiting.push((bookings.book(needs.job, bookings.last_day()) else break, needs))
+    }
+  }
+
+  // None can come sooner than the job's last one did.
+  var soonest = List.filled(fallbacks.size, Size(0))
+  for (booking, needs) in waiting {
+    soonest[needs.job] = bookings.bring_forward(booking, max(soonest[needs.job], needs.day))
+  }
+}
+
+// The jobs whose fallback is latest choose first, and then those whose fallback is dearest.
+fn book_ahead_of_fallbacks(edit bookings: Bookings, unmet: [Needs], fallbacks: [Fallback?]) {
+  var soonest = List.filled(fallbacks.size, Size(0))
+  waiting = unmet.filter_map(needs => (try fallbacks[needs.job], copy needs))
+  for (fallback, needs) in waiting.sorted_by(((it, _)) => (-it.day, -it.offer)) {
+    var day = max(soonest[needs.job], needs.day), left = needs.count
+    while left > 0 and day < fallback.day {
+      if bookings.book(needs.job, day) is not none { left -= 1 } else { day += 1 }
+    }
+
+    soonest[needs.job] = day
+  }
+}
+
+// A job that runs out takes its cutters as they come. So one that was booked in time for a later
+// need goes to an earlier one, which is idle until it's there. Brings each as near to the need that
+// it goes to as it can, and returns their days.
+fn take_in_turn(edit bookings: Bookings, job: Size, needs: [Size]) -> List<Size> {
+  var days = List<Size>()
+
+  // `waiting` is how many of its needs up to `need_day` have no cutter yet.
+  var need_day: Size = 0, waiting: Int = needs[0]
+  for booking in bookings.of(job) {
+    while waiting == 0 {
+      need_day += 1
+      waiting = needs[need_day]
+    }
+
+    waiting -= 1
+    days.push(bookings.bring_forward(booking, max(need_day, days.last() else 0)))
+  }
+
+  days
+}
+
+// Counts a job's cutters by day. It has those that are `booked`, and its fallback has the rest.
+fn tally(booked: [Size], needs: [Size], fallback: Fallback?) -> List<Size> {
+  var served = List.filled(needs.size, Size(0))
+  for day in booked { add(edit served, day, 1) }
+  if fallback is some(plenty) {
+    for day, count in needs {
+      if day >= plenty.day { served[day] += count }
+    }
+
+    add(edit served, plenty.day, needs.sum() - served.sum())
+  }
+
+  served
+}
+
+fn add(edit served: List<Size>, day: Size, count: Size) {
+  if count == 0 { return }
+  served.grow_to(day + 1, 0)
+  served[day] += count
+}
