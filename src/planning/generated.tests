@@ -176,8 +176,8 @@ pub fn Mixed.crowded(take self) -> Outlook {
 pub fn after_following(take outlook: Outlook, plan: Plan) -> Outlook {
   for batch in plan.regrind_batches {
     for line in batch.cutters {
-      edit cutter = outlook.cutters.first_where(it => it.id == line.cutter_id)
-        else panic("it's not ours")
+      edit cutter =
+        outlook.cutters.first_where(it => it.id == line.cutter_id) else panic("it's not ours")
       cutter = cutter.after(:send(1, batch.back_on), outlook.products[cutter.product_id])
     }
   }
@@ -290,6 +290,16 @@ pub fn days_in_turn(outlook: Outlook, job: Job, arrivals: [Int]) -> List<Int> {
   List.filled_by(arrivals.size, turn => max(needs[turn], arrivals[turn]))
 }
 
+// Returns the `needs` that are left once each cutter has met the first that it's in time for.
+pub fn days_unmet(needs: [Int], arrivals: [Int]) -> List<Int> {
+  var left = copy needs
+  for day in arrivals {
+    if left.find_where(need => need >= day) is some(at) { left.remove(at) }
+  }
+
+  left
+}
+
 pub fn products_for(outlook: Outlook, job: Job) -> List<Product> {
   outlook.products.values()
     .filter(product => product.is_offered and takes(job, product.family, product.diameter_mm))
@@ -318,11 +328,11 @@ pub fn cost_per_use(job: Job, product: Product) -> Int {
 // The days of the needs that aren't met on time, in order, and what it costs to meet the rest.
 pub data Outcome { unmet: List<Int>, cost: Int }
 
-// Fewer unmet needs are better, then a lower cost, and then a later first one, second one and so
-// on.
+// Fewer unmet needs are better, then a later first one, second one and so on, and then a lower
+// cost.
 pub fn Outcome.beats(self, other: Outcome) -> Bool {
   if @unmet.size != other.unmet.size { return @unmet.size < other.unmet.size }
-  if @cost != other.cost { @cost < other.cost } else { @unmet > other.unmet }
+  if @unmet != other.unmet { @unmet > other.unmet } else { @cost < other.cost }
 }
 
 // Tries every way to give `prospects` to the jobs, which buy what they still lack if they may,
@@ -332,7 +342,12 @@ pub fn best_by_trial(outlook: Outlook, prospects: [Prospect], may_buy: Bool) -> 
 }
 
 // The same, if each job has to have its cutters by its `days`, which are in order.
-pub fn best_for(outlook: Outlook, prospects: [Prospect], may_buy: Bool, days: [List<Int>]) -> Outcome {
+pub fn best_for(
+  outlook: Outlook,
+  prospects: [Prospect],
+  may_buy: Bool,
+  days: [List<Int>],
+) -> Outcome {
   var wants = List<Want>()
   for index, job in outlook.jobs {
     products = if may_buy { products_for(outlook, job) } else { [] }

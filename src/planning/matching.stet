@@ -5,16 +5,13 @@
 // So when all that an offer suits is already covered, this looks for a chain of earlier offers that
 // can each move over to make room (an augmenting path). An offer that's been taken may move but is
 // never dropped, so offers that come cheapest first give the cheapest of the fullest matchings.
-//
-// The same chains then pass cutters from later needs to earlier ones that are still unmet. That
-// uses the same offers, so it costs the same, and it leaves the shortages as late as they can be.
 
 part proofs/matching
 
 // Cutters that are alike. A job is a position in the list of needs, and today is day 0.
 pub data Offer { jobs: List<Size>, ready_day: Size = 0, count: Size = 1 }
 
-// `count` of an offer's cutters meet a need that `job` has on `day`.
+// `count` of an offer's cutters go to `job` on `day`.
 pub data Share { offer: Size, job: Size, day: Size, count: Size }
 
 pub spec fn taken_from(shares: [Share], offer: Int) -> Int {
@@ -25,126 +22,28 @@ pub spec fn given_to(shares: [Share], job: Int) -> Int {
   shares.sum(share => if share.job == job { share.count } else { 0 })
 }
 
-pub spec fn total(needs: [List<Size>]) -> Int { needs.sum(days => days.sum()) }
+pub spec fn given_on(shares: [Share], job: Int, day: Int) -> Int {
+  shares.sum(share => if share.job == job and share.day == day { share.count } else { 0 })
+}
 
-// `needs[job][day]` is how many sharp cutters the job takes on that day. As many needs as possible
-// are met on time, and none is missed for a later one. Any that remain get the offers that are left
-// over, which will be late. A job stands idle until those come, so they're taken soonest first.
+// `needs[job][day]` is how many sharp cutters the job is to have on that day. There has to be a way
+// to meet them all, and this finds the cheapest.
 pub fn share_out(offers: [Offer], needs: [List<Size>]) -> List<Share> {
   claim every share in result {
-    share.count > 0 and share.offer < offers.size and offers[share.offer].jobs.has(share.job)
+    share.count > 0 and can_fill(offers, share.offer, share.job, share.day)
   }
 
-  // No offer gives more than it has, and no job gets more than it needs.
+  // No offer gives more than it has, and each job gets just what it needs.
   claim every index, offer in offers { taken_from(result, index) <= offer.count }
-  claim every job, days in needs { given_to(result, job) <= days.sum() }
-
-  // If an offer has enough for everyone, its jobs get all they need.
-  claim every offer in offers {
-    every job, days in needs {
-      if offer.count >= total(needs) and offer.jobs.has(job) { given_to(result, job) == days.sum() }
-    }
+  claim every job, days in needs { given_to(result, job) == days.sum() }
+  claim every job, days in needs {
+    every day, count in days { given_on(result, job, day) == count }
   }
 
-  // If it's also ready today, they get that on time.
-  claim every offer in offers {
-    every job, days in needs {
-      if offer.ready_day == 0 and offer.count >= total(needs) and offer.jobs.has(job) {
-        given_to(result, job) == days.sum() and every share in result {
-          share.job != job or offers[share.offer].ready_day <= share.day
-        }
-      }
-    }
-  }
-
-  var on_time = Matcher(offers, needs)
-  var leftovers = List<Offer>()
-  for index, offer in offers {
-    invariant on_time.is_sound()
-      and on_time.accounts_for(needs)
-      and identical(on_time.offers, offers)
-    invariant total(on_time.open) <= total(needs)
-    invariant leftovers.size == index
-    invariant every later: Size {
-      if later >= index { on_time.placed(later) == 0 }
-    }
-
-    invariant every done in 0..index {
-      identical(leftovers[done].jobs, offers[done].jobs)
-        and on_time.placed(done) + leftovers[done].count == offers[done].count
-    }
-
-    invariant every done in offers[..index] {
-      done.count < total(needs) or total(on_time.open) == 0 or is_closed_to(on_time.full_from, done)
-    }
-
-    invariant every done in 0..index {
-      leftovers[done].ready_day == 0
-        and (offers[done].count < total(needs) or leftovers[done].count >= total(on_time.open))
-    }
-
-    leftovers.push(Offer { ..offer, ready_day: 0, count: on_time.place(index) })
-    prove total(on_time.open) >= 0
-  }
-
-  unmet = on_time.put_off_shortages()
-  prove every job, days in needs { filled(on_time.held[job]) + unmet[job].sum() == days.sum() }
-  prove every offer in offers {
-    every job, days in needs {
-      if offer.ready_day == 0 and offer.count >= total(needs) and offer.jobs.has(job) {
-        filled(on_time.held[job]) == days.sum() and unmet[job].sum() == 0
-      }
-    }
-  }
-
-  var late = Matcher(leftovers, unmet)
-  soonest_first =
-    List.filled_by(offers.size, index => Size(index)).sorted_by(index => offers[index].ready_day)
-  for at, index in soonest_first {
-    invariant late.is_sound() and late.accounts_for(unmet) and identical(late.offers, leftovers)
-    invariant every later in soonest_first[at..] { late.placed(later) == 0 }
-    invariant every other, offer in leftovers { late.placed(other) <= offer.count }
-    invariant total(late.open) <= total(unmet)
-    invariant every done in soonest_first[..at] {
-      leftovers[done].count < total(unmet)
-        or total(late.open) == 0
-        or is_closed_to(late.full_from, leftovers[done])
-    }
-
-    _ = late.place(index)
-    prove total(late.open) >= 0
-  }
-
-  prove every index in soonest_first {
-    every job, days in unmet {
-      if offers[index].count >= total(needs) and offers[index].jobs.has(job) {
-        filled(late.held[job]) == days.sum()
-      }
-    }
-  } by {
-    prove leftovers[index].count >= total(unmet)
-    prove total(late.open) == 0 or is_closed_to(late.full_from, leftovers[index])
-    prove leftovers[index].ready_day == 0 and leftovers[index].jobs.has(job)
-    leaves_none_open(late, leftovers[index], job)
-  }
-
-  prove every index, offer in offers {
-    every job, days in unmet {
-      if offer.count >= total(needs) and offer.jobs.has(job) {
-        filled(late.held[job]) == days.sum()
-      }
-    }
-  } by {
-    prove soonest_first.has(index)
-  }
-
-  late_shares = late.shares()
-  prove every job, days in unmet { 0 <= given_to(late_shares, job) <= days.sum() }
-  prove every share in late_shares {
-    share.job < needs.size and 0 < given_to(late_shares, share.job) <= unmet[share.job].sum()
-  }
-
-  on_time.shares() + late_shares
+  var matcher = Matcher(offers, needs)
+  for index in 0..offers.size { matcher.place(index) }
+  if matcher.open.any(days => days.sum() > 0) { panic("there's a way to meet every need") }
+  matcher.shares()
 }
 
 data Slot { job: Size, day: Size }
@@ -175,87 +74,15 @@ fn Matcher.new(offers: [Offer], needs: [List<Size>]) -> Matcher {
   }
 }
 
-// Places as many of an offer's cutters as it can, and returns how many are left.
-fn Matcher.place(edit self, offer: Size) -> Size {
+// Places as many of an offer's cutters as it can.
+fn Matcher.place(edit self, offer: Size) {
   proved require @is_sound() and offer < @offers.size
-  claim @has_placed(old self, offer, (old @offers)[offer].count - result)
-  claim result == 0 or is_closed_to(@full_from, (old @offers)[offer])
 
   var left = @offers[offer].count
   while left > 0 {
     (links, free) = @search(offer) else break
     left -= @shift(links, free, left)
   }
-
-  left
-}
-
-// Has later needs give up their cutters to earlier ones, and returns the needs that are then unmet.
-fn Matcher.put_off_shortages(edit self) -> List<List<Size>> {
-  proved require @is_sound()
-  claim @is_sound() and identical(@offers, old @offers)
-  claim result.size == @held.size == (old @open).size
-  claim every offer: Size { @placed(offer) == (old self).placed(offer) }
-  claim every job, days in result { filled(@held[job]) + days.sum() == (old self).wanted(job) }
-  claim total(result) <= total(old @open)
-
-  // A job that's out of every search's reach loses nothing.
-  claim every job, days in @held {
-    if (old @full_from)[job] == 0 or total(old @open) == 0 {
-      filled(days) == (old self).wanted(job)
-    }
-  }
-
-  if @open.all(days => days.sum() == 0) { return @open }
-  var unmet = @open.map(days => List.filled(days.size, Size(0)))
-  horizon = @open.map(days => days.size).max() else 0
-  for day in reverse 0..horizon {
-    invariant @has_set_aside(old self, unmet)
-    invariant every days in @open { is_met_from(days, day) }
-
-    // Only earlier needs stay open, so no search can end on this day or after it.
-    for job in 0..@open.size {
-      invariant @has_set_aside(old self, unmet)
-      invariant every other, days in @open {
-        is_met_from(days, if other < job { day } else { day + 1 })
-      }
-
-      if day < @open[job].size { unmet[job][day] += replace(edit @open[job][day], 0) }
-    }
-
-    for job in 0..@open.size {
-      invariant @has_set_aside(old self, unmet)
-      invariant every days in @open { is_met_from(days, day) }
-
-      if day < @full_from[job] { unmet[job][day] += @give_up(Slot { job, day }) }
-    }
-  }
-
-  prove every days in @open { days.sum() == 0 }
-  prove total(@open) == 0
-  prove every days in unmet { days.sum() <= total(unmet) }
-  prove every job, days in unmet { filled(@held[job]) + days.sum() == (old self).wanted(job) }
-  unmet
-}
-
-// Moves as many of a slot's cutters as it can to unmet needs, and returns how many that is.
-fn Matcher.give_up(edit self, slot: Slot) -> Size {
-  proved require @is_sound()
-  claim @has_passed_on(old self, slot.job, result)
-
-  var given: Size = 0
-  while not @held[slot.job][slot.day].is_empty() {
-    invariant @has_passed_on(old self, slot.job, given)
-
-    // Any holder could take another's place here, so one search speaks for them all.
-    offer = @held[slot.job][slot.day].key_at(0)
-    (links, free) = @search(offer) else break
-    count = @shift(links, free, @held_count(slot, offer))
-    @add_held(slot, offer, -count)
-    given += count
-  }
-
-  given
 }
 
 // Searches breadth first for an unmet need that `first` can meet, if others move over. Returns the

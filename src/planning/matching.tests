@@ -6,15 +6,10 @@ test "a cutter moves over to make room for one that suits fewer jobs" {
     == [Share { offer: 1, job: 0, day: 0, count: 1 }, Share { offer: 0, job: 1, day: 0, count: 1 }]
 }
 
-test "a cutter goes to the job that needs it first" {
-  needs: List<List<Size>> = [[0, 1], [1, 0]]
-  expect share_out([Offer { jobs: [0, 1] }], needs).map(share => share.job) == [1]
-}
-
-test "a cutter that would be late is only used if nothing else can be" {
-  slow = Offer { jobs: [0], ready_day: 5 }
-  expect share_out([slow, Offer { jobs: [0] }], [[1]]).map(share => share.offer) == [1]
-  expect share_out([slow], [[1]]).map(share => share.offer) == [0]
+test "a cheaper cutter is passed over if it would be late" {
+  offers = [Offer { jobs: [0], ready_day: 1 }, Offer { jobs: [0] }]
+  expect share_out(offers, [[0, 1]]).map(share => share.offer) == [0]
+  expect share_out(offers, [[1, 0]]).map(share => share.offer) == [1]
 }
 
 type Few = Int where 0 <= it <= 2
@@ -41,7 +36,7 @@ fn best_by_trial(wanted: [Slot], edit offers: List<Offer>) -> Outcome {
   best
 }
 
-test "no way meets more needs on time, costs less or goes short later, and nothing is used twice" (
+test "any needs that can all be met are met on time, at the least cost, and nothing is used twice" (
   small: [SmallOffer; 6],
   slots: [(Few, Few); 6],
 ) {
@@ -54,30 +49,23 @@ test "no way meets more needs on time, costs less or goes short later, and nothi
     Offer { jobs, ready_day: offer.ready_day, count: offer.count }
   })
 
-  wanted = slots.map(((job, day)) => Slot { job, day })
-  var needs = List.filled(3, List.filled(3, Size(0)))
-  for slot in wanted { needs[slot.job][slot.day] += 1 }
-
-  shares = share_out(offers, needs)
-  on_time = shares.filter(share => offers[share.offer].ready_day <= share.day)
-  var unmet = wanted.map(slot => Int(slot.day)).sorted()
-  for share in on_time {
-    for _ in 0..share.count { unmet.remove(unmet.find(share.day) else panic("no need")) }
+  var wanted = List<Slot>(), needs = List.filled(3, List.filled(3, Size(0)))
+  for (job, day) in slots {
+    more = wanted + [Slot { job, day }]
+    if not best_by_trial(more, edit offers).unmet.is_empty() { continue }
+    wanted = more
+    needs[job][day] += 1
   }
 
-  expect Outcome { unmet, cost: on_time.sum(share => share.count * share.offer) }
-    == best_by_trial(wanted, edit offers)
-
+  shares = share_out(offers, needs)
+  expect shares.sum(share => share.count * share.offer) == best_by_trial(wanted, edit offers).cost
   for share in shares {
     job = share.job
-    expect offers[share.offer].jobs.has(job)
+    expect offers[share.offer].jobs.has(job) and offers[share.offer].ready_day <= share.day
     expect 0 < share.count <= min(offers[share.offer].count, needs[job][share.day])
     offers[share.offer].count -= share.count
     needs[job][share.day] -= share.count
   }
 
-  // No cutter is left over while a job that it suits goes without.
-  for offer in offers {
-    expect offer.count == 0 or offer.jobs.all(job => needs[job].sum() == 0)
-  }
+  expect needs.all(days => days.sum() == 0)
 }

@@ -11,6 +11,7 @@ import ../products { Product }
 import ../units { Diameter, Price, UnitCost }
 import ./buying
 import ./matching { Offer, Share }
+import ./schedule
 
 part proofs/outlook
 
@@ -370,7 +371,7 @@ fn purchases_of(job: Job, choices: [Product]) -> List<Supply> {
 
 // ## Bringing them together
 
-// `count` cutters from `supply` are counted against a need that `job` has on `day`.
+// `count` cutters from `supply` see that `job` has as many as it's due by `day`.
 pub data Allotment {
   supply: Supply,
   job: Job,
@@ -378,8 +379,6 @@ pub data Allotment {
   count: Size,
   wanted_on: Size,  // the need that the first is taken for, which is `day` unless the job runs out
 }
-
-pub fn Allotment.is_late(self) -> Bool { @supply.ready_day > @day }
 
 pub fn Allotment.issue_day(self) -> Size { max(@wanted_on, @supply.ready_day) }
 
@@ -404,7 +403,7 @@ pub spec fn on_time_for(allotments: [Allotment], job_id: Id<Jobs>) -> Int {
   )
 }
 
-// Meets as many of the jobs' needs as `supplies` can, as cheaply as they can.
+// Meets the jobs' needs as early as `supplies` can, and only then as cheaply as they can.
 pub fn Outlook.allot(self, supplies: [Supply]) -> List<Allotment> {
   claim every allotment in result {
     supplies.has(allotment.supply)
@@ -460,7 +459,8 @@ pub fn Outlook.allot(self, supplies: [Supply]) -> List<Allotment> {
     count: if supply.source is :purchase(_) { total } else { 1 },
   })
 
-  shares = matching.share_out(offers, needs)
+  served = schedule.days_served(offers, needs)
+  shares = matching.share_out(offers, served)
   prove every id: Int {
     shares.count(share => share.offer < ranked.size and ranked[share.offer].is_of(id))
       <= supplies.count(supply => supply.is_of(id))
@@ -485,7 +485,7 @@ pub fn Outlook.allot(self, supplies: [Supply]) -> List<Allotment> {
     one_share_each(shares, ranked, supply => supply.arrives_before(size, day))
   }
 
-  turns = turns_of_short_jobs(shares, offers, needs)
+  turns = turns_of_short_jobs(shares, offers, needs, served)
   allotments = shares.map(share => Allotment {
     supply: ranked[share.offer],
     job: @jobs[share.job],
@@ -500,31 +500,6 @@ pub fn Outlook.allot(self, supplies: [Supply]) -> List<Allotment> {
     }
   }
 
-  prove every index, job in @jobs {
-    every at, supply in ranked {
-      if @has_unique_ids() and supply.is_new_for(job) {
-        allotted_to(allotments, job.id) == @cutters_needed(job)
-      }
-    }
-  } by {
-    prove offers[at].jobs.has(index) and offers[at].count == matching.total(needs)
-  }
-
-  prove every index, job in @jobs {
-    every at, supply in ranked {
-      if @has_unique_ids() and supply.is_new_for(job) and supply.ready_day == 0 {
-        on_time_for(allotments, job.id) == @cutters_needed(job)
-      }
-    }
-  } by {
-    prove offers[at].jobs.has(index) and offers[at].count == matching.total(needs)
-    prove every share in shares {
-      share.job != index or ranked[share.offer].ready_day <= share.day
-    }
-
-    prove on_time_for(allotments, job.id) == matching.given_to(shares, index)
-  }
-
   allotments
 }
 
@@ -535,11 +510,11 @@ fn turns_of_short_jobs(
   shares: [Share],
   offers: [Offer],
   needs: [List<Size>],
+  served: [List<Size>],
 ) -> Map<(Size, Size), Size> {
   var turns = Map<(Size, Size), Size>()
   for job, given in shares.group_by(share => share.job) {
-    on_time = given.filter(share => offers[share.offer].ready_day <= share.day)
-    if on_time.sum(share => share.count) == needs[job].sum() { continue }
+    if served[job] == needs[job] { continue }
 
     // `waiting` is how many of its needs up to `day` have no cutter yet.
     var day: Size = 0, waiting: Int = needs[job][0]
@@ -623,15 +598,22 @@ pub fn Outlook.coverage(self, allotments: [Allotment]) -> List<Coverage> {
 
 fn Outlook.coverage_of(self, job: Job, allotments: [Allotment]) -> Coverage {
   claim result.job_id == job.id and result.cutters_needed == @cutters_needed(job)
-  claim result.cutters_on_time == on_time_for(allotments, job.id)
   claim (result.runs_out_on is none) == (result.cutters_on_time == result.cutters_needed)
 
-  needs = @needs_of(job)
-  var unmet = copy needs
+  var given = List.filled(@days, 0)
   for allotment in allotments {
-    if allotment.job.id == job.id and not allotment.is_late() {
-      unmet[allotment.day] -= allotment.count
+    if allotment.job.id == job.id and allotment.day < @days {
+      given[allotment.day] += allotment.count
     }
+  }
+
+  // A cutter that's late for one need may be in time for a later one.
+  needs = @needs_of(job)
+  var unmet = List<Int>(), spare = 0
+  for day, count in needs {
+    spare += given[day] - count
+    unmet.push(max(-spare, 0))
+    spare = max(spare, 0)
   }
 
   Coverage {

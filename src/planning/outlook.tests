@@ -84,7 +84,7 @@ test "any job needs what it would take if it were run a day at a time" (mixed: M
   }
 }
 
-test "any workshop meets all the needs that it could, spends the least, and goes short latest" (
+test "any workshop meets all the needs that it could, goes short latest, and then spends the least" (
   mixed: Mixed,
 ) {
   (outlook, may_buy) = (mixed.outlook(), each(true, false))
@@ -93,17 +93,20 @@ test "any workshop meets all the needs that it could, spends the least, and goes
       + outlook.ordered_supplies()
       + if may_buy { outlook.purchases() } else { [] }
   )
-  on_time = allotments.filter(allotment => not allotment.is_late())
-  var unmet = outlook.jobs.flat_map(job => generated.days_of_need(outlook, job)).sorted()
-  for allotment in on_time {
-    for _ in 0..allotment.count {
-      unmet.remove(unmet.find(allotment.day) else panic("no need"))
-    }
+
+  var unmet = List<Int>(), days = List<List<Int>>()
+  for job in outlook.jobs {
+    own = allotments.filter(allotment => allotment.job.id == job.id)
+    arrivals = own.flat_map(it => List.filled(it.count, Int(it.supply.ready_day))).sorted()
+    unmet.append(generated.days_unmet(generated.days_of_need(outlook, job), arrivals))
+    days.push(generated.days_in_turn(outlook, job, arrivals))
   }
 
+  prospects = generated.prospects(outlook)
+  expect unmet.sorted() == generated.best_by_trial(outlook, prospects, may_buy).unmet
   expect outlook.coverage(allotments).sum(job => job.cutters_needed - job.cutters_on_time)
     == unmet.size
-  cost = on_time.sum(allotment => {
+  cost = allotments.sum(allotment => {
     product = allotment.supply.product
     allotment.count * match allotment.supply.source {
       :shelf(_) | :grinder(_) | :order(_) => 0
@@ -112,6 +115,5 @@ test "any workshop meets all the needs that it could, spends the least, and goes
     }
   })
 
-  expect Outcome { unmet, cost }
-    == generated.best_by_trial(outlook, generated.prospects(outlook), may_buy)
+  expect generated.best_for(outlook, prospects, may_buy, days) == Outcome { unmet: [], cost }
 }

@@ -10,10 +10,6 @@ fn Plan.reground(self) -> List<Int> {
   @regrind_batches.flat_map(batch => batch.cutters.map(line => line.cutter_id)).sorted()
 }
 
-fn Plan.runs_out(self, job: Job) -> Bool {
-  @jobs.any(coverage => coverage.job_id == job.id and coverage.runs_out_on is not none)
-}
-
 fn Plan.bought(self) -> Int { @purchases.sum(purchase => purchase.quantity) }
 
 test "new cutters bridge the days until a batch is back, and each has its cost per part" {
@@ -438,8 +434,6 @@ test "any plan's costs follow from the catalog, and it buys the cheapest that's 
     for other in choices.filter(
       it => date_of(it.lead_days) <= max(line.arrives_on, line.needed_on)
     ) {
-      // A job that runs out may take a purchase for a later need than it was bought for.
-      if result.runs_out(job) and other.lead_days > product.lead_days { continue }
       expect (generated.cost_per_use(job, product), product.price, product.lead_days)
         <= (generated.cost_per_use(job, other), other.price, other.lead_days)
     }
@@ -501,11 +495,7 @@ test "no need that could be met on time is missed, whatever another would gain" 
   result = plan(outlook)
   var unmet = List<Int>()
   for index, job in outlook.jobs {
-    var left = generated.days_of_need(outlook, job)
-    for day in result.arrivals(outlook, job) {
-      if left.find_where(need => need >= day) is some(at) { left.remove(at) }
-    }
-
+    left = generated.days_unmet(generated.days_of_need(outlook, job), result.arrivals(outlook, job))
     coverage = result.jobs[index]
     expect coverage.cutters_needed - coverage.cutters_on_time == left.size
     unmet.append(left)

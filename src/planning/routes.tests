@@ -174,3 +174,25 @@ test "a plan's purchase is counted on once it's ordered, until the order is put 
     expect acme.get("/plan").body == first.body
   })
 }
+
+test "a new job's plan buys nothing more once its purchases are ordered" {
+  with_server(() => {
+    acme = add_shop("Acme")
+    set_terms(created(scenes.offer_product("slow")), `{"lead_days":14}`)
+    set_terms(created(scenes.offer_product("quick", price: 90)), `{"lead_days":3}`)
+    _ = created(acme.add_job(11, 12))
+    first = acme.get("/plan")
+    expect first.int_at("days") == 21 and first.json_at("cost") == "240.00"
+    for line in ["purchases.0", "purchases.1"] {
+      _ = created(acme.order(first.int_at("{line}.product_id"), first.int_at("{line}.quantity")))
+    }
+
+    second = acme.get("/plan")
+    expect second.json_at("purchases") == "[]" and second.json_at("cost") == "0.00"
+    expect second.json_at("from_orders")
+      == `[{"order_id":1,"job_id":1,"quantity":2},{"order_id":2,"job_id":1,"quantity":1}]`
+    expect first.json_at("jobs")
+      == second.json_at("jobs")
+      == `[{"job_id":1,"cutters_needed":3,"cutters_on_time":2,"runs_out_on":"2027-03-01"}]`
+  })
+}

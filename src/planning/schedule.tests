@@ -1,3 +1,5 @@
+import ./generated
+
 // Returns the day on which each job gets each of its cutters, if it needs them on the days in
 // `wanted`.
 fn schedule(offers: [Offer], wanted: [List<Int>]) -> List<List<Int>> {
@@ -62,17 +64,10 @@ fn days_met(arrivals: [List<Int>], wanted: [List<Int>]) -> List<Int> {
 
 // Returns the days of the needs that those cutters can't meet on time, in order.
 fn days_unmet(arrivals: [List<Int>], wanted: [List<Int>]) -> List<Int> {
-  var unmet = List<Int>()
-  for job, needs in wanted {
-    var left = copy needs
-    for day in arrivals[job] {
-      if left.find_where(need => need >= day) is some(at) { left.remove(at) }
-    }
-
-    unmet.append(left)
-  }
-
-  unmet.sorted()
+  List
+    .filled_by(wanted.size, job => generated.days_unmet(wanted[job], arrivals[job]))
+    .join([])
+    .sorted()
 }
 
 test "the days can be kept, and no way meets more on time, goes short later or is sooner" (

@@ -68,48 +68,12 @@ spec fn Matcher.has_placed(self, before: Matcher, offer: Size, count: Int) -> Bo
     and identical(@offers, before.offers)
     and has_only_fallen(@open, before.open)
     and is_no_later(@full_from, before.full_from)
-    and total(@open) == total(before.open) - count
     and (every other: Size {
       @placed(other) == before.placed(other) + if other == offer { count } else { 0 }
     })
     and every job, days in @open {
       @wanted(job) == before.wanted(job) and days.sum() <= before.open[job].sum()
     }
-}
-
-// Since `before`, `count` cutters have gone from needs of `giver`, which are dropped, to open ones.
-spec fn Matcher.has_passed_on(self, before: Matcher, giver: Size, count: Int) -> Bool {
-  @is_sound()
-    and identical(@offers, before.offers)
-    and has_only_fallen(@open, before.open)
-    and is_no_later(@full_from, before.full_from)
-    and total(@open) == total(before.open) - count
-    and (every offer: Size { @placed(offer) == before.placed(offer) })
-    and every job in 0..@open.size {
-      @wanted(job) == before.wanted(job) - if job == giver { count } else { 0 }
-    }
-}
-
-// Since `before`, the needs that are no longer open or held are just those in `unmet`. None
-// is of a job that was out of every search's reach.
-spec fn Matcher.has_set_aside(self, before: Matcher, unmet: [List<Size>]) -> Bool {
-  @is_sound()
-    and identical(@offers, before.offers)
-    and @open.size == before.open.size == unmet.size
-    and total(@open) + total(unmet) == total(before.open)
-    and is_no_later(@full_from, before.full_from)
-    and (every offer: Size { @placed(offer) == before.placed(offer) })
-    and every job, days in unmet {
-      @wanted(job) + days.sum() == before.wanted(job)
-        and (before.full_from[job] > 0 or days.sum() == 0)
-    }
-}
-
-// Once an offer that's ready today has found no more room, its jobs have all that they need.
-proof fn leaves_none_open(matcher: Matcher, offer: Offer, job: Size) {
-  require matcher.is_sound(), job < matcher.open.size, offer.ready_day == 0, offer.jobs.has(job)
-  require total(matcher.open) == 0 or is_closed_to(matcher.full_from, offer)
-  claim matcher.open[job].sum() == 0
 }
 
 // Every chain of links starts at `first`, and each offer in it can take the slot that the next
