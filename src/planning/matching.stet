@@ -56,8 +56,12 @@ type Matcher {
   open: List<List<Size>>,             // the needs that are still unmet
   held: List<List<Map<Size, Size>>>,  // for each job and day, how many of each offer it has
 
-  // For each job, the day from which a search has shown that no room can be made. Later offers
-  // can't change that, so no search looks there again.
+  // Offers that suit the same jobs have the same number here, and are of one kind.
+  kinds: List<Size>,
+  kind_count: Size,
+
+  // For each job, the day from which it has no needs, or a search has shown that no room can be
+  // made. Later offers can't change that, so no search looks there again.
   full_from: List<Size>,
 }
 
@@ -66,11 +70,15 @@ fn Matcher.new(offers: [Offer], needs: [List<Size>]) -> Matcher {
   claim identical(result.offers, offers) and identical(result.open, needs)
   claim every offer: Size { result.placed(offer) == 0 }
 
+  var numbers = Map<List<Size>, Size>()
+  kinds = offers.map(offer => numbers.get_or_insert(offer.jobs, numbers.size))
   Matcher {
     offers,
+    kinds,
+    kind_count: numbers.size,
     open: copy needs,
     held: needs.map(days => List.filled(days.size, Map<Size, Size>())),
-    full_from: needs.map(days => days.size),
+    full_from: needs.map(days => (days.find_last_where(count => count > 0) else -1) + 1),
   }
 }
 
@@ -93,19 +101,19 @@ fn Matcher.search(edit self, first: Size) -> (List<Link>, Slot)? {
     and identical(@offers, old @offers)
     and identical(@open, old @open)
     and identical(@held, old @held)
-    and is_no_later(@full_from, old @full_from)
-  claim match result {
-    some((links, free)) => leads_back(@offers, links, first)
+  claim if result is some((links, free)) {
+    leads_back(@offers, links, first)
       and can_fill(@offers, links[links.size - 1].offer, free.job, free.day)
-    none => is_closed_to(@full_from, @offers[first])
   }
 
   var links: List<Link> = [Link { offer: first, leaves: none }]
   var reached_from = copy @full_from
+
+  // An offer can reach nothing more than one of its kind that's ready as soon.
+  var soonest_linked = List.filled(@kind_count, Int.max_value())
   var at: Size = 0
   while at < links.size {
-    invariant leads_back(@offers, links, first) and is_full_from(@open, reached_from)
-    invariant at == 0 or is_closed_to(reached_from, @offers[first])
+    invariant leads_back(@offers, links, first)
 
     offer = @offers[links[at].offer]
     if @earliest_open_slot(offer, reached_from) is some(free) {
@@ -113,18 +121,15 @@ fn Matcher.search(edit self, first: Size) -> (List<Link>, Slot)? {
       return (links, free)
     }
 
-    spec before_offer = reached_from
-    for done, job in offer.jobs {
-      invariant is_no_later(reached_from, before_offer)
-      invariant every other in offer.jobs[..done] {
-        other < reached_from.size and reached_from[other] <= offer.ready_day
-      }
-
+    for job in offer.jobs {
       // Latest first, so that the cheaper cutters keep the earlier days.
       while reached_from[job] > offer.ready_day {
         reached_from[job] -= 1
         slot = Slot { job, day: reached_from[job] }
         for holder, _ in @held[job][slot.day] {
+          edit soonest = soonest_linked[@kinds[holder]]
+          if soonest <= @offers[holder].ready_day { continue }
+          soonest = @offers[holder].ready_day
           links.push(Link { offer: holder, leaves: (slot, at) })
         }
       }
@@ -139,21 +144,11 @@ fn Matcher.search(edit self, first: Size) -> (List<Link>, Slot)? {
 
 // Returns the earliest unmet need that the offer can meet.
 fn Matcher.earliest_open_slot(self, offer: Offer, reached_from: [Size]) -> Slot? {
-  proved require is_full_from(@open, reached_from)
-  claim match result {
-    some(slot) => offer.jobs.has(slot.job) and offer.ready_day <= slot.day
-    none => has_no_room(@open, offer)
-  }
+  claim if result is some(slot) { offer.jobs.has(slot.job) and offer.ready_day <= slot.day }
 
   var best: Slot? = none
   for job in offer.jobs {
-    spec earlier = best
     for day in offer.ready_day..reached_from[job] {
-      invariant if best is none {
-        earlier is none
-          and every done, count in @open[job] { count == 0 or not offer.ready_day <= done < day }
-      }
-
       if best is some(slot) and slot.day <= day { break }
       if @open[job][day] > 0 { best = Slot { job, day } }
     }

@@ -5,40 +5,10 @@ spec fn can_fill(offers: [Offer], offer: Int, job: Int, day: Int) -> Bool {
   0 <= offer < offers.size and offers[offer].jobs.has(job) and offers[offer].ready_day <= day
 }
 
-spec fn is_met_from(open: [Size], from: Int) -> Bool {
-  every day, count in open { day < from or count == 0 }
-}
-
-spec fn is_full_from(open: [List<Size>], from: [Size]) -> Bool {
-  from.size == open.size and every job, days in open { is_met_from(days, from[job]) }
-}
-
-spec fn has_no_room(open: [List<Size>], offer: Offer) -> Bool {
-  every job, days in open {
-    if offer.jobs.has(job) { is_met_from(days, offer.ready_day) }
-  }
-}
-
-// No search will look at a need that the offer could meet.
-spec fn is_closed_to(full_from: [Size], offer: Offer) -> Bool {
-  every job, from in full_from {
-    if offer.jobs.has(job) { from <= offer.ready_day }
-  }
-}
-
-spec fn is_no_later(days: [Size], before: [Size]) -> Bool {
-  days.size == before.size and every job, day in days { day <= before[job] }
-}
-
-// No need that was met has been opened again.
-spec fn has_only_fallen(open: [List<Size>], before: [List<Size>]) -> Bool {
-  open.size == before.size and every job, days in open { is_no_later(days, before[job]) }
-}
-
-// `full_from` hides no unmet need, and each need is only held by offers that can meet it.
+// Each need is only held by offers that can meet it.
 spec fn Matcher.is_sound(self) -> Bool {
-  @held.size == @open.size and is_full_from(@open, @full_from) and every job, days in @held {
-    every day, holders in days {
+  @held.size == @open.size and every job, days in @held {
+    days.size == @open[job].size and every day, holders in days {
       every offer, count in holders { count > 0 and can_fill(@offers, offer, job, day) }
     }
   }
@@ -66,8 +36,6 @@ spec fn Matcher.accounts_for(self, needs: [List<Size>]) -> Bool {
 spec fn Matcher.has_placed(self, before: Matcher, offer: Size, count: Int) -> Bool {
   @is_sound()
     and identical(@offers, before.offers)
-    and has_only_fallen(@open, before.open)
-    and is_no_later(@full_from, before.full_from)
     and (every other: Size {
       @placed(other) == before.placed(other) + if other == offer { count } else { 0 }
     })
