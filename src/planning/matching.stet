@@ -41,8 +41,26 @@ pub fn share_out(offers: [Offer], needs: [List<Size>]) -> List<Share> {
   }
 
   var matcher = Matcher(offers, needs)
-  for index in 0..offers.size { matcher.place(index) }
-  if matcher.open.any(days => days.sum() > 0) { panic("there's a way to meet every need") }
+  for index in 0..offers.size {
+    invariant matcher.is_sound()
+      and matcher.accounts_for(needs)
+      and identical(matcher.offers, offers)
+    invariant every other, offer in offers {
+      matcher.placed(other) <= if other < index { offer.count } else { 0 }
+    }
+
+    _ = matcher.place(index)
+  }
+
+  if matcher.open.any(days => days.any(count => count > 0)) {
+    panic("there's a way to meet every need")
+  }
+
+  prove every job, days in needs {
+    every day, count in days { cutters_in(matcher.held[job][day]) == count }
+  }
+
+  prove every job, days in needs { filled(matcher.held[job]) == days.sum() }
   matcher.shares()
 }
 
@@ -82,15 +100,18 @@ fn Matcher.new(offers: [Offer], needs: [List<Size>]) -> Matcher {
   }
 }
 
-// Places as many of an offer's cutters as it can.
-fn Matcher.place(edit self, offer: Size) {
+// Places as many of an offer's cutters as it can, and returns how many are left.
+fn Matcher.place(edit self, offer: Size) -> Size {
   proved require @is_sound() and offer < @offers.size
+  claim @has_placed(old self, offer, (old @offers)[offer].count - result)
 
   var left = @offers[offer].count
   while left > 0 {
     (links, free) = @search(offer) else break
     left -= @shift(links, free, left)
   }
+
+  left
 }
 
 // Searches breadth first for an unmet need that `first` can meet, if others move over. Returns the
@@ -192,13 +213,16 @@ fn Matcher.held_count(self, slot: Slot, offer: Size) -> Size {
 fn Matcher.add_held(edit self, slot: Slot, offer: Size, change: Int) {
   proved require @is_sound() and (change <= 0 or can_fill(@offers, offer, slot.job, slot.day))
   claim @is_sound() and identical(@offers, old @offers) and identical(@open, old @open)
-  claim identical(@full_from, old @full_from)
   claim every other: Size {
     @placed(other) == (old self).placed(other) + if other == offer { change } else { 0 }
   }
 
   claim every job in 0..@open.size {
-    @wanted(job) == (old self).wanted(job) + if job == slot.job { change } else { 0 }
+    every day in 0..@open[job].size {
+      @wanted(job, day)
+        == (old self).wanted(job, day)
+          + if job == slot.job and day == slot.day { change } else { 0 }
+    }
   }
 
   count = @held_count(slot, offer) + change
@@ -216,6 +240,9 @@ fn Matcher.shares(self) -> List<Share> {
 
   claim every offer: Size { taken_from(result, offer) == @placed(offer) }
   claim every job, days in @held { given_to(result, job) == filled(days) }
+  claim every job, days in @held {
+    every day, holders in days { given_on(result, job, day) == cutters_in(holders) }
+  }
 
   var shares = List<Share>()
   for job, days in @held {
@@ -223,8 +250,25 @@ fn Matcher.shares(self) -> List<Share> {
       given_to(shares, other) == if other < job { filled(its_days) } else { 0 }
     }
 
+    invariant every other, its_days in @held {
+      every day, holders in its_days {
+        given_on(shares, other, day) == if other < job { cutters_in(holders) } else { 0 }
+      }
+    }
+
     spec before_job = shares
     for day, holders in days {
+      invariant every other, its_days in @held {
+        every its_day, its_holders in its_days {
+          given_on(shares, other, its_day)
+            == if other < job or other == job and its_day < day {
+              cutters_in(its_holders)
+            } else {
+              0
+            }
+        }
+      }
+
       invariant every other: Size {
         given_to(shares, other)
           == given_to(before_job, other) + if other == job { filled(days[..day]) } else { 0 }
@@ -244,8 +288,14 @@ fn shares_in(slot: Slot, holders: Map<Size, Size>) -> List<Share> {
 
   claim every offer: Size { taken_from(result, offer) == (holders.get(offer) else 0) }
   claim every job: Size {
-    given_to(result, job)
-      == if job == slot.job { holders.entry_list().sum(entry => entry.value) } else { 0 }
+    given_to(result, job) == if job == slot.job { cutters_in(holders) } else { 0 }
+  }
+
+  claim every job: Size {
+    every day: Size {
+      given_on(result, job, day)
+        == if job == slot.job and day == slot.day { cutters_in(holders) } else { 0 }
+    }
   }
 
   holders.map((offer, count) => Share { offer, job: slot.job, day: slot.day, count })

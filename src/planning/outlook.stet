@@ -78,9 +78,17 @@ pub spec fn Outlook.cutters_needed(self, job: Job) -> Int {
   if job.is_active { cutters_to_make(job, @days * job.parts_per_day - parts_left) } else { 0 }
 }
 
+// How many more it takes to keep going to the end of `day` than to its start.
+spec fn Outlook.needed_on(self, job: Job, day: Int) -> Int {
+  if not job.is_active { return 0 }
+  cutters_to_make(job, (day + 1) * job.parts_per_day - @stock_today(job))
+    - cutters_to_make(job, day * job.parts_per_day - @stock_today(job))
+}
+
 // Returns how many sharp cutters `job` takes on each day.
 pub fn Outlook.needs_of(self, job: Job) -> List<Size> {
   claim result.sum() == @cutters_needed(job)
+  claim result.size == @days and every day, count in result { count == @needed_on(job, day) }
 
   if not job.is_active { return List.filled(@days, Size(0)) }
   parts_left = @parts_left(job)
@@ -371,7 +379,7 @@ fn purchases_of(job: Job, choices: [Product]) -> List<Supply> {
 
 // ## Bringing them together
 
-// `count` cutters from `supply` see that `job` has as many as it's due by `day`.
+// `count` cutters from `supply` are there for `job` by `day`, which is one of its scheduled days.
 pub data Allotment {
   supply: Supply,
   job: Job,
@@ -393,20 +401,24 @@ pub spec fn allotted_to(allotments: [Allotment], job_id: Id<Jobs>) -> Int {
   allotments.sum(allotment => if allotment.job.id == job_id { allotment.count } else { 0 })
 }
 
-pub spec fn on_time_for(allotments: [Allotment], job_id: Id<Jobs>) -> Int {
-  allotments.sum(
-    allotment => if allotment.job.id == job_id and allotment.supply.ready_day <= allotment.day {
-      allotment.count
-    } else {
-      0
-    }
-  )
+spec fn allotted_on(allotments: [Allotment], job_id: Id<Jobs>, day: Int) -> Int {
+  allotments.sum(allotment => if allotment.job.id == job_id and allotment.day == day {
+    allotment.count
+  } else {
+    0
+  })
+}
+
+// On each day, the job gets the cutters that it needs on that day.
+pub spec fn Outlook.is_kept_running(self, job: Job, allotments: [Allotment]) -> Bool {
+  every day in 0..@days { allotted_on(allotments, job.id, day) == @needed_on(job, day) }
 }
 
 // Meets the jobs' needs as early as `supplies` can, and only then as cheaply as they can.
 pub fn Outlook.allot(self, supplies: [Supply]) -> List<Allotment> {
   claim every allotment in result {
     supplies.has(allotment.supply)
+      and allotment.supply.ready_day <= allotment.day
       and (allotment.count == 1 or allotment.count > 1 and allotment.supply.source is :purchase(_))
       and @jobs.has(allotment.job)
       and can_use(allotment.job, allotment.supply.product.family, allotment.supply.diameter)
@@ -446,7 +458,7 @@ pub fn Outlook.allot(self, supplies: [Supply]) -> List<Allotment> {
   claim every job in @jobs {
     if @has_unique_ids()
         and any supply in supplies { supply.is_new_for(job) and supply.ready_day == 0 } {
-      on_time_for(result, job.id) == @cutters_needed(job)
+      @is_kept_running(job, result)
     }
   }
 
@@ -498,6 +510,25 @@ pub fn Outlook.allot(self, supplies: [Supply]) -> List<Allotment> {
     if @has_unique_ids() {
       allotted_to(allotments, job.id) == matching.given_to(shares, index)
     }
+  }
+
+  prove every index, job in @jobs {
+    every day: Int {
+      if @has_unique_ids() {
+        allotted_on(allotments, job.id, day) == matching.given_on(shares, index, day)
+      }
+    }
+  }
+
+  prove every index, job in @jobs {
+    every at, supply in ranked {
+      if supply.is_new_for(job) {
+        served[index].sum() == @cutters_needed(job)
+          and (supply.ready_day > 0 or served[index] == needs[index])
+      }
+    }
+  } by {
+    prove offers[at].jobs.has(index) and offers[at].count == schedule.total_of(needs)
   }
 
   allotments
@@ -598,10 +629,14 @@ pub fn Outlook.coverage(self, allotments: [Allotment]) -> List<Coverage> {
 
 fn Outlook.coverage_of(self, job: Job, allotments: [Allotment]) -> Coverage {
   claim result.job_id == job.id and result.cutters_needed == @cutters_needed(job)
+  claim if @is_kept_running(job, allotments) { result.runs_out_on is none }
   claim (result.runs_out_on is none) == (result.cutters_on_time == result.cutters_needed)
 
   var given = List.filled(@days, 0)
-  for allotment in allotments {
+  for at, allotment in allotments {
+    invariant given.size == @days
+      and every day, count in given { count == allotted_on(allotments[..at], job.id, day) }
+
     if allotment.job.id == job.id and allotment.day < @days {
       given[allotment.day] += allotment.count
     }
@@ -611,6 +646,10 @@ fn Outlook.coverage_of(self, job: Job, allotments: [Allotment]) -> Coverage {
   needs = @needs_of(job)
   var unmet = List<Int>(), spare = 0
   for day, count in needs {
+    invariant if @is_kept_running(job, allotments) {
+      spare == 0 and every short in unmet { short == 0 }
+    }
+
     spare += given[day] - count
     unmet.push(max(-spare, 0))
     spare = max(spare, 0)

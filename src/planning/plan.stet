@@ -7,7 +7,7 @@ import ../grinding { max_batch }
 import ../lifecycle { can_use }
 import ../units { Diameter, Money, UnitCost, cost_each }
 import ./buying
-import ./outlook { Allotment, Coverage, Outlook, allotted_to, on_time_for }
+import ./outlook { Allotment, Coverage, Outlook, allotted_to }
 import ./triage { Hold, Reassignment, Replacement }
 
 part promises, proofs/plan
@@ -128,6 +128,13 @@ pub fn plan(outlook: Outlook) -> Plan {
     prove outlook.purchases().count(supply => supply.is_from_order(id)) == 0
   }
 
+  prove every id: Int {
+    supplies.count(supply => supply.is_of(id)) <= outlook.cutters.count(cutter => cutter.id == id)
+  } by {
+    prove outlook.ordered_supplies().count(supply => supply.is_of(id)) == 0
+    prove outlook.purchases().count(supply => supply.is_of(id)) == 0
+  }
+
   allotments = outlook.allot(supplies)
   proof each_is_allotted_once(outlook, allotments)
   proof worn_is_reground(outlook, allotments)
@@ -147,10 +154,9 @@ pub fn plan(outlook: Outlook) -> Plan {
 
   prove every job in outlook.jobs {
     planned_issues.count(line => line.job_id == job.id)
-          + bought_for(purchases, job.id)
-          + drawn_for(from_orders, job.id)
-        == allotted_to(allotments, job.id)
-      and on_time_for(allotments, job.id) <= allotted_to(allotments, job.id)
+        + bought_for(purchases, job.id)
+        + drawn_for(from_orders, job.id)
+      == allotted_to(allotments, job.id)
   } by {
     owned_or_bought(allotments, job.id)
   }

@@ -6,12 +6,27 @@
 import ./bookings { Bookings }
 import ./matching { Offer }
 
+pub spec fn total_of(needs: [List<Size>]) -> Int { needs.sum(days => days.sum()) }
+
 // `needs[job][day]` is how many sharp cutters the job takes on that day. Returns how many it gets
 // on each day, which may be past the horizon. `offers` come cheapest first.
 //
 // As many needs as possible are met on time, and none is missed for a later one. As many of the
 // rest as possible are met late. None could then be met sooner, unless another waited longer.
 pub fn days_served(offers: [Offer], needs: [List<Size>]) -> List<List<Size>> {
+  // No job gets more than it needs.
+  claim result.size == needs.size and every job, days in needs { result[job].sum() <= days.sum() }
+
+  // If an offer has enough for everyone, its jobs get all they need, and on time if it's ready
+  // today.
+  claim every offer in offers {
+    every job, days in needs {
+      if offer.count >= total_of(needs) and offer.jobs.has(job) {
+        result[job].sum() == days.sum() and (offer.ready_day > 0 or result[job] == days)
+      }
+    }
+  }
+
   total = needs.sum(days => days.sum())
   fallbacks = fallbacks_in(offers, needs.size, total)
   var bookings = Bookings(offers.filter(offer => offer.count < total), needs.size)
@@ -21,6 +36,9 @@ pub fn days_served(offers: [Offer], needs: [List<Size>]) -> List<List<Size>> {
 
   var served = List<List<Size>>()
   for job, days in needs {
+    invariant served.size == job
+      and every done, counts in served { is_full_tally(counts, needs[done], fallbacks[done]) }
+
     served.push(tally(take_in_turn(edit bookings, job, days), days, fallbacks[job]))
   }
 
@@ -32,6 +50,13 @@ pub fn days_served(offers: [Offer], needs: [List<Size>]) -> List<List<Size>> {
 data Fallback { day: Size, offer: Size }
 
 fn fallbacks_in(offers: [Offer], job_count: Size, total: Int) -> List<Fallback?> {
+  claim result.size == job_count and every offer in offers {
+    every job in offer.jobs {
+      offer.count < total
+        or result.get(job) is some(some(fallback)) and fallback.day <= offer.ready_day
+    }
+  }
+
   var fallbacks: List<Fallback?> = List.filled(job_count, none)
   for index, offer in offers {
     if offer.count < total { continue }
@@ -66,7 +91,7 @@ fn book_on_time(
   unmet
 }
 
-// These would go without, so they all get a cutter that they can before any is given a sooner one.
+// These needs would go without, so as many as possible get a cutter before any gets a sooner one.
 fn book_for_those_who_cannot_buy(edit bookings: Bookings, unmet: [Needs], fallbacks: [Fallback?]) {
   var waiting = List<(Size, Needs)>()
   for needs in unmet.filter(it => fallbacks[it.job] is none) {
@@ -100,12 +125,22 @@ fn book_ahead_of_fallbacks(edit bookings: Bookings, unmet: [Needs], fallbacks: [
 // need goes to an earlier one, which is idle until it's there. Brings each as near to the need that
 // it goes to as it can, and returns their days.
 fn take_in_turn(edit bookings: Bookings, job: Size, needs: [Size]) -> List<Size> {
+  claim result.size <= needs.sum()
+
   var days = List<Size>()
 
   // `waiting` is how many of its needs up to `need_day` have no cutter yet.
   var need_day: Size = 0, waiting: Int = needs[0]
   for booking in bookings.of(job) {
+    invariant need_day < needs.size
+      and waiting >= 0
+      and days.size + waiting == needs[..=need_day].sum()
+
     while waiting == 0 {
+      invariant need_day < needs.size
+        and waiting >= 0
+        and days.size + waiting == needs[..=need_day].sum()
+
       need_day += 1
       waiting = needs[need_day]
     }
@@ -117,22 +152,35 @@ fn take_in_turn(edit bookings: Bookings, job: Size, needs: [Size]) -> List<Size>
   days
 }
 
+spec fn is_full_tally(served: [Size], needs: [Size], fallback: Fallback?) -> Bool {
+  match fallback {
+    some(plenty) => served.sum() == needs.sum() and (plenty.day > 0 or served == needs)
+    none => served.sum() <= needs.sum()
+  }
+}
+
 // Counts a job's cutters by day. It has those that are `booked`, and its fallback has the rest.
 fn tally(booked: [Size], needs: [Size], fallback: Fallback?) -> List<Size> {
-  var served = List.filled(needs.size, Size(0))
-  for day in booked { add(edit served, day, 1) }
-  if fallback is some(plenty) {
-    for day, count in needs {
-      if day >= plenty.day { served[day] += count }
-    }
+  claim if booked.size <= needs.sum() { is_full_tally(result, needs, fallback) }
 
-    add(edit served, plenty.day, needs.sum() - served.sum())
+  var served = List.filled_by(needs.size, day => {
+    if fallback is some(plenty) and plenty.day <= day { needs[day] } else { 0 }
+  })
+
+  spec unbooked = served
+  for at, day in booked {
+    invariant served.sum() == unbooked.sum() + at and (at > 0 or served == unbooked)
+
+    add(edit served, day, 1)
   }
 
+  if fallback is some(plenty) { add(edit served, plenty.day, needs.sum() - served.sum()) }
   served
 }
 
 fn add(edit served: List<Size>, day: Size, count: Size) {
+  claim served.sum() == (old served).sum() + count and (count > 0 or served == old served)
+
   if count == 0 { return }
   served.grow_to(day + 1, 0)
   served[day] += count

@@ -18,17 +18,25 @@ spec fn Matcher.placed(self, offer: Size) -> Int {
   @held.sum(days => days.sum(holders => holders.get(offer) else 0))
 }
 
-spec fn filled(days: [Map<Size, Size>]) -> Int {
-  days.sum(holders => holders.entry_list().sum(entry => entry.value))
+spec fn cutters_in(holders: Map<Size, Size>) -> Int {
+  holders.entry_list().sum(entry => entry.value)
 }
 
-// A job's needs, met or not.
-spec fn Matcher.wanted(self, job: Int) -> Int {
-  if 0 <= job < min(@open.size, @held.size) { @open[job].sum() + filled(@held[job]) } else { 0 }
+spec fn filled(days: [Map<Size, Size>]) -> Int { days.sum(holders => cutters_in(holders)) }
+
+// A job's needs on a day, met or not.
+spec fn Matcher.wanted(self, job: Int, day: Int) -> Int {
+  if @open.get(job)?.get(day) is some(open) and @held.get(job)?.get(day) is some(holders) {
+    open + cutters_in(holders)
+  } else {
+    0
+  }
 }
 
 spec fn Matcher.accounts_for(self, needs: [List<Size>]) -> Bool {
-  @open.size == needs.size and every job, days in needs { @wanted(job) == days.sum() }
+  @open.size == needs.size and every job, days in needs {
+    @open[job].size == days.size and every day, count in days { @wanted(job, day) == count }
+  }
 }
 
 // Since `before`, `count` more needs are met, and `offer` alone has given more. Others may have
@@ -36,11 +44,13 @@ spec fn Matcher.accounts_for(self, needs: [List<Size>]) -> Bool {
 spec fn Matcher.has_placed(self, before: Matcher, offer: Size, count: Int) -> Bool {
   @is_sound()
     and identical(@offers, before.offers)
+    and @open.size == before.open.size
     and (every other: Size {
       @placed(other) == before.placed(other) + if other == offer { count } else { 0 }
     })
     and every job, days in @open {
-      @wanted(job) == before.wanted(job) and days.sum() <= before.open[job].sum()
+      days.size == before.open[job].size
+        and every day in 0..days.size { @wanted(job, day) == before.wanted(job, day) }
     }
 }
 
