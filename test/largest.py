@@ -140,6 +140,34 @@ def check():
     assert len(delivery["cutter_ids"]) == 1000
     assert call("GET", f"{shop}/inventory")["on_order"] == 9000
 
+    check_new_workshop(rng)
+
+
+def check_new_workshop(rng):
+    """Follows the plan of a workshop whose jobs have all run out, and mostly want the same sizes."""
+    shop = "/workshops/%d" % call("POST", "/workshops", {"name": "Cog"}, 201)["id"]
+    jobs = [add_job(shop, rng.randrange(5000, 14_000), rng.randrange(15_000, 20_000), 55)
+            for _ in range(200)]
+    first = check_waiting(shop, jobs)
+    assert all(coverage["runs_out_on"] == first["from"] for coverage in first["jobs"])
+    quantities = Counter()
+    for line in first["purchases"]:
+        quantities[line["product_id"]] += line["quantity"]
+    for product, total in quantities.items():
+        for done in range(0, total, 1000):
+            body = {"product_id": product, "quantity": min(total - done, 1000)}
+            call("POST", f"{shop}/orders", body, 201)
+    assert call("GET", f"{shop}/inventory")["on_order"] == 10_000
+    second = check_waiting(shop, jobs)
+    assert not second["purchases"] and second["jobs"] == first["jobs"]
+
+    # With far more work, each of those cutters is wanted by an unmet need of most of the jobs.
+    for job in jobs:
+        call("PATCH", f"{shop}/jobs/{job['id']}", {"parts_per_day": 20_000})
+    check_waiting(shop, jobs)
+    forecast = call("GET", f"{shop}/forecast?days=90")
+    assert sum(coverage["cutters_on_time"] for coverage in forecast["jobs"]) == 10_000
+
 
 def check_waiting(shop, jobs):
     """Checks that each job that can buy gets all that it needs, though some run out."""
