@@ -79,48 +79,57 @@ pub fn Bookings.bring_forward(edit self, booking: Size, first_day: Size) -> Size
   before.day
 }
 
+data Search {
+  unseen: BitSet,      // the cutters that it has yet to look at
+  reached: List<Int>,  // for each job, the day of the latest booking that it has come to, or -1
+}
+
 // Searches the group breadth first for a cutter for `booking`, which has none. Returns false, and
 // moves nobody, if there's no way to free one.
 fn Bookings.seat(edit self, booking: Size, group: Size) -> Bool {
-  var unseen = copy @groups[group], movers: List<Size> = [booking]
+  var free = copy @groups[group]
+  free.retain_all(@free)
+  first_free_day = free.first_from(0).map(cutter => @cutters[cutter].ready_day) else return false
+  var search = Search { unseen: @groups[group], reached: List.filled(@suited_to.size, -1) }
+  var movers: List<Size> = [booking]
+  search.reached[@made[booking].job] = @made[booking].day
   while not movers.is_empty() {
     for mover in movers {
-      if @first_free(@made[mover], unseen) is some(cutter) {
+      if @made[mover].day < first_free_day { continue }
+      if @first_suited(@made[mover], free) is some(cutter) {
         @move_over(mover, cutter)
         return true
       }
     }
 
-    movers = @holders_in_the_way(movers, edit unseen)
+    movers = @holders_in_the_way(movers, edit search)
   }
 
-  @split(group, unseen)
+  @split(group, search.unseen)
   false
 }
 
-fn Bookings.first_free(self, booking: Booking, among: BitSet) -> Size? {
+fn Bookings.first_suited(self, booking: Booking, among: BitSet) -> Size? {
   var choices = copy @suited_to[booking.job]
   choices.retain_all(among)
-  choices.retain_all(@free)
   cutter = try choices.first_from(0)
   if @cutters[cutter].ready_day <= booking.day { cutter } else { none }
 }
 
-// Takes the cutters that `movers` could use out of `unseen`, and returns the bookings that hold
-// them. It returns just the latest for each job, which has all the choices that the others have.
-fn Bookings.holders_in_the_way(edit self, movers: [Size], edit unseen: BitSet) -> List<Size> {
+// Looks at the cutters that `movers` could use, and returns the bookings that hold them. It returns
+// just the latest for each job, which has all the choices that the job's earlier ones have.
+fn Bookings.holders_in_the_way(edit self, movers: [Size], edit search: Search) -> List<Size> {
   var latest: List<Size?> = List.filled(@suited_to.size, none)
   for mover in movers {
     var choices = copy @suited_to[@made[mover].job]
-    choices.retain_all(unseen)
+    choices.retain_all(search.unseen)
     for cutter in choices.iter() {
       if @cutters[cutter].ready_day > @made[mover].day { break }
-      unseen.remove(cutter)
+      search.unseen.remove(cutter)
       @cutters[cutter].wanted_by = mover
       holder = @cutters[cutter].held_by
-      job = @made[holder].job
-      if latest[job] is some(other) and @made[other].day >= @made[holder].day { continue }
-      latest[job] = holder
+      (job, day) = (@made[holder].job, @made[holder].day)
+      if day > search.reached[job] { (search.reached[job], latest[job]) = (day, holder) }
     }
   }
 
