@@ -136,6 +136,10 @@ def check():
         drawn = sum(line["quantity"] for line in plan["from_orders"] if line["order_id"] == it["id"])
         assert drawn <= it["outstanding"]
 
+    # Some of these take about a request's usual share of the CPU, and run out of it as they reply.
+    for days in range(20, 91, 2):
+        assert call("GET", f"{shop}/plan?days={days}")["days"] == days
+
     delivery = call("POST", f"{shop}/orders/{orders[0]['id']}/deliveries", {"quantity": 1000}, 201)
     assert len(delivery["cutter_ids"]) == 1000
     assert call("GET", f"{shop}/inventory")["on_order"] == 9000
