@@ -14,8 +14,10 @@ import ./outlook { Days, Outlook }
 import ./plan { Plan }
 
 pub fn add_routes(edit router: http.Router<Text>) {
-  // A workshop at its quotas takes longer than a request's usual share of the CPU.
-  router.with(http.Options { slow: :cut }, group => {
+  // A workshop at its quotas takes longer than a request's usual share of the CPU. With a time
+  // limit of their own, these routes only have to keep to that between waits. `slow` wouldn't do,
+  // since it stops a request that reaches its share while its reply is being written.
+  router.with(http.Options { time_limit: 30s }, group => {
     group.read("GET /workshops/:workshop/forecast", show_forecast)
     group.read("GET /workshops/:workshop/plan", show_plan)
   })
