@@ -15,7 +15,9 @@ None.
 9. In a forecast or a plan, a job never stands idle while a cutter that it's been given is on the shelf.
 10. Every cutter ordered is outstanding, delivered or cancelled, and only one of those, even when requests race or are repeated.
 11. No forecast or plan counts on a new or ordered cutter before it can arrive, or on an ordered one twice.
-12. If no job runs out in a plan, then once its batches are sent and its purchases ordered, the same plan that day buys nothing.
+12. Once a plan's batches are sent and its purchases ordered, the same plan that day buys nothing, whether or not a job runs out.
+13. No other plan could get every job its cutters for its needs as early, and spend less.
+14. No need that could be met on time is missed so that an unmet one waits less.
 
 ## Other rules
 Ids
@@ -49,13 +51,16 @@ Forecasts and plans
 - A plan keeps no spares. It counts on every cutter that's away or on order coming on time, and makes up for a rejection once that's recorded.
 - A plan says nothing of a cutter that's still in use on a stopped job, and may buy another for a job that it would fit.
 - Within its horizon a plan sharpens each cutter at most once, and doesn't count on those that are yet to wear. So a horizon much longer than the default overstates the purchases, and one no longer than a regrind buys new cutters in its place, if they'd come sooner.
-- A plan first meets as many needs on time as it can, and then spends the least, with a new cutter's price spread over its life on the job. Cutters on order cost it nothing. It buys rather than wait for a regrind or an order, if the new cutter would be on time.
-- A job that can buy may run out, but still gets as many cutters as it needs. An unmet need takes the soonest that's left, whether owned, ordered or new and whatever it costs, and the cheaper of two that come together. Where two jobs could take the same late cutter, it goes to the one whose other choice would come later, or else cost more.
+- A plan takes three steps in order, and a forecast takes the first two with the cutters that it counts on:
+  1. It meets as many needs on time as it can. Of the ways to do that, it takes one whose first unmet need comes as late as it can, then its second, and so on, over all of the workshop's jobs. Of two needs on the same day, the older job's comes first.
+  2. It gives each unmet need the soonest cutter that it could have, whether owned, ordered or new and whatever it costs, without another need missing its day, waiting longer or going without. The wait is the one that the job really has, as it takes its cutters in order of arrival.
+  3. It spends the least that keeps those days, over all of its cutters, on time or late. A new cutter's price is spread over its life on the job, and cutters on order cost it nothing.
+- A job that can buy may run out, but still gets as many cutters as it needs.
+- Where two unmet needs want the same late cutter, a job that can't buy comes first, then the one whose quickest new cutter would come later, and then the one whose new cutter would cost more. Cost settles no other tie over who waits, so the other choice may have been cheaper.
 - A plan has one batch for each product, or several if there are over 1,000 to regrind. A purchase covers the whole horizon, so it may take several orders, and isn't held to the workshop's quota.
 - At the same cost, cutters that are sharp or away come first, then those on order, then regrinds, and then new ones. In a workshop with nothing on order, a free regrind and a cutter that's away go by which is back sooner.
 - Of two products that would both be on time for a job and tie on cost, a plan buys the one with the lower price, and then the quicker.
-- Of the ways to meet the most needs on time, and in a plan to spend the least on those, a forecast or a plan takes one whose first unmet need comes as late as it can, then its second, and so on, over all of the workshop's jobs. Needs on the same day may go either way.
-- A job that's shown as running out takes its cutters in the order that they can be there, for its needs in order of day. Of two that come together, the one that's counted against the earlier need goes first. Each is issued on the day of its need, or on the day that it's there if that's later, and a forecast's shelves follow the same days. `cutters_on_time` still counts the needs that they could meet on time, so it may include a cutter that's issued late for an earlier one.
+- A job that's shown as running out takes its cutters in the order that they can be there, for its needs in order of day. Two that come together may go in either order. Each is issued on the day of its need, or on the day that it's there if that's later, and a forecast's shelves follow the same days. `cutters_on_time` still counts the needs that they could meet on time, so it may include a cutter that's issued late for an earlier one.
 - A purchase's `needed_on` is the day of the first need that it's taken for, even if it arrives later.
 - `reassign` lists the cutters that their last job can no longer use. `issues` may also send a cutter to another job that fits it.
 - A worn cutter with too little left to grind is listed for replacement. Any other is listed if it's too small for its last job, even a stopped one, and no active job takes any size that it could still be ground to. A cutter that was never issued is held.

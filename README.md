@@ -93,7 +93,7 @@ Diameters are in millimeters, to three places and up to 1,000. Prices have two p
 - Each regrind is of a worn cutter in stock, and names an active job that could use the size it's expected to have. No batch has more cutters than can be sent at once.
 - Each issue and reassignment names an active job that takes the cutter at the size it will have. No issue is dated before its cutter can be back, and a worn cutter in stock is only issued if the plan also regrinds it. Each purchase is of a product that's on offer, fits the active job that it's for, and is shown as arriving after that product's lead time. Each line of `from_orders` names one of the workshop's orders, and an active job that takes its product.
 - It never counts on one cutter twice. A cutter is issued, replaced or held once at most. It's reground or reassigned once at most, and not for another job than it's issued to. No more are taken from an order than it has outstanding.
-- No job gets more cutters than it needs. One that a product on offer fits gets exactly that many, and isn't shown as running out if such a product has no lead time. What it needs rests on NOTES.md's estimate of the cutters in use, which the code is proved to follow.
+- No job gets more cutters than it needs. One that a product on offer fits is scheduled exactly that many, and on the days of its needs if such a product has no lead time. That the cutters which are then chosen keep to the schedule is checked on every call, so such a job gets them all, and with no lead time isn't shown as running out. What a job needs rests on NOTES.md's estimate of the cutters in use, which the code is proved to follow.
 - It replaces exactly those cutters in stock that are worn with too little left to grind, or that will be too small for their last job and can't be ground to fit any active one. So no active job could have used one, if regrinds take off their usual loss or more.
 
 **A forecast**
@@ -112,9 +112,9 @@ These proofs are about the functions that decide, for calls that return, so they
 
 ### Only tested
 - Loading, saving and sending, including when requests race or are repeated. Two workshops are run through generated days of work, with terms that change while cutters are away or on order, and each one's inventory, orders, costs, default horizon, forecast and plan are compared with its own books.
-- That a plan meets as many needs on time as it could and spends the least on those, that a forecast shows no more shortages than it must, and that in both the shortages come as late as they can. The proofs alone would allow a plan that never regrinds, or that gives nothing to a job that can't buy. Plans and forecasts are compared with trying every way, on generated workshops that mix families, prices, losses, regrind times, lead times, orders, horizons and discontinued products.
+- That a forecast and a plan meet as many needs on time as they could, that their shortages come as late as they can, and that no job could have a cutter sooner unless some need waited longer. That no other plan gets every job its cutters as early, and spends less. The proofs alone would allow a plan that never regrinds, or that gives nothing to a job that can't buy. Plans and forecasts are compared with trying every way, on generated workshops that mix families, prices, losses, regrind times, lead times, orders, horizons and discontinued products, and on crowded ones whose jobs compete for late cutters.
 - On those same workshops, against a plain model: the days of a job's needs, issues and purchases, when a job runs out, that one that has to wait gets the soonest cutter that's left and never stands idle with one of its own on the shelf, each shelf's exact levels, a plan's costs, the choice of what to buy, which cutters are reassigned or held, and the reasons given.
-- On those workshops too, that no need is counted as met before its new or ordered cutter can arrive, and that a plan in which no job runs out buys nothing more once its batches are sent and its purchases ordered. How ties are settled is tested on examples.
+- On those workshops too, that no need is counted as met before its new or ordered cutter can arrive, and that a plan buys nothing more once its batches are sent and its purchases ordered, whether or not a job runs out. How ties are settled is tested on examples.
 - That the date on which a job's cutters in use run out doesn't move as days pass.
 - That a token stops working once it's replaced or revoked, that each role is kept to its own routes, and that no reply depends on another workshop's work. An attendant is sent the same bytes whether or not another workshop has done anything, apart from the ids of new rows. How long a reply takes isn't compared.
-- Workshops at their quotas, with and without lead times and orders, whose plans take about a second at most.
+- Workshops at their quotas, with and without lead times and orders, and with every job run out, whose plans take about a second at most.
