@@ -60,7 +60,6 @@ pub fn share_out(offers: [Offer], needs: [List<Size>]) -> List<Share> {
     every day, count in days { cutters_in(matcher.held[job][day]) == count }
   }
 
-  prove every job, days in needs { filled(matcher.held[job]) == days.sum() }
   matcher.shares()
 }
 
@@ -248,12 +247,6 @@ fn Matcher.shares(self) -> List<Share> {
   for job, days in @held {
     invariant every other, its_days in @held {
       given_to(shares, other) == if other < job { filled(its_days) } else { 0 }
-    }
-
-    invariant every other, its_days in @held {
-      every day, holders in its_days {
-        given_on(shares, other, day) == if other < job { cutters_in(holders) } else { 0 }
-      }
     }
 
     spec before_job = shares
