@@ -56,7 +56,7 @@ Forecasts and plans
   2. It gives each unmet need the soonest cutter that it could have, whether owned, ordered or new and whatever it costs, without another need missing its day, waiting longer or going without. The wait is the one that the job really has, as it takes its cutters in order of arrival.
   3. It spends the least that keeps those days, over all of its cutters, on time or late. A new cutter's price is spread over its life on the job, and cutters on order cost it nothing.
 - A job that can buy may run out, but still gets as many cutters as it needs.
-- Where two unmet needs want the same late cutter, a job that can't buy comes first, then the one whose quickest new cutter would come later, and then the one whose new cutter would cost more. Cost settles no other tie over who waits, so the other choice may have been cheaper.
+- Where two unmet needs want the same late cutter, either may have it, even if the other choice would have been cheaper. Unless it's counted as on time for some need, it goes to a job that can't buy, or else to the one whose quickest new cutter would come later, and then cost more.
 - A plan has one batch for each product, or several if there are over 1,000 to regrind. A purchase covers the whole horizon, so it may take several orders, and isn't held to the workshop's quota.
 - At the same cost, cutters that are sharp or away come first, then those on order, then regrinds, and then new ones. In a workshop with nothing on order, a free regrind and a cutter that's away go by which is back sooner.
 - Of two products that would both be on time for a job and tie on cost, a plan buys the one with the lower price, and then the quicker.

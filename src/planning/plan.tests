@@ -225,7 +225,7 @@ fn arrival(outlook: Outlook, issue: Issue) -> Prospect {
 }
 
 test "any plan can be carried out, on the days that it says" (mixed: Mixed) {
-  var outlook = mixed.outlook()
+  var outlook = each(mixed.outlook(), mixed.crowded())
   result = plan(outlook)
   for batch in result.regrind_batches {
     expect batch.back_on == date_of(outlook.products[batch.product_id].regrind_days)
@@ -290,7 +290,7 @@ fn Plan.unused(self, outlook: Outlook) -> List<Prospect> {
 test "a job runs out on the first day that too few of its cutters can be there, and gets no extra" (
   mixed: Mixed,
 ) {
-  outlook = mixed.outlook()
+  outlook = each(mixed.outlook(), mixed.crowded())
   result = plan(outlook)
   expect result.jobs.map(coverage => coverage.job_id) == outlook.jobs.map(job => job.id)
   for index, job in outlook.jobs {
@@ -309,7 +309,7 @@ test "a job runs out on the first day that too few of its cutters can be there, 
 }
 
 test "a job that doesn't run out gets a cutter on just the days it needs one" (mixed: Mixed) {
-  outlook = mixed.outlook()
+  outlook = each(mixed.outlook(), mixed.crowded())
   result = plan(outlook)
   for index, job in outlook.jobs {
     coverage = result.jobs[index]
@@ -337,7 +337,7 @@ test "a job that doesn't run out gets a cutter on just the days it needs one" (m
 
 // Returns the workshop as it was drawn, or with nothing on offer, so that more of its jobs wait.
 fn with_or_without_offers(mixed: Mixed) -> Outlook {
-  var outlook = mixed.outlook()
+  var outlook = each(mixed.outlook(), mixed.crowded())
   if each(true, false) {
     for _, edit product in outlook.products { product.is_offered = false }
   }
@@ -385,7 +385,7 @@ fn Plan.turns_on(self, outlook: Outlook, job: Job, day: Int) -> List<Int> {
 }
 
 test "any job that runs out takes its cutters as they come, for its needs in order" (mixed: Mixed) {
-  outlook = mixed.outlook()
+  outlook = each(mixed.outlook(), mixed.crowded())
   result = plan(outlook)
   for coverage in result.jobs {
     if coverage.runs_out_on is none { continue }
@@ -409,7 +409,7 @@ test "any job that runs out takes its cutters as they come, for its needs in ord
 test "any plan's costs follow from the catalog, and it buys the cheapest that's as quick" (
   mixed: Mixed,
 ) {
-  outlook = mixed.outlook()
+  outlook = each(mixed.outlook(), mixed.crowded())
   result = plan(outlook)
   var total: Money = 0
   for batch in result.regrind_batches {

@@ -13,8 +13,9 @@ fn one(jobs: List<Size>, ready_day: Size) -> Offer { Offer { jobs, ready_day } }
 
 fn purchase(job: Size, ready_day: Size) -> Offer { Offer { jobs: [job], ready_day, count: 100 } }
 
-test "a cutter goes to the job that needs it first" {
+test "a cutter goes to the job that needs it first, or on the same day to the first job" {
   expect schedule([one([0, 1], 0)], [[1], [0]]) == [[], [0]]
+  expect schedule([one([1, 0], 0)], [[1], [1]]) == [[1], []]
 }
 
 test "a cutter that would be late is only waited for if no other can be there" {
