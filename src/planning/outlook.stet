@@ -629,6 +629,7 @@ pub fn Outlook.coverage(self, allotments: [Allotment]) -> List<Coverage> {
 
 fn Outlook.coverage_of(self, job: Job, allotments: [Allotment]) -> Coverage {
   claim result.job_id == job.id and result.cutters_needed == @cutters_needed(job)
+  claim result.cutters_on_time <= allotted_to(allotments, job.id)
   claim if @is_kept_running(job, allotments) { result.runs_out_on is none }
   claim (result.runs_out_on is none) == (result.cutters_on_time == result.cutters_needed)
 
@@ -636,6 +637,7 @@ fn Outlook.coverage_of(self, job: Job, allotments: [Allotment]) -> Coverage {
   for at, allotment in allotments {
     invariant given.size == @days
       and every day, count in given { count == allotted_on(allotments[..at], job.id, day) }
+    invariant given.sum() <= allotted_to(allotments[..at], job.id)
 
     if allotment.job.id == job.id and allotment.day < @days {
       given[allotment.day] += allotment.count
@@ -646,6 +648,7 @@ fn Outlook.coverage_of(self, job: Job, allotments: [Allotment]) -> Coverage {
   needs = @needs_of(job)
   var unmet = List<Int>(), spare = 0
   for day, count in needs {
+    invariant spare >= 0 and needs[..day].sum() - unmet.sum() + spare == given[..day].sum()
     invariant if @is_kept_running(job, allotments) {
       spare == 0 and every short in unmet { short == 0 }
     }
