@@ -1,11 +1,11 @@
 # Notes
 
 ## Open questions
-None.
+- Should a job's range be allowed to change so that it leaves out a cutter that the job has in use? The ticket doesn't say. The job would then be running a cutter outside its range, against rule 2, so for now the change is refused until that cutter is returned.
 
 ## Rules that must always hold
 1. A cutter's diameter never increases.
-2. A cutter is never issued to a job outside its size range.
+2. A cutter is never issued to a job outside its size range, or left in use outside it by a change of range.
 3. A regrind is recommended only when some active job could use the result.
 4. Every cutter supplied is in stock, in use, away or scrapped, and only one of those.
 5. A plan never counts on one cutter twice.
@@ -18,10 +18,17 @@ None.
 12. Once a plan's batches are sent and its purchases ordered, the same plan that day buys nothing, whether or not a job runs out.
 13. No other plan could get every job its cutters for its needs as early, and spend less.
 14. No need that could be met on time is missed so that an unmet one waits less.
+15. A job's smallest size is never above its largest, even when changes race.
+16. A request to change a job that's refused changes none of its fields.
+17. Changing a job's range rewrites no history and no costs.
 
 ## Other rules
 Ids
 - Jobs, orders, deliveries, cutters, batches and lines of history are each numbered across all workshops.
+
+Jobs
+- A job's range can be changed, even while it's stopped, and its family can't. The new range counts at once: issues, forecasts and plans treat the job as if it had been added with it. Orders and batches that are under way stand.
+- A range that leaves out a cutter that the job has in use gets 409 `out_of_range`, even if the job is stopped. One whose smallest size is above its largest gets 400 before that. Cutters that are in stock, away or on order never hold a change up.
 
 Cutters
 - A size range includes both of its ends. Families are compared exactly as they're spelled, and a job's has to be in the catalog.
