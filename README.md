@@ -41,7 +41,7 @@ An *attendant* works at one workshop. *Grinders* and *managers* work for the mak
 | `POST /products` | manager | As above. `loss_mm` is what a regrind usually takes off. `lead_days` is how long an order takes, and is 0 if it's left out |
 | `PATCH /products/:id` | manager | Any of `loss_mm`, `price`, `regrind_price`, `regrind_days`, `lead_days` and `is_offered` |
 | `POST W/jobs` | manager | As above. A sharp cutter makes `parts_per_cutter` before it's worn |
-| `PATCH W/jobs/:id` | manager | Any of `name`, `parts_per_day`, `parts_per_cutter` and `is_active`. For another size range, add another job |
+| `PATCH W/jobs/:id` | manager | Any of `name`, `min_diameter_mm`, `max_diameter_mm`, `parts_per_day`, `parts_per_cutter` and `is_active`. A range that leaves out a cutter in use on the job gets `out_of_range` |
 | `POST W/deliveries` | manager | `product_id`, `quantity` |
 | `POST W/orders` | manager | `product_id`, `quantity` |
 | `POST W/orders/:id/deliveries` | manager | `quantity`, on any day. It's charged at the order's price |
@@ -108,7 +108,7 @@ These proofs are about the functions that decide, for calls that return, so they
 ### Checked
 **By the compiler:** a statement takes a workshop's rows from src/access.stet, for a caller who was let in, and the library adds the workshop's condition. Of the library's ways around that for a caller who isn't a manager, the only ones allowed are those that let the maker's people into a workshop and that make the grinders' list.
 
-**By the database** at every commit, whoever writes: no diameter increases, a cutter in use is within its job's range, a scrapped one stays scrapped, and each delivery has exactly its number of cutters, each in one of the four states. An order's outstanding, delivered and cancelled cutters add up to its quantity, those that it calls delivered are as many as its deliveries brought, and a closed order stays closed. No delivery, cutter or line of history names another workshop's order, job, delivery, batch or cutter.
+**By the database** at every commit, whoever writes: no diameter increases, a job's smallest size isn't above its largest, a cutter in use is within its job's range, a scrapped one stays scrapped, and each delivery has exactly its number of cutters, each in one of the four states. An order's outstanding, delivered and cancelled cutters add up to its quantity, those that it calls delivered are as many as its deliveries brought, and a closed order stays closed. No delivery, cutter or line of history names another workshop's order, job, delivery, batch or cutter.
 
 ### Only tested
 - Loading, saving and sending, including when requests race or are repeated. Two workshops are run through generated days of work, with terms that change while cutters are away or on order, and each one's inventory, orders, costs, default horizon, forecast and plan are compared with its own books.

@@ -176,7 +176,7 @@ Jobs is tables.OfTenant {
   Tenant = Workshops
   name = "job"
   tenant_column = "workshop_id"
-  fixed = ["family", "min_diameter_mm", "max_diameter_mm"]
+  fixed = ["family"]
 }
 
 pub Jobs is row_ids.Table {

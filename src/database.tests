@@ -38,6 +38,14 @@ test "the database refuses a cutter in use outside its job's range" {
   })
 }
 
+test "the database refuses a job whose smallest size is above its largest" {
+  with_server(() => {
+    _ = stocked_shop()
+    expect is_saved("update job set min_diameter_mm = 12")
+    expect not is_saved("update job set min_diameter_mm = 12.001")
+  })
+}
+
 test "the database refuses to lose a cutter, invent one or bring one back" {
   with_server(() => {
     _ = stocked_shop()

@@ -49,10 +49,7 @@ data NewJob is Json {
 }
 
 fn add_job(manager: Manager, edit tx: Tx, new: NewJob) -> Created<Job> {
-  error.check(
-    new.min_diameter_mm <= new.max_diameter_mm,
-    "min_diameter_mm is above max_diameter_mm",
-  )
+  check_range(new.min_diameter_mm, new.max_diameter_mm)
 
   // A misspelled family would make a job that no cutter ever fits.
   if tx.one<Int>("select id from {access.products()} where family = {new.family} limit 1") is none {
@@ -70,10 +67,11 @@ fn add_job(manager: Manager, edit tx: Tx, new: NewJob) -> Created<Job> {
   Created(job)
 }
 
-// A job's family and size range are left out, since cutters have been issued on the strength of
-// them.
+// A job's family is left out, since cutters have been issued on the strength of it.
 data Workload is Json, Row {
   name: Name,
+  min_diameter_mm: Diameter,
+  max_diameter_mm: Diameter,
   parts_per_day: Parts,
   parts_per_cutter: Parts,
   is_active: Bool,
@@ -84,9 +82,31 @@ data Editable is Row { id: Id<Jobs>, workload: Workload }
 fn change_job(manager: Manager, edit tx: Tx, id: Id<Jobs>, patch: http.Patch<Workload>) -> Job {
   jobs = access.editable_jobs(manager)
   current = error.found(tx.find<Editable>(jobs, id))
-  tx.save(jobs, current, Editable { id, workload: patch.applied_to(current.workload) })
+  workload = patch.applied_to(current.workload)
+  check_range(workload.min_diameter_mm, workload.max_diameter_mm)
+  check_cutters_in_use(edit tx, manager.pass, id, workload)
+  tx.save(jobs, current, Editable { id, workload })
   check_quota(edit tx, manager.pass)
   find(edit tx, manager.pass, id)
+}
+
+fn check_range(smallest: Diameter, largest: Diameter) {
+  error.check(smallest <= largest, "min_diameter_mm is above max_diameter_mm")
+}
+
+// No job may have a cutter in use outside its range, so such a cutter has to be returned first.
+fn check_cutters_in_use(edit tx: Tx, pass: Pass, id: Id<Jobs>, workload: Workload) {
+  left_out = tx.one<Int>("""
+    select id from {access.cutters(pass)}
+    where job_id = {id} and state = 'in_use'
+      and diameter_mm not between {workload.min_diameter_mm} and {workload.max_diameter_mm}
+    order by id limit 1
+    """)
+  cutter_id = left_out else return
+  fail error.conflict(
+    "cutter {cutter_id} is in use on the job, and would be outside its size range",
+    code: "out_of_range",
+  )
 }
 
 // Call this after a write, which its failure rolls back.

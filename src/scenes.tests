@@ -87,6 +87,10 @@ pub fn Shop.add_job(
   )
 }
 
+pub fn Shop.change_job(self, job_id: Int, changes: Str) -> Reply {
+  admin().patch("{@path}/jobs/{job_id}", changes)
+}
+
 pub fn Shop.deliver(self, product_id: Int, quantity: Int) -> Reply {
   body = json.object().put("product_id", product_id).put("quantity", quantity).finish()
   admin().post("{@path}/deliveries", body)
