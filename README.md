@@ -111,10 +111,11 @@ These proofs are about the functions that decide, for calls that return, so they
 **By the database** at every commit, whoever writes: no diameter increases, a job's smallest size isn't above its largest, a cutter in use is within its job's range, a scrapped one stays scrapped, and each delivery has exactly its number of cutters, each in one of the four states. An order's outstanding, delivered and cancelled cutters add up to its quantity, those that it calls delivered are as many as its deliveries brought, and a closed order stays closed. No delivery, cutter or line of history names another workshop's order, job, delivery, batch or cutter.
 
 ### Only tested
-- Loading, saving and sending, including when requests race or are repeated. Two workshops are run through generated days of work, with terms that change while cutters are away or on order, and each one's inventory, orders, costs, default horizon, forecast and plan are compared with its own books.
+- Loading, saving and sending, including when requests race or are repeated. Two workshops are run through generated days of work, with terms and size ranges that change while cutters are in use, away or on order, and each one's inventory, orders, costs, default horizon, forecast and plan are compared with its own books.
 - That a forecast and a plan meet as many needs on time as they could, that their shortages come as late as they can, and that no job could have a cutter sooner unless some need waited longer. That no other plan gets every job its cutters as early, and spends less. The proofs alone would allow a plan that never regrinds, or that gives nothing to a job that can't buy. Plans and forecasts are compared with trying every way, on generated workshops that mix families, prices, losses, regrind times, lead times, orders, horizons and discontinued products, and on crowded ones whose jobs compete for late cutters.
 - On those same workshops, against a plain model: the days of a job's needs, issues and purchases, when a job runs out, that one that has to wait gets the soonest cutter that's left and never stands idle with one of its own on the shelf, each shelf's exact levels, a plan's costs, the choice of what to buy, which cutters are reassigned or held, and the reasons given.
 - On those workshops too, that no need is counted as met before its new or ordered cutter can arrive, and that a plan buys nothing more once its batches are sent and its purchases ordered, whether or not a job runs out. How ties are settled is tested on examples.
+- That a change to a job that's refused changes nothing, and that a new range leaves history and costs alone.
 - That the date on which a job's cutters in use run out doesn't move as days pass.
 - That a token stops working once it's replaced or revoked, that each role is kept to its own routes, and that no reply depends on another workshop's work. An attendant is sent the same bytes whether or not another workshop has done anything, apart from the ids of new rows. How long a reply takes isn't compared.
 - Workshops at their quotas, with and without lead times and orders, and with every job run out, whose plans take about a second at most.

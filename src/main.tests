@@ -30,6 +30,7 @@ type Action =
   | order(product: Either, quantity: Several)
   | follow_up(FollowUp)  // on the latest order
   | stop_or_start(job: Either)
+  | change_range(job: Either, smallest: Several?, largest: Several?)  // in tenths above 11.2 mm
   | change_terms(product: Either, loss: Several, regrind_days: Several, is_offered: Bool)
   | change_lead(product: Either, days: Several)
 
@@ -121,6 +122,30 @@ fn Books.stop_or_start(edit self, index: Either) {
   job.is_active = not job.is_active
   body = json.object().put("is_active", job.is_active).finish()
   expect admin().patch("{@shop.path}/jobs/{job.id.value}", body).status() == 200
+}
+
+fn Books.change_range(edit self, index: Either, smallest: Several?, largest: Several?) {
+  var job = copy @jobs[index], changes = json.object()
+  if smallest is some(tenths) {
+    job.min_diameter_mm = generated.mm(112 + tenths)
+    changes = changes.put("min_diameter_mm", job.min_diameter_mm)
+  }
+
+  if largest is some(tenths) {
+    job.max_diameter_mm = generated.mm(112 + tenths)
+    changes = changes.put("max_diameter_mm", job.max_diameter_mm)
+  }
+
+  reply = @shop.change_job(job.id.value, changes.finish())
+  in_use = @cutters.filter(cutter => cutter.state == :in_use and cutter.job_id == job.id)
+  if job.min_diameter_mm > job.max_diameter_mm {
+    expect reply.status() == 400
+  } else if in_use.all(it => job.min_diameter_mm <= it.diameter_mm <= job.max_diameter_mm) {
+    expect reply.status() == 200
+    @jobs[index] = job
+  } else {
+    expect reply.status() == 409 and reply.text_at("code") == "out_of_range"
+  }
 }
 
 fn Maker.product_of(self, cutter: Cutter) -> Product { @catalog[cutter.product_id.value - 1] }
@@ -240,6 +265,7 @@ test "a workshop's counts, costs, forecast and plan follow from its own history 
         :order(product, quantity) => books.order(maker, product, quantity)
         :follow_up(step) => books.follow_up(maker, step)
         :stop_or_start(job) => books.stop_or_start(job)
+        :change_range(job, smallest, largest) => books.change_range(job, smallest, largest)
         :change_terms(product, loss, days, is_offered) =>
           maker.change_terms(product, loss, days, is_offered)
         :change_lead(product, days) => maker.change_lead(product, days)

@@ -144,7 +144,20 @@ def check():
     assert len(delivery["cutter_ids"]) == 1000
     assert call("GET", f"{shop}/inventory")["on_order"] == 9000
 
+    check_new_range(shop, jobs[0], delivery["cutter_ids"])
     check_new_workshop(rng)
+
+
+def check_new_range(shop, job, cutters):
+    """Changes the range of a job that has a whole delivery of 10 mm cutters in use."""
+    for cutter in cutters:
+        call("POST", f"{shop}/cutters/{cutter}/issue", {"job_id": job["id"]})
+    path = f"{shop}/jobs/{job['id']}"
+    assert call("PATCH", path, {"min_diameter_mm": 10.001}, 409)["code"] == "out_of_range"
+    assert call("PATCH", path, {"min_diameter_mm": 10, "max_diameter_mm": 10}) == {
+        **job, "min_diameter_mm": 10, "max_diameter_mm": 10}
+    sizes = call("GET", f"{shop}/forecast?days=90")["sizes"]
+    assert [size["diameter_mm"] for size in sizes if job["id"] in size["job_ids"]] == [10]
 
 
 def check_new_workshop(rng):
