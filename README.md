@@ -100,6 +100,9 @@ Diameters are in millimeters, to three places and up to 1,000. Prices have two p
 - Each cutter is counted once, in the one pool of its family and expected size, unless it's scrapped or worn with too little left to grind. So is each that's outstanding, as `on_order`. `usable` is as described above.
 - No shelf falls below zero, or holds more than its pool has sharp, away and on order.
 
+**Both**
+- A job's `cutters_on_time` is exactly as many of its needs as its cutters can meet, if each is there from the day that it's scheduled for and no sooner. None is scheduled before it can be there. That no need is counted as late when its cutter could have been on time is only tested.
+
 **Workshops**
 - An attendant is only let into a workshop once their own account has been found in it.
 

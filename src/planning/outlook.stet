@@ -622,13 +622,33 @@ pub data Coverage is Json {
   runs_out_on: Date?,  // the first day on which it lacks a cutter
 }
 
+// How many more cutters the job needs before `day` than it's given before then.
+spec fn Outlook.shortfall(self, job: Job, allotments: [Allotment], day: Int) -> Int {
+  range_list(0, day)
+    .sum(earlier => @needed_on(job, earlier) - allotted_on(allotments, job.id, earlier))
+}
+
+// A cutter is in time for any need from its own day on. So the needs that can't be met on time are
+// as many as the job's worst shortfall, and `count` is the rest.
+spec fn Outlook.meets_on_time(self, job: Job, allotments: [Allotment], count: Int) -> Bool {
+  missed = @cutters_needed(job) - count
+  (every day in 0..=@days { @shortfall(job, allotments, day) <= missed })
+    and any day in 0..=@days { @shortfall(job, allotments, day) == missed }
+}
+
 // Says how well `allotments` serve each job.
 pub fn Outlook.coverage(self, allotments: [Allotment]) -> List<Coverage> {
+  claim result.size == @jobs.size and every index, job in @jobs {
+    result[index].job_id == job.id
+      and @meets_on_time(job, allotments, result[index].cutters_on_time)
+  }
+
   @jobs.map(job => @coverage_of(job, allotments))
 }
 
 fn Outlook.coverage_of(self, job: Job, allotments: [Allotment]) -> Coverage {
   claim result.job_id == job.id and result.cutters_needed == @cutters_needed(job)
+  claim @meets_on_time(job, allotments, result.cutters_on_time)
   claim result.cutters_on_time <= allotted_to(allotments, job.id)
   claim if @is_kept_running(job, allotments) { result.runs_out_on is none }
   claim (result.runs_out_on is none) == (result.cutters_on_time == result.cutters_needed)
@@ -649,6 +669,9 @@ fn Outlook.coverage_of(self, job: Job, allotments: [Allotment]) -> Coverage {
   var unmet = List<Int>(), spare = 0
   for day, count in needs {
     invariant spare >= 0 and needs[..day].sum() - unmet.sum() + spare == given[..day].sum()
+    invariant unmet.sum() - spare == @shortfall(job, allotments, day)
+    invariant every earlier in 0..=day { @shortfall(job, allotments, earlier) <= unmet.sum() }
+    invariant any earlier in 0..=day { @shortfall(job, allotments, earlier) == unmet.sum() }
     invariant if @is_kept_running(job, allotments) {
       spare == 0 and every short in unmet { short == 0 }
     }
