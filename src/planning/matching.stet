@@ -26,6 +26,29 @@ pub spec fn given_on(shares: [Share], job: Int, day: Int) -> Int {
   shares.sum(share => if share.job == job and share.day == day { share.count } else { 0 })
 }
 
+// `ends` has a day for each job. The offer is there for some job that it suits before that day.
+pub spec fn Offer.comes_before(self, ends: [Size]) -> Bool {
+  any job in @jobs { job < ends.size and @ready_day < ends[job] }
+}
+
+pub spec fn offered_before(offers: [Offer], ends: [Size]) -> Int {
+  offers.sum(offer => if offer.comes_before(ends) { offer.count } else { 0 })
+}
+
+pub spec fn sum_before(days: [Size], end: Int) -> Int { days[..max(min(end, days.size), 0)].sum() }
+
+pub spec fn needed_before(needs: [List<Size>], ends: [Size]) -> Int {
+  range_list(0, needs.size).sum(job => sum_before(needs.get(job) else [], ends.get(job) else 0))
+}
+
+// Whichever day is picked for each job, enough cutters come in time for the needs before those
+// days. That's so just when there's a way to meet every need (Hall's theorem).
+pub spec fn can_be_met(offers: [Offer], needs: [List<Size>]) -> Bool {
+  every ends: List<Size> {
+    if ends.size == needs.size { needed_before(needs, ends) <= offered_before(offers, ends) }
+  }
+}
+
 // `needs[job][day]` is how many sharp cutters the job is to have on that day. There has to be a way
 // to meet them all, and this finds the cheapest.
 pub fn share_out(offers: [Offer], needs: [List<Size>]) -> List<Share> {
@@ -45,13 +68,24 @@ pub fn share_out(offers: [Offer], needs: [List<Size>]) -> List<Share> {
     invariant matcher.is_sound()
       and matcher.accounts_for(needs)
       and identical(matcher.offers, offers)
+    invariant matcher.is_settled() and matcher.has_true_kinds()
     invariant every other, offer in offers {
       matcher.placed(other) <= if other < index { offer.count } else { 0 }
+    }
+
+    invariant every later in index..offers.size { matcher.placed(later) == 0 }
+
+    invariant every other, offer in offers {
+      if other < index and offer.comes_before(matcher.full_from) {
+        matcher.placed(other) == offer.count
+      }
     }
 
     _ = matcher.place(index)
   }
 
+  shares = matcher.shares()
+  proof leaves_none_open(matcher, needs, shares)
   if matcher.open.any(days => days.any(count => count > 0)) {
     panic("there's a way to meet every need")
   }
@@ -60,7 +94,7 @@ pub fn share_out(offers: [Offer], needs: [List<Size>]) -> List<Share> {
     every day, count in days { cutters_in(matcher.held[job][day]) == count }
   }
 
-  matcher.shares()
+  shares
 }
 
 data Slot { job: Size, day: Size }
@@ -86,9 +120,18 @@ fn Matcher.new(offers: [Offer], needs: [List<Size>]) -> Matcher {
   claim result.is_sound() and result.accounts_for(needs)
   claim identical(result.offers, offers) and identical(result.open, needs)
   claim every offer: Size { result.placed(offer) == 0 }
+  claim result.is_settled() and result.has_true_kinds()
 
-  var numbers = Map<List<Size>, Size>()
-  kinds = offers.map(offer => numbers.get_or_insert(offer.jobs, numbers.size))
+  var numbers = Map<List<Size>, Size>(), kinds = List<Size>()
+  for at, offer in offers {
+    invariant every number, entry in numbers.entry_list() { entry.value == number }
+    invariant kinds.size == at and every done, kind in kinds {
+      kind < numbers.size and numbers.entry_list()[kind].key == offers[done].jobs
+    }
+
+    kinds.push(numbers.get_or_insert(offer.jobs, numbers.size))
+  }
+
   Matcher {
     offers,
     kinds,
@@ -101,11 +144,16 @@ fn Matcher.new(offers: [Offer], needs: [List<Size>]) -> Matcher {
 
 // Places as many of an offer's cutters as it can, and returns how many are left.
 fn Matcher.place(edit self, offer: Size) -> Size {
-  proved require @is_sound() and offer < @offers.size
+  proved require @is_sound() and @is_settled() and @has_true_kinds() and offer < @offers.size
   claim @has_placed(old self, offer, (old @offers)[offer].count - result)
+  claim @is_settled() and @has_true_kinds() and is_no_later(@full_from, old @full_from)
+  claim result == 0 or not @offers[offer].comes_before(@full_from)
 
   var left = @offers[offer].count
   while left > 0 {
+    invariant @has_placed(old self, offer, (old @offers)[offer].count - left)
+    invariant @is_settled() and @has_true_kinds() and is_no_later(@full_from, old @full_from)
+
     (links, free) = @search(offer) else break
     left -= @shift(links, free, left)
   }
@@ -116,7 +164,7 @@ fn Matcher.place(edit self, offer: Size) -> Size {
 // Searches breadth first for an unmet need that `first` can meet, if others move over. Returns the
 // links that it followed, the last of which can take that need's slot.
 fn Matcher.search(edit self, first: Size) -> (List<Link>, Slot)? {
-  proved require @is_sound() and first < @offers.size
+  proved require @is_sound() and @is_settled() and @has_true_kinds() and first < @offers.size
   claim @is_sound()
     and identical(@offers, old @offers)
     and identical(@open, old @open)
@@ -124,7 +172,13 @@ fn Matcher.search(edit self, first: Size) -> (List<Link>, Slot)? {
   claim if result is some((links, free)) {
     leads_back(@offers, links, first)
       and can_fill(@offers, links[links.size - 1].offer, free.job, free.day)
+      and free.is_before(@full_from)
+      and all_leave_before(links, @full_from)
   }
+
+  // It only gives up once all that `first` could reach is full for good.
+  claim @is_settled() and @has_true_kinds() and is_no_later(@full_from, old @full_from)
+  claim if result is none { not @offers[first].comes_before(@full_from) }
 
   var links: List<Link> = [Link { offer: first, leaves: none }]
   var reached_from = copy @full_from
@@ -134,6 +188,8 @@ fn Matcher.search(edit self, first: Size) -> (List<Link>, Slot)? {
   var at: Size = 0
   while at < links.size {
     invariant leads_back(@offers, links, first)
+    invariant @has_searched(links, at, reached_from, soonest_linked)
+    invariant @has_linked_from(reached_from, soonest_linked)
 
     offer = @offers[links[at].offer]
     if @earliest_open_slot(offer, reached_from) is some(free) {
@@ -141,12 +197,37 @@ fn Matcher.search(edit self, first: Size) -> (List<Link>, Slot)? {
       return (links, free)
     }
 
-    for job in offer.jobs {
+    spec before = reached_from
+    for turn, job in offer.jobs {
+      invariant at < links.size and identical(offer, @offers[links[at].offer])
+      invariant leads_back(@offers, links, first) and is_no_later(reached_from, before)
+      invariant @has_searched(links, at, reached_from, soonest_linked)
+      invariant @has_linked_from(reached_from, soonest_linked)
+      invariant every done in offer.jobs[..turn] {
+        done < reached_from.size and reached_from[done] <= offer.ready_day
+      }
+
       // Latest first, so that the cheaper cutters keep the earlier days.
       while reached_from[job] > offer.ready_day {
+        invariant at < links.size and identical(offer, @offers[links[at].offer])
+        invariant leads_back(@offers, links, first) and is_no_later(reached_from, before)
+        invariant @has_searched(links, at, reached_from, soonest_linked)
+        invariant @has_linked_from(reached_from, soonest_linked)
+        invariant every done in offer.jobs[..turn] {
+          done < reached_from.size and reached_from[done] <= offer.ready_day
+        }
+
+        spec linked_from = reached_from
         reached_from[job] -= 1
         slot = Slot { job, day: reached_from[job] }
-        for holder, _ in @held[job][slot.day] {
+        holders = @held[job][slot.day]
+        for holder, _ in holders {
+          invariant at < links.size and identical(offer, @offers[links[at].offer])
+          invariant leads_back(@offers, links, first)
+          invariant @has_searched(links, at, reached_from, soonest_linked)
+          invariant @has_linked_from(linked_from, soonest_linked)
+          invariant every done, _ in holders { _rest.has(done) or @is_linked(done, soonest_linked) }
+
           edit soonest = soonest_linked[@kinds[holder]]
           if soonest <= @offers[holder].ready_day { continue }
           soonest = @offers[holder].ready_day
@@ -158,6 +239,10 @@ fn Matcher.search(edit self, first: Size) -> (List<Link>, Slot)? {
     at += 1
   }
 
+  prove every holder in 0..@offers.size {
+    if @is_linked(holder, soonest_linked) { not @offers[holder].comes_before(reached_from) }
+  }
+
   @full_from = reached_from
   none
 }
@@ -165,6 +250,13 @@ fn Matcher.search(edit self, first: Size) -> (List<Link>, Slot)? {
 // Returns the earliest unmet need that the offer can meet.
 fn Matcher.earliest_open_slot(self, offer: Offer, reached_from: [Size]) -> Slot? {
   claim if result is some(slot) { offer.jobs.has(slot.job) and offer.ready_day <= slot.day }
+  claim if result is some(slot) { slot.is_before(reached_from) }
+  claim if result is none {
+    every job in offer.jobs {
+      job < reached_from.size
+        and every day in offer.ready_day..reached_from[job] { @open.get(job)?.get(day) == 0 }
+    }
+  }
 
   var best: Slot? = none
   for job in offer.jobs {
@@ -182,7 +274,11 @@ fn Matcher.earliest_open_slot(self, offer: Offer, reached_from: [Size]) -> Slot?
 fn Matcher.shift(edit self, links: [Link], free: Slot, most: Size) -> Size {
   proved require @is_sound() and links.size > 0 and leads_back(@offers, links, links[0].offer)
   proved require can_fill(@offers, links[links.size - 1].offer, free.job, free.day)
+  proved require @is_settled()
+    and free.is_before(@full_from)
+    and all_leave_before(links, @full_from)
   claim result <= most and @has_placed(old self, links[0].offer, result)
+  claim @is_settled() and identical(@full_from, old @full_from) and identical(@kinds, old @kinds)
 
   var count = min(most, @open[free.job][free.day])
   var link = links[links.size - 1]
@@ -196,6 +292,7 @@ fn Matcher.shift(edit self, links: [Link], free: Slot, most: Size) -> Size {
   @add_held(free, link.offer, count)
   while link.leaves is some((slot, previous)) {
     invariant links.has(link) and @has_placed(old self, link.offer, count)
+    invariant @is_settled()
 
     @add_held(slot, link.offer, -count)
     link = links[previous]
@@ -212,6 +309,7 @@ fn Matcher.held_count(self, slot: Slot, offer: Size) -> Size {
 fn Matcher.add_held(edit self, slot: Slot, offer: Size, change: Int) {
   proved require @is_sound() and (change <= 0 or can_fill(@offers, offer, slot.job, slot.day))
   claim @is_sound() and identical(@offers, old @offers) and identical(@open, old @open)
+  claim if (old self).is_settled() and slot.is_before(@full_from) { @is_settled() }
   claim every other: Size {
     @placed(other) == (old self).placed(other) + if other == offer { change } else { 0 }
   }
@@ -234,6 +332,8 @@ fn Matcher.shares(self) -> List<Share> {
   claim every share in result {
     share.count > 0
       and share.job < @held.size
+      and share.day < @held[share.job].size
+      and @held[share.job][share.day].has(share.offer)
       and can_fill(@offers, share.offer, share.job, share.day)
   }
 
