@@ -78,6 +78,9 @@ fn book_on_time(
   needs: [List<Size>],
   fallbacks: [Fallback?],
 ) -> List<Needs> {
+  proved require bookings.are_kept()
+  claim bookings.follow(old bookings)
+
   var unmet = List<Needs>()
   for day in 0..(needs.map(days => days.size).max() else 0) {
     for job, days in needs {
@@ -93,6 +96,9 @@ fn book_on_time(
 
 // These needs would go without, so as many as possible get a cutter before any gets a sooner one.
 fn book_for_those_who_cannot_buy(edit bookings: Bookings, unmet: [Needs], fallbacks: [Fallback?]) {
+  proved require bookings.are_kept()
+  claim bookings.follow(old bookings)
+
   var waiting = List<(Size, Needs)>()
   for needs in unmet.filter(it => fallbacks[it.job] is none) {
     for _ in 0..needs.count {
@@ -109,6 +115,9 @@ fn book_for_those_who_cannot_buy(edit bookings: Bookings, unmet: [Needs], fallba
 
 // The jobs whose fallback is latest choose first, and then those whose fallback is dearest.
 fn book_ahead_of_fallbacks(edit bookings: Bookings, unmet: [Needs], fallbacks: [Fallback?]) {
+  proved require bookings.are_kept()
+  claim bookings.follow(old bookings)
+
   var soonest = List.filled(fallbacks.size, Size(0))
   waiting = unmet.filter_map(needs => (try fallbacks[needs.job], copy needs))
   for (fallback, needs) in waiting.sorted_by(((it, _)) => (-it.day, -it.offer)) {
@@ -125,6 +134,8 @@ fn book_ahead_of_fallbacks(edit bookings: Bookings, unmet: [Needs], fallbacks: [
 // need goes to an earlier one, which is idle until it's there. Brings each as near to the need that
 // it goes to as it can, and returns their days.
 fn take_in_turn(edit bookings: Bookings, job: Size, needs: [Size]) -> List<Size> {
+  proved require bookings.are_kept()
+  claim bookings.follow(old bookings)
   claim result.size <= needs.sum()
 
   var days = List<Size>()
