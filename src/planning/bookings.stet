@@ -102,6 +102,13 @@ pub fn Bookings.of(self, job: Size) -> List<Size> {
     .sorted_by(booking => @made[booking].day)
 }
 
+// Returns the days of the job's bookings, in any order.
+pub fn Bookings.days_of(self, job: Size) -> List<Size> {
+  claim result.size == @count_for(job)
+
+  @made.filter(booking => booking.job == job).map(booking => booking.day)
+}
+
 // Books a cutter for the job by `day`, if one can be spared, and returns the booking.
 pub fn Bookings.book(edit self, job: Size, day: Size) -> Size? {
   proved require @are_kept()

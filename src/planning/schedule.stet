@@ -4,7 +4,9 @@
 // fixed order. So the days are the same whether a cutter is still to be reground or bought, or has
 // been sent or ordered. That's why a plan that has been followed buys nothing more.
 import ./bookings { Bookings }
-import ./matching { Offer }
+import ./matching { Offer, sum_before }
+
+part proofs/schedule
 
 pub spec fn total_of(needs: [List<Size>]) -> Int { needs.sum(days => days.sum()) }
 
@@ -33,13 +35,24 @@ pub fn days_served(offers: [Offer], needs: [List<Size>]) -> List<List<Size>> {
   unmet = book_on_time(edit bookings, needs, fallbacks)
   book_for_those_who_cannot_buy(edit bookings, unmet, fallbacks)
   book_ahead_of_fallbacks(edit bookings, unmet, fallbacks)
+  spec booked = bookings
+  for job, days in needs {
+    invariant bookings.follow(booked)
+    invariant every other: Int { bookings.count_for(other) == booked.count_for(other) }
+
+    take_in_turn(edit bookings, job, days)
+  }
+
+  prove every job, days in needs {
+    bookings.count_for(job) <= needs_to_book(days, fallbacks[job])
+  }
 
   var served = List<List<Size>>()
   for job, days in needs {
     invariant served.size == job
       and every done, counts in served { is_full_tally(counts, needs[done], fallbacks[done]) }
 
-    served.push(tally(take_in_turn(edit bookings, job, days), days, fallbacks[job]))
+    served.push(tally(bookings.days_of(job), days, fallbacks[job]))
   }
 
   served
@@ -79,14 +92,45 @@ fn book_on_time(
   fallbacks: [Fallback?],
 ) -> List<Needs> {
   proved require bookings.are_kept()
+  proved require fallbacks.size == needs.size
   claim bookings.follow(old bookings)
+  claim every job, days in needs {
+    bookings.count_for(job) + unmet_for(result, job)
+      <= (old bookings).count_for(job) + needs_to_book(days, fallbacks[job])
+  }
 
   var unmet = List<Needs>()
   for day in 0..(needs.map(days => days.size).max() else 0) {
+    invariant bookings.follow(old bookings)
+    invariant every job, days in needs {
+      bookings.count_for(job) + unmet_for(unmet, job)
+        <= (old bookings).count_for(job)
+          + sum_before(days, min(day, booking_end(days, fallbacks[job])))
+    }
+
     for job, days in needs {
+      invariant bookings.follow(old bookings)
+      invariant every other, its_days in needs {
+        bookings.count_for(other) + unmet_for(unmet, other)
+          <= (old bookings).count_for(other) + sum_before(
+            its_days,
+            min(day + Int(other < job), booking_end(its_days, fallbacks[other])),
+          )
+      }
+
       if fallbacks[job] is some(fallback) and fallback.day <= day { continue }
       var count = days[day]
-      while count > 0 and bookings.book(job, day) is not none { count -= 1 }
+      spec before = bookings
+      while count > 0 and bookings.book(job, day) is not none {
+        invariant bookings.follow(before)
+        invariant every other: Int {
+          bookings.count_for(other)
+            == before.count_for(other) + if other == job { days[day] - count } else { 0 }
+        }
+
+        count -= 1
+      }
+
       if count > 0 { unmet.push(Needs { job, day, count }) }
     }
   }
@@ -98,17 +142,39 @@ fn book_on_time(
 fn book_for_those_who_cannot_buy(edit bookings: Bookings, unmet: [Needs], fallbacks: [Fallback?]) {
   proved require bookings.are_kept()
   claim bookings.follow(old bookings)
+  claim every job, fallback in fallbacks {
+    bookings.count_for(job)
+      <= (old bookings).count_for(job) + if fallback is none { unmet_for(unmet, job) } else { 0 }
+  }
 
   var waiting = List<(Size, Needs)>()
-  for needs in unmet.filter(it => fallbacks[it.job] is none) {
-    for _ in 0..needs.count {
+  for at, needs in unmet {
+    invariant bookings.follow(old bookings)
+    invariant every job, fallback in fallbacks {
+      bookings.count_for(job)
+        <= (old bookings).count_for(job)
+          + if fallback is none { unmet_for(unmet[..at], job) } else { 0 }
+    }
+
+    if fallbacks[needs.job] is not none { continue }
+    spec before = bookings
+    for done in 0..needs.count {
+      invariant bookings.follow(before)
+      invariant every job: Int {
+        bookings.count_for(job) == before.count_for(job) + if job == needs.job { done } else { 0 }
+      }
+
       waiting.push((bookings.book(needs.job, bookings.last_day()) else break, needs))
     }
   }
 
   // None can come sooner than the job's last one did.
   var soonest = List.filled(fallbacks.size, Size(0))
+  spec booked = bookings
   for (booking, needs) in waiting {
+    invariant bookings.follow(booked)
+    invariant every job: Int { bookings.count_for(job) == booked.count_for(job) }
+
     soonest[needs.job] = bookings.bring_forward(booking, max(soonest[needs.job], needs.day))
   }
 }
@@ -117,12 +183,35 @@ fn book_for_those_who_cannot_buy(edit bookings: Bookings, unmet: [Needs], fallba
 fn book_ahead_of_fallbacks(edit bookings: Bookings, unmet: [Needs], fallbacks: [Fallback?]) {
   proved require bookings.are_kept()
   claim bookings.follow(old bookings)
+  claim every job, fallback in fallbacks {
+    bookings.count_for(job)
+      <= (old bookings).count_for(job) + if fallback is none { 0 } else { unmet_for(unmet, job) }
+  }
 
   var soonest = List.filled(fallbacks.size, Size(0))
-  waiting = unmet.filter_map(needs => (try fallbacks[needs.job], copy needs))
-  for (fallback, needs) in waiting.sorted_by(((it, _)) => (-it.day, -it.offer)) {
+  var waiting = unmet.filter_map(needs => (try fallbacks[needs.job], copy needs))
+  prove every job, fallback in fallbacks {
+    waiting_for(waiting, job) == if fallback is none { 0 } else { unmet_for(unmet, job) }
+  } by {
+    cases fallback is none
+  }
+
+  waiting.sort_by(((it, _)) => (-it.day, -it.offer))
+  for at, (fallback, needs) in waiting {
+    invariant bookings.follow(old bookings)
+    invariant every job: Int {
+      bookings.count_for(job) <= (old bookings).count_for(job) + waiting_for(waiting[..at], job)
+    }
+
     var day = max(soonest[needs.job], needs.day), left = needs.count
+    spec before = bookings
     while left > 0 and day < fallback.day {
+      invariant bookings.follow(before)
+      invariant every job: Int {
+        bookings.count_for(job)
+          == before.count_for(job) + if job == needs.job { needs.count - left } else { 0 }
+      }
+
       if bookings.book(needs.job, day) is not none { left -= 1 } else { day += 1 }
     }
 
@@ -132,35 +221,23 @@ fn book_ahead_of_fallbacks(edit bookings: Bookings, unmet: [Needs], fallbacks: [
 
 // A job that runs out takes its cutters as they come. So one that was booked in time for a later
 // need goes to an earlier one, which is idle until it's there. Brings each as near to the need that
-// it goes to as it can, and returns their days.
-fn take_in_turn(edit bookings: Bookings, job: Size, needs: [Size]) -> List<Size> {
+// it goes to as it can.
+fn take_in_turn(edit bookings: Bookings, job: Size, needs: [Size]) {
   proved require bookings.are_kept()
   claim bookings.follow(old bookings)
-  claim result.size <= needs.sum()
-
-  var days = List<Size>()
+  claim every other: Int { bookings.count_for(other) == (old bookings).count_for(other) }
 
   // `waiting` is how many of its needs up to `need_day` have no cutter yet.
-  var need_day: Size = 0, waiting: Int = needs[0]
+  var need_day: Size = 0, waiting: Int = needs[0], last_day: Size = 0
   for booking in bookings.of(job) {
-    invariant need_day < needs.size
-      and waiting >= 0
-      and days.size + waiting == needs[..=need_day].sum()
-
     while waiting == 0 {
-      invariant need_day < needs.size
-        and waiting >= 0
-        and days.size + waiting == needs[..=need_day].sum()
-
       need_day += 1
       waiting = needs[need_day]
     }
 
     waiting -= 1
-    days.push(bookings.bring_forward(booking, max(need_day, days.last() else 0)))
+    last_day = bookings.bring_forward(booking, max(need_day, last_day))
   }
-
-  days
 }
 
 spec fn is_full_tally(served: [Size], needs: [Size], fallback: Fallback?) -> Bool {
@@ -172,19 +249,23 @@ spec fn is_full_tally(served: [Size], needs: [Size], fallback: Fallback?) -> Boo
 
 // Counts a job's cutters by day. It has those that are `booked`, and its fallback has the rest.
 fn tally(booked: [Size], needs: [Size], fallback: Fallback?) -> List<Size> {
-  claim if booked.size <= needs.sum() { is_full_tally(result, needs, fallback) }
+  proved require booked.size <= needs_to_book(needs, fallback)
+  claim is_full_tally(result, needs, fallback)
 
   var served = List.filled_by(needs.size, day => {
     if fallback is some(plenty) and plenty.day <= day { needs[day] } else { 0 }
   })
 
   spec unbooked = served
+  proof rest_is_left_to_fallback(needs, unbooked, booking_end(needs, fallback))
   for at, day in booked {
     invariant served.sum() == unbooked.sum() + at and (at > 0 or served == unbooked)
 
     add(edit served, day, 1)
   }
 
+  // No job has booked more than it needs, so what's left for its fallback isn't negative.
+  prove served.sum() <= needs.sum()
   if fallback is some(plenty) { add(edit served, plenty.day, needs.sum() - served.sum()) }
   served
 }
