@@ -43,6 +43,20 @@ pub spec fn Bookings.are_from(self, offers: [Offer]) -> Bool {
 
 pub spec fn Bookings.count_for(self, job: Int) -> Int { @made.count(booking => booking.job == job) }
 
+pub spec fn Bookings.count_before(self, job: Int, end: Int) -> Int {
+  @made.count(booking => booking.job == job and booking.day < end)
+}
+
+// However a day is picked for each job, no more is booked before those days than is offered.
+pub proof fn Bookings.are_covered(self, offers: [Offer], ends: List<Size>) {
+  require @are_kept() and @are_from(offers)
+  claim range_list(0, ends.size).sum(job => @count_before(job, ends.get(job) else 0))
+    <= matching.offered_before(offers, ends)
+
+  counted_by_job(self, ends, ends.size)
+  one_booking_each(self, ends, @sources.size)
+}
+
 // They're kept, with the cutters that they had `before`.
 pub spec fn Bookings.follow(self, before: Bookings) -> Bool {
   @are_kept() and identical(@sources, before.sources)
@@ -105,6 +119,7 @@ pub fn Bookings.of(self, job: Size) -> List<Size> {
 // Returns the days of the job's bookings, in any order.
 pub fn Bookings.days_of(self, job: Size) -> List<Size> {
   claim result.size == @count_for(job)
+  claim every end: Size { result.count(day => day < end) == @count_before(job, end) }
 
   @made.filter(booking => booking.job == job).map(booking => booking.day)
 }

@@ -29,9 +29,13 @@ pub fn days_served(offers: [Offer], needs: [List<Size>]) -> List<List<Size>> {
     }
   }
 
+  // The offers are enough to keep all of those days.
+  claim matching.can_be_met(offers, result)
+
   total = needs.sum(days => days.sum())
   fallbacks = fallbacks_in(offers, needs.size, total)
-  var bookings = Bookings(offers.filter(offer => offer.count < total), needs.size)
+  scarce = offers.filter(offer => offer.count < total)
+  var bookings = Bookings(scarce, needs.size)
   unmet = book_on_time(edit bookings, needs, fallbacks)
   book_for_those_who_cannot_buy(edit bookings, unmet, fallbacks)
   book_ahead_of_fallbacks(edit bookings, unmet, fallbacks)
@@ -51,8 +55,21 @@ pub fn days_served(offers: [Offer], needs: [List<Size>]) -> List<List<Size>> {
   for job, days in needs {
     invariant served.size == job
       and every done, counts in served { is_full_tally(counts, needs[done], fallbacks[done]) }
+    invariant every done, counts in served {
+      follows_bookings(counts, bookings, done, fallbacks[done])
+    }
 
     served.push(tally(bookings.days_of(job), days, fallbacks[job]))
+  }
+
+  prove bookings.are_from(scarce)
+  prove total_of(served) <= total by { no_more_in_all(served, needs) }
+  prove every ends: List<Size> {
+    if ends.size == served.size {
+      matching.needed_before(served, ends) <= matching.offered_before(offers, ends)
+    }
+  } by {
+    is_covered(offers, total, served, bookings, fallbacks, ends)
   }
 
   served
@@ -69,6 +86,8 @@ fn fallbacks_in(offers: [Offer], job_count: Size, total: Int) -> List<Fallback?>
         or result.get(job) is some(some(fallback)) and fallback.day <= offer.ready_day
     }
   }
+
+  claim are_in(offers, result, total)
 
   var fallbacks: List<Fallback?> = List.filled(job_count, none)
   for index, offer in offers {
@@ -251,6 +270,9 @@ spec fn is_full_tally(served: [Size], needs: [Size], fallback: Fallback?) -> Boo
 fn tally(booked: [Size], needs: [Size], fallback: Fallback?) -> List<Size> {
   proved require booked.size <= needs_to_book(needs, fallback)
   claim is_full_tally(result, needs, fallback)
+  claim every end: Size {
+    has_come(fallback, end) or sum_before(result, end) == booked.count(day => day < end)
+  }
 
   var served = List.filled_by(needs.size, day => {
     if fallback is some(plenty) and plenty.day <= day { needs[day] } else { 0 }
@@ -260,6 +282,9 @@ fn tally(booked: [Size], needs: [Size], fallback: Fallback?) -> List<Size> {
   proof rest_is_left_to_fallback(needs, unbooked, booking_end(needs, fallback))
   for at, day in booked {
     invariant served.sum() == unbooked.sum() + at and (at > 0 or served == unbooked)
+    invariant every end: Size {
+      has_come(fallback, end) or sum_before(served, end) == booked[..at].count(done => done < end)
+    }
 
     add(edit served, day, 1)
   }
@@ -272,6 +297,9 @@ fn tally(booked: [Size], needs: [Size], fallback: Fallback?) -> List<Size> {
 
 fn add(edit served: List<Size>, day: Size, count: Size) {
   claim served.sum() == (old served).sum() + count and (count > 0 or served == old served)
+  claim every end: Size {
+    sum_before(served, end) == sum_before(old served, end) + if day < end { count } else { 0 }
+  }
 
   if count == 0 { return }
   served.grow_to(day + 1, 0)

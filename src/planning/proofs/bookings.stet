@@ -89,3 +89,28 @@ spec fn Bookings.lead_back(self, seen: [Size]) -> Bool {
       and @suits(@made[@cutters[cutter].wanted_by], cutter)
   }
 }
+
+spec fn Booking.is_before(self, ends: [Size]) -> Bool { @job < ends.size and @day < ends[@job] }
+
+proof fn counted_by_job(bookings: Bookings, ends: [Size], jobs: Int) {
+  require 0 <= jobs <= ends.size
+  claim range_list(0, jobs).sum(job => bookings.count_before(job, ends.get(job) else 0))
+    == bookings.made.count(booking => booking.job < jobs and booking.is_before(ends))
+
+  if jobs > 0 { counted_by_job(bookings, ends, jobs - 1) }
+}
+
+// Each of the first `count` cutters is held by one booking at most, and comes before its day.
+proof fn one_booking_each(bookings: Bookings, ends: [Size], count: Int) {
+  require bookings.are_kept() and 0 <= count <= bookings.sources.size
+  claim bookings.made.count(it => it.is_before(ends) and (it.cutter else 0) < count)
+    <= bookings.sources[..count].count(offer => offer.comes_before(ends))
+
+  if count > 0 {
+    last = count - 1
+    one_booking_each(bookings, ends, last)
+    prove bookings.made.count(it => it.cutter == last) <= 1
+    prove bookings.sources[last].comes_before(ends)
+      or bookings.made.count(it => it.is_before(ends) and it.cutter == last) == 0
+  }
+}

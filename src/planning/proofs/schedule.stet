@@ -28,3 +28,88 @@ proof fn rest_is_left_to_fallback(needs: [Size], rest: [Size], end: Int) {
 
   prove rest[..end].sum() == 0 and rest[end..] == needs[end..]
 }
+
+// ## Why the days can be kept
+
+spec fn has_come(fallback: Fallback?, end: Int) -> Bool {
+  fallback is some(plenty) and plenty.day < end
+}
+
+// Each job's fallback is an offer that suits it, and that has `total` cutters.
+spec fn are_in(offers: [Offer], fallbacks: [Fallback?], total: Int) -> Bool {
+  every job, fallback in fallbacks {
+    if fallback is some(plenty) {
+      offers.get(plenty.offer) is some(offer)
+        and offer.jobs.has(job)
+        and offer.ready_day == plenty.day
+        and offer.count >= total
+    }
+  }
+}
+
+// Until its fallback has come, the job is served just what it has booked.
+spec fn follows_bookings(
+  served: [Size],
+  bookings: Bookings,
+  job: Int,
+  fallback: Fallback?,
+) -> Bool {
+  every end: Size {
+    has_come(fallback, end) or sum_before(served, end) == bookings.count_before(job, end)
+  }
+}
+
+proof fn no_more_in_all(served: [List<Size>], needs: [List<Size>]) {
+  require served.size == needs.size and every job, days in needs { served[job].sum() <= days.sum() }
+  claim total_of(served) <= total_of(needs)
+}
+
+proof fn no_more_before(served: [List<Size>], ends: [Size], jobs: Int) {
+  require 0 <= jobs <= served.size
+  claim range_list(0, jobs).sum(job => sum_before(served.get(job) else [], ends.get(job) else 0))
+    <= total_of(served[..jobs])
+
+  if jobs > 0 {
+    last = jobs - 1
+    no_more_before(served, ends, last)
+    prove sum_before(served[last], ends.get(last) else 0) <= served[last].sum()
+    prove total_of(served[..jobs]) == total_of(served[..last]) + served[last].sum()
+  }
+}
+
+// If some job's fallback comes before its day in `ends`, that alone has enough for everyone.
+// Otherwise all that's served before those days was booked.
+proof fn is_covered(
+  offers: [Offer],
+  total: Int,
+  served: [List<Size>],
+  bookings: Bookings,
+  fallbacks: [Fallback?],
+  ends: List<Size>,
+) {
+  require served.size == fallbacks.size == ends.size and total_of(served) <= total
+  require are_in(offers, fallbacks, total)
+  require bookings.are_kept() and bookings.are_from(offers.filter(offer => offer.count < total))
+  require every job, days in served { follows_bookings(days, bookings, job, fallbacks[job]) }
+  claim matching.needed_before(served, ends) <= matching.offered_before(offers, ends)
+
+  if range_list(0, ends.size)
+        .find_where(job => has_come(fallbacks.get(job) else none, ends.get(job) else 0))
+      is some(job) {
+    no_more_before(served, ends, served.size)
+    if fallbacks[job] is some(plenty) {
+      prove offers[plenty.offer].comes_before(ends)
+      prove offers[plenty.offer].count <= matching.offered_before(offers, ends)
+    }
+  } else {
+    scarce = offers.filter(offer => offer.count < total)
+    bookings.are_covered(scarce, ends)
+    prove every job, days in served {
+      sum_before(days, ends[job]) == bookings.count_before(job, ends[job])
+    } by {
+      prove range_list(0, ends.size)[job] == job
+    }
+
+    prove matching.offered_before(scarce, ends) <= matching.offered_before(offers, ends)
+  }
+}
