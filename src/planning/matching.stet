@@ -52,6 +52,7 @@ pub spec fn can_be_met(offers: [Offer], needs: [List<Size>]) -> Bool {
 // `needs[job][day]` is how many sharp cutters the job is to have on that day. There has to be a way
 // to meet them all, and this finds the cheapest.
 pub fn share_out(offers: [Offer], needs: [List<Size>]) -> List<Share> {
+  proved require can_be_met(offers, needs)
   claim every share in result {
     share.count > 0 and can_fill(offers, share.offer, share.job, share.day)
   }
@@ -86,10 +87,6 @@ pub fn share_out(offers: [Offer], needs: [List<Size>]) -> List<Share> {
 
   shares = matcher.shares()
   proof leaves_none_open(matcher, needs, shares)
-  if matcher.open.any(days => days.any(count => count > 0)) {
-    panic("there's a way to meet every need")
-  }
-
   prove every job, days in needs {
     every day, count in days { cutters_in(matcher.held[job][day]) == count }
   }

@@ -472,6 +472,17 @@ pub fn Outlook.allot(self, supplies: [Supply]) -> List<Allotment> {
   })
 
   served = schedule.days_served(offers, needs)
+  prove every index, job in @jobs {
+    every at, supply in ranked {
+      if supply.is_new_for(job) {
+        served[index].sum() == @cutters_needed(job)
+          and (supply.ready_day > 0 or served[index] == needs[index])
+      }
+    }
+  } by {
+    prove offers[at].jobs.has(index) and offers[at].count == schedule.total_of(needs)
+  }
+
   shares = matching.share_out(offers, served)
   prove every id: Int {
     shares.count(share => share.offer < ranked.size and ranked[share.offer].is_of(id))
@@ -518,17 +529,6 @@ pub fn Outlook.allot(self, supplies: [Supply]) -> List<Allotment> {
         allotted_on(allotments, job.id, day) == matching.given_on(shares, index, day)
       }
     }
-  }
-
-  prove every index, job in @jobs {
-    every at, supply in ranked {
-      if supply.is_new_for(job) {
-        served[index].sum() == @cutters_needed(job)
-          and (supply.ready_day > 0 or served[index] == needs[index])
-      }
-    }
-  } by {
-    prove offers[at].jobs.has(index) and offers[at].count == schedule.total_of(needs)
   }
 
   allotments

@@ -164,10 +164,9 @@ proof fn leaves_none_open(matcher: Matcher, needs: [List<Size>], shares: [Share]
     every day, holders in days { given_on(shares, job, day) == cutters_in(holders) }
   }
 
-  claim if can_be_met(matcher.offers, needs) {
-    every days in matcher.open {
-      every count in days { count == 0 }
-    }
+  require can_be_met(matcher.offers, needs)
+  claim every days in matcher.open {
+    every count in days { count == 0 }
   }
 
   ends = matcher.full_from
@@ -183,10 +182,8 @@ proof fn leaves_none_open(matcher: Matcher, needs: [List<Size>], shares: [Share]
   prove needed_before(needs, ends)
     == needed_before(matcher.open, ends)
       + range_list(0, needs.size).sum(job => given_before(shares, job, ends.get(job) else 0))
-  if can_be_met(matcher.offers, needs) {
-    prove needed_before(needs, ends) <= offered_before(matcher.offers, ends)
-    none_before(matcher.open, ends)
-  }
+  prove needed_before(needs, ends) <= offered_before(matcher.offers, ends)
+  none_before(matcher.open, ends)
 }
 
 proof fn early_offers_are_given(offers: [Offer], shares: [Share], ends: [Size]) {
