@@ -35,6 +35,7 @@ pub type Bookings {
 // Each booking holds a cutter of its own, which suits its job and is there by its day.
 pub spec fn Bookings.are_kept(self) -> Bool { @is_in_order() and @are_held(waiting: -1, loose: -1) }
 
+// Its cutters are just those of `offers`, as far as counting them by any days can tell.
 pub spec fn Bookings.are_from(self, offers: [Offer]) -> Bool {
   every ends: List<Size> {
     @sources.count(offer => offer.comes_before(ends)) == matching.offered_before(offers, ends)
@@ -151,7 +152,6 @@ pub fn Bookings.bring_forward(edit self, booking: Size, first_day: Size) -> Size
   spec freed = self
   for day in first_day..before.day {
     invariant @has_holders_of(freed) and @made.size == freed.made.size
-    invariant every other, it in @made { other == booking or it == freed.made[other] }
 
     @made[booking] = Booking { job: before.job, day, cutter: none }
     if @seat(booking, @cutters[cutter].group) { return day }
@@ -163,9 +163,9 @@ pub fn Bookings.bring_forward(edit self, booking: Size, first_day: Size) -> Size
 }
 
 data Search {
-  unseen: BitSet,      // the cutters that it has yet to look at
+  unseen: BitSet,  // the cutters that it has yet to look at
   reached: List<Int>,  // for each job, the day of the latest booking that it has come to, or -1
-  seen: ProofOnly<List<Size>> = proof_only([]),
+  seen: ProofOnly<List<Size>> = proof_only([]),  // the cutters that it has looked at
 }
 
 // Searches the group breadth first for a cutter for `booking`, which has none. Returns false, and
@@ -186,15 +186,12 @@ fn Bookings.seat(edit self, booking: Size, group: Size) -> Bool {
   var movers: List<Size> = [booking]
   search.reached[@made[booking].job] = @made[booking].day
   while not movers.is_empty() {
-    invariant @has_holders_of(old self) and identical(@made, old @made)
     invariant @lead_back(search.seen) and every mover in movers { @is_reached(mover, search.seen) }
     invariant every cutter: Size {
       if search.unseen.has(cutter) and @free.has(cutter) { free.has(cutter) }
     }
 
-    for at, mover in movers {
-      invariant every done in movers[..at] { @has_no_choice(@made[done], free) }
-
+    for mover in movers {
       if @made[mover].day < first_free_day { continue }
       if @first_suited(@made[mover], free) is some(cutter) {
         @move_over(mover, cutter, search.seen, proof_only(booking))
@@ -239,25 +236,14 @@ fn Bookings.holders_in_the_way(edit self, movers: [Size], edit search: Search) -
 
   var latest: List<Size?> = List.filled(@suited_to.size, none)
   for mover in movers {
-    invariant @has_holders_of(old self) and identical(@made, old @made)
     invariant @lead_back(search.seen) and every it in movers { @is_reached(it, search.seen) }
     invariant every it in latest {
       if it is some(holder) { @is_reached(holder, search.seen) }
     }
 
-    invariant (old search).unseen.has_all(search.unseen)
-
     var choices = copy @suited_to[@made[mover].job]
     choices.retain_all(search.unseen)
     for cutter in choices.iter() {
-      invariant @has_holders_of(old self) and identical(@made, old @made)
-      invariant @lead_back(search.seen) and every it in movers { @is_reached(it, search.seen) }
-      invariant every it in latest {
-        if it is some(holder) { @is_reached(holder, search.seen) }
-      }
-
-      invariant (old search).unseen.has_all(search.unseen)
-
       if @cutters[cutter].ready_day > @made[mover].day { break }
       search.unseen.remove(cutter)
       search.seen = proof_only(search.seen + [cutter])
@@ -289,7 +275,6 @@ fn Bookings.move_over(
   var cutter = free
   spec chain = seen + [free]
   loop {
-    invariant @is_in_order() and identical(@sources, old @sources) and @has_jobs_of(old self)
     invariant @are_held(waiting, loose: cutter) and not @free.has(cutter)
     invariant @lead_back(chain) and chain.has(cutter)
 
@@ -306,11 +291,6 @@ fn Bookings.split(edit self, group: Size, take kept: BitSet) {
   var rest = replace(edit @groups[group], kept)
   rest.remove_all(@groups[group])
   if rest.is_empty() { return }
-  for cutter in rest.iter() {
-    invariant @has_holders_of(old self)
-
-    @cutters[cutter].group = @groups.size
-  }
-
+  for cutter in rest.iter() { @cutters[cutter].group = @groups.size }
   @groups.push(rest)
 }

@@ -66,16 +66,7 @@ pub fn share_out(offers: [Offer], needs: [List<Size>]) -> List<Share> {
 
   var matcher = Matcher(offers, needs)
   for index in 0..offers.size {
-    invariant matcher.is_sound()
-      and matcher.accounts_for(needs)
-      and identical(matcher.offers, offers)
-    invariant matcher.is_settled() and matcher.has_true_kinds()
-    invariant every other, offer in offers {
-      matcher.placed(other) <= if other < index { offer.count } else { 0 }
-    }
-
     invariant every later in index..offers.size { matcher.placed(later) == 0 }
-
     invariant every other, offer in offers {
       if other < index and offer.comes_before(matcher.full_from) {
         matcher.placed(other) == offer.count
@@ -87,10 +78,6 @@ pub fn share_out(offers: [Offer], needs: [List<Size>]) -> List<Share> {
 
   shares = matcher.shares()
   proof leaves_none_open(matcher, needs, shares)
-  prove every job, days in needs {
-    every day, count in days { cutters_in(matcher.held[job][day]) == count }
-  }
-
   shares
 }
 
@@ -148,9 +135,6 @@ fn Matcher.place(edit self, offer: Size) -> Size {
 
   var left = @offers[offer].count
   while left > 0 {
-    invariant @has_placed(old self, offer, (old @offers)[offer].count - left)
-    invariant @is_settled() and @has_true_kinds() and is_no_later(@full_from, old @full_from)
-
     (links, free) = @search(offer) else break
     left -= @shift(links, free, left)
   }
@@ -184,9 +168,7 @@ fn Matcher.search(edit self, first: Size) -> (List<Link>, Slot)? {
   var soonest_linked = List.filled(@kind_count, Int.max_value())
   var at: Size = 0
   while at < links.size {
-    invariant leads_back(@offers, links, first)
     invariant @has_searched(links, at, reached_from, soonest_linked)
-    invariant @has_linked_from(reached_from, soonest_linked)
 
     offer = @offers[links[at].offer]
     if @earliest_open_slot(offer, reached_from) is some(free) {
@@ -196,32 +178,21 @@ fn Matcher.search(edit self, first: Size) -> (List<Link>, Slot)? {
 
     spec before = reached_from
     for turn, job in offer.jobs {
-      invariant at < links.size and identical(offer, @offers[links[at].offer])
-      invariant leads_back(@offers, links, first) and is_no_later(reached_from, before)
-      invariant @has_searched(links, at, reached_from, soonest_linked)
-      invariant @has_linked_from(reached_from, soonest_linked)
       invariant every done in offer.jobs[..turn] {
         done < reached_from.size and reached_from[done] <= offer.ready_day
       }
 
       // Latest first, so that the cheaper cutters keep the earlier days.
       while reached_from[job] > offer.ready_day {
-        invariant at < links.size and identical(offer, @offers[links[at].offer])
         invariant leads_back(@offers, links, first) and is_no_later(reached_from, before)
         invariant @has_searched(links, at, reached_from, soonest_linked)
         invariant @has_linked_from(reached_from, soonest_linked)
-        invariant every done in offer.jobs[..turn] {
-          done < reached_from.size and reached_from[done] <= offer.ready_day
-        }
 
         spec linked_from = reached_from
         reached_from[job] -= 1
         slot = Slot { job, day: reached_from[job] }
         holders = @held[job][slot.day]
         for holder, _ in holders {
-          invariant at < links.size and identical(offer, @offers[links[at].offer])
-          invariant leads_back(@offers, links, first)
-          invariant @has_searched(links, at, reached_from, soonest_linked)
           invariant @has_linked_from(linked_from, soonest_linked)
           invariant every done, _ in holders { _rest.has(done) or @is_linked(done, soonest_linked) }
 
@@ -236,6 +207,8 @@ fn Matcher.search(edit self, first: Size) -> (List<Link>, Slot)? {
     at += 1
   }
 
+  // Every link has been followed, so no offer that was met could be of use outside what was
+  // reached.
   prove every holder in 0..@offers.size {
     if @is_linked(holder, soonest_linked) { not @offers[holder].comes_before(reached_from) }
   }
@@ -289,7 +262,6 @@ fn Matcher.shift(edit self, links: [Link], free: Slot, most: Size) -> Size {
   @add_held(free, link.offer, count)
   while link.leaves is some((slot, previous)) {
     invariant links.has(link) and @has_placed(old self, link.offer, count)
-    invariant @is_settled()
 
     @add_held(slot, link.offer, -count)
     link = links[previous]

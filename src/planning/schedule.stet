@@ -120,7 +120,6 @@ fn book_on_time(
 
   var unmet = List<Needs>()
   for day in 0..(needs.map(days => days.size).max() else 0) {
-    invariant bookings.follow(old bookings)
     invariant every job, days in needs {
       bookings.count_for(job) + unmet_for(unmet, job)
         <= (old bookings).count_for(job)
@@ -128,7 +127,6 @@ fn book_on_time(
     }
 
     for job, days in needs {
-      invariant bookings.follow(old bookings)
       invariant every other, its_days in needs {
         bookings.count_for(other) + unmet_for(unmet, other)
           <= (old bookings).count_for(other) + sum_before(
@@ -141,7 +139,6 @@ fn book_on_time(
       var count = days[day]
       spec before = bookings
       while count > 0 and bookings.book(job, day) is not none {
-        invariant bookings.follow(before)
         invariant every other: Int {
           bookings.count_for(other)
             == before.count_for(other) + if other == job { days[day] - count } else { 0 }
@@ -168,7 +165,6 @@ fn book_for_those_who_cannot_buy(edit bookings: Bookings, unmet: [Needs], fallba
 
   var waiting = List<(Size, Needs)>()
   for at, needs in unmet {
-    invariant bookings.follow(old bookings)
     invariant every job, fallback in fallbacks {
       bookings.count_for(job)
         <= (old bookings).count_for(job)
@@ -178,7 +174,6 @@ fn book_for_those_who_cannot_buy(edit bookings: Bookings, unmet: [Needs], fallba
     if fallbacks[needs.job] is not none { continue }
     spec before = bookings
     for done in 0..needs.count {
-      invariant bookings.follow(before)
       invariant every job: Int {
         bookings.count_for(job) == before.count_for(job) + if job == needs.job { done } else { 0 }
       }
@@ -189,11 +184,7 @@ fn book_for_those_who_cannot_buy(edit bookings: Bookings, unmet: [Needs], fallba
 
   // None can come sooner than the job's last one did.
   var soonest = List.filled(fallbacks.size, Size(0))
-  spec booked = bookings
   for (booking, needs) in waiting {
-    invariant bookings.follow(booked)
-    invariant every job: Int { bookings.count_for(job) == booked.count_for(job) }
-
     soonest[needs.job] = bookings.bring_forward(booking, max(soonest[needs.job], needs.day))
   }
 }

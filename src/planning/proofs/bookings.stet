@@ -109,8 +109,8 @@ proof fn one_booking_each(bookings: Bookings, ends: [Size], count: Int) {
   if count > 0 {
     last = count - 1
     one_booking_each(bookings, ends, last)
+
+    // Only the booking that a cutter is `held_by` can have it.
     prove bookings.made.count(it => it.cutter == last) <= 1
-    prove bookings.sources[last].comes_before(ends)
-      or bookings.made.count(it => it.is_before(ends) and it.cutter == last) == 0
   }
 }

@@ -182,7 +182,6 @@ proof fn leaves_none_open(matcher: Matcher, needs: [List<Size>], shares: [Share]
   prove needed_before(needs, ends)
     == needed_before(matcher.open, ends)
       + range_list(0, needs.size).sum(job => given_before(shares, job, ends.get(job) else 0))
-  prove needed_before(needs, ends) <= offered_before(matcher.offers, ends)
   none_before(matcher.open, ends)
 }
 

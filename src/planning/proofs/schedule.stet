@@ -25,8 +25,6 @@ proof fn rest_is_left_to_fallback(needs: [Size], rest: [Size], end: Int) {
   }
 
   claim sum_before(needs, end) + rest.sum() == needs.sum()
-
-  prove rest[..end].sum() == 0 and rest[end..] == needs[end..]
 }
 
 // ## Why the days can be kept
@@ -73,7 +71,6 @@ proof fn no_more_before(served: [List<Size>], ends: [Size], jobs: Int) {
     last = jobs - 1
     no_more_before(served, ends, last)
     prove sum_before(served[last], ends.get(last) else 0) <= served[last].sum()
-    prove total_of(served[..jobs]) == total_of(served[..last]) + served[last].sum()
   }
 }
 
@@ -98,7 +95,6 @@ proof fn is_covered(
       is some(job) {
     no_more_before(served, ends, served.size)
     if fallbacks[job] is some(plenty) {
-      prove offers[plenty.offer].comes_before(ends)
       prove offers[plenty.offer].count <= matching.offered_before(offers, ends)
     }
   } else {
@@ -106,8 +102,6 @@ proof fn is_covered(
     bookings.are_covered(scarce, ends)
     prove every job, days in served {
       sum_before(days, ends[job]) == bookings.count_before(job, ends[job])
-    } by {
-      prove range_list(0, ends.size)[job] == job
     }
 
     prove matching.offered_before(scarce, ends) <= matching.offered_before(offers, ends)
