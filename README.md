@@ -93,14 +93,14 @@ Diameters are in millimeters, to three places and up to 1,000. Prices have two p
 - Each regrind is of a worn cutter in stock, and names an active job that could use the size it's expected to have. No batch has more cutters than can be sent at once.
 - Each issue and reassignment names an active job that takes the cutter at the size it will have. No issue is dated before its cutter can be back, and a worn cutter in stock is only issued if the plan also regrinds it. Each purchase is of a product that's on offer, fits the active job that it's for, and is shown as arriving after that product's lead time. Each line of `from_orders` names one of the workshop's orders, and an active job that takes its product.
 - It never counts on one cutter twice. A cutter is issued, replaced or held once at most. It's reground or reassigned once at most, and not for another job than it's issued to. No more are taken from an order than it has outstanding.
-- No job gets more cutters than it needs. One that a product on offer fits gets exactly that many, and isn't shown as running out if such a product has no lead time. No check at run time stands behind that: the days that are scheduled can always be kept, and the cutters that are chosen always keep them. What a job needs rests on NOTES.md's estimate of the cutters in use, which the code is proved to follow.
+- No job gets more cutters than it needs. One that a product on offer fits gets exactly that many, and isn't shown as running out if such a product has no lead time. There are always enough cutters for the days that are scheduled, and those that are chosen keep to them. What a job needs rests on NOTES.md's estimate of the cutters in use, which the code is proved to follow.
 - It replaces exactly those cutters in stock that are worn with too little left to grind, or that will be too small for their last job and can't be ground to fit any active one. So no active job could have used one, if regrinds take off their usual loss or more.
 
 **A forecast**
 - Each cutter is counted once, in the one pool of its family and expected size, unless it's scrapped or worn with too little left to grind. So is each that's outstanding, as `on_order`. `usable` is as described above.
 - No shelf falls below zero, or holds more than its pool has sharp, away and on order.
 
-**Both**
+**A plan or a forecast**
 - A job's `cutters_on_time` is exactly as many of its needs as its cutters can meet, if each is there from the day that it's scheduled for and no sooner. None is scheduled before it can be there. That no need is counted as late when its cutter could have been on time is only tested.
 
 **Workshops**
