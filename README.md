@@ -78,7 +78,8 @@ Diameters are in millimeters, to three places and up to 1,000. Prices have two p
 ### Proved
 **A cutter's steps**
 - No step makes a cutter larger, and only a grinder's measurement changes its size. A scrapped cutter takes no more steps.
-- Each step succeeds exactly when this table says, and leaves the cutter where it says. For a cutter that has only taken these steps since it was new, nothing but a regrind makes it sharp again.
+- Only a regrind makes a worn cutter sharp again, as long as nothing but these steps has changed it.
+- Each step succeeds exactly when this table says, and leaves the cutter where it says.
 
 | Step | The cutter has to be | It's then |
 |-|-|-|
@@ -91,22 +92,31 @@ Diameters are in millimeters, to three places and up to 1,000. Prices have two p
 
 **A plan**
 - Each regrind is of a worn cutter in stock, and names an active job that could use the size it's expected to have. No batch has more cutters than can be sent at once.
-- Each issue and reassignment names an active job that takes the cutter at the size it will have. No issue is dated before its cutter can be back, and a worn cutter in stock is only issued if the plan also regrinds it. Each purchase is of a product that's on offer, fits the active job that it's for, and is shown as arriving after that product's lead time. Each line of `from_orders` names one of the workshop's orders, and an active job that takes its product.
-- It never counts on one cutter twice. A cutter is issued, replaced or held once at most. It's reground or reassigned once at most, and not for another job than it's issued to. No more are taken from an order than it has outstanding.
-- No job gets more cutters than it needs. One that a product on offer fits gets exactly that many, and isn't shown as running out if such a product has no lead time. There are always enough cutters for the days that are scheduled, and those that are chosen keep to them. What a job needs rests on NOTES.md's estimate of the cutters in use, which the code is proved to follow.
-- It replaces exactly those cutters in stock that are worn with too little left to grind, or that will be too small for their last job and can't be ground to fit any active one. So no active job could have used one, if regrinds take off their usual loss or more.
+- Each issue and reassignment names an active job that takes the cutter at the size it will have. No issue is dated before its cutter is expected back, and a worn cutter in stock is only issued if the plan also regrinds it.
+- Each purchase is of a product that's on offer and fits the active job that it's for, and is shown as arriving after that product's lead time.
+- Each line of `from_orders` names one of the workshop's orders, and an active job that takes its product. No more are taken from an order than it has outstanding.
+- It never counts on one cutter twice. A cutter is listed once at most across `issues`, `replace` and `hold`. One that's issued may also be reground once and reassigned once, but only for the job that it's issued to.
+- No job gets more cutters than it needs. If a product on offer fits the job, it gets all that it needs, though some may come late. If that product has no lead time, the job isn't shown as running out.
+- It lists a cutter for replacement exactly when it's in stock and one of these is true. So no active job could have used it, as long as a regrind takes off at least its usual loss.
+  - It's worn, with too little left to grind.
+  - It's too small for its last job, or will be once it's reground, and can't be ground to fit any active job.
 
 **A forecast**
-- Each cutter is counted once, in the one pool of its family and expected size, unless it's scrapped or worn with too little left to grind. So is each that's outstanding, as `on_order`. `usable` is as described above.
+- Each cutter is counted once, in the one pool of its family and expected size, unless it's scrapped or worn with too little left to grind. Each that's outstanding on an order is counted once too, as `on_order`.
+- A pool's `usable` is its sharp, in use and away cutters together, or 0 if no active job takes that size.
 - No shelf falls below zero, or holds more than its pool has sharp, away and on order.
 
 **A plan or a forecast**
-- A job's `cutters_on_time` is exactly as many of its needs as its cutters can meet, if each is there from the day that it's scheduled for and no sooner. None is scheduled before it can be there. That no need is counted as late when its cutter could have been on time is only tested.
+- A job's needs follow NOTES.md's estimate of what its cutters in use have left. The estimate itself can be too high or too low, as after a change of rate.
+- Both start from a schedule, which isn't in the reply, of the day on which each job gets each cutter. Every day in it is given a cutter that fits the job and is expected by then.
+- For any schedule, `cutters_on_time` is worked out exactly. It's how many of a job's needs are met on time if its cutters come on their scheduled days.
+
+The rest of the timing is only tested: that the scheduled days are as early as they could be, and that the `jobs` and the dates in a reply come from that same schedule. So it isn't proved that `runs_out_on` or `needed_on` is the right day, or that an issue isn't dated too late.
 
 **Workshops**
 - An attendant is only let into a workshop once their own account has been found in it.
 
-These proofs are about the functions that decide, for calls that return, so they don't rule out a panic, which would be a 500. That no count goes negative as cutters are shared out is checked on every call. They stop at the database, and take it on trust that the right rows were loaded, with no id twice, and that the answer is what's saved and sent.
+These proofs cover the code that decides, and stop at the database. They take it on trust that the right rows were loaded, with no id twice, and that the answer is what's saved and sent. Nor do they rule out a panic, which would be a 500. For example, that no count goes negative as cutters are shared out is checked on every call, and isn't proved.
 
 ### Checked
 **By the compiler:** a statement takes a workshop's rows from src/access.stet, for a caller who was let in, and the library adds the workshop's condition. Of the library's ways around that for a caller who isn't a manager, the only ones allowed are those that let the maker's people into a workshop and that make the grinders' list.
