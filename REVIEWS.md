@@ -1,5 +1,44 @@
 # Reviews
 
+## 2027-01-08, second review, at b439cbb
+**One bug found.** Unless it says otherwise, the product below is 12 mm, can be ground to 11, loses 0.2, costs 60 and has no lead time, and a regrind costs 15 and takes 2 days.
+
+### Bug: a large batch can't be sent from a busy workshop, if the database is across a network
+- **Input.** Connect the server to Postgres through a relay that delays each reply by 2 ms. Deliver 1,200 cutters to a workshop with one job, and issue 1,000 of them and return them worn. While one of the other 200 is issued every 5 s, send the 1,000 with `POST W/batches`.
+- **The right answer** is 201 within seconds. README.md allows a batch of 1,000, a plan may recommend one, and nobody else touches these cutters. Over the same connection, a delivery of 1,000 takes 0.05 s.
+- **What it did.** It took 30 s and answered 503. So did all four retries, so nothing had been sent after two and a half minutes. Once the issues stopped, it got 201 in 7 s. No data was lost.
+
+It also fails in a database of 200 workshops and 400,000 cutters. With no delay it didn't fail, even at 30 issues a second.
+
+| Delay | Batch | An issue every | Reply |
+|-|-|-|-|
+| 2 ms | 1,000 | 5 s | 503 after 30 s |
+| 1 ms | 1,000 | 2 s | 503 after 30 s |
+| 2 ms | 300 | 2 s | 503 after 21 s |
+| 2 ms | 100 | 0.3 s | 201 after 2 s |
+| 2 ms | 1,000 | 1 s, in another workshop | 201 after 13 s |
+
+### What else was tried
+This looked where the first review hadn't, through the built server on Postgres. Days were passed by moving stored dates back.
+- **Upgrades** from 507a396, 136234a and f5440a2, with the old build still running. Stock, history, costs, tokens and idempotency keys all carried over.
+- **Two copies of the server,** in different time zones, with 16 workshops sending 20,000 requests between them. None failed, and the costs added up.
+- **Database connections cut at random** during 1,000 writes, which were retried with their keys. The books showed each done once. One failed try got 500, and the other 713 got 503.
+- **Half a year of following the default plan,** daily or weekly, in 21 workshops with one job each and lead times of up to 60 days. Each began with enough for its lead time, and no job stood idle.
+- **120 workshops with 15 to 60 jobs,** against a separate matcher. Needs met on time and run-out days agreed. No plan bought more once its batches, orders, issues and scrapping were done.
+- **A long history,** loaded by SQL: 400,000 cutters and 2.4 million lines, half in one workshop. Its lists, costs, plan and forecast took under 0.1 s.
+- **Three installations in one database,** each in its own schema. While one was stuck on a batch as above, the others refused a plain issue or return with 503 after 600 to 1,200 quick requests. That wasn't seen between the workshops of one installation.
+
+### For the owner to decide
+Each of these follows README.md or NOTES.md, and was seen. They're numbered on from the first review's nine, which still stand.
+
+10. **One unrelated cutter can multiply the default plan's purchases.** A new job wears out a cutter a day, and the plan buys 7. With one sharp cutter on the shelf that no job can use, and whose regrind takes 60 days, it buys 67. Following it weekly for half a year took 95 cutters, against 36, and 0.44 a part, against 0.24. Should a cutter that no job uses set the horizon?
+11. **A long lead time makes the default plan buy dear cutters that regrinding would save.** That job has 10 sharp cutters, and its product takes 30 days to come. The plan buys 20 of a quicker product at 600 each, for days 10 to 29. Regrinding the 10 as they wear would cover those days for 300, in place of 12,000.
+12. **A slip in `loss_mm` condemns good cutters.** A loss of 20 mm is accepted for the 12 mm product, and the plan then lists its worn 12 mm cutters for replacement as `used_up`. Should a loss above the diameter be refused?
+13. **A job that has run out buys for the days that it stands idle.** With no stock and a 60-day lead time, a job that wears out one a day is told to buy 67, for 4,020. It can use 7 of them within the horizon.
+14. **A plan that's made late in the day counts that day's work again.** A job wears out 5 a day and has 10, with a 5-day lead time and a 7-day regrind. A 2-day plan buys nothing. Once today's 5 are returned worn, it buys 5 and shows the job running out tomorrow, though tomorrow's 5 are on the shelf.
+15. **A slip in `parts` spoils the costs for good.** A return of 100100 for 100 is accepted, and takes the workshop's cost per part from 0.60 to 0.0006.
+16. **A regrind's price can rise after it's sent.** A cutter that was sent at 15 was charged 90, the price when its size was recorded. An order keeps its price. Should a batch?
+
 ## 2027-01-08, at 41e0fb7
 **No bug found.**
 
