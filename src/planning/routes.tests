@@ -295,3 +295,51 @@ test "a cutter that the range no longer takes still comes back from the grinder,
     expect acme.regrind(add_person("gus", "grinder"), 1, 11.8).status() == 200
   })
 }
+
+// ## Stopping a job
+
+fn Shop.set_active(self, job_id: Int, is_active: Bool) {
+  expect @change_job(job_id, "\{\"is_active\":{is_active}}").status() == 200
+}
+
+// Cutter 1 wore out on job 1, which is too large for it once it's reground, and now has cutter 2.
+// Job 2 has never had a cutter, takes 11 mm to `largest`, and is stopped.
+fn shop_with_stopped_job(largest: Millimeters) -> Shop {
+  shop = shop_taking(11.9)
+  _ = created(shop.deliver(1, 2))
+  shop.wear_out([1])
+  expect shop.issue(2, 1).status() == 200
+  shop.set_active(created(shop.add_job(11, largest)), false)
+  shop
+}
+
+test "a cutter is held for a stopped job that it could be ground to fit, and for no other" {
+  with_server(() => {
+    acme = shop_with_stopped_job(11.6)
+    held = acme.get("/plan?days=9")
+    expect held.json_at("hold") == `[{"cutter_id":1,"reason":"no_job"}]`
+    expect held.json_at("replace") == "[]" and held.json_at("cost") == "0.00"
+
+    expect acme.change_job(2, `{"min_diameter_mm":10,"max_diameter_mm":10.9}`).status() == 200
+    for is_active in [false, true] {
+      acme.set_active(2, is_active)
+      expect acme.get("/plan?days=9").json_at("replace") == `[{"cutter_id":1,"reason":"too_small"}]`
+    }
+  })
+}
+
+test "a cutter isn't reground for a stopped job until that's restarted" {
+  with_server(() => {
+    acme = shop_with_stopped_job(11.8)
+    held = acme.get("/plan?days=9")
+    expect held.json_at("hold") == `[{"cutter_id":1,"reason":"no_job"}]`
+    expect held.json_at("regrind_batches") == "[]" and held.json_at("issues") == "[]"
+    expect held.json_at("purchases") == "[]" and held.int_at("jobs.size") == 1
+
+    acme.set_active(2, true)
+    used = acme.get("/plan?days=9")
+    expect used.int_at("regrind_batches.0.cutters.0.cutter_id") == 1
+    expect used.json_at("issues") == `[{"cutter_id":1,"job_id":2,"on":"2027-03-03"}]`
+    expect used.json_at("cost") == "15.00"
+  })
+}
