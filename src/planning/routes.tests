@@ -2,6 +2,7 @@ import keys
 import server/scenarios { move_clock }
 import ../scenes { Shop, add_person, add_shop, admin, created, stocked_shop, with_server }
 import ../units { Millimeters }
+import ./generated { mm }
 
 with scenarios, Keys, keys.KeyChecks = scenes.fake_keys()
 
@@ -341,5 +342,38 @@ test "a cutter isn't reground for a stopped job until that's restarted" {
     expect used.int_at("regrind_batches.0.cutters.0.cutter_id") == 1
     expect used.json_at("issues") == `[{"cutter_id":1,"job_id":2,"on":"2027-03-03"}]`
     expect used.json_at("cost") == "15.00"
+  })
+}
+
+type Tenths = Int where 108 <= it <= 121
+
+test "whichever jobs are stopped or restarted, a plan lists the same cutters for replacement" (
+  ranges: [(Tenths, Tenths); 3],
+) {
+  with_server(() => {
+    // Job 1 leaves a cutter at each size that a regrind can give, sharp and worn by turns.
+    acme = shop_taking(11)
+    ids = List.filled_by(11, index => index + 1)
+    _ = created(acme.deliver(1, ids.size))
+    acme.wear_out(ids)
+    _ = created(acme.send(ids))
+    for id in ids {
+      expect acme.regrind(admin(), id, mm(109 + id)).status() == 200
+    }
+
+    acme.wear_out(ids.filter(id => id % 2 == 1))
+    expect acme.change_job(1, `{"min_diameter_mm":11.9}`).status() == 200
+
+    for (one, other) in ranges {
+      _ = created(acme.add_job(mm(min(one, other)), mm(max(one, other))))
+    }
+
+    listed = acme.get("/plan").json_at("replace")
+    for is_active in [false, true] {
+      for job_id in 1..=4 {
+        acme.set_active(job_id, is_active)
+        expect acme.get("/plan").json_at("replace") == listed
+      }
+    }
   })
 }
