@@ -21,6 +21,7 @@
 15. A job's smallest size is never above its largest, even when changes race.
 16. A request to change a job that's refused changes none of its fields.
 17. Changing a job's range rewrites no history and no costs.
+18. Stopping or restarting a job never changes which cutters a plan lists for replacement.
 
 ## Other rules
 Ids
@@ -70,7 +71,7 @@ Forecasts and plans
 - A job that's shown as running out takes its cutters in the order that they can be there, for its needs in order of day. Two that come together may go in either order. Each is issued on the day of its need, or on the day that it's there if that's later, and a forecast's shelves follow the same days. `cutters_on_time` still counts the needs that they could meet on time, so it may include a cutter that's issued late for an earlier one.
 - A purchase's `needed_on` is the day of the first need that it's taken for, even if it arrives later.
 - `reassign` lists the cutters that their last job can no longer use. `issues` may also send a cutter to another job that fits it.
-- A worn cutter with too little left to grind is listed for replacement. Any other is listed if it's too small for its last job, even a stopped one, and no active job takes any size that it could still be ground to. A cutter that was never issued is held.
-- A stopped job keeps no cutter from being replaced, unless it's that cutter's last job and the cutter isn't too small for it. So one that's on its way down to a smaller job is listed for replacement while that job is paused.
+- A worn cutter with too little left to grind is listed for replacement. Any other is listed if it's too small for its last job, even a stopped one, and no job, active or stopped, takes any size that it could still be ground to. A cutter that was never issued is held.
+- A cutter that only a stopped job could use is held as `no_job`, however long that job has been stopped. A stopped job gets no regrind, issue or purchase.
 - A worn cutter that's passed over because it costs more to regrind than to replace is held as `not_needed`, and isn't listed for replacement.
 - Costs per part are rounded to four places, with halves going up.

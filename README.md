@@ -97,9 +97,9 @@ Diameters are in millimeters, to three places and up to 1,000. Prices have two p
 - Each line of `from_orders` names one of the workshop's orders, and an active job that takes its product. No more are taken from an order than it has outstanding.
 - It never counts on one cutter twice. A cutter is listed once at most across `issues`, `replace` and `hold`. One that's issued may also be reground once and reassigned once, but only for the job that it's issued to.
 - No job gets more cutters than it needs. If a product on offer fits the job, it gets all that it needs, though some may come late. If that product has no lead time, the job isn't shown as running out.
-- It lists a cutter for replacement exactly when it's in stock and one of these is true. So no active job could have used it, as long as a regrind takes off at least its usual loss.
+- It lists a cutter for replacement exactly when it's in stock and one of these is true. So no job, active or stopped, could have used it, as long as a regrind takes off at least its usual loss.
   - It's worn, with too little left to grind.
-  - It's too small for its last job, or will be once it's reground, and can't be ground to fit any active job.
+  - It's too small for its last job, or will be once it's reground, and can't be ground to fit any job, active or stopped.
 
 **A forecast**
 - Each cutter is counted once, in the one pool of its family and expected size, unless it's scrapped or worn with too little left to grind. Each that's outstanding on an order is counted once too, as `on_order`.
@@ -128,6 +128,7 @@ These proofs cover the code that decides, and stop at the database. They take it
 - That a forecast and a plan meet as many needs on time as they could, that their shortages come as late as they can, and that no job could have a cutter sooner unless some need waited longer. That no other plan gets every job its cutters as early, and spends less. The proofs alone would allow a plan that never regrinds, or that gives nothing to a job that can't buy. Plans and forecasts are compared with trying every way, on generated workshops that mix families, prices, losses, regrind times, lead times, orders, horizons and discontinued products, and on crowded ones whose jobs compete for late cutters.
 - On those same workshops, against a plain model: the days of a job's needs, issues and purchases, when a job runs out, that one that has to wait gets the soonest cutter that's left and never stands idle with one of its own on the shelf, each shelf's exact levels, a plan's costs, the choice of what to buy, which cutters are reassigned or held, and the reasons given.
 - On those workshops too, that no need is counted as met before its new or ordered cutter can arrive, and that a plan buys nothing more once its batches are sent and its purchases ordered, whether or not a job runs out. How ties are settled is tested on examples.
+- That stopping or restarting a job, through the server, leaves a plan's `replace` as it was.
 - That a change to a job that's refused changes nothing, and that a new range leaves history and costs alone.
 - That the date on which a job's cutters in use run out doesn't move as days pass.
 - That a token stops working once it's replaced or revoked, that each role is kept to its own routes, and that no reply depends on another workshop's work. An attendant is sent the same bytes whether or not another workshop has done anything, apart from the ids of new rows. How long a reply takes isn't compared.

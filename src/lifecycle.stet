@@ -65,7 +65,11 @@ pub table Refusal | reason: Literal {
 
 // For claims. It's kept apart from `misfit`, so that one slip can't change both.
 pub spec fn can_use(job: Job, family: Str, diameter: Diameter) -> Bool {
-  job.is_active and job.family == family and job.min_diameter_mm <= diameter <= job.max_diameter_mm
+  job.is_active and fits(job, family, diameter)
+}
+
+pub spec fn fits(job: Job, family: Str, diameter: Diameter) -> Bool {
+  job.family == family and job.min_diameter_mm <= diameter <= job.max_diameter_mm
 }
 
 // Returns why `job` can't use a sharp cutter of this family and size, or none if it can.
@@ -74,6 +78,19 @@ pub fn misfit(job: Job, family: Str, diameter: Diameter) -> Refusal? {
   if job.family != family { return :wrong_family }
   if diameter < job.min_diameter_mm or diameter > job.max_diameter_mm { return :out_of_range }
   none
+}
+
+// Whether `job`, active or not, takes a cutter of `product` at `size`, or at a smaller one that it
+// could be ground to.
+pub fn could_come_to_fit(job: Job, product: Product, size: Diameter) -> Bool {
+  claim result == any later: Diameter {
+    (later == size or product.min_diameter_mm <= later < size) and fits(job, product.family, later)
+  }
+
+  largest = min(size, job.max_diameter_mm)
+  largest >= job.min_diameter_mm
+    and (largest == size or largest >= product.min_diameter_mm)
+    and job.family == product.family
 }
 
 // Returns the size that one more regrind should leave, or none if there's too little left to grind.

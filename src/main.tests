@@ -238,6 +238,7 @@ fn Books.compare(self, maker: Maker) {
     ..samples.workshop(@jobs, @cutters, maker.catalog, days),
     today: maker.today,
     jobs: @jobs.filter(job => job.is_active),
+    stopped_jobs: @jobs.filter(job => not job.is_active),
     orders: @orders.filter(order => order.outstanding > 0),
   }
 

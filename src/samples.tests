@@ -84,6 +84,7 @@ pub fn workshop(
     today: march(1),
     days,
     jobs,
+    stopped_jobs: [],
     cutters,
     orders,
     products: Map.of(products, product => (product.id, copy product)),

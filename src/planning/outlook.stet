@@ -22,6 +22,7 @@ pub data Outlook {
   today: Date,
   days: Days,
   jobs: List<Job>,
+  stopped_jobs: List<Job>,  // They only keep cutters from being replaced.
   cutters: List<Cutter>,
   orders: List<Order>,                   // those with any outstanding
   products: Map<Id<Products>, Product>,  // of its cutters and orders, and what its jobs could buy

@@ -45,6 +45,7 @@ fn load(edit tx: Tx, pass: Pass) -> Outlook {
   unscrapped = access.cutters(pass).where("state <> 'scrapped'")
   open = access.open_orders(pass)
   jobs = tx.all<Job>("select * from {active} order by id")
+  stopped_jobs = tx.all<Job>("select * from {access.jobs(pass)} where not is_active")
   cutters = tx.all<Cutter>("select * from {unscrapped} order by id")
   orders = tx.all<Order>("select * from {open} order by id")
   catalog = tx.all<Product>("""
@@ -62,6 +63,7 @@ fn load(edit tx: Tx, pass: Pass) -> Outlook {
     today: time.date(Clock.now()),
     days: week,
     jobs,
+    stopped_jobs,
     cutters,
     orders,
     products: Map.of(catalog, product => (product.id, copy product)),

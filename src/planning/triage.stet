@@ -3,7 +3,7 @@ import json { Json }
 import server/row_ids { Id }
 import ../access { Jobs }
 import ../jobs { Job }
-import ../lifecycle { Cutter, can_use, misfit }
+import ../lifecycle { Cutter, can_use, could_come_to_fit, fits }
 import ../units { Diameter }
 import ./outlook { Allotment, Outlook, Supply }
 
@@ -33,7 +33,8 @@ pub data Replacement is Json { cutter_id: Int, reason: WhyReplace }
 pub data Hold is Json { cutter_id: Int, reason: WhyHold }
 
 // The cutter is in stock, and either can't be sharpened again, or is too small for its last job and
-// no active one takes the size that it will have, or any that it could then be ground to.
+// no job, active or stopped, takes the size that it will have or any that it could then be ground
+// to.
 pub spec fn is_beyond_use(outlook: Outlook, cutter: Cutter) -> Bool {
   product = outlook.products.get(cutter.product_id) else return false
   size = cutter.diameter_mm.units - if cutter.is_worn { product.loss_mm.units } else { 0 }
@@ -44,12 +45,12 @@ pub spec fn is_beyond_use(outlook: Outlook, cutter: Cutter) -> Bool {
     and size < last_job.min_diameter_mm.units
     and every later: Diameter {
       if later.units == size or product.min_diameter_mm.units <= later.units < size {
-        every job in outlook.jobs { not can_use(job, product.family, later) }
+        every job in outlook.jobs + outlook.stopped_jobs { not fits(job, product.family, later) }
       }
     }
 }
 
-// Scrapping such a cutter takes nothing from any active job, at any size that a grinder may record.
+// Scrapping such a cutter takes nothing from any job, at any size that a grinder may record.
 pub proof fn scrapping_loses_nothing(
   outlook: Outlook,
   cutter: Cutter,
@@ -60,7 +61,7 @@ pub proof fn scrapping_loses_nothing(
   require is_beyond_use(outlook, cutter), outlook.can_have(cutter, family, next), later <= next
   require outlook.products.get(cutter.product_id) is some(product)
     and product.min_diameter_mm <= later
-  claim every job in outlook.jobs { not can_use(job, family, later) }
+  claim every job in outlook.jobs + outlook.stopped_jobs { not fits(job, family, later) }
 }
 
 pub spec fn can_be_scrapped(outlook: Outlook, line: Replacement) -> Bool {
@@ -224,21 +225,12 @@ fn Triage.add(edit self, outlook: Outlook, cutter: Cutter, supply: Supply, plann
 }
 
 // Scrapping can't be undone, so a pause in a job mustn't condemn its cutters. One is only given up
-// once it has been used, is too small for the job that had it last, and can't be ground to fit an
-// active one.
+// once it has been used, is too small for the job that had it last, and can't be ground to fit any
+// other, active or stopped.
 fn has_shrunk_past_its_jobs(outlook: Outlook, cutter: Cutter, supply: Supply) -> Bool {
   last_job = outlook.last_jobs.get(cutter.job_id else return false)
     else panic("a cutter's last job is loaded with it")
   supply.diameter < last_job.min_diameter_mm
-    and not outlook.jobs.any(job => could_be_ground_for(job, supply))
-}
-
-fn could_be_ground_for(job: Job, supply: Supply) -> Bool {
-  claim result == any later: Diameter {
-    supply.product.min_diameter_mm <= later <= supply.diameter
-      and can_use(job, supply.product.family, later)
-  }
-
-  size = min(supply.diameter, job.max_diameter_mm)
-  size >= supply.product.min_diameter_mm and misfit(job, supply.product.family, size) is none
+    and not outlook.jobs.any(job => could_come_to_fit(job, supply.product, supply.diameter))
+    and not outlook.stopped_jobs.any(job => could_come_to_fit(job, supply.product, supply.diameter))
 }

@@ -46,13 +46,16 @@ test "a cutter that may be wanted later is kept" {
 
 // ## Generated workshops
 
-test "no plan scraps a cutter that an active job, or its last one, could still use" (mixed: Mixed) {
+fn all_restarted(outlook: Outlook) -> List<Job> {
+  (outlook.jobs + outlook.stopped_jobs).map(job => Job { ..job, is_active: true })
+}
+
+test "no plan scraps a cutter that any job, active or stopped, could still use" (mixed: Mixed) {
   outlook = mixed.outlook()
   for line in plan.plan(outlook).replace {
     cutter = generated.cutter_with(outlook, line.cutter_id)
     product = outlook.products[cutter.product_id]
-    jobs =
-      outlook.jobs.map(job => Job { ..job, is_active: job.is_active or job.id == cutter.job_id })
+    jobs = all_restarted(outlook)
 
     // This tries every size that it could ever be sharp at.
     var size = cutter.diameter_mm
@@ -83,9 +86,10 @@ fn advice_by_the_rules(outlook: Outlook, cutter: Cutter, is_in_plan: Bool) -> Li
 
 // Tries every size that it could still be ground to. Generated sizes are whole tenths.
 fn could_ever_be_used(outlook: Outlook, prospect: Prospect) -> Bool {
+  jobs = all_restarted(outlook)
   var size = prospect.size
   while size >= prospect.product.min_diameter_mm {
-    if outlook.jobs.any(job => generated.takes(job, prospect.product.family, size)) { return true }
+    if jobs.any(job => generated.takes(job, prospect.product.family, size)) { return true }
     size -= units.Millimeters.units(100)
   }
 
@@ -103,7 +107,13 @@ test "so does one with a job that may lie anywhere, even below all that its cutt
   ends: (Tenths, Tenths),
 ) {
   var outlook = mixed.outlook()
-  outlook.jobs.push(slotting(9, mm(min(ends.0, ends.1)), mm(max(ends.0, ends.1))))
+  job = slotting(9, mm(min(ends.0, ends.1)), mm(max(ends.0, ends.1)))
+  if each(true, false) {
+    outlook.jobs.push(job)
+  } else {
+    outlook.stopped_jobs.push(Job { ..job, is_active: false })
+  }
+
   check_advice(outlook)
 }
 
