@@ -117,3 +117,35 @@ test "a product that an earlier build stored has no lead time" {
     expect scenes.admin().get("/products").int_at("items.0.lead_days") == 0
   })
 }
+
+test "the days before an upgrade were worked at the rate that it finds, even if the job is stopped" {
+  inserts: [Sql] = [
+    """
+      insert into product
+        (sku, family, diameter_mm, min_diameter_mm, loss_mm, price, regrind_price, regrind_days)
+      values ('EM12', 'end mill', 12, 11, 0.2, 60, 15, 2);
+      insert into workshop (name) values ('Acme');
+      insert into job (workshop_id, name, family, min_diameter_mm, max_diameter_mm, parts_per_day,
+        parts_per_cutter, is_active)
+      values (1, 'slot', 'end mill', 11, 12, 10, 100, true),
+        (1, 'bore', 'end mill', 11, 12, 10, 100, false);
+      with delivered as (
+        insert into delivery (workshop_id, product_id, quantity, cost) values (1, 1, 2, 120))
+      insert into cutter (workshop_id, delivery_id, product_id, diameter_mm, state, job_id, issued_on)
+      select 1, 1, 1, 12, 'in_use', id, '2027-02-25' from job
+      """,
+  ]
+
+  // Both have worked four days by the upgrade, and the first works two more.
+  test_db.run(main.main, Migrations.steps[..20], inserts: inserts, () => {
+    acme = scenes.Shop { id: 1, path: "/workshops/1", attendant: scenes.admin() }
+    scenarios.move_clock(24h * 2)
+    for job_id in [1, 2] {
+      expect acme.change_job(job_id, `{"parts_per_day":5,"is_active":true}`).status() == 200
+    }
+
+    forecast = acme.get("/forecast?days=90")
+    expect forecast.text_at("jobs.0.runs_out_on") == "2027-03-11"
+    expect forecast.text_at("jobs.1.runs_out_on") == "2027-03-15"
+  })
+}

@@ -377,3 +377,62 @@ test "whichever jobs are stopped or restarted, a plan lists the same cutters for
     }
   })
 }
+
+// ## The days already worked
+
+// Job 1 makes `parts_per_day`, and the workshop's one cutter has just been issued to it.
+fn shop_making(parts_per_day: Int) -> Shop {
+  shop = shop_taking(11)
+  shop.set_rate(parts_per_day)
+  _ = created(shop.deliver(1, 1))
+  expect shop.issue(1, 1).status() == 200
+  shop
+}
+
+fn Shop.set_rate(self, parts_per_day: Int) {
+  expect @change_job(1, "\{\"parts_per_day\":{parts_per_day}}").status() == 200
+}
+
+fn Shop.runs_out_on(self) -> Text { @get("/forecast?days=90").text_at("jobs.0.runs_out_on") }
+
+test "a job that's slowed doesn't get back the parts that its cutter has made" {
+  with_server(() => {
+    acme = shop_making(20)
+    move_clock(24h * 4)
+    acme.set_rate(5)
+    expect acme.runs_out_on() == "2027-03-09"
+    advice = acme.get("/plan")
+    expect advice.int_at("purchases.0.quantity") == 1 and advice.json_at("cost") == "60.00"
+    expect advice.text_at("purchases.0.needed_on") == "2027-03-09"
+
+    move_clock(24h * 2)
+    expect acme.runs_out_on() == "2027-03-09"
+    expect acme.change_job(1, `{"parts_per_cutter":120}`).status() == 200
+    expect acme.runs_out_on() == "2027-03-13"
+  })
+}
+
+test "a rate that's corrected on the same day takes nothing off a cutter" {
+  with_server(() => {
+    acme = shop_making(5)
+    move_clock(24h * 8)
+    acme.set_rate(2000)
+    acme.set_rate(20)
+    expect acme.runs_out_on() == "2027-03-12"
+    move_clock(24h)
+    expect acme.runs_out_on() == "2027-03-12"
+  })
+}
+
+test "a job works on the days of its stop and its restart, and on none between" {
+  (days_since_restart, runs_out_on) = each((0, "2027-03-20"), (2, "2027-03-18"))
+  with_server(() => {
+    acme = shop_making(10)
+    move_clock(24h * 2)
+    acme.set_active(1, false)
+    move_clock(24h * (10 - days_since_restart))
+    acme.set_active(1, true)
+    move_clock(24h * days_since_restart)
+    expect acme.runs_out_on() == runs_out_on
+  })
+}
