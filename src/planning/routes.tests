@@ -1,8 +1,9 @@
+import json
 import keys
 import server/scenarios { move_clock }
 import ../scenes { Shop, add_person, add_shop, admin, created, stocked_shop, with_server }
 import ../units { Millimeters }
-import ./generated { mm }
+import ./generated { date_of, mm }
 
 with scenarios, Keys, keys.KeyChecks = scenes.fake_keys()
 
@@ -434,5 +435,84 @@ test "a job works on the days of its stop and its restart, and on none between" 
     acme.set_active(1, true)
     move_clock(24h * days_since_restart)
     expect acme.runs_out_on() == runs_out_on
+  })
+}
+
+type Rate = Int where 1 <= it <= 20
+type Life = Int where 20 <= it <= 100
+type FewDays = Int where 1 <= it <= 4
+
+type Entry =
+  | pass_days(FewDays)
+  | change(parts_per_day: Rate?, parts_per_cutter: Life?, is_active: Bool?)
+  | issue
+  | take_back
+
+// What someone at job 1 would write down as each day ends. Today is day `made.size`.
+data Diary {
+  parts_per_day: Int = 10,
+  parts_per_cutter: Int = 100,
+  is_active: Bool = true,
+  has_run_today: Bool = true,
+  made: List<Int> = [],
+  in_use: List<(Int, Int)> = [(1, 0)],  // each cutter, and the day that it was issued
+}
+
+fn Diary.record(edit self, shop: Shop, entry: Entry) {
+  match entry {
+    :pass_days(days) => for _ in 0..days {
+      move_clock(24h)
+      @made.push(if @has_run_today { @parts_per_day } else { 0 })
+      @has_run_today = @is_active
+    }
+    :change(parts_per_day, parts_per_cutter, is_active) => {
+      @parts_per_day = parts_per_day else @parts_per_day
+      @parts_per_cutter = parts_per_cutter else @parts_per_cutter
+      @is_active = is_active else @is_active
+      @has_run_today = @has_run_today or @is_active
+      changes = json.object()
+        .put("parts_per_day", @parts_per_day)
+        .put("parts_per_cutter", @parts_per_cutter)
+        .put("is_active", @is_active)
+      expect shop.change_job(1, changes.finish()).status() == 200
+    }
+    :issue => if @is_active {
+      id = shop.deliver(1, 1).int_at("cutter_ids.0")
+      expect shop.issue(id, 1).status() == 200
+      @in_use.push((id, @made.size))
+    }
+    :take_back => if @in_use.size > 1 { expect shop.take_back(@in_use.remove(0).0).status() == 200 }
+  }
+}
+
+// Returns the day on which the cutters in use run out, if it's within 90 days.
+fn Diary.runs_out_on(self) -> Text? {
+  var parts = 0
+  for day in 0..@made.size + 90 {
+    parts += @parts_per_cutter * @in_use.count(cutter => cutter.1 == day)
+    if day >= @made.size and parts < @parts_per_day { return "{date_of(day)}" }
+    parts = max(parts - (@made.get(day) else @parts_per_day), 0)
+  }
+
+  none
+}
+
+test "however a job is changed, each day takes off its cutters just what it made on that day" (
+  entries: [Entry; 16],
+) {
+  with_server(() => {
+    acme = shop_making(10)
+    var diary = Diary {}
+
+    // It ends at one part a day, where a small error moves the date.
+    for entry in entries[..] + [Entry.change(none, none, true), Entry.change(1, none, none)] {
+      diary.record(acme, entry)
+      if not diary.is_active { continue }
+      if diary.runs_out_on() is some(date) {
+        expect acme.runs_out_on() == date
+      } else {
+        expect acme.get("/forecast?days=90").int_at("jobs.0.cutters_needed") == 0
+      }
+    }
   })
 }
