@@ -22,6 +22,7 @@
 16. A request to change a job that's refused changes none of its fields.
 17. Changing a job's range rewrites no history and no costs.
 18. Stopping or restarting a job never changes which cutters a plan lists for replacement.
+19. Changing a job's rate, stopping it or restarting it never changes what an earlier day took off its cutters in use.
 
 ## Other rules
 Ids
@@ -51,7 +52,8 @@ Orders
 Forecasts and plans
 - Days are UTC's, and jobs run on every one of them.
 - A job needs a sharp cutter on each day that its last one runs out. One that was returned sharp counts as fresh, however many parts it made.
-- The cutters now in use on a job are one stock of parts. Each adds `parts_per_cutter` on the day that it was issued, and each day before today takes off `parts_per_day`, down to zero and no further. An issue that another server's clock dated after today counts as today's.
+- The cutters now in use on a job are one stock of parts. Each adds `parts_per_cutter` on the day that it was issued, and each day before today takes off the `parts_per_day` that the job had at the end of that day, down to zero and no further. A day on which the job was stopped throughout takes off nothing, so the days of a stop and a restart both count in full. Today and later days go by the present rate, and a new `parts_per_cutter` applies at once. An issue or a change that another server's clock dated after today counts as today's.
+- In a database from before rates were kept by day, the days before the upgrade count as worked, at the rate that the job had at the upgrade, even if it was stopped by then.
 - A cutter that's due back today, or overdue by however long, is expected tomorrow. An order that's due today counts for today, and an overdue one is expected tomorrow.
 - A regrind is expected to take off the product's usual loss and no more. So a cutter whose next size falls between two jobs' ranges is held, and not ground further to reach the smaller job.
 - A purchase is taken to be ordered today, and to arrive after its product's lead time. A job may buy a dearer, quicker product for its early needs and a cheaper one for the rest.

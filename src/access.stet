@@ -190,6 +190,20 @@ pub fn editable_jobs(manager: Manager) -> sql.Writable<Jobs> {
   Jobs.writable(manager.pass.workshop)
 }
 
+pub type Stints {}
+
+Stints is tables.OfTenant {
+  Tenant = Workshops
+  name = "stint"
+  tenant_column = "workshop_id"
+}
+
+pub fn stints(pass: Pass) -> sql.Rows<Stints> { Stints.readable(pass.workshop) }
+
+pub fn editable_stints(manager: Manager) -> sql.Writable<Stints> {
+  Stints.writable(manager.pass.workshop)
+}
+
 // ## Orders
 
 pub type Orders {}

@@ -205,5 +205,25 @@ pub Migrations is db.Schema {
         """,
     ),
     db_rules.on_update("closed_order_is_final", "purchase_order", "old.outstanding > 0"),
+
+    // Earlier builds kept no dates, so a job that's already stopped is taken to have run until
+    // yesterday.
+    db.step(
+      "create_stint",
+      """
+        create table stint (
+          id bigserial primary key,
+          workshop_id bigint not null,
+          job_id bigint not null,
+          parts_per_day integer not null check (parts_per_day > 0),
+          is_active boolean not null,
+          ended_on date not null,
+          foreign key (workshop_id, job_id) references job (workshop_id, id));
+        create index stint_by_job on stint (workshop_id, job_id, ended_on);
+        insert into stint (workshop_id, job_id, parts_per_day, is_active, ended_on)
+        select workshop_id, id, parts_per_day, true, (now() at time zone 'UTC')::date - 1
+        from job where not is_active
+        """,
+    ),
   ]
 }

@@ -2,6 +2,7 @@
 import error
 import json { Json }
 import sql { Row }
+import time { Date }
 import server/db { Page, Tx }
 import server/http { Created }
 import server/row
@@ -29,6 +30,13 @@ pub data Job is Json, Row {
   parts_per_day: Parts,
   parts_per_cutter: Parts,  // how many a sharp cutter makes before it's worn
   is_active: Bool,
+}
+
+// The rate that a job had, and whether it was active, until one of those was changed.
+pub data Stint is Row { job_id: Id<Jobs>, parts_per_day: Parts, is_active: Bool, ended_on: Date }
+
+pub fn Job.stint_until(self, ended_on: Date) -> Stint {
+  Stint { job_id: @id, parts_per_day: @parts_per_day, is_active: @is_active, ended_on }
 }
 
 pub fn find(edit tx: Tx, pass: Pass, id: Id<Jobs>) -> Job {
@@ -85,9 +93,16 @@ fn change_job(manager: Manager, edit tx: Tx, id: Id<Jobs>, patch: http.Patch<Wor
   workload = patch.applied_to(current.workload)
   check_range(workload.min_diameter_mm, workload.max_diameter_mm)
   check_cutters_in_use(edit tx, manager.pass, id, workload)
+  keep_days_worked(edit tx, manager, find(edit tx, manager.pass, id), workload)
   tx.save(jobs, current, Editable { id, workload })
   check_quota(edit tx, manager.pass)
   find(edit tx, manager.pass, id)
+}
+
+// What's left of the cutters in use depends on the rate of each day that they've worked.
+fn keep_days_worked(edit tx: Tx, manager: Manager, job: Job, next: Workload) {
+  if next.parts_per_day == job.parts_per_day and next.is_active == job.is_active { return }
+  tx.insert(access.editable_stints(manager), job.stint_until(time.date(Clock.now())))
 }
 
 fn check_range(smallest: Diameter, largest: Diameter) {

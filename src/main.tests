@@ -5,7 +5,7 @@ import keys
 import time { Date }
 import server/row_ids { Id }
 import server/scenarios { Reply, move_clock }
-import ./jobs { Job }
+import ./jobs { Job, Stint }
 import ./lifecycle { Cutter, State, Step }
 import ./orders { Order }
 import ./planning/forecast
@@ -30,6 +30,7 @@ type Action =
   | order(product: Either, quantity: Several)
   | follow_up(FollowUp)  // on the latest order
   | stop_or_start(job: Either)
+  | change_rate(job: Either, fives: Several)
   | change_range(job: Either, smallest: Several?, largest: Several?)  // in tenths above 11.2 mm
   | change_terms(product: Either, loss: Several, regrind_days: Several, is_offered: Bool)
   | change_lead(product: Either, days: Several)
@@ -44,6 +45,7 @@ data Maker { today: Date, catalog: List<Product> }
 data Books {
   shop: Shop,
   jobs: List<Job> = [],
+  stints: List<Stint> = [],
   cutters: List<Cutter> = [],
   orders: List<Order> = [],
   purchases: Money = 0,
@@ -117,11 +119,20 @@ fn Books.follow_up(edit self, maker: Maker, step: FollowUp) {
   }
 }
 
-fn Books.stop_or_start(edit self, index: Either) {
+fn Books.stop_or_start(edit self, maker: Maker, index: Either) {
   edit job = @jobs[index]
+  @stints.push(job.stint_until(maker.today))
   job.is_active = not job.is_active
   body = json.object().put("is_active", job.is_active).finish()
   expect admin().patch("{@shop.path}/jobs/{job.id.value}", body).status() == 200
+}
+
+fn Books.change_rate(edit self, maker: Maker, index: Either, fives: Several) {
+  edit job = @jobs[index]
+  @stints.push(job.stint_until(maker.today))
+  job.parts_per_day = 5 * fives
+  body = json.object().put("parts_per_day", job.parts_per_day).finish()
+  expect @shop.change_job(job.id.value, body).status() == 200
 }
 
 fn Books.change_range(edit self, index: Either, smallest: Several?, largest: Several?) {
@@ -240,6 +251,7 @@ fn Books.compare(self, maker: Maker) {
     jobs: @jobs.filter(job => job.is_active),
     stopped_jobs: @jobs.filter(job => not job.is_active),
     orders: @orders.filter(order => order.outstanding > 0),
+    stints: @stints.group_by(stint => stint.job_id),
   }
 
   expect @shop.get("/forecast").body == json.encode(forecast.forecast(expected))
@@ -265,7 +277,8 @@ test "a workshop's counts, costs, forecast and plan follow from its own history 
         :deliver(product) => books.deliver(maker.catalog[product])
         :order(product, quantity) => books.order(maker, product, quantity)
         :follow_up(step) => books.follow_up(maker, step)
-        :stop_or_start(job) => books.stop_or_start(job)
+        :stop_or_start(job) => books.stop_or_start(maker, job)
+        :change_rate(job, fives) => books.change_rate(maker, job, fives)
         :change_range(job, smallest, largest) => books.change_range(job, smallest, largest)
         :change_terms(product, loss, days, is_offered) =>
           maker.change_terms(product, loss, days, is_offered)

@@ -89,5 +89,6 @@ pub fn workshop(
     orders,
     products: Map.of(products, product => (product.id, copy product)),
     last_jobs: Map.of(jobs, job => (job.id, copy job)),
+    stints: Map(),
   }
 }

@@ -3,7 +3,7 @@
 import time { Date }
 import server/row_ids { Id }
 import ../access { Jobs }
-import ../jobs { Job }
+import ../jobs { Job, Stint }
 import ../lifecycle { Cutter }
 import ../orders { Order }
 import ../products { LeadDays, Product, RegrindDays }
@@ -44,7 +44,10 @@ data SmallJob {
   parts_per_day: Rate,
   life: Few,
   work: Few,  // One in three has stopped.
+  stints: [SmallStint?; 3],
 }
+
+data SmallStint { parts_per_day: Rate, is_active: Bool, days_ago: DaysUsed }
 
 // A cutter that's away has the loss that its product had when it was sent.
 type Place = sharp | worn | away(DueIn, Loss) | in_use(DaysUsed) | scrapped
@@ -98,6 +101,15 @@ fn SmallJob.build(self, id: Int) -> Job {
   }
 }
 
+fn SmallJob.stints_for(self, job_id: Id<Jobs>) -> List<Stint> {
+  @stints
+    .filter_map(small => {
+      SmallStint { parts_per_day, is_active, days_ago } = try small
+      Stint { job_id, parts_per_day, is_active, ended_on: date_of(-days_ago) }
+    })
+    .sorted_by(stint => stint.ended_on)
+}
+
 fn SmallCutter.build(self, id: Int, products: [Product], jobs: [Job]) -> Cutter {
   product = products[@product]
   tenths = product.diameter_mm.units / 100 - @size
@@ -143,7 +155,9 @@ pub fn Mixed.outlook(self) -> Outlook {
     if order is some(small) { orders.push(small.build(400 + index, products)) }
   }
 
-  workshop(jobs, cutters, products, @days, orders)
+  var outlook = workshop(jobs, cutters, products, @days, orders)
+  for index, job in jobs { outlook.stints[job.id] = @jobs[index].stints_for(job.id) }
+  outlook
 }
 
 // The same draw, squeezed into one family and a fortnight. Each job needs a few cutters, and they
@@ -256,6 +270,18 @@ pub fn Prospect.needs_sending(self) -> Bool {
   @cutter is some(cutter) and cutter.state == :in_stock and cutter.is_worn
 }
 
+// Undoes the changes to an active job, latest first, back to the start of `day`.
+fn parts_made_on(outlook: Outlook, job: Job, day: Int) -> Int {
+  date = units.day_after(outlook.today, day)
+  var rate = job.parts_per_day, has_run = true
+  for stint in (outlook.stints.get(job.id) else []).reversed() {
+    if stint.ended_on > date { (rate, has_run) = (stint.parts_per_day, stint.is_active) }
+    if stint.ended_on == date and stint.is_active { has_run = true }
+  }
+
+  if has_run { rate } else { 0 }
+}
+
 // Runs the job a day at a time, and returns the day on which it takes each sharp cutter.
 pub fn days_of_need(outlook: Outlook, job: Job) -> List<Int> {
   if not job.is_active { return [] }
@@ -267,7 +293,7 @@ pub fn days_of_need(outlook: Outlook, job: Job) -> List<Int> {
   var days = List<Int>(), parts_left = 0
   for day in (issue_days.min() else 0)..0 {
     parts_left += job.parts_per_cutter * issue_days.count(it => it == day)
-    parts_left -= min(parts_left, job.parts_per_day)
+    parts_left -= min(parts_left, parts_made_on(outlook, job, day))
   }
 
   parts_left += job.parts_per_cutter * issue_days.count(it => it >= 0)

@@ -4,13 +4,14 @@ import json { Json }
 import time { Date }
 import server/row_ids { Id }
 import ../access { Jobs, Products }
-import ../jobs { Job }
+import ../jobs { Job, Stint }
 import ../lifecycle { Cutter, can_use, misfit }
 import ../orders { Order }
 import ../products { Product }
 import ../units { Diameter, Price, UnitCost }
 import ./buying
 import ./matching { Offer, Share }
+import ./output
 import ./schedule
 
 part proofs/outlook
@@ -27,6 +28,7 @@ pub data Outlook {
   orders: List<Order>,                   // those with any outstanding
   products: Map<Id<Products>, Product>,  // of its cutters and orders, and what its jobs could buy
   last_jobs: Map<Id<Jobs>, Job>,         // those that its cutters name, even if they've stopped
+  stints: Map<Id<Jobs>, List<Stint>>,    // oldest first, back to each job's oldest cutter in use
 }
 
 // They're primary keys, so this is true of whatever is loaded.
@@ -46,6 +48,8 @@ pub fn Outlook.product_of(self, cutter: Cutter) -> read Product {
 
 // ## Demand
 
+fn Outlook.stints_of(self, job: Job) -> [Stint] { @stints.get(job.id) else [] }
+
 // The day on which each of the cutters that `job` has in use was issued.
 spec fn Outlook.issue_days(self, job: Job) -> [Int] {
   @cutters.filter_map(cutter => {
@@ -55,18 +59,19 @@ spec fn Outlook.issue_days(self, job: Job) -> [Int] {
 }
 
 // The parts that cutters issued on `issue_days` have left before `day`'s work, counting from
-// `first`. Each adds its parts on its day, and each day takes off the job's output, down to zero.
-spec fn stock_on(job: Job, issue_days: [Int], first: Int, day: Int) -> Int {
+// `first`. Each adds its parts on its day, and each day takes off what it made, down to zero.
+spec fn Outlook.stock_on(self, job: Job, issue_days: [Int], first: Int, day: Int) -> Int {
   decreases day - first + 1
   claim result >= 0
 
   if day < first { return 0 }
-  max(stock_on(job, issue_days, first, day - 1) - job.parts_per_day, 0)
+  made = output.made_on(job, @stints_of(job), @today, day - 1)
+  max(@stock_on(job, issue_days, first, day - 1) - made, 0)
     + job.parts_per_cutter * issue_days.count(issued => issued == day)
 }
 
 spec fn Outlook.stock_today(self, job: Job) -> Int {
-  stock_on(job, @issue_days(job), @issue_days(job).min() else 0, 0)
+  @stock_on(job, @issue_days(job), @issue_days(job).min() else 0, 0)
 }
 
 spec fn cutters_to_make(job: Job, parts: Int) -> Int {
@@ -111,38 +116,17 @@ fn Outlook.parts_left(self, job: Job) -> Int {
     min(time.days_between(@today, try cutter.issued_on), 0)
   })
 
-  in_order = issue_days.sorted()
   first = issue_days.min() else 0
-  var parts = 0, day = first
-  for at, issued in in_order {
-    invariant first <= day <= 0
-    invariant every done in in_order[..at] { done <= day }
-    invariant every later in in_order[at..] { day <= later }
-    invariant parts + job.parts_per_cutter * in_order[at..].count(later => later == day)
-      == stock_on(job, issue_days, first, day)
+  var issued = List.filled(1 - first, 0)
+  for day in issue_days { issued[day - first] += 1 }
 
-    proof only_falls_between_issues(job, issue_days, first, day, issued)
-    prove if day < issued {
-      in_order[at..].count(later => later == day) == 0
-        and in_order[at..].count(later => later == issued) == issue_days.count(it => it == issued)
-    } by {
-      prove in_order[..at].count(done => done == issued) == 0
-      count_join(in_order[..at], in_order[at..], it => it == issued)
-    }
-
-    prove in_order[at..].count(later => later == issued)
-      == 1 + in_order[at + 1..].count(later => later == issued)
-    parts = left_after(job, issued - day, parts) + job.parts_per_cutter
-    day = issued
+  var parts = job.parts_per_cutter * issued[0]
+  for at, made in output.by_day(job, @stints_of(job), @today, first) {
+    parts = max(parts - made, 0) + job.parts_per_cutter * issued[at + 1]
   }
 
-  proof only_falls_between_issues(job, issue_days, first, day, 0)
-  prove day == 0 or issue_days.count(it => it == 0) == 0
-  prove identical(issue_days, @issue_days(job))
-  left_after(job, -day, parts)
+  parts
 }
-
-fn left_after(job: Job, days: Int, parts: Int) -> Int { max(parts - days * job.parts_per_day, 0) }
 
 // Returns the fewest sharp cutters that keep `job` going for `days`, once those that it has in use
 // have made their `parts_left`.

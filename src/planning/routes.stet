@@ -4,7 +4,7 @@ import server/db { Tx }
 import server/http
 import server/verbs { Verbs }
 import ../access { Attendant, Pass }
-import ../jobs { Job }
+import ../jobs { Job, Stint }
 import ../lifecycle { Cutter }
 import ../orders { Order }
 import ../products { Product }
@@ -59,6 +59,15 @@ fn load(edit tx: Tx, pass: Pass) -> Outlook {
     "select * from {access.jobs(pass)} where id in (select cutter.job_id from {unscrapped})"
   )
 
+  stints = tx.all<Stint>("""
+    select stint.* from {access.stints(pass)}
+    join (
+      select job_id, min(issued_on) as since from {access.cutters(pass)}
+      where state = 'in_use' group by job_id
+    ) as in_use on in_use.job_id = stint.job_id and in_use.since <= stint.ended_on
+    order by stint.id
+    """)
+
   Outlook {
     today: time.date(Clock.now()),
     days: week,
@@ -68,6 +77,7 @@ fn load(edit tx: Tx, pass: Pass) -> Outlook {
     orders,
     products: Map.of(catalog, product => (product.id, copy product)),
     last_jobs: Map.of(last_jobs, job => (job.id, copy job)),
+    stints: stints.group_by(stint => stint.job_id),
   }
 }
 

@@ -32,18 +32,3 @@ proof fn steps_add_up(steps: [Size], level: fn(Int) -> Int) {
 
   if steps.size > 0 { steps_add_up(steps[..steps.size - 1], level) }
 }
-
-// With no issue between two days, the stock just loses the job's output.
-proof fn only_falls_between_issues(job: Job, issue_days: [Int], first: Int, from: Int, to: Int) {
-  require first <= from, every issued in issue_days { issued <= from or to <= issued }
-  decreases to - from
-  claim if from < to {
-    stock_on(job, issue_days, first, to)
-      == max(stock_on(job, issue_days, first, from) - (to - from) * job.parts_per_day, 0)
-        + job.parts_per_cutter * issue_days.count(issued => issued == to)
-  }
-
-  if from < to {
-    only_falls_between_issues(job, issue_days, first, from, to - 1)
-  }
-}
