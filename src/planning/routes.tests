@@ -516,3 +516,63 @@ test "however a job is changed, each day takes off its cutters just what it made
     }
   })
 }
+
+// ## Cutters that no job can use
+
+// Returns the id of a product that loses 0.2 mm at each regrind, and can lose 2 mm in all.
+fn offer(family: Str, diameter: Millimeters, regrind_days: Int) -> Int {
+  body = json.object()
+    .put("sku", "{family} {diameter} {regrind_days}")
+    .put("family", family)
+    .put("diameter_mm", diameter)
+    .put("min_diameter_mm", diameter - 2)
+    .put("loss_mm", mm(2))
+    .put("price", 60)
+    .put("regrind_price", 15)
+    .put("regrind_days", regrind_days)
+  created(admin().post("/products", body.finish()))
+}
+
+fn Shop.default_days(self) -> Int {
+  days = @get("/plan").int_at("days")
+  expect @get("/forecast").int_at("days") == days
+  days
+}
+
+test "a slow regrind only lengthens the default horizon while an active job could use the cutter" {
+  with_server(() => {
+    acme = shop_taking(11)
+    acme.set_rate(100)
+    for id in [offer("drill", 12, 60), offer("end mill", 20, 60)] {
+      _ = created(acme.deliver(id, 1))
+    }
+
+    expect acme.default_days() == 7
+    advice = acme.get("/plan")
+    expect advice.int_at("purchases.0.quantity") == 7 and advice.json_at("cost") == "420.00"
+    expect advice.json_at("hold")
+      == `[{"cutter_id":1,"reason":"no_job"},{"cutter_id":2,"reason":"no_job"}]`
+
+    job_id = created(acme.add_job(18, 18.5))
+    expect acme.default_days() == 67
+    acme.set_active(job_id, false)
+    expect acme.default_days() == 7
+  })
+}
+
+test "for the default horizon, a cutter has the size that the forecast counts it at" {
+  with_server(() => {
+    acme = shop_taking(11.9)
+    _ = created(acme.deliver(1, 1))
+    expect acme.default_days() == 9
+    expect acme.issue(1, 1).status() == 200 and acme.default_days() == 9
+    expect acme.take_back(1).status() == 200 and acme.default_days() == 7
+    expect acme.send([1]).status() == 201 and acme.default_days() == 7
+    expect acme.change_job(1, `{"min_diameter_mm":11}`).status() == 200 and acme.default_days() == 9
+
+    // It can make parts once more, and then has too little left to grind.
+    expect acme.regrind(admin(), 1, 11.1).status() == 200 and acme.default_days() == 9
+    acme.wear_out([1])
+    expect acme.default_days() == 7
+  })
+}
