@@ -266,6 +266,20 @@ pub fn prospects(outlook: Outlook) -> List<Prospect> {
 
 pub fn Prospect.suits(self, job: Job) -> Bool { takes(job, @product.family, @size) }
 
+// Whether one of `jobs` takes the cutter at the size that a forecast counts it at, or at any that
+// it could then be ground to. Generated sizes are whole twentieths of a millimeter.
+pub fn could_ever_use(outlook: Outlook, jobs: [Job], cutter: Cutter) -> Bool {
+  product = outlook.products[cutter.product_id]
+  var size: Millimeters = cutter.diameter_mm
+  if cutter.state != :in_use { size = prospect_of(outlook, cutter)?.size else return false }
+  while size >= product.min_diameter_mm {
+    if jobs.any(job => takes(job, product.family, size)) { return true }
+    size -= Millimeters.units(50)
+  }
+
+  false
+}
+
 pub fn Prospect.needs_sending(self) -> Bool {
   @cutter is some(cutter) and cutter.state == :in_stock and cutter.is_worn
 }

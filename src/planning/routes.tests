@@ -3,7 +3,7 @@ import keys
 import server/scenarios { move_clock }
 import ../scenes { Shop, add_person, add_shop, admin, created, stocked_shop, with_server }
 import ../units { Millimeters }
-import ./generated { date_of, mm }
+import ./generated { Mixed, date_of, mm }
 
 with scenarios, Keys, keys.KeyChecks = scenes.fake_keys()
 
@@ -575,4 +575,25 @@ test "for the default horizon, a cutter has the size that the forecast counts it
     acme.wear_out([1])
     expect acme.default_days() == 7
   })
+}
+
+test "cutters and orders that no active job could use change nothing that any plan buys" (
+  mixed: Mixed,
+) {
+  var outlook = if each(true, false) { mixed.outlook() } else { mixed.crowded() }
+  horizon = Horizon { days: each(none, some(outlook.days)) }
+  bought = plan.plan(horizon.applied_to(outlook)).purchases
+
+  // The server never lets an active job have a cutter in use that doesn't fit it, but a draw may.
+  outlook.cutters = outlook.cutters.filter(cutter => {
+    generated.could_ever_use(outlook, outlook.jobs, cutter)
+      or cutter.state == :in_use
+        and outlook.jobs.any(job => job.is_active and job.id == cutter.job_id)
+  })
+
+  outlook.orders = outlook.orders.filter(order => {
+    outlook.jobs.any(job => generated.prospect_on(outlook, order).suits(job))
+  })
+
+  expect plan.plan(horizon.applied_to(outlook)).purchases == bought
 }

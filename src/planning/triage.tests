@@ -1,5 +1,5 @@
 import ../samples { away, march, sharp, slotting, workshop, worn }
-import ./generated { Mixed, Prospect, mm }
+import ./generated { Mixed, mm }
 import ./plan
 
 // Returns what the plan says to do with a cutter that the first job had last.
@@ -81,19 +81,8 @@ fn advice_by_the_rules(outlook: Outlook, cutter: Cutter, is_in_plan: Bool) -> Li
 
   if cutter.state == :away { return [] }
   has_shrunk = last_job is some(job) and prospect.size < job.min_diameter_mm
-  if has_shrunk and not could_ever_be_used(outlook, prospect) { ["too_small"] } else { ["no_job"] }
-}
-
-// Tries every size that it could still be ground to. Generated sizes are whole tenths.
-fn could_ever_be_used(outlook: Outlook, prospect: Prospect) -> Bool {
-  jobs = all_restarted(outlook)
-  var size = prospect.size
-  while size >= prospect.product.min_diameter_mm {
-    if jobs.any(job => generated.takes(job, prospect.product.family, size)) { return true }
-    size -= units.Millimeters.units(100)
-  }
-
-  false
+  is_wanted = generated.could_ever_use(outlook, all_restarted(outlook), cutter)
+  if has_shrunk and not is_wanted { ["too_small"] } else { ["no_job"] }
 }
 
 test "any plan gives each cutter the advice that the rules call for, and no other" (mixed: Mixed) {
