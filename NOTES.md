@@ -23,6 +23,7 @@
 17. Changing a job's range rewrites no history and no costs.
 18. Stopping or restarting a job never changes which cutters a plan lists for replacement.
 19. Changing a job's rate, stopping it or restarting it never changes what an earlier day took off its cutters in use.
+20. A cutter that no active job could use, however far it's ground, changes nothing that a plan buys.
 
 ## Other rules
 Ids
@@ -57,6 +58,7 @@ Forecasts and plans
 - A cutter that's due back today, or overdue by however long, is expected tomorrow. An order that's due today counts for today, and an overdue one is expected tomorrow.
 - A regrind is expected to take off the product's usual loss and no more. So a cutter whose next size falls between two jobs' ranges is held, and not ground further to reach the smaller job.
 - A purchase is taken to be ordered today, and to arrive after its product's lead time. A job may buy a dearer, quicker product for its early needs and a cheaper one for the rest.
+- A cutter's regrind time lengthens the default horizon only if an active job of its family takes the size that the forecast counts it at, or a smaller one down to its product's smallest. So one that's worn with too little left to grind never does.
 - A job's cheapest product, for the default horizon, is the one that it would buy if it could wait for any. The products of orders don't lengthen that horizon.
 - A plan keeps no spares. It counts on every cutter that's away or on order coming on time, and makes up for a rejection once that's recorded.
 - A plan says nothing of a cutter that's still in use on a stopped job, and may buy another for a job that it would fit.

@@ -55,7 +55,7 @@ An *attendant* works at one workshop. *Grinders* and *managers* work for the mak
 | `POST W/cutters/:id/return` | attendant | `parts`, `is_worn` |
 | `POST W/cutters/:id/scrap` | attendant | `reason` |
 | `POST W/batches` | attendant | `cutter_ids` |
-| `GET W/forecast`, `W/plan` | attendant | `?days=`, up to 90. The default is a week more than the longest regrind of the workshop's cutters, or than the lead time of any active job's cheapest product on offer, if that's longer |
+| `GET W/forecast`, `W/plan` | attendant | `?days=`, up to 90. The default is a week more than the longest regrind of any cutter that an active job could use, now or once it's ground smaller, or than the lead time of any active job's cheapest product on offer, if that's longer |
 | `GET /grinding` | grinder | `?batch_id=`. It lists every workshop's cutters that are away |
 | `POST W/cutters/:id/regrind` | grinder | `diameter_mm` |
 | `POST W/cutters/:id/reject` | grinder | `reason` |
@@ -128,6 +128,7 @@ These proofs cover the code that decides, and stop at the database. They take it
 - That a forecast and a plan meet as many needs on time as they could, that their shortages come as late as they can, and that no job could have a cutter sooner unless some need waited longer. That no other plan gets every job its cutters as early, and spends less. The proofs alone would allow a plan that never regrinds, or that gives nothing to a job that can't buy. Plans and forecasts are compared with trying every way, on generated workshops that mix families, prices, losses, regrind times, lead times, orders, horizons and discontinued products, and on crowded ones whose jobs compete for late cutters.
 - On those same workshops, against a plain model: the days of a job's needs, issues and purchases, when a job runs out, that one that has to wait gets the soonest cutter that's left and never stands idle with one of its own on the shelf, each shelf's exact levels, a plan's costs, the choice of what to buy, which cutters are reassigned or held, and the reasons given.
 - On those workshops too, that no need is counted as met before its new or ordered cutter can arrive, and that a plan buys nothing more once its batches are sent and its purchases ordered, whether or not a job runs out. How ties are settled is tested on examples.
+- The default horizon, and that taking away the cutters and orders that no active job could use changes no purchase, on those generated workshops.
 - That stopping or restarting a job, through the server, leaves a plan's `replace` as it was.
 - That a change to a job that's refused changes nothing, and that a new range leaves history and costs alone.
 - That the date on which a job's cutters in use run out doesn't move as days pass.

@@ -236,17 +236,8 @@ fn Books.compare(self, maker: Maker) {
   expect spent.json_at("purchases") == "{@purchases}" and spent.json_at("regrinds") == "{@regrinds}"
   expect spent.int_at("parts") == @parts
 
-  held = @cutters.filter(cutter => cutter.state != :scrapped)
-  leads = @jobs.filter_map(job => {
-    cheapest = maker.catalog
-      .filter(it => it.is_offered and generated.takes(job, it.family, it.diameter_mm))
-      .min_by(it => (generated.cost_per_use(job, it), it.price, it.lead_days))
-    Int(try cheapest?.lead_days)
-  })
-
-  days = 7 + ((held.map(cutter => Int(maker.product_of(cutter).regrind_days)) + leads).max() else 0)
-  expected = Outlook {
-    ..samples.workshop(@jobs, @cutters, maker.catalog, days),
+  var expected = Outlook {
+    ..samples.workshop(@jobs, @cutters, maker.catalog),
     today: maker.today,
     jobs: @jobs.filter(job => job.is_active),
     stopped_jobs: @jobs.filter(job => not job.is_active),
@@ -254,6 +245,7 @@ fn Books.compare(self, maker: Maker) {
     stints: @stints.group_by(stint => stint.job_id),
   }
 
+  expected.days = generated.default_horizon(expected)
   expect @shop.get("/forecast").body == json.encode(forecast.forecast(expected))
   expect @shop.get("/plan").body == json.encode(plan.plan(expected))
 }

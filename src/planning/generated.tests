@@ -365,6 +365,19 @@ pub fn cost_per_use(job: Job, product: Product) -> Int {
   share_of(cost, lives)
 }
 
+pub fn default_horizon(outlook: Outlook) -> Int {
+  regrinds = outlook.cutters
+    .filter(cutter => could_ever_use(outlook, outlook.jobs, cutter))
+    .map(cutter => Int(outlook.products[cutter.product_id].regrind_days))
+  leads = outlook.jobs.filter_map(job => {
+    cheapest =
+      products_for(outlook, job).min_by(it => (cost_per_use(job, it), it.price, it.lead_days))
+    Int(try cheapest?.lead_days)
+  })
+
+  7 + ((regrinds + leads).max() else 0)
+}
+
 // The days of the needs that aren't met on time, in order, and what it costs to meet the rest.
 pub data Outcome { unmet: List<Int>, cost: Int }
 

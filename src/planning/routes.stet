@@ -5,7 +5,7 @@ import server/http
 import server/verbs { Verbs }
 import ../access { Attendant, Pass }
 import ../jobs { Job, Stint }
-import ../lifecycle { Cutter }
+import ../lifecycle { Cutter, could_come_to_fit }
 import ../orders { Order }
 import ../products { Product }
 import ./buying
@@ -89,9 +89,23 @@ fn Horizon.applied_to(self, take outlook: Outlook) -> Outlook {
 // A plan is taken to be made once a week, so it has to last until what the next one sends away or
 // orders can be there.
 fn default_days(outlook: Outlook) -> Days {
-  regrind = outlook.cutters.map(cutter => outlook.product_of(cutter).regrind_days).max() else 0
+  wanted = outlook.cutters.filter(cutter => is_of_use(outlook, cutter))
+  regrind = wanted.map(cutter => outlook.product_of(cutter).regrind_days).max() else 0
   catalog = outlook.products.values()
   if catalog.all(product => product.lead_days <= regrind) { return week + regrind }
   lead = outlook.jobs.filter_map(job => buying.best_buy(job, catalog)?.lead_days).max() else 0
   week + max(regrind, lead)
+}
+
+// Whether an active job takes the cutter at the size that a forecast counts it at, or at one that
+// it could then be ground to.
+fn is_of_use(outlook: Outlook, cutter: Cutter) -> Bool {
+  size = if cutter.state == :in_use {
+    cutter.diameter_mm
+  } else {
+    outlook.supply_from(cutter)?.diameter else return false
+  }
+
+  product = outlook.product_of(cutter)
+  outlook.jobs.any(job => job.is_active and could_come_to_fit(job, product, size))
 }

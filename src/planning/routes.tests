@@ -153,7 +153,7 @@ test "the default horizon covers the wait for each active job's cheapest product
     }
 
     expect admin().patch("{acme.path}/jobs/1", `{"is_active":false}`).status() == 200
-    expect acme.get("/plan").int_at("days") == 14
+    expect acme.get("/plan").int_at("days") == 7
   })
 }
 
@@ -596,4 +596,11 @@ test "cutters and orders that no active job could use change nothing that any pl
   })
 
   expect plan.plan(horizon.applied_to(outlook)).purchases == bought
+}
+
+test "any default horizon is a week more than the longest wait that an active job could have" (
+  mixed: Mixed,
+) {
+  outlook = mixed.outlook()
+  expect default_days(outlook) == generated.default_horizon(outlook)
 }
