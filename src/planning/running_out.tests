@@ -169,6 +169,16 @@ test "in a tie, an order comes after a cutter that's away, and before a free reg
   expect plan(outlook).drawn() == ["1 of order 1 to job 1"]
 }
 
+test "an order that no active job could use doesn't settle a tie, or move a purchase" {
+  free = Product { ..mill(), regrind_price: 0, lead_days: 1 }
+  drill = Product { ..end_mill(2), family: "drill" }
+  jobs = [slotting(1, 11, 12, 28), slotting(2, 11.6, 12, 28), slotting(3, 11.6, 12, 25)]
+  var outlook = workshop(jobs, [sharp(1, 12), worn(3, 11.6)], [free, drill], days: 13)
+  for day in [2, 4, 5, 6, 7, 8, 9] { outlook.cutters.push(away(day, 12, date_of(day))) }
+  with_drills = Outlook { ..outlook, orders: [order(1, 1, date_of(5), drill)] }
+  expect plan(with_drills).purchases == plan(outlook).purchases
+}
+
 // ## Lead times
 
 fn Plan.shopping(self) -> List<Text> {
