@@ -70,7 +70,7 @@ Forecasts and plans
 - A job that can buy may run out, but still gets as many cutters as it needs.
 - Where two unmet needs want the same late cutter, either may have it, even if the other choice would have been cheaper. Unless it's counted as on time for some need, it goes to a job that can't buy, or else to the one whose quickest new cutter would come later, and then cost more.
 - A plan has one batch for each product, or several if there are over 1,000 to regrind. A purchase covers the whole horizon, so it may take several orders, and isn't held to the workshop's quota.
-- At the same cost, cutters that are sharp or away come first, then those on order, then regrinds, and then new ones. In a workshop with nothing on order, a free regrind and a cutter that's away go by which is back sooner.
+- At the same cost, cutters that are sharp or away come first, then those on order, then regrinds, and then new ones. In a workshop with nothing on order that an active job could ever use, a free regrind and a cutter that's away go by which is back sooner.
 - Of two products that would both be on time for a job and tie on cost, a plan buys the one with the lower price, and then the quicker.
 - A job that's shown as running out takes its cutters in the order that they can be there, for its needs in order of day. Two that come together may go in either order. Each is issued on the day of its need, or on the day that it's there if that's later, and a forecast's shelves follow the same days. `cutters_on_time` still counts the needs that they could meet on time, so it may include a cutter that's issued late for an earlier one.
 - A purchase's `needed_on` is the day of the first need that it's taken for, even if it arrives later.

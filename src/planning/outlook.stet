@@ -5,7 +5,7 @@ import time { Date }
 import server/row_ids { Id }
 import ../access { Jobs, Products }
 import ../jobs { Job, Stint }
-import ../lifecycle { Cutter, can_use, misfit }
+import ../lifecycle { Cutter, can_use, could_come_to_fit, misfit }
 import ../orders { Order }
 import ../products { Product }
 import ../units { Diameter, Price, UnitCost }
@@ -447,7 +447,10 @@ pub fn Outlook.allot(self, supplies: [Supply]) -> List<Allotment> {
     }
   }
 
-  ranked = supplies.sorted_by(supply => @rank(supply))
+  has_orders = @orders
+    .map(order => @supply_on(order))
+    .any(supply => @could_ever_use(supply.product, supply.diameter))
+  ranked = supplies.sorted_by(supply => @rank(supply, has_orders))
   needs = @jobs.map(job => @needs_of(job))
   total = needs.sum(days => days.sum())
   offers = ranked.map(supply => Offer {
@@ -566,6 +569,12 @@ pub fn Outlook.takers(self, family: Str, diameter: Diameter) -> List<Size> {
   takers
 }
 
+// Whether an active job takes a cutter of `product` at `size`, or at one that it could be ground
+// to.
+pub fn Outlook.could_ever_use(self, product: Product, size: Diameter) -> Bool {
+  @jobs.any(job => job.is_active and could_come_to_fit(job, product, size))
+}
+
 fn Outlook.takers_of(self, supply: Supply) -> List<Size> {
   claim every index in result {
     index < @jobs.size and can_use(@jobs[index], supply.product.family, supply.diameter)
@@ -580,8 +589,9 @@ fn Outlook.takers_of(self, supply: Supply) -> List<Size> {
   takers
 }
 
-// Supplies are taken in this order, so the cheapest go first.
-fn Outlook.rank(self, supply: Supply) -> (UnitCost, Int, Int, Int, Diameter) {
+// Supplies are taken in this order, so the cheapest go first. `has_orders` leaves out those that no
+// job could use, since they mustn't change what's bought.
+fn Outlook.rank(self, supply: Supply, has_orders: Bool) -> (UnitCost, Int, Int, Int, Diameter) {
   // A new cutter's price is spread over its life.
   cost = match supply.source {
     :shelf(_) | :grinder(_) | :regrind(_) | :order(_) => units.cost_each(supply.price(), 1)
@@ -592,7 +602,7 @@ fn Outlook.rank(self, supply: Supply) -> (UnitCost, Int, Int, Int, Diameter) {
   precedence = match supply.source {
     :shelf(_) | :grinder(_) => 0
     :order(_) => 1
-    :regrind(_) => if @orders.is_empty() { 0 } else { 2 }
+    :regrind(_) => if has_orders { 2 } else { 0 }
     :purchase(_) => 3 + supply.undercut_by
   }
 

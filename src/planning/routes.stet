@@ -5,7 +5,7 @@ import server/http
 import server/verbs { Verbs }
 import ../access { Attendant, Pass }
 import ../jobs { Job, Stint }
-import ../lifecycle { Cutter, could_come_to_fit }
+import ../lifecycle { Cutter }
 import ../orders { Order }
 import ../products { Product }
 import ./buying
@@ -97,15 +97,12 @@ fn default_days(outlook: Outlook) -> Days {
   week + max(regrind, lead)
 }
 
-// Whether an active job takes the cutter at the size that a forecast counts it at, or at one that
-// it could then be ground to.
+// Whether an active job could use the cutter, from the size that a forecast counts it at.
 fn is_of_use(outlook: Outlook, cutter: Cutter) -> Bool {
-  size = if cutter.state == :in_use {
-    cutter.diameter_mm
-  } else {
-    outlook.supply_from(cutter)?.diameter else return false
+  if cutter.state == :in_use {
+    return outlook.could_ever_use(outlook.product_of(cutter), cutter.diameter_mm)
   }
 
-  product = outlook.product_of(cutter)
-  outlook.jobs.any(job => job.is_active and could_come_to_fit(job, product, size))
+  outlook.supply_from(cutter) is some(supply)
+    and outlook.could_ever_use(supply.product, supply.diameter)
 }

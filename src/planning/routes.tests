@@ -592,7 +592,9 @@ test "cutters and orders that no active job could use change nothing that any pl
   })
 
   outlook.orders = outlook.orders.filter(order => {
-    outlook.jobs.any(job => generated.prospect_on(outlook, order).suits(job))
+    size = outlook.products[order.product_id].diameter_mm
+    new = Cutter { id: 0, product_id: order.product_id, diameter_mm: size }
+    generated.could_ever_use(outlook, outlook.jobs, new)
   })
 
   expect plan.plan(horizon.applied_to(outlook)).purchases == bought
