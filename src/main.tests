@@ -283,3 +283,31 @@ test "a workshop's counts, costs, forecast and plan follow from its own history 
     for books in shops { books.compare(maker) }
   })
 }
+
+// While a transaction waits, any other write in its workshop can make it start again.
+test "no request waits on the database for each of its cutters, products or jobs" {
+  (count, delay) = (50, 100ms)
+  with_server(() => {
+    acme = add_shop("Acme")
+    var ids = List<Int>()
+    for number in 0..count {
+      ids.push(acme.deliver(created(offer_product("EM{number}")), 1).int_at("cutter_ids.0"))
+      acme.wear_out(ids[number..], created(acme.add_job(11, 12)))
+    }
+
+    order_id = created(acme.order(1, count))
+    scenarios.set_peer("sql", :slow(delay))
+    for request in ["/plan", "/forecast", "/cutters", "batch", "delivery", "order's delivery"] {
+      started = Clock.monotonic()
+      reply = match request {
+        "batch" => acme.send(ids)
+        "delivery" => acme.deliver(1, count)
+        "order's delivery" => acme.deliver_order(order_id, count)
+        else => acme.get(request)
+      }
+
+      expect reply.status() is 200 | 201
+      expect Clock.monotonic() - started < delay * count / 2
+    }
+  })
+}
