@@ -133,4 +133,5 @@ These proofs cover the code that decides, and stop at the database. They take it
 - That a change to a job that's refused changes nothing, and that a new range leaves history and costs alone.
 - That the date on which a job's cutters in use run out doesn't move as days pass.
 - That a token stops working once it's replaced or revoked, that each role is kept to its own routes, and that no reply depends on another workshop's work. An attendant is sent the same bytes whether or not another workshop has done anything, apart from the ids of new rows. How long a reply takes isn't compared.
+- That no request waits on the database once for each cutter, and that a batch of 1,000 is sent within 5 seconds while others are being issued and each reply from the database is 2 ms late.
 - Workshops at their quotas, with and without lead times and orders, and with every job run out, whose plans take about a second at most.

@@ -39,14 +39,18 @@ fn send_batch(caller: Attendant, edit tx: Tx, new: NewBatch) -> Created<Batch> {
     )
   )
 
+  // All the reading is done first. With a wait for each cutter, a large batch would take so long
+  // that other writes in the workshop would keep making it start again.
+  listed = stock.find_all(edit tx, caller.pass, new.cutter_ids)
+  catalog = products.find_all(edit tx, listed.map((_, cutter) => cutter.product_id))
   var cutters = List<Cutter>()
 
   // Batches that overlap take their rows in the same order, so that they can't deadlock.
   for cutter_id in new.cutter_ids.sorted() {
-    cutter = stock.find(edit tx, caller.pass, cutter_id)
-    product = products.find(edit tx, cutter.product_id)
+    cutter = error.found(listed.get(cutter_id))
+    product = catalog[cutter.product_id]
     due_on = units.day_after(today, product.regrind_days)
-    cutters.push(history.record(edit tx, caller.pass, cutter, :send(id, due_on)))
+    cutters.push(history.queue(edit tx, caller.pass, cutter, product, :send(id, due_on)))
   }
 
   Created(Batch { id, cutters })

@@ -51,6 +51,25 @@ test "a batch goes whole or not at all" {
   })
 }
 
+test "a batch goes by each cutter's own product, and is refused for the first that can't go" {
+  with_server(() => {
+    acme = stocked_shop()
+    expect scenes.add_shop("Bolt").deliver(1, 1).int_at("cutter_ids.0") == 4
+    _ = created(acme.deliver(created(scenes.offer_product("quick")), 2))
+    expect scenes.admin().patch("/products/2", `{"regrind_days":1,"loss_mm":0.5}`).status() == 200
+    acme.wear_out([1, 5])
+    expect acme.send([6, 4, 2, 1]).body
+      == `{"error":"cutter 2: the cutter is still sharp","code":"not_worn"}`
+    expect acme.send([6, 4, 1]).body == acme.get("/cutters/4").body
+
+    sent = acme.send([5, 1])
+    for (at, due_on, size) in [(0, "2027-03-08", "11.800"), (1, "2027-03-02", "11.500")] {
+      expect sent.text_at("cutters.{at}.due_on") == due_on
+      expect sent.json_at("cutters.{at}.expected_mm") == size
+    }
+  })
+}
+
 test "of two batches that share a cutter, or two measurements of one, only one is saved" {
   with_server(() => {
     (acme, gus) = (stocked_shop(), add_person("gus", "grinder"))

@@ -9,7 +9,7 @@ import server/row_ids { Id }
 import server/verbs { Verbs }
 import ./access { Attendant, Jobs, Pass }
 import ./lifecycle { Cutter, Step }
-import ./products
+import ./products { Product }
 import ./stock
 import ./units { Diameter, Paging, Price }
 
@@ -53,6 +53,20 @@ pub fn record(
   reason: Text? = none,
 ) -> Cutter {
   product = products.find(edit tx, cutter.product_id)
+  queue(edit tx, pass, cutter, product, step, parts, reason)
+}
+
+// The same, given the cutter's product. It reads nothing, so any number of steps can go to the
+// database together.
+pub fn queue(
+  edit tx: Tx,
+  pass: Pass,
+  cutter: Cutter,
+  product: Product,
+  step: Step,
+  parts: Int? = none,
+  reason: Text? = none,
+) -> Cutter {
   next = cutter.after(step, product) catch refusal {
     fail error.conflict("cutter {cutter.id}: {refusal.reason}", code: "{refusal}")
   }

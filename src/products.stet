@@ -40,6 +40,11 @@ pub fn find(edit tx: Tx, id: Id<Products>) -> Product {
   error.found(tx.find<Product>(access.products(), id))
 }
 
+pub fn find_all(edit tx: Tx, ids: [Id<Products>]) -> Map<Id<Products>, Product> {
+  found = tx.all<Product>("select * from {access.products()} where id = any({ids})")
+  Map.of(found, product => (product.id, copy product))
+}
+
 // Fails with 409 if it's discontinued.
 pub fn find_on_offer(edit tx: Tx, id: Id<Products>) -> Product {
   product = find(edit tx, id)

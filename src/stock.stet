@@ -71,6 +71,12 @@ pub fn find(edit tx: Tx, pass: Pass, id: Int) -> Cutter {
   error.found(tx.find<Cutter>(access.cutters(pass), id))
 }
 
+// Leaves out any id that isn't of one of the workshop's cutters.
+pub fn find_all(edit tx: Tx, pass: Pass, ids: [Int]) -> Map<Int, Cutter> {
+  found = tx.all<Cutter>("select * from {access.cutters(pass)} where id = any({ids})")
+  Map.of(found, cutter => (cutter.id, cutter))
+}
+
 fn show_cutter(caller: Attendant, edit tx: Tx, id: Int) -> Cutter { find(edit tx, caller.pass, id) }
 
 data Filter is http.Query { state: State? = none, is_worn: Bool? = none, job_id: Id<Jobs>? = none }
