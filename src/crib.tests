@@ -55,3 +55,21 @@ test "when a cutter is issued twice and scrapped at once, only one of those happ
     expect acme.get("/cutters/1/history").int_at("items.size") == 1
   })
 }
+
+test "a cutter isn't scrapped or rejected for a blank reason, and any other is kept as it's given" {
+  path = each("/cutters/1/reject", "/cutters/2/scrap")
+  with_server(() => {
+    acme = stocked_shop()
+    acme.wear_out([1, 2])
+    _ = created(acme.send([1]))
+    cutter = path.cut_last('/').0
+    before = (acme.get(cutter).body, acme.get("{cutter}/history").body)
+    for blank in [`""`, `" "`, `"\t\n"`, `"\u00a0\u3000"`] {
+      expect admin().post("{acme.path}{path}", "\{\"reason\":{blank}}").status() == 400
+      expect (acme.get(cutter).body, acme.get("{cutter}/history").body) == before
+    }
+
+    expect admin().post("{acme.path}{path}", `{"reason":" chipped "}`).status() == 200
+    expect acme.get("{cutter}/history").contains(`"reason":" chipped "`)
+  })
+}

@@ -149,3 +149,11 @@ test "the days before an upgrade were worked at the rate that it finds, even if 
     expect forecast.text_at("jobs.1.runs_out_on") == "2027-03-15"
   })
 }
+
+test "a blank reason that an earlier build stored can still be read" {
+  with_server(() => {
+    acme = stocked_shop()
+    expect acme.scrap(1).status() == 200 and is_saved("update event set reason = ' '")
+    expect acme.get("/cutters/1/history").text_at("items.0.reason") == " "
+  })
+}
