@@ -9,7 +9,9 @@ pub type Name = Text
   where 1 <= it.char_count() <= 100 and not it.is_blank(),
     "must have 1 to 100 characters, and can't be blank"
 
-pub type Reason = Text where 1 <= it.char_count() <= 500
+pub type Reason = Text
+  where 1 <= it.char_count() <= 500 and not it.is_blank(),
+    "must have 1 to 500 characters, and can't be blank"
 
 pub type Millimeters = Decimal(3)
 pub type Diameter = Millimeters where 0 < it <= 1000
