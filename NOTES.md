@@ -1,7 +1,7 @@
 # Notes
 
 ## Open questions
-- Should a job's range be allowed to change so that it leaves out a cutter that the job has in use? The ticket doesn't say. The job would then be running a cutter outside its range, against rule 2, so for now the change is refused until that cutter is returned.
+None.
 
 ## Rules that must always hold
 1. A cutter's diameter never increases.
