@@ -118,13 +118,23 @@ fn Outlook.parts_left(self, job: Job) -> Int {
 
   first = issue_days.min() else 0
   var issued = List.filled(1 - first, 0)
-  for day in issue_days { issued[day - first] += 1 }
+  for at, day in issue_days {
+    invariant issued.size == 1 - first
+    invariant every index, count in issued {
+      count == issue_days[..at].count(it => it == first + index)
+    }
+
+    issued[day - first] += 1
+  }
 
   var parts = job.parts_per_cutter * issued[0]
   for at, made in output.by_day(job, @stints_of(job), @today, first) {
+    invariant parts == @stock_on(job, issue_days, first, first + at)
+
     parts = max(parts - made, 0) + job.parts_per_cutter * issued[at + 1]
   }
 
+  prove identical(issue_days, @issue_days(job))
   parts
 }
 

@@ -35,12 +35,21 @@ pub fn by_day(job: Job, stints: [Stint], today: Date, first: Int) -> List<Int> {
     and every at, parts in result { parts == made_on(job, stints, today, first + at) }
 
   var made = List<Int>(), last_run = first - 1
-  for stint in stints + [job.stint_until(today)] {
+  all = stints + [job.stint_until(today)]
+  for at, stint in all {
+    invariant made.size <= -first
+    invariant every done in all[..at] { min(last_day(done, today), 0) <= first + made.size }
+    invariant every day in first..0 { (day <= last_run) == has_run_since(all[..at], today, day) }
+    invariant every index, parts in made { parts == made_on(job, stints, today, first + index) }
+
     end = time.days_between(today, stint.ended_on)
     if stint.is_active { last_run = max(last_run, end) }
 
     // Another server's clock may be ahead, so a stint can end after today, or after the next one.
     for day in first + made.size..min(end, 0) {
+      invariant day == first + made.size
+      invariant every index, parts in made { parts == made_on(job, stints, today, first + index) }
+
       made.push(if day <= last_run { stint.parts_per_day } else { 0 })
     }
   }
