@@ -40,7 +40,7 @@ Cutters
 - A grinder may record the same diameter as before. One below the product's smallest is refused, and the cutter has to be rejected.
 - Recording a size puts the cutter straight back in its workshop's stock. A rejection scraps it, and costs nothing.
 - A wrong entry can't be undone. Scrapping is final, and a grinder who enters too small a size has shrunk the cutter for good.
-- A blank `reason` for scrapping or rejecting gets 400. Any other is kept as it's given, spaces and all.
+- A `reason` is kept as it's given, spaces and all. A blank one gets 400, though older history may have some.
 - A cutter that breaks in use is returned, and then scrapped.
 - A cutter that's away keeps the size and the day that were expected when it was sent, even if its product's terms then change.
 - A delivery without an order is charged at that day's price, and a regrind at the price when its size is recorded.

@@ -3,7 +3,7 @@
 An HTTP service on Postgres for a carbide tool maker who manages the cutters in its customers' workshops. It follows each cutter as sharpening makes it smaller, forecasts each size's usable pool, and says which cutters to regrind, reassign or replace and what to buy, with the cost per part.
 
 ## Running it
-`stet build` writes the program to tmp/main. It needs `ADMIN_TOKEN`, a manager's token of at least 16 bytes, and `DATABASE_URL`, where it creates its tables. It listens on `HOST` and `PORT`, or else 127.0.0.1:8080. Set `HOSTS` to the names that it's called by.
+`stet build` writes the program to tmp/main. It needs `ADMIN_TOKEN`, a manager's token of at least 16 bytes, and `DATABASE_URL`, where it creates its tables. It listens on `HOST` and `PORT`, or else 127.0.0.1:8080. Set `HOSTS` to the names that it's called by. When you upgrade from a build that has no `stint` table, stop that build first, since it doesn't record the day on which a job is stopped or its rate is changed.
 
 To try it on a development database, with Postgres 14 or later installed:
 
@@ -53,12 +53,12 @@ An *attendant* works at one workshop. *Grinders* and *managers* work for the mak
 | `GET W/cutters/:id`, `W/cutters/:id/history` | attendant | |
 | `POST W/cutters/:id/issue` | attendant | `job_id` |
 | `POST W/cutters/:id/return` | attendant | `parts`, `is_worn` |
-| `POST W/cutters/:id/scrap` | attendant | `reason` |
+| `POST W/cutters/:id/scrap` | attendant | `reason`, which can't be blank |
 | `POST W/batches` | attendant | `cutter_ids` |
 | `GET W/forecast`, `W/plan` | attendant | `?days=`, up to 90. The default is a week more than the longest regrind of any cutter that an active job could use, now or once it's ground smaller, or than the lead time of any active job's cheapest product on offer, if that's longer |
 | `GET /grinding` | grinder | `?batch_id=`. It lists every workshop's cutters that are away |
 | `POST W/cutters/:id/regrind` | grinder | `diameter_mm` |
-| `POST W/cutters/:id/reject` | grinder | `reason` |
+| `POST W/cutters/:id/reject` | grinder | `reason`, which can't be blank |
 
 A list has `items`, and a `next` to pass as `?after=` if there are more. A write that's repeated with the same `Idempotency-Key` header is done once, apart from making a token. A step that the rules refuse gets 409, with a `code` such as `out_of_range` or `diameter_grew`. `GET /healthz` needs no token.
 
@@ -107,7 +107,8 @@ Diameters are in millimeters, to three places and up to 1,000. Prices have two p
 - No shelf falls below zero, or holds more than its pool has sharp, away and on order.
 
 **A plan or a forecast**
-- A job's needs follow NOTES.md's estimate of what its cutters in use have left. The estimate itself can be too high or too low, as after a change of rate.
+- A job's needs follow NOTES.md's estimate of what its cutters in use have left. The estimate itself can be too high or too low, as when a job makes fewer parts than its rate says.
+- In that estimate, each earlier day takes off the rate that the job had at its end, or nothing if the job was stopped throughout. A change to the job leaves those days as they were, provided that its old rate and state are saved with the date. That they're saved is only tested.
 - Both start from a schedule, which isn't in the reply, of the day on which each job gets each cutter. Every day in it is given a cutter that fits the job and is expected by then.
 - For any schedule, `cutters_on_time` is worked out exactly. It's how many of a job's needs are met on time if its cutters come on their scheduled days.
 
@@ -124,13 +125,14 @@ These proofs cover the code that decides, and stop at the database. They take it
 **By the database** at every commit, whoever writes: no diameter increases, a job's smallest size isn't above its largest, a cutter in use is within its job's range, a scrapped one stays scrapped, and each delivery has exactly its number of cutters, each in one of the four states. An order's outstanding, delivered and cancelled cutters add up to its quantity, those that it calls delivered are as many as its deliveries brought, and a closed order stays closed. No delivery, cutter or line of history names another workshop's order, job, delivery, batch or cutter.
 
 ### Only tested
-- Loading, saving and sending, including when requests race or are repeated. Two workshops are run through generated days of work, with terms and size ranges that change while cutters are in use, away or on order, and each one's inventory, orders, costs, default horizon, forecast and plan are compared with its own books.
+- Loading, saving and sending, including when requests race or are repeated. Two workshops are run through generated days of work, with terms, rates and size ranges that change while cutters are in use, away or on order, and each one's inventory, orders, costs, default horizon, forecast and plan are compared with its own books.
 - That a forecast and a plan meet as many needs on time as they could, that their shortages come as late as they can, and that no job could have a cutter sooner unless some need waited longer. That no other plan gets every job its cutters as early, and spends less. The proofs alone would allow a plan that never regrinds, or that gives nothing to a job that can't buy. Plans and forecasts are compared with trying every way, on generated workshops that mix families, prices, losses, regrind times, lead times, orders, horizons and discontinued products, and on crowded ones whose jobs compete for late cutters.
 - On those same workshops, against a plain model: the days of a job's needs, issues and purchases, when a job runs out, that one that has to wait gets the soonest cutter that's left and never stands idle with one of its own on the shelf, each shelf's exact levels, a plan's costs, the choice of what to buy, which cutters are reassigned or held, and the reasons given.
 - On those workshops too, that no need is counted as met before its new or ordered cutter can arrive, and that a plan buys nothing more once its batches are sent and its purchases ordered, whether or not a job runs out. How ties are settled is tested on examples.
 - The default horizon, and that taking away the cutters and orders that no active job could use changes no purchase, on those generated workshops.
 - That stopping or restarting a job, through the server, leaves a plan's `replace` as it was.
 - That a change to a job that's refused changes nothing, and that a new range leaves history and costs alone.
+- That after any run of changes of rate, stops, restarts, issues and returns, a job runs out when a diary of its days says. That days before an upgrade count as worked.
 - That the date on which a job's cutters in use run out doesn't move as days pass.
 - That a token stops working once it's replaced or revoked, that each role is kept to its own routes, and that no reply depends on another workshop's work. An attendant is sent the same bytes whether or not another workshop has done anything, apart from the ids of new rows. How long a reply takes isn't compared.
 - That no request waits on the database once for each cutter, and that a batch of 1,000 is sent within 5 seconds while others are being issued and each reply from the database is 2 ms late.
