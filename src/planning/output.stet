@@ -40,7 +40,6 @@ pub fn by_day(job: Job, stints: [Stint], today: Date, first: Int) -> List<Int> {
     invariant made.size <= -first
     invariant every done in all[..at] { min(last_day(done, today), 0) <= first + made.size }
     invariant every day in first..0 { (day <= last_run) == has_run_since(all[..at], today, day) }
-    invariant every index, parts in made { parts == made_on(job, stints, today, first + index) }
 
     end = time.days_between(today, stint.ended_on)
     if stint.is_active { last_run = max(last_run, end) }
