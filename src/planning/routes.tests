@@ -1,5 +1,6 @@
 import json
 import keys
+import tasks
 import server/scenarios { move_clock }
 import ../scenes { Shop, add_person, add_shop, admin, created, stocked_shop, with_server }
 import ../units { Millimeters }
@@ -435,6 +436,18 @@ test "a job works on the days of its stop and its restart, and on none between" 
     acme.set_active(1, true)
     move_clock(24h * days_since_restart)
     expect acme.runs_out_on() == runs_out_on
+  })
+}
+
+test "changes to a job that race leave its earlier days as they were" {
+  with_server(() => {
+    acme = shop_making(20)
+    move_clock(24h * 4)
+    changes = [`{"parts_per_day":1}`, `{"parts_per_day":2000}`, `{"is_active":false}`]
+    statuses = simulate(only: [], () => tasks.map(changes, it => acme.change_job(1, it).status()))
+    expect statuses == [200, 200, 200]
+    expect acme.change_job(1, `{"parts_per_day":5,"is_active":true}`).status() == 200
+    expect acme.runs_out_on() == "2027-03-09"
   })
 }
 
