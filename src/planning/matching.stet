@@ -168,6 +168,7 @@ fn Matcher.search(edit self, first: Size) -> (List<Link>, Slot)? {
   var soonest_linked = List.filled(@kind_count, Int.max_value())
   var at: Size = 0
   while at < links.size {
+    // This is why a search that finds no open slot shows that no room can be made.
     invariant @has_searched(links, at, reached_from, soonest_linked)
 
     offer = @offers[links[at].offer]
