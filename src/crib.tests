@@ -30,7 +30,7 @@ test "a cutter isn't issued to a job that it doesn't fit, that has stopped or th
     expect acme.issue(1, created(acme.add_job(11, 11.999))).body
       == `{"error":"cutter 1: the cutter's diameter is outside the job's size range","code":"out_of_range"}`
     expect acme.issue(1, created(add_shop("Bolt").add_job(11, 12))).status() == 404
-    expect admin().patch("{acme.path}/jobs/1", `{"is_active":false}`).status() == 200
+    acme.set_active(1, false)
     expect acme.issue(1, 1).text_at("code") == "job_inactive"
     expect acme.get("/inventory").int_at("in_stock") == 3
   })
@@ -40,7 +40,7 @@ test "a cutter can come back from a job that has stopped, and go to another if i
   with_server(() => {
     acme = stocked_shop()
     expect acme.issue(1, 1).status() == 200
-    expect admin().patch("{acme.path}/jobs/1", `{"is_active":false}`).status() == 200
+    acme.set_active(1, false)
     expect acme.take_back(1, is_worn: false).status() == 200
     expect acme.issue(1, created(acme.add_job(12, 13))).int_at("job_id") == 2
   })

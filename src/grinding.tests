@@ -1,7 +1,7 @@
 import keys
 import tasks
 import server/scenarios
-import ./scenes { add_person, created, stocked_shop, with_server }
+import ./scenes { add_person, created, set_terms, stocked_shop, with_server }
 
 with scenarios, Keys, keys.KeyChecks = scenes.fake_keys()
 
@@ -56,7 +56,7 @@ test "a batch goes by each cutter's own product, and is refused for the first th
     acme = stocked_shop()
     expect scenes.add_shop("Bolt").deliver(1, 1).int_at("cutter_ids.0") == 4
     _ = created(acme.deliver(created(scenes.offer_product("quick")), 2))
-    expect scenes.admin().patch("/products/2", `{"regrind_days":1,"loss_mm":0.5}`).status() == 200
+    set_terms(2, `{"regrind_days":1,"loss_mm":0.5}`)
     acme.wear_out([1, 5])
     expect acme.send([6, 4, 2, 1]).body
       == `{"error":"cutter 2: the cutter is still sharp","code":"not_worn"}`

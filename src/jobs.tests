@@ -1,14 +1,13 @@
 import keys
 import tasks
 import server/scenarios
-import ./scenes { Shop, add_shop, admin, created, offer_product, stocked_shop, with_server }
+import ./scenes { Shop, add_shop, admin, created, empty_shop, stocked_shop, with_server }
 
 with scenarios, Keys, keys.KeyChecks = scenes.fake_keys()
 
 test "a job needs a size range, a rate and a family from the catalog" {
   with_server(() => {
-    _ = created(offer_product("EM12"))
-    acme = add_shop("Acme")
+    acme = empty_shop()
     expect acme.add_job(12, 12).status() == 201
     expect acme.add_job(12.001, 12).status() == 400
     expect acme.add_job(11, 12, parts_per_day: 0).status() == 400
@@ -19,8 +18,7 @@ test "a job needs a size range, a rate and a family from the catalog" {
 
 test "a manager can stop a job or change its rate, but not its family" {
   with_server(() => {
-    _ = created(offer_product("EM12"))
-    acme = add_shop("Acme")
+    acme = empty_shop()
     path = "{acme.path}/jobs/{created(acme.add_job(11, 12))}"
     changed = admin().patch(path, `{"is_active":false,"parts_per_day":5}`)
     expect changed.json_at("is_active") == "false" and changed.int_at("parts_per_day") == 5
@@ -31,14 +29,13 @@ test "a manager can stop a job or change its rate, but not its family" {
 
 test "a job past the quota can be neither added nor started again" {
   with_server(() => {
-    _ = created(offer_product("EM12"))
-    acme = add_shop("Acme")
-    stopped = "{acme.path}/jobs/{created(acme.add_job(11, 12))}"
-    expect admin().patch(stopped, `{"is_active":false}`).status() == 200
+    acme = empty_shop()
+    stopped = created(acme.add_job(11, 12))
+    acme.set_active(stopped, false)
     for _ in 0..max_active_jobs { _ = created(acme.add_job(11, 12)) }
     expect acme.add_job(11, 12).text_at("code") == "quota"
-    expect admin().patch(stopped, `{"is_active":true}`).text_at("code") == "quota"
-    expect admin().patch(stopped, `{"is_active":true,"min_diameter_mm":10}`).status() == 409
+    expect acme.change_job(stopped, `{"is_active":true}`).text_at("code") == "quota"
+    expect acme.change_job(stopped, `{"is_active":true,"min_diameter_mm":10}`).status() == 409
     expect acme.range() == "11.000 to 12.000"
   })
 }
@@ -53,8 +50,7 @@ fn Shop.range(self) -> Text {
 
 test "either end of a range can be changed, or both, even while the job is stopped" {
   with_server(() => {
-    _ = created(offer_product("EM12"))
-    acme = add_shop("Acme")
+    acme = empty_shop()
     added = acme.add_job(11.9, 12)
     changed = acme.change_job(1, `{"min_diameter_mm":11.6}`)
     expect changed.status() == 200 and changed.body == added.body.replace("11.900", "11.600")
@@ -65,7 +61,7 @@ test "either end of a range can be changed, or both, even while the job is stopp
       expect acme.range() == "11.000 to 11.500"
     }
 
-    expect acme.change_job(1, `{"is_active":false}`).status() == 200
+    acme.set_active(1, false)
     expect acme.change_job(1, `{"max_diameter_mm":12}`).json_at("is_active") == "false"
     expect acme.range() == "11.000 to 12.000"
 
@@ -76,8 +72,7 @@ test "either end of a range can be changed, or both, even while the job is stopp
 
 test "a range that no job could be added with is refused, along with the rest of the change" {
   with_server(() => {
-    _ = created(offer_product("EM12"))
-    acme = add_shop("Acme")
+    acme = empty_shop()
     added = acme.add_job(11.6, 12)
     for changes in [
       `{"min_diameter_mm":12.001}`,

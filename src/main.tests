@@ -123,16 +123,14 @@ fn Books.stop_or_start(edit self, maker: Maker, index: Either) {
   edit job = @jobs[index]
   @stints.push(job.stint_until(maker.today))
   job.is_active = not job.is_active
-  body = json.object().put("is_active", job.is_active).finish()
-  expect admin().patch("{@shop.path}/jobs/{job.id.value}", body).status() == 200
+  @shop.set_active(job.id.value, job.is_active)
 }
 
 fn Books.change_rate(edit self, maker: Maker, index: Either, fives: Several) {
   edit job = @jobs[index]
   @stints.push(job.stint_until(maker.today))
   job.parts_per_day = 5 * fives
-  body = json.object().put("parts_per_day", job.parts_per_day).finish()
-  expect @shop.change_job(job.id.value, body).status() == 200
+  @shop.set_rate(job.id.value, job.parts_per_day)
 }
 
 fn Books.change_range(edit self, index: Either, smallest: Several?, largest: Several?) {

@@ -1,16 +1,9 @@
 import keys
 import tasks
 import server/scenarios { Reply, move_clock }
-import ./scenes { Shop, add_shop, admin, created, offer_product, with_server }
+import ./scenes { Shop, add_shop, admin, created, empty_shop, set_terms, with_server }
 
 with scenarios, Keys, keys.KeyChecks = scenes.fake_keys()
-
-// Starts an empty server off with a workshop, and product 1, which costs 60 and takes 14 days.
-fn empty_shop() -> Shop {
-  _ = created(offer_product("EM12"))
-  expect admin().patch("/products/1", `{"lead_days":14}`).status() == 200
-  add_shop("Acme")
-}
 
 fn Shop.listed(self, query: Str) -> List<Int> {
   reply = @get("/orders{query}")
@@ -19,15 +12,14 @@ fn Shop.listed(self, query: Str) -> List<Int> {
 
 test "an order keeps its price and its day when the product changes, and isn't yet charged" {
   with_server(() => {
-    acme = empty_shop()
+    acme = empty_shop(lead_days: 14)
     placed = acme.order(1, 5)
     expect placed.status() == 201
     expect placed.body
       == `{"id":1,"product_id":1,"quantity":5,"price":60.00,"due_on":"2027-03-15",`
         + `"outstanding":5,"delivered":0,"cancelled":0}`
 
-    terms = `{"price":70,"lead_days":3,"is_offered":false}`
-    expect admin().patch("/products/1", terms).status() == 200
+    set_terms(1, `{"price":70,"lead_days":3,"is_offered":false}`)
     refused = acme.order(1, 1)
     expect refused.status() == 409 and refused.text_at("code") == "not_offered"
     expect acme.get("/orders/1").body == placed.body
@@ -50,10 +42,9 @@ fn Shop.counts(self, order_id: Int) -> [Int; 3] {
 
 test "an order is delivered in parts at its own price, until the rest is cancelled" {
   with_server(() => {
-    acme = empty_shop()
+    acme = empty_shop(lead_days: 14)
     _ = created(acme.order(1, 5))
-    terms = `{"price":70,"lead_days":3,"is_offered":false}`
-    expect admin().patch("/products/1", terms).status() == 200
+    set_terms(1, `{"price":70,"lead_days":3,"is_offered":false}`)
 
     delivery = acme.deliver_order(1, 2)
     expect delivery.status() == 201 and delivery.body == `{"id":1,"cost":120.00,"cutter_ids":[1,2]}`
@@ -77,7 +68,7 @@ test "an order is delivered in parts at its own price, until the rest is cancell
 
 test "an order can be moved to any day from today to 365 days on, even once it's overdue" {
   with_server(() => {
-    acme = empty_shop()
+    acme = empty_shop(lead_days: 14)
     _ = created(acme.order(1, 2))
     move_clock(24h * 31)
     for due_on in ["2027-03-31", "2028-04-01", "9999-12-31", "soon"] {
@@ -97,7 +88,7 @@ test "an order can be moved to any day from today to 365 days on, even once it's
 
 test "an order holds its place in the quota until it's delivered" {
   with_server(() => {
-    acme = empty_shop()
+    acme = empty_shop(lead_days: 14)
     for _ in 0..9 { _ = created(acme.deliver(1, 1000)) }
     _ = created(acme.order(1, 1000))
     expect refusal(acme.order(1, 1)) == "quota" and refusal(acme.deliver(1, 1)) == "quota"
@@ -109,7 +100,7 @@ test "an order holds its place in the quota until it's delivered" {
 
 test "when deliveries and cancellations race, each cutter is delivered or cancelled once" {
   with_server(() => {
-    acme = empty_shop()
+    acme = empty_shop(lead_days: 14)
     _ = created(acme.order(1, 5))
     replies = simulate(only: [], () => tasks.map([3, 0, 3, 2, 0], quantity => {
       if quantity == 0 { acme.cancel(1) } else { acme.deliver_order(1, quantity) }
@@ -141,7 +132,7 @@ fn post_twice(path: Str, body: Str) -> Reply {
 
 test "a retry doesn't order, deliver or cancel twice, even if a reply is lost" {
   with_server(() => {
-    acme = empty_shop()
+    acme = empty_shop(lead_days: 14)
     id = created(post_twice("{acme.path}/orders", `{"product_id":1,"quantity":5}`))
     expect acme.listed("") == [id]
     _ = created(post_twice("{acme.path}/orders/{id}/deliveries", `{"quantity":2}`))
@@ -153,7 +144,7 @@ test "a retry doesn't order, deliver or cancel twice, even if a reply is lost" {
 
 test "an order is for 1 to 1,000 of a product in the catalog" {
   with_server(() => {
-    acme = empty_shop()
+    acme = empty_shop(lead_days: 14)
     expect acme.order(1, 0).status() == 400 and acme.order(1, 1001).status() == 400
     expect acme.order(9, 1).status() == 404 and acme.get("/orders/1").status() == 404
   })
@@ -161,7 +152,7 @@ test "an order is for 1 to 1,000 of a product in the catalog" {
 
 test "a delivery without an order is made at once, and leaves orders alone" {
   with_server(() => {
-    acme = empty_shop()
+    acme = empty_shop(lead_days: 14)
     placed = acme.order(1, 5)
     expect acme.deliver(1, 2).body == `{"id":1,"cost":120.00,"cutter_ids":[1,2]}`
     expect acme.get("/orders/1").body == placed.body
@@ -170,7 +161,7 @@ test "a delivery without an order is made at once, and leaves orders alone" {
 
 test "an attendant may read their workshop's orders, and only under its own path" {
   with_server(() => {
-    (acme, bolt) = (empty_shop(), add_shop("Bolt"))
+    (acme, bolt) = (empty_shop(lead_days: 14), add_shop("Bolt"))
     _ = created(acme.order(1, 1))
     expect acme.get("/orders/1").status() == 200
     expect acme.attendant.post("{acme.path}/orders", `{"product_id":1,"quantity":1}`).status()
@@ -184,7 +175,7 @@ test "an attendant may read their workshop's orders, and only under its own path
 
 test "orders and deliveries that race for the last of the quota don't go over it" {
   with_server(() => {
-    acme = empty_shop()
+    acme = empty_shop(lead_days: 14)
     for quantity in List.filled(9, 1000) + [999] { _ = created(acme.order(1, quantity)) }
     replies = simulate(only: [], () => tasks.map([0, 1, 2], turn => {
       if turn == 1 { acme.deliver(1, 1) } else { acme.order(1, 1) }

@@ -44,26 +44,32 @@ pub fn add_shop(name: Str) -> Shop {
   Shop { id, path: "/workshops/{id}", attendant: add_person(name, "attendant", id) }
 }
 
-// An end mill that loses 0.2 mm and takes 7 days at each regrind, which costs 15.
+// A product that loses 0.2 mm at each regrind, which costs 15.
 pub fn offer_product(
   sku: Str,
   diameter: Millimeters = 12,
   smallest: Millimeters = 11,
   price: Money = 60,
+  regrind_days: Int = 7,
+  family: Str = "end mill",
 ) -> Reply {
   admin().post(
     "/products",
     json.object()
       .put("sku", sku)
-      .put("family", "end mill")
+      .put("family", family)
       .put("diameter_mm", diameter)
       .put("min_diameter_mm", smallest)
       .put("loss_mm", Millimeters.units(200))
       .put("price", price)
       .put("regrind_price", 15)
-      .put("regrind_days", 7)
+      .put("regrind_days", regrind_days)
       .finish(),
   )
+}
+
+pub fn set_terms(product_id: Int, terms: Str) {
+  expect admin().patch("/products/{product_id}", terms).status() == 200
 }
 
 // A job on which a cutter makes 100 parts.
@@ -91,6 +97,15 @@ pub fn Shop.change_job(self, job_id: Int, changes: Str) -> Reply {
   admin().patch("{@path}/jobs/{job_id}", changes)
 }
 
+pub fn Shop.set_active(self, job_id: Int, is_active: Bool) {
+  expect @change_job(job_id, json.object().put("is_active", is_active).finish()).status() == 200
+}
+
+pub fn Shop.set_rate(self, job_id: Int, parts_per_day: Int) {
+  changes = json.object().put("parts_per_day", parts_per_day).finish()
+  expect @change_job(job_id, changes).status() == 200
+}
+
 pub fn Shop.deliver(self, product_id: Int, quantity: Int) -> Reply {
   body = json.object().put("product_id", product_id).put("quantity", quantity).finish()
   admin().post("{@path}/deliveries", body)
@@ -116,12 +131,21 @@ pub fn Shop.cancel(self, order_id: Int) -> Reply {
 
 pub fn Shop.get(self, path: Str) -> Reply { @attendant.get("{@path}{path}") }
 
-// Starts an empty server off with product 1, and a workshop that has job 1 and cutters 1, 2 and 3.
-// They're 12 mm, and the job takes 11.8 to 12.
-pub fn stocked_shop() -> Shop {
-  shop = add_shop("Acme")
-  _ = created(shop.deliver(created(offer_product("EM12")), 3))
-  _ = created(shop.add_job(11.8, 12))
+// Starts an empty server off with product 1, which is 12 mm, and a workshop that has nothing yet.
+pub fn empty_shop(regrind_days: Int = 7, lead_days: Int = 0) -> Shop {
+  product_id = created(offer_product("EM12", regrind_days: regrind_days))
+  if lead_days > 0 {
+    set_terms(product_id, json.object().put("lead_days", lead_days).finish())
+  }
+
+  add_shop("Acme")
+}
+
+// The same, with new cutters that are numbered from 1, and job 1, which takes `smallest` to 12 mm.
+pub fn stocked_shop(smallest: Millimeters = 11.8, cutters: Int = 3, regrind_days: Int = 7) -> Shop {
+  shop = empty_shop(regrind_days)
+  if cutters > 0 { _ = created(shop.deliver(1, cutters)) }
+  _ = created(shop.add_job(smallest, 12))
   shop
 }
 

@@ -1,7 +1,7 @@
 import keys
 import tasks
 import server/scenarios
-import ./scenes { admin, created, stocked_shop, with_server }
+import ./scenes { admin, created, set_terms, stocked_shop, with_server }
 
 with scenarios, Keys, keys.KeyChecks = scenes.fake_keys()
 
@@ -23,7 +23,7 @@ test "a delivery is of at least one cutter that's on offer" {
     acme = stocked_shop()
     expect acme.deliver(1, 0).status() == 400
     expect acme.deliver(9, 1).status() == 404
-    expect admin().patch("/products/1", `{"is_offered":false}`).status() == 200
+    set_terms(1, `{"is_offered":false}`)
     expect acme.deliver(1, 1).text_at("code") == "not_offered"
   })
 }

@@ -2,7 +2,9 @@ import json
 import keys
 import tasks
 import server/scenarios { move_clock }
-import ../scenes { Shop, add_person, add_shop, admin, created, stocked_shop, with_server }
+import ../scenes {
+  Shop, add_person, add_shop, admin, created, offer_product, set_terms, stocked_shop, with_server,
+}
 import ../units { Millimeters }
 import ./generated { Mixed, date_of, mm }
 
@@ -45,7 +47,7 @@ test "a cutter that shrinks out of its job is replaced, unless a smaller job sta
     _ = created(acme.send([1]))
     expect acme.regrind(add_person("gus", "grinder"), 1, 11.7).status() == 200
     expect acme.get("/plan").json_at("replace") == `[{"cutter_id":1,"reason":"too_small"}]`
-    expect admin().patch("{acme.path}/jobs/1", `{"is_active":false}`).status() == 200
+    acme.set_active(1, false)
     expect acme.get("/plan").int_at("replace.size") == 1
 
     _ = created(acme.add_job(11.5, 11.7))
@@ -101,8 +103,7 @@ test "a cutter that's away keeps the size and the day it was sent with, when the
     acme.wear_out([1, 2])
     _ = created(acme.send([1]))
     move_clock(24h)
-    terms = `{"loss_mm":0.5,"regrind_days":20,"regrind_price":18}`
-    expect admin().patch("/products/1", terms).status() == 200
+    set_terms(1, `{"loss_mm":0.5,"regrind_days":20,"regrind_price":18}`)
 
     reply = acme.get("/forecast")
     expect reply.int_at("days") == 27
@@ -124,8 +125,8 @@ test "a cutter that's away keeps the size and the day it was sent with, when the
 
 test "an order has a pool though no job or cutter is of its family, until it's cancelled" {
   with_server(() => {
-    acme = add_shop("Acme")
-    _ = created(acme.order(created(scenes.offer_product("EM12")), 4))
+    acme = scenes.empty_shop()
+    _ = created(acme.order(1, 4))
     expect acme.get("/forecast").body
       == `{"from":"2027-03-01","days":7,"sizes":[{"family":"end mill","diameter_mm":12.000,`
         + `"job_ids":[],"sharp":0,"in_use":0,"away":0,"worn":0,"on_order":4,"usable":0,`
@@ -135,14 +136,10 @@ test "an order has a pool though no job or cutter is of its family, until it's c
   })
 }
 
-fn set_terms(product_id: Int, terms: Str) {
-  expect admin().patch("/products/{product_id}", terms).status() == 200
-}
-
 test "the default horizon covers the wait for each active job's cheapest product on offer" {
   with_server(() => {
     acme = stocked_shop()  // Its regrinds take 7 days.
-    _ = created(scenes.offer_product("dear", price: 90))
+    _ = created(offer_product("dear", price: 90))
     set_terms(2, `{"lead_days":60}`)
     for (terms, days) in [
       (`{"lead_days":6}`, 14),
@@ -153,7 +150,7 @@ test "the default horizon covers the wait for each active job's cheapest product
       expect acme.get("/plan").int_at("days") == days == acme.get("/forecast").int_at("days")
     }
 
-    expect admin().patch("{acme.path}/jobs/1", `{"is_active":false}`).status() == 200
+    acme.set_active(1, false)
     expect acme.get("/plan").int_at("days") == 7
   })
 }
@@ -182,8 +179,8 @@ test "a plan's purchase is counted on once it's ordered, until the order is put 
 test "a new job's plan buys nothing more once its purchases are ordered" {
   with_server(() => {
     acme = add_shop("Acme")
-    set_terms(created(scenes.offer_product("slow")), `{"lead_days":14}`)
-    set_terms(created(scenes.offer_product("quick", price: 90)), `{"lead_days":3}`)
+    set_terms(created(offer_product("slow")), `{"lead_days":14}`)
+    set_terms(created(offer_product("quick", price: 90)), `{"lead_days":3}`)
     _ = created(acme.add_job(11, 12))
     first = acme.get("/plan")
     expect first.int_at("days") == 21 and first.json_at("cost") == "240.00"
@@ -203,24 +200,17 @@ test "a new job's plan buys nothing more once its purchases are ordered" {
 
 // ## Changing a job's range
 
-// A workshop with no cutters, whose job 1 takes `smallest` to 12 mm. A regrind takes 2 days.
-fn shop_taking(smallest: Millimeters) -> Shop {
-  set_terms(created(scenes.offer_product("EM12")), `{"regrind_days":2}`)
-  shop = add_shop("Acme")
-  _ = created(shop.add_job(smallest, 12))
+// Job 1 takes `smallest` to 12 mm. The one cutter wore out on it, and has been sent away.
+fn shop_with_one_away(smallest: Millimeters) -> Shop {
+  shop = stocked_shop(smallest, cutters: 1, regrind_days: 2)
+  shop.wear_out([1])
+  _ = created(shop.send([1]))
   shop
-}
-
-fn Shop.wear_and_send_one(self) {
-  _ = created(@deliver(1, 1))
-  @wear_out([1])
-  _ = created(@send([1]))
 }
 
 test "a cutter can be issued as soon as the range takes it" {
   with_server(() => {
-    acme = shop_taking(11.9)
-    acme.wear_and_send_one()
+    acme = shop_with_one_away(11.9)
     expect acme.regrind(admin(), 1, 11.8).status() == 200
     refused = acme.issue(1, 1)
     expect refused.status() == 409 and refused.text_at("code") == "out_of_range"
@@ -231,8 +221,7 @@ test "a cutter can be issued as soon as the range takes it" {
 
 test "a wider range has a cutter reground that would have been replaced" {
   with_server(() => {
-    acme = shop_taking(11.9)
-    _ = created(acme.deliver(1, 2))
+    acme = stocked_shop(11.9, cutters: 2, regrind_days: 2)
     acme.wear_out([1])
     expect acme.issue(2, 1).status() == 200
     before = acme.get("/plan?days=15")
@@ -250,8 +239,7 @@ test "a wider range has a cutter reground that would have been replaced" {
 
 test "a narrower range has a cutter replaced, and leaves its history and the costs alone" {
   with_server(() => {
-    acme = shop_taking(11)
-    acme.wear_and_send_one()
+    acme = shop_with_one_away(11)
     expect acme.regrind(admin(), 1, 11.8).status() == 200
     before = acme.get("/plan?days=10")
     expect before.json_at("issues") == `[{"cutter_id":1,"job_id":1,"on":"2027-03-01"}]`
@@ -271,7 +259,7 @@ test "a narrower range has a cutter replaced, and leaves its history and the cos
 
 test "an order that the range no longer takes stands, but isn't counted on" {
   with_server(() => {
-    acme = shop_taking(11)
+    acme = stocked_shop(11, cutters: 0, regrind_days: 2)
     _ = created(acme.order(1, 1))
     expect acme.get("/plan?days=10").json_at("from_orders")
       == `[{"order_id":1,"job_id":1,"quantity":1}]`
@@ -286,8 +274,7 @@ test "an order that the range no longer takes stands, but isn't counted on" {
 
 test "a cutter that the range no longer takes still comes back from the grinder, but isn't usable" {
   with_server(() => {
-    acme = shop_taking(11)
-    acme.wear_and_send_one()
+    acme = shop_with_one_away(11)
     before = acme.get("/forecast")
     expect before.json_at("sizes.0.diameter_mm") == "11.800"
     expect before.int_at("sizes.0.away") == 1 and before.int_at("sizes.0.usable") == 1
@@ -301,15 +288,10 @@ test "a cutter that the range no longer takes still comes back from the grinder,
 
 // ## Stopping a job
 
-fn Shop.set_active(self, job_id: Int, is_active: Bool) {
-  expect @change_job(job_id, "\{\"is_active\":{is_active}}").status() == 200
-}
-
 // Cutter 1 wore out on job 1, which is too large for it once it's reground, and now has cutter 2.
 // Job 2 has never had a cutter, takes 11 mm to `largest`, and is stopped.
 fn shop_with_stopped_job(largest: Millimeters) -> Shop {
-  shop = shop_taking(11.9)
-  _ = created(shop.deliver(1, 2))
+  shop = stocked_shop(11.9, cutters: 2, regrind_days: 2)
   shop.wear_out([1])
   expect shop.issue(2, 1).status() == 200
   shop.set_active(created(shop.add_job(11, largest)), false)
@@ -354,9 +336,8 @@ test "whichever jobs are stopped or restarted, a plan lists the same cutters for
 ) {
   with_server(() => {
     // Job 1 leaves a cutter at each size that a regrind can give, sharp and worn by turns.
-    acme = shop_taking(11)
     ids = List.filled_by(11, index => index + 1)
-    _ = created(acme.deliver(1, ids.size))
+    acme = stocked_shop(11, cutters: ids.size, regrind_days: 2)
     acme.wear_out(ids)
     _ = created(acme.send(ids))
     for id in ids {
@@ -384,15 +365,10 @@ test "whichever jobs are stopped or restarted, a plan lists the same cutters for
 
 // Job 1 makes `parts_per_day`, and the workshop's one cutter has just been issued to it.
 fn shop_making(parts_per_day: Int) -> Shop {
-  shop = shop_taking(11)
-  shop.set_rate(parts_per_day)
-  _ = created(shop.deliver(1, 1))
+  shop = stocked_shop(11, cutters: 1, regrind_days: 2)
+  shop.set_rate(1, parts_per_day)
   expect shop.issue(1, 1).status() == 200
   shop
-}
-
-fn Shop.set_rate(self, parts_per_day: Int) {
-  expect @change_job(1, "\{\"parts_per_day\":{parts_per_day}}").status() == 200
 }
 
 fn Shop.runs_out_on(self) -> Text { @get("/forecast?days=90").text_at("jobs.0.runs_out_on") }
@@ -401,7 +377,7 @@ test "a job that's slowed doesn't get back the parts that its cutter has made" {
   with_server(() => {
     acme = shop_making(20)
     move_clock(24h * 4)
-    acme.set_rate(5)
+    acme.set_rate(1, 5)
     expect acme.runs_out_on() == "2027-03-09"
     advice = acme.get("/plan")
     expect advice.int_at("purchases.0.quantity") == 1 and advice.json_at("cost") == "60.00"
@@ -418,8 +394,8 @@ test "a rate that's corrected on the same day takes nothing off a cutter" {
   with_server(() => {
     acme = shop_making(5)
     move_clock(24h * 8)
-    acme.set_rate(2000)
-    acme.set_rate(20)
+    acme.set_rate(1, 2000)
+    acme.set_rate(1, 20)
     expect acme.runs_out_on() == "2027-03-12"
     move_clock(24h)
     expect acme.runs_out_on() == "2027-03-12"
@@ -532,20 +508,6 @@ test "however a job is changed, each day takes off its cutters just what it made
 
 // ## Cutters that no job can use
 
-// Returns the id of a product that loses 0.2 mm at each regrind, and can lose 2 mm in all.
-fn offer(family: Str, diameter: Millimeters, regrind_days: Int) -> Int {
-  body = json.object()
-    .put("sku", "{family} {diameter} {regrind_days}")
-    .put("family", family)
-    .put("diameter_mm", diameter)
-    .put("min_diameter_mm", diameter - 2)
-    .put("loss_mm", mm(2))
-    .put("price", 60)
-    .put("regrind_price", 15)
-    .put("regrind_days", regrind_days)
-  created(admin().post("/products", body.finish()))
-}
-
 fn Shop.default_days(self) -> Int {
   days = @get("/plan").int_at("days")
   expect @get("/forecast").int_at("days") == days
@@ -554,11 +516,11 @@ fn Shop.default_days(self) -> Int {
 
 test "a slow regrind only lengthens the default horizon while an active job could use the cutter" {
   with_server(() => {
-    acme = shop_taking(11)
-    acme.set_rate(100)
-    for id in [offer("drill", 12, 60), offer("end mill", 20, 60)] {
-      _ = created(acme.deliver(id, 1))
-    }
+    acme = stocked_shop(11, cutters: 0, regrind_days: 2)
+    acme.set_rate(1, 100)
+    drill = created(offer_product("D12", 12, 10, regrind_days: 60, family: "drill"))
+    large_mill = created(offer_product("EM20", 20, 18, regrind_days: 60))
+    for id in [drill, large_mill] { _ = created(acme.deliver(id, 1)) }
 
     expect acme.default_days() == 7
     advice = acme.get("/plan")
@@ -575,8 +537,7 @@ test "a slow regrind only lengthens the default horizon while an active job coul
 
 test "for the default horizon, a cutter has the size that the forecast counts it at" {
   with_server(() => {
-    acme = shop_taking(11.9)
-    _ = created(acme.deliver(1, 1))
+    acme = stocked_shop(11.9, cutters: 1, regrind_days: 2)
     expect acme.default_days() == 9
     expect acme.issue(1, 1).status() == 200 and acme.default_days() == 9
     expect acme.take_back(1).status() == 200 and acme.default_days() == 7
