@@ -1,11 +1,10 @@
 import ../samples { away, in_use, march, sharp, slotting, workshop, worn }
 import ./generated { Mixed, Prospect, date_of }
+import ./shorthand { levels }
 
 fn Pool.counts(self) -> Text {
   "{@diameter_mm}: {@sharp} sharp, {@in_use} in use, {@away} away, {@worn} worn, {@usable} usable"
 }
-
-fn Pool.levels(self) -> List<(Int, Int)> { @shelf.map(level => (Int(level.on.day), level.cutters)) }
 
 test "a size's pool includes the cutters that will come back at that size" {
   job = slotting(1, 11.8, 12)
@@ -25,9 +24,9 @@ test "a size's pool includes the cutters that will come back at that size" {
 }
 
 test "the shelf falls as a job takes cutters, and rises as they come back" {
-  job = slotting(1, 11.8, 12, parts_per_day: 25)  // It takes one on March 1, 5, 9 and 13.
+  job = slotting(1, 11.8, 12, parts_per_day: 25)  // It takes one on days 0, 4, 8 and 12.
   result = forecast(workshop([job], [sharp(1, 11.8), sharp(2, 11.8), away(3, 12, march(7))]))
-  expect result.sizes[0].levels() == [(1, 1), (5, 0), (7, 1), (9, 0)]
+  expect levels(result.sizes[0]) == [(0, 1), (4, 0), (6, 1), (8, 0)]
   expect result.jobs
     == [Coverage { job_id: job.id, cutters_needed: 4, cutters_on_time: 3, runs_out_on: march(13) }]
 }
@@ -36,7 +35,7 @@ test "a cutter that comes back too late doesn't hide a shortage" {
   result =
     forecast(workshop([slotting(1, 11, 12, parts_per_day: 1)], [away(1, 12, march(each(2, 31)))]))
   expect result.jobs[0].runs_out_on == march(1)
-  expect result.sizes[0].levels() == [(1, 0)]
+  expect levels(result.sizes[0]) == [(0, 0)]
 }
 
 test "two jobs that share a size share its shortage" {
