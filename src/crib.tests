@@ -73,3 +73,23 @@ test "a cutter isn't scrapped or rejected for a blank reason, and any other is k
     expect acme.get("{cutter}/history").contains(`"reason":" chipped "`)
   })
 }
+
+test "a return has 0 to a billion parts, and there's no cost per part until some are made" {
+  with_server(() => {
+    acme = stocked_shop(cutters: 1)
+    expect acme.issue(1, 1).status() == 200
+    for (parts, status) in [(-1, 400), (1_000_000_001, 400), (0, 200)] {
+      expect acme.take_back(1, parts: parts).status() == status
+    }
+
+    expect acme.get("/costs").body == `{"purchases":60.00,"regrinds":0.00,"parts":0}`
+  })
+}
+
+test "a reason has up to 500 characters, however many bytes they take" {
+  with_server(() => {
+    acme = stocked_shop()
+    expect acme.scrap(1, "é".repeat(501)).status() == 400
+    expect acme.scrap(1, "é".repeat(500)).status() == 200
+  })
+}

@@ -98,6 +98,23 @@ test "an order holds its place in the quota until it's delivered" {
   })
 }
 
+test "scrapping a cutter or cancelling an order frees just its own place in the quota" {
+  with_server(() => {
+    acme = empty_shop()
+    _ = created(acme.deliver(1, 1))
+    for quantity in List.filled(9, 1000) + [999] { _ = created(acme.order(1, quantity)) }
+    expect refusal(acme.deliver(1, 1)) == "quota"
+
+    expect acme.scrap(1).status() == 200 and acme.deliver(1, 1).status() == 201
+    expect refusal(acme.deliver(1, 1)) == "quota"
+
+    expect acme.cancel(10).int_at("cancelled") == 999
+    expect refusal(acme.order(1, 1000)) == "quota" and acme.order(1, 999).status() == 201
+    expect acme.get("/inventory").body
+      == `{"supplied":2,"in_stock":1,"in_use":0,"away":0,"scrapped":1,"on_order":9999}`
+  })
+}
+
 test "when deliveries and cancellations race, each cutter is delivered or cancelled once" {
   with_server(() => {
     acme = empty_shop(lead_days: 14)

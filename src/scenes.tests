@@ -154,13 +154,14 @@ pub fn Shop.issue(self, cutter_id: Int, job_id: Int) -> Reply {
   @attendant.post("{@path}/cutters/{cutter_id}/issue", body)
 }
 
-pub fn Shop.take_back(self, cutter_id: Int, is_worn: Bool = true) -> Reply {
-  body = json.object().put("parts", 100).put("is_worn", is_worn).finish()
+pub fn Shop.take_back(self, cutter_id: Int, is_worn: Bool = true, parts: Int = 100) -> Reply {
+  body = json.object().put("parts", parts).put("is_worn", is_worn).finish()
   @attendant.post("{@path}/cutters/{cutter_id}/return", body)
 }
 
-pub fn Shop.scrap(self, cutter_id: Int) -> Reply {
-  @attendant.post("{@path}/cutters/{cutter_id}/scrap", `{"reason":"chipped"}`)
+pub fn Shop.scrap(self, cutter_id: Int, reason: Str = "chipped") -> Reply {
+  body = json.object().put("reason", reason).finish()
+  @attendant.post("{@path}/cutters/{cutter_id}/scrap", body)
 }
 
 // Has each of the cutters make 100 parts on a job, and come back worn.

@@ -1,3 +1,4 @@
+import json
 import keys
 import server/scenarios { anonymous }
 import ./scenes { add_person, add_shop, admin, with_server }
@@ -9,6 +10,15 @@ test "a manager adds a workshop, which needs a name" {
     expect admin().post("/workshops", `{"name":"Acme"}`).body == `{"id":1,"name":"Acme"}`
     expect admin().post("/workshops", `{"name":"  "}`).status() == 400
     expect anonymous().post("/workshops", `{"name":"Acme"}`).status() == 401
+  })
+}
+
+test "a name has up to 100 characters, however many bytes they take" {
+  with_server(() => {
+    for (count, status) in [(101, 400), (100, 201)] {
+      body = json.object().put("name", "é".repeat(count)).finish()
+      expect admin().post("/workshops", body).status() == status
+    }
   })
 }
 

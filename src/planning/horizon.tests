@@ -22,7 +22,10 @@ test "a forecast looks a week past the longest regrind, unless it's told otherwi
     expect reply.int_at("sizes.1.away") == 1 and reply.int_at("sizes.1.worn") == 1
     expect reply.json_at("jobs.0") == `{"job_id":1,"cutters_needed":2,"cutters_on_time":2}`
     expect acme.get("/forecast?days=90").text_at("jobs.0.runs_out_on") == "2027-03-21"
-    expect acme.get("/forecast?days=0").status() == 400
+    for query in ["/forecast?days=0", "/forecast?days=91", "/plan?days=91"] {
+      expect acme.get(query).status() == 400
+    }
+
     expect add_shop("Bolt").get("/forecast").body
       == `{"from":"2027-03-01","days":7,"sizes":[],"jobs":[]}`
   })

@@ -97,3 +97,47 @@ test "whichever jobs are stopped or restarted, a plan lists the same cutters for
     }
   })
 }
+
+test "a cutter in use on a stopped job isn't offered to another until it's returned" {
+  with_server(() => {
+    acme = stocked_shop(11, cutters: 1, regrind_days: 5)
+    expect acme.issue(1, 1).status() == 200
+    acme.set_active(1, false)
+    _ = created(acme.add_job(11, 12))
+    before = acme.get("/plan")
+    expect before.int_at("days") == 12
+    expect before.json_at("jobs") == `[{"job_id":2,"cutters_needed":2,"cutters_on_time":2}]`
+    expect before.int_at("purchases.0.quantity") == 2 and before.json_at("cost") == "120.00"
+    for list in ["reassign", "replace", "hold"] { expect before.json_at(list) == "[]" }
+
+    forecast = acme.get("/forecast")
+    expect forecast.int_at("sizes.size") == 1 and forecast.json_at("sizes.0.job_ids") == "[2]"
+    expect forecast.int_at("sizes.0.in_use") == 1 and forecast.int_at("sizes.0.usable") == 1
+
+    expect acme.take_back(1, is_worn: false).status() == 200
+    after = acme.get("/plan")
+    expect after.json_at("reassign")
+      == `[{"cutter_id":1,"diameter_mm":12.000,"from_job_id":1,"to_job_id":2}]`
+    expect after.json_at("issues") == `[{"cutter_id":1,"job_id":2,"on":"2027-03-01"}]`
+    expect after.int_at("purchases.0.quantity") == 1 and after.json_at("cost") == "60.00"
+    expect after.text_at("purchases.0.needed_on") == "2027-03-11"
+  })
+}
+
+test "a cutter whose last job is stopped is held or replaced by the ranges as they are now" {
+  with_server(() => {
+    acme = stocked_shop(11.9, cutters: 1, regrind_days: 2)
+    _ = (created(acme.add_job(11, 11.6)), created(acme.add_job(20, 21)))
+    acme.wear_out([1])
+    for job_id in [1, 2] { acme.set_active(job_id, false) }
+    held = acme.get("/plan")
+    expect held.int_at("days") == 7
+      and held.json_at("hold") == `[{"cutter_id":1,"reason":"no_job"}]`
+
+    expect acme.change_job(2, `{"min_diameter_mm":10,"max_diameter_mm":10.9}`).status() == 200
+    expect acme.get("/plan").json_at("replace") == `[{"cutter_id":1,"reason":"too_small"}]`
+
+    expect acme.change_job(1, `{"min_diameter_mm":11.8}`).status() == 200
+    expect acme.get("/plan").body == held.body
+  })
+}
