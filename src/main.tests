@@ -4,16 +4,16 @@ import json
 import keys
 import time { Date }
 import server/row_ids { Id }
-import server/scenarios { Reply, move_clock }
+import server/scenarios { move_clock }
 import ./jobs { Job, Stint }
 import ./lifecycle { Cutter, State, Step }
 import ./orders { Order }
 import ./planning/forecast
-import ./planning/generated
+import ./planning/model
 import ./planning/outlook { Outlook }
 import ./planning/plan
 import ./products { Product }
-import ./samples { end_mill, march, slotting }
+import ./samples { end_mill, march, mm, slotting }
 import ./scenes { Shop, add_shop, admin, created, offer_product, with_server }
 import ./units { Diameter, Millimeters, Money, Price }
 
@@ -136,12 +136,12 @@ fn Books.change_rate(edit self, maker: Maker, index: Either, fives: Several) {
 fn Books.change_range(edit self, index: Either, smallest: Several?, largest: Several?) {
   var job = copy @jobs[index], changes = json.object()
   if smallest is some(tenths) {
-    job.min_diameter_mm = generated.mm(112 + tenths)
+    job.min_diameter_mm = mm(112 + tenths)
     changes = changes.put("min_diameter_mm", job.min_diameter_mm)
   }
 
   if largest is some(tenths) {
-    job.max_diameter_mm = generated.mm(112 + tenths)
+    job.max_diameter_mm = mm(112 + tenths)
     changes = changes.put("max_diameter_mm", job.max_diameter_mm)
   }
 
@@ -243,7 +243,7 @@ fn Books.compare(self, maker: Maker) {
     stints: @stints.group_by(stint => stint.job_id),
   }
 
-  expected.days = generated.default_horizon(expected)
+  expected.days = model.default_horizon(expected)
   expect @shop.get("/forecast").body == json.encode(forecast.forecast(expected))
   expect @shop.get("/plan").body == json.encode(plan.plan(expected))
 }

@@ -7,9 +7,18 @@ import ./orders { Order }
 import ./planning/outlook { Days, Outlook }
 import ./products { Product }
 import ./stock { Quantity }
-import ./units { Diameter, Price }
+import ./units { Diameter, Millimeters, Price }
 
 pub fn march(day: Int) -> Date { Date.of(2027, 3, day) else panic("March has that day") }
+
+// A sample workshop's day 0 is March 1.
+pub fn date_of(day: Int) -> Date { march(1).plus_days(day) else panic("it's in 2027") }
+
+pub fn day_of(date: Date) -> Int { time.days_between(march(1), date) }
+
+pub fn mm(tenths: Int) -> Diameter {
+  Diameter.of(Millimeters.units(100 * tenths)) else panic("it's 0.1 to 1000")
+}
 
 // An end mill that can lose 1 mm in all. A regrind takes 0.2 mm and 7 days, and costs 15.
 pub fn end_mill(id: Int = 1, diameter: Diameter = 12, price: Price = 60) -> Product {

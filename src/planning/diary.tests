@@ -1,8 +1,8 @@
 // A plain model of one job's days, to judge the server's estimate of its cutters in use by.
 import json
 import server/scenarios { move_clock }
+import ../samples { date_of }
 import ../scenes { Shop }
-import ./generated { date_of }
 
 type Rate = Int where 1 <= it <= 20
 type Life = Int where 20 <= it <= 100

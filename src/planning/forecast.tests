@@ -1,5 +1,6 @@
-import ../samples { away, in_use, march, sharp, slotting, workshop, worn }
-import ./generated { Mixed, Prospect, date_of }
+import ../samples { away, date_of, in_use, march, sharp, slotting, workshop, worn }
+import ./generator { Mixed }
+import ./model { Prospect }
 import ./shorthand { levels }
 
 fn Pool.counts(self) -> Text {
@@ -54,7 +55,7 @@ test "any forecast counts each cutter once, in the pool of the size that it will
   mixed: Mixed,
 ) {
   outlook = each(mixed.outlook(), mixed.crowded())
-  (sizes, prospects) = (forecast(outlook).sizes, generated.prospects(outlook))
+  (sizes, prospects) = (forecast(outlook).sizes, model.prospects(outlook))
   working = outlook.cutters.filter(cutter => cutter.state == :in_use)
   expect sizes.sum(pool => pool.sharp + pool.in_use + pool.away + pool.worn + pool.on_order)
     == prospects.size + working.size
@@ -73,7 +74,7 @@ test "any forecast counts each cutter once, in the pool of the size that it will
     expect pool.in_use == members.count(cutter => cutter.state == :in_use)
     expect pool.away == members.count(cutter => cutter.state == :away)
 
-    takers = outlook.jobs.filter(job => generated.takes(job, pool.family, pool.diameter_mm))
+    takers = outlook.jobs.filter(job => model.takes(job, pool.family, pool.diameter_mm))
     expect pool.job_ids == takers.map(job => job.id)
     expect pool.usable == if takers.is_empty() { 0 } else { members.size - pool.worn }
   }
@@ -88,7 +89,7 @@ test "any shelf holds the cutters that have come and not yet gone, so it's never
   mixed: Mixed,
 ) {
   outlook = each(mixed.outlook(), mixed.crowded())
-  coming = generated.prospects(outlook).filter(prospect => not prospect.needs_sending())
+  coming = model.prospects(outlook).filter(prospect => not prospect.needs_sending())
 
   // Several ways to share them out may be equally good, so this takes the code's choice.
   allotments = allotments_in(outlook)
@@ -99,14 +100,14 @@ test "any shelf holds the cutters that have come and not yet gone, so it's never
       .filter(allotment => allotment.job.id == job.id)
       .sorted_by(allotment => (allotment.supply.ready_day, allotment.day))
     given = own.filter_map(it => match it.supply.source {
-      :order(order) => generated.prospect_on(outlook, order)
-      else => generated.prospect_of(outlook, try it.supply.cutter())
+      :order(order) => model.prospect_on(outlook, order)
+      else => model.prospect_of(outlook, try it.supply.cutter())
     })
 
     days = if result.jobs[index].runs_out_on is none {
       own.map(allotment => Int(allotment.day))
     } else {
-      generated.days_in_turn(outlook, job, given.map(prospect => prospect.day))
+      model.days_in_turn(outlook, job, given.map(prospect => prospect.day))
     }
 
     for turn, prospect in given { issued.push((prospect, days[turn])) }
@@ -127,13 +128,13 @@ test "any shelf holds the cutters that have come and not yet gone, so it's never
 test "any forecast shows just the shortages that no way of sharing would avoid" (mixed: Mixed) {
   outlook = each(mixed.outlook(), mixed.crowded())
   result = forecast(outlook)
-  coming = generated.prospects(outlook).filter(prospect => not prospect.needs_sending())
-  unmet = generated.best_by_trial(outlook, coming, may_buy: false).unmet
+  coming = model.prospects(outlook).filter(prospect => not prospect.needs_sending())
+  unmet = model.best_by_trial(outlook, coming, may_buy: false).unmet
   expect result.jobs.sum(job => job.cutters_needed - job.cutters_on_time) == unmet.size
   expect result.jobs.filter_map(job => job.runs_out_on).min()
     == unmet.first().map(day => date_of(day))
   for index, job in outlook.jobs {
-    (coverage, days) = (result.jobs[index], generated.days_of_need(outlook, job))
+    (coverage, days) = (result.jobs[index], model.days_of_need(outlook, job))
     expect coverage.job_id == job.id and coverage.cutters_needed == days.size
     if coverage.runs_out_on is some(date) {
       expect days[..=coverage.cutters_on_time].any(day => date_of(day) == date)
@@ -148,9 +149,9 @@ test "no forecast keeps a job waiting for longer than the other needs make it" (
   allotments = allotments_in(outlook)
   days = outlook.jobs.map(job => {
     own = allotments.filter(allotment => allotment.job.id == job.id)
-    generated.days_in_turn(outlook, job, own.map(it => Int(it.supply.ready_day)).sorted())
+    model.days_in_turn(outlook, job, own.map(it => Int(it.supply.ready_day)).sorted())
   })
 
-  coming = generated.prospects(outlook).filter(prospect => not prospect.needs_sending())
-  expect not generated.could_be_sooner(outlook, coming, may_buy: false, days)
+  coming = model.prospects(outlook).filter(prospect => not prospect.needs_sending())
+  expect not model.could_be_sooner(outlook, coming, may_buy: false, days)
 }

@@ -1,10 +1,10 @@
 // What a plan buys when new cutters take time to come, and what waiting for them is worth.
 import ../jobs { Job, Parts }
 import ../products { LeadDays, Product }
-import ../samples { end_mill, in_use, order, sharp, slotting, workshop, worn }
+import ../samples { date_of, end_mill, in_use, order, sharp, slotting, workshop, worn }
 import ../units { Diameter, Price }
 import ./forecast { forecast }
-import ./generated { after_following, date_of }
+import ./model { after_following }
 import ./plan { plan }
 import ./shorthand {
   drawn, forecast_for, issued, levels, mill, other_mill, schedule, shopping, summaries, summary,

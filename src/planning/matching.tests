@@ -1,4 +1,4 @@
-import ./generated { Outcome }
+import ./model { Outcome }
 
 test "a cutter moves over to make room for one that suits fewer jobs" {
   shares = share_out([Offer { jobs: [0, 1] }, Offer { jobs: [0] }], [[1], [1]])

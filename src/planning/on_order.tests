@@ -1,7 +1,6 @@
 // What forecasts and plans make of cutters that are on order.
-import ../samples { order, sharp, workshop, worn }
+import ../samples { date_of, order, sharp, workshop, worn }
 import ./forecast { forecast }
-import ./generated { date_of }
 import ./plan { plan }
 import ./shorthand { drawn, forecast_for, fussy, issued, levels, mill, schedule, summary, tolerant }
 

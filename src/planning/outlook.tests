@@ -1,5 +1,6 @@
-import ../samples { away, end_mill, in_use, march, sharp, slotting, workshop, worn }
-import ./generated { Mixed, Outcome, date_of }
+import ../samples { away, date_of, in_use, march, sharp, slotting, workshop, worn }
+import ./generator { Mixed }
+import ./model { Outcome }
 
 test "a job takes a cutter on each day that the last one runs out" {
   (slow, fast) = (slotting(1, 11, 12, parts_per_day: 40), slotting(2, 11, 12, parts_per_day: 250))
@@ -78,7 +79,7 @@ test "the cutter in stock goes to the job whose new ones would cost more" {
 test "any job needs what it would take if it were run a day at a time" (mixed: Mixed) {
   outlook = mixed.outlook()
   for job in outlook.jobs {
-    days = generated.days_of_need(outlook, job)
+    days = model.days_of_need(outlook, job)
     expect outlook.needs_of(job)
       == List.filled_by(outlook.days, day => Size(days.count(it => it == day)))
   }
@@ -98,22 +99,22 @@ test "any workshop meets all the needs that it could, goes short latest, and the
   for job in outlook.jobs {
     own = allotments.filter(allotment => allotment.job.id == job.id)
     arrivals = own.flat_map(it => List.filled(it.count, Int(it.supply.ready_day))).sorted()
-    unmet.append(generated.days_unmet(generated.days_of_need(outlook, job), arrivals))
-    days.push(generated.days_in_turn(outlook, job, arrivals))
+    unmet.append(model.days_unmet(model.days_of_need(outlook, job), arrivals))
+    days.push(model.days_in_turn(outlook, job, arrivals))
   }
 
-  prospects = generated.prospects(outlook)
-  expect unmet.sorted() == generated.best_by_trial(outlook, prospects, may_buy).unmet
+  prospects = model.prospects(outlook)
+  expect unmet.sorted() == model.best_by_trial(outlook, prospects, may_buy).unmet
   expect outlook.coverage(allotments).sum(job => job.cutters_needed - job.cutters_on_time)
     == unmet.size
   cost = allotments.sum(allotment => {
     product = allotment.supply.product
     allotment.count * match allotment.supply.source {
       :shelf(_) | :grinder(_) | :order(_) => 0
-      :regrind(_) => generated.share_of(product.regrind_price, 1)
-      :purchase(_) => generated.cost_per_use(allotment.job, product)
+      :regrind(_) => model.share_of(product.regrind_price, 1)
+      :purchase(_) => model.cost_per_use(allotment.job, product)
     }
   })
 
-  expect generated.best_for(outlook, prospects, may_buy, days) == Outcome { unmet: [], cost }
+  expect model.best_for(outlook, prospects, may_buy, days) == Outcome { unmet: [], cost }
 }

@@ -1,10 +1,9 @@
 import ../jobs { Job }
 import ../lifecycle { Cutter, Step }
 import ../products { Product }
-import ../samples { away, end_mill, march, sharp, slotting, workshop, worn }
-import ./generated {
-  Mixed, Outcome, Prospect, cutter_with, date_of, day_of, job_with, prospect_of, share_of,
-}
+import ../samples { away, date_of, day_of, end_mill, march, sharp, slotting, workshop, worn }
+import ./generator { Mixed }
+import ./model { Outcome, Prospect, cutter_with, job_with, prospect_of, share_of }
 
 fn Plan.reground(self) -> List<Int> {
   @regrind_batches.flat_map(batch => batch.cutters.map(line => line.cutter_id)).sorted()
@@ -257,7 +256,7 @@ test "any plan can be carried out, on the days that it says" (mixed: Mixed) {
 // Returns the day on which each cutter that's ordered or bought for the job can be there.
 fn Plan.new_arrivals(self, outlook: Outlook, job: Job) -> List<Int> {
   ordered = @from_orders.filter(line => line.job_id == job.id).flat_map(line => {
-    prospect = generated.prospect_on(outlook, generated.order_with(outlook, line.order_id))
+    prospect = model.prospect_on(outlook, model.order_with(outlook, line.order_id))
     expect prospect.suits(job)
     List.filled(line.quantity, prospect.day)
   })
@@ -283,7 +282,7 @@ fn Plan.unused(self, outlook: Outlook) -> List<Prospect> {
   own.filter_map(cutter => prospect_of(outlook, cutter)) + outlook.orders.flat_map(order => {
     drawn = @from_orders.filter(line => line.order_id == order.id).sum(line => line.quantity)
     expect drawn <= order.outstanding
-    List.filled(order.outstanding - drawn, generated.prospect_on(outlook, order))
+    List.filled(order.outstanding - drawn, model.prospect_on(outlook, order))
   })
 }
 
@@ -294,12 +293,12 @@ test "a job runs out on the first day that too few of its cutters can be there, 
   result = plan(outlook)
   expect result.jobs.map(coverage => coverage.job_id) == outlook.jobs.map(job => job.id)
   for index, job in outlook.jobs {
-    (needs, arrivals) = (generated.days_of_need(outlook, job), result.arrivals(outlook, job))
+    (needs, arrivals) = (model.days_of_need(outlook, job), result.arrivals(outlook, job))
     expect arrivals.size <= needs.size and result.jobs[index].cutters_needed == needs.size
     short_on =
       needs.first_where(day => arrivals.count(it => it <= day) < needs.count(it => it <= day))
     expect result.jobs[index].runs_out_on == short_on.map(day => date_of(day))
-    if generated.products_for(outlook, job).map(product => product.lead_days).min() is some(wait) {
+    if model.products_for(outlook, job).map(product => product.lead_days).min() is some(wait) {
       expect arrivals.size == needs.size
       expect result.jobs[index].cutters_on_time >= needs.count(day => day >= wait)
     } else {
@@ -316,7 +315,7 @@ test "a job that doesn't run out gets a cutter on just the days it needs one" (m
     if coverage.runs_out_on is not none { continue }
     expect coverage.cutters_on_time == coverage.cutters_needed
 
-    var left = generated.days_of_need(outlook, job)
+    var left = model.days_of_need(outlook, job)
     for issue in result.issues.filter(line => line.job_id == job.id) {
       left.remove(left.find(day_of(issue.on)) else panic("it needs none on {issue.on}"))
     }
@@ -354,9 +353,9 @@ test "no job waits for a cutter while a new one, or one that's left unused, coul
   for job in outlook.jobs {
     arrivals = result.arrivals(outlook, job)
     others = unused.filter(prospect => prospect.suits(job)).map(prospect => prospect.day)
-      + generated.products_for(outlook, job).map(product => Int(product.lead_days))
+      + model.products_for(outlook, job).map(product => Int(product.lead_days))
     soonest = others.min() else continue
-    for turn, need in generated.days_of_need(outlook, job) {
+    for turn, need in model.days_of_need(outlook, job) {
       expect turn < arrivals.size and arrivals[turn] <= max(need, soonest)
     }
   }
@@ -366,7 +365,7 @@ test "no job stands idle while a cutter that it's been given is on the shelf" (m
   outlook = with_or_without_offers(mixed)
   result = plan(outlook)
   for job in outlook.jobs {
-    (needs, new) = (generated.days_of_need(outlook, job), result.new_arrivals(outlook, job))
+    (needs, new) = (model.days_of_need(outlook, job), result.new_arrivals(outlook, job))
     own = result.issues.filter(issue => issue.job_id == job.id)
     for day in 0..outlook.days {
       had = own.count(issue => issue.on <= date_of(day)) + new.count(it => it <= day)
@@ -380,7 +379,7 @@ test "no job stands idle while a cutter that it's been given is on the shelf" (m
 
 // Returns the needs that the cutters which come on `day` are taken for, by a job that runs out.
 fn Plan.turns_on(self, outlook: Outlook, job: Job, day: Int) -> List<Int> {
-  (needs, arrivals) = (generated.days_of_need(outlook, job), @arrivals(outlook, job))
+  (needs, arrivals) = (model.days_of_need(outlook, job), @arrivals(outlook, job))
   needs[arrivals.count(it => it < day)..arrivals.count(it => it <= day)]
 }
 
@@ -427,15 +426,15 @@ test "any plan's costs follow from the catalog, and it buys the cheapest that's 
     parts = job.parts_per_cutter * line.quantity
     expect (line.cost, line.parts, line.cost_per_part.units) == (cost, parts, share_of(cost, parts))
 
-    (life_cost, lives) = generated.whole_life(job, product)
+    (life_cost, lives) = model.whole_life(job, product)
     expect line.lifetime_cost_per_part.units == share_of(life_cost, lives * job.parts_per_cutter)
-    choices = generated.products_for(outlook, job)
+    choices = model.products_for(outlook, job)
     expect choices.has(product)
     for other in choices.filter(
       it => date_of(it.lead_days) <= max(line.arrives_on, line.needed_on)
     ) {
-      expect (generated.cost_per_use(job, product), product.price, product.lead_days)
-        <= (generated.cost_per_use(job, other), other.price, other.lead_days)
+      expect (model.cost_per_use(job, product), product.price, product.lead_days)
+        <= (model.cost_per_use(job, other), other.price, other.lead_days)
     }
 
     expect result.purchases.count(it => it.job_id == job.id and it.product_id == product.id) == 1
@@ -460,20 +459,20 @@ test "once a plan's batches are sent and its purchases ordered, it buys nothing 
   }
 
   result = plan(outlook)
-  again = plan(generated.after_following(outlook, result))
+  again = plan(model.after_following(outlook, result))
   expect again.purchases.is_empty() and again.regrind_batches.is_empty()
   expect again.jobs == result.jobs
 }
 
 // Returns the day on which each job gets each of its cutters, for its needs in order.
 fn Plan.days_served(self, outlook: Outlook) -> List<List<Int>> {
-  outlook.jobs.map(job => generated.days_in_turn(outlook, job, @arrivals(outlook, job)))
+  outlook.jobs.map(job => model.days_in_turn(outlook, job, @arrivals(outlook, job)))
 }
 
 test "no other plan gets a job a cutter sooner, unless some need then waits longer" (mixed: Mixed) {
   outlook = each(mixed.outlook(), mixed.crowded())
   days = plan(outlook).days_served(outlook)
-  expect not generated.could_be_sooner(outlook, generated.prospects(outlook), may_buy: true, days)
+  expect not model.could_be_sooner(outlook, model.prospects(outlook), may_buy: true, days)
 }
 
 test "no other plan gets every job its cutters as early, and spends less" (mixed: Mixed) {
@@ -482,11 +481,11 @@ test "no other plan gets every job its cutters as early, and spends less" (mixed
   cost = result.regrind_batches.sum(batch => share_of(batch.cost, 1))
     + result.purchases.sum(line => {
       job = job_with(outlook, line.job_id)
-      line.quantity * generated.cost_per_use(job, outlook.products[line.product_id])
+      line.quantity * model.cost_per_use(job, outlook.products[line.product_id])
     })
 
   days = result.days_served(outlook)
-  expect generated.best_for(outlook, generated.prospects(outlook), may_buy: true, days)
+  expect model.best_for(outlook, model.prospects(outlook), may_buy: true, days)
     == Outcome { unmet: [], cost }
 }
 
@@ -495,12 +494,12 @@ test "no need that could be met on time is missed, whatever another would gain" 
   result = plan(outlook)
   var unmet = List<Int>()
   for index, job in outlook.jobs {
-    left = generated.days_unmet(generated.days_of_need(outlook, job), result.arrivals(outlook, job))
+    left = model.days_unmet(model.days_of_need(outlook, job), result.arrivals(outlook, job))
     coverage = result.jobs[index]
     expect coverage.cutters_needed - coverage.cutters_on_time == left.size
     unmet.append(left)
   }
 
   expect unmet.sorted()
-    == generated.best_by_trial(outlook, generated.prospects(outlook), may_buy: true).unmet
+    == model.best_by_trial(outlook, model.prospects(outlook), may_buy: true).unmet
 }

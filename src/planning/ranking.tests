@@ -2,9 +2,8 @@
 import keys
 import server/scenarios
 import ../products { Product }
-import ../samples { away, end_mill, order, sharp, slotting, workshop, worn }
+import ../samples { away, date_of, end_mill, order, sharp, slotting, workshop, worn }
 import ../scenes { created, offer_product, set_terms, stocked_shop, with_server }
-import ./generated { date_of }
 import ./outlook { Outlook }
 import ./plan { plan }
 import ./shorthand { drawn, issued, mill, other_mill, schedule, shopping, tolerant }

@@ -2,7 +2,8 @@
 import keys
 import server/scenarios { move_clock }
 import ../scenes { add_shop, admin, created, offer_product, set_terms, stocked_shop, with_server }
-import ./generated { Mixed }
+import ./generator { Mixed }
+import ./model
 
 with scenarios, Keys, keys.KeyChecks = scenes.fake_keys()
 
@@ -138,7 +139,7 @@ test "cutters and orders that no active job could use change nothing that any pl
 
   // The server never lets an active job have a cutter in use that doesn't fit it, but a draw may.
   outlook.cutters = outlook.cutters.filter(cutter => {
-    generated.could_ever_use(outlook, outlook.jobs, cutter)
+    model.could_ever_use(outlook, outlook.jobs, cutter)
       or cutter.state == :in_use
         and outlook.jobs.any(job => job.is_active and job.id == cutter.job_id)
   })
@@ -146,7 +147,7 @@ test "cutters and orders that no active job could use change nothing that any pl
   outlook.orders = outlook.orders.filter(order => {
     size = outlook.products[order.product_id].diameter_mm
     new = Cutter { id: 0, product_id: order.product_id, diameter_mm: size }
-    generated.could_ever_use(outlook, outlook.jobs, new)
+    model.could_ever_use(outlook, outlook.jobs, new)
   })
 
   expect plan.plan(horizon.applied_to(outlook)).purchases == bought
@@ -156,5 +157,5 @@ test "any default horizon is a week more than the longest wait that an active jo
   mixed: Mixed,
 ) {
   outlook = mixed.outlook()
-  expect default_days(outlook) == generated.default_horizon(outlook)
+  expect default_days(outlook) == model.default_horizon(outlook)
 }

@@ -1,8 +1,7 @@
 // When jobs run out, and what a forecast and a plan each say of the same workshop.
 import ../products { Product }
-import ../samples { away, sharp, workshop, worn }
+import ../samples { away, date_of, sharp, workshop, worn }
 import ./forecast { forecast }
-import ./generated { date_of }
 import ./outlook { Outlook }
 import ./plan { plan }
 import ./shorthand { forecast_for, fussy, issued, levels, mill, schedule, summaries, tolerant }

@@ -1,4 +1,4 @@
-import ./generated
+import ./model
 
 // Returns the day on which each job gets each of its cutters, if it needs them on the days in
 // `wanted`.
@@ -65,10 +65,7 @@ fn days_met(arrivals: [List<Int>], wanted: [List<Int>]) -> List<Int> {
 
 // Returns the days of the needs that those cutters can't meet on time, in order.
 fn days_unmet(arrivals: [List<Int>], wanted: [List<Int>]) -> List<Int> {
-  List
-    .filled_by(wanted.size, job => generated.days_unmet(wanted[job], arrivals[job]))
-    .join([])
-    .sorted()
+  List.filled_by(wanted.size, job => model.days_unmet(wanted[job], arrivals[job])).join([]).sorted()
 }
 
 test "the days can be kept, and no way meets more on time, goes short later or is sooner" (

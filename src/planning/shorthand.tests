@@ -2,10 +2,9 @@
 import ../jobs { Job }
 import ../lifecycle { Cutter }
 import ../products { LeadDays, Product }
-import ../samples { end_mill, in_use, slotting }
+import ../samples { date_of, day_of, end_mill, in_use, slotting }
 import ../units { Price }
 import ./forecast { Pool, forecast }
-import ./generated { date_of, day_of }
 import ./outlook { Coverage, Days, Outlook }
 import ./plan { Plan }
 

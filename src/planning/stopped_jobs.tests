@@ -1,9 +1,9 @@
 // What forecasts and plans make of a job that's stopped.
 import keys
 import server/scenarios
+import ../samples { mm }
 import ../scenes { Shop, add_person, admin, created, stocked_shop, with_server }
 import ../units { Millimeters }
-import ./generated { mm }
 
 with scenarios, Keys, keys.KeyChecks = scenes.fake_keys()
 

@@ -1,5 +1,6 @@
-import ../samples { away, march, sharp, slotting, workshop, worn }
-import ./generated { Mixed, mm }
+import ../samples { away, march, mm, sharp, slotting, workshop, worn }
+import ./generator { Mixed }
+import ./model
 import ./plan
 
 // Returns what the plan says to do with a cutter that the first job had last.
@@ -53,7 +54,7 @@ fn all_restarted(outlook: Outlook) -> List<Job> {
 test "no plan scraps a cutter that any job, active or stopped, could still use" (mixed: Mixed) {
   outlook = mixed.outlook()
   for line in plan.plan(outlook).replace {
-    cutter = generated.cutter_with(outlook, line.cutter_id)
+    cutter = model.cutter_with(outlook, line.cutter_id)
     product = outlook.products[cutter.product_id]
     jobs = all_restarted(outlook)
 
@@ -61,7 +62,7 @@ test "no plan scraps a cutter that any job, active or stopped, could still use" 
     var size = cutter.diameter_mm
       - if cutter.is_worn { product.loss_mm } else { units.Millimeters(0) }
     while size >= product.min_diameter_mm {
-      expect not jobs.any(job => generated.takes(job, product.family, size))
+      expect not jobs.any(job => model.takes(job, product.family, size))
       size -= product.loss_mm
     }
   }
@@ -69,11 +70,11 @@ test "no plan scraps a cutter that any job, active or stopped, could still use" 
 
 // Returns the advice that NOTES.md gives for a cutter, as a list of one or none.
 fn advice_by_the_rules(outlook: Outlook, cutter: Cutter, is_in_plan: Bool) -> List<Text> {
-  prospect = generated.prospect_of(outlook, cutter) else {
+  prospect = model.prospect_of(outlook, cutter) else {
     return if cutter.state == :in_stock { ["used_up"] } else { [] }
   }
 
-  last_job = cutter.job_id.map(id => generated.job_with(outlook, id))
+  last_job = cutter.job_id.map(id => model.job_with(outlook, id))
   if outlook.jobs.any(job => prospect.suits(job)) {
     if prospect.needs_sending() and not is_in_plan { return ["not_needed"] }
     return if last_job is some(job) and not prospect.suits(job) { ["reassign"] } else { [] }
@@ -81,7 +82,7 @@ fn advice_by_the_rules(outlook: Outlook, cutter: Cutter, is_in_plan: Bool) -> Li
 
   if cutter.state == :away { return [] }
   has_shrunk = last_job is some(job) and prospect.size < job.min_diameter_mm
-  is_wanted = generated.could_ever_use(outlook, all_restarted(outlook), cutter)
+  is_wanted = model.could_ever_use(outlook, all_restarted(outlook), cutter)
   if has_shrunk and not is_wanted { ["too_small"] } else { ["no_job"] }
 }
 
@@ -117,9 +118,9 @@ fn check_advice(outlook: Outlook) {
     expect advice == advice_by_the_rules(outlook, cutter, issue is not none)
 
     for move in moves {
-      prospect = generated.prospect_of(outlook, cutter) else panic("it has no use left")
+      prospect = model.prospect_of(outlook, cutter) else panic("it has no use left")
       expect move.from_job_id == cutter.job_id and move.diameter_mm == prospect.size
-      expect prospect.suits(generated.job_with(outlook, move.to_job_id))
+      expect prospect.suits(model.job_with(outlook, move.to_job_id))
       expect issue is none or issue?.job_id == move.to_job_id
     }
   }
