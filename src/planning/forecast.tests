@@ -54,7 +54,7 @@ fn Pool.holds(self, prospect: Prospect) -> Bool {
 test "any forecast counts each cutter once, in the pool of the size that it will have" (
   mixed: Mixed,
 ) {
-  outlook = each(mixed.outlook(), mixed.crowded())
+  outlook = mixed.each_outlook()
   (sizes, prospects) = (forecast(outlook).sizes, model.prospects(outlook))
   working = outlook.cutters.filter(cutter => cutter.state == :in_use)
   expect sizes.sum(pool => pool.sharp + pool.in_use + pool.away + pool.worn + pool.on_order)
@@ -88,7 +88,7 @@ fn allotments_in(outlook: Outlook) -> List<Allotment> {
 test "any shelf holds the cutters that have come and not yet gone, so it's never below zero" (
   mixed: Mixed,
 ) {
-  outlook = each(mixed.outlook(), mixed.crowded())
+  outlook = mixed.each_outlook()
   coming = model.prospects(outlook).filter(prospect => not prospect.needs_sending())
 
   // Several ways to share them out may be equally good, so this takes the code's choice.
@@ -126,7 +126,7 @@ test "any shelf holds the cutters that have come and not yet gone, so it's never
 }
 
 test "any forecast shows just the shortages that no way of sharing would avoid" (mixed: Mixed) {
-  outlook = each(mixed.outlook(), mixed.crowded())
+  outlook = mixed.each_outlook()
   result = forecast(outlook)
   coming = model.prospects(outlook).filter(prospect => not prospect.needs_sending())
   unmet = model.best_by_trial(outlook, coming, may_buy: false).unmet
@@ -145,7 +145,7 @@ test "any forecast shows just the shortages that no way of sharing would avoid" 
 }
 
 test "no forecast keeps a job waiting for longer than the other needs make it" (mixed: Mixed) {
-  outlook = each(mixed.outlook(), mixed.crowded())
+  outlook = mixed.each_outlook()
   allotments = allotments_in(outlook)
   days = outlook.jobs.map(job => {
     own = allotments.filter(allotment => allotment.job.id == job.id)

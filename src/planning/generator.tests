@@ -35,6 +35,7 @@ data SmallProduct {
 data SmallJob {
   family: Few,
   largest: Few,
+  lowered_by: Tenths,  // only when the jobs are spread out
   range: Tenths,
   parts_per_day: Rate,
   life: Few,
@@ -79,13 +80,14 @@ fn SmallProduct.build(self, id: Int) -> Product {
   }
 }
 
-fn SmallJob.build(self, id: Int) -> Job {
+fn SmallJob.build(self, id: Int, is_spread_out: Bool) -> Job {
+  largest = if is_spread_out { @lowered_by } else { @largest }
   Job {
     id: Id(id),
     name: "job {id}",
     family: families[@family],
-    min_diameter_mm: mm(120 - @largest - @range),
-    max_diameter_mm: mm(120 - @largest),
+    min_diameter_mm: mm(120 - largest - @range),
+    max_diameter_mm: mm(120 - largest),
     parts_per_day: @parts_per_day,
     parts_per_cutter: 40 + 60 * @life,
     is_active: @work != 1,
@@ -135,10 +137,13 @@ fn SmallOrder.build(self, id: Int, products: [Product]) -> Order {
   }
 }
 
-// No id is also a position or another kind's id, so a mix-up shows.
-pub fn Mixed.outlook(self) -> Outlook {
+// Has the test run on each of the three workshops that the draw can make.
+pub fn Mixed.each_outlook(self) -> Outlook { each(@outlook(), @crowded(), @spread_out()) }
+
+// The workshop as it was drawn. No id is also a position or another kind's id, so a mix-up shows.
+pub fn Mixed.outlook(self, is_spread_out: Bool = false) -> Outlook {
   products = List.filled_by(@products.size, index => @products[index].build(100 + index))
-  jobs = List.filled_by(@jobs.size, index => @jobs[index].build(200 + index))
+  jobs = List.filled_by(@jobs.size, index => @jobs[index].build(200 + index, is_spread_out))
   cutters =
     List.filled_by(@cutters.size, index => @cutters[index].build(300 + index, products, jobs))
   var orders = List<Order>()
@@ -153,7 +158,7 @@ pub fn Mixed.outlook(self) -> Outlook {
 
 // The same draw, squeezed into one family and a fortnight. Each job needs a few cutters, and they
 // come on many different days, so jobs that have run out often want the same ones.
-pub fn Mixed.crowded(take self) -> Outlook {
+fn Mixed.crowded(take self) -> Outlook {
   for edit product in @products {
     (product.family, product.regrind_days) = (0, 1 + product.regrind_days % 7)
     product.lead_days = 1 + (product.lead_days else 12) % 13
@@ -175,4 +180,23 @@ pub fn Mixed.crowded(take self) -> Outlook {
 
   @days = 14 - @days % 10
   @outlook()
+}
+
+// The same draw, with one product that can be had at once and reground six times, and a fortnight
+// to plan. A job's range may lie anywhere on the way down, so cutters pass from job to job, and
+// most jobs are too small to buy.
+fn Mixed.spread_out(take self) -> Outlook {
+  for index, edit product in @products {
+    (product.family, product.size, product.loss, product.lead_days) = (0, 0, 1, none)
+    (product.regrind_days, product.offer) = (7, if index == 0 { 0 } else { 1 })
+  }
+
+  for edit job in @jobs { job.family = 0 }
+  for edit cutter in @cutters {
+    cutter.product = 0
+    if cutter.place is :away(due_in, _) { cutter.place = :away(due_in % 16, 1) }
+  }
+
+  (@orders, @days) = ([none, none], 14)
+  @outlook(is_spread_out: true)
 }

@@ -1,5 +1,5 @@
 import ../jobs { Job }
-import ../lifecycle { Cutter, Step }
+import ../lifecycle { Step }
 import ../products { Product }
 import ../samples { away, date_of, day_of, end_mill, march, sharp, slotting, workshop, worn }
 import ./generator { Mixed }
@@ -87,90 +87,6 @@ test "the largest rates and prices fit" {
   expect result.bought() == 18_000_000_000 and result.purchases[0].cost_per_part == 100_000
 }
 
-// ## Generated workshops
-// Sizes are in steps of one regrind below 12 mm, so that cutters often sit on the edge of a range.
-
-type Steps = Int where 0 <= it <= 5
-type Rate = Int where 1 <= it <= 120
-type Place = shelf | worn | away | in_use | scrapped
-
-data SmallJob { ends: (Steps, Steps), parts_per_day: Rate, is_active: Bool }
-data SmallCutter { size: Steps, place: Place, days_away: Steps }
-
-fn size_at(steps: Steps) -> Diameter {
-  Diameter.of(units.Millimeters.units(12_000 - 200 * steps)) else panic("it's 11 to 12")
-}
-
-fn small_workshop(small_jobs: [SmallJob], small_cutters: [SmallCutter]) -> Outlook {
-  var jobs = List<Job>(), cutters = List<Cutter>()
-  for id, job in small_jobs {
-    (smallest, largest) =
-      (size_at(max(job.ends.0, job.ends.1)), size_at(min(job.ends.0, job.ends.1)))
-    jobs.push(Job {
-      ..slotting(id, smallest, largest, job.parts_per_day),
-      is_active: job.is_active,
-    })
-  }
-
-  for id, cutter in small_cutters {
-    size = size_at(cutter.size)
-    cutters.push(match cutter.place {
-      :away if cutter.size < 5 => away(id, size, march(1 + 3 * cutter.days_away))
-      :worn | :away => Cutter { ..worn(id, size), job_id: jobs[0].id }
-      :in_use => Cutter {
-        ..sharp(id, size),
-        state: :in_use,
-        job_id: jobs[0].id,
-        issued_on: march(1),
-      }
-      :shelf => sharp(id, size)
-      :scrapped => Cutter { ..sharp(id, size), state: :scrapped }
-    })
-  }
-
-  workshop(jobs, cutters)
-}
-
-test "a plan can be carried out, and counts on no cutter twice" (
-  jobs: [SmallJob; 3],
-  cutters: [SmallCutter; 10],
-) {
-  var outlook = small_workshop(jobs, cutters)
-  result = plan(outlook)
-  for id in result.reground() {
-    outlook.cutters[id] = outlook.cutters[id].after(:send(1, march(8)), end_mill())
-  }
-
-  for replacement in result.replace {
-    edit cutter = outlook.cutters[replacement.cutter_id]
-    cutter = cutter.after(:scrap, end_mill())
-  }
-
-  // A second issue of one cutter would be refused, as would one that doesn't fit.
-  for issue in result.issues {
-    edit cutter = outlook.cutters[issue.cutter_id]
-    if (cutter.due_on, cutter.expected_mm) is (some(due_on), some(size)) {
-      expect issue.on >= due_on
-      cutter = cutter.after(:regrind(size), end_mill())
-    }
-
-    cutter = cutter.after(:issue(outlook.jobs[issue.job_id.value], issue.on), end_mill())
-  }
-
-  // Every regrind is used, and a job that can buy has just what it needs.
-  expect result.reground().all(id => outlook.cutters[id].state == :in_use)
-  for index, job in outlook.jobs {
-    own = result.issues.count(issue => issue.job_id == job.id)
-    bought = result.purchases.filter(line => line.job_id == job.id).sum(line => line.quantity)
-    coverage = result.jobs[index]
-    if job.max_diameter_mm == 12 {
-      expect own + bought == coverage.cutters_needed and coverage.runs_out_on is none
-    } else {
-      expect bought == 0 and coverage.cutters_on_time <= own <= coverage.cutters_needed
-    }
-  }
-}
-
 // Does what each morning's plan says, with grinders who keep to their time and their usual loss.
 test "a job that follows its plans never stops, and gets the most out of its cutters" {
   job = slotting(1, 11.4, 12, each(10, 35, 150))
@@ -212,7 +128,7 @@ test "a job that follows its plans never stops, and gets the most out of its cut
   expect outlook.cutters.size <= uses_in.ceil_div(4) + (job.parts_per_day * 14).ceil_div(100)
 }
 
-// ## Workshops that mix families, terms and horizons
+// ## Generated workshops
 
 fn take_step(edit outlook: Outlook, cutter_id: Int, step: Step) {
   edit cutter = outlook.cutters.first_where(it => it.id == cutter_id) else panic("it's not ours")
@@ -223,8 +139,8 @@ fn arrival(outlook: Outlook, issue: Issue) -> Prospect {
   prospect_of(outlook, cutter_with(outlook, issue.cutter_id)) else panic("it can't be issued")
 }
 
-test "any plan can be carried out, on the days that it says" (mixed: Mixed) {
-  var outlook = each(mixed.outlook(), mixed.crowded())
+test "any plan can be carried out on its days, and counts on no cutter twice" (mixed: Mixed) {
+  var outlook = mixed.each_outlook()
   result = plan(outlook)
   for batch in result.regrind_batches {
     expect batch.back_on == date_of(outlook.products[batch.product_id].regrind_days)
@@ -239,6 +155,8 @@ test "any plan can be carried out, on the days that it says" (mixed: Mixed) {
   }
 
   for line in result.replace { take_step(edit outlook, line.cutter_id, :scrap) }
+
+  // A second issue of one cutter would be refused, as would one that doesn't fit.
   for issue in result.issues {
     cutter = cutter_with(outlook, issue.cutter_id)
     if (cutter.due_on, cutter.expected_mm) is (some(due_on), some(size)) {
@@ -249,6 +167,7 @@ test "any plan can be carried out, on the days that it says" (mixed: Mixed) {
     take_step(edit outlook, cutter.id, :issue(job_with(outlook, issue.job_id), issue.on))
   }
 
+  expect result.reground().all(id => cutter_with(outlook, id).state == :in_use)
   expect result.hold.all(line => cutter_with(outlook, line.cutter_id).state == :in_stock)
   expect result.issues.map(issue => (issue.on, issue.cutter_id)).is_sorted()
 }
@@ -289,17 +208,18 @@ fn Plan.unused(self, outlook: Outlook) -> List<Prospect> {
 test "a job runs out on the first day that too few of its cutters can be there, and gets no extra" (
   mixed: Mixed,
 ) {
-  outlook = each(mixed.outlook(), mixed.crowded())
+  outlook = mixed.each_outlook()
   result = plan(outlook)
   expect result.jobs.map(coverage => coverage.job_id) == outlook.jobs.map(job => job.id)
   for index, job in outlook.jobs {
     (needs, arrivals) = (model.days_of_need(outlook, job), result.arrivals(outlook, job))
-    expect arrivals.size <= needs.size and result.jobs[index].cutters_needed == needs.size
+    expect result.jobs[index].cutters_on_time <= arrivals.size <= needs.size
+    expect result.jobs[index].cutters_needed == needs.size
     short_on =
       needs.first_where(day => arrivals.count(it => it <= day) < needs.count(it => it <= day))
     expect result.jobs[index].runs_out_on == short_on.map(day => date_of(day))
     if model.products_for(outlook, job).map(product => product.lead_days).min() is some(wait) {
-      expect arrivals.size == needs.size
+      expect arrivals.size == needs.size and (wait > 0 or short_on is none)
       expect result.jobs[index].cutters_on_time >= needs.count(day => day >= wait)
     } else {
       expect result.purchases.all(line => line.job_id != job.id)
@@ -308,7 +228,7 @@ test "a job runs out on the first day that too few of its cutters can be there, 
 }
 
 test "a job that doesn't run out gets a cutter on just the days it needs one" (mixed: Mixed) {
-  outlook = each(mixed.outlook(), mixed.crowded())
+  outlook = mixed.each_outlook()
   result = plan(outlook)
   for index, job in outlook.jobs {
     coverage = result.jobs[index]
@@ -336,7 +256,7 @@ test "a job that doesn't run out gets a cutter on just the days it needs one" (m
 
 // Returns the workshop as it was drawn, or with nothing on offer, so that more of its jobs wait.
 fn with_or_without_offers(mixed: Mixed) -> Outlook {
-  var outlook = each(mixed.outlook(), mixed.crowded())
+  var outlook = mixed.each_outlook()
   if each(true, false) {
     for _, edit product in outlook.products { product.is_offered = false }
   }
@@ -384,7 +304,7 @@ fn Plan.turns_on(self, outlook: Outlook, job: Job, day: Int) -> List<Int> {
 }
 
 test "any job that runs out takes its cutters as they come, for its needs in order" (mixed: Mixed) {
-  outlook = each(mixed.outlook(), mixed.crowded())
+  outlook = mixed.each_outlook()
   result = plan(outlook)
   for coverage in result.jobs {
     if coverage.runs_out_on is none { continue }
@@ -408,7 +328,7 @@ test "any job that runs out takes its cutters as they come, for its needs in ord
 test "any plan's costs follow from the catalog, and it buys the cheapest that's as quick" (
   mixed: Mixed,
 ) {
-  outlook = each(mixed.outlook(), mixed.crowded())
+  outlook = mixed.each_outlook()
   result = plan(outlook)
   var total: Money = 0
   for batch in result.regrind_batches {
@@ -448,7 +368,7 @@ test "any plan's costs follow from the catalog, and it buys the cheapest that's 
 test "once a plan's batches are sent and its purchases ordered, it buys nothing more" (
   mixed: Mixed,
 ) {
-  var outlook = each(mixed.outlook(), mixed.crowded())
+  var outlook = mixed.each_outlook()
 
   // Most drawn jobs need a cutter today, so this gives each a quick product, for some a dear one.
   if each(true, false) {
@@ -470,13 +390,13 @@ fn Plan.days_served(self, outlook: Outlook) -> List<List<Int>> {
 }
 
 test "no other plan gets a job a cutter sooner, unless some need then waits longer" (mixed: Mixed) {
-  outlook = each(mixed.outlook(), mixed.crowded())
+  outlook = mixed.each_outlook()
   days = plan(outlook).days_served(outlook)
   expect not model.could_be_sooner(outlook, model.prospects(outlook), may_buy: true, days)
 }
 
 test "no other plan gets every job its cutters as early, and spends less" (mixed: Mixed) {
-  outlook = each(mixed.outlook(), mixed.crowded())
+  outlook = mixed.each_outlook()
   result = plan(outlook)
   cost = result.regrind_batches.sum(batch => share_of(batch.cost, 1))
     + result.purchases.sum(line => {
@@ -490,7 +410,7 @@ test "no other plan gets every job its cutters as early, and spends less" (mixed
 }
 
 test "no need that could be met on time is missed, whatever another would gain" (mixed: Mixed) {
-  outlook = each(mixed.outlook(), mixed.crowded())
+  outlook = mixed.each_outlook()
   result = plan(outlook)
   var unmet = List<Int>()
   for index, job in outlook.jobs {

@@ -133,7 +133,7 @@ test "a new job's plan buys nothing more once its purchases are ordered" {
 test "cutters and orders that no active job could use change nothing that any plan buys" (
   mixed: Mixed,
 ) {
-  var outlook = if each(true, false) { mixed.outlook() } else { mixed.crowded() }
+  var outlook = mixed.each_outlook()
   horizon = Horizon { days: each(none, some(outlook.days)) }
   bought = plan.plan(horizon.applied_to(outlook)).purchases
 
