@@ -237,8 +237,6 @@ fn Books.compare(self, maker: Maker) {
   var expected = Outlook {
     ..samples.workshop(@jobs, @cutters, maker.catalog),
     today: maker.today,
-    jobs: @jobs.filter(job => job.is_active),
-    stopped_jobs: @jobs.filter(job => not job.is_active),
     orders: @orders.filter(order => order.outstanding > 0),
     stints: @stints.group_by(stint => stint.job_id),
   }

@@ -4,7 +4,7 @@ import server/row_ids { Id }
 import ./jobs { Job, Parts }
 import ./lifecycle { Cutter }
 import ./orders { Order }
-import ./planning/outlook { Days, Outlook }
+import ./planning/outlook { ActiveJob, Days, Outlook, StoppedJob }
 import ./products { Product }
 import ./stock { Quantity }
 import ./units { Diameter, Millimeters, Price }
@@ -92,12 +92,11 @@ pub fn workshop(
   Outlook {
     today: march(1),
     days,
-    jobs,
-    stopped_jobs: [],
+    jobs: jobs.filter_map(job => ActiveJob.of(job)),
+    stopped_jobs: Map.of(jobs.filter_map(job => StoppedJob.of(job)), job => (job.id, copy job)),
     cutters,
     orders,
     products: Map.of(products, product => (product.id, copy product)),
-    last_jobs: Map.of(jobs, job => (job.id, copy job)),
     stints: Map(),
   }
 }

@@ -16,8 +16,15 @@ pub fn cutter_with(outlook: Outlook, id: Int) -> Cutter {
   outlook.cutters.first_where(cutter => cutter.id == id) else panic("there's no cutter {id}")
 }
 
+pub fn all_jobs(outlook: Outlook) -> List<Job> {
+  var jobs = List<Job>()
+  for job in outlook.jobs { jobs.push(job) }
+  for _, job in outlook.stopped_jobs { jobs.push(job) }
+  jobs
+}
+
 pub fn job_with(outlook: Outlook, id: Id<Jobs>) -> Job {
-  outlook.jobs.first_where(job => job.id == id) else panic("there's no job {id.value}")
+  all_jobs(outlook).first_where(job => job.id == id) else panic("there's no job {id.value}")
 }
 
 pub fn order_with(outlook: Outlook, id: Int) -> Order {
@@ -98,9 +105,8 @@ fn parts_made_on(outlook: Outlook, job: Job, day: Int) -> Int {
   if has_run { rate } else { 0 }
 }
 
-// Runs the job a day at a time, and returns the day on which it takes each sharp cutter.
+// Runs an active job a day at a time, and returns the day on which it takes each sharp cutter.
 pub fn days_of_need(outlook: Outlook, job: Job) -> List<Int> {
-  if not job.is_active { return [] }
   issue_days = outlook.cutters
     .filter(cutter => cutter.state == :in_use and cutter.job_id == job.id)
     .map(cutter => time.days_between(outlook.today, cutter.issued_on else panic("it's in use")))

@@ -18,16 +18,18 @@ part proofs/outlook
 
 pub type Days = Int where 1 <= it <= 90
 
+pub type ActiveJob = Job where it.is_active
+pub type StoppedJob = Job where not it.is_active
+
 // A workshop at one moment, and how far to look ahead. Today is day 0.
 pub data Outlook {
   today: Date,
   days: Days,
-  jobs: List<Job>,
-  stopped_jobs: List<Job>,  // They only keep cutters from being replaced.
+  jobs: List<ActiveJob>,                    // oldest first
+  stopped_jobs: Map<Id<Jobs>, StoppedJob>,  // They only bear on which cutters are replaced.
   cutters: List<Cutter>,
   orders: List<Order>,                   // those with any outstanding
   products: Map<Id<Products>, Product>,  // of its cutters and orders, and what its jobs could buy
-  last_jobs: Map<Id<Jobs>, Job>,         // those that its cutters name, even if they've stopped
   stints: Map<Id<Jobs>, List<Stint>>,    // oldest first, back to each job's oldest cutter in use
 }
 
@@ -44,6 +46,12 @@ pub fn Outlook.date(self, day: Int) -> Date {
 
 pub fn Outlook.product_of(self, cutter: Cutter) -> read Product {
   @products.get(cutter.product_id) else panic("a cutter's product is loaded with it")
+}
+
+// Returns one of the workshop's jobs, active or stopped.
+pub fn Outlook.job(self, id: Id<Jobs>) -> read Job {
+  if @stopped_jobs.get(id) is some(job) { return job }
+  @jobs.first_where(job => job.id == id) else panic("all of a workshop's jobs are loaded")
 }
 
 // ## Demand
@@ -80,23 +88,20 @@ spec fn cutters_to_make(job: Job, parts: Int) -> Int {
 
 // The fewest sharp cutters that keep `job` going to the horizon.
 pub spec fn Outlook.cutters_needed(self, job: Job) -> Int {
-  parts_left = @stock_today(job)
-  if job.is_active { cutters_to_make(job, @days * job.parts_per_day - parts_left) } else { 0 }
+  cutters_to_make(job, @days * job.parts_per_day - @stock_today(job))
 }
 
 // How many more it takes to keep going to the end of `day` than to its start.
 spec fn Outlook.needed_on(self, job: Job, day: Int) -> Int {
-  if not job.is_active { return 0 }
   cutters_to_make(job, (day + 1) * job.parts_per_day - @stock_today(job))
     - cutters_to_make(job, day * job.parts_per_day - @stock_today(job))
 }
 
 // Returns how many sharp cutters `job` takes on each day.
-pub fn Outlook.needs_of(self, job: Job) -> List<Size> {
+pub fn Outlook.needs_of(self, job: ActiveJob) -> List<Size> {
   claim result.sum() == @cutters_needed(job)
   claim result.size == @days and every day, count in result { count == @needed_on(job, day) }
 
-  if not job.is_active { return List.filled(@days, Size(0)) }
   parts_left = @parts_left(job)
   needs = List.filled_by(@days, day => {
     Size(cutters_for(job, day + 1, parts_left) - cutters_for(job, day, parts_left))
@@ -582,7 +587,7 @@ pub fn Outlook.takers(self, family: Str, diameter: Diameter) -> List<Size> {
 // Whether an active job takes a cutter of `product` at `size`, or at one that it could be ground
 // to.
 pub fn Outlook.could_ever_use(self, product: Product, size: Diameter) -> Bool {
-  @jobs.any(job => job.is_active and could_come_to_fit(job, product, size))
+  @jobs.any(job => could_come_to_fit(job, product, size))
 }
 
 fn Outlook.takers_of(self, supply: Supply) -> List<Size> {
@@ -651,7 +656,7 @@ pub fn Outlook.coverage(self, allotments: [Allotment]) -> List<Coverage> {
   @jobs.map(job => @coverage_of(job, allotments))
 }
 
-fn Outlook.coverage_of(self, job: Job, allotments: [Allotment]) -> Coverage {
+fn Outlook.coverage_of(self, job: ActiveJob, allotments: [Allotment]) -> Coverage {
   claim result.job_id == job.id and result.cutters_needed == @cutters_needed(job)
   claim @meets_on_time(job, allotments, result.cutters_on_time)
   claim result.cutters_on_time <= allotted_to(allotments, job.id)

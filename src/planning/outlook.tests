@@ -7,7 +7,6 @@ test "a job takes a cutter on each day that the last one runs out" {
   outlook = workshop([slow, fast], [], days: 6)
   expect outlook.needs_of(slow) == [1, 0, 1, 0, 0, 1]
   expect outlook.needs_of(fast) == [3, 2, 3, 2, 3, 2]
-  expect outlook.needs_of(Job { ..fast, is_active: false }).sum() == 0
 }
 
 test "a cutter in use counts for what it should have left" {

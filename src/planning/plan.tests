@@ -227,6 +227,16 @@ test "a job runs out on the first day that too few of its cutters can be there, 
   }
 }
 
+test "no plan lists a stopped job, or gives it anything" (mixed: Mixed) {
+  outlook = mixed.each_outlook()
+  result = plan(outlook)
+  job_ids = result.jobs.map(coverage => coverage.job_id)
+    + result.issues.map(line => line.job_id)
+    + result.purchases.map(line => line.job_id)
+    + result.from_orders.map(line => line.job_id)
+  expect job_ids.all(id => job_with(outlook, id).is_active)
+}
+
 test "a job that doesn't run out gets a cutter on just the days it needs one" (mixed: Mixed) {
   outlook = mixed.each_outlook()
   result = plan(outlook)
@@ -372,7 +382,7 @@ test "once a plan's batches are sent and its purchases ordered, it buys nothing 
 
   // Most drawn jobs need a cutter today, so this gives each a quick product, for some a dear one.
   if each(true, false) {
-    for index, job in outlook.jobs {
+    for index, job in model.all_jobs(outlook) {
       quick = Product { ..end_mill(index, job.max_diameter_mm), family: job.family }
       outlook.products[quick.id] = quick
     }

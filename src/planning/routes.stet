@@ -4,13 +4,13 @@ import server/db { Tx }
 import server/http
 import server/verbs { Verbs }
 import ../access { Attendant, Pass }
-import ../jobs { Job, Stint }
+import ../jobs { Stint }
 import ../lifecycle { Cutter }
 import ../orders { Order }
 import ../products { Product }
 import ./buying
 import ./forecast { Forecast }
-import ./outlook { Days, Outlook }
+import ./outlook { ActiveJob, Days, Outlook, StoppedJob }
 import ./plan { Plan }
 
 pub fn add_routes(edit router: http.Router<Text>) {
@@ -44,8 +44,8 @@ fn load(edit tx: Tx, pass: Pass) -> Outlook {
   active = access.jobs(pass).where("is_active")
   unscrapped = access.cutters(pass).where("state <> 'scrapped'")
   open = access.open_orders(pass)
-  jobs = tx.all<Job>("select * from {active} order by id")
-  stopped_jobs = tx.all<Job>("select * from {access.jobs(pass)} where not is_active")
+  jobs = tx.all<ActiveJob>("select * from {active} order by id")
+  stopped = tx.all<StoppedJob>("select * from {access.jobs(pass)} where not is_active")
   cutters = tx.all<Cutter>("select * from {unscrapped} order by id")
   orders = tx.all<Order>("select * from {open} order by id")
   catalog = tx.all<Product>("""
@@ -55,9 +55,6 @@ fn load(edit tx: Tx, pass: Pass) -> Outlook {
       or family in (select job.family from {active})
     order by id
     """)
-  last_jobs = tx.all<Job>(
-    "select * from {access.jobs(pass)} where id in (select cutter.job_id from {unscrapped})"
-  )
 
   stints = tx.all<Stint>("""
     select stint.* from {access.stints(pass)}
@@ -72,11 +69,10 @@ fn load(edit tx: Tx, pass: Pass) -> Outlook {
     today: time.date(Clock.now()),
     days: week,
     jobs,
-    stopped_jobs,
+    stopped_jobs: Map.of(stopped, job => (job.id, copy job)),
     cutters,
     orders,
     products: Map.of(catalog, product => (product.id, copy product)),
-    last_jobs: Map.of(last_jobs, job => (job.id, copy job)),
     stints: stints.group_by(stint => stint.job_id),
   }
 }

@@ -140,8 +140,7 @@ test "cutters and orders that no active job could use change nothing that any pl
   // The server never lets an active job have a cutter in use that doesn't fit it, but a draw may.
   outlook.cutters = outlook.cutters.filter(cutter => {
     model.could_ever_use(outlook, outlook.jobs, cutter)
-      or cutter.state == :in_use
-        and outlook.jobs.any(job => job.is_active and job.id == cutter.job_id)
+      or cutter.state == :in_use and outlook.jobs.any(job => job.id == cutter.job_id)
   })
 
   outlook.orders = outlook.orders.filter(order => {

@@ -32,6 +32,16 @@ pub type WhyHold =
 pub data Replacement is Json { cutter_id: Int, reason: WhyReplace }
 pub data Hold is Json { cutter_id: Int, reason: WhyHold }
 
+spec fn job_with(outlook: Outlook, id: Id<Jobs>) -> Job? {
+  if outlook.stopped_jobs.get(id) is some(job) { return job }
+  outlook.jobs.first_where(job => job.id == id)
+}
+
+spec fn fits_no_job(outlook: Outlook, family: Str, size: Diameter) -> Bool {
+  (every job in outlook.jobs { not fits(job, family, size) })
+    and every _, job in outlook.stopped_jobs { not fits(job, family, size) }
+}
+
 // The cutter is in stock, and either can't be sharpened again, or is too small for its last job and
 // no job, active or stopped, takes the size that it will have or any that it could then be ground
 // to.
@@ -41,11 +51,11 @@ pub spec fn is_beyond_use(outlook: Outlook, cutter: Cutter) -> Bool {
   if cutter.state != :in_stock { return false }
   if cutter.is_worn and size < product.min_diameter_mm.units { return true }
   cutter.job_id is some(id)
-    and outlook.last_jobs.get(id) is some(last_job)
+    and job_with(outlook, id) is some(last_job)
     and size < last_job.min_diameter_mm.units
     and every later: Diameter {
       if later.units == size or product.min_diameter_mm.units <= later.units < size {
-        every job in outlook.jobs + outlook.stopped_jobs { not fits(job, product.family, later) }
+        fits_no_job(outlook, product.family, later)
       }
     }
 }
@@ -61,7 +71,7 @@ pub proof fn scrapping_loses_nothing(
   require is_beyond_use(outlook, cutter), outlook.can_have(cutter, family, next), later <= next
   require outlook.products.get(cutter.product_id) is some(product)
     and product.min_diameter_mm <= later
-  claim every job in outlook.jobs + outlook.stopped_jobs { not fits(job, family, later) }
+  claim fits_no_job(outlook, family, later)
 }
 
 pub spec fn can_be_scrapped(outlook: Outlook, line: Replacement) -> Bool {
@@ -228,9 +238,10 @@ fn Triage.add(edit self, outlook: Outlook, cutter: Cutter, supply: Supply, plann
 // once it has been used, is too small for the job that had it last, and can't be ground to fit any
 // other, active or stopped.
 fn has_shrunk_past_its_jobs(outlook: Outlook, cutter: Cutter, supply: Supply) -> Bool {
-  last_job = outlook.last_jobs.get(cutter.job_id else return false)
-    else panic("a cutter's last job is loaded with it")
+  last_job = outlook.job(cutter.job_id else return false)
   supply.diameter < last_job.min_diameter_mm
     and not outlook.jobs.any(job => could_come_to_fit(job, supply.product, supply.diameter))
-    and not outlook.stopped_jobs.any(job => could_come_to_fit(job, supply.product, supply.diameter))
+    and not outlook.stopped_jobs.any(
+      (_, job) => could_come_to_fit(job, supply.product, supply.diameter)
+    )
 }

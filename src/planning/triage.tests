@@ -48,7 +48,7 @@ test "a cutter that may be wanted later is kept" {
 // ## Generated workshops
 
 fn all_restarted(outlook: Outlook) -> List<Job> {
-  (outlook.jobs + outlook.stopped_jobs).map(job => Job { ..job, is_active: true })
+  model.all_jobs(outlook).map(job => Job { ..job, is_active: true })
 }
 
 test "no plan scraps a cutter that any job, active or stopped, could still use" (mixed: Mixed) {
@@ -101,7 +101,7 @@ test "so does one with a job that may lie anywhere, even below all that its cutt
   if each(true, false) {
     outlook.jobs.push(job)
   } else {
-    outlook.stopped_jobs.push(Job { ..job, is_active: false })
+    outlook.stopped_jobs[job.id] = Job { ..job, is_active: false }
   }
 
   check_advice(outlook)
