@@ -32,6 +32,9 @@ pub data Job is Json, Row {
   is_active: Bool,
 }
 
+pub type ActiveJob = Job where it.is_active
+pub type StoppedJob = Job where not it.is_active
+
 // The rate that a job had, and whether it was active, until one of those was changed.
 pub data Stint is Row { job_id: Id<Jobs>, parts_per_day: Parts, is_active: Bool, ended_on: Date }
 

@@ -104,6 +104,17 @@ pub fn Cutter.next_size(self, product: Product) -> Diameter? {
   if size >= product.min_diameter_mm { size } else { none }
 }
 
+// Returns the size that it has if it's sharp, or else the one that it's expected back with. It's
+// none for a cutter that's scrapped, or worn with too little left to grind.
+pub fn Cutter.size_when_sharp(self, product: Product) -> Diameter? {
+  match @state {
+    :in_stock if @is_worn => @next_size(product)
+    :in_stock | :in_use => @diameter_mm
+    :away => @expected_mm else panic("the database keeps it while a cutter is away")
+    :scrapped => none
+  }
+}
+
 // Returns the cutter as it is after `step`, or fails with a Refusal. `product` is the cutter's own.
 pub fn Cutter.after(self, step: Step, product: Product) -> Cutter {
   // Its diameter never increases, and only a grinder's measurement changes it.

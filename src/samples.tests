@@ -1,10 +1,11 @@
 // Plain values for the tests that need no server.
 import time { Date }
 import server/row_ids { Id }
-import ./jobs { Job, Parts }
+import ./jobs { ActiveJob, Job, Parts, StoppedJob }
 import ./lifecycle { Cutter }
 import ./orders { Order }
-import ./planning/outlook { ActiveJob, Days, Outlook, StoppedJob }
+import ./planning/horizon { Days }
+import ./planning/outlook { Outlook }
 import ./products { Product }
 import ./stock { Quantity }
 import ./units { Diameter, Millimeters, Price }

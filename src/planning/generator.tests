@@ -8,7 +8,8 @@ import ../orders { Order }
 import ../products { LeadDays, Product, RegrindDays }
 import ../samples { date_of, mm, workshop }
 import ../units { Money, Price }
-import ./outlook { Days, Outlook }
+import ./horizon { Days }
+import ./outlook { Outlook }
 
 type Few = Int where 0 <= it <= 2
 type Tenths = Int where 0 <= it <= 6

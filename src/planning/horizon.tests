@@ -3,6 +3,10 @@ import server/scenarios
 import ../scenes {
   Shop, add_shop, admin, created, offer_product, set_terms, stocked_shop, with_server,
 }
+import ./generator { Mixed }
+import ./model
+import ./outlook { Outlook }
+import ./plan { Purchase, plan }
 
 with scenarios, Keys, keys.KeyChecks = scenes.fake_keys()
 
@@ -85,4 +89,41 @@ test "for the default horizon, a cutter has the size that the forecast counts it
     acme.wear_out([1])
     expect acme.default_days() == 7
   })
+}
+
+// ## Generated workshops
+
+fn purchases_in(take outlook: Outlook, days: Days?) -> List<Purchase> {
+  outlook.days = days else default_days(outlook.jobs, outlook.cutters, outlook.products)
+  plan(outlook).purchases
+}
+
+test "cutters and orders that no active job could use change nothing that any plan buys" (
+  mixed: Mixed,
+) {
+  var outlook = mixed.each_outlook()
+  days = each(none, some(outlook.days))
+  bought = purchases_in(outlook, days)
+
+  // The server never lets an active job have a cutter in use that doesn't fit it, but a draw may.
+  outlook.cutters = outlook.cutters.filter(cutter => {
+    model.could_ever_use(outlook, outlook.jobs, cutter)
+      or cutter.state == :in_use and outlook.jobs.any(job => job.id == cutter.job_id)
+  })
+
+  outlook.orders = outlook.orders.filter(order => {
+    size = outlook.products[order.product_id].diameter_mm
+    new = Cutter { id: 0, product_id: order.product_id, diameter_mm: size }
+    model.could_ever_use(outlook, outlook.jobs, new)
+  })
+
+  expect purchases_in(outlook, days) == bought
+}
+
+test "any default horizon is a week more than the longest wait that an active job could have" (
+  mixed: Mixed,
+) {
+  outlook = mixed.outlook()
+  expect default_days(outlook.jobs, outlook.cutters, outlook.products)
+    == model.default_horizon(outlook)
 }

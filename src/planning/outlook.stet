@@ -4,22 +4,18 @@ import json { Json }
 import time { Date }
 import server/row_ids { Id }
 import ../access { Jobs, Products }
-import ../jobs { Job, Stint }
+import ../jobs { ActiveJob, Job, Stint, StoppedJob }
 import ../lifecycle { Cutter, can_use, could_come_to_fit, misfit }
 import ../orders { Order }
 import ../products { Product }
 import ../units { Diameter, Price, UnitCost }
 import ./buying
+import ./horizon { Days }
 import ./matching { Offer, Share }
 import ./output
 import ./schedule
 
 part proofs/outlook
-
-pub type Days = Int where 1 <= it <= 90
-
-pub type ActiveJob = Job where it.is_active
-pub type StoppedJob = Job where not it.is_active
 
 // A workshop at one moment, and how far to look ahead. Today is day 0.
 pub data Outlook {
@@ -31,6 +27,37 @@ pub data Outlook {
   orders: List<Order>,                   // those with any outstanding
   products: Map<Id<Products>, Product>,  // of its cutters and orders, and what its jobs could buy
   stints: Map<Id<Jobs>, List<Stint>>,    // oldest first, back to each job's oldest cutter in use
+}
+
+// What's loaded of a workshop, before it has a horizon.
+pub data Rows {
+  today: Date,
+  jobs: List<Job>,
+  cutters: List<Cutter>,
+  orders: List<Order>,
+  products: List<Product>,
+  stints: List<Stint>,
+}
+
+// With no `days`, it has the default horizon.
+pub fn Outlook.new(rows: Rows, days: Days?) -> Outlook {
+  jobs = rows.jobs.filter_map(job => ActiveJob.of(job))
+  products = Map.of(rows.products, product => (product.id, copy product))
+  var stopped_jobs = Map<Id<Jobs>, StoppedJob>()
+  for job in rows.jobs {
+    if not job.is_active { stopped_jobs[job.id] = job }
+  }
+
+  Outlook {
+    today: rows.today,
+    days: days else horizon.default_days(jobs, rows.cutters, products),
+    jobs,
+    stopped_jobs,
+    cutters: rows.cutters,
+    orders: rows.orders,
+    products,
+    stints: rows.stints.group_by(stint => stint.job_id),
+  }
 }
 
 // They're primary keys, so this is true of whatever is loaded.
@@ -270,22 +297,17 @@ pub fn Outlook.supply_from(self, cutter: Cutter) -> Supply? {
   claim if result is some(supply) and @cutters.has(cutter) { @vouches_for(supply) }
 
   product = @product_of(cutter)
+  diameter = try cutter.size_when_sharp(product)
   match cutter.state {
     :in_stock if cutter.is_worn => Supply {
       source: :regrind(cutter),
       product,
-      diameter: try cutter.next_size(product),
+      diameter,
       ready_day: product.regrind_days,
     }
-    :in_stock => Supply {
-      source: :shelf(cutter),
-      product,
-      diameter: cutter.diameter_mm,
-      ready_day: 0,
-    }
+    :in_stock => Supply { source: :shelf(cutter), product, diameter, ready_day: 0 }
     :away => {
-      (some(due_on), some(diameter)) = (cutter.due_on, cutter.expected_mm)
-        else panic("the database keeps both while a cutter is away")
+      due_on = cutter.due_on else panic("the database keeps it while a cutter is away")
 
       // One that's due and isn't here can't be counted on for today.
       ready_day = max(time.days_between(@today, due_on), 1)
@@ -586,7 +608,7 @@ pub fn Outlook.takers(self, family: Str, diameter: Diameter) -> List<Size> {
 
 // Whether an active job takes a cutter of `product` at `size`, or at one that it could be ground
 // to.
-pub fn Outlook.could_ever_use(self, product: Product, size: Diameter) -> Bool {
+fn Outlook.could_ever_use(self, product: Product, size: Diameter) -> Bool {
   @jobs.any(job => could_come_to_fit(job, product, size))
 }
 

@@ -2,8 +2,6 @@
 import keys
 import server/scenarios { move_clock }
 import ../scenes { add_shop, admin, created, offer_product, set_terms, stocked_shop, with_server }
-import ./generator { Mixed }
-import ./model
 
 with scenarios, Keys, keys.KeyChecks = scenes.fake_keys()
 
@@ -128,33 +126,4 @@ test "a new job's plan buys nothing more once its purchases are ordered" {
       == second.json_at("jobs")
       == `[{"job_id":1,"cutters_needed":3,"cutters_on_time":2,"runs_out_on":"2027-03-01"}]`
   })
-}
-
-test "cutters and orders that no active job could use change nothing that any plan buys" (
-  mixed: Mixed,
-) {
-  var outlook = mixed.each_outlook()
-  horizon = Horizon { days: each(none, some(outlook.days)) }
-  bought = plan.plan(horizon.applied_to(outlook)).purchases
-
-  // The server never lets an active job have a cutter in use that doesn't fit it, but a draw may.
-  outlook.cutters = outlook.cutters.filter(cutter => {
-    model.could_ever_use(outlook, outlook.jobs, cutter)
-      or cutter.state == :in_use and outlook.jobs.any(job => job.id == cutter.job_id)
-  })
-
-  outlook.orders = outlook.orders.filter(order => {
-    size = outlook.products[order.product_id].diameter_mm
-    new = Cutter { id: 0, product_id: order.product_id, diameter_mm: size }
-    model.could_ever_use(outlook, outlook.jobs, new)
-  })
-
-  expect plan.plan(horizon.applied_to(outlook)).purchases == bought
-}
-
-test "any default horizon is a week more than the longest wait that an active job could have" (
-  mixed: Mixed,
-) {
-  outlook = mixed.outlook()
-  expect default_days(outlook) == model.default_horizon(outlook)
 }

@@ -5,7 +5,8 @@ import ../products { LeadDays, Product }
 import ../samples { date_of, day_of, end_mill, in_use, slotting }
 import ../units { Price }
 import ./forecast { Pool, forecast }
-import ./outlook { Coverage, Days, Outlook }
+import ./horizon { Days }
+import ./outlook { Coverage, Outlook }
 import ./plan { Plan }
 
 // A cutter lasts each of these ten days.
