@@ -10,9 +10,9 @@ import ../orders { Order }
 import ../products { Product }
 import ../units { Diameter, Price, UnitCost }
 import ./buying
+import ./demand { cutters_needed, needed_on, needs_of }
 import ./horizon { Days }
 import ./matching { Offer, Share }
-import ./output
 import ./schedule
 
 part proofs/outlook
@@ -79,105 +79,6 @@ pub fn Outlook.product_of(self, cutter: Cutter) -> read Product {
 pub fn Outlook.job(self, id: Id<Jobs>) -> read Job {
   if @stopped_jobs.get(id) is some(job) { return job }
   @jobs.first_where(job => job.id == id) else panic("all of a workshop's jobs are loaded")
-}
-
-// ## Demand
-
-fn Outlook.stints_of(self, job: Job) -> [Stint] { @stints.get(job.id) else [] }
-
-// The day on which each of the cutters that `job` has in use was issued.
-spec fn Outlook.issue_days(self, job: Job) -> [Int] {
-  @cutters.filter_map(cutter => {
-    if cutter.job_id != job.id { return none }
-    min(time.days_between(@today, try cutter.issued_on), 0)
-  })
-}
-
-// The parts that cutters issued on `issue_days` have left before `day`'s work, counting from
-// `first`. Each adds its parts on its day, and each day takes off what it made, down to zero.
-spec fn Outlook.stock_on(self, job: Job, issue_days: [Int], first: Int, day: Int) -> Int {
-  decreases day - first + 1
-  claim result >= 0
-
-  if day < first { return 0 }
-  made = output.made_on(job, @stints_of(job), @today, day - 1)
-  max(@stock_on(job, issue_days, first, day - 1) - made, 0)
-    + job.parts_per_cutter * issue_days.count(issued => issued == day)
-}
-
-spec fn Outlook.stock_today(self, job: Job) -> Int {
-  @stock_on(job, @issue_days(job), @issue_days(job).min() else 0, 0)
-}
-
-spec fn cutters_to_make(job: Job, parts: Int) -> Int {
-  max(parts, 0).ceil_div(job.parts_per_cutter)
-}
-
-// The fewest sharp cutters that keep `job` going to the horizon.
-pub spec fn Outlook.cutters_needed(self, job: Job) -> Int {
-  cutters_to_make(job, @days * job.parts_per_day - @stock_today(job))
-}
-
-// How many more it takes to keep going to the end of `day` than to its start.
-spec fn Outlook.needed_on(self, job: Job, day: Int) -> Int {
-  cutters_to_make(job, (day + 1) * job.parts_per_day - @stock_today(job))
-    - cutters_to_make(job, day * job.parts_per_day - @stock_today(job))
-}
-
-// Returns how many sharp cutters `job` takes on each day.
-pub fn Outlook.needs_of(self, job: ActiveJob) -> List<Size> {
-  claim result.sum() == @cutters_needed(job)
-  claim result.size == @days and every day, count in result { count == @needed_on(job, day) }
-
-  parts_left = @parts_left(job)
-  needs = List.filled_by(@days, day => {
-    Size(cutters_for(job, day + 1, parts_left) - cutters_for(job, day, parts_left))
-  })
-
-  proof steps_add_up(needs, day => cutters_to_make(job, day * job.parts_per_day - parts_left))
-  needs
-}
-
-// Returns what the cutters that `job` has in use should still make. They're one stock of parts.
-fn Outlook.parts_left(self, job: Job) -> Int {
-  claim result == @stock_today(job)
-
-  // Another server's clock may be ahead, so one that's dated after today counts as today's.
-  issue_days = @cutters.filter_map(cutter => {
-    if cutter.job_id != job.id { return none }
-    min(time.days_between(@today, try cutter.issued_on), 0)
-  })
-
-  first = issue_days.min() else 0
-  var issued = List.filled(1 - first, 0)
-  for at, day in issue_days {
-    invariant issued.size == 1 - first
-    invariant every index, count in issued {
-      count == issue_days[..at].count(it => it == first + index)
-    }
-
-    issued[day - first] += 1
-  }
-
-  var parts = job.parts_per_cutter * issued[0]
-  for at, made in output.by_day(job, @stints_of(job), @today, first) {
-    invariant parts == @stock_on(job, issue_days, first, first + at)
-
-    parts = max(parts - made, 0) + job.parts_per_cutter * issued[at + 1]
-  }
-
-  prove identical(issue_days, @issue_days(job))
-  parts
-}
-
-// Returns the fewest sharp cutters that keep `job` going for `days`, once those that it has in use
-// have made their `parts_left`.
-fn cutters_for(job: Job, days: Int, parts_left: Int) -> Int {
-  claim result >= 0 and parts_left + result * job.parts_per_cutter >= days * job.parts_per_day
-  claim result == 0 or parts_left + (result - 1) * job.parts_per_cutter < days * job.parts_per_day
-  claim result == cutters_to_make(job, days * job.parts_per_day - parts_left)
-
-  max(days * job.parts_per_day - parts_left, 0).ceil_div(job.parts_per_cutter)
 }
 
 // ## Supply
@@ -433,7 +334,9 @@ spec fn allotted_on(allotments: [Allotment], job_id: Id<Jobs>, day: Int) -> Int 
 
 // On each day, the job gets the cutters that it needs on that day.
 pub spec fn Outlook.is_kept_running(self, job: Job, allotments: [Allotment]) -> Bool {
-  every day in 0..@days { allotted_on(allotments, job.id, day) == @needed_on(job, day) }
+  every day in 0..@days {
+    allotted_on(allotments, job.id, day) == needed_on(self, job, day)
+  }
 }
 
 // Meets the jobs' needs as early as `supplies` can, and only then as cheaply as they can.
@@ -468,12 +371,12 @@ pub fn Outlook.allot(self, supplies: [Supply]) -> List<Allotment> {
   // No job gets more than it needs. One that can buy gets all of that, and on time if it needn't
   // wait.
   claim every job in @jobs {
-    if @has_unique_ids() { allotted_to(result, job.id) <= @cutters_needed(job) }
+    if @has_unique_ids() { allotted_to(result, job.id) <= cutters_needed(self, job) }
   }
 
   claim every job in @jobs {
     if @has_unique_ids() and any supply in supplies { supply.is_new_for(job) } {
-      allotted_to(result, job.id) == @cutters_needed(job)
+      allotted_to(result, job.id) == cutters_needed(self, job)
     }
   }
 
@@ -488,7 +391,7 @@ pub fn Outlook.allot(self, supplies: [Supply]) -> List<Allotment> {
     .map(order => @supply_on(order))
     .any(supply => @could_ever_use(supply.product, supply.diameter))
   ranked = supplies.sorted_by(supply => @rank(supply, has_orders))
-  needs = @jobs.map(job => @needs_of(job))
+  needs = @jobs.map(job => needs_of(self, job))
   total = needs.sum(days => days.sum())
   offers = ranked.map(supply => Offer {
     jobs: @takers_of(supply),
@@ -500,7 +403,7 @@ pub fn Outlook.allot(self, supplies: [Supply]) -> List<Allotment> {
   prove every index, job in @jobs {
     every at, supply in ranked {
       if supply.is_new_for(job) {
-        served[index].sum() == @cutters_needed(job)
+        served[index].sum() == cutters_needed(self, job)
           and (supply.ready_day > 0 or served[index] == needs[index])
       }
     }
@@ -657,13 +560,13 @@ pub data Coverage is Json {
 // How many more cutters the job needs before `day` than it's given before then.
 spec fn Outlook.shortfall(self, job: Job, allotments: [Allotment], day: Int) -> Int {
   range_list(0, day)
-    .sum(earlier => @needed_on(job, earlier) - allotted_on(allotments, job.id, earlier))
+    .sum(earlier => needed_on(self, job, earlier) - allotted_on(allotments, job.id, earlier))
 }
 
 // A cutter is in time for any need from its own day on. So the needs that can't be met on time are
 // as many as the job's worst shortfall, and `count` is the rest.
 spec fn Outlook.meets_on_time(self, job: Job, allotments: [Allotment], count: Int) -> Bool {
-  missed = @cutters_needed(job) - count
+  missed = cutters_needed(self, job) - count
   (every day in 0..=@days { @shortfall(job, allotments, day) <= missed })
     and any day in 0..=@days { @shortfall(job, allotments, day) == missed }
 }
@@ -679,7 +582,7 @@ pub fn Outlook.coverage(self, allotments: [Allotment]) -> List<Coverage> {
 }
 
 fn Outlook.coverage_of(self, job: ActiveJob, allotments: [Allotment]) -> Coverage {
-  claim result.job_id == job.id and result.cutters_needed == @cutters_needed(job)
+  claim result.job_id == job.id and result.cutters_needed == cutters_needed(self, job)
   claim @meets_on_time(job, allotments, result.cutters_on_time)
   claim result.cutters_on_time <= allotted_to(allotments, job.id)
   claim if @is_kept_running(job, allotments) { result.runs_out_on is none }
@@ -697,7 +600,7 @@ fn Outlook.coverage_of(self, job: ActiveJob, allotments: [Allotment]) -> Coverag
   }
 
   // A cutter that's late for one need may be in time for a later one.
-  needs = @needs_of(job)
+  needs = needs_of(self, job)
   var unmet = List<Int>(), spare = 0
   for day, count in needs {
     invariant spare >= 0 and needs[..day].sum() - unmet.sum() + spare == given[..day].sum()

@@ -7,6 +7,7 @@ import ../grinding { max_batch }
 import ../lifecycle { can_use }
 import ../units { Diameter, Money, UnitCost, cost_each }
 import ./buying
+import ./demand { cutters_needed }
 import ./outlook { Allotment, Coverage, Outlook, allotted_to }
 import ./triage { Hold, Reassignment, Replacement }
 
@@ -103,12 +104,12 @@ pub fn plan(outlook: Outlook) -> Plan {
   // No job gets more cutters than it needs. One that can buy gets them all, and doesn't run out if
   // it can have them at once.
   claim every job in outlook.jobs {
-    if outlook.has_unique_ids() { result.cutters_for(job.id) <= outlook.cutters_needed(job) }
+    if outlook.has_unique_ids() { result.cutters_for(job.id) <= cutters_needed(outlook, job) }
   }
 
   claim every job in outlook.jobs {
     if outlook.has_unique_ids() and outlook.can_buy_for(job) {
-      result.cutters_for(job.id) == outlook.cutters_needed(job)
+      result.cutters_for(job.id) == cutters_needed(outlook, job)
     }
   }
 

@@ -24,11 +24,3 @@ proof fn one_share_each(shares: [Share], supplies: [Supply], test: fn(Supply) ->
 pub proof fn Outlook.has_each_once(self, id: Int) {
   claim if @has_unique_ids() { @cutters.count(cutter => cutter.id == id) <= 1 }
 }
-
-// The steps from each level to the next add up to the whole rise.
-proof fn steps_add_up(steps: [Size], level: fn(Int) -> Int) {
-  require every at, step in steps { step == level(at + 1) - level(at) }
-  claim steps.sum() == level(steps.size) - level(0)
-
-  if steps.size > 0 { steps_add_up(steps[..steps.size - 1], level) }
-}

@@ -6,7 +6,7 @@ fn stint(parts_per_day: Parts, is_active: Bool, until: Int) -> Stint {
 }
 
 // From March 1 to 6, for a job that now makes 10 a day.
-fn made(stints: [Stint]) -> List<Int> { by_day(slotting(1, 11, 12), stints, march(7), -6) }
+fn made(stints: [Stint]) -> List<Int> { made_by_day(slotting(1, 11, 12), stints, march(7), -6) }
 
 test "a day goes by the rate at its end, unless the job was stopped throughout" {
   expect made([]) == [10, 10, 10, 10, 10, 10]
