@@ -5,7 +5,10 @@ import server/row_ids { Id }
 import ../access { Jobs }
 import ../lifecycle { Cutter, can_use }
 import ../units { Diameter }
-import ./outlook { Allotment, Coverage, Outlook, PoolSize, Supply }
+import ./outlook { Allotment, Coverage, Outlook }
+import ./supply {
+  PoolSize, Supply, can_have, on_order, ordered_supplies, own_supplies, supply_from,
+}
 
 part proofs/forecast
 
@@ -44,7 +47,7 @@ spec fn Pool.count(self, place: Place) -> Int {
 
 // Whether the pool of this size should count the cutter, and under this heading.
 spec fn belongs(outlook: Outlook, cutter: Cutter, size: PoolSize, place: Place) -> Bool {
-  can_have = outlook.can_have(cutter, size.0, size.1)
+  can_have = can_have(outlook, cutter, size.0, size.1)
   match place {
     :sharp => can_have and cutter.state == :in_stock and not cutter.is_worn
     :worn => can_have and cutter.state == :in_stock and cutter.is_worn
@@ -59,7 +62,7 @@ spec fn belongs(outlook: Outlook, cutter: Cutter, size: PoolSize, place: Place) 
 
 // How many the pool of this size should count under this heading.
 spec fn headcount(outlook: Outlook, size: PoolSize, place: Place) -> Int {
-  if place == :on_order { return outlook.on_order(size) }
+  if place == :on_order { return on_order(outlook, size) }
   outlook.cutters.count(cutter => belongs(outlook, cutter, size, place))
 }
 
@@ -110,7 +113,7 @@ pub fn forecast(outlook: Outlook) -> Forecast {
     every level in pool.shelf { 0 <= level.cutters <= pool.sharp + pool.away + pool.on_order }
   }
 
-  supplies = outlook.own_supplies() + outlook.ordered_supplies()
+  supplies = own_supplies(outlook) + ordered_supplies(outlook)
   allotments = outlook.allot(supplies.filter(supply => supply.source is not :regrind(_)))
   tallies = tally_up(outlook, supplies, allotments)
   prove every size: PoolSize {
@@ -119,7 +122,7 @@ pub fn forecast(outlook: Outlook) -> Forecast {
     }
   } by {
     if place != :in_use {
-      supplies_match_cutters(outlook, outlook.own_supplies(), size, place)
+      supplies_match_cutters(outlook, own_supplies(outlook), size, place)
     }
   }
 

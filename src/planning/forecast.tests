@@ -2,6 +2,7 @@ import ../samples { away, date_of, in_use, march, sharp, slotting, workshop, wor
 import ./generator { Mixed }
 import ./model { Prospect }
 import ./shorthand { levels }
+import ./supply { ordered_supplies, own_supplies }
 
 fn Pool.counts(self) -> Text {
   "{@diameter_mm}: {@sharp} sharp, {@in_use} in use, {@away} away, {@worn} worn, {@usable} usable"
@@ -81,7 +82,7 @@ test "any forecast counts each cutter once, in the pool of the size that it will
 }
 
 fn allotments_in(outlook: Outlook) -> List<Allotment> {
-  supplies = outlook.own_supplies() + outlook.ordered_supplies()
+  supplies = own_supplies(outlook) + ordered_supplies(outlook)
   outlook.allot(supplies.filter(supply => supply.source is not :regrind(_)))
 }
 

@@ -8,12 +8,13 @@ import ../jobs { ActiveJob, Job, Stint, StoppedJob }
 import ../lifecycle { Cutter, can_use, could_come_to_fit, misfit }
 import ../orders { Order }
 import ../products { Product }
-import ../units { Diameter, Price, UnitCost }
+import ../units { Diameter, UnitCost }
 import ./buying
 import ./demand { cutters_needed, needed_on, needs_of }
 import ./horizon { Days }
 import ./matching { Offer, Share }
 import ./schedule
+import ./supply { PoolSize, Supply, supply_on, takers_of, vouches_for }
 
 part proofs/outlook
 
@@ -81,227 +82,6 @@ pub fn Outlook.job(self, id: Id<Jobs>) -> read Job {
   @jobs.first_where(job => job.id == id) else panic("all of a workshop's jobs are loaded")
 }
 
-// ## Supply
-
-// A family and a diameter.
-pub type PoolSize = (Text, Diameter)
-
-pub type Source = shelf(Cutter) | grinder(Cutter) | regrind(Cutter) | order(Order) | purchase(Job)
-
-// A cutter as it will be once it's sharp, one of an order's, or any number of new ones for one job.
-pub data Supply {
-  source: Source,
-  product: Product,
-  diameter: Diameter,
-  ready_day: Size,
-  undercut_by: Size = 0,  // for a purchase, how many slower ones cost the same at a lower price
-}
-
-pub fn Supply.cutter(self) -> Cutter? {
-  match @source {
-    :shelf(cutter) | :grinder(cutter) | :regrind(cutter) => cutter
-    :order(_) | :purchase(_) => none
-  }
-}
-
-pub spec fn Supply.is_of(self, cutter_id: Int) -> Bool {
-  @source is :shelf(cutter) | :grinder(cutter) | :regrind(cutter) and cutter.id == cutter_id
-}
-
-pub spec fn Supply.is_from_order(self, order_id: Int) -> Bool {
-  @source is :order(order) and order.id == order_id
-}
-
-// It's of this family and size, and is sharp in stock before `day` with nothing more being done.
-pub spec fn Supply.arrives_before(self, size: PoolSize, day: Int) -> Bool {
-  @source is :shelf(_) | :grinder(_) | :order(_)
-    and @product.family == size.0
-    and @diameter == size.1
-    and @ready_day < day
-}
-
-// What's still to be decided and paid for each. An order, or a regrind that's under way, is
-// already decided.
-pub fn Supply.price(self) -> Price {
-  match @source {
-    :shelf(_) | :grinder(_) | :order(_) => 0
-    :regrind(_) => @product.regrind_price
-    :purchase(_) => @product.price
-  }
-}
-
-// `cutter` is one of the workshop's. It's sharp in stock at this size, or is expected to be once
-// it's reground.
-pub spec fn Outlook.can_have(self, cutter: Cutter, family: Str, size: Diameter) -> Bool {
-  @cutters.has(cutter)
-    and @products.get(cutter.product_id) is some(product)
-    and product.family == family
-    and match cutter.state {
-      :in_stock if cutter.is_worn =>
-        size == cutter.diameter_mm - product.loss_mm and size >= product.min_diameter_mm
-      :in_stock => size == cutter.diameter_mm
-      :away => cutter.expected_mm == size
-      :in_use | :scrapped => false
-    }
-}
-
-// The first day on which the cutter can be counted on.
-pub spec fn Outlook.ready_day(self, cutter: Cutter) -> Int {
-  if cutter.state == :away and cutter.due_on is some(due_on) {
-    return max(time.days_between(@today, due_on), 1)
-  }
-
-  if cutter.is_worn and @products.get(cutter.product_id) is some(product) {
-    product.regrind_days
-  } else {
-    0
-  }
-}
-
-// The first day on which the order's cutters can be counted on.
-pub spec fn Outlook.arrival_day(self, order: Order) -> Int {
-  due_in = time.days_between(@today, order.due_on)
-  if due_in >= 0 { due_in } else { 1 }
-}
-
-// All that the supply says is true of this workshop and its catalog.
-pub spec fn Outlook.vouches_for(self, supply: Supply) -> Bool {
-  match supply.source {
-    :shelf(cutter) | :grinder(cutter) | :regrind(cutter) => supply.ready_day == @ready_day(cutter)
-      and @can_have(cutter, supply.product.family, supply.diameter)
-      and @products.get(cutter.product_id) == some(supply.product)
-      and (supply.source is :grinder(_)) == (cutter.state == :away)
-      and (supply.source is :regrind(_)) == (cutter.state == :in_stock and cutter.is_worn)
-    :order(order) => @orders.has(order)
-      and supply.ready_day == @arrival_day(order)
-      and @products.get(order.product_id) == some(supply.product)
-      and supply.diameter == supply.product.diameter_mm
-    :purchase(_) => (any _, product in @products { product == supply.product })
-      and supply.product.is_offered
-      and supply.ready_day == supply.product.lead_days
-      and supply.diameter == supply.product.diameter_mm
-  }
-}
-
-pub fn Outlook.own_supplies(self) -> List<Supply> {
-  claim every supply in result { supply.cutter() is not none and @vouches_for(supply) }
-  claim every id: Int {
-    result.count(supply => supply.is_of(id)) <= @cutters.count(cutter => cutter.id == id)
-  }
-
-  @cutters.filter_map(cutter => @supply_from(cutter))
-}
-
-// Returns none for a cutter that's in use, scrapped, or worn with too little left to grind.
-pub fn Outlook.supply_from(self, cutter: Cutter) -> Supply? {
-  claim if result is some(supply) { supply.cutter() == cutter }
-  claim if result is some(supply) and @cutters.has(cutter) { @vouches_for(supply) }
-
-  product = @product_of(cutter)
-  diameter = try cutter.size_when_sharp(product)
-  match cutter.state {
-    :in_stock if cutter.is_worn => Supply {
-      source: :regrind(cutter),
-      product,
-      diameter,
-      ready_day: product.regrind_days,
-    }
-    :in_stock => Supply { source: :shelf(cutter), product, diameter, ready_day: 0 }
-    :away => {
-      due_on = cutter.due_on else panic("the database keeps it while a cutter is away")
-
-      // One that's due and isn't here can't be counted on for today.
-      ready_day = max(time.days_between(@today, due_on), 1)
-      Supply { source: :grinder(cutter), product, diameter, ready_day }
-    }
-    :in_use | :scrapped => none
-  }
-}
-
-pub spec fn Outlook.outstanding(self, order_id: Int) -> Int {
-  @orders.sum(order => if order.id == order_id { order.outstanding } else { 0 })
-}
-
-// How many cutters of this family and size are outstanding.
-pub spec fn Outlook.on_order(self, size: PoolSize) -> Int {
-  @orders.sum(order => if @is_for_size(order, size) { order.outstanding } else { 0 })
-}
-
-spec fn Outlook.is_for_size(self, order: Order, size: PoolSize) -> Bool {
-  @products.get(order.product_id) is some(product)
-    and product.family == size.0
-    and product.diameter_mm == size.1
-}
-
-// Returns a supply for each cutter that's outstanding.
-pub fn Outlook.ordered_supplies(self) -> List<Supply> {
-  claim every supply in result { supply.source is :order(_) and @vouches_for(supply) }
-  claim every id: Int {
-    result.count(supply => supply.is_from_order(id)) == @outstanding(id)
-  }
-
-  claim every size: PoolSize {
-    result.count(supply => supply.product.family == size.0 and supply.diameter == size.1)
-      == @on_order(size)
-  }
-
-  var supplies = List<Supply>()
-  for order in @orders { supplies.grow_by(order.outstanding, @supply_on(order)) }
-  supplies
-}
-
-fn Outlook.supply_on(self, order: Order) -> Supply {
-  product = @products.get(order.product_id) else panic("an order's product is loaded with it")
-
-  // One that's due today may yet come today, but one that's overdue can't be counted on to.
-  ready_day = Size.of(time.days_between(@today, order.due_on)) else 1
-  Supply { source: :order(order), product, diameter: product.diameter_mm, ready_day }
-}
-
-pub spec fn Supply.is_new_for(self, job: Job) -> Bool {
-  @source is :purchase(buyer) and buyer.id == job.id and can_use(job, @product.family, @diameter)
-}
-
-pub spec fn Outlook.can_buy_for(self, job: Job) -> Bool {
-  any _, product in @products { buying.can_buy(job, product) }
-}
-
-pub spec fn Outlook.can_buy_at_once_for(self, job: Job) -> Bool {
-  any _, product in @products { buying.can_buy(job, product) and product.lead_days == 0 }
-}
-
-// Returns the new cutters that each job could choose from, if they were ordered today.
-pub fn Outlook.purchases(self) -> List<Supply> {
-  claim every supply in result { supply.source is :purchase(_) and @vouches_for(supply) }
-  claim every job in @jobs {
-    if @can_buy_for(job) {
-      any supply in result { supply.is_new_for(job) }
-    }
-  }
-
-  claim every job in @jobs {
-    if @can_buy_at_once_for(job) {
-      any supply in result { supply.is_new_for(job) and supply.ready_day == 0 }
-    }
-  }
-
-  catalog = @products.values()
-  @jobs.flat_map(job => purchases_of(job, buying.choices(job, catalog)))
-}
-
-fn purchases_of(job: Job, choices: [Product]) -> List<Supply> {
-  costs = choices.map(product => buying.life_on(job, product).cost_per_use())
-  List.filled_by(choices.size, at => Supply {
-    source: :purchase(job),
-    product: choices[at],
-    diameter: choices[at].diameter_mm,
-    ready_day: choices[at].lead_days,
-    undercut_by: costs[at + 1..].count(cost => cost == costs[at]),
-  })
-}
-
-// ## Bringing them together
-
 // `count` cutters from `supply` are there for `job` by `day`, which is one of its scheduled days.
 pub data Allotment {
   supply: Supply,
@@ -314,7 +94,7 @@ pub data Allotment {
 pub fn Allotment.issue_day(self) -> Size { max(@wanted_on, @supply.ready_day) }
 
 pub spec fn Outlook.allows(self, allotment: Allotment) -> Bool {
-  @vouches_for(allotment.supply)
+  vouches_for(self, allotment.supply)
     and allotment.count > 0
     and @jobs.has(allotment.job)
     and can_use(allotment.job, allotment.supply.product.family, allotment.supply.diameter)
@@ -388,13 +168,13 @@ pub fn Outlook.allot(self, supplies: [Supply]) -> List<Allotment> {
   }
 
   has_orders = @orders
-    .map(order => @supply_on(order))
+    .map(order => supply_on(self, order))
     .any(supply => @could_ever_use(supply.product, supply.diameter))
   ranked = supplies.sorted_by(supply => @rank(supply, has_orders))
   needs = @jobs.map(job => needs_of(self, job))
   total = needs.sum(days => days.sum())
   offers = ranked.map(supply => Offer {
-    jobs: @takers_of(supply),
+    jobs: takers_of(self, supply),
     ready_day: supply.ready_day,
     count: if supply.source is :purchase(_) { total } else { 1 },
   })
@@ -515,20 +295,6 @@ fn Outlook.could_ever_use(self, product: Product, size: Diameter) -> Bool {
   @jobs.any(job => could_come_to_fit(job, product, size))
 }
 
-fn Outlook.takers_of(self, supply: Supply) -> List<Size> {
-  claim every index in result {
-    index < @jobs.size and can_use(@jobs[index], supply.product.family, supply.diameter)
-  }
-
-  claim every index, job in @jobs {
-    if supply.is_new_for(job) { result.has(index) }
-  }
-
-  var takers = @takers(supply.product.family, supply.diameter)
-  if supply.source is :purchase(buyer) { takers.retain(index => @jobs[index].id == buyer.id) }
-  takers
-}
-
 // Supplies are taken in this order, so the cheapest go first. `has_orders` leaves out those that no
 // job could use, since they mustn't change what's bought.
 fn Outlook.rank(self, supply: Supply, has_orders: Bool) -> (UnitCost, Int, Int, Int, Diameter) {
@@ -547,7 +313,7 @@ fn Outlook.rank(self, supply: Supply, has_orders: Bool) -> (UnitCost, Int, Int, 
   }
 
   // Cutters that suit few jobs choose first, and small ones are used up before large.
-  (cost, precedence, supply.ready_day, @takers_of(supply).size, supply.diameter)
+  (cost, precedence, supply.ready_day, takers_of(self, supply).size, supply.diameter)
 }
 
 pub data Coverage is Json {

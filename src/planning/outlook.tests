@@ -1,26 +1,12 @@
-import ../samples { away, in_use, march, sharp, slotting, workshop, worn }
+import ../samples { sharp, slotting, workshop }
 import ./generator { Mixed }
 import ./model { Outcome }
-
-test "a cutter is counted at the size it will have, from the day it will be here" {
-  outlook = workshop([], [])
-  for (cutter, expected) in [
-    (sharp(1, 11.9), "11.900 on day 0"),
-    (worn(1, 11.9), "11.700 on day 7"),
-    (away(1, 11.9, march(4)), "11.700 on day 3"),
-    (away(1, 11.9, march(1)), "11.700 on day 1"),
-    (worn(1, 11.1), "never"),
-    (in_use(1, 12, slotting(1, 11, 12), march(1)), "never"),
-  ] {
-    supply = outlook.supply_from(cutter)
-    expect (supply.map(it => "{it.diameter} on day {it.ready_day}") else "never") == expected
-  }
-}
+import ./supply { new_supplies, ordered_supplies, own_supplies }
 
 test "the one cutter that suits a fussy job is kept for it" {
   jobs = [slotting(1, 11, 12), slotting(2, 11.5, 11.5)]
   outlook = workshop(jobs, [sharp(1, 11.5), sharp(2, 12)], days: 1)
-  allotments = outlook.allot(outlook.own_supplies())
+  allotments = outlook.allot(own_supplies(outlook))
   expect allotments.map(allotment => (allotment.job.id.value, allotment.supply.diameter.units))
     == [(1, 12_000), (2, 11_500)]
 }
@@ -28,7 +14,7 @@ test "the one cutter that suits a fussy job is kept for it" {
 test "the cutter in stock goes to the job whose new ones would cost more" {
   jobs = [slotting(1, 11, 12), slotting(2, 12, 12)]
   outlook = workshop(jobs, [sharp(1, 12)], days: 1)
-  supplies = outlook.purchases() + outlook.own_supplies()
+  supplies = new_supplies(outlook) + own_supplies(outlook)
   expect outlook.allot(supplies)
       .map(allotment => (allotment.job.id.value, allotment.supply.price()))
     == [(1, 60), (2, 0)]
@@ -39,9 +25,9 @@ test "any workshop meets all the needs that it could, goes short latest, and the
 ) {
   (outlook, may_buy) = (mixed.outlook(), each(true, false))
   allotments = outlook.allot(
-    outlook.own_supplies()
-      + outlook.ordered_supplies()
-      + if may_buy { outlook.purchases() } else { [] }
+    own_supplies(outlook)
+      + ordered_supplies(outlook)
+      + if may_buy { new_supplies(outlook) } else { [] }
   )
 
   var unmet = List<Int>(), days = List<List<Int>>()

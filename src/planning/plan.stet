@@ -9,6 +9,10 @@ import ../units { Diameter, Money, UnitCost, cost_each }
 import ./buying
 import ./demand { cutters_needed }
 import ./outlook { Allotment, Coverage, Outlook, allotted_to }
+import ./supply {
+  can_buy_at_once_for, can_buy_for, can_have, new_supplies, ordered_supplies, outstanding,
+  own_supplies, ready_day_of,
+}
 import ./triage { Hold, Reassignment, Replacement }
 
 part promises, proofs/plan
@@ -91,7 +95,7 @@ pub fn plan(outlook: Outlook) -> Plan {
   }
 
   claim every id: Int {
-    drawn_from(result.from_orders, id) <= outlook.outstanding(id)
+    drawn_from(result.from_orders, id) <= outstanding(outlook, id)
   }
 
   // A worn cutter is only issued if it's also sent for regrinding.
@@ -108,32 +112,32 @@ pub fn plan(outlook: Outlook) -> Plan {
   }
 
   claim every job in outlook.jobs {
-    if outlook.has_unique_ids() and outlook.can_buy_for(job) {
+    if outlook.has_unique_ids() and can_buy_for(outlook, job) {
       result.cutters_for(job.id) == cutters_needed(outlook, job)
     }
   }
 
   claim every index, job in outlook.jobs {
-    if outlook.has_unique_ids() and outlook.can_buy_at_once_for(job) {
+    if outlook.has_unique_ids() and can_buy_at_once_for(outlook, job) {
       result.jobs.get(index) is some(coverage)
         and coverage.job_id == job.id
         and coverage.runs_out_on is none
     }
   }
 
-  supplies = outlook.own_supplies() + outlook.ordered_supplies() + outlook.purchases()
+  supplies = own_supplies(outlook) + ordered_supplies(outlook) + new_supplies(outlook)
   prove every id: Int {
-    supplies.count(supply => supply.is_from_order(id)) == outlook.outstanding(id)
+    supplies.count(supply => supply.is_from_order(id)) == outstanding(outlook, id)
   } by {
-    prove outlook.own_supplies().count(supply => supply.is_from_order(id)) == 0
-    prove outlook.purchases().count(supply => supply.is_from_order(id)) == 0
+    prove own_supplies(outlook).count(supply => supply.is_from_order(id)) == 0
+    prove new_supplies(outlook).count(supply => supply.is_from_order(id)) == 0
   }
 
   prove every id: Int {
     supplies.count(supply => supply.is_of(id)) <= outlook.cutters.count(cutter => cutter.id == id)
   } by {
-    prove outlook.ordered_supplies().count(supply => supply.is_of(id)) == 0
-    prove outlook.purchases().count(supply => supply.is_of(id)) == 0
+    prove ordered_supplies(outlook).count(supply => supply.is_of(id)) == 0
+    prove new_supplies(outlook).count(supply => supply.is_of(id)) == 0
   }
 
   allotments = outlook.allot(supplies)

@@ -22,10 +22,10 @@ spec fn is_worth_regrinding(outlook: Outlook, line: Regrind) -> Bool {
 spec fn can_be_issued(outlook: Outlook, line: Issue) -> Bool {
   any cutter in outlook.cutters {
     cutter.id == line.cutter_id
-      and time.days_between(outlook.today, line.on) >= outlook.ready_day(cutter)
+      and time.days_between(outlook.today, line.on) >= ready_day_of(outlook, cutter)
       and any job in outlook.jobs {
         job.id == line.job_id and any size: Diameter {
-          outlook.can_have(cutter, job.family, size) and can_use(job, job.family, size)
+          can_have(outlook, cutter, job.family, size) and can_use(job, job.family, size)
         }
       }
   }

@@ -5,7 +5,8 @@ import ../access { Jobs }
 import ../jobs { Job }
 import ../lifecycle { Cutter, can_use, could_come_to_fit, fits }
 import ../units { Diameter }
-import ./outlook { Allotment, Outlook, Supply }
+import ./outlook { Allotment, Outlook }
+import ./supply { Supply, can_have, supply_from, vouches_for }
 
 pub data Triage {
   reassign: List<Reassignment> = [],
@@ -68,7 +69,7 @@ pub proof fn scrapping_loses_nothing(
   next: Diameter,
   later: Diameter,
 ) {
-  require is_beyond_use(outlook, cutter), outlook.can_have(cutter, family, next), later <= next
+  require is_beyond_use(outlook, cutter), can_have(outlook, cutter, family, next), later <= next
   require outlook.products.get(cutter.product_id) is some(product)
     and product.min_diameter_mm <= later
   claim fits_no_job(outlook, family, later)
@@ -86,7 +87,7 @@ pub spec fn can_be_moved(outlook: Outlook, line: Reassignment) -> Bool {
     cutter.id == line.cutter_id
       and cutter.job_id == line.from_job_id
       and outlook.products.get(cutter.product_id) is some(product)
-      and outlook.can_have(cutter, product.family, line.diameter_mm)
+      and can_have(outlook, cutter, product.family, line.diameter_mm)
       and (any job in outlook.jobs {
         job.id == line.to_job_id and can_use(job, product.family, line.diameter_mm)
       })
@@ -160,7 +161,7 @@ pub fn triage(outlook: Outlook, allotments: [Allotment]) -> Triage {
       every line in advice.reassign { can_be_moved(outlook, line) }
     }
 
-    if outlook.supply_from(cutter) is some(supply) {
+    if supply_from(outlook, cutter) is some(supply) {
       prove every allotment in allotments {
         if outlook.has_unique_ids() and allotment.supply.is_of(cutter.id) {
           can_use(allotment.job, supply.product.family, supply.diameter)
@@ -188,7 +189,7 @@ fn jobs_by_cutter(allotments: [Allotment]) -> Map<Int, Id<Jobs>> {
 }
 
 fn Triage.add(edit self, outlook: Outlook, cutter: Cutter, supply: Supply, planned_job: Id<Jobs>?) {
-  proved require outlook.vouches_for(supply) and supply.cutter() == cutter
+  proved require vouches_for(outlook, supply) and supply.cutter() == cutter
   claim @replace
     == if is_beyond_use(outlook, cutter) {
       old @replace + [Replacement { cutter_id: cutter.id, reason: :too_small }]

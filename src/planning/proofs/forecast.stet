@@ -49,14 +49,14 @@ proof fn supplies_match_cutters(
   place: Place,
 ) {
   require place != :in_use,
-    every cutter in outlook.cutters { outlook.supply_from(cutter) returns _ }
-  require identical(supplies, outlook.cutters.filter_map(cutter => outlook.supply_from(cutter)))
+    every cutter in outlook.cutters { supply_from(outlook, cutter) returns _ }
+  require identical(supplies, outlook.cutters.filter_map(cutter => supply_from(outlook, cutter)))
   claim supplies.count(supply => is_counted(supply, size, place))
     == outlook.cutters.count(cutter => belongs(outlook, cutter, size, place))
 
   count_kept(
     outlook.cutters,
-    cutter => outlook.supply_from(cutter),
+    cutter => supply_from(outlook, cutter),
     supply => is_counted(supply, size, place),
     cutter => belongs(outlook, cutter, size, place),
   )
