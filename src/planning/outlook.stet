@@ -5,16 +5,16 @@ import time { Date }
 import server/row_ids { Id }
 import ../access { Jobs, Products }
 import ../jobs { ActiveJob, Job, Stint, StoppedJob }
-import ../lifecycle { Cutter, can_use, could_come_to_fit, misfit }
+import ../lifecycle { Cutter, can_use, misfit }
 import ../orders { Order }
 import ../products { Product }
-import ../units { Diameter, UnitCost }
-import ./buying
+import ../units { Diameter }
 import ./demand { cutters_needed, needed_on, needs_of }
 import ./horizon { Days }
 import ./matching { Offer, Share }
+import ./ranking
 import ./schedule
-import ./supply { PoolSize, Supply, supply_on, takers_of, vouches_for }
+import ./supply { PoolSize, Supply, takers_of, vouches_for }
 
 part proofs/outlook
 
@@ -167,10 +167,7 @@ pub fn Outlook.allot(self, supplies: [Supply]) -> List<Allotment> {
     }
   }
 
-  has_orders = @orders
-    .map(order => supply_on(self, order))
-    .any(supply => @could_ever_use(supply.product, supply.diameter))
-  ranked = supplies.sorted_by(supply => @rank(supply, has_orders))
+  ranked = ranking.cheapest_first(self, supplies)
   needs = @jobs.map(job => needs_of(self, job))
   total = needs.sum(days => days.sum())
   offers = ranked.map(supply => Offer {
@@ -287,33 +284,6 @@ pub fn Outlook.takers(self, family: Str, diameter: Diameter) -> List<Size> {
   }
 
   takers
-}
-
-// Whether an active job takes a cutter of `product` at `size`, or at one that it could be ground
-// to.
-fn Outlook.could_ever_use(self, product: Product, size: Diameter) -> Bool {
-  @jobs.any(job => could_come_to_fit(job, product, size))
-}
-
-// Supplies are taken in this order, so the cheapest go first. `has_orders` leaves out those that no
-// job could use, since they mustn't change what's bought.
-fn Outlook.rank(self, supply: Supply, has_orders: Bool) -> (UnitCost, Int, Int, Int, Diameter) {
-  // A new cutter's price is spread over its life.
-  cost = match supply.source {
-    :shelf(_) | :grinder(_) | :regrind(_) | :order(_) => units.cost_each(supply.price(), 1)
-    :purchase(job) => buying.life_on(job, supply.product).cost_per_use()
-  }
-
-  // This settles a tie. Only orders part a free regrind from the cutters that are sharp or away.
-  precedence = match supply.source {
-    :shelf(_) | :grinder(_) => 0
-    :order(_) => 1
-    :regrind(_) => if has_orders { 2 } else { 0 }
-    :purchase(_) => 3 + supply.undercut_by
-  }
-
-  // Cutters that suit few jobs choose first, and small ones are used up before large.
-  (cost, precedence, supply.ready_day, takers_of(self, supply).size, supply.diameter)
 }
 
 pub data Coverage is Json {

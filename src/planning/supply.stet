@@ -14,13 +14,7 @@ pub type PoolSize = (Text, Diameter)
 pub type Source = shelf(Cutter) | grinder(Cutter) | regrind(Cutter) | order(Order) | purchase(Job)
 
 // A cutter as it will be once it's sharp, one of an order's, or any number of new ones for one job.
-pub data Supply {
-  source: Source,
-  product: Product,
-  diameter: Diameter,
-  ready_day: Size,
-  undercut_by: Size = 0,  // for a purchase, how many slower ones cost the same at a lower price
-}
+pub data Supply { source: Source, product: Product, diameter: Diameter, ready_day: Size }
 
 pub fn Supply.cutter(self) -> Cutter? {
   match @source {
@@ -179,7 +173,7 @@ pub fn ordered_supplies(outlook: Outlook) -> List<Supply> {
   supplies
 }
 
-pub fn supply_on(outlook: Outlook, order: Order) -> Supply {
+fn supply_on(outlook: Outlook, order: Order) -> Supply {
   product =
     outlook.products.get(order.product_id) else panic("an order's product is loaded with it")
 
@@ -219,18 +213,18 @@ pub fn new_supplies(outlook: Outlook) -> List<Supply> {
   }
 
   catalog = outlook.products.values()
-  outlook.jobs.flat_map(job => purchases_of(job, buying.choices(job, catalog)))
+  outlook.jobs.flat_map(
+    job => buying.choices(job, catalog).map(product => purchase_of(job, product))
+  )
 }
 
-fn purchases_of(job: Job, choices: [Product]) -> List<Supply> {
-  costs = choices.map(product => buying.life_on(job, product).cost_per_use())
-  List.filled_by(choices.size, at => Supply {
+fn purchase_of(job: Job, product: Product) -> Supply {
+  Supply {
     source: :purchase(job),
-    product: choices[at],
-    diameter: choices[at].diameter_mm,
-    ready_day: choices[at].lead_days,
-    undercut_by: costs[at + 1..].count(cost => cost == costs[at]),
-  })
+    product,
+    diameter: product.diameter_mm,
+    ready_day: product.lead_days,
+  }
 }
 
 // Returns the positions of the jobs that the supply could go to.
