@@ -5,7 +5,9 @@ import server/row_ids { Id }
 import ../access { Jobs }
 import ../lifecycle { Cutter, can_use }
 import ../units { Diameter }
-import ./outlook { Allotment, Coverage, Outlook }
+import ./allotting { Allotment, allot }
+import ./coverage { Coverage, coverage }
+import ./outlook { Outlook }
 import ./supply {
   PoolSize, Supply, can_have, on_order, ordered_supplies, own_supplies, supply_from,
 }
@@ -114,7 +116,7 @@ pub fn forecast(outlook: Outlook) -> Forecast {
   }
 
   supplies = own_supplies(outlook) + ordered_supplies(outlook)
-  allotments = outlook.allot(supplies.filter(supply => supply.source is not :regrind(_)))
+  allotments = allot(outlook, supplies.filter(supply => supply.source is not :regrind(_)))
   tallies = tally_up(outlook, supplies, allotments)
   prove every size: PoolSize {
     every place: Place {
@@ -141,7 +143,7 @@ pub fn forecast(outlook: Outlook) -> Forecast {
     from: outlook.today,
     days: outlook.days,
     sizes: tallies.pools(),
-    jobs: outlook.coverage(allotments),
+    jobs: coverage(outlook, allotments),
   }
 }
 

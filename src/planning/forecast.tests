@@ -1,4 +1,6 @@
 import ../samples { away, date_of, in_use, march, sharp, slotting, workshop, worn }
+import ./allotting { Allotment, allot }
+import ./coverage { Coverage }
 import ./generator { Mixed }
 import ./model { Prospect }
 import ./shorthand { levels }
@@ -83,7 +85,7 @@ test "any forecast counts each cutter once, in the pool of the size that it will
 
 fn allotments_in(outlook: Outlook) -> List<Allotment> {
   supplies = own_supplies(outlook) + ordered_supplies(outlook)
-  outlook.allot(supplies.filter(supply => supply.source is not :regrind(_)))
+  allot(outlook, supplies.filter(supply => supply.source is not :regrind(_)))
 }
 
 test "any shelf holds the cutters that have come and not yet gone, so it's never below zero" (

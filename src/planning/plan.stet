@@ -6,9 +6,11 @@ import ../access { Jobs, Products }
 import ../grinding { max_batch }
 import ../lifecycle { can_use }
 import ../units { Diameter, Money, UnitCost, cost_each }
+import ./allotting { Allotment, allot, allotted_to, allows }
 import ./buying
+import ./coverage { Coverage, coverage }
 import ./demand { cutters_needed }
-import ./outlook { Allotment, Coverage, Outlook, allotted_to }
+import ./outlook { Outlook }
 import ./supply {
   can_buy_at_once_for, can_buy_for, can_have, new_supplies, ordered_supplies, outstanding,
   own_supplies, ready_day_of,
@@ -140,7 +142,7 @@ pub fn plan(outlook: Outlook) -> Plan {
     prove new_supplies(outlook).count(supply => supply.is_of(id)) == 0
   }
 
-  allotments = outlook.allot(supplies)
+  allotments = allot(outlook, supplies)
   proof each_is_allotted_once(outlook, allotments)
   proof worn_is_reground(outlook, allotments)
   regrind_batches = batches(outlook, allotments)
@@ -177,7 +179,7 @@ pub fn plan(outlook: Outlook) -> Plan {
     replace: advice.replace,
     hold: advice.hold,
     issues: planned_issues,
-    jobs: outlook.coverage(allotments),
+    jobs: coverage(outlook, allotments),
   }
 }
 
@@ -283,7 +285,7 @@ fn regrind_in(allotment: Allotment) -> Regrind? {
 }
 
 fn purchases_for(outlook: Outlook, allotments: [Allotment]) -> List<Purchase> {
-  proved require every allotment in allotments { outlook.allows(allotment) }
+  proved require every allotment in allotments { allows(outlook, allotment) }
   claim every line in result { can_be_bought(outlook, line) }
   claim every id: Id<Jobs> {
     bought_for(result, id) == allotments.sum(allotment => new_for(allotment, id))
@@ -340,7 +342,7 @@ fn purchase_of(outlook: Outlook, group: [Allotment]) -> Purchase {
 }
 
 fn from_orders_for(outlook: Outlook, allotments: [Allotment]) -> List<FromOrder> {
-  proved require every allotment in allotments { outlook.allows(allotment) }
+  proved require every allotment in allotments { allows(outlook, allotment) }
   claim every line in result { can_be_drawn(outlook, line) }
   claim every id: Int {
     drawn_from(result, id) == allotments.count(allotment => allotment.supply.is_from_order(id))
@@ -385,7 +387,7 @@ fn parts_from(allotments: [Allotment]) -> Int {
 }
 
 fn issues(outlook: Outlook, allotments: [Allotment]) -> List<Issue> {
-  proved require every allotment in allotments { outlook.allows(allotment) }
+  proved require every allotment in allotments { allows(outlook, allotment) }
   claim every line in result { can_be_issued(outlook, line) }
   claim every id: Id<Jobs> {
     result.count(line => line.job_id == id)

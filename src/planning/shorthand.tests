@@ -4,9 +4,10 @@ import ../lifecycle { Cutter }
 import ../products { LeadDays, Product }
 import ../samples { date_of, day_of, end_mill, in_use, slotting }
 import ../units { Price }
+import ./coverage { Coverage }
 import ./forecast { Pool, forecast }
 import ./horizon { Days }
-import ./outlook { Coverage, Outlook }
+import ./outlook { Outlook }
 import ./plan { Plan }
 
 // A cutter lasts each of these ten days.

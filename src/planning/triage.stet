@@ -5,7 +5,8 @@ import ../access { Jobs }
 import ../jobs { Job }
 import ../lifecycle { Cutter, can_use, could_come_to_fit, fits }
 import ../units { Diameter }
-import ./outlook { Allotment, Outlook }
+import ./allotting { Allotment, allows }
+import ./outlook { Outlook }
 import ./supply { Supply, can_have, supply_from, vouches_for }
 
 pub data Triage {
@@ -123,7 +124,7 @@ pub spec fn Triage.agrees_with(self, allotments: [Allotment]) -> Bool {
 }
 
 pub fn triage(outlook: Outlook, allotments: [Allotment]) -> Triage {
-  proved require every allotment in allotments { outlook.allows(allotment) }
+  proved require every allotment in allotments { allows(outlook, allotment) }
   claim every line in result.replace { can_be_scrapped(outlook, line) }
   claim every cutter in outlook.cutters {
     if is_beyond_use(outlook, cutter) {

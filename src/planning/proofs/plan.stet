@@ -7,7 +7,7 @@ spec fn is_regrind_of(allotment: Allotment, cutter_id: Int) -> Bool {
 
 spec fn are_purchases(outlook: Outlook, allotments: [Allotment]) -> Bool {
   every allotment in allotments {
-    outlook.allows(allotment) and allotment.supply.source is :purchase(_)
+    allows(outlook, allotment) and allotment.supply.source is :purchase(_)
   }
 }
 
@@ -33,7 +33,7 @@ proof fn each_is_allotted_once(outlook: Outlook, allotments: [Allotment]) {
 }
 
 proof fn worn_is_reground(outlook: Outlook, allotments: [Allotment]) {
-  require every allotment in allotments { outlook.allows(allotment) }
+  require every allotment in allotments { allows(outlook, allotment) }
   claim every id: Int {
     allotments.count(allotment => is_regrind_of(allotment, id))
       <= allotments.count(allotment => allotment.supply.is_of(id))

@@ -1,4 +1,6 @@
 import ../samples { sharp, slotting, workshop }
+import ./allotting { allot }
+import ./coverage { coverage }
 import ./generator { Mixed }
 import ./model { Outcome }
 import ./supply { new_supplies, ordered_supplies, own_supplies }
@@ -6,7 +8,7 @@ import ./supply { new_supplies, ordered_supplies, own_supplies }
 test "the one cutter that suits a fussy job is kept for it" {
   jobs = [slotting(1, 11, 12), slotting(2, 11.5, 11.5)]
   outlook = workshop(jobs, [sharp(1, 11.5), sharp(2, 12)], days: 1)
-  allotments = outlook.allot(own_supplies(outlook))
+  allotments = allot(outlook, own_supplies(outlook))
   expect allotments.map(allotment => (allotment.job.id.value, allotment.supply.diameter.units))
     == [(1, 12_000), (2, 11_500)]
 }
@@ -15,7 +17,7 @@ test "the cutter in stock goes to the job whose new ones would cost more" {
   jobs = [slotting(1, 11, 12), slotting(2, 12, 12)]
   outlook = workshop(jobs, [sharp(1, 12)], days: 1)
   supplies = new_supplies(outlook) + own_supplies(outlook)
-  expect outlook.allot(supplies)
+  expect allot(outlook, supplies)
       .map(allotment => (allotment.job.id.value, allotment.supply.price()))
     == [(1, 60), (2, 0)]
 }
@@ -24,10 +26,11 @@ test "any workshop meets all the needs that it could, goes short latest, and the
   mixed: Mixed,
 ) {
   (outlook, may_buy) = (mixed.outlook(), each(true, false))
-  allotments = outlook.allot(
+  allotments = allot(
+    outlook,
     own_supplies(outlook)
       + ordered_supplies(outlook)
-      + if may_buy { new_supplies(outlook) } else { [] }
+      + if may_buy { new_supplies(outlook) } else { [] },
   )
 
   var unmet = List<Int>(), days = List<List<Int>>()
@@ -40,7 +43,7 @@ test "any workshop meets all the needs that it could, goes short latest, and the
 
   prospects = model.prospects(outlook)
   expect unmet.sorted() == model.best_by_trial(outlook, prospects, may_buy).unmet
-  expect outlook.coverage(allotments).sum(job => job.cutters_needed - job.cutters_on_time)
+  expect coverage(outlook, allotments).sum(job => job.cutters_needed - job.cutters_on_time)
     == unmet.size
   cost = allotments.sum(allotment => {
     product = allotment.supply.product

@@ -1,5 +1,5 @@
-// Lemmas for counting cutters and needs.
-part of outlook
+// Lemmas that carry what the schedule and the matching promise over to allotments.
+part of allotting
 
 // If no more than one is taken from each of some supplies, they have no more shares than that.
 proof fn one_share_each(shares: [Share], supplies: [Supply], test: fn(Supply) -> Bool) {
@@ -19,8 +19,4 @@ proof fn one_share_each(shares: [Share], supplies: [Supply], test: fn(Supply) ->
       <= shares.count(share => share.offer < rest.size and test(rest[share.offer]))
         + if test(supplies[last]) { matching.taken_from(shares, last) } else { 0 }
   }
-}
-
-pub proof fn Outlook.has_each_once(self, id: Int) {
-  claim if @has_unique_ids() { @cutters.count(cutter => cutter.id == id) <= 1 }
 }

@@ -1,0 +1,199 @@
+// Decides which job gets each cutter, and on what day.
+import server/row_ids { Id }
+import ../access { Jobs }
+import ../jobs { Job }
+import ../lifecycle { can_use }
+import ./demand { cutters_needed, needed_on, needs_of }
+import ./matching { Offer, Share }
+import ./outlook { Outlook }
+import ./ranking
+import ./schedule
+import ./supply { PoolSize, Supply, takers_of, vouches_for }
+
+part proofs/allotting
+
+// `count` cutters from `supply` are there for `job` by `day`, which is one of its scheduled days.
+pub data Allotment {
+  supply: Supply,
+  job: Job,
+  day: Size,
+  count: Size,
+  wanted_on: Size,  // the need that the first is taken for, which is `day` unless the job runs out
+}
+
+pub fn Allotment.issue_day(self) -> Size { max(@wanted_on, @supply.ready_day) }
+
+pub spec fn allows(outlook: Outlook, allotment: Allotment) -> Bool {
+  vouches_for(outlook, allotment.supply)
+    and allotment.count > 0
+    and outlook.jobs.has(allotment.job)
+    and can_use(allotment.job, allotment.supply.product.family, allotment.supply.diameter)
+}
+
+pub spec fn allotted_to(allotments: [Allotment], job_id: Id<Jobs>) -> Int {
+  allotments.sum(allotment => if allotment.job.id == job_id { allotment.count } else { 0 })
+}
+
+pub spec fn allotted_on(allotments: [Allotment], job_id: Id<Jobs>, day: Int) -> Int {
+  allotments.sum(allotment => if allotment.job.id == job_id and allotment.day == day {
+    allotment.count
+  } else {
+    0
+  })
+}
+
+// On each day, the job gets the cutters that it needs on that day.
+pub spec fn is_kept_running(outlook: Outlook, job: Job, allotments: [Allotment]) -> Bool {
+  every day in 0..outlook.days {
+    allotted_on(allotments, job.id, day) == needed_on(outlook, job, day)
+  }
+}
+
+// Meets the jobs' needs as early as `supplies` can, and only then as cheaply as they can.
+pub fn allot(outlook: Outlook, supplies: [Supply]) -> List<Allotment> {
+  claim every allotment in result {
+    supplies.has(allotment.supply)
+      and allotment.supply.ready_day <= allotment.day
+      and (allotment.count == 1 or allotment.count > 1 and allotment.supply.source is :purchase(_))
+      and outlook.jobs.has(allotment.job)
+      and can_use(allotment.job, allotment.supply.product.family, allotment.supply.diameter)
+  }
+
+  // It uses each cutter that's owned or on order once at most, whether you count by id, by order or
+  // by shelf.
+  claim every id: Int {
+    result.count(allotment => allotment.supply.is_of(id))
+      <= supplies.count(supply => supply.is_of(id))
+  }
+
+  claim every id: Int {
+    result.count(allotment => allotment.supply.is_from_order(id))
+      <= supplies.count(supply => supply.is_from_order(id))
+  }
+
+  claim every size: PoolSize {
+    every day: Int {
+      result.count(allotment => allotment.supply.arrives_before(size, day))
+        <= supplies.count(supply => supply.arrives_before(size, day))
+    }
+  }
+
+  // No job gets more than it needs. One that can buy gets all of that, and on time if it needn't
+  // wait.
+  claim every job in outlook.jobs {
+    if outlook.has_unique_ids() { allotted_to(result, job.id) <= cutters_needed(outlook, job) }
+  }
+
+  claim every job in outlook.jobs {
+    if outlook.has_unique_ids() and any supply in supplies { supply.is_new_for(job) } {
+      allotted_to(result, job.id) == cutters_needed(outlook, job)
+    }
+  }
+
+  claim every job in outlook.jobs {
+    if outlook.has_unique_ids()
+        and any supply in supplies { supply.is_new_for(job) and supply.ready_day == 0 } {
+      is_kept_running(outlook, job, result)
+    }
+  }
+
+  ranked = ranking.cheapest_first(outlook, supplies)
+  needs = outlook.jobs.map(job => needs_of(outlook, job))
+  total = needs.sum(days => days.sum())
+  offers = ranked.map(supply => Offer {
+    jobs: takers_of(outlook, supply),
+    ready_day: supply.ready_day,
+    count: if supply.source is :purchase(_) { total } else { 1 },
+  })
+
+  served = schedule.days_served(offers, needs)
+  prove every index, job in outlook.jobs {
+    every at, supply in ranked {
+      if supply.is_new_for(job) {
+        served[index].sum() == cutters_needed(outlook, job)
+          and (supply.ready_day > 0 or served[index] == needs[index])
+      }
+    }
+  } by {
+    prove offers[at].jobs.has(index) and offers[at].count == schedule.total_of(needs)
+  }
+
+  shares = matching.share_out(offers, served)
+  prove every id: Int {
+    shares.count(share => share.offer < ranked.size and ranked[share.offer].is_of(id))
+      <= supplies.count(supply => supply.is_of(id))
+  } by {
+    one_share_each(shares, ranked, supply => supply.is_of(id))
+  }
+
+  prove every id: Int {
+    shares.count(share => share.offer < ranked.size and ranked[share.offer].is_from_order(id))
+      <= supplies.count(supply => supply.is_from_order(id))
+  } by {
+    one_share_each(shares, ranked, supply => supply.is_from_order(id))
+  }
+
+  prove every size: PoolSize {
+    every day: Int {
+      shares.count(
+        share => share.offer < ranked.size and ranked[share.offer].arrives_before(size, day)
+      ) <= supplies.count(supply => supply.arrives_before(size, day))
+    }
+  } by {
+    one_share_each(shares, ranked, supply => supply.arrives_before(size, day))
+  }
+
+  turns = turns_of_short_jobs(shares, offers, needs, served)
+  allotments = shares.map(share => Allotment {
+    supply: ranked[share.offer],
+    job: outlook.jobs[share.job],
+    day: share.day,
+    count: share.count,
+    wanted_on: turns.get((share.offer, share.day)) else share.day,
+  })
+
+  prove every index, job in outlook.jobs {
+    if outlook.has_unique_ids() {
+      allotted_to(allotments, job.id) == matching.given_to(shares, index)
+    }
+  }
+
+  prove every index, job in outlook.jobs {
+    every day: Int {
+      if outlook.has_unique_ids() {
+        allotted_on(allotments, job.id, day) == matching.given_on(shares, index, day)
+      }
+    }
+  }
+
+  allotments
+}
+
+// A job that runs out keeps nothing back for a later need. It takes its cutters in the order that
+// they come, for its needs in order of day. Returns the day of the first need that each share is
+// taken for, by its offer and its own day.
+fn turns_of_short_jobs(
+  shares: [Share],
+  offers: [Offer],
+  needs: [List<Size>],
+  served: [List<Size>],
+) -> Map<(Size, Size), Size> {
+  var turns = Map<(Size, Size), Size>()
+  for job, given in shares.group_by(share => share.job) {
+    if served[job] == needs[job] { continue }
+
+    // `waiting` is how many of its needs up to `day` have no cutter yet.
+    var day: Size = 0, waiting: Int = needs[job][0]
+    for share in given.sorted_by(share => (offers[share.offer].ready_day, share.day)) {
+      while waiting <= 0 {
+        day += 1
+        waiting += needs[job][day]
+      }
+
+      waiting -= share.count
+      turns[(share.offer, share.day)] = day
+    }
+  }
+
+  turns
+}
