@@ -9,6 +9,7 @@ import ./outlook { Outlook }
 import ./ranking
 import ./schedule
 import ./supply { PoolSize, Supply, takers_of, vouches_for }
+import ./turns { Turns }
 
 part proofs/allotting
 
@@ -143,13 +144,13 @@ pub fn allot(outlook: Outlook, supplies: [Supply]) -> List<Allotment> {
     one_share_each(shares, ranked, supply => supply.arrives_before(size, day))
   }
 
-  turns = turns_of_short_jobs(shares, offers, needs, served)
+  need_days = need_days_of_short_jobs(shares, offers, needs, served)
   allotments = shares.map(share => Allotment {
     supply: ranked[share.offer],
     job: outlook.jobs[share.job],
     day: share.day,
     count: share.count,
-    wanted_on: turns.get((share.offer, share.day)) else share.day,
+    wanted_on: need_days.get((share.offer, share.day)) else share.day,
   })
 
   prove every index, job in outlook.jobs {
@@ -169,31 +170,22 @@ pub fn allot(outlook: Outlook, supplies: [Supply]) -> List<Allotment> {
   allotments
 }
 
-// A job that runs out keeps nothing back for a later need. It takes its cutters in the order that
-// they come, for its needs in order of day. Returns the day of the first need that each share is
-// taken for, by its offer and its own day.
-fn turns_of_short_jobs(
+// Returns the day of the first need that each share is taken for, by its offer and its scheduled
+// day. It leaves out the jobs that don't run out, for which the two days are the same.
+fn need_days_of_short_jobs(
   shares: [Share],
   offers: [Offer],
   needs: [List<Size>],
   served: [List<Size>],
 ) -> Map<(Size, Size), Size> {
-  var turns = Map<(Size, Size), Size>()
+  var need_days = Map<(Size, Size), Size>()
   for job, given in shares.group_by(share => share.job) {
     if served[job] == needs[job] { continue }
-
-    // `waiting` is how many of its needs up to `day` have no cutter yet.
-    var day: Size = 0, waiting: Int = needs[job][0]
+    var turns = Turns(needs[job])
     for share in given.sorted_by(share => (offers[share.offer].ready_day, share.day)) {
-      while waiting <= 0 {
-        day += 1
-        waiting += needs[job][day]
-      }
-
-      waiting -= share.count
-      turns[(share.offer, share.day)] = day
+      need_days[(share.offer, share.day)] = turns.give(share.count)
     }
   }
 
-  turns
+  need_days
 }

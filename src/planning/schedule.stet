@@ -5,6 +5,7 @@
 // been sent or ordered. That's why a plan that has been followed buys nothing more.
 import ./bookings { Bookings }
 import ./matching { Offer, sum_before }
+import ./turns { Turns }
 
 part proofs/schedule
 
@@ -237,16 +238,9 @@ fn take_in_turn(edit bookings: Bookings, job: Size, needs: [Size]) {
   claim bookings.follow(old bookings)
   claim every other: Int { bookings.count_for(other) == (old bookings).count_for(other) }
 
-  // `waiting` is how many of its needs up to `need_day` have no cutter yet.
-  var need_day: Size = 0, waiting: Int = needs[0], last_day: Size = 0
+  var turns = Turns(needs), last_day: Size = 0
   for booking in bookings.of(job) {
-    while waiting == 0 {
-      need_day += 1
-      waiting = needs[need_day]
-    }
-
-    waiting -= 1
-    last_day = bookings.bring_forward(booking, max(need_day, last_day))
+    last_day = bookings.bring_forward(booking, max(turns.give(1), last_day))
   }
 }
 
