@@ -13,16 +13,19 @@ import ./turns { Turns }
 
 part proofs/allotting
 
-// `count` cutters from `supply` are there for `job` by `day`, which is one of its scheduled days.
+// `count` cutters from `supply` go to `job`. Its three days only differ for a job that runs out.
+// Say that one needs cutters on days 0 and 10, and has just one, which comes on day 2. That's
+// scheduled for day 10, taken for the need of day 0, and issued on day 2.
 pub data Allotment {
   supply: Supply,
   job: Job,
-  day: Size,
   count: Size,
-  wanted_on: Size,  // the need that the first is taken for, which is `day` unless the job runs out
+  scheduled_day: Size,  // The schedule has them there by this day. Coverage goes by it.
+  need_day: Size,       // the day of the need that the first is really taken for
 }
 
-pub fn Allotment.issue_day(self) -> Size { max(@wanted_on, @supply.ready_day) }
+// The first leaves the shelf on the day of its need, or on the day that it comes if that's later.
+pub fn Allotment.issue_day(self) -> Size { max(@need_day, @supply.ready_day) }
 
 pub spec fn allows(outlook: Outlook, allotment: Allotment) -> Bool {
   vouches_for(outlook, allotment.supply)
@@ -36,7 +39,7 @@ pub spec fn allotted_to(allotments: [Allotment], job_id: Id<Jobs>) -> Int {
 }
 
 pub spec fn allotted_on(allotments: [Allotment], job_id: Id<Jobs>, day: Int) -> Int {
-  allotments.sum(allotment => if allotment.job.id == job_id and allotment.day == day {
+  allotments.sum(allotment => if allotment.job.id == job_id and allotment.scheduled_day == day {
     allotment.count
   } else {
     0
@@ -54,7 +57,7 @@ pub spec fn is_kept_running(outlook: Outlook, job: Job, allotments: [Allotment])
 pub fn allot(outlook: Outlook, supplies: [Supply]) -> List<Allotment> {
   claim every allotment in result {
     supplies.has(allotment.supply)
-      and allotment.supply.ready_day <= allotment.day
+      and allotment.supply.ready_day <= allotment.scheduled_day
       and (allotment.count == 1 or allotment.count > 1 and allotment.supply.source is :purchase(_))
       and outlook.jobs.has(allotment.job)
       and can_use(allotment.job, allotment.supply.product.family, allotment.supply.diameter)
@@ -148,9 +151,9 @@ pub fn allot(outlook: Outlook, supplies: [Supply]) -> List<Allotment> {
   allotments = shares.map(share => Allotment {
     supply: ranked[share.offer],
     job: outlook.jobs[share.job],
-    day: share.day,
     count: share.count,
-    wanted_on: need_days.get((share.offer, share.day)) else share.day,
+    scheduled_day: share.day,
+    need_day: need_days.get((share.offer, share.day)) else share.day,
   })
 
   prove every index, job in outlook.jobs {

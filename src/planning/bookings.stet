@@ -11,7 +11,8 @@ part proofs/bookings
 // `job` is to have a cutter by `day`. Cutters are numbered soonest first.
 data Booking { job: Size, day: Size, cutter: Size? }
 
-data Cutter {
+// One of an offer's cutters. Here it's only known by its position, and may still be on order.
+data Bookable {
   ready_day: Size,
   group: Size = 0,
   held_by: Size = 0,    // a booking, unless it's free
@@ -21,7 +22,7 @@ data Cutter {
 // A booking is known by its position in `made`.
 pub type Bookings {
   made: List<Booking>,
-  cutters: List<Cutter>,
+  cutters: List<Bookable>,
   suited_to: List<BitSet>,  // the cutters that each job could use
   free: BitSet,
 
@@ -67,7 +68,7 @@ pub fn Bookings.new(offers: [Offer], job_count: Size) -> Bookings {
   claim result.are_kept() and result.are_from(offers)
   claim every job: Int { result.count_for(job) == 0 }
 
-  var cutters = List<Cutter>(), suited_to = List.filled(job_count, BitSet())
+  var cutters = List<Bookable>(), suited_to = List.filled(job_count, BitSet())
   spec var sources: [Offer] = []
   soonest_first = offers.sorted_by(offer => offer.ready_day)
   for at, offer in soonest_first {
@@ -98,7 +99,7 @@ pub fn Bookings.new(offers: [Offer], job_count: Size) -> Bookings {
         suited_to[job].add(cutters.size)
       }
 
-      cutters.push(Cutter { ready_day: offer.ready_day })
+      cutters.push(Bookable { ready_day: offer.ready_day })
     }
   }
 

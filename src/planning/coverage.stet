@@ -52,8 +52,8 @@ fn coverage_of(outlook: Outlook, job: ActiveJob, allotments: [Allotment]) -> Cov
       and every day, count in given { count == allotted_on(allotments[..at], job.id, day) }
     invariant given.sum() <= allotted_to(allotments[..at], job.id)
 
-    if allotment.job.id == job.id and allotment.day < outlook.days {
-      given[allotment.day] += allotment.count
+    if allotment.job.id == job.id and allotment.scheduled_day < outlook.days {
+      given[allotment.scheduled_day] += allotment.count
     }
   }
 

@@ -101,14 +101,14 @@ test "any shelf holds the cutters that have come and not yet gone, so it's never
   for index, job in outlook.jobs {
     own = allotments
       .filter(allotment => allotment.job.id == job.id)
-      .sorted_by(allotment => (allotment.supply.ready_day, allotment.day))
+      .sorted_by(allotment => (allotment.supply.ready_day, allotment.scheduled_day))
     given = own.filter_map(it => match it.supply.source {
       :order(order) => model.prospect_on(outlook, order)
       else => model.prospect_of(outlook, try it.supply.cutter())
     })
 
     days = if result.jobs[index].runs_out_on is none {
-      own.map(allotment => Int(allotment.day))
+      own.map(allotment => Int(allotment.scheduled_day))
     } else {
       model.days_in_turn(outlook, job, given.map(prospect => prospect.day))
     }

@@ -8,7 +8,7 @@
 
 part proofs/matching
 
-// Cutters that are alike. A job is a position in the list of needs, and today is day 0.
+// Cutters that are alike. A job is a position in the schedule, and today is day 0.
 pub data Offer { jobs: List<Size>, ready_day: Size = 0, count: Size = 1 }
 
 // `count` of an offer's cutters go to `job` on `day`.
@@ -37,34 +37,37 @@ pub spec fn offered_before(offers: [Offer], ends: [Size]) -> Int {
 
 pub spec fn sum_before(days: [Size], end: Int) -> Int { days[..max(min(end, days.size), 0)].sum() }
 
-pub spec fn needed_before(needs: [List<Size>], ends: [Size]) -> Int {
-  range_list(0, needs.size).sum(job => sum_before(needs.get(job) else [], ends.get(job) else 0))
+pub spec fn scheduled_before(schedule: [List<Size>], ends: [Size]) -> Int {
+  range_list(0, schedule.size)
+    .sum(job => sum_before(schedule.get(job) else [], ends.get(job) else 0))
 }
 
-// Whichever day is picked for each job, enough cutters come in time for the needs before those
-// days. That's so just when there's a way to meet every need (Hall's theorem).
-pub spec fn can_be_met(offers: [Offer], needs: [List<Size>]) -> Bool {
+// Whichever day is picked for each job, enough cutters come in time for the places before those
+// days. That's so just when there's a way to fill every place (Hall's theorem).
+pub spec fn can_be_kept(offers: [Offer], schedule: [List<Size>]) -> Bool {
   every ends: List<Size> {
-    if ends.size == needs.size { needed_before(needs, ends) <= offered_before(offers, ends) }
+    if ends.size == schedule.size {
+      scheduled_before(schedule, ends) <= offered_before(offers, ends)
+    }
   }
 }
 
-// `needs[job][day]` is how many sharp cutters the job is to have on that day. There has to be a way
-// to meet them all, and this finds the cheapest.
-pub fn share_out(offers: [Offer], needs: [List<Size>]) -> List<Share> {
-  proved require can_be_met(offers, needs)
+// `schedule[job][day]` is how many sharp cutters the job is to have on that day, each of which has
+// a place there. There has to be a way to fill all of the places, and this finds the cheapest.
+pub fn share_out(offers: [Offer], schedule: [List<Size>]) -> List<Share> {
+  proved require can_be_kept(offers, schedule)
   claim every share in result {
     share.count > 0 and can_fill(offers, share.offer, share.job, share.day)
   }
 
-  // No offer gives more than it has, and each job gets just what it needs.
+  // No offer gives more than it has, and each job gets just what is scheduled for it.
   claim every index, offer in offers { taken_from(result, index) <= offer.count }
-  claim every job, days in needs { given_to(result, job) == days.sum() }
-  claim every job, days in needs {
+  claim every job, days in schedule { given_to(result, job) == days.sum() }
+  claim every job, days in schedule {
     every day, count in days { given_on(result, job, day) == count }
   }
 
-  var matcher = Matcher(offers, needs)
+  var matcher = Matcher(offers, schedule)
   for index in 0..offers.size {
     invariant every later in index..offers.size { matcher.placed(later) == 0 }
     invariant every other, offer in offers {
@@ -77,7 +80,7 @@ pub fn share_out(offers: [Offer], needs: [List<Size>]) -> List<Share> {
   }
 
   shares = matcher.shares()
-  proof leaves_none_open(matcher, needs, shares)
+  proof leaves_none_open(matcher, schedule, shares)
   shares
 }
 
@@ -88,21 +91,21 @@ data Link { offer: Size, leaves: (Slot, Size)? }
 
 type Matcher {
   offers: [Offer],
-  open: List<List<Size>>,             // the needs that are still unmet
+  open: List<List<Size>>,             // the places that are still empty
   held: List<List<Map<Size, Size>>>,  // for each job and day, how many of each offer it has
 
   // Offers that suit the same jobs have the same number here, and are of one kind.
   kinds: List<Size>,
   kind_count: Size,
 
-  // For each job, the day from which it has no needs, or a search has shown that no room can be
+  // For each job, the day from which it has no places, or a search has shown that no room can be
   // made. Later offers can't change that, so no search looks there again.
   full_from: List<Size>,
 }
 
-fn Matcher.new(offers: [Offer], needs: [List<Size>]) -> Matcher {
-  claim result.is_sound() and result.accounts_for(needs)
-  claim identical(result.offers, offers) and identical(result.open, needs)
+fn Matcher.new(offers: [Offer], schedule: [List<Size>]) -> Matcher {
+  claim result.is_sound() and result.accounts_for(schedule)
+  claim identical(result.offers, offers) and identical(result.open, schedule)
   claim every offer: Size { result.placed(offer) == 0 }
   claim result.is_settled() and result.has_true_kinds()
 
@@ -120,9 +123,9 @@ fn Matcher.new(offers: [Offer], needs: [List<Size>]) -> Matcher {
     offers,
     kinds,
     kind_count: numbers.size,
-    open: copy needs,
-    held: needs.map(days => List.filled(days.size, Map<Size, Size>())),
-    full_from: needs.map(days => (days.find_last_where(count => count > 0) else -1) + 1),
+    open: copy schedule,
+    held: schedule.map(days => List.filled(days.size, Map<Size, Size>())),
+    full_from: schedule.map(days => (days.find_last_where(count => count > 0) else -1) + 1),
   }
 }
 
@@ -142,8 +145,8 @@ fn Matcher.place(edit self, offer: Size) -> Size {
   left
 }
 
-// Searches breadth first for an unmet need that `first` can meet, if others move over. Returns the
-// links that it followed, the last of which can take that need's slot.
+// Searches breadth first for an empty place that `first` can fill, if others move over. Returns the
+// links that it followed, the last of which can take that place's slot.
 fn Matcher.search(edit self, first: Size) -> (List<Link>, Slot)? {
   proved require @is_sound() and @is_settled() and @has_true_kinds() and first < @offers.size
   claim @is_sound()
@@ -218,7 +221,7 @@ fn Matcher.search(edit self, first: Size) -> (List<Link>, Slot)? {
   none
 }
 
-// Returns the earliest unmet need that the offer can meet.
+// Returns the earliest empty place that the offer can fill.
 fn Matcher.earliest_open_slot(self, offer: Offer, reached_from: [Size]) -> Slot? {
   claim if result is some(slot) { offer.jobs.has(slot.job) and offer.ready_day <= slot.day }
   claim if result is some(slot) { slot.is_before(reached_from) }

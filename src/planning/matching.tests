@@ -36,7 +36,7 @@ fn best_by_trial(wanted: [Slot], edit offers: List<Offer>) -> Outcome {
   best
 }
 
-test "any needs that can all be met are met on time, at the least cost, and nothing is used twice" (
+test "any schedule that can be kept is kept, at the least cost, and nothing is used twice" (
   small: [SmallOffer; 6],
   slots: [(Few, Few); 6],
 ) {
@@ -49,23 +49,23 @@ test "any needs that can all be met are met on time, at the least cost, and noth
     Offer { jobs, ready_day: offer.ready_day, count: offer.count }
   })
 
-  var wanted = List<Slot>(), needs = List.filled(3, List.filled(3, Size(0)))
+  var wanted = List<Slot>(), schedule = List.filled(3, List.filled(3, Size(0)))
   for (job, day) in slots {
     more = wanted + [Slot { job, day }]
     if not best_by_trial(more, edit offers).unmet.is_empty() { continue }
     wanted = more
-    needs[job][day] += 1
+    schedule[job][day] += 1
   }
 
-  shares = share_out(offers, needs)
+  shares = share_out(offers, schedule)
   expect shares.sum(share => share.count * share.offer) == best_by_trial(wanted, edit offers).cost
   for share in shares {
     job = share.job
     expect offers[share.offer].jobs.has(job) and offers[share.offer].ready_day <= share.day
-    expect 0 < share.count <= min(offers[share.offer].count, needs[job][share.day])
+    expect 0 < share.count <= min(offers[share.offer].count, schedule[job][share.day])
     offers[share.offer].count -= share.count
-    needs[job][share.day] -= share.count
+    schedule[job][share.day] -= share.count
   }
 
-  expect needs.all(days => days.sum() == 0)
+  expect schedule.all(days => days.sum() == 0)
 }

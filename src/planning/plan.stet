@@ -293,7 +293,7 @@ fn purchases_for(outlook: Outlook, allotments: [Allotment]) -> List<Purchase> {
 
   bought = allotments
     .filter(allotment => allotment.supply.source is :purchase(_))
-    .sorted_by(allotment => allotment.wanted_on)
+    .sorted_by(allotment => allotment.need_day)
   prove are_purchases(outlook, bought)
   by_line = bought.group_by(allotment => (allotment.job.id, allotment.supply.product.id))
   prove every _, group in by_line { are_purchases(outlook, group) }
@@ -332,7 +332,7 @@ fn purchase_of(outlook: Outlook, group: [Allotment]) -> Purchase {
     product_id: first.supply.product.id,
     job_id: first.job.id,
     quantity: group.sum(allotment => allotment.count),
-    needed_on: outlook.date(first.wanted_on),
+    needed_on: outlook.date(first.need_day),
     arrives_on: outlook.date(first.supply.ready_day),
     cost,
     parts,

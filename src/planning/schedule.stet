@@ -31,7 +31,7 @@ pub fn days_served(offers: [Offer], needs: [List<Size>]) -> List<List<Size>> {
   }
 
   // The offers are enough to keep all of those days.
-  claim matching.can_be_met(offers, result)
+  claim matching.can_be_kept(offers, result)
 
   total = needs.sum(days => days.sum())
   fallbacks = fallbacks_in(offers, needs.size, total)
@@ -67,7 +67,7 @@ pub fn days_served(offers: [Offer], needs: [List<Size>]) -> List<List<Size>> {
   prove total_of(served) <= total by { no_more_in_all(served, needs) }
   prove every ends: List<Size> {
     if ends.size == served.size {
-      matching.needed_before(served, ends) <= matching.offered_before(offers, ends)
+      matching.scheduled_before(served, ends) <= matching.offered_before(offers, ends)
     }
   } by {
     is_covered(offers, total, served, bookings, fallbacks, ends)

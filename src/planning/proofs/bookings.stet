@@ -2,7 +2,7 @@
 part of bookings
 
 // Each cutter has its offer's day, and they're soonest first.
-spec fn are_numbered(cutters: [Cutter], sources: [Offer]) -> Bool {
+spec fn are_numbered(cutters: [Bookable], sources: [Offer]) -> Bool {
   cutters.size == sources.size
     and (every at, cutter in cutters { cutter.ready_day == sources[at].ready_day })
     and every at, source in sources {

@@ -34,7 +34,7 @@ spec fn issued_before(allotment: Allotment, size: PoolSize, day: Int) -> Int {
   supply = allotment.supply
   if supply.product.family == size.0
       and supply.diameter == size.1
-      and max(allotment.wanted_on, supply.ready_day) < day {
+      and max(allotment.need_day, supply.ready_day) < day {
     allotment.count
   } else {
     0

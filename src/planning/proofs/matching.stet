@@ -5,7 +5,7 @@ spec fn can_fill(offers: [Offer], offer: Int, job: Int, day: Int) -> Bool {
   0 <= offer < offers.size and offers[offer].jobs.has(job) and offers[offer].ready_day <= day
 }
 
-// Each need is only held by offers that can meet it.
+// Each place is only held by offers that can fill it.
 spec fn Matcher.is_sound(self) -> Bool {
   @held.size == @open.size and every job, days in @held {
     days.size == @open[job].size and every day, holders in days {
@@ -24,7 +24,7 @@ spec fn cutters_in(holders: Map<Size, Size>) -> Int {
 
 spec fn filled(days: [Map<Size, Size>]) -> Int { days.sum(holders => cutters_in(holders)) }
 
-// A job's needs on a day, met or not.
+// A job's places on a day, filled or not.
 spec fn Matcher.wanted(self, job: Int, day: Int) -> Int {
   if @open.get(job)?.get(day) is some(open) and @held.get(job)?.get(day) is some(holders) {
     open + cutters_in(holders)
@@ -33,13 +33,13 @@ spec fn Matcher.wanted(self, job: Int, day: Int) -> Int {
   }
 }
 
-spec fn Matcher.accounts_for(self, needs: [List<Size>]) -> Bool {
-  @open.size == needs.size and every job, days in needs {
+spec fn Matcher.accounts_for(self, schedule: [List<Size>]) -> Bool {
+  @open.size == schedule.size and every job, days in schedule {
     @open[job].size == days.size and every day, count in days { @wanted(job, day) == count }
   }
 }
 
-// Since `before`, `count` more needs are met, and `offer` alone has given more. Others may have
+// Since `before`, `count` more places are filled, and `offer` alone has given more. Others may have
 // moved.
 spec fn Matcher.has_placed(self, before: Matcher, offer: Size, count: Int) -> Bool {
   @is_sound()
@@ -66,7 +66,7 @@ spec fn leads_back(offers: [Offer], links: [Link], first: Int) -> Bool {
   }
 }
 
-// ## Why no need is left open
+// ## Why no place is left open
 
 spec fn Slot.is_before(self, ends: [Size]) -> Bool { @job < ends.size and @day < ends[@job] }
 
@@ -88,7 +88,7 @@ spec fn Matcher.has_true_kinds(self) -> Bool {
   }
 }
 
-// From `full_from` on, every need is met, by offers that are of no use before then.
+// From `full_from` on, every place is filled, by offers that are of no use before then.
 spec fn Matcher.is_settled(self) -> Bool {
   @full_from.size == @open.size and @held.size == @open.size and every job, days in @held {
     days.size == @open[job].size and every day, holders in days {
@@ -129,7 +129,7 @@ spec fn Matcher.has_searched(
     }
 }
 
-// The needs that a search has reached are all met, by offers that it has linked.
+// The places that a search has reached are all filled, by offers that it has linked.
 spec fn Matcher.has_linked_from(self, reached_from: [Size], soonest_linked: [Int]) -> Bool {
   every job, days in @held {
     every day, holders in days {
@@ -146,10 +146,10 @@ spec fn given_before(shares: [Share], job: Int, end: Int) -> Int {
   shares.sum(share => if share.job == job and share.day < end { share.count } else { 0 })
 }
 
-// The offers that come before `full_from` have all been placed there, and were enough for the needs
-// there. So those are all met, as the later ones are.
-proof fn leaves_none_open(matcher: Matcher, needs: [List<Size>], shares: [Share]) {
-  require matcher.is_sound() and matcher.is_settled() and matcher.accounts_for(needs)
+// The offers that come before `full_from` have all been placed there, and were enough for the
+// places there. So those are all filled, as the later ones are.
+proof fn leaves_none_open(matcher: Matcher, schedule: [List<Size>], shares: [Share]) {
+  require matcher.is_sound() and matcher.is_settled() and matcher.accounts_for(schedule)
   require every index, offer in matcher.offers {
     if offer.comes_before(matcher.full_from) { taken_from(shares, index) == offer.count }
   }
@@ -164,24 +164,24 @@ proof fn leaves_none_open(matcher: Matcher, needs: [List<Size>], shares: [Share]
     every day, holders in days { given_on(shares, job, day) == cutters_in(holders) }
   }
 
-  require can_be_met(matcher.offers, needs)
+  require can_be_kept(matcher.offers, schedule)
   claim every days in matcher.open {
     every count in days { count == 0 }
   }
 
   ends = matcher.full_from
   early_offers_are_given(matcher.offers, shares, ends)
-  given_by_job(shares, ends, needs.size)
-  prove every job, days in needs {
+  given_by_job(shares, ends, schedule.size)
+  prove every job, days in schedule {
     given_before(shares, job, ends[job]) + sum_before(matcher.open[job], ends[job])
       == sum_before(days, ends[job])
   } by {
     given_by_day(shares, job, days, matcher.open[job], ends[job])
   }
 
-  prove needed_before(needs, ends)
-    == needed_before(matcher.open, ends)
-      + range_list(0, needs.size).sum(job => given_before(shares, job, ends.get(job) else 0))
+  prove scheduled_before(schedule, ends)
+    == scheduled_before(matcher.open, ends)
+      + range_list(0, schedule.size).sum(job => given_before(shares, job, ends.get(job) else 0))
   none_before(matcher.open, ends)
 }
 
@@ -219,17 +219,17 @@ proof fn given_by_job(shares: [Share], ends: [Size], jobs: Int) {
   if jobs > 0 { given_by_job(shares, ends, jobs - 1) }
 }
 
-proof fn given_by_day(shares: [Share], job: Int, needs: [Size], open: [Size], end: Int) {
-  require open.size == needs.size and end >= 0
-  require every share in shares { share.job != job or share.day < needs.size }
-  require every day, count in needs { given_on(shares, job, day) + open[day] == count }
-  claim given_before(shares, job, end) + sum_before(open, end) == sum_before(needs, end)
+proof fn given_by_day(shares: [Share], job: Int, days: [Size], open: [Size], end: Int) {
+  require open.size == days.size and end >= 0
+  require every share in shares { share.job != job or share.day < days.size }
+  require every day, count in days { given_on(shares, job, day) + open[day] == count }
+  claim given_before(shares, job, end) + sum_before(open, end) == sum_before(days, end)
 
-  if end > 0 { given_by_day(shares, job, needs, open, end - 1) }
+  if end > 0 { given_by_day(shares, job, days, open, end - 1) }
 }
 
 proof fn none_before(open: [List<Size>], ends: [Size]) {
-  require ends.size == open.size and needed_before(open, ends) <= 0
+  require ends.size == open.size and scheduled_before(open, ends) <= 0
   claim every job, days in open {
     every day, count in days { day >= ends[job] or count == 0 }
   }

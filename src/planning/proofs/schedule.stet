@@ -88,7 +88,7 @@ proof fn is_covered(
   require are_in(offers, fallbacks, total)
   require bookings.are_kept() and bookings.are_from(offers.filter(offer => offer.count < total))
   require every job, days in served { follows_bookings(days, bookings, job, fallbacks[job]) }
-  claim matching.needed_before(served, ends) <= matching.offered_before(offers, ends)
+  claim matching.scheduled_before(served, ends) <= matching.offered_before(offers, ends)
 
   if range_list(0, ends.size)
         .find_where(job => has_come(fallbacks.get(job) else none, ends.get(job) else 0))
