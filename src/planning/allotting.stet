@@ -30,7 +30,7 @@ pub fn Allotment.issue_day(self) -> Size { max(@need_day, @supply.ready_day) }
 pub spec fn allows(outlook: Outlook, allotment: Allotment) -> Bool {
   vouches_for(outlook, allotment.supply)
     and allotment.count > 0
-    and outlook.jobs.has(allotment.job)
+    and outlook.has_active_job(allotment.job)
     and can_use(allotment.job, allotment.supply.product.family, allotment.supply.diameter)
 }
 
@@ -59,7 +59,7 @@ pub fn allot(outlook: Outlook, supplies: [Supply]) -> List<Allotment> {
     supplies.has(allotment.supply)
       and allotment.supply.ready_day <= allotment.scheduled_day
       and (allotment.count == 1 or allotment.count > 1 and allotment.supply.source is :purchase(_))
-      and outlook.jobs.has(allotment.job)
+      and outlook.has_active_job(allotment.job)
       and can_use(allotment.job, allotment.supply.product.family, allotment.supply.diameter)
   }
 
@@ -103,50 +103,9 @@ pub fn allot(outlook: Outlook, supplies: [Supply]) -> List<Allotment> {
 
   ranked = ranking.cheapest_first(outlook, supplies)
   needs = outlook.jobs.map(job => needs_of(outlook, job))
-  total = needs.sum(days => days.sum())
-  offers = ranked.map(supply => Offer {
-    jobs: takers_of(outlook, supply),
-    ready_day: supply.ready_day,
-    count: if supply.source is :purchase(_) { total } else { 1 },
-  })
-
+  offers = offers_of(outlook, ranked, needs)
   served = schedule.days_served(offers, needs)
-  prove every index, job in outlook.jobs {
-    every at, supply in ranked {
-      if supply.is_new_for(job) {
-        served[index].sum() == cutters_needed(outlook, job)
-          and (supply.ready_day > 0 or served[index] == needs[index])
-      }
-    }
-  } by {
-    prove offers[at].jobs.has(index) and offers[at].count == schedule.total_of(needs)
-  }
-
   shares = matching.share_out(offers, served)
-  prove every id: Int {
-    shares.count(share => share.offer < ranked.size and ranked[share.offer].is_of(id))
-      <= supplies.count(supply => supply.is_of(id))
-  } by {
-    one_share_each(shares, ranked, supply => supply.is_of(id))
-  }
-
-  prove every id: Int {
-    shares.count(share => share.offer < ranked.size and ranked[share.offer].is_from_order(id))
-      <= supplies.count(supply => supply.is_from_order(id))
-  } by {
-    one_share_each(shares, ranked, supply => supply.is_from_order(id))
-  }
-
-  prove every size: PoolSize {
-    every day: Int {
-      shares.count(
-        share => share.offer < ranked.size and ranked[share.offer].arrives_before(size, day)
-      ) <= supplies.count(supply => supply.arrives_before(size, day))
-    }
-  } by {
-    one_share_each(shares, ranked, supply => supply.arrives_before(size, day))
-  }
-
   need_days = need_days_of_short_jobs(shares, offers, needs, served)
   allotments = shares.map(share => Allotment {
     supply: ranked[share.offer],
@@ -156,21 +115,20 @@ pub fn allot(outlook: Outlook, supplies: [Supply]) -> List<Allotment> {
     need_day: need_days.get((share.offer, share.day)) else share.day,
   })
 
-  prove every index, job in outlook.jobs {
-    if outlook.has_unique_ids() {
-      allotted_to(allotments, job.id) == matching.given_to(shares, index)
-    }
-  }
-
-  prove every index, job in outlook.jobs {
-    every day: Int {
-      if outlook.has_unique_ids() {
-        allotted_on(allotments, job.id, day) == matching.given_on(shares, index, day)
-      }
-    }
-  }
-
+  proof buyers_are_served(outlook, ranked, offers, needs, served)
+  proof none_is_shared_twice(shares, ranked)
+  proof jobs_get_their_shares(outlook, shares, allotments)
   allotments
+}
+
+// Each supply is one cutter, apart from a purchase, which has as many as are wanted.
+fn offers_of(outlook: Outlook, supplies: [Supply], needs: [List<Size>]) -> List<Offer> {
+  unlimited = schedule.unlimited_count(needs)
+  supplies.map(supply => Offer {
+    jobs: takers_of(outlook, supply),
+    ready_day: supply.ready_day,
+    count: if supply.source is :purchase(_) { unlimited } else { 1 },
+  })
 }
 
 // Returns the day of the first need that each share is taken for, by its offer and its scheduled

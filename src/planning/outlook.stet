@@ -57,6 +57,10 @@ pub spec fn Outlook.has_unique_ids(self) -> Bool {
   @cutters.all_distinct(cutter => cutter.id) and @jobs.all_distinct(job => job.id)
 }
 
+pub spec fn Outlook.has_active_job(self, job: Job) -> Bool {
+  any active in @jobs { active == job }
+}
+
 pub proof fn Outlook.has_each_once(self, id: Int) {
   claim if @has_unique_ids() { @cutters.count(cutter => cutter.id == id) <= 1 }
 }

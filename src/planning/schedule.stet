@@ -11,6 +11,13 @@ part proofs/schedule
 
 pub spec fn total_of(needs: [List<Size>]) -> Int { needs.sum(days => days.sum()) }
 
+// An offer with this count has enough for every need, so it's as good as unlimited.
+pub fn unlimited_count(needs: [List<Size>]) -> Int {
+  claim result == total_of(needs)
+
+  needs.sum(days => days.sum())
+}
+
 // `needs[job][day]` is how many sharp cutters the job takes on that day. Returns how many it gets
 // on each day, which may be past the horizon. `offers` come cheapest first.
 //
@@ -33,7 +40,7 @@ pub fn days_served(offers: [Offer], needs: [List<Size>]) -> List<List<Size>> {
   // The offers are enough to keep all of those days.
   claim matching.can_be_kept(offers, result)
 
-  total = needs.sum(days => days.sum())
+  total = unlimited_count(needs)
   fallbacks = fallbacks_in(offers, needs.size, total)
   scarce = offers.filter(offer => offer.count < total)
   var bookings = Bookings(scarce, needs.size)
