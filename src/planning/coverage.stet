@@ -60,19 +60,23 @@ fn coverage_of(outlook: Outlook, job: ActiveJob, allotments: [Allotment]) -> Cov
   // A cutter that's late for one need may be in time for a later one.
   needs = needs_of(outlook, job)
   var unmet = List<Int>(), spare = 0
+  spec var worst_day = 0
   for day, count in needs {
+    invariant every short in unmet { short >= 0 }
     invariant spare >= 0 and needs[..day].sum() - unmet.sum() + spare == given[..day].sum()
     invariant unmet.sum() - spare == shortfall(outlook, job, allotments, day)
     invariant every earlier in 0..=day {
       shortfall(outlook, job, allotments, earlier) <= unmet.sum()
     }
 
-    invariant any earlier in 0..=day { shortfall(outlook, job, allotments, earlier) == unmet.sum() }
+    invariant 0 <= worst_day <= day
+      and shortfall(outlook, job, allotments, worst_day) == unmet.sum()
     invariant if is_kept_running(outlook, job, allotments) {
       spare == 0 and every short in unmet { short == 0 }
     }
 
     spare += given[day] - count
+    spec worst_day = if spare < 0 { day + 1 } else { worst_day }
     unmet.push(max(-spare, 0))
     spare = max(spare, 0)
   }
