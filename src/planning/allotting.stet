@@ -1,4 +1,13 @@
 // Decides which job gets each cutter, and on what day.
+//
+// That takes two searches, because time comes before cost. Each adds one thing at a time, and may
+// move what it has added but never drops it. So each can only favor the side that it adds from:
+//
+// - schedule and bookings add needs, most pressing first. That settles the days, and ignores cost.
+// - matching then adds supplies, cheapest first. That settles which cutters keep those days.
+//
+// Bookings alone could hold a dear cutter where a cheap one would do. Matching alone could spend a
+// cutter on a later need, and leave an earlier one unmet.
 import server/row_ids { Id }
 import ../access { Jobs }
 import ../jobs { Job }

@@ -3,6 +3,9 @@
 // Each booking holds a cutter, but has no claim on that one. If all that would suit a new booking
 // are held, this looks for a chain of bookings that can each move over (an augmenting path). So one
 // is only refused if there's no way at all to keep it along with the others.
+//
+// Only the bookings' days are used afterward. Which cutter each job gets is left to matching, which
+// makes the same kind of search from the cutters' side (allotting.stet says why there are two).
 import bitset { BitSet }
 import ./matching { Offer }
 

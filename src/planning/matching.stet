@@ -1,5 +1,6 @@
-// Shares cutters out among jobs whose size ranges overlap. It knows nothing of sizes or prices,
-// only which jobs each offer suits and from which day.
+// Picks the cheapest cutters that keep a schedule, whose days are already fixed (allotting.stet
+// says why that's a search of its own). It knows nothing of sizes or prices, only which jobs each
+// offer suits and from which day.
 //
 // Taking the first job that fits would let a tolerant job use up a cutter that a fussy one needs.
 // So when all that an offer suits is already covered, this looks for a chain of earlier offers that

@@ -1,4 +1,17 @@
 // What a workshop should regrind and buy, and what to do with the cutters that are left.
+//
+// A plan is made in five steps, by the modules that are named here:
+//
+// 1. `routes` loads the workshop, and `outlook` sorts it out. `horizon` says how far to look.
+// 2. `wear` estimates what the cutters in use have left, and `demand` turns that into needs.
+// 3. `supply` lists where sharp cutters could come from: the shelf, the grinder, an order, a
+//    regrind or a purchase. `buying` says which products each job would choose from.
+// 4. `allotting` brings those together. `ranking` puts the supplies in order of cost, `schedule`
+//    fixes the day on which each job gets each cutter, and `matching` picks the cheapest for them.
+// 5. This module writes the allotments up as batches, purchases and issues. `triage` says which
+//    cutters to reassign, replace or hold, and `coverage` says which jobs still run out.
+//
+// A forecast takes the first four steps too, but without regrinds or purchases.
 import json { Json }
 import time { Date }
 import server/row_ids { Id }
@@ -12,7 +25,7 @@ import ./coverage { Coverage, coverage }
 import ./demand { cutters_needed }
 import ./outlook { Outlook }
 import ./supply {
-  can_buy_at_once_for, can_buy_for, can_have, new_supplies, ordered_supplies, outstanding,
+  Supply, can_buy_at_once_for, can_buy_for, can_have, new_supplies, ordered_supplies, outstanding,
   own_supplies, ready_day_of,
 }
 import ./triage { Hold, Reassignment, Replacement }
@@ -127,22 +140,7 @@ pub fn plan(outlook: Outlook) -> Plan {
     }
   }
 
-  supplies = own_supplies(outlook) + ordered_supplies(outlook) + new_supplies(outlook)
-  prove every id: Int {
-    supplies.count(supply => supply.is_from_order(id)) == outstanding(outlook, id)
-  } by {
-    prove own_supplies(outlook).count(supply => supply.is_from_order(id)) == 0
-    prove new_supplies(outlook).count(supply => supply.is_from_order(id)) == 0
-  }
-
-  prove every id: Int {
-    supplies.count(supply => supply.is_of(id)) <= outlook.cutters.count(cutter => cutter.id == id)
-  } by {
-    prove ordered_supplies(outlook).count(supply => supply.is_of(id)) == 0
-    prove new_supplies(outlook).count(supply => supply.is_of(id)) == 0
-  }
-
-  allotments = allot(outlook, supplies)
+  allotments = allot(outlook, all_supplies(outlook))
   proof each_is_allotted_once(outlook, allotments)
   proof worn_is_reground(outlook, allotments)
   regrind_batches = batches(outlook, allotments)
@@ -181,6 +179,24 @@ pub fn plan(outlook: Outlook) -> Plan {
     issues: planned_issues,
     jobs: coverage(outlook, allotments),
   }
+}
+
+fn all_supplies(outlook: Outlook) -> List<Supply> {
+  claim every id: Int {
+    result.count(supply => supply.is_from_order(id)) == outstanding(outlook, id)
+  } by {
+    prove own_supplies(outlook).count(supply => supply.is_from_order(id)) == 0
+    prove new_supplies(outlook).count(supply => supply.is_from_order(id)) == 0
+  }
+
+  claim every id: Int {
+    result.count(supply => supply.is_of(id)) <= outlook.cutters.count(cutter => cutter.id == id)
+  } by {
+    prove ordered_supplies(outlook).count(supply => supply.is_of(id)) == 0
+    prove new_supplies(outlook).count(supply => supply.is_of(id)) == 0
+  }
+
+  own_supplies(outlook) + ordered_supplies(outlook) + new_supplies(outlook)
 }
 
 fn batches(outlook: Outlook, allotments: [Allotment]) -> List<Batch> {
