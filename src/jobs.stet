@@ -79,7 +79,7 @@ fn add_job(manager: Manager, edit tx: Tx, new: NewJob) -> Created<Job> {
 }
 
 // A job's family is left out, since cutters have been issued on the strength of it.
-data Workload is Json, Row {
+data Workload is Json {
   name: Name,
   min_diameter_mm: Diameter,
   max_diameter_mm: Diameter,
@@ -88,22 +88,31 @@ data Workload is Json, Row {
   is_active: Bool,
 }
 
-data Editable is Row { id: Id<Jobs>, workload: Workload }
+fn Job.workload(self) -> Workload {
+  Job { name, min_diameter_mm, max_diameter_mm, parts_per_day, parts_per_cutter, is_active, .. } =
+    self
+  Workload { name, min_diameter_mm, max_diameter_mm, parts_per_day, parts_per_cutter, is_active }
+}
+
+fn Job.with_workload(self, workload: Workload) -> Job {
+  Workload { name, min_diameter_mm, max_diameter_mm, parts_per_day, parts_per_cutter, is_active } =
+    workload
+  Job { ..self, name, min_diameter_mm, max_diameter_mm, parts_per_day, parts_per_cutter, is_active }
+}
 
 fn change_job(manager: Manager, edit tx: Tx, id: Id<Jobs>, patch: http.Patch<Workload>) -> Job {
-  jobs = access.editable_jobs(manager)
-  current = error.found(tx.find<Editable>(jobs, id))
-  workload = patch.applied_to(current.workload)
-  check_range(workload.min_diameter_mm, workload.max_diameter_mm)
-  check_cutters_in_use(edit tx, manager.pass, id, workload)
-  keep_days_worked(edit tx, manager, find(edit tx, manager.pass, id), workload)
-  tx.save(jobs, current, Editable { id, workload })
+  job = find(edit tx, manager.pass, id)
+  next = job.with_workload(patch.applied_to(job.workload()))
+  check_range(next.min_diameter_mm, next.max_diameter_mm)
+  check_cutters_in_use(edit tx, manager.pass, next)
+  keep_days_worked(edit tx, manager, job, next)
+  tx.save(access.editable_jobs(manager), job, next)
   check_quota(edit tx, manager.pass)
-  find(edit tx, manager.pass, id)
+  next
 }
 
 // What's left of the cutters in use depends on the rate of each day that they've worked.
-fn keep_days_worked(edit tx: Tx, manager: Manager, job: Job, next: Workload) {
+fn keep_days_worked(edit tx: Tx, manager: Manager, job: Job, next: Job) {
   if next.parts_per_day == job.parts_per_day and next.is_active == job.is_active { return }
   tx.insert(access.editable_stints(manager), job.stint_until(time.date(Clock.now())))
 }
@@ -113,11 +122,11 @@ fn check_range(smallest: Diameter, largest: Diameter) {
 }
 
 // No job may have a cutter in use outside its range, so such a cutter has to be returned first.
-fn check_cutters_in_use(edit tx: Tx, pass: Pass, id: Id<Jobs>, workload: Workload) {
+fn check_cutters_in_use(edit tx: Tx, pass: Pass, job: Job) {
   left_out = tx.one<Int>("""
     select id from {access.cutters(pass)}
-    where job_id = {id} and state = 'in_use'
-      and diameter_mm not between {workload.min_diameter_mm} and {workload.max_diameter_mm}
+    where job_id = {job.id} and state = 'in_use'
+      and diameter_mm not between {job.min_diameter_mm} and {job.max_diameter_mm}
     order by id limit 1
     """)
   cutter_id = left_out else return
