@@ -10,7 +10,7 @@ import server/row_ids { Id }
 import server/verbs { Verbs }
 import ./access { AnyGrinder, Attendant, Grinder, Products }
 import ./history
-import ./lifecycle { Cutter }
+import ./lifecycle { Cutter, Step }
 import ./products
 import ./stock
 import ./units { Diameter, Paging, Reason }
@@ -50,7 +50,8 @@ fn send_batch(caller: Attendant, edit tx: Tx, new: NewBatch) -> Created<Batch> {
     cutter = error.found(listed.get(cutter_id))
     product = catalog[cutter.product_id]
     due_on = units.day_after(today, product.regrind_days)
-    cutters.push(history.queue(edit tx, caller.pass, cutter, product, :send(id, due_on)))
+    step = Step.send(id, due_on)
+    cutters.push(history.record_without_reading(edit tx, caller.pass, cutter, product, step))
   }
 
   Created(Batch { id, cutters })

@@ -53,12 +53,12 @@ pub fn record(
   reason: Text? = none,
 ) -> Cutter {
   product = products.find(edit tx, cutter.product_id)
-  queue(edit tx, pass, cutter, product, step, parts, reason)
+  record_without_reading(edit tx, pass, cutter, product, step, parts, reason)
 }
 
 // The same, given the cutter's product. It reads nothing, so any number of steps can go to the
 // database together.
-pub fn queue(
+pub fn record_without_reading(
   edit tx: Tx,
   pass: Pass,
   cutter: Cutter,
