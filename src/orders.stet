@@ -97,7 +97,10 @@ data Schedule is Json { due_on: Date }
 fn reschedule(manager: Manager, edit tx: Tx, id: Int, body: Schedule) -> Order {
   order = find_open(edit tx, manager.pass, id)
   days_ahead = time.days_between(time.date(Clock.now()), body.due_on)
-  error.check(0 <= days_ahead <= max_days_ahead, "due_on must be from today to 365 days on")
+  error.check(
+    0 <= days_ahead <= max_days_ahead,
+    "due_on must be from today to {max_days_ahead} days on",
+  )
   next = Order { ..order, due_on: body.due_on }
   tx.save(access.editable_orders(manager), order, next)
   next

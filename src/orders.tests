@@ -75,6 +75,9 @@ test "an order can be moved to any day from today to 365 days on, even once it's
       expect acme.reschedule(1, due_on).status() == 400
     }
 
+    expect acme.reschedule(1, "2028-04-01").text_at("error")
+      == "due_on must be from today to 365 days on"
+
     _ = created(acme.deliver_order(1, 1))
     for due_on in ["2027-04-01", "2028-03-31"] {
       moved = acme.reschedule(1, due_on)
