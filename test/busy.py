@@ -1,18 +1,17 @@
 #!/usr/bin/env python3
 """Sends large batches from a busy workshop, through the built server, with a distant database."""
 import datetime
-import http.client
-import json
 import os
 import socket
-import subprocess
 import threading
 import time
 from concurrent.futures import ThreadPoolExecutor
+from decimal import Decimal
 from urllib.parse import urlsplit
 
-TOKEN = "the-admin-token-of-this-script"
-PORT = int(os.environ["PORT"])
+import service
+from service import call
+
 SHOP = "/workshops/1"
 
 
@@ -45,28 +44,6 @@ class Relay:
             target.shutdown(socket.SHUT_WR)
         except OSError:
             pass  # The server has been stopped.
-
-
-def call(method, path, body=None, status=200, key=None):
-    connection = http.client.HTTPConnection("127.0.0.1", PORT, timeout=60)
-    headers = {"authorization": f"Bearer {TOKEN}", "content-type": "application/json"}
-    if key:
-        headers["idempotency-key"] = key
-    connection.request(method, path, None if body is None else json.dumps(body), headers)
-    response = connection.getresponse()
-    text = response.read()
-    connection.close()
-    assert response.status == status, (method, path, response.status, text[:200])
-    return json.loads(text)
-
-
-def wait_for_server():
-    for _ in range(300):
-        try:
-            return call("GET", "/workshops")
-        except ConnectionError:
-            time.sleep(0.1)
-    raise TimeoutError("the server didn't start")
 
 
 def issue(cutter):
@@ -137,18 +114,12 @@ def check(relay):
         for cutter in batch["cutters"]:
             path = f"{SHOP}/cutters/{cutter['id']}"
             assert call("GET", path) == cutter
-            assert (cutter["state"], cutter["expected_mm"]) == ("away", 11.8)
+            assert (cutter["state"], cutter["expected_mm"]) == ("away", Decimal("11.8"))
             lines = call("GET", f"{path}/history")["items"]
             assert [line["kind"] for line in lines] == ["issued", "returned", "sent"]
             assert lines[2]["batch_id"] == cutter["batch_id"] == batch["id"]
 
 
 relay = Relay(os.environ["DATABASE_URL"])
-server = subprocess.Popen(
-    [os.environ["PROGRAM"]], env={**os.environ, "ADMIN_TOKEN": TOKEN, "DATABASE_URL": relay.url})
-try:
-    wait_for_server()
+with service.running(relay.url):
     check(relay)
-finally:
-    server.terminate()
-    server.wait()

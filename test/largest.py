@@ -1,39 +1,10 @@
 #!/usr/bin/env python3
 """Fills a workshop to its quotas through the built server, and checks its forecast and its plan."""
-import http.client
-import json
-import os
 import random
-import subprocess
-import time
 from collections import Counter
-from decimal import Decimal
 
-TOKEN = "the-admin-token-of-this-script"
-PORT = int(os.environ["PORT"])
-
-
-def call(method, path, body=None, status=200):
-    connection = http.client.HTTPConnection("127.0.0.1", PORT, timeout=60)
-    headers = {"authorization": f"Bearer {TOKEN}", "content-type": "application/json"}
-    started = time.monotonic()
-    connection.request(method, path, None if body is None else json.dumps(body), headers)
-    response = connection.getresponse()
-    text = response.read()
-    connection.close()
-    if time.monotonic() - started > 0.1:
-        print(f"{method} {path}: {time.monotonic() - started:.2f} s, {len(text)} bytes")
-    assert response.status == status, (method, path, response.status, text[:200])
-    return json.loads(text, parse_float=Decimal)
-
-
-def wait_for_server():
-    for _ in range(300):
-        try:
-            return call("GET", "/workshops")
-        except ConnectionError:
-            time.sleep(0.1)
-    raise TimeoutError("the server didn't start")
+import service
+from service import call
 
 
 def add_product(number):
@@ -199,10 +170,5 @@ def check_waiting(shop, jobs):
     return plan
 
 
-server = subprocess.Popen([os.environ["PROGRAM"]], env={**os.environ, "ADMIN_TOKEN": TOKEN})
-try:
-    wait_for_server()
+with service.running():
     check()
-finally:
-    server.terminate()
-    server.wait()
