@@ -124,7 +124,7 @@ fn run_a_shift(shop: scenes.Shop) -> scenarios.Reply {
 }
 
 // All workshops draw their ids from the same counters, so a gap shows how many rows the others have
-// added (see NOTES.md). This sets the counters alike in both worlds, so that all else is compared.
+// added (see README.md). This sets the counters alike in both worlds, so that all else is compared.
 fn even_out_ids() {
   with db.Pool = db.new_pool(), db.Db = test_db.of_scene() {
     db.transaction(tx => tx.execute(db.unchecked("""

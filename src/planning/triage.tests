@@ -68,7 +68,7 @@ test "no plan scraps a cutter that any job, active or stopped, could still use" 
   }
 }
 
-// Returns the advice that NOTES.md gives for a cutter, as a list of one or none.
+// Returns the advice that README.md and NOTES.md give for a cutter, as a list of one or none.
 fn advice_by_the_rules(outlook: Outlook, cutter: Cutter, is_in_plan: Bool) -> List<Text> {
   prospect = model.prospect_of(outlook, cutter) else {
     return if cutter.state == :in_stock { ["used_up"] } else { [] }
