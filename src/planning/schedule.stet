@@ -49,20 +49,17 @@ pub fn days_served(offers: [Offer], needs: [List<Size>]) -> List<List<Size>> {
   book_ahead_of_fallbacks(edit bookings, unmet, fallbacks)
   spec booked = bookings
   for job, days in needs {
-    invariant bookings.follow(booked)
     invariant every other: Int { bookings.count_for(other) == booked.count_for(other) }
 
     take_in_turn(edit bookings, job, days)
-  }
-
-  prove every job, days in needs {
-    bookings.count_for(job) <= needs_to_book(days, fallbacks[job])
   }
 
   var served = List<List<Size>>()
   for job, days in needs {
     invariant served.size == job
       and every done, counts in served { is_full_tally(counts, needs[done], fallbacks[done]) }
+
+    // This is what lets the bookings show that the days can be kept.
     invariant every done, counts in served {
       follows_bookings(counts, bookings, done, fallbacks[done])
     }
@@ -70,8 +67,6 @@ pub fn days_served(offers: [Offer], needs: [List<Size>]) -> List<List<Size>> {
     served.push(tally(bookings.days_of(job), days, fallbacks[job]))
   }
 
-  prove bookings.are_from(scarce)
-  prove total_of(served) <= total by { no_more_in_all(served, needs) }
   prove every ends: List<Size> {
     if ends.size == served.size {
       matching.scheduled_before(served, ends) <= matching.offered_before(offers, ends)

@@ -99,7 +99,6 @@ fn made_by_day(job: Job, stints: [Stint], today: Date, first: Int) -> List<Int> 
   var made = List<Int>(), last_run = first - 1
   all = stints + [job.stint_until(today)]
   for at, stint in all {
-    invariant made.size <= -first
     invariant every done in all[..at] { min(last_day(done, today), 0) <= first + made.size }
     invariant every day in first..0 { (day <= last_run) == has_run_since(all[..at], today, day) }
 

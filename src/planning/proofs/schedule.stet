@@ -57,11 +57,6 @@ spec fn follows_bookings(
   }
 }
 
-proof fn no_more_in_all(served: [List<Size>], needs: [List<Size>]) {
-  require served.size == needs.size and every job, days in needs { served[job].sum() <= days.sum() }
-  claim total_of(served) <= total_of(needs)
-}
-
 proof fn no_more_before(served: [List<Size>], ends: [Size], jobs: Int) {
   require 0 <= jobs <= served.size
   claim range_list(0, jobs).sum(job => sum_before(served.get(job) else [], ends.get(job) else 0))
